@@ -1,0 +1,48 @@
+// An insurance unit: fields whose harvests are added together before a claim is paid.
+import ./field { Dollars, Field, Id, Name, Year }
+
+pub type Percent = Decimal(1) where 0 <= it <= 100, "must be from 0 to 100"
+
+// A unit has the id and the name of its branch, or of its field if that's insured alone.
+pub data Unit { id: Id, name: Name, discount: Percent, fields: List<Field> }
+
+// One year's reckoning. `canceled` is the part of the losses that surpluses made up for.
+pub data Settlement { losses: Dollars, surpluses: Dollars, canceled: Dollars, payout: Dollars }
+
+// What a policy owes on some fields: the amount by which they fell short, taken together.
+pub spec fn owed(fields: [Field], year: Year) -> Int {
+  max(0, -fields.sum(field => field.margin(year)))
+}
+
+pub fn Unit.settle(self, year: Year) -> Settlement {
+  claim result.payout == owed(@fields, year)
+  claim result.losses == @fields.sum(field => max(0, -field.margin(year)))
+  claim result.surpluses == @fields.sum(field => max(0, field.margin(year)))
+  claim result.payout + result.canceled == result.losses
+
+  // The farmer is never billed for a good year, or paid for more than was lost.
+  claim 0 <= result.payout <= result.losses
+
+  // Every canceled dollar is matched by a dollar of surplus in this same unit.
+  claim 0 <= result.canceled <= result.surpluses
+
+  var losses = 0, surpluses = 0
+  for field in @fields {
+    margin = field.margin(year)
+    if margin < 0 { losses -= margin } else { surpluses += margin }
+  }
+
+  canceled = min(losses, surpluses)
+  Settlement { losses, surpluses, canceled, payout: losses - canceled }
+}
+
+pub fn Unit.full_premium(self) -> Dollars { @fields.sum(field => field.full_premium()) }
+
+// The yearly premium after the unit's discount, to the nearest dollar.
+pub fn Unit.premium(self) -> Dollars {
+  // A discount never raises the premium, or turns it into a refund.
+  claim 0 <= result <= @full_premium()
+  claim if @discount == 0 { result == @full_premium() }
+
+  (@full_premium() * (1000 - @discount.units) + 500) / 1000
+}
