@@ -1,4 +1,6 @@
 import ./field { Field, Id, Year, Yield }
+import ./outline { Branch, Node }
+import ./unit { Percent }
 
 // A field of 100 acres at $10 a bushel, so each bushel above or below its guarantee of 40 is worth
 // $1,000. Its premium is $2,000, and its yields begin in 2020.
@@ -17,4 +19,27 @@ pub fn plain_field(id: Id, yields: [Yield]) -> Field {
     premium: 20,
     yields: by_year,
   }
+}
+
+pub fn branch_of(id: Id, name: Str, discount: Percent, children: List<Node>) -> Node {
+  :branch(Branch { id, name, discount, children })
+}
+
+// A farm that's small enough to work out by hand. Its margins, in thousands of dollars, are:
+//
+//                      2020  2021  2022
+//     Wheat  Hill       -10    -8     5
+//            Flat         4    -2   -12
+//     Canola Creek        9    -6     1
+//            Slough      -1    -4     2
+pub fn small_outline() -> Node {
+  hill = Field { ..plain_field(1, [30, 32, 45]), name: "Hill" }
+  flat = Field { ..plain_field(2, [44, 38, 28]), name: "Flat", location: "River" }
+  creek = Field { ..plain_field(3, [49, 34, 41]), name: "Creek", crop: "Canola", location: "River" }
+  slough = Field { ..plain_field(4, [39, 36, 42]), name: "Slough", crop: "Canola" }
+
+  branch_of(10, "Small farm", 50, [
+    branch_of(11, "Wheat", 25, [:field(hill), :field(flat)]),
+    branch_of(12, "Canola", 20, [:field(creek), :field(slough)]),
+  ])
 }

@@ -46,3 +46,8 @@ pub fn Unit.premium(self) -> Dollars {
 
   (@full_premium() * (1000 - @discount.units) + 500) / 1000
 }
+
+// Any two units pay no more together than apart, wherever they are in the outline.
+pub proof fn merging_never_pays_more(a: [Field], b: [Field], year: Year) {
+  claim owed(a + b, year) <= owed(a, year) + owed(b, year)
+}

@@ -1,0 +1,105 @@
+// The outline: fields nested in branches. A branch that's marked as pooled is one insured unit.
+import json { Json }
+import ./field { Field, Id, Name, Year }
+import ./unit { Percent, Unit, owed }
+
+part proofs/outline
+
+// The discount applies only while the branch is itself a unit.
+pub data Branch { id: Id, name: Name, discount: Percent = 0, children: List<Node> = [] }
+pub type Node = field(Field) | branch(Branch)
+pub Node is Json
+
+pub fn Node.id(self) -> Id {
+  match self {
+    :field(field) => field.id
+    :branch(branch) => branch.id
+  }
+}
+
+pub fn Node.name(self) -> Name {
+  match self {
+    :field(field) => field.name
+    :branch(branch) => branch.name
+  }
+}
+
+pub spec fn fields_of(node: Node) -> [Field] {
+  match node {
+    :field(field) => [field]
+    :branch(branch) => branch.children.flat_map(child => fields_of(child))
+  }
+}
+
+// Every field at or under this node, from the top of the outline down.
+pub fn Node.fields(self) -> List<Field> {
+  claim identical(result, fields_of(self))
+
+  match self {
+    :field(field) => [field]
+    :branch(branch) => {
+      var fields = List<Field>()
+      for child in branch.children { fields.append(child.fields()) }
+      fields
+    }
+  }
+}
+
+// This node's fields as a single unit. A field that's alone gets no discount.
+pub fn Node.as_unit(self) -> Unit {
+  discount: Percent = if self is :branch(branch) { branch.discount } else { 0 }
+  Unit { id: @id(), name: @name(), discount, fields: @fields() }
+}
+
+// What the units under a node owe together in a year.
+pub spec fn owed_under(node: Node, pooled: Set<Id>, year: Year) -> Int {
+  match node {
+    :branch(branch) if not pooled.has(branch.id) =>
+      branch.children.sum(child => owed_under(child, pooled, year))
+    else => owed(fields_of(node), year)
+  }
+}
+
+// Divides the fields into units. Each belongs to the highest pooled branch above it, or else is a
+// unit by itself. A pooled branch that has no fields makes no unit.
+pub fn Node.units(self, pooled: Set<Id>) -> List<Unit> {
+  // Every field is in exactly one unit: laid end to end, the units are just the outline's fields.
+  claim identical(result.flat_map(unit => unit.fields), fields_of(self))
+  claim every unit in result { not unit.fields.is_empty() }
+  claim every year: Year {
+    result.sum(unit => owed(unit.fields, year)) == owed_under(self, pooled, year)
+  }
+
+  if self is :branch(branch) and not pooled.has(branch.id) {
+    var units = List<Unit>()
+    for at, child in branch.children {
+      invariant every year: Year {
+        units.sum(unit => owed(unit.fields, year))
+          == branch.children[..at].sum(done => owed_under(done, pooled, year))
+      }
+
+      units.append(child.units(pooled))
+    }
+
+    return units
+  }
+
+  unit = @as_unit()
+  if unit.fields.is_empty() { [] } else { [unit] }
+}
+
+// Merging units never increases any year's payout. Here `more` pools every branch that `fewer`
+// does, and perhaps others.
+pub proof fn pooling_never_pays_more(node: Node, fewer: Set<Id>, more: Set<Id>, year: Year) {
+  require every id in fewer { more.has(id) }
+  claim owed_under(node, more, year) <= owed_under(node, fewer, year)
+
+  if node is :branch(branch) {
+    one_unit_pays_least(node, fewer, year)
+    prove every child in branch.children {
+      owed_under(child, more, year) <= owed_under(child, fewer, year)
+    } by {
+      pooling_never_pays_more(child, fewer, more, year)
+    }
+  }
+}

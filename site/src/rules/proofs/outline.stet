@@ -1,0 +1,23 @@
+part of outline
+
+// However a node is divided, its units owe at least what it would as a whole.
+proof fn one_unit_pays_least(node: Node, pooled: Set<Id>, year: Year) {
+  claim owed(fields_of(node), year) <= owed_under(node, pooled, year)
+
+  if node is :branch(branch) {
+    prove every child in branch.children {
+      owed(fields_of(child), year) <= owed_under(child, pooled, year)
+    } by {
+      one_unit_pays_least(child, pooled, year)
+    }
+
+    joined_pay_less(branch.children, year)
+  }
+}
+
+proof fn joined_pay_less(nodes: [Node], year: Year) {
+  claim owed(nodes.flat_map(node => fields_of(node)), year)
+    <= nodes.sum(node => owed(fields_of(node), year))
+
+  if nodes.size > 0 { joined_pay_less(nodes[..nodes.size - 1], year) }
+}
