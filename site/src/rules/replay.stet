@@ -1,0 +1,56 @@
+// Replays past harvests under one division of the farm into units.
+import ./field { Dollars, Year }
+import ./unit { Unit, owed }
+
+// How one year went for the whole farm.
+pub data Season {
+  key year: Year,
+  harvest: Dollars = 0,
+  canceled: Dollars = 0,
+  payout: Dollars = 0,
+  premium: Dollars = 0,
+}
+
+// What the farm had to live on: its crop and its payouts, less its premiums.
+pub fn Season.income(self) -> Dollars { @harvest + @payout - @premium }
+
+// The fields' losses before any were canceled, which is what they'd be paid if each stood alone.
+pub fn Season.losses(self) -> Dollars { @payout + @canceled }
+
+pub fn replay_year(units: [Unit], year: Year) -> Season {
+  claim result.year == year
+
+  // Each unit is paid by its own fields alone, so no surplus reaches past its unit.
+  claim result.payout == units.sum(unit => owed(unit.fields, year))
+  claim result.payout >= 0 and result.canceled >= 0
+
+  var season = Season { year }
+  for unit in units {
+    settlement = unit.settle(year)
+    season.harvest += unit.fields.sum(field => field.harvest_value(year))
+    season.canceled += settlement.canceled
+    season.payout += settlement.payout
+    season.premium += unit.premium()
+  }
+
+  season
+}
+
+pub data Replay { seasons: List<Season> }
+
+pub fn Replay.new(units: [Unit], years: [Year]) -> Replay {
+  Replay { seasons: years.map(year => replay_year(units, year)) }
+}
+
+pub fn Replay.premiums(self) -> Dollars { @seasons.sum(season => season.premium) }
+pub fn Replay.payouts(self) -> Dollars { @seasons.sum(season => season.payout) }
+pub fn Replay.canceled(self) -> Dollars { @seasons.sum(season => season.canceled) }
+pub fn Replay.net(self) -> Dollars { @payouts() - @premiums() }
+
+// The year with the least income. Of two that tie, it's the earlier.
+pub fn Replay.worst(self) -> Season? { @seasons.min_by(season => season.income()) }
+
+// The year in which surpluses canceled the most, if they ever canceled anything.
+pub fn Replay.costliest(self) -> Season? {
+  @seasons.filter(season => season.canceled > 0).min_by(season => -season.canceled)
+}
