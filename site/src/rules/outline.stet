@@ -1,7 +1,7 @@
 // The outline: fields nested in branches. A branch that's marked as pooled is one insured unit.
 import json { Json }
 import ./field { Field, Id, Name, Year }
-import ./unit { Percent, Unit, owed }
+import ./unit { Percent, Unit, gained, owed }
 
 part proofs/outline
 
@@ -45,10 +45,13 @@ pub fn Node.fields(self) -> List<Field> {
   }
 }
 
-// This node's fields as a single unit. A field that's alone gets no discount.
+// A field that's insured alone gets no discount.
+pub fn Node.discount(self) -> Percent {
+  if self is :branch(branch) { branch.discount } else { 0 }
+}
+
 pub fn Node.as_unit(self) -> Unit {
-  discount: Percent = if self is :branch(branch) { branch.discount } else { 0 }
-  Unit { id: @id(), name: @name(), discount, fields: @fields() }
+  Unit { id: @id(), name: @name(), discount: @discount(), fields: @fields() }
 }
 
 // What the units under a node owe together in a year.
@@ -57,6 +60,15 @@ pub spec fn owed_under(node: Node, pooled: Set<Id>, year: Year) -> Int {
     :branch(branch) if not pooled.has(branch.id) =>
       branch.children.sum(child => owed_under(child, pooled, year))
     else => owed(fields_of(node), year)
+  }
+}
+
+// What the units under a node are paid over the years, less what they're charged.
+pub spec fn gained_under(node: Node, pooled: Set<Id>, years: [Year]) -> Int {
+  match node {
+    :branch(branch) if not pooled.has(branch.id) =>
+      branch.children.sum(child => gained_under(child, pooled, years))
+    else => gained(fields_of(node), node.discount(), years)
   }
 }
 
@@ -70,12 +82,22 @@ pub fn Node.units(self, pooled: Set<Id>) -> List<Unit> {
     result.sum(unit => owed(unit.fields, year)) == owed_under(self, pooled, year)
   }
 
+  claim every years: List<Year> {
+    result.sum(unit => gained(unit.fields, unit.discount, years))
+      == gained_under(self, pooled, years)
+  }
+
   if self is :branch(branch) and not pooled.has(branch.id) {
     var units = List<Unit>()
     for at, child in branch.children {
       invariant every year: Year {
         units.sum(unit => owed(unit.fields, year))
           == branch.children[..at].sum(done => owed_under(done, pooled, year))
+      }
+
+      invariant every years: List<Year> {
+        units.sum(unit => gained(unit.fields, unit.discount, years))
+          == branch.children[..at].sum(done => gained_under(done, pooled, years))
       }
 
       units.append(child.units(pooled))

@@ -38,13 +38,33 @@ pub fn Unit.settle(self, year: Year) -> Settlement {
 
 pub fn Unit.full_premium(self) -> Dollars { @fields.sum(field => field.full_premium()) }
 
-// The yearly premium after the unit's discount, to the nearest dollar.
+// What a policy charges each year for some fields, to the nearest dollar.
+pub spec fn charged(fields: [Field], discount: Percent) -> Int {
+  (fields.sum(field => field.full_premium()) * (1000 - discount.units) + 500) / 1000
+}
+
+// The yearly premium after the unit's discount.
 pub fn Unit.premium(self) -> Dollars {
+  claim result == charged(@fields, @discount)
+
   // A discount never raises the premium, or turns it into a refund.
-  claim 0 <= result <= @full_premium()
-  claim if @discount == 0 { result == @full_premium() }
+  claim 0 <= result <= @fields.sum(field => field.full_premium())
 
   (@full_premium() * (1000 - @discount.units) + 500) / 1000
+}
+
+// What a policy on some fields pays over the years, less what it charges.
+pub spec fn gained(fields: [Field], discount: Percent, years: [Year]) -> Int {
+  years.sum(year => owed(fields, year)) - years.size * charged(fields, discount)
+}
+
+pub fn Unit.net(self, years: [Year]) -> Dollars {
+  claim result == gained(@fields, @discount, years)
+
+  var payouts = 0
+  for year in years { payouts += @settle(year).payout }
+
+  payouts - years.size * @premium()
 }
 
 // Any two units pay no more together than apart, wherever they are in the outline.

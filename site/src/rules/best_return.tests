@@ -1,0 +1,17 @@
+import ./helpers { branch_of, plain_field, small_outline }
+
+test "the best units can come from different levels" {
+  // Wheat would give up $9,000 to save $3,000, and canola only $1,000 to save $2,400.
+  best = best_return(small_outline(), [2020, 2021, 2022])
+  expect best.units.map(unit => unit.name) == ["Hill", "Flat", "Canola"]
+  expect best.net == 20_400
+}
+
+test "in a drought nothing is canceled, so the largest discount wins" {
+  expect best_return(small_outline(), [2021]).units.map(unit => unit.name) == ["Small farm"]
+}
+
+test "fields stay apart if pooling them gains nothing" {
+  farm = branch_of(9, "Farm", 0, [:field(plain_field(1, [30])), :field(plain_field(2, [35]))])
+  expect best_return(farm, [2020]).units.size == 2
+}
