@@ -1,4 +1,7 @@
-import ./helpers { branch_of, plain_field, small_outline }
+import ./helpers {
+  branch_of, every_marking, plain_field, random_outline, random_years, small_outline,
+}
+import ./replay { Replay }
 
 test "the best units can come from different levels" {
   // Wheat would give up $9,000 to save $3,000, and canola only $1,000 to save $2,400.
@@ -14,4 +17,11 @@ test "in a drought nothing is canceled, so the largest discount wins" {
 test "fields stay apart if pooling them gains nothing" {
   farm = branch_of(9, "Farm", 0, [:field(plain_field(1, [30])), :field(plain_field(2, [35]))])
   expect best_return(farm, [2020]).units.size == 2
+}
+
+test "marking the best units' branches replays to the best net of all markings" (seed: u32) {
+  node = random_outline(seed)
+  nets = every_marking(node).map(marking => Replay(node.units(Set.of(marking)), random_years).net())
+  marks = Set.of(best_return(node, random_years).units.map(unit => unit.id))
+  expect Replay(node.units(marks), random_years).net() == nets.max()
 }

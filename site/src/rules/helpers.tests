@@ -1,3 +1,4 @@
+import random
 import ./field { Field, Id, Year, Yield }
 import ./outline { Branch, Node }
 import ./unit { Percent }
@@ -42,4 +43,41 @@ pub fn small_outline() -> Node {
     branch_of(11, "Wheat", 25, [:field(hill), :field(flat)]),
     branch_of(12, "Canola", 20, [:field(creek), :field(slough)]),
   ])
+}
+
+pub const random_years: List<Year> = [2020, 2021, 2022, 2023, 2024]
+
+// An outline of uneven depth, with some empty branches, some missing yields and many ties.
+pub fn random_outline(seed: u32) -> Node {
+  var rng = random.new(seed), next_id = 0
+  random_branch(edit rng, edit next_id, 0)
+}
+
+fn random_branch(edit rng: random.Rng, edit next_id: Id, depth: Int) -> Node {
+  var children = List<Node>()
+  for _ in 0..rng.below(3) + if depth == 0 { 2 } else { 0 } {
+    if depth < 2 and rng.below(3) > 0 {
+      children.push(random_branch(edit rng, edit next_id, depth + 1))
+    }
+
+    next_id += 1
+    yields = List.filled_by(4 + rng.below(2), _ => Yield.units(250 + 50 * rng.below(8)))
+    if rng.below(4) > 0 { children.push(:field(plain_field(next_id, yields))) }
+  }
+
+  next_id += 1
+  branch_of(next_id, "Branch {next_id}", Percent.units(100 * rng.below(10)), children)
+}
+
+// Every different way to mark the branches at and under a node.
+pub fn every_marking(node: Node) -> List<List<Id>> {
+  :branch(branch) = node else return [[]]
+
+  var markings: List<List<Id>> = [[]]
+  for child in branch.children {
+    options = every_marking(child)
+    markings = markings.flat_map(earlier => options.map(option => earlier + option))
+  }
+
+  markings + [[branch.id]]
 }
