@@ -1,4 +1,5 @@
 import random
+import ./farm { Farm }
 import ./field { Field, Id, Year, Yield }
 import ./outline { Branch, Node }
 import ./unit { Percent }
@@ -80,4 +81,14 @@ pub fn every_marking(node: Node) -> List<List<Id>> {
   }
 
   markings + [[branch.id]]
+}
+
+pub fn small_farm() -> Farm {
+  Farm { outline: small_outline(), pooled: Set.of([11, 12]), years: [2020, 2021, 2022] }
+}
+
+// An outline on one line, as in "Farm(Wheat(Hill Flat) Creek)".
+pub fn sketch(node: Node) -> Text {
+  if node is :field(field) { return field.name }
+  "{node.name()}({node.children().map(child => sketch(child)).join(" ")})"
 }

@@ -24,6 +24,19 @@ pub fn Node.name(self) -> Name {
   }
 }
 
+pub fn Node.children(self) -> [Node] {
+  if self is :branch(branch) { branch.children } else { [] }
+}
+
+// A node's place in the outline. The farm itself has a depth of 0.
+pub data Place { id: Id, depth: Int, is_branch: Bool }
+
+// The places of this node and all that's under it, from the top of the outline down.
+pub fn Node.places(self, depth: Int = 0) -> List<Place> {
+  [Place { id: @id(), depth, is_branch: self is :branch(_) }]
+    + @children().flat_map(child => child.places(depth: depth + 1))
+}
+
 pub spec fn fields_of(node: Node) -> [Field] {
   match node {
     :field(field) => [field]

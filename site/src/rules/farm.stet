@@ -1,0 +1,76 @@
+// A farm as it's saved: its outline, the branches that are marked as units, and its years.
+import json { Json }
+import ./field { Field, Id, Name, Year }
+import ./outline { Branch, Node }
+import ./unit { Unit }
+
+// These limits keep every sum in range, and the page quick.
+pub const max_fields = 200
+pub const max_years = 50
+pub const max_depth_below_farm = 6
+
+// A mark under a pooled branch has no effect, but is kept for when that branch is split again.
+pub data Farm { outline: Node, pooled: Set<Id> = Set(), years: List<Year> = [] }
+pub Farm is Json
+
+// Why a change or a file was turned down, in words for the person who asked.
+pub data Refusal { reason: Text }
+
+pub fn Farm.empty(name: Name, years: List<Year>) -> Farm {
+  Farm { outline: :branch(Branch { id: 0, name }), years }
+}
+
+pub fn Farm.name(self) -> Name { @outline.name() }
+pub fn Farm.fields(self) -> List<Field> { @outline.fields() }
+pub fn Farm.units(self) -> List<Unit> { @outline.units(@pooled) }
+pub fn Farm.next_id(self) -> Id { (@outline.places().map(place => place.id).max() else 0) + 1 }
+
+// The years to replay. One that has no yields yet would only add a premium, so it's left out.
+pub fn Farm.harvest_years(self) -> List<Year> {
+  fields = @fields()
+  @years.filter(year => fields.any(field => field.yields.has(year)))
+}
+
+// How many yields are missing from the years that are replayed.
+pub fn Farm.missing_yields(self) -> Int {
+  years = @harvest_years()
+  @fields().sum(field => years.count(year => not field.yields.has(year)))
+}
+
+// Every change and every file has to pass this before the page takes it.
+pub fn Farm.check(self) {
+  places = @outline.places()
+  if @outline is :field(_) {
+    fail Refusal { reason: "The outline has to begin with a farm." }
+  }
+
+  if Set.of(places.map(place => place.id)).size < places.size {
+    fail Refusal { reason: "Something is in the outline twice." }
+  }
+
+  if places.count(place => not place.is_branch) > max_fields {
+    fail Refusal { reason: "A farm can have up to {max_fields} fields." }
+  }
+
+  if places.any(place => place.depth > max_depth_below_farm) {
+    fail Refusal { reason: "An outline can go up to {max_depth_below_farm} levels deep." }
+  }
+
+  if @years.size > max_years {
+    fail Refusal { reason: "A farm can have up to {max_years} years." }
+  }
+
+  if any at in 1..@years.size { @years[at - 1] >= @years[at] } {
+    fail Refusal { reason: "The years have to be in order, with none twice." }
+  }
+}
+
+pub fn Farm.to_json(self) -> Text {
+  json.encode_deep(self) catch _ { panic("check limits the depth") }
+}
+
+pub fn Farm.from_json(text: Str) -> Farm? {
+  farm = try json.try_decode<Farm>(text)
+  farm.check() catch _ { return none }
+  farm
+}

@@ -1,0 +1,35 @@
+import ./helpers { branch_of, plain_field, small_farm }
+
+test "a year with no yields isn't replayed, and its blanks aren't counted" {
+  fields = [Node.field(plain_field(1, [30, 40])), :field(plain_field(2, [30]))]
+  farm = Farm { outline: branch_of(0, "Farm", 0, fields), years: [2019, 2020, 2021, 2022] }
+  expect farm.harvest_years() == [2020, 2021]
+  expect farm.missing_yields() == 1
+}
+
+test "a farm reads back from its file" {
+  expect Farm.from_json(small_farm().to_json()) == small_farm()
+}
+
+test "a file is refused if a field is in it twice, or its numbers or years are wrong" {
+  twice = branch_of(0, "Farm", 0, [:field(plain_field(1, [])), :field(plain_field(1, []))])
+  expect Farm.from_json(Farm { outline: twice }.to_json()) is none
+  expect Farm.from_json(Farm { outline: :field(plain_field(1, [])) }.to_json()) is none
+  expect Farm.from_json(Farm { ..small_farm(), years: [2020, 2020] }.to_json()) is none
+  expect Farm.from_json(small_farm().to_json().replace(`"acres":100`, `"acres":-100`)) is none
+}
+
+test "a farm can reach each limit, but not pass it" {
+  fields = List.filled_by(201, at => Node.field(plain_field(at + 1, [])))
+  Farm { outline: branch_of(0, "Farm", 0, fields[..200]) }.check()
+  expect Farm { outline: branch_of(0, "Farm", 0, fields) }.check() fails Refusal { .. }
+
+  years: List<Year> = List.filled_by(51, at => 1970 + at)
+  Farm.empty("Farm", years[..50]).check()
+  expect Farm.empty("Farm", years).check() fails Refusal { .. }
+
+  var nested = Node.field(plain_field(0, []))
+  for id in 1..=6 { nested = branch_of(id, "Branch", 0, [nested]) }
+  Farm { outline: nested }.check()
+  expect Farm { outline: branch_of(7, "Farm", 0, [nested]) }.check() fails Refusal { .. }
+}
