@@ -8,11 +8,15 @@ pub type Id = Int
 pub type Name = Text where not it.is_blank(), "can't be blank"
 pub type Year = Int where 1900 <= it <= 2200, "must be a year from 1900 to 2200"
 
+pub type Tenths = Decimal(1)
+
 // The upper limits are far beyond any real field. They keep the products below from overflowing.
-pub type Acres = Decimal(1) where 0.1 <= it <= 100_000, "must be from 0.1 to 100,000"
-pub type Yield = Decimal(1) where 0 <= it <= 100_000, "must be from 0 to 100,000"
+pub type Acres = Tenths where 0.1 <= it <= 100_000, "must be from 0.1 to 100,000"
+pub type Yield = Tenths where 0 <= it <= 100_000, "must be from 0 to 100,000"
 pub type Price = Decimal(3) where 0 <= it <= 5_000, "must be from 0 to 5,000"
 pub type Rate = Decimal(2) where 0 <= it <= 10_000, "must be from 0 to 10,000"
+
+pub fn read_yield(text: Str) -> Yield? { Yield.of(try Tenths.read(text)) }
 
 // The guarantee and the yields are per acre, in whatever measure the price is for. The premium is
 // in dollars an acre, for insuring the field alone.

@@ -1,0 +1,84 @@
+// Fields and their yields as a CSV file, with a row for each field and a column for each year.
+import csv
+import ./details { Details }
+import ./farm { Farm, Refusal }
+import ./field { Name, Year, Yield, read_yield }
+import ./outline { Branch, Node }
+
+const headings: List<Text> = ["Field", "Crop", "Location", "Acres", "Guarantee", "Price", "Premium"]
+
+// Returns a farm whose fields aren't yet in any branches.
+pub fn read_sheet(name: Name, text: Str) -> Farm fails Refusal {
+  farm = read_rows(name, text) catch problem {
+    match problem {
+      Refusal(refusal) => fail refusal
+      csv.ParseError(error) => fail Refusal { reason: "That isn't a CSV file: {error}." }
+      csv.RecordError(error) => fail bad_cell(error.line, error.column, "{error.message}")
+    }
+  }
+
+  farm.check()
+  farm
+}
+
+fn read_rows(name: Name, text: Str) -> Farm {
+  separator = csv.guess_separator(text)
+  repaired = csv.repair(text, separator)
+  var reader = csv.named_reader(repaired, separator)
+  reader.rename_columns(heading => heading.trim().lower_ascii())
+  if headings.first_where(heading => not reader.names.has(heading.lower_ascii())) is some(missing) {
+    fail Refusal { reason: "The first row has no “{missing}” column." }
+  }
+
+  years: List<Year> = reader.names.filter_map(heading => Year.of(try heading.to_int()))
+  options = csv.RecordOptions { trim_cells: true, unescape_formulas: true }
+  var children = List<Node>()
+  while reader.next() {
+    if reader.row.all(cell => cell.is_blank()) { continue }
+    details = reader.decode<Details>(records: options)
+    children.push(:field(details.to_field(children.size + 1, read_yields(reader, years))))
+  }
+
+  if children.is_empty() { fail Refusal { reason: "It has headings, but no fields." } }
+  Farm { outline: :branch(Branch { id: 0, name, children }), years: years.sorted() }
+}
+
+fn read_yields(reader: csv.Reader, years: [Year]) -> Map<Year, Yield> {
+  var yields = Map<Year, Yield>()
+  for year in years {
+    cell = (reader.get("{year}") else "").trim()
+    if cell.is_empty() { continue }
+    yields[year] = read_yield(cell) else fail bad_cell(
+      reader.line,
+      "{year}",
+      "must be from 0 to 100,000, with one decimal at most",
+    )
+  }
+
+  yields
+}
+
+fn bad_cell(line: Int, column: Str, message: Str) -> Refusal {
+  Refusal { reason: "Line {line}, column “{column}”: {message}." }
+}
+
+pub fn write_sheet(farm: Farm) -> Text {
+  var out = csv.Writer.for_people(',', [:words, :words, :words])
+  out.write_row(headings + farm.years.map(year => "{year}"))
+  for field in farm.fields() {
+    out.write_row(
+      [
+        field.name,
+        field.crop,
+        field.location,
+        "{field.acres}",
+        "{field.guarantee}",
+        "{field.price}",
+        "{field.premium}",
+      ] + farm.years.map(year => field.yields.get(year).map(harvested => "{harvested}") else "")
+    )
+  }
+
+  // Without the byte order mark, Excel would garble any accents.
+  "\u{feff}{out.take_text()}"
+}
