@@ -74,3 +74,7 @@ pub fn Farm.from_json(text: Str) -> Farm? {
   farm.check() catch _ { return none }
   farm
 }
+
+pub fn Farm.set_pooled(edit self, id: Id, is_pooled: Bool) {
+  if is_pooled { @pooled.add(id) } else { @pooled.swap_remove(id) }
+}

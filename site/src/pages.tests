@@ -1,0 +1,19 @@
+// Helpers for the tests that open the page.
+import test_tabs { BrowserTab, css, open_blank_tab }
+import ./rules/farm { Farm }
+import ./rules/helpers { small_farm }
+
+pub fn open_farm(farm: Farm) -> BrowserTab {
+  tab = open_blank_tab()
+  tab.visit("/")
+  tab.store(:local, "farm", farm.to_json())
+  tab.reload()
+  tab
+}
+
+// Wheat and canola are its units. Its figures are beside `small_outline`.
+pub fn open_small_farm() -> BrowserTab { open_farm(small_farm()) }
+
+pub fn verdict(tab: BrowserTab) -> Text { tab.texts(css(".verdict h2")).join("") }
+
+pub fn units_in_outline(tab: BrowserTab) -> List<Text> { tab.texts(css(".node.is-unit .name")) }

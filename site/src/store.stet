@@ -1,0 +1,31 @@
+// The farm that's open, which is saved in the browser, and what follows from it.
+import storage
+import widgets/toasts
+import ./rules/example { example_farm }
+import ./rules/farm { Farm, Refusal }
+import ./rules/replay { Replay }
+
+live saved = storage.slot("farm", example_farm(), from_text: Farm.from_json, to_text: Farm.to_json)
+
+pub live current = @saved.value
+pub live units = @current.units()
+pub live years = @current.harvest_years()
+pub live marked = Replay(@units, @years)
+
+// The same years with every field insured alone, which is what pooling is measured against.
+pub live alone = Replay(@current.outline.units(Set()), @years)
+
+// Every change to the farm goes through here. If it's refused, the person is told why.
+pub fn change(make_change: fn(edit Farm) fails Refusal) -> ignorable Bool {
+  var next = copy @current
+  {
+    make_change(edit next)
+    next.check()
+  } catch refusal {
+    toasts.show(refusal.reason, kind: :warning)
+    return false
+  }
+
+  @saved.set(next)
+  true
+}

@@ -1,0 +1,88 @@
+// The outline, with a switch on each branch that makes it one unit.
+import icons { Icon }
+import extra/tree_view
+import ../rules/field { Id }
+import ../rules/outline { Node }
+import ../store
+import ./words { plain }
+
+// How a row of the outline stands to the units. A branch is `split` if its fields are in several.
+type Standing = unit | member | split
+
+live standings = find_standings(store.current.outline, store.current.pooled, false)
+
+pub view OutlinePanel() {
+  live items = [item_of(store.current.outline)]
+
+  <aside class="outline panel" aria-labelledby="outline-title">
+    <header>
+      <h2 id="outline-title">"Outline"</h2>
+      <p class="muted">"Switch on a branch to insure its fields as one unit."</p>
+    </header>
+    <tree_view.Tree items={@items} label="Fields and branches" selects_branches>
+      view text(row) { <RowText row={row}/> }
+      view buttons(row) {
+        if row.is_open is not none { <UnitSwitch row={row}/> }
+      }
+    </tree_view.Tree>
+  </aside>
+}
+
+view RowText(row: tree_view.Row) {
+  live standing = @standings.get(row.id) else :split
+
+  <span class="node is-{@standing.name}" class.is-branch={row.is_open is not none}>
+    if @standing is :unit { <Icon name={icons.fence}/> }
+    <span class="name">{row.label}</span>
+    <small>{row.detail}</small>
+  </span>
+}
+
+view UnitSwitch(row: tree_view.Row) {
+  live standing = @standings.get(row.id) else :split
+
+  if @standing is not :member {
+    <input
+      type="checkbox"
+      role="switch"
+      aria-label="Insure {row.label} as one unit"
+      checked={@standing is :unit}
+      on.change={
+        id = row.id.to_int() else return
+        store.change(farm => farm.set_pooled(id, checked))
+      }
+    />
+  }
+}
+
+fn item_of(node: Node) -> tree_view.Item {
+  tree_view.Item {
+    id: "{node.id()}",
+    label: node.name(),
+    detail: match node {
+      :field(field) => "{plain(field.acres)} ac"
+      :branch(branch) => "{plain(branch.discount)}% off"
+    },
+    children: node.children().map(child => item_of(child)),
+    is_branch: node is :branch(_),
+    starts_open: true,
+  }
+}
+
+fn find_standings(node: Node, pooled: Set<Id>, is_in_unit: Bool) -> Map<Text, Standing> {
+  standing: Standing = if is_in_unit {
+    :member
+  } else if node is :field(_) or pooled.has(node.id()) {
+    :unit
+  } else {
+    :split
+  }
+
+  var found = Map<Text, Standing>()
+  found["{node.id()}"] = standing
+  for child in node.children() {
+    for id, inner in find_standings(child, pooled, standing is not :split) { found[id] = inner }
+  }
+
+  found
+}

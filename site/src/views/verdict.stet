@@ -1,0 +1,51 @@
+// What the marked units come to over all the years, against insuring every field alone.
+import ../store
+import ./words { dollars }
+
+pub view Verdict() {
+  live saved = store.alone.premiums() - store.marked.premiums()
+  live canceled = store.marked.canceled()
+  live lead = @saved - @canceled
+  live harvests = store.years.size.with_noun("harvest", "harvests")
+
+  <section class="verdict" aria-label="Verdict">
+    <h2>
+      if store.units.all(unit => unit.fields.size == 1) and @saved == 0 {
+        "Every field stands alone, so every loss is paid. Switch on a branch to see what pooling gives up."
+      } else {
+        "Over {@harvests}, pooling would have saved " <b class="saving">{dollars(@saved)}</b>
+        " in premiums and canceled " <b class="canceled">{dollars(@canceled)}</b> " in claims. "
+        if @lead == 0 {
+          "The farm breaks even."
+        } else {
+          "The farm ends "
+          <b>"{dollars(@lead.abs())} {if @lead > 0 { "ahead" } else { "behind" }}"</b> "."
+        }
+      }
+    </h2>
+    <dl class="stats">
+      <Figure title="Units" value="{store.units.size}" alone="{store.current.fields().size}"/>
+      <Figure
+        title="Premiums"
+        value={dollars(store.marked.premiums())}
+        alone={dollars(store.alone.premiums())}
+      />
+      <Figure
+        title="Payouts"
+        value={dollars(store.marked.payouts())}
+        alone={dollars(store.alone.payouts())}
+      />
+      if store.marked.worst() is some(worst) and store.alone.worst() is some(worst_alone) {
+        <Figure
+          title="Worst year’s income, {worst.year}"
+          value={dollars(worst.income())}
+          alone="{dollars(worst_alone.income())} in {worst_alone.year}"
+        />
+      }
+    </dl>
+  </section>
+}
+
+view Figure(title: Str, value: Str, alone: Str) {
+  <div><dt>{title}</dt><dd>{value}</dd><dd class="muted">"Fields alone: {alone}"</dd></div>
+}
