@@ -53,6 +53,22 @@ h2 { font-family: var(--font-heading); font-size: 1.2rem }
   background: var(--card);
 }
 
+.panel > header {
+  display: flex;
+  flex-wrap: wrap;
+  align-items: center;
+  justify-content: space-between;
+  gap: 0.25rem 1rem;
+}
+
+.legend { display: flex; flex-wrap: wrap; gap: 0.25rem 1rem; margin: 0; padding: 0; list-style: none; font-size: 0.85rem }
+.legend li { display: flex; align-items: center; gap: 0.375rem; margin: 0; color: var(--muted-foreground) }
+.legend li::before { content: ""; width: 0.875rem; height: 0.875rem; border-radius: 3px; background: var(--swatch) }
+.legend .of-paid { --swatch: var(--paid) }
+.legend .of-canceled { --swatch: var(--hatching) }
+.legend .of-surplus { --swatch: var(--surplus) }
+.legend .of-premium::before { height: 0; border-top: 2px dashed var(--foreground); border-radius: 0 }
+
 @media (max-width: 60rem) {
   .page { grid-template-columns: minmax(0, 1fr); padding-inline: 0.75rem }
   .panel { padding-inline: 0.75rem }

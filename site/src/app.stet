@@ -3,6 +3,7 @@ import site
 import widgets/toasts
 import ./views/outline_panel { OutlinePanel }
 import ./views/verdict { Verdict }
+import ./views/year_chart { YearChart }
 
 const config = site.Config { base: "./" }
 
@@ -17,6 +18,7 @@ view Page() {
     <OutlinePanel/>
     <main>
       <Verdict/>
+      <YearChart/>
     </main>
     <toasts.ToastList/>
   </div>

@@ -1,5 +1,5 @@
 // How numbers are written on the page.
-import ../rules/field { Dollars }
+import ../rules/field { Dollars, Tenths }
 
 pub fn dollars(amount: Dollars) -> Text {
   if amount < 0 { "−${(-amount).with_commas()}" } else { "${amount.with_commas()}" }
@@ -7,6 +7,15 @@ pub fn dollars(amount: Dollars) -> Text {
 
 pub fn signed_dollars(amount: Dollars) -> Text {
   if amount > 0 { "+{dollars(amount)}" } else { dollars(amount) }
+}
+
+// A rounded amount for where there's little room, such as "$4.5k" or "$120k".
+pub fn short_dollars(amount: Dollars) -> Text {
+  if amount < 0 { return "−{short_dollars(-amount)}" }
+  if amount < 1000 { return "${amount}" }
+  if amount < 9950 { return "${plain(Tenths.units((amount + 50) / 100))}k" }
+  if amount < 999_500 { return "${(amount + 500) / 1000}k" }
+  "${plain(Tenths.units((amount + 50_000) / 100_000))}M"
 }
 
 // A decimal without the zeros at the end of its fraction.
@@ -20,3 +29,6 @@ pub fn plain<D: Decimal>(number: D) -> Text {
 }
 
 expect [dollars(-1200), signed_dollars(0), signed_dollars(35)] == ["−$1,200", "$0", "+$35"]
+
+expect [999, 4450, 9950, 120_499, 999_500, -2_340_000].map(amount => short_dollars(amount))
+  == ["$999", "$4.5k", "$10k", "$120k", "$1M", "−$2.3M"]

@@ -1,0 +1,45 @@
+.years { display: flex; margin-top: 0.5rem; overflow-x: auto }
+
+.year {
+  display: grid;
+  flex: 1 0 2.75rem;
+  gap: 0.25rem;
+  max-width: 9rem;
+  padding: 1.25rem 0 0.25rem;
+  border-radius: 8px;
+  text-align: center;
+  outline-offset: -2px;
+}
+
+.year:hover { background: color-mix(in srgb, var(--foreground) 4%, transparent) }
+.year[aria-pressed=true] { background: color-mix(in srgb, var(--foreground) 8%, transparent) }
+.year[aria-pressed=true] .label { color: var(--foreground); font-weight: 700 }
+
+.bar {
+  position: relative;
+  display: flex;
+  flex-direction: column-reverse;
+  align-items: center;
+  height: 5.5rem;
+  border-bottom: 1px solid var(--input);
+}
+
+.bar > * { flex: none }
+.paid, .canceled { width: 56%; transition: height 0.4s }
+.paid { background: var(--paid) }
+.canceled { background: var(--hatching) }
+
+.premium {
+  position: absolute;
+  inset-inline: 0;
+  border-top: 1px dashed var(--foreground);
+  opacity: 0.6;
+  transition: bottom 0.4s;
+}
+
+small { z-index: 1; font-size: 0.72rem; line-height: 1.4; text-shadow: 0 0 3px var(--card), 0 0 3px var(--card), 0 0 3px var(--card) }
+.label { color: var(--muted-foreground); font-size: 0.85rem }
+
+@media (prefers-reduced-motion: reduce) {
+  .bar > * { transition: none }
+}

@@ -1,0 +1,61 @@
+// A bar for each year's losses, split into what was paid and what was canceled.
+import icons { Icon }
+import ../playhead
+import ../rules/field { Dollars }
+import ../rules/replay { Season }
+import ../store
+import ./words { dollars, short_dollars }
+
+pub view YearChart() {
+  live seasons = store.marked.seasons
+  live premium = @seasons.first()?.premium else 0
+
+  // Pooling doesn't change a year's losses, so the bars keep their heights as units are switched.
+  live top = store.alone.seasons.map(season => max(season.losses(), season.premium)).max() else 0
+
+  <section class="panel" aria-labelledby="years-title">
+    <header>
+      <h2 id="years-title">"Losses, year by year"</h2>
+      <ul class="legend">
+        <li class="of-paid">"Paid"</li>
+        <li class="of-canceled">"Canceled by a surplus"</li>
+        <li class="of-premium">"Premium, {dollars(@premium)} a year"</li>
+      </ul>
+      if playhead.play.running {
+        <button class="small" on.click={playhead.play.stop()}>
+          <Icon name={icons.pause}/>"Stop"
+        </button>
+      } else {
+        <button class="small primary" on.click={playhead.play()}>
+          <Icon name={icons.play}/>"Play the years"
+        </button>
+      }
+    </header>
+    <div class="years">
+      for season in @seasons { <YearBar season={season} top={@top}/> }
+    </div>
+  </section>
+}
+
+view YearBar(season: Season, top: Dollars) {
+  live summary = "{season.year}: {dollars(season.payout)} paid, {dollars(season.canceled)} canceled"
+
+  <button
+    class="year plain"
+    aria-label={@summary}
+    aria-pressed={playhead.year == season.year}
+    on.click={playhead.show(season.year)}
+  >
+    <span class="bar">
+      <span class="paid" style.height="{percent(season.payout, top)}%"></span>
+      <span class="canceled" style.height="{percent(season.canceled, top)}%"></span>
+      if season.losses() > 0 { <small>{short_dollars(season.losses())}</small> }
+      <span class="premium" style.bottom="{percent(season.premium, top)}%"></span>
+    </span>
+    <span class="label">"{season.year}"</span>
+  </button>
+}
+
+fn percent(part: Dollars, whole: Dollars) -> F64 {
+  if whole == 0 { 0.0 } else { F64(part) * 100.0 / F64(whole) }
+}
