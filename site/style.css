@@ -47,6 +47,7 @@ h2 { font-family: var(--font-heading); font-size: 1.2rem }
 .masthead p { margin: 0; color: var(--muted-foreground) }
 
 .panel {
+  --background: var(--card);
   padding: 1rem 1.25rem;
   border: 1px solid var(--border);
   border-radius: 12px;
@@ -60,6 +61,10 @@ h2 { font-family: var(--font-heading); font-size: 1.2rem }
   justify-content: space-between;
   gap: 0.25rem 1rem;
 }
+
+.panel h2 { margin: 0 }
+.panel.stack { --gap: 0.75rem }
+.note { margin: 0; color: var(--muted-foreground); font-size: 0.85rem }
 
 .legend { display: flex; flex-wrap: wrap; gap: 0.25rem 1rem; margin: 0; padding: 0; list-style: none; font-size: 0.85rem }
 .legend li { display: flex; align-items: center; gap: 0.375rem; margin: 0; color: var(--muted-foreground) }

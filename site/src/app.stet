@@ -1,9 +1,12 @@
 import icons { Icon }
 import site
 import widgets/toasts
+import widgets/tooltips
+import ./playhead
 import ./views/outline_panel { OutlinePanel }
 import ./views/verdict { Verdict }
 import ./views/year_chart { YearChart }
+import ./views/year_panel { YearPanel }
 
 const config = site.Config { base: "./" }
 
@@ -19,7 +22,9 @@ view Page() {
     <main>
       <Verdict/>
       <YearChart/>
+      if playhead.year is some(year) { <YearPanel year={year}/> }
     </main>
     <toasts.ToastList/>
+    <tooltips.Tooltips/>
   </div>
 }

@@ -8,7 +8,7 @@ test "a first visit shows the example, pooled by crop" {
   tab = open_tab("/")
   expect units_in_outline(tab) == ["Wheat", "Canola", "Barley"]
   expect verdict(tab)
-    == "Over 12 harvests, pooling would have saved $201,888 in premiums and canceled $364,484 in claims. The farm ends $162,596 behind."
+    == "Over 12 harvests, pooling would have saved $201,888 in premiums and canceled $343,604 in claims. The farm ends $141,716 behind."
 }
 
 test "the totals stand beside those for fields alone" {

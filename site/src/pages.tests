@@ -17,3 +17,9 @@ pub fn open_small_farm() -> BrowserTab { open_farm(small_farm()) }
 pub fn verdict(tab: BrowserTab) -> Text { tab.texts(css(".verdict h2")).join("") }
 
 pub fn units_in_outline(tab: BrowserTab) -> List<Text> { tab.texts(css(".node.is-unit .name")) }
+
+// Each row of the table that has this class, with its cells joined by bars.
+pub fn table_rows(tab: BrowserTab, class: Str) -> List<Text> {
+  cells = tab.texts(css(".{class} tbody tr :is(td, th):not(:empty)"))
+  cells.chunks(tab.count(css(".{class} thead th"))).map(row => row.join(" | "))
+}

@@ -3,6 +3,7 @@ import storage
 import widgets/toasts
 import ./rules/example { example_farm }
 import ./rules/farm { Farm, Refusal }
+import ./rules/field { Id }
 import ./rules/replay { Replay }
 
 live saved = storage.slot("farm", example_farm(), from_text: Farm.from_json, to_text: Farm.to_json)
@@ -14,6 +15,11 @@ pub live marked = Replay(@units, @years)
 
 // The same years with every field insured alone, which is what pooling is measured against.
 pub live alone = Replay(@current.outline.units(Set()), @years)
+
+live titles = @current.titles()
+
+// A view can ask about a node just after it has been removed, and then gets a blank.
+pub fn title(id: Id) -> Text { @titles.get(id) else "" }
 
 // Every change to the farm goes through here. If it's refused, the person is told why.
 pub fn change(make_change: fn(edit Farm) fails Refusal) -> ignorable Bool {

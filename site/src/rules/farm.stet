@@ -78,3 +78,18 @@ pub fn Farm.from_json(text: Str) -> Farm? {
 pub fn Farm.set_pooled(edit self, id: Id, is_pooled: Bool) {
   if is_pooled { @pooled.add(id) } else { @pooled.swap_remove(id) }
 }
+
+// Names such as "Sand Ridge" come up under several crops, so a branch's title has the branches
+// above it too, as in "Wheat · Sand Ridge". A field's title is just its name.
+pub fn Farm.titles(self) -> Map<Id, Text> {
+  var titles = Map<Id, Text>()
+  titles[@outline.id()] = @name()
+  for child in @outline.children() { add_titles(edit titles, child, "") }
+
+  titles
+}
+
+fn add_titles(edit titles: Map<Id, Text>, node: Node, prefix: Str) {
+  titles[node.id()] = if node is :field(_) { node.name() } else { "{prefix}{node.name()}" }
+  for child in node.children() { add_titles(edit titles, child, "{prefix}{node.name()} · ") }
+}

@@ -33,3 +33,9 @@ test "a farm can reach each limit, but not pass it" {
   Farm { outline: nested }.check()
   expect Farm { outline: branch_of(7, "Farm", 0, [nested]) }.check() fails Refusal { .. }
 }
+
+test "a branch's title names the branches above it, but not the farm" {
+  ridge = branch_of(2, "Ridge", 0, [:field(plain_field(3, []))])
+  farm = Farm { outline: branch_of(0, "Farm", 0, [branch_of(1, "Wheat", 0, [ridge])]) }
+  expect farm.titles().values() == ["Farm", "Wheat", "Wheat · Ridge", "Field 3"]
+}

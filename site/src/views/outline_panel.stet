@@ -39,21 +39,21 @@ view RowText(row: tree_view.Row) {
 }
 
 view UnitSwitch(row: tree_view.Row) {
+  live id = id_of(row.id)
   live standing = @standings.get(row.id) else :split
 
   if @standing is not :member {
     <input
       type="checkbox"
       role="switch"
-      aria-label="Insure {row.label} as one unit"
+      aria-label="Insure {store.title(@id)} as one unit"
       checked={@standing is :unit}
-      on.change={
-        id = row.id.to_int() else return
-        store.change(farm => farm.set_pooled(id, checked))
-      }
+      on.change={store.change(farm => farm.set_pooled(@id, checked))}
     />
   }
 }
+
+fn id_of(item_id: Str) -> Id { item_id.to_int() else panic("item_of writes a number") }
 
 fn item_of(node: Node) -> tree_view.Item {
   tree_view.Item {

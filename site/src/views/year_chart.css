@@ -3,6 +3,7 @@
 .year {
   display: grid;
   flex: 1 0 2.75rem;
+  grid-template-columns: 1fr;
   gap: 0.25rem;
   max-width: 9rem;
   padding: 1.25rem 0 0.25rem;

@@ -1,0 +1,49 @@
+// One year as a cross-section of land. The ground is the guarantee, a surplus is a hill and a loss
+// is a hole. A field's width is its acres and its height is dollars an acre, so its area is
+// dollars.
+import ./field { Dollars, Field, Id, Year }
+import ./unit { Settlement, Unit }
+
+// The highest hill and the deepest hole, in dollars an acre. All years share one scale.
+pub data Scale { highest: F64, deepest: F64 }
+
+// `reach` is the plot's share of the room above or below the ground, and `canceled` is the share of
+// the plot that went into canceling, whether as a surplus or as a loss.
+pub data Plot { key id: Id, field: Field, margin: Dollars, reach: F64, canceled: F64 }
+
+// The land between two fences, which is one unit.
+pub data Paddock { key id: Id, settlement: Settlement, plots: List<Plot> }
+
+pub fn Scale.new(fields: [Field], years: [Year]) -> Scale {
+  // Starting at a dollar keeps a farm that has no hills, or no holes, from dividing by zero.
+  var scale = Scale { highest: 1.0, deepest: 1.0 }
+  for field in fields {
+    for year in years {
+      height = F64(field.margin(year)) / acres(field)
+      scale = Scale { highest: max(scale.highest, height), deepest: max(scale.deepest, -height) }
+    }
+  }
+
+  scale
+}
+
+// A unit's claim isn't assigned to its fields, so all its hills give the same share of themselves,
+// and all its holes are filled by the same share.
+pub fn Paddock.new(unit: Unit, year: Year, scale: Scale) -> Paddock {
+  settlement = unit.settle(year)
+  plots = unit.fields.map(field => {
+    margin = field.margin(year)
+    (room, total) = if margin < 0 {
+      (scale.deepest, settlement.losses)
+    } else {
+      (scale.highest, settlement.surpluses)
+    }
+
+    canceled = if total == 0 { 0.0 } else { F64(settlement.canceled) / F64(total) }
+    Plot { id: field.id, field, margin, reach: F64(margin.abs()) / acres(field) / room, canceled }
+  })
+
+  Paddock { id: unit.id, settlement, plots }
+}
+
+fn acres(field: Field) -> F64 { F64(field.acres.units) / 10.0 }

@@ -1,0 +1,84 @@
+// One year in full: a sentence, the landscape, and each unit's reckoning.
+import fields
+import extra/data_table
+import ../rules/field { Dollars, Id, Year }
+import ../rules/replay { Season, replay_year }
+import ../store
+import ./landscape { Landscape }
+import ./words { dollars }
+
+data UnitRow {
+  id: Id,
+  title: Text,
+  losses: Dollars,
+  surpluses: Dollars,
+  canceled: Dollars,
+  payout: Dollars,
+  premium: Dollars,
+}
+
+UnitRow is fields.Fields
+
+pub view YearPanel(year: Year) {
+  <section class="panel stack" aria-labelledby="year-title">
+    <header>
+      <h2 id="year-title">{headline(replay_year(store.units, year))}</h2>
+      <ul class="legend">
+        <li class="of-surplus">"Surplus"</li>
+        <li class="of-canceled">"Surplus and loss that cancel"</li>
+        <li class="of-paid">"Loss paid"</li>
+      </ul>
+    </header>
+    <Landscape year={year}/>
+    <p class="note">
+      "The ground is each field’s guarantee. Hills fill holes, but never across a fence, and insurance pays for what’s left. Width is acres, and area is dollars."
+    </p>
+    <UnitTable year={year}/>
+  </section>
+}
+
+view UnitTable(year: Year) {
+  live rows = store.units.map(unit => {
+    settlement = unit.settle(year)
+    UnitRow {
+      id: unit.id,
+      title: store.title(unit.id),
+      losses: settlement.losses,
+      surpluses: settlement.surpluses,
+      canceled: settlement.canceled,
+      payout: settlement.payout,
+      premium: unit.premium(),
+    }
+  })
+
+  live columns = [
+    data_table.column("title", "Unit"),
+    data_table.column("losses", "Losses"),
+    data_table.column("surpluses", "Surpluses"),
+    data_table.column("canceled", "Canceled"),
+    data_table.column("payout", "Payout"),
+    data_table.column("premium", "Premium"),
+  ]
+  live table = data_table.table(@rows, row => "{row.id}", @columns, is_paged: false)
+
+  <data_table.Table table={@table} label="Units in {year}" class="unit-table">
+    view cell(row, column) {
+      match column {
+        "title" => "{row.title}"
+        "losses" => "{dollars(row.losses)}"
+        "surpluses" => "{dollars(row.surpluses)}"
+        "canceled" => "{dollars(row.canceled)}"
+        "payout" => "{dollars(row.payout)}"
+        else => "{dollars(row.premium)}"
+      }
+    }
+  </data_table.Table>
+}
+
+fn headline(season: Season) -> Text {
+  (year, losses) = (season.year, dollars(season.losses()))
+  if season.losses() == 0 { return "{year}: no field fell below its guarantee" }
+  if season.canceled == 0 { return "{year}: all {losses} of losses was paid" }
+  if season.payout == 0 { return "{year}: good land canceled all {losses} of losses" }
+  "{year}: good land canceled {dollars(season.canceled)} of {losses} in losses"
+}

@@ -1,0 +1,56 @@
+import test_tabs { BrowserTab, css }
+import ../pages { open_farm, open_small_farm, table_rows }
+import ../rules/farm { Farm }
+import ../rules/field { Field }
+import ../rules/helpers { branch_of, plain_field }
+
+with test_tabs
+
+fn headline_of(tab: BrowserTab) -> Text { tab.texts(css("#year-title")).join("") }
+
+test "a year's units are reckoned in the table and on their signposts" {
+  tab = open_small_farm()
+  expect headline_of(tab) == "2020: good land canceled $5,000 of $11,000 in losses"
+  expect table_rows(tab, "unit-table") == [
+    "Wheat | $10,000 | $4,000 | $4,000 | $6,000 | $3,000",
+    "Canola | $1,000 | $9,000 | $1,000 | $0 | $3,200",
+  ]
+  expect tab.texts(css(".signpost > *"))
+    == ["Wheat", "$6,000 paid", "$4,000 canceled", "Canola", "$1,000 canceled"]
+  expect tab.texts(css(".earth small")) == ["−$10k", "+$4k", "+$9k", "−$1k"]
+}
+
+test "the headline follows the year and the units" {
+  tab = open_small_farm()
+  tab.click("Insure Small farm as one unit")
+  expect headline_of(tab) == "2020: good land canceled all $11,000 of losses"
+  tab.click("2021: $20,000 paid, $0 canceled")
+  expect headline_of(tab) == "2021: all $20,000 of losses was paid"
+}
+
+fn area(tab: BrowserTab, selector: Str) -> F64 {
+  box = tab.bounding_box(css(selector))
+  box.width * box.height
+}
+
+test "areas on the screen are in proportion to dollars" {
+  wide = Field { ..plain_field(1, [30]), acres: 300 }
+  outline = branch_of(0, "Farm", 0, [
+    :field(wide),
+    :field(plain_field(2, [55])),
+    :field(plain_field(3, [])),
+  ])
+  tab = open_farm(Farm { outline, pooled: Set.of([0]), years: [2020] })
+
+  // A $30,000 hole is half filled by all of a $15,000 hill.
+  hill = area(tab, ".plot:nth-child(2) .above .earth")
+  expect (area(tab, ".plot:nth-child(1) .below .earth") / hill - 2.0).abs() < 0.05
+  expect (area(tab, ".plot:nth-child(1) .below .canceled") / hill - 1.0).abs() < 0.05
+  expect (area(tab, ".plot:nth-child(2) .above .canceled") / hill - 1.0).abs() < 0.05
+  expect area(tab, ".plot:nth-child(1) .above .earth") == 0.0
+
+  expect tab.attribute(css(".plot:nth-child(1)"), "aria-label")
+    == "Field 1 yielded 30 against a guarantee of 40: −$30,000 on 300 acres."
+  expect tab.attribute(css(".plot:nth-child(3)"), "aria-label")
+    == "Field 3 has no yield for 2020, so it counts as meeting its guarantee."
+}
