@@ -30,7 +30,8 @@ h2 { font-family: var(--font-heading); font-size: 1.2rem }
   padding: 1rem 1.5rem 3rem;
 }
 
-.page > main { display: grid; grid-template-columns: minmax(0, 1fr); gap: 1.25rem }
+.page > main, .part { display: grid; grid-template-columns: minmax(0, 1fr); gap: 1rem }
+.page > main > * { margin: 0; padding-block: 0 }
 
 .masthead {
   grid-column: 1 / -1;

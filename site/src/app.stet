@@ -2,11 +2,8 @@ import icons { Icon }
 import site
 import widgets/toasts
 import widgets/tooltips
-import ./playhead
 import ./views/outline_panel { OutlinePanel }
-import ./views/verdict { Verdict }
-import ./views/year_chart { YearChart }
-import ./views/year_panel { YearPanel }
+import ./views/workspace { Workspace }
 
 const config = site.Config { base: "./" }
 
@@ -19,11 +16,7 @@ view Page() {
       </hgroup>
     </header>
     <OutlinePanel/>
-    <main>
-      <Verdict/>
-      <YearChart/>
-      if playhead.year is some(year) { <YearPanel year={year}/> }
-    </main>
+    <Workspace/>
     <toasts.ToastList/>
     <tooltips.Tooltips/>
   </div>

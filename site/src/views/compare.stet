@@ -1,0 +1,135 @@
+// The best plans, and every level of the outline beside them.
+import fields
+import icons { Icon }
+import extra/data_table
+import ../rules/comparison { Comparison, Plan }
+import ../rules/field { Dollars }
+import ../store
+import ./words { dollars, signed_dollars }
+
+data PlanRow {
+  position: Int,
+  title: Text,
+  units: Int,
+  premiums: Dollars,
+  payouts: Dollars,
+  net: Dollars,
+  worst: Dollars,
+}
+
+PlanRow is fields.Fields
+
+pub view Compare() {
+  live comparison = Comparison(store.current)
+  live plans = @comparison.levels
+    + [@comparison.best_return, @comparison.safest]
+    + [Plan("As marked now", store.current, store.current.pooled)]
+
+  <div class="winners">
+    <Winner
+      plan={@comparison.best_return}
+      figure={signed_dollars(@comparison.best_return.replay.net())}
+    >
+      "Payouts less premiums, over {store.years.size.with_noun("harvest", "harvests")}. No other way of marking this outline returns more."
+    </Winner>
+    if @comparison.safest.replay.worst() is some(worst) {
+      <Winner plan={@comparison.safest} figure={dollars(worst.income())}>
+        "Crop and payouts less premiums, in {worst.year}. "
+        if @comparison.is_safest_sure {
+          "No other way of marking this outline has a better worst year."
+        } else {
+          "This outline is too large to search in full, so something safer may exist."
+        }
+      </Winner>
+    }
+  </div>
+  <section class="panel stack" aria-labelledby="levels-title">
+    <h2 id="levels-title">"Every level of the outline"</h2>
+    <PlanTable plans={@plans}/>
+    <p class="note">
+      "This is hindsight. A few years can flatter any plan, and one drought or hailstorm can change the order."
+    </p>
+  </section>
+}
+
+view Winner(plan: Plan, figure: Str, children: view()) {
+  live pools = plan.unit_ids.filter(id => plan.pooled.has(id))
+  live alone = plan.unit_ids.size - @pools.size
+
+  <section class="winner panel" aria-label={plan.title}>
+    <header>
+      <h2>{plan.title}</h2>
+      <UseButton plan={plan}/>
+    </header>
+    <strong>{figure}</strong>
+    <p class="note">children()</p>
+    <ul>
+      for id in @pools {
+        <li class="badge success"><Icon name={icons.fence}/>{store.title(id)}</li>
+      }
+      if @alone > 0 {
+        <li class="badge">"{@alone.with_noun("field", "fields")} alone"</li>
+      }
+    </ul>
+  </section>
+}
+
+view UseButton(plan: Plan) {
+  if plan.unit_ids == store.units.map(unit => unit.id) {
+    <span class="in-use"><Icon name={icons.check}/>"In use"</span>
+  } else {
+    <button
+      class="small"
+      aria-label="Use {plan.title}"
+      on.click={store.change(farm => farm.pooled = plan.pooled)}
+    >
+      "Use"
+    </button>
+  }
+}
+
+view PlanTable(plans: List<Plan>) {
+  live rows = List.filled_by(plans.size, position => row_of(position, plans[position]))
+  live best_net = @rows.map(row => row.net).max()
+  live best_worst = @rows.map(row => row.worst).max()
+  live columns = [
+    data_table.column("title", "Plan"),
+    data_table.column("units", "Units"),
+    data_table.column("premiums", "Premiums"),
+    data_table.column("payouts", "Payouts"),
+    data_table.column("net", "Return"),
+    data_table.column("worst", "Worst year’s income"),
+    data_table.actions_column("Use", width: 96),
+  ]
+  live table = data_table.table(@rows, row => row.title, @columns, is_paged: false)
+
+  <data_table.Table table={@table} label="Plans" class="plan-table">
+    view cell(row, column) {
+      plan = plans.get(row.position) else return
+      match column {
+        "title" => "{row.title}"
+        "units" => "{row.units}"
+        "premiums" => "{dollars(row.premiums)}"
+        "payouts" => "{dollars(row.payouts)}"
+        "net" => <span class.best={@best_net == row.net}>{signed_dollars(row.net)}</span>
+        "worst" => {
+          <span class.best={@best_worst == row.worst}>{dollars(row.worst)}</span>
+          if plan.replay.worst() is some(worst) { <small class="muted">" in {worst.year}"</small> }
+        }
+        else => <UseButton plan={plan}/>
+      }
+    }
+  </data_table.Table>
+}
+
+fn row_of(position: Int, plan: Plan) -> PlanRow {
+  PlanRow {
+    position,
+    title: plan.title,
+    units: plan.unit_ids.size,
+    premiums: plan.replay.premiums(),
+    payouts: plan.replay.payouts(),
+    net: plan.replay.net(),
+    worst: plan.replay.worst()?.income() else 0,
+  }
+}

@@ -1,0 +1,31 @@
+import test_tabs { css, role }
+import ../pages { open_small_farm, table_rows, units_in_outline }
+
+with test_tabs
+
+test "every level is compared with the best plans and the marked one" {
+  tab = open_small_farm()
+  tab.click("Compare")
+  expect table_rows(tab, "plan-table") == [
+    "Every field alone | 4 | $24,000 | $43,000 | +$19,000 | $152,000 in 2021 | Use",
+    "By crop | 2 | $18,600 | $33,000 | +$14,400 | $153,800 in 2021 | In use",
+    "Whole farm | 1 | $12,000 | $24,000 | +$12,000 | $156,000 in 2021 | Use",
+    "Best return | 3 | $21,600 | $42,000 | +$20,400 | $152,800 in 2021 | Use",
+    "Best worst year | 1 | $12,000 | $24,000 | +$12,000 | $156,000 in 2021 | Use",
+    "As marked now | 2 | $18,600 | $33,000 | +$14,400 | $153,800 in 2021 | In use",
+  ]
+  expect tab.texts(css(".best")) == ["$156,000", "+$20,400", "$156,000"]
+  expect tab.texts(css(".winner :is(strong, li)"))
+    == ["+$20,400", "Canola", "2 fields alone", "$156,000", "Small farm"]
+}
+
+test "using a plan marks the outline that way" {
+  tab = open_small_farm()
+  tab.click("Compare")
+  tab.click(css(".winner:first-child button"))
+  expect units_in_outline(tab) == ["Hill", "Flat", "Canola"]
+  expect tab.texts(css(".winner:first-child .in-use")) == ["In use"]
+
+  tab.click("Use Whole farm")
+  expect units_in_outline(tab) == ["Small farm"]
+}
