@@ -48,7 +48,6 @@ h2 { font-family: var(--font-heading); font-size: 1.2rem }
 .masthead p { margin: 0; color: var(--muted-foreground) }
 
 .panel {
-  --background: var(--card);
   padding: 1rem 1.25rem;
   border: 1px solid var(--border);
   border-radius: 12px;
@@ -65,6 +64,8 @@ h2 { font-family: var(--font-heading); font-size: 1.2rem }
 
 .panel h2 { margin: 0 }
 .panel.stack { --gap: 0.75rem }
+.panel tr { --row-background: var(--card) }
+.panel thead th { background: var(--card) }
 .note { margin: 0; color: var(--muted-foreground); font-size: 0.85rem }
 
 .legend { display: flex; flex-wrap: wrap; gap: 0.25rem 1rem; margin: 0; padding: 0; list-style: none; font-size: 0.85rem }

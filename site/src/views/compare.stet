@@ -5,6 +5,8 @@ import extra/data_table
 import ../rules/comparison { Comparison, Plan }
 import ../rules/field { Dollars }
 import ../store
+import ./branch_table { BranchTable }
+import ./payout_table { PayoutTable }
 import ./words { dollars, signed_dollars }
 
 data PlanRow {
@@ -50,6 +52,8 @@ pub view Compare() {
       "This is hindsight. A few years can flatter any plan, and one drought or hailstorm can change the order."
     </p>
   </section>
+  <PayoutTable plans={@plans}/>
+  <BranchTable/>
 }
 
 view Winner(plan: Plan, figure: Str, children: view()) {
@@ -93,12 +97,12 @@ view PlanTable(plans: List<Plan>) {
   live best_net = @rows.map(row => row.net).max()
   live best_worst = @rows.map(row => row.worst).max()
   live columns = [
-    data_table.column("title", "Plan"),
-    data_table.column("units", "Units"),
+    data_table.column("title", "Plan", width: 180),
+    data_table.column("units", "Units", width: 70),
     data_table.column("premiums", "Premiums"),
     data_table.column("payouts", "Payouts"),
     data_table.column("net", "Return"),
-    data_table.column("worst", "Worst year’s income"),
+    data_table.column("worst", "Worst year’s income", width: 190),
     data_table.actions_column("Use", width: 96),
   ]
   live table = data_table.table(@rows, row => row.title, @columns, is_paged: false)

@@ -29,3 +29,28 @@ test "using a plan marks the outline that way" {
   tab.click("Use Whole farm")
   expect units_in_outline(tab) == ["Small farm"]
 }
+
+test "each plan's payouts are shown for every year" {
+  tab = open_small_farm()
+  tab.click("Compare")
+  expect table_rows(tab, "payout-table")[..4] == [
+    "Every field alone | $11k | $20k | $12k",
+    "By crop | $6k | $20k | $7k",
+    "Whole farm | $0 | $20k | $4k",
+    "Best return | $10k | $20k | $12k",
+  ]
+
+  // The whole farm is also the plan with the best worst year, so its bar is drawn twice.
+  third_paid = `[data-tip="$4,000 paid, $8,000 canceled"] .shares > [style="width: 33.3%;"]`
+  expect tab.count(css(third_paid)) == 2
+}
+
+test "each branch shows what it saves, what it cancels and the discount that it needs" {
+  tab = open_small_farm()
+  tab.click("Compare")
+  expect table_rows(tab, "branch-table") == [
+    "Small farm | $12,000 | $19,000 | −$7,000 | 50% | 79.2%",
+    "Wheat | $3,000 | $9,000 | −$6,000 | 25% | 75%",
+    "Canola | $2,400 | $1,000 | +$1,400 | 20% | 8.4%",
+  ]
+}

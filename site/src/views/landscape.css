@@ -2,7 +2,7 @@
 
 /* Nothing here has a gap, a border or a least width, since widths have to stay true to the acres. */
 .landscape {
-  --height: 13rem;
+  --height: 12.5rem;
   --label-room: 1.5rem;
   display: flex;
   min-width: calc(var(--fields) * 4rem);

@@ -1,7 +1,9 @@
-.verdict { display: grid; gap: 0.875rem }
+.verdict { display: grid; gap: 0.625rem }
 
-h2 { max-width: 58rem; font-size: 1.5rem; font-weight: 400; line-height: 1.35; text-wrap: pretty }
+h2 { max-width: 58rem; font-size: 1.4rem; font-weight: 400; line-height: 1.35; text-wrap: pretty }
 .saving { color: var(--primary-text) }
 .canceled { color: var(--canceled-text) }
 
 .stats { margin: 0 }
+.stats > :global(div) { gap: 0; padding: 0; border: 0 }
+dd:not(.muted) { font-size: 1.4rem }

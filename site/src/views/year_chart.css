@@ -1,6 +1,8 @@
 .years { display: flex; margin-top: 0.5rem; overflow-x: auto }
 
 .year {
+  --behind: var(--card);
+  background: var(--behind);
   display: grid;
   flex: 1 0 2.75rem;
   grid-template-columns: 1fr;
@@ -12,8 +14,8 @@
   outline-offset: -2px;
 }
 
-.year:hover { background: color-mix(in srgb, var(--foreground) 4%, transparent) }
-.year[aria-pressed=true] { background: color-mix(in srgb, var(--foreground) 8%, transparent) }
+.year:hover { --behind: color-mix(in srgb, var(--foreground) 4%, var(--card)) }
+.year[aria-pressed=true] { --behind: color-mix(in srgb, var(--canceled) 16%, var(--card)) }
 .year[aria-pressed=true] .label { color: var(--foreground); font-weight: 700 }
 
 .bar {
@@ -21,7 +23,7 @@
   display: flex;
   flex-direction: column-reverse;
   align-items: center;
-  height: 5.5rem;
+  height: 5rem;
   border-bottom: 1px solid var(--input);
 }
 
@@ -38,7 +40,7 @@
   transition: bottom 0.4s;
 }
 
-small { z-index: 1; font-size: 0.72rem; line-height: 1.4; text-shadow: 0 0 3px var(--card), 0 0 3px var(--card), 0 0 3px var(--card) }
+small { z-index: 1; font-size: 0.72rem; line-height: 1.4; padding-inline: 2px; background: var(--behind) }
 .label { color: var(--muted-foreground); font-size: 0.85rem }
 
 @media (prefers-reduced-motion: reduce) {

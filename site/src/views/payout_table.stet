@@ -1,0 +1,61 @@
+// Each plan's payout in every year, with a bar for the share of the losses that it covered.
+import fields
+import extra/data_table
+import ../rules/comparison { Plan }
+import ../rules/replay { Season }
+import ../store
+import ./words { dollars, short_dollars }
+
+data PayoutRow { position: Int, title: Text }
+PayoutRow is fields.Fields
+
+pub view PayoutTable(plans: List<Plan>) {
+  live rows =
+    List.filled_by(plans.size, position => PayoutRow { position, title: plans[position].title })
+  live columns = [data_table.column("title", "Plan", sortable: false, width: 170)]
+    + store.years.map(
+      year => data_table.column("{year}", "{year}", width: 62, numeric: true, has_data: false)
+    )
+  live table = data_table.table(@rows, row => row.title, @columns, is_paged: false)
+
+  <section class="panel stack" aria-labelledby="payouts-title">
+    <header>
+      <h2 id="payouts-title">"Payouts, year by year"</h2>
+      <ul class="legend">
+        <li class="of-paid">"Share of losses paid"</li>
+        <li class="of-canceled">"Share canceled"</li>
+      </ul>
+    </header>
+    <data_table.Table
+      table={@table}
+      label="Payouts by year"
+      cards={false}
+      class="payout-table pin-first"
+    >
+      view cell(row, column) {
+        plan = plans.get(row.position) else return
+        if plan.replay.seasons.first_where(season => "{season.year}" == column) is some(season) {
+          <Payout season={season}/>
+        } else {
+          "{row.title}"
+        }
+      }
+    </data_table.Table>
+  </section>
+}
+
+view Payout(season: Season) {
+  if season.losses() == 0 {
+    <span class="muted" data-tip="No field had a loss.">"–"</span>
+  } else {
+    <span
+      class="payout"
+      data-tip="{dollars(season.payout)} paid, {dollars(season.canceled)} canceled"
+    >
+      {short_dollars(season.payout)}
+      <span class="shares" aria-hidden="true">
+        <span style.width="{(F64(season.payout) * 100.0 / F64(season.losses())).round_to(1)}%"></span>
+      </span>
+    </span>
+  }
+}
