@@ -45,6 +45,7 @@ h2 { font-family: var(--font-heading); font-size: 1.2rem }
 .masthead hgroup { display: flex; flex-wrap: wrap; align-items: baseline; gap: 0 1rem }
 .masthead h1 { font-size: 1.5rem }
 .masthead h1 svg { margin-right: 0.5rem; color: var(--canceled) }
+.toolbar { --gap: 0.25rem }
 .masthead p { margin: 0; color: var(--muted-foreground) }
 
 .panel {

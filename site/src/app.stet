@@ -1,19 +1,46 @@
 import icons { Icon }
 import site
+import widgets/shortcuts
 import widgets/toasts
 import widgets/tooltips
+import ./store
 import ./views/outline_panel { OutlinePanel }
 import ./views/workspace { Workspace }
 
 const config = site.Config { base: "./" }
 
+type Step = undo | redo
+
+const commands: List<shortcuts.Command<Step>> = [
+  shortcuts.Command { id: :undo, label: "Undo", keys: "mod+z" },
+  shortcuts.Command { id: :redo, label: "Redo", keys: "mod+shift+z" },
+  shortcuts.Command { id: :redo, label: "Redo", keys: "mod+y" },
+]
+
 view Page() {
-  <div class="page">
+  var listener = shortcuts.Listener()
+
+  fn press(key: KeyEvent) {
+    match (@listener.press(key, commands) else return) {
+      :undo => store.step_back()
+      :redo => store.step_forward()
+    }
+  }
+
+  <div class="page" on.keydown={press(event)}>
     <header class="masthead">
       <hgroup>
         <h1><Icon name={icons.wheat}/>"Fields Insured Together"</h1>
         <p>"See when good land cancels a claim on bad land."</p>
       </hgroup>
+      <div class="row toolbar">
+        <button class="ghost" disabled={not store.can_undo} on.click={store.step_back()}>
+          <Icon name={icons.undo_2}/>"Undo"
+        </button>
+        <button class="ghost" disabled={not store.can_redo} on.click={store.step_forward()}>
+          <Icon name={icons.redo_2}/>"Redo"
+        </button>
+      </div>
     </header>
     <OutlinePanel/>
     <Workspace/>

@@ -1,5 +1,7 @@
 import test_tabs { css, open_tab }
 import ./pages { open_small_farm, units_in_outline, verdict }
+import ./rules/farm { Farm }
+import ./rules/helpers { small_farm }
 
 with test_tabs
 
@@ -42,4 +44,24 @@ test "a pooled branch takes over the units under it, which come back when it's s
 
   tab.click("Insure Small farm as one unit")
   expect units_in_outline(tab) == ["Wheat", "Canola"]
+}
+
+test "changes are undone and redone, by the buttons or the keys" {
+  tab = open_small_farm()
+  expect tab.is_disabled("Undo") and tab.is_disabled("Redo")
+  tab.click("Insure Wheat as one unit")
+  tab.click("Insure Canola as one unit")
+  tab.click("Undo")
+  expect units_in_outline(tab) == ["Hill", "Flat", "Canola"]
+  tab.press("ctrl+z")
+  expect units_in_outline(tab) == ["Wheat", "Canola"] and tab.is_disabled("Undo")
+  tab.press("ctrl+shift+z")
+  expect units_in_outline(tab) == ["Hill", "Flat", "Canola"]
+}
+
+test "another tab's change shows here, and can't be undone from here" {
+  tab = open_small_farm()
+  tab.click("Insure Wheat as one unit")
+  tab.store(:local, "farm", Farm { ..small_farm(), pooled: Set.of([10]) }.to_json())
+  expect units_in_outline(tab) == ["Small farm"] and tab.is_disabled("Undo")
 }

@@ -23,3 +23,9 @@ pub fn table_rows(tab: BrowserTab, class: Str) -> List<Text> {
   cells = tab.texts(css(".{class} tbody tr :is(td, th):not(:empty)"))
   cells.chunks(tab.count(css(".{class} thead th"))).map(row => row.join(" | "))
 }
+
+pub fn outline_row(name: Str) -> Text { css(".node .name", text: name) }
+
+pub fn saved_farm(tab: BrowserTab) -> Farm {
+  Farm.from_json(tab.stored(:local, "farm") else "") else panic("no farm is saved")
+}

@@ -1,12 +1,25 @@
 // The farm that's open, which is saved in the browser, and what follows from it.
 import storage
+import extra/undo
 import widgets/toasts
 import ./rules/example { example_farm }
 import ./rules/farm { Farm, Refusal }
 import ./rules/field { Id }
 import ./rules/replay { Replay }
 
-live saved = storage.slot("farm", example_farm(), from_text: Farm.from_json, to_text: Farm.to_json)
+var history = undo.History<Farm>.new(max_steps: 100)
+
+// Undoing past another tab's change would erase it, so that clears the history.
+live saved = storage.slot(
+  "farm",
+  example_farm(),
+  from_text: Farm.from_json,
+  to_text: Farm.to_json,
+  on.outside_change: @history.clear(),
+)
+
+pub live can_undo = @history.can_undo()
+pub live can_redo = @history.can_redo()
 
 pub live current = @saved.value
 pub live units = @current.units()
@@ -32,6 +45,20 @@ pub fn change(make_change: fn(edit Farm) fails Refusal) -> ignorable Bool {
     return false
   }
 
-  @saved.set(next)
+  if next != @current {
+    @history.record(@current)
+    @saved.set(next)
+  }
+
   true
+}
+
+pub fn step_back() {
+  var farm = copy @current
+  if @history.undo(edit farm) { @saved.set(farm) }
+}
+
+pub fn step_forward() {
+  var farm = copy @current
+  if @history.redo(edit farm) { @saved.set(farm) }
 }

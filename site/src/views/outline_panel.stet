@@ -1,6 +1,9 @@
 // The outline, with a switch on each branch that makes it one unit.
 import icons { Icon }
 import extra/tree_view
+import extra/tree_view/movable
+import extra/viewers/trees
+import ../rules/editing
 import ../rules/field { Id }
 import ../rules/outline { Node }
 import ../store
@@ -12,19 +15,22 @@ type Standing = unit | member | split
 live standings = find_standings(store.current.outline, store.current.pooled, false)
 
 pub view OutlinePanel() {
-  live items = [item_of(store.current.outline)]
+  live content = trees.from_items([item_of(store.current.outline)])
+  live tree = tree_view.tree(@content, selects_branches: true)
 
   <aside class="outline panel" aria-labelledby="outline-title">
     <header>
       <h2 id="outline-title">"Outline"</h2>
-      <p class="muted">"Switch on a branch to insure its fields as one unit."</p>
+      <p class="muted">
+        "Switch on a branch to insure its fields as one unit. Drag rows to regroup them."
+      </p>
     </header>
-    <tree_view.Tree items={@items} label="Fields and branches" selects_branches>
+    <movable.Movable tree={@tree} label="Fields and branches" on.move={move_row(value)}>
       view text(row) { <RowText row={row}/> }
       view buttons(row) {
         if row.is_open is not none { <UnitSwitch row={row}/> }
       }
-    </tree_view.Tree>
+    </movable.Movable>
   </aside>
 }
 
@@ -51,6 +57,14 @@ view UnitSwitch(row: tree_view.Row) {
       on.change={store.change(farm => farm.set_pooled(@id, checked))}
     />
   }
+}
+
+// A row that's dropped outside the farm goes at the farm's end.
+fn move_row(move: movable.Move) {
+  store.change(farm => {
+    parent = move.parent.map(id => id_of(id)) else farm.outline.id()
+    editing.move(edit farm, id_of(move.id), parent, move.before.map(id => id_of(id)))
+  })
 }
 
 fn id_of(item_id: Str) -> Id { item_id.to_int() else panic("item_of writes a number") }
