@@ -69,6 +69,8 @@ h2 { font-family: var(--font-heading); font-size: 1.2rem }
 .panel thead th { background: var(--card) }
 .note { margin: 0; color: var(--muted-foreground); font-size: 0.85rem }
 
+.pair { display: grid; grid-template-columns: repeat(2, minmax(0, 1fr)); gap: 0.75rem 1rem; align-items: start }
+
 .legend { display: flex; flex-wrap: wrap; gap: 0.25rem 1rem; margin: 0; padding: 0; list-style: none; font-size: 0.85rem }
 .legend li { display: flex; align-items: center; gap: 0.375rem; margin: 0; color: var(--muted-foreground) }
 .legend li::before { content: ""; width: 0.875rem; height: 0.875rem; border-radius: 3px; background: var(--swatch) }

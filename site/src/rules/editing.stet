@@ -69,3 +69,11 @@ pub fn move(edit farm: Farm, id: Id, parent: Id, before: Id?) {
   splice(edit farm, id, [])
   insert(edit farm, node, parent, before: before)
 }
+
+// The branch that something new should go in while this node is selected: itself, or a field's own.
+pub fn nearest_branch(farm: Farm, id: Id) -> Id {
+  places = farm.outline.places()
+  at = places.find_where(place => place.id == id) else return farm.outline.id()
+  if places[at].is_branch { return id }
+  places[..at].last_where(place => place.depth < places[at].depth)?.id else farm.outline.id()
+}

@@ -36,3 +36,7 @@ test "no moves lose or repeat a field" (seed: u32, moves: List<(SmallId, SmallId
     expect farm.fields().sorted_by(field => field.id) == fields
   }
 }
+
+test "something new goes in the selected branch, or beside the selected field" {
+  expect [12, 2, 4, 99].map(id => nearest_branch(small_farm(), id)) == [12, 11, 12, 10]
+}

@@ -5,8 +5,11 @@ import extra/tree_view/movable
 import extra/viewers/trees
 import ../rules/editing
 import ../rules/field { Id }
-import ../rules/outline { Node }
+import ../rules/outline { Branch, Node }
+import ../selection
 import ../store
+import ./field_dialog { AddFieldDialog }
+import ./inspector { Inspector }
 import ./words { plain }
 
 // How a row of the outline stands to the units. A branch is `split` if its fields are in several.
@@ -16,7 +19,14 @@ live standings = find_standings(store.current.outline, store.current.pooled, fal
 
 pub view OutlinePanel() {
   live content = trees.from_items([item_of(store.current.outline)])
-  live tree = tree_view.tree(@content, selects_branches: true)
+  live selected = selection.node.map(node => "{node.id()}")
+  live tree = tree_view.tree(
+    @content,
+    selected: @selected,
+    selects_branches: true,
+    on.select: selection.select(id_of(value)),
+  )
+  var is_adding = false
 
   <aside class="outline panel" aria-labelledby="outline-title">
     <header>
@@ -25,12 +35,20 @@ pub view OutlinePanel() {
         "Switch on a branch to insure its fields as one unit. Drag rows to regroup them."
       </p>
     </header>
+    <div class="row toolbar">
+      <button class="small" on.click={@is_adding = true}>
+        <Icon name={icons.plus}/>"Add field"
+      </button>
+      <button class="small" on.click={add_branch()}><Icon name={icons.plus}/>"Add branch"</button>
+    </div>
     <movable.Movable tree={@tree} label="Fields and branches" on.move={move_row(value)}>
       view text(row) { <RowText row={row}/> }
       view buttons(row) {
         if row.is_open is not none { <UnitSwitch row={row}/> }
       }
     </movable.Movable>
+    <Inspector/>
+    if @is_adding { <AddFieldDialog on.close={@is_adding = false}/> }
   </aside>
 }
 
@@ -56,6 +74,15 @@ view UnitSwitch(row: tree_view.Row) {
       checked={@standing is :unit}
       on.change={store.change(farm => farm.set_pooled(@id, checked))}
     />
+  }
+}
+
+fn add_branch() {
+  id = store.current.next_id()
+  branch = Branch { id, name: "New branch" }
+  if store.change(farm => editing.insert(edit farm, :branch(branch), selection.branch_id)) {
+    selection.select(id)
+    Window.focus("branch-name")
   }
 }
 

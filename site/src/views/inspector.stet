@@ -1,0 +1,94 @@
+// The controls for the selected row, under the outline.
+import icons { Icon }
+import widgets/toasts
+import ../rules/editing
+import ../rules/field { Field, Id, Name }
+import ../rules/outline { Branch }
+import ../rules/tradeoff { tradeoffs }
+import ../rules/unit { Percent }
+import ../selection
+import ../store
+import ./field_dialog { EditFieldDialog }
+import ./words { plain }
+
+pub view Inspector() {
+  <div class="inspector">
+    match selection.node {
+      some(:branch(branch)) => <BranchControls key={branch.id} branch={branch}/>
+      some(:field(field)) => <FieldControls key={field.id} field={field}/>
+      none => <p class="note">
+        "Select a branch to name it and set its discount, or a field to change it."
+      </p>
+    }
+  </div>
+}
+
+view BranchControls(branch: Branch) {
+  fn rename(text: Str) {
+    name = Name.of(text.trim()) else return toasts.show("A branch needs a name.", kind: :warning)
+    store.change(farm => editing.change_branch(edit farm, branch.id, it => it.name = name))
+  }
+
+  fn set_discount(discount: Percent) {
+    store.change(farm => editing.change_branch(edit farm, branch.id, it => it.discount = discount))
+  }
+
+  <div class="fields">
+    <label>
+      "Branch name" <input id="branch-name" value="{branch.name}" on.change={rename(value)}/>
+    </label>
+    <label>
+      "Discount, %"
+      <input inputmode="decimal" value={branch.discount} on.change={set_discount(value)}/>
+    </label>
+  </div>
+  <div class="row">
+    <p class="note">{break_even_note(branch)}</p>
+    if branch.id != store.current.outline.id() {
+      <button
+        class="small ghost end"
+        data-tip="What’s in it moves up a level."
+        on.click={remove(branch.id)}
+      >
+        <Icon name={icons.ungroup}/>"Ungroup"
+      </button>
+    }
+  </div>
+}
+
+view FieldControls(field: Field) {
+  var is_editing = false
+
+  <p class="note">
+    <b>{field.name}</b>
+    ": {field.crop} at {field.location}, guaranteed {plain(field.guarantee)} bu/ac at ${plain(field.price)}."
+  </p>
+  <div class="row">
+    <button class="small" on.click={@is_editing = true}>
+      <Icon name={icons.pencil}/>"Edit field"
+    </button>
+    <button class="small ghost end" on.click={remove(field.id)}>
+      <Icon name={icons.trash_2}/>"Remove field"
+    </button>
+  </div>
+  if @is_editing {
+    <EditFieldDialog field={field} on.close={@is_editing = false}/>
+  }
+}
+
+fn remove(id: Id) {
+  title = store.title(id)
+  if store.change(farm => editing.remove(edit farm, id)) {
+    selection.select(none)
+    toasts.show("Removed {title}. Undo brings it back.")
+  }
+}
+
+fn break_even_note(branch: Branch) -> Text {
+  tradeoff =
+    tradeoffs(:branch(branch), store.years).first() else return "Drag fields in, or add one."
+  if store.years.is_empty() { return "" }
+  if tradeoff.canceled == 0 { return "As one unit, it cancels no claims." }
+  needed = tradeoff.break_even else return "No discount covers what it cancels."
+  "It breaks even at {plain(needed)}% off."
+}

@@ -1,0 +1,82 @@
+import test_tabs { BrowserTab, css }
+import ../pages { open_small_farm, outline_row, saved_farm, verdict }
+import ../rules/helpers { sketch, small_farm }
+
+with test_tabs
+
+fn enter(tab: BrowserTab, label: Str, text: Str) {
+  tab.type(label, text)
+  tab.press("enter")
+}
+
+test "at the discount that it needs, a branch breaks even" {
+  tab = open_small_farm()
+  tab.click("Insure Canola as one unit")
+  tab.click(outline_row("Wheat"))
+  expect tab.is_visible("It breaks even at 75% off.")
+  enter(tab, "Discount, %", "75")
+  expect verdict(tab).ends_with("The farm breaks even.")
+}
+
+test "a discount over 100 or a blank name changes nothing" {
+  tab = open_small_farm()
+  tab.click(outline_row("Wheat"))
+  enter(tab, "Discount, %", "120")
+  enter(tab, "Branch name", "  ")
+  expect tab.is_visible("A branch needs a name.") and tab.value("Branch name") == "Wheat"
+  expect saved_farm(tab) == small_farm()
+}
+
+test "a name that's typed goes to its own branch, though another is clicked next" {
+  tab = open_small_farm()
+  tab.click(outline_row("Wheat"))
+  tab.type("Branch name", "Durum")
+  tab.click(outline_row("Canola"))
+  expect sketch(saved_farm(tab).outline) == "Small farm(Durum(Hill Flat) Canola(Creek Slough))"
+  expect tab.value("Branch name") == "Canola"
+}
+
+test "a new branch is ready to name, and ungrouping keeps a branch's fields" {
+  tab = open_small_farm()
+  tab.click(outline_row("Hill"))
+  tab.click("Add branch")
+  expect tab.is_focused("Branch name")
+  enter(tab, "Branch name", "Ridge")
+  tab.click(outline_row("Wheat"))
+  tab.click("Ungroup")
+  expect sketch(saved_farm(tab).outline) == "Small farm(Hill Flat Ridge() Canola(Creek Slough))"
+
+  tab.click(outline_row("Small farm"))
+  expect not tab.is_visible("Ungroup")
+}
+
+test "a new field starts with its neighbor's details, and needs a name and acres" {
+  tab = open_small_farm()
+  tab.click(outline_row("Canola"))
+  tab.click("Add field")
+  expect tab.value("Crop") == "Canola" and tab.value("Price, $/bu") == "10"
+  tab.type("Acres", "0")
+  tab.click("Save field")
+  expect saved_farm(tab) == small_farm()
+
+  tab.type("Name", " Bench ")
+  tab.type("Acres", "50")
+  tab.click("Save field")
+  expect sketch(saved_farm(tab).outline)
+    == "Small farm(Wheat(Hill Flat) Canola(Creek Slough Bench))"
+  expect tab.texts(css(".stats dd"))[2] == "$21,000"
+}
+
+test "editing a field keeps its yields, and a removed one comes back with Undo" {
+  tab = open_small_farm()
+  tab.click(outline_row("Hill"))
+  tab.click("Edit field")
+  tab.type("Guarantee, bu/ac", "50")
+  tab.click("Save field")
+  expect tab.texts(css(".earth small"))[0] == "−$20k"
+
+  tab.click("Remove field")
+  expect tab.texts(css(".plot .name")) == ["Flat", "Creek", "Slough"]
+  tab.click("Undo")
+  expect tab.texts(css(".earth small"))[0] == "−$20k"
+}
