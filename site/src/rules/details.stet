@@ -17,7 +17,7 @@ pub data Details {
 pub Details is csv.Csv { name as "field" }
 pub Details is fields.Fields
 
-pub fn Details.to_field(self, id: Id, yields: Map<Year, Yield>) -> Field {
+pub fn Details.to_field(self, id: Id, take yields: Map<Year, Yield>) -> Field {
   Field {
     id,
     name: @name.trim(),
@@ -28,5 +28,17 @@ pub fn Details.to_field(self, id: Id, yields: Map<Year, Yield>) -> Field {
     price: @price,
     premium: @premium,
     yields,
+  }
+}
+
+pub fn Details.from_field(field: Field) -> Details {
+  Details {
+    name: field.name,
+    crop: field.crop,
+    location: field.location,
+    acres: field.acres,
+    guarantee: field.guarantee,
+    price: field.price,
+    premium: field.premium,
   }
 }

@@ -1,9 +1,10 @@
 // Changes to a farm's outline. Each finds its node by id, and is refused if that has gone.
+import ./details { Details }
 import ./farm { Farm, Refusal }
 import ./field { Field, Id }
 import ./outline { Branch, Node }
 
-fn gone() -> Refusal { Refusal { reason: "That’s no longer in the outline." } }
+pub fn gone() -> Refusal { Refusal { reason: "That’s no longer part of the farm." } }
 
 pub fn find(node: Node, id: Id) -> Node? {
   if node.id() == id { return node }
@@ -44,7 +45,16 @@ fn splice(edit farm: Farm, id: Id, replacements: [Node]) {
   if not was_found { fail gone() }
 }
 
-pub fn replace_field(edit farm: Farm, field: Field) { splice(edit farm, field.id, [:field(field)]) }
+pub fn change_field(edit farm: Farm, id: Id, change: fn(edit Field)) {
+  some(:field(found)) = find(farm.outline, id) else fail gone()
+  var field = copy found
+  change(edit field)
+  splice(edit farm, id, [:field(field)])
+}
+
+pub fn set_details(edit farm: Farm, id: Id, details: Details) {
+  change_field(edit farm, id, field => field = details.to_field(id, field.yields))
+}
 
 // Adds a node to a branch, just before one of its children, or else last.
 pub fn insert(edit farm: Farm, node: Node, parent: Id, before: Id? = none) {

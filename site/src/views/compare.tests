@@ -1,4 +1,4 @@
-import test_tabs { css, role }
+import test_tabs { css }
 import ../pages { open_small_farm, table_rows, units_in_outline }
 
 with test_tabs

@@ -1,18 +1,18 @@
-// The form for a new field, or for changing one.
+// The form for a new field.
 import text_search
 import widgets/combobox
 import widgets/dialog
 import ../rules/arrange { Trait }
 import ../rules/details { Details }
 import ../rules/editing
-import ../rules/field { Field }
 import ../selection
 import ../store
 import ./words { plain }
 
 pub view AddFieldDialog(on.close) {
-  // Fields in one branch tend to share a crop and a price, so the form starts with a neighbor's.
   var parent = selection.branch_id
+
+  // Fields in one branch tend to share a crop and a price, so the form starts with a neighbor's.
   var neighbor = editing.find(store.current.outline, selection.branch_id)?.fields().last()
 
   fn add(details: Details) {
@@ -25,52 +25,30 @@ pub view AddFieldDialog(on.close) {
     }
   }
 
-  <FieldForm
-    title="Add a field to {store.title(@parent)}"
-    name=""
-    start={@neighbor}
-    on.save={add(value)}
-    on.close={on.close()}
-  />
-}
-
-pub view EditFieldDialog(field: Field, on.close) {
-  fn save(details: Details) {
-    if store.change(
-      farm => editing.replace_field(edit farm, details.to_field(field.id, field.yields))
-    ) {
-      on.close()
-    }
-  }
-
-  <FieldForm
-    title="Edit {field.name}"
-    name={field.name}
-    start={field}
-    on.save={save(value)}
-    on.close={on.close()}
-  />
-}
-
-// A click outside doesn't close it, since that would lose a half-filled form.
-view FieldForm(title: Str, name: Str, start: Field?, on.save: Details, on.close) {
-  <dialog.AlertDialog aria-label={title} on.close={on.close()}>
-    <h2>{title}</h2>
-    <form on.submit={on.save(form)}>
-      <label>"Name" <input name="name" value={name} autofocus/></label>
+  // A click outside doesn't close it, since that would lose a half-filled form.
+  <dialog.AlertDialog aria-label="Add a field" on.close={on.close()}>
+    <h2>"Add a field to {store.title(@parent)}"</h2>
+    // allow(unchecked-edit): The neighbor's details are only suggestions, and replace nothing.
+    <form on.submit={add(form)}>
+      <label>"Name" <input name="name" autofocus/></label>
       <div class="pair">
-        <label>"Crop" <TraitInput kind={:crop} name="crop" start={start?.crop else ""}/></label>
+        <label>"Crop" <TraitInput kind={:crop} name="crop" start={@neighbor?.crop else ""}/></label>
         <label>
-          "Location" <TraitInput kind={:location} name="location" start={start?.location else ""}/>
+          "Location"
+          <TraitInput kind={:location} name="location" start={@neighbor?.location else ""}/>
         </label>
-        <Amount label="Acres" name="acres" start={start.map(it => plain(it.acres))}/>
+        <Amount label="Acres" name="acres" start={@neighbor.map(it => plain(it.acres))}/>
         <Amount
           label="Guarantee, bu/ac"
           name="guarantee"
-          start={start.map(it => plain(it.guarantee))}
+          start={@neighbor.map(it => plain(it.guarantee))}
         />
-        <Amount label="Price, $/bu" name="price" start={start.map(it => plain(it.price))}/>
-        <Amount label="Premium, $/ac" name="premium" start={start.map(it => plain(it.premium))}/>
+        <Amount label="Price, $/bu" name="price" start={@neighbor.map(it => plain(it.price))}/>
+        <Amount
+          label="Premium, $/ac"
+          name="premium"
+          start={@neighbor.map(it => plain(it.premium))}
+        />
       </div>
       <p class="note">
         "Give the premium for insuring this field alone, before any discount. Pounds or tonnes work in place of bushels, if the price and the yields use them too."

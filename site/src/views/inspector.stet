@@ -1,6 +1,7 @@
 // The controls for the selected row, under the outline.
 import icons { Icon }
 import widgets/toasts
+import ../navigation
 import ../rules/editing
 import ../rules/field { Field, Id, Name }
 import ../rules/outline { Branch }
@@ -8,8 +9,7 @@ import ../rules/tradeoff { tradeoffs }
 import ../rules/unit { Percent }
 import ../selection
 import ../store
-import ./field_dialog { EditFieldDialog }
-import ./words { plain }
+import ./words { plain, unit_price }
 
 pub view Inspector() {
   <div class="inspector">
@@ -17,7 +17,7 @@ pub view Inspector() {
       some(:branch(branch)) => <BranchControls key={branch.id} branch={branch}/>
       some(:field(field)) => <FieldControls key={field.id} field={field}/>
       none => <p class="note">
-        "Select a branch to name it and set its discount, or a field to change it."
+        "Select a branch to name it and set its discount, or a field to see its details."
       </p>
     }
   </div>
@@ -57,23 +57,18 @@ view BranchControls(branch: Branch) {
 }
 
 view FieldControls(field: Field) {
-  var is_editing = false
-
   <p class="note">
     <b>{field.name}</b>
-    ": {field.crop} at {field.location}, guaranteed {plain(field.guarantee)} bu/ac at ${plain(field.price)}."
+    ": {field.crop} at {field.location}, guaranteed {plain(field.guarantee)} bu/ac at {unit_price(field.price)}."
   </p>
   <div class="row">
-    <button class="small" on.click={@is_editing = true}>
-      <Icon name={icons.pencil}/>"Edit field"
+    <button class="small" on.click={navigation.show(:fields)}>
+      <Icon name={icons.pencil}/>"Edit fields"
     </button>
     <button class="small ghost end" on.click={remove(field.id)}>
       <Icon name={icons.trash_2}/>"Remove field"
     </button>
   </div>
-  if @is_editing {
-    <EditFieldDialog field={field} on.close={@is_editing = false}/>
-  }
 }
 
 fn remove(id: Id) {

@@ -67,16 +67,12 @@ test "a new field starts with its neighbor's details, and needs a name and acres
   expect tab.texts(css(".stats dd"))[2] == "$21,000"
 }
 
-test "editing a field keeps its yields, and a removed one comes back with Undo" {
+test "a removed field comes back with Undo" {
   tab = open_small_farm()
   tab.click(outline_row("Hill"))
-  tab.click("Edit field")
-  tab.type("Guarantee, bu/ac", "50")
-  tab.click("Save field")
-  expect tab.texts(css(".earth small"))[0] == "−$20k"
-
+  expect tab.is_visible("Hill: Wheat at Home, guaranteed 40 bu/ac at $10.00.")
   tab.click("Remove field")
   expect tab.texts(css(".plot .name")) == ["Flat", "Creek", "Slough"]
   tab.click("Undo")
-  expect tab.texts(css(".earth small"))[0] == "−$20k"
+  expect saved_farm(tab) == small_farm()
 }

@@ -1,5 +1,5 @@
 // How numbers are written on the page.
-import ../rules/field { Dollars, Tenths }
+import ../rules/field { Dollars, Price, Tenths }
 
 pub fn dollars(amount: Dollars) -> Text {
   if amount < 0 { "−${(-amount).with_commas()}" } else { "${amount.with_commas()}" }
@@ -16,6 +16,12 @@ pub fn short_dollars(amount: Dollars) -> Text {
   if amount < 9950 { return "${plain(Tenths.units((amount + 50) / 100))}k" }
   if amount < 999_500 { return "${(amount + 500) / 1000}k" }
   "${plain(Tenths.units((amount + 50_000) / 100_000))}M"
+}
+
+// Shows a tenth of a cent only if the price has one.
+pub fn unit_price(price: Price) -> Text {
+  text = "${price}"
+  text.strip_suffix("0") else text
 }
 
 // A decimal without the zeros at the end of its fraction.

@@ -1,17 +1,13 @@
 // Everything beside the outline: the verdict, and a tab for each part of the job.
 import widgets/tabs
+import ../navigation { Tab }
 import ../playhead
 import ./compare { Compare }
+import ./field_grid { FieldGrid }
 import ./verdict { Verdict }
 import ./year_chart { YearChart }
 import ./year_panel { YearPanel }
-
-table Tab | label: Str {
-  replay  | "Replay"
-  compare | "Compare"
-}
-
-var tab = Tab.replay
+import ./yield_grid { YieldGrid }
 
 pub view Workspace() {
   <main>
@@ -20,18 +16,20 @@ pub view Workspace() {
       id="parts"
       aria-label="Parts"
       items={Tab.all}
-      selected={@tab}
-      on.select={@tab = value}
+      selected={navigation.tab}
+      on.select={navigation.show(value)}
     >
       view label(tab) { {tab.label} }
     </tabs.Tabs>
     <tabs.Panel id="parts" class="part">
-      match @tab {
+      match navigation.tab {
         :replay => {
           <YearChart/>
           if playhead.year is some(year) { <YearPanel year={year}/> }
         }
         :compare => <Compare/>
+        :fields => <FieldGrid/>
+        :yields => <YieldGrid/>
       }
     </tabs.Panel>
   </main>

@@ -1,0 +1,70 @@
+import test_tabs { BrowserTab, css }
+import ../pages { open_small_farm, saved_farm, verdict }
+import ../rules/helpers { small_farm }
+
+with test_tabs
+
+fn open_yields() -> BrowserTab {
+  tab = open_small_farm()
+  tab.click("Yields")
+  tab
+}
+
+fn payouts(tab: BrowserTab) -> Text { tab.texts(css(".stats dd"))[4] }
+
+test "a typed yield is replayed, and Enter goes down to the next field" {
+  tab = open_yields()
+  expect tab.value("Flat in 2022") == "28" and tab.count(css("input.short")) == 7
+  tab.type("Hill in 2020", "0")
+  tab.press("enter")
+  expect payouts(tab) == "$63,000" and tab.is_focused("Flat in 2020")
+}
+
+test "a yield that isn't a number is turned down, and the cell goes back" {
+  tab = open_yields()
+  tab.type("Hill in 2020", "-5")
+  tab.press("tab")
+  expect tab.has_text(css(".toasts"), "“-5” isn’t a yield.")
+  expect tab.value("Hill in 2020") == "30" and saved_farm(tab) == small_farm()
+}
+
+test "a pasted block goes down and across, as one step" {
+  tab = open_yields()
+  tab.paste("Creek in 2021", "1\t2.5\r\n\t4\r\n")
+  expect [
+    "Creek in 2020", "Creek in 2021", "Creek in 2022", "Slough in 2021", "Slough in 2022",
+  ].map(cell => tab.value(cell)) == ["49", "1", "2.5", "", "4"]
+  tab.click("Undo")
+  expect saved_farm(tab) == small_farm() and tab.value("Creek in 2021") == "34"
+}
+
+test "a block that's too large, or has one bad cell, changes nothing" {
+  tab = open_yields()
+  for block in ["1\t2\t3", "1\n2\n3", "1\t2\n3\thail"] { tab.paste("Creek in 2021", block) }
+  expect tab.has_text(css(".toasts"), "That doesn’t fit.")
+  expect saved_farm(tab) == small_farm()
+}
+
+test "a new year is replayed once it has a yield, and can't be added twice" {
+  tab = open_yields()
+  tab.type("Year to add", "2019")
+  tab.click("Add year")
+  tab.type("Year to add", "2019")
+  tab.click("Add year")
+  expect tab.is_visible("2019 is already there.")
+  expect saved_farm(tab).years == [2019, 2020, 2021, 2022]
+  expect verdict(tab).starts_with("Over 3 harvests")
+
+  tab.type("Hill in 2019", "35")
+  tab.press("enter")
+  expect verdict(tab).starts_with("Over 4 harvests") and payouts(tab) == "$38,000"
+}
+
+test "a removed year takes its yields with it" {
+  tab = open_yields()
+  tab.click("Remove a year")
+  tab.click("Remove 2022")
+  expect payouts(tab) == "$26,000"
+  tab.click("Add year")
+  expect tab.value("Hill in 2022") == ""
+}
