@@ -3,7 +3,10 @@ import site
 import widgets/shortcuts
 import widgets/toasts
 import widgets/tooltips
+import ./navigation
 import ./store
+import ./views/arrange_dialog { ArrangeDialog }
+import ./views/field_dialog { AddFieldDialog }
 import ./views/outline_panel { OutlinePanel }
 import ./views/workspace { Workspace }
 
@@ -44,6 +47,11 @@ view Page() {
     </header>
     <OutlinePanel/>
     <Workspace/>
+    match navigation.dialog {
+      some(:add_field) => <AddFieldDialog on.close={navigation.close_dialog()}/>
+      some(:arrange) => <ArrangeDialog on.close={navigation.close_dialog()}/>
+      none => {}
+    }
     <toasts.ToastList/>
     <tooltips.Tooltips/>
   </div>

@@ -1,4 +1,4 @@
-// The tab that's open beside the outline.
+// The tab and the dialog that are open.
 
 pub table Tab | label: Str {
   replay      | "Replay"
@@ -7,6 +7,11 @@ pub table Tab | label: Str {
   yields      | "Yields"
 }
 
+pub type Dialog = add_field | arrange
+
 pub var tab = Tab.replay
+pub var dialog: Dialog? = none
 
 pub fn show(tab: Tab) { @tab = tab }
+pub fn open(dialog: Dialog) { @dialog = dialog }
+pub fn close_dialog() { @dialog = none }

@@ -3,12 +3,12 @@ import icons { Icon }
 import extra/tree_view
 import extra/tree_view/movable
 import extra/viewers/trees
+import ../navigation
 import ../rules/editing
 import ../rules/field { Id }
 import ../rules/outline { Branch, Node }
 import ../selection
 import ../store
-import ./field_dialog { AddFieldDialog }
 import ./inspector { Inspector }
 import ./words { plain }
 
@@ -26,7 +26,6 @@ pub view OutlinePanel() {
     selects_branches: true,
     on.select: selection.select(id_of(value)),
   )
-  var is_adding = false
 
   <aside class="outline panel" aria-labelledby="outline-title">
     <header>
@@ -36,10 +35,17 @@ pub view OutlinePanel() {
       </p>
     </header>
     <div class="row toolbar">
-      <button class="small" on.click={@is_adding = true}>
+      <button class="small" on.click={navigation.open(:add_field)}>
         <Icon name={icons.plus}/>"Add field"
       </button>
       <button class="small" on.click={add_branch()}><Icon name={icons.plus}/>"Add branch"</button>
+      <button
+        class="small"
+        disabled={store.current.fields().is_empty()}
+        on.click={navigation.open(:arrange)}
+      >
+        <Icon name={icons.list_tree}/>"Arrange"
+      </button>
     </div>
     <movable.Movable tree={@tree} label="Fields and branches" on.move={move_row(value)}>
       view text(row) { <RowText row={row}/> }
@@ -48,7 +54,6 @@ pub view OutlinePanel() {
       }
     </movable.Movable>
     <Inspector/>
-    if @is_adding { <AddFieldDialog on.close={@is_adding = false}/> }
   </aside>
 }
 

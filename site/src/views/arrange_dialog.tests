@@ -1,0 +1,27 @@
+import test_tabs
+import ../pages { open_small_farm, saved_farm, table_rows, units_in_outline }
+import ../rules/helpers { small_farm }
+
+with test_tabs
+
+test "arranging by location makes each location a unit, at the discount that's given" {
+  tab = open_small_farm()
+  tab.click("Arrange")
+  tab.type("Order", "By location, then by crop")
+  tab.type("Discount for a whole location, %", "10")
+  tab.click("Arrange fields")
+  expect table_rows(tab, "unit-table")
+    == ["Home | $11,000 | $0 | $0 | $11,000 | $3,600", "River | $0 | $13,000 | $0 | $0 | $3,600"]
+
+  tab.click("Undo")
+  expect units_in_outline(tab) == ["Wheat", "Canola"]
+}
+
+test "a bad discount, or Cancel, leaves the outline alone" {
+  tab = open_small_farm()
+  tab.click("Arrange")
+  tab.type("Discount for a whole crop, %", "101")
+  tab.click("Arrange fields")
+  tab.click("Cancel")
+  expect saved_farm(tab) == small_farm()
+}
