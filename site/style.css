@@ -31,22 +31,9 @@ h2 { font-family: var(--font-heading); font-size: 1.2rem }
 }
 
 .page > main, .part { display: grid; grid-template-columns: minmax(0, 1fr); gap: 1rem }
-.page > main > * { margin: 0; padding-block: 0 }
+.page > main > [role] { margin: 0; padding-block: 0 }
 
-.masthead {
-  grid-column: 1 / -1;
-  display: flex;
-  flex-wrap: wrap;
-  align-items: center;
-  justify-content: space-between;
-  gap: 0.5rem 1rem;
-}
-
-.masthead hgroup { display: flex; flex-wrap: wrap; align-items: baseline; gap: 0 1rem }
-.masthead h1 { font-size: 1.5rem }
-.masthead h1 svg { margin-right: 0.5rem; color: var(--canceled) }
 .toolbar { --gap: 0.25rem }
-.masthead p { margin: 0; color: var(--muted-foreground) }
 
 .panel {
   padding: 1rem 1.25rem;
@@ -63,6 +50,7 @@ h2 { font-family: var(--font-heading); font-size: 1.2rem }
   gap: 0.25rem 1rem;
 }
 
+.panel.empty { gap: 0.75rem; padding-block: 4rem }
 .panel h2 { margin: 0 }
 .panel.stack { --gap: 0.75rem }
 .panel tr { --row-background: var(--card) }

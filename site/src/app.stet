@@ -1,5 +1,5 @@
-import icons { Icon }
 import site
+import widgets/dialog
 import widgets/shortcuts
 import widgets/toasts
 import widgets/tooltips
@@ -7,6 +7,7 @@ import ./navigation
 import ./store
 import ./views/arrange_dialog { ArrangeDialog }
 import ./views/field_dialog { AddFieldDialog }
+import ./views/masthead { Masthead }
 import ./views/outline_panel { OutlinePanel }
 import ./views/workspace { Workspace }
 
@@ -31,20 +32,7 @@ view Page() {
   }
 
   <div class="page" on.keydown={press(event)}>
-    <header class="masthead">
-      <hgroup>
-        <h1><Icon name={icons.wheat}/>"Fields Insured Together"</h1>
-        <p>"See when good land cancels a claim on bad land."</p>
-      </hgroup>
-      <div class="row toolbar">
-        <button class="ghost" disabled={not store.can_undo} on.click={store.step_back()}>
-          <Icon name={icons.undo_2}/>"Undo"
-        </button>
-        <button class="ghost" disabled={not store.can_redo} on.click={store.step_forward()}>
-          <Icon name={icons.redo_2}/>"Redo"
-        </button>
-      </div>
-    </header>
+    <Masthead/>
     <OutlinePanel/>
     <Workspace/>
     match navigation.dialog {
@@ -52,6 +40,7 @@ view Page() {
       some(:arrange) => <ArrangeDialog on.close={navigation.close_dialog()}/>
       none => {}
     }
+    <dialog.ConfirmDialog/>
     <toasts.ToastList/>
     <tooltips.Tooltips/>
   </div>

@@ -18,6 +18,11 @@ pub fn show(year: Year) {
   @chosen = year
 }
 
+pub fn show_costliest() {
+  play.stop()
+  @chosen = store.marked.costliest()?.year
+}
+
 pub action play() {
   restart if running
 

@@ -9,8 +9,8 @@ pub view ArrangeDialog(on.close) {
   var first = Trait.crop
 
   fn arrange(outer_discount: Percent, inner_discount: Percent) {
-    arrangement = Arrangement { first: @first, outer_discount, inner_discount }
-    if store.change(farm => farm = arranged(farm, arrangement)) {
+    next = arranged(store.current, Arrangement { first: @first, outer_discount, inner_discount })
+    if store.change(farm => farm = next) {
       selection.select(none)
       on.close()
     }

@@ -6,6 +6,7 @@ pub view Verdict() {
   live saved = store.alone.premiums() - store.marked.premiums()
   live canceled = store.marked.canceled()
   live lead = @saved - @canceled
+  live missing = store.current.missing_yields()
   live harvests = store.years.size.with_noun("harvest", "harvests")
 
   <section class="verdict" aria-label="Verdict">
@@ -43,6 +44,11 @@ pub view Verdict() {
         />
       }
     </dl>
+    if @missing > 0 {
+      <p class="alert warning">
+        "The replay is missing {@missing.with_noun("yield", "yields")}. A blank counts as exactly the guarantee, so it neither makes a claim nor cancels one."
+      </p>
+    }
   </section>
 }
 

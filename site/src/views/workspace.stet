@@ -1,7 +1,10 @@
 // Everything beside the outline: the verdict, and a tab for each part of the job.
+import icons { Icon }
 import widgets/tabs
+import ../files
 import ../navigation { Tab }
 import ../playhead
+import ../store
 import ./compare { Compare }
 import ./field_grid { FieldGrid }
 import ./verdict { Verdict }
@@ -11,26 +14,60 @@ import ./yield_grid { YieldGrid }
 
 pub view Workspace() {
   <main>
-    <Verdict/>
-    <tabs.Tabs
-      id="parts"
-      aria-label="Parts"
-      items={Tab.all}
-      selected={navigation.tab}
-      on.select={navigation.show(value)}
-    >
-      view label(tab) { {tab.label} }
-    </tabs.Tabs>
-    <tabs.Panel id="parts" class="part">
-      match navigation.tab {
-        :replay => {
-          <YearChart/>
-          if playhead.year is some(year) { <YearPanel year={year}/> }
-        }
-        :compare => <Compare/>
-        :fields => <FieldGrid/>
-        :yields => <YieldGrid/>
-      }
-    </tabs.Panel>
+    if store.current.fields().is_empty() { <NoFields/> } else { <Parts/> }
   </main>
+}
+
+view Parts() {
+  <tabs.Tabs
+    id="parts"
+    aria-label="Parts"
+    items={Tab.all}
+    selected={navigation.tab}
+    on.select={navigation.show(value)}
+  >
+    view label(tab) { {tab.label} }
+  </tabs.Tabs>
+  <tabs.Panel id="parts" class="part">
+    match navigation.tab {
+      :replay | :compare if store.years.is_empty() => <NoYields/>
+      :replay => {
+        <Verdict/>
+        <YearChart/>
+        if playhead.year is some(year) { <YearPanel year={year}/> }
+      }
+      :compare => {
+        <Verdict/>
+        <Compare/>
+      }
+      :fields | :yields => {
+        if navigation.tab is :fields { <FieldGrid/> } else { <YieldGrid/> }
+
+        // The verdict goes last here, so that the cells don't move as it changes.
+        if not store.years.is_empty() { <Verdict/> }
+      }
+    }
+  </tabs.Panel>
+}
+
+view NoFields() {
+  <section class="panel empty">
+    <Icon name={icons.sprout}/>
+    <h2>"{store.current.name()} has no fields yet"</h2>
+    <p>
+      "Add them one at a time, or open a CSV file with a row for each field. Its columns are Field, Crop, Location, Acres, Guarantee, Price and Premium, and then one of yields for each year."
+    </p>
+    <div class="row">
+      <button class="primary" on.click={navigation.open(:add_field)}>"Add the first field"</button>
+      <button on.click={files.save_sheet()}>"Download a blank CSV"</button>
+    </div>
+  </section>
+}
+
+view NoYields() {
+  <section class="panel empty">
+    <Icon name={icons.tractor}/>
+    <h2>"There are no harvests to replay"</h2>
+    <button class="primary" on.click={navigation.show(:yields)}>"Enter past yields"</button>
+  </section>
 }

@@ -58,6 +58,7 @@ test "a new year is replayed once it has a yield, and can't be added twice" {
   tab.type("Hill in 2019", "35")
   tab.press("enter")
   expect verdict(tab).starts_with("Over 4 harvests") and payouts(tab) == "$38,000"
+  expect tab.has_text(css(".alert"), "The replay is missing 3 yields.")
 }
 
 test "a removed year takes its yields with it" {

@@ -1,0 +1,90 @@
+// Opening, saving and replacing the whole farm.
+import browser
+import locale
+import widgets/dialog
+import widgets/toasts
+import ./navigation
+import ./playhead
+import ./rules/example { example_farm }
+import ./rules/farm { Farm, Refusal }
+import ./rules/field { Name, Year }
+import ./rules/sheet { read_sheet, write_sheet }
+import ./selection
+import ./store
+
+const years_in_new_farm = 10
+
+// A farm at every limit takes about a tenth of this.
+const max_file_size = 2_000_000
+
+pub fn save_farm() {
+  Files.download(File([store.current.to_json()], "{store.current.name()}.json"))
+}
+
+pub fn save_sheet() {
+  Files.download(File([write_sheet(store.current)], "{store.current.name()}.csv"))
+}
+
+pub action start_new_farm() {
+  skip if running
+
+  this_year = locale.local_date(Clock.now())?.year else 2000
+  years = List.filled_by(years_in_new_farm, at => this_year - years_in_new_farm + at)
+  _ = await replace_farm(Farm.empty("New farm", years.filter_map(year => Year.of(year))))
+}
+
+pub action open_example() {
+  skip if running
+
+  _ = await replace_farm(example_farm())
+}
+
+pub action open(file: File) {
+  queue if running
+
+  name = Files.name(file)
+  (farm, is_sheet) = await read_farm(file) catch refusal {
+    toasts.show("{name} wasn’t opened. {refusal.reason}", kind: :error, duration: 15s)
+    return
+  }
+
+  // A sheet has no branches or discounts, so those are asked for next.
+  if await replace_farm(farm) and is_sheet { navigation.open(:arrange) }
+}
+
+// Also returns whether the file was a sheet, and not a saved farm.
+fn read_farm(file: File) -> (Farm, Bool) {
+  if Files.size(file) > max_file_size { fail Refusal { reason: "It’s too large to be a farm." } }
+  text = await Files.read_text(file)
+    else fail Refusal { reason: "It isn’t UTF-8 text. From a spreadsheet, save it as “CSV UTF-8”." }
+
+  if text.trim().starts_with("\{") {
+    farm = Farm.from_json(text)
+      else fail Refusal { reason: "It isn’t a farm that this page saved." }
+    return (farm, false)
+  }
+
+  (read_sheet(Name.of(Files.name(file).cut_last('.').0) else "New farm", text), true)
+}
+
+// The browser keeps only one farm, and Undo doesn't outlast a reload, so this asks first unless
+// there's nothing of the person's own to lose.
+fn replace_farm(next: Farm) -> Bool {
+  has_own_work =
+    not store.current.fields().is_empty() and store.current.outline != example_farm().outline
+  if has_own_work {
+    detail = "This browser keeps one farm at a time. To keep this one, save it to a file first."
+    if not await dialog.confirm(
+      "Replace {store.current.name()}?",
+      detail: detail,
+      accept: "Replace",
+    ) {
+      return false
+    }
+  }
+
+  if not store.change(farm => farm = next) { return false }
+  selection.select(none)
+  playhead.show_costliest()
+  true
+}

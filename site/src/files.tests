@@ -1,0 +1,88 @@
+import test_tabs { BrowserTab, css }
+import ./pages { open_small_farm, saved_farm, units_in_outline, verdict }
+import ./rules/helpers { small_farm }
+
+with test_tabs
+
+fn pick(tab: BrowserTab, item: Str) {
+  tab.click("Farm")
+  tab.click(item)
+}
+
+fn open_file(tab: BrowserTab, name: Str, bytes: [u8]) {
+  tab.add_file(name, "text/plain", bytes)
+  tab.type(css("input[type=file]"), name)
+}
+
+test "a saved farm opens again as it was" {
+  tab = open_small_farm()
+  pick(tab, "Save the farm to a file")
+  pick(tab, "Open the example")
+  tab.click("Replace")
+  expect units_in_outline(tab) == ["Wheat", "Canola", "Barley"]
+
+  file = tab.downloads()[0]
+  expect file.name == "Small farm.json"
+  open_file(tab, file.name, file.body)
+  expect saved_farm(tab) == small_farm()
+}
+
+test "an exported sheet opens with its fields, and asks how to arrange them" {
+  tab = open_small_farm()
+  pick(tab, "Export fields and yields as CSV")
+  open_file(tab, "Olsen.csv", tab.downloads()[0].body)
+  tab.click("Replace")
+  tab.click("Arrange fields")
+  expect saved_farm(tab).name() == "Olsen" and units_in_outline(tab) == ["Wheat", "Canola"]
+  expect verdict(tab).contains("saved $0 in premiums and canceled $10,000")
+}
+
+test "a file that can't be opened says why, and changes nothing" {
+  tab = open_small_farm()
+  open_file(tab, "a.json", `{"outline": 3}`)
+  open_file(tab, "b.csv", "Field,Acres\nHill,3")
+  open_file(tab, "c.xlsx", [0x50, 0x4b, 0xff, 0xfe])
+  open_file(tab, "d.csv", "x".repeat(2_000_001))
+  for reason in ["that this page saved", "no “Crop” column", "isn’t UTF-8", "too large"] {
+    expect tab.has_text(css(".toasts"), reason)
+  }
+
+  expect saved_farm(tab) == small_farm()
+}
+
+test "a new farm leads from its first field to its first replay" {
+  tab = open_small_farm()
+  pick(tab, "Start a new farm")
+  tab.click("Replace")
+  expect tab.is_visible("New farm has no fields yet") and tab.is_disabled("Arrange")
+
+  tab.click("Add the first field")
+  for (label, text) in [
+    ("Name", "North"), ("Acres", "10"), ("Guarantee, bu/ac", "30"), ("Price, $/bu", "5"),
+    ("Premium, $/ac", "7"), ("Crop", "Oats"), ("Location", "Home"),
+  ] {
+    tab.type(label, text)
+  }
+
+  tab.click("Save field")
+  tab.click("Enter past yields")
+
+  years = saved_farm(tab).years
+  expect years.size == 10
+  tab.type("North in {years[0]}", "18")
+  tab.click("Replay")
+  expect tab.is_visible("{years[0]}: all $600 of losses was paid")
+}
+
+test "a farm is replaced only after asking, and Undo brings it back" {
+  tab = open_small_farm()
+  pick(tab, "Start a new farm")
+  expect tab.is_visible("Replace Small farm?")
+  tab.click("Cancel")
+  expect saved_farm(tab) == small_farm()
+
+  pick(tab, "Start a new farm")
+  tab.click("Replace")
+  tab.click("Undo")
+  expect saved_farm(tab) == small_farm()
+}
