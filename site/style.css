@@ -65,9 +65,17 @@ h2 { font-family: var(--font-heading); font-size: 1.2rem }
 .legend .of-paid { --swatch: var(--paid) }
 .legend .of-canceled { --swatch: var(--hatching) }
 .legend .of-surplus { --swatch: var(--surplus) }
+.legend .of-ground::before { height: 2px; background: var(--foreground) }
 .legend .of-premium::before { height: 0; border-top: 2px dashed var(--foreground); border-radius: 0 }
 
 @media (max-width: 60rem) {
   .page { grid-template-columns: minmax(0, 1fr); padding-inline: 0.75rem }
   .panel { padding-inline: 0.75rem }
+}
+
+@media print {
+  html, body { background: none }
+  .page { grid-template-columns: minmax(0, 1fr); padding: 0; print-color-adjust: exact }
+  .panel { break-inside: avoid }
+  .toolbar, [role=tablist], button.small { display: none }
 }

@@ -10,13 +10,13 @@ test "a first visit shows the example, pooled by crop" {
   tab = open_tab("/")
   expect units_in_outline(tab) == ["Wheat", "Canola", "Barley"]
   expect verdict(tab)
-    == "Over 12 harvests, pooling would have saved $201,888 in premiums and canceled $343,604 in claims. The farm ends $141,716 behind."
+    == "Over 12 harvests, pooling would have saved $201,888 in premiums and canceled $343,604 in claims. That’s $141,716 worse than insuring each field alone."
 }
 
 test "the totals stand beside those for fields alone" {
   tab = open_small_farm()
   expect verdict(tab)
-    == "Over 3 harvests, pooling would have saved $5,400 in premiums and canceled $10,000 in claims. The farm ends $4,600 behind."
+    == "Over 3 harvests, pooling would have saved $5,400 in premiums and canceled $10,000 in claims. That’s $4,600 worse than insuring each field alone."
   expect tab.texts(css(".stats dt"))
     == ["Units", "Premiums", "Payouts", "Worst year’s income, 2021"]
   expect tab.texts(css(".stats dd")) == [
@@ -30,7 +30,7 @@ test "a switch splits or pools a branch, and that's saved" {
   tab.click("Insure Wheat as one unit")
   tab.reload()
   expect units_in_outline(tab) == ["Hill", "Flat", "Canola"]
-  expect verdict(tab).ends_with("The farm ends $1,400 ahead.")
+  expect verdict(tab).ends_with("That’s $1,400 better than insuring each field alone.")
 
   tab.click("Insure Canola as one unit")
   expect verdict(tab).starts_with("Every field stands alone")
@@ -64,4 +64,26 @@ test "another tab's change shows here, and can't be undone from here" {
   tab.click("Insure Wheat as one unit")
   tab.store(:local, "farm", Farm { ..small_farm(), pooled: Set.of([10]) }.to_json())
   expect units_in_outline(tab) == ["Small farm"] and tab.is_disabled("Undo")
+}
+
+test "no tab is wider than a phone" {
+  tab = open_tab("/")
+  tab.resize(390, 800)
+  for name in ["Replay", "Compare", "Fields", "Yields"] {
+    tab.click(name)
+    expect not tab.overflows_horizontally(css("html"))
+  }
+}
+
+test "a damaged save opens the example, and isn't thrown away" {
+  tab = open_small_farm()
+  tab.store(:local, "farm", "\{ damaged")
+  tab.reload()
+  tab.click("Insure Barley as one unit")
+  expect tab.stored(:local, "farm.unread") == "\{ damaged"
+}
+
+test "random clicks and typing never break the page" {
+  set_time_limit(120s)
+  open_small_farm().run_random_steps(150)
 }

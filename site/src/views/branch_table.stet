@@ -31,19 +31,19 @@ pub view BranchTable() {
   })
 
   live columns = [
-    data_table.column("title", "Branch", width: 200),
-    data_table.column("saved", "Premiums saved", width: 150),
-    data_table.column("canceled", "Claims canceled", width: 150),
-    data_table.column("gain", "Difference"),
-    data_table.column("discount", "Discount", width: 100),
-    data_table.column("break_even", "Needs", width: 200),
+    data_table.column("title", "Branch", width: 185),
+    data_table.column("saved", "Saved", width: 100),
+    data_table.column("canceled", "Canceled", width: 112),
+    data_table.column("gain", "Difference", width: 118),
+    data_table.column("discount", "Discount", width: 108),
+    data_table.column("break_even", "Needs", width: 180),
   ]
   live table = data_table.table(@rows, row => "{row.id}", @columns, is_paged: false)
 
   <section class="panel stack" aria-labelledby="branches-title">
     <h2 id="branches-title">"What each branch gives up"</h2>
     <p class="note">
-      "Each branch as one unit, against its fields alone. “Needs” is the discount at which it would have broken even."
+      "The premiums saved and the claims canceled by each branch as one unit, against its fields alone. “Needs” is the discount at which it would have broken even."
     </p>
     <data_table.Table table={@table} label="Branches" class="branch-table">
       view cell(row, column) {

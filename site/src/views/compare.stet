@@ -49,7 +49,7 @@ pub view Compare() {
     <h2 id="levels-title">"Every level of the outline"</h2>
     <PlanTable plans={@plans}/>
     <p class="note">
-      "This is hindsight. A few years can flatter any plan, and one drought or hailstorm can change the order."
+      "Return is payouts less premiums, and the worst year’s figure includes its crop. All this is hindsight: a few years can flatter any plan, and one drought or hailstorm can change the order."
     </p>
   </section>
   <PayoutTable plans={@plans}/>
@@ -97,13 +97,13 @@ view PlanTable(plans: List<Plan>) {
   live best_net = @rows.map(row => row.net).max()
   live best_worst = @rows.map(row => row.worst).max()
   live columns = [
-    data_table.column("title", "Plan", width: 180),
-    data_table.column("units", "Units", width: 70),
-    data_table.column("premiums", "Premiums"),
-    data_table.column("payouts", "Payouts"),
-    data_table.column("net", "Return"),
-    data_table.column("worst", "Worst year’s income", width: 190),
-    data_table.actions_column("Use", width: 96),
+    data_table.column("title", "Plan", width: 165),
+    data_table.column("units", "Units", width: 86),
+    data_table.column("premiums", "Premiums", width: 116),
+    data_table.column("payouts", "Payouts", width: 104),
+    data_table.column("net", "Return", width: 104),
+    data_table.column("worst", "Worst year", width: 160),
+    data_table.actions_column("Use", width: 72),
   ]
   live table = data_table.table(@rows, row => row.title, @columns, is_paged: false)
 

@@ -51,7 +51,7 @@ pub view AddFieldDialog(on.close) {
         />
       </div>
       <p class="note">
-        "Give the premium for insuring this field alone, before any discount. Pounds or tonnes work in place of bushels, if the price and the yields use them too."
+        "Give the premium for insuring this field alone, before any discount. Pounds or kilograms work in place of bushels, if the price and the yields use them too."
       </p>
       <footer>
         <button type="button" on.click={on.close()}>"Cancel"</button>

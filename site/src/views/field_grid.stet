@@ -15,12 +15,12 @@ pub view FieldGrid() {
   live rows = store.current.fields()
     .map(field => FieldRow { id: field.id, details: Details.from_field(field) })
   live columns = [
-    data_table.column("details.name", "Field", width: 160),
-    data_table.column("details.crop", "Crop", width: 110),
-    data_table.column("details.location", "Location", width: 130),
-    data_table.column("details.acres", "Acres", width: 90),
-    data_table.column("details.guarantee", "Guarantee, bu/ac", width: 160),
-    data_table.column("details.price", "Price, $/bu", width: 120),
+    data_table.column("details.name", "Field", width: 136),
+    data_table.column("details.crop", "Crop", width: 90),
+    data_table.column("details.location", "Location", width: 115),
+    data_table.column("details.acres", "Acres", width: 88),
+    data_table.column("details.guarantee", "Guarantee", width: 120),
+    data_table.column("details.price", "Price, $/bu", width: 116),
     data_table.column("details.premium", "Premium, $/ac", width: 140),
   ]
   live table = data_table.table(@rows, row => "{row.id}", @columns, is_paged: false)
@@ -29,7 +29,7 @@ pub view FieldGrid() {
   <section class="panel stack" aria-labelledby="fields-title">
     <header><h2 id="fields-title">"Fields and guarantees"</h2></header>
     <p class="note">
-      "Type into a cell, or paste a block from a spreadsheet. The premium is for insuring the field alone. Changing a crop or a location doesn’t move the field in the outline."
+      "Type into a cell, or paste a block from a spreadsheet. The guarantee is in bushels an acre, and the premium is for insuring the field alone. Changing a crop or a location doesn’t move the field in the outline."
     </p>
     <grid.Grid
       table={@table}

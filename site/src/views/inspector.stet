@@ -24,6 +24,8 @@ pub view Inspector() {
 }
 
 view BranchControls(branch: Branch) {
+  live is_farm = branch.id == store.current.outline.id()
+
   fn rename(text: Str) {
     name = Name.of(text.trim()) else return toasts.show("A branch needs a name.", kind: :warning)
     store.change(farm => editing.change_branch(edit farm, branch.id, it => it.name = name))
@@ -35,7 +37,11 @@ view BranchControls(branch: Branch) {
 
   <div class="fields">
     <label>
-      "Branch name" <input id="branch-name" value="{branch.name}" on.change={rename(value)}/>
+      if @is_farm { "Farm name" } else { "Branch name" } <input
+        id="branch-name"
+        value="{branch.name}"
+        on.change={rename(value)}
+      />
     </label>
     <label>
       "Discount, %"
@@ -44,7 +50,7 @@ view BranchControls(branch: Branch) {
   </div>
   <div class="row">
     <p class="note">{break_even_note(branch)}</p>
-    if branch.id != store.current.outline.id() {
+    if not @is_farm {
       <button
         class="small ghost end"
         data-tip="What’s in it moves up a level."

@@ -5,7 +5,7 @@
   --height: 12.5rem;
   --label-room: 1.5rem;
   display: flex;
-  min-width: calc(var(--fields) * 4rem);
+  min-width: calc(var(--fields) * 4.125rem);
 }
 
 .paddock, .plot { position: relative; display: flex; flex-direction: column; flex-basis: 0; min-width: 0 }
@@ -24,10 +24,10 @@
 
 .name {
   height: 2.5rem;
-  padding: 0.375rem 0.25rem 0;
+  padding: 0.375rem 0.125rem 0;
   overflow: hidden;
   color: var(--muted-foreground);
-  font-size: 0.75rem;
+  font-size: 0.72rem;
   line-height: 1.25;
   text-align: center;
   text-overflow: ellipsis;
@@ -62,6 +62,7 @@
 .below small { top: 100%; color: var(--loss-text) }
 
 .signpost {
+  container-type: inline-size;
   display: flex;
   flex: 1;
   flex-wrap: wrap;
@@ -69,7 +70,7 @@
   justify-content: center;
   gap: 0 0.75rem;
   min-height: 3.5rem;
-  padding: 0.5rem 0.375rem;
+  padding: 0.5rem 0.125rem;
   overflow: hidden;
   background: light-dark(#f6efdf, #241f16);
   font-size: 0.85rem;
@@ -80,6 +81,19 @@
 .signpost b { flex-basis: 100%; overflow: hidden; text-overflow: ellipsis }
 .is-paid { color: var(--paid); font-weight: 600 }
 .is-canceled { color: var(--canceled-text); font-weight: 600 }
+
+@container (max-width: 9rem) {
+  .signpost > * { font-size: 0.72rem }
+}
+
+/* A clipped amount would read as a smaller one, and the table below has them all. */
+@container (max-width: 2.75rem) {
+  .signpost > * { display: none }
+}
+
+@media print {
+  .landscape { min-width: 0 }
+}
 
 @media (prefers-reduced-motion: reduce) {
   .earth, .canceled { transition: none }

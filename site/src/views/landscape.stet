@@ -1,7 +1,6 @@
 // Draws the year that's on show as hills and holes, with a fence between units.
 import ../rules/field { Year }
 import ../rules/terrain { Paddock, Plot, Scale }
-import ../rules/unit { Settlement }
 import ../store
 import ./words { dollars, plain, short_dollars, signed_dollars }
 
@@ -18,7 +17,7 @@ pub view Landscape(year: Year) {
           <div class="plots">
             for plot in paddock.plots { <PlotOfLand plot={plot} year={year}/> }
           </div>
-          <Signpost title={store.title(paddock.id)} settlement={paddock.settlement}/>
+          <Signpost paddock={paddock}/>
         </div>
       }
     </div>
@@ -54,15 +53,17 @@ view Earth(plot: Plot, is_shown: Bool) {
   </div>
 }
 
-view Signpost(title: Str, settlement: Settlement) {
+view Signpost(paddock: Paddock) {
+  live settlement = paddock.settlement
+
   <div class="signpost">
-    <b>{title}</b>
-    if settlement.losses == 0 { <span class="muted">"No loss"</span> }
-    if settlement.payout > 0 {
-      <span class="is-paid">"{dollars(settlement.payout)} paid"</span>
+    if paddock.plots.size > 1 { <b>{store.title(paddock.id)}</b> }
+    if @settlement.losses == 0 { <span class="muted">"No loss"</span> }
+    if @settlement.payout > 0 {
+      <span class="is-paid">"{dollars(@settlement.payout)} paid"</span>
     }
-    if settlement.canceled > 0 {
-      <span class="is-canceled">"{dollars(settlement.canceled)} canceled"</span>
+    if @settlement.canceled > 0 {
+      <span class="is-canceled">"{dollars(@settlement.canceled)} canceled"</span>
     }
   </div>
 }

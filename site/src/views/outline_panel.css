@@ -24,6 +24,10 @@ header p { margin: 0; font-size: 0.85rem }
   background-color: color-mix(in srgb, var(--surplus) 9%, transparent);
 }
 
+.outline :global(.tree-row[aria-selected=true]) {
+  background-color: color-mix(in srgb, var(--surplus) 32%, transparent);
+}
+
 .node { display: flex; flex: 1; align-items: center; gap: 0.375rem; min-width: 0 }
 .node :global(svg) { flex: none; color: var(--primary-text) }
 .name { overflow: hidden; text-overflow: ellipsis }
@@ -32,5 +36,11 @@ header p { margin: 0; font-size: 0.85rem }
 .is-branch.is-unit small { color: var(--primary-text); font-weight: 600 }
 
 @media (max-width: 60rem) {
-  .outline { position: static; max-height: 26rem }
+  .outline { position: static; max-height: 32rem }
+}
+
+@media print {
+  .outline { position: static; max-height: none; order: 1; break-inside: avoid }
+  .outline :global(.tree) { overflow: visible }
+  .outline header p, .outline :global(.inspector) { display: none }
 }

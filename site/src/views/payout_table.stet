@@ -12,9 +12,9 @@ PayoutRow is fields.Fields
 pub view PayoutTable(plans: List<Plan>) {
   live rows =
     List.filled_by(plans.size, position => PayoutRow { position, title: plans[position].title })
-  live columns = [data_table.column("title", "Plan", sortable: false, width: 170)]
+  live columns = [data_table.column("title", "Plan", sortable: false, width: 160)]
     + store.years.map(
-      year => data_table.column("{year}", "{year}", width: 62, numeric: true, has_data: false)
+      year => data_table.column("{year}", "{year}", width: 53, numeric: true, has_data: false)
     )
   live table = data_table.table(@rows, row => row.title, @columns, is_paged: false)
 

@@ -1,6 +1,6 @@
 .verdict { display: grid; gap: 0.625rem }
 
-h2 { max-width: 58rem; font-size: 1.4rem; font-weight: 400; line-height: 1.35; text-wrap: pretty }
+h2 { max-width: 58rem; min-height: 2lh; font-size: 1.4rem; font-weight: 400; line-height: 1.35; text-wrap: pretty }
 .saving { color: var(--primary-text) }
 .canceled { color: var(--canceled-text) }
 

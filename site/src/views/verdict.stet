@@ -19,8 +19,9 @@ pub view Verdict() {
         if @lead == 0 {
           "The farm breaks even."
         } else {
-          "The farm ends "
-          <b>"{dollars(@lead.abs())} {if @lead > 0 { "ahead" } else { "behind" }}"</b> "."
+          "That’s "
+          <b>"{dollars(@lead.abs())} {if @lead > 0 { "better" } else { "worse" }}"</b>
+          " than insuring each field alone."
         }
       }
     </h2>

@@ -43,6 +43,12 @@
 small { z-index: 1; font-size: 0.72rem; line-height: 1.4; padding-inline: 2px; background: var(--behind) }
 .label { color: var(--muted-foreground); font-size: 0.85rem }
 
+@media (max-width: 40rem) {
+  .year { flex-basis: 1.7rem }
+  .label { font-size: 0.65rem }
+  small { padding: 0; font-size: 0.55rem }
+}
+
 @media (prefers-reduced-motion: reduce) {
   .bar > * { transition: none }
 }

@@ -24,8 +24,9 @@ pub view YearPanel(year: Year) {
     <header>
       <h2 id="year-title">{headline(replay_year(store.units, year))}</h2>
       <ul class="legend">
+        <li class="of-ground">"Guarantee"</li>
         <li class="of-surplus">"Surplus"</li>
-        <li class="of-canceled">"Surplus and loss that cancel"</li>
+        <li class="of-canceled">"Canceled out"</li>
         <li class="of-paid">"Loss paid"</li>
       </ul>
     </header>

@@ -3,12 +3,13 @@ form input { width: 5rem }
 
 section :global(.yield-grid :is(th, td):nth-child(n + 3)) { padding-inline: 2px }
 section :global(.yield-grid th:nth-child(n + 3)) { padding-inline-end: 0.5rem }
+section :global(.yield-grid :is(th, td):nth-child(2)) { padding-inline: 0 0.5rem }
 section :global(.yield-grid td) { padding-block: 2px }
 
 input[inputmode=decimal] {
   width: 100%;
   min-width: 0;
-  padding-inline: 0 0.375rem;
+  padding-inline: 0 0.25rem;
   border-color: var(--border);
   border-radius: 4px;
   outline-offset: -2px;

@@ -22,11 +22,11 @@ pub view YieldGrid() {
 
   // Rows aren't sorted, since a paste goes down them in the outline's order.
   live columns = [
-    data_table.column("name", "Field", sortable: false, width: 130),
-    data_table.column("guarantee", "Guarantee", width: 96, numeric: true, has_data: false),
+    data_table.column("name", "Field", sortable: false, width: 124),
+    data_table.column("guarantee", "Guarantee", width: 84, numeric: true, has_data: false),
   ]
     + store.current.years.map(
-      year => data_table.column("{year}", "{year}", width: 62, numeric: true, has_data: false)
+      year => data_table.column("{year}", "{year}", width: 50, numeric: true, has_data: false)
     )
   live table = data_table.table(@rows, row => "{row.id}", @columns, is_paged: false)
 
