@@ -53,6 +53,11 @@ h2 { font-family: var(--font-heading); font-size: 1.2rem }
 .panel.empty { gap: 0.75rem; padding-block: 4rem }
 .panel h2 { margin: 0 }
 .panel.stack { --gap: 0.75rem }
+
+/* These tables' columns grow to fit, so that no sum of money is cut off. */
+:is(.plan-table, .branch-table, .unit-table) table { table-layout: auto }
+:is(.plan-table, .branch-table, .unit-table) td:not(:first-child) { max-width: none }
+
 .panel tr { --row-background: var(--card) }
 .panel thead th { background: var(--card) }
 .note { margin: 0; color: var(--muted-foreground); font-size: 0.85rem }

@@ -1,7 +1,7 @@
 import test_tabs { css, open_tab }
-import ./pages { open_small_farm, units_in_outline, verdict }
+import ./pages { open_farm, open_small_farm, units_in_outline, verdict }
 import ./rules/farm { Farm }
-import ./rules/helpers { small_farm }
+import ./rules/helpers { largest_farm, small_farm }
 
 with test_tabs
 
@@ -86,4 +86,15 @@ test "a damaged save opens the example, and isn't thrown away" {
 test "random clicks and typing never break the page" {
   set_time_limit(120s)
   open_small_farm().run_random_steps(150)
+}
+
+test "the largest farm is replayed and compared, with no figure cut off" {
+  set_time_limit(120s)
+  tab = open_farm(largest_farm())
+  expect verdict(tab).starts_with("Over 50 harvests, pooling would have saved $6,000,000 in")
+  expect tab.count(css(".plot")) == 200 and not tab.overflows_horizontally(css(".years"))
+
+  tab.click("Compare")
+  expect tab.has_text(css(".winners"), "too large to search in full")
+  expect not tab.overflows_horizontally(css(`.plan-table tr[aria-rowindex="2"] td:has(.best)`))
 }

@@ -2,9 +2,9 @@
 import ./arrange { Trait }
 import ./best_return { best_return }
 import ./farm { Farm }
-import ./field { Id }
+import ./field { Dollars, Id }
 import ./replay { Replay }
-import ./safest { safest }
+import ./safest { safest, usual_max_steps }
 import ./unit { Unit }
 
 // One way to mark the outline, and how it would have gone.
@@ -23,16 +23,29 @@ pub fn Plan.new(title: Str, farm: Farm, pooled: Set<Id>) -> Plan {
   }
 }
 
-pub fn Comparison.new(farm: Farm) -> Comparison {
+pub fn Plan.worst_income(self) -> Dollars { @replay.worst()?.income() else 0 }
+
+pub fn Comparison.new(farm: Farm, max_steps: Int = usual_max_steps) -> Comparison {
   years = farm.harvest_years()
   richest = Set.of(best_return(farm.outline, years).units.map(unit => unit.id))
   branches = farm.outline.places().filter(place => place.is_branch).map(place => place.id)
-  search = safest(farm.outline, years)
+  search = safest(farm.outline, years, max_steps: max_steps)
+
+  best = Plan("Best return", farm, Set.of(branches.filter(id => richest.has(id))))
+  by_level = levels(farm)
+
+  // A search that was cut short mustn't offer less than a plan that's shown beside it.
+  var safest_plan = Plan("Best worst year", farm, search.pooled)
+  for rival in by_level + [best] {
+    if rival.worst_income() > safest_plan.worst_income() {
+      safest_plan = Plan { ..rival, title: safest_plan.title }
+    }
+  }
 
   Comparison {
-    levels: levels(farm),
-    best_return: Plan("Best return", farm, Set.of(branches.filter(id => richest.has(id)))),
-    safest: Plan("Best worst year", farm, search.pooled),
+    levels: by_level,
+    best_return: best,
+    safest: safest_plan,
     is_safest_sure: search.is_complete,
   }
 }

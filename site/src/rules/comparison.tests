@@ -33,3 +33,11 @@ test "no level beats either of the best plans at its own aim" (seed: u32) {
       <= (comparison.safest.replay.worst()?.income() else 0)
   }
 }
+
+test "even a search that's cut short offers nothing less safe than a level" {
+  for seed in 0..200 {
+    farm = Farm { outline: random_outline(u32(seed)), years: random_years }
+    comparison = Comparison(farm, max_steps: 0)
+    expect comparison.levels.all(level => level.worst_income() <= comparison.safest.worst_income())
+  }
+}

@@ -1,5 +1,6 @@
 import random
-import ./farm { Farm }
+import ./arrange { Arrangement, arranged }
+import ./farm { Farm, max_fields, max_years }
 import ./field { Field, Id, Year, Yield }
 import ./outline { Branch, Node }
 import ./unit { Percent }
@@ -91,4 +92,23 @@ pub fn small_farm() -> Farm {
 pub fn sketch(node: Node) -> Text {
   if node is :field(field) { return field.name }
   "{node.name()}({node.children().map(child => sketch(child)).join(" ")})"
+}
+
+// A farm with the most fields and years that are allowed, in 88 branches.
+pub fn largest_farm() -> Farm {
+  var rng = random.new(1), children = List<Node>()
+  years: List<Year> = List.filled_by(max_years, at => 1977 + at)
+  for id in 1..=max_fields {
+    var field = Field {
+      ..plain_field(id, []),
+      crop: "Crop {id % 8}",
+      location: "Place {id / 8 % 10}",
+    }
+
+    for year in years { field.yields[year] = Yield.units(200 + rng.below(450)) }
+    children.push(:field(field))
+  }
+
+  farm = Farm { outline: branch_of(0, "Largest farm", 40, children), years }
+  arranged(farm, Arrangement { first: :crop, outer_discount: 30, inner_discount: 20 })
 }

@@ -8,9 +8,8 @@ import ./field { Dollars, Id, Year }
 import ./outline { Node }
 import ./replay { replay_year }
 
-// A farm of a few dozen branches takes some hundreds of steps. This keeps a far larger one from
-// freezing the page.
-const usual_max_steps = 20_000
+// The number of ways to mark an outline can grow exponentially, and the page mustn't freeze.
+pub const usual_max_steps = 20_000
 
 // `is_complete` is false if the search ran out of steps, so that something safer may exist.
 pub data Safest { pooled: Set<Id>, is_complete: Bool }

@@ -134,6 +134,6 @@ fn row_of(position: Int, plan: Plan) -> PlanRow {
     premiums: plan.replay.premiums(),
     payouts: plan.replay.payouts(),
     net: plan.replay.net(),
-    worst: plan.replay.worst()?.income() else 0,
+    worst: plan.worst_income(),
   }
 }

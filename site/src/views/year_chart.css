@@ -4,7 +4,8 @@
   --behind: var(--card);
   background: var(--behind);
   display: grid;
-  flex: 1 0 2.75rem;
+  container-type: inline-size;
+  flex: 1 0 0.875rem;
   grid-template-columns: 1fr;
   gap: 0.25rem;
   max-width: 9rem;
@@ -43,10 +44,9 @@
 small { z-index: 1; font-size: 0.72rem; line-height: 1.4; padding-inline: 2px; background: var(--behind) }
 .label { color: var(--muted-foreground); font-size: 0.85rem }
 
-@media (max-width: 40rem) {
-  .year { flex-basis: 1.7rem }
-  .label { font-size: 0.65rem }
-  small { padding: 0; font-size: 0.55rem }
+@container (max-width: 2.4rem) {
+  small { display: none }
+  .label { justify-self: center; font-size: 0.72rem; line-height: 1; writing-mode: vertical-rl }
 }
 
 @media (prefers-reduced-motion: reduce) {

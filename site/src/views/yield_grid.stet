@@ -86,7 +86,9 @@ view YieldCell(field: Field, position: Int, year: Year) {
 view YearControls() {
   live suggested = store.current.years.last().map(last => last + 1)
 
-  fn add(year: Year) { store.change(farm => harvests.add_year(edit farm, year)) }
+  fn add(year: Year) {
+    if store.change(farm => harvests.add_year(edit farm, year)) { Window.focus("yield-0-{year}") }
+  }
 
   <div class="row">
     // allow(unchecked-edit): The year is only a suggestion, and replaces nothing.

@@ -49,6 +49,7 @@ test "a new year is replayed once it has a yield, and can't be added twice" {
   tab = open_yields()
   tab.type("Year to add", "2019")
   tab.click("Add year")
+  expect tab.is_focused("Hill in 2019")
   tab.type("Year to add", "2019")
   tab.click("Add year")
   expect tab.is_visible("2019 is already there.")
