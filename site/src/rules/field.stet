@@ -52,6 +52,16 @@ pub fn Field.harvest_value(self, year: Year) -> Dollars {
 // How far the harvest was above its guarantee. A loss is negative.
 pub fn Field.margin(self, year: Year) -> Dollars {
   claim if not @yields.has(year) { result == 0 }
+
+  // Rounding leaves it within a dollar of the exact amount.
+  claim if @yields.get(year) is some(harvested) {
+    -100_000
+      < result * 100_000 - @acres.units * (harvested.units - @guarantee.units) * @price.units
+      < 100_000
+  }
+
+  // A field that met its guarantee never shows a loss, and one that missed it never cancels a
+  // claim.
   claim if @yields.get(year) is some(harvested) {
     if harvested >= @guarantee { result >= 0 } else { result <= 0 }
   }

@@ -1,6 +1,7 @@
 // Replays past harvests under one division of the farm into units.
-import ./field { Dollars, Year }
-import ./unit { Unit, owed }
+import ./field { Dollars, Id, Year }
+import ./outline { Node, pooling_never_pays_more }
+import ./unit { Unit, charged, owed }
 
 // How one year went for the whole farm.
 pub data Season {
@@ -22,6 +23,7 @@ pub fn replay_year(units: [Unit], year: Year) -> Season {
 
   // Each unit is paid by its own fields alone, so no surplus reaches past its unit.
   claim result.payout == units.sum(unit => owed(unit.fields, year))
+  claim result.premium == units.sum(unit => charged(unit.fields, unit.discount))
   claim result.payout >= 0 and result.canceled >= 0
 
   var season = Season { year }
@@ -36,9 +38,25 @@ pub fn replay_year(units: [Unit], year: Year) -> Season {
   season
 }
 
+// The rule about merging, for the very figures that the page shows: marking more branches never
+// raises a year's payout.
+pub proof fn more_marks_never_pay_more(outline: Node, fewer: Set<Id>, more: Set<Id>, year: Year) {
+  require every id in fewer { more.has(id) }
+  claim if outline.units(fewer) returns before and outline.units(more) returns after {
+    replay_year(after, year).payout <= replay_year(before, year).payout
+  }
+
+  pooling_never_pays_more(outline, fewer, more, year)
+}
+
 pub data Replay { seasons: List<Season> }
 
 pub fn Replay.new(units: [Unit], years: [Year]) -> Replay {
+  claim result.seasons.size == years.size
+  claim every at, season in result.seasons {
+    season.year == years[at] and season.payout == units.sum(unit => owed(unit.fields, years[at]))
+  }
+
   Replay { seasons: years.map(year => replay_year(units, year)) }
 }
 
