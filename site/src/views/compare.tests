@@ -1,5 +1,8 @@
 import test_tabs { css }
-import ../pages { open_small_farm, table_rows, units_in_outline }
+import ../pages { open_farm, open_small_farm, outline_row, table_rows, units_in_outline }
+import ../rules/farm { Farm }
+import ../rules/helpers { branch_of, plain_field }
+import ../rules/outline { Node }
 
 with test_tabs
 
@@ -53,4 +56,21 @@ test "each branch shows what it saves, what it cancels and the discount that it 
     "Wheat | $3,000 | $9,000 | −$6,000 | 25% | 75%",
     "Canola | $2,400 | $1,000 | +$1,400 | 20% | 8.4%",
   ]
+}
+
+test "a branch's gauge draws its discount against the one that it needs" {
+  tab = open_small_farm()
+  tab.click("Compare")
+  wheat = `.branch-table tr[aria-rowindex="3"]`
+  expect tab.attribute(css("{wheat} .offered"), "style") == "width: 25%;"
+  expect tab.attribute(css("{wheat} .needed"), "style") == "width: 75%;"
+}
+
+test "a branch that cancels more than its whole premium can't break even" {
+  fields = [Node.field(plain_field(1, [30])), :field(plain_field(2, [50]))]
+  tab = open_farm(Farm { outline: branch_of(0, "Home", 10, fields), years: [2020] })
+  tab.click("Compare")
+  expect table_rows(tab, "branch-table") == ["Home | $400 | $10,000 | −$9,600 | 10% | over 100%"]
+  tab.click(outline_row("Home"))
+  expect tab.is_visible("No discount covers what it cancels.")
 }

@@ -1,6 +1,6 @@
 import test_tabs { css }
 import ../pages { open_small_farm, outline_row, saved_farm, table_rows }
-import ../rules/helpers { sketch }
+import ../rules/helpers { sketch, small_farm }
 
 with test_tabs
 
@@ -21,4 +21,18 @@ test "the keys move a row too, but never out of the farm" {
   expect sketch(saved_farm(tab).outline) == "Small farm(Wheat(Flat) Hill Canola(Creek Slough))"
   tab.press("alt+shift+left")
   expect sketch(saved_farm(tab).outline) == "Small farm(Wheat(Flat) Canola(Creek Slough) Hill)"
+}
+
+test "Escape in the middle of a drag moves nothing" {
+  tab = open_small_farm()
+  tab.hover(outline_row("Creek"))
+  tab.pointer_down()
+  tab.hover(outline_row("Wheat"))
+  tab.press("escape")
+  tab.pointer_up()
+  expect saved_farm(tab) == small_farm()
+}
+
+test "each row shows its acres or its discount" {
+  expect open_small_farm().texts(css(".node small"))[..3] == ["50% off", "25% off", "100 ac"]
 }

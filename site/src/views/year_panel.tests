@@ -54,3 +54,13 @@ test "areas on the screen are in proportion to dollars" {
   expect tab.attribute(css(".plot:nth-child(3)"), "aria-label")
     == "Field 3 has no yield for 2020, so it counts as meeting its guarantee."
 }
+
+test "a good year has no loss to show" {
+  tab = open_farm(Farm {
+    outline: branch_of(0, "Farm", 0, [:field(plain_field(1, [41]))]),
+    years: [2020],
+  })
+
+  expect headline_of(tab) == "2020: no field fell below its guarantee"
+  expect tab.texts(css(".signpost")) == ["No loss"]
+}
