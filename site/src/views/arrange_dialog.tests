@@ -1,4 +1,4 @@
-import test_tabs
+import test_tabs { css, open_tab }
 import ../pages { open_small_farm, saved_farm, table_rows, units_in_outline }
 import ../rules/helpers { small_farm }
 
@@ -24,4 +24,13 @@ test "a bad discount, or Cancel, leaves the outline alone" {
   tab.click("Arrange fields")
   tab.click("Cancel")
   expect saved_farm(tab) == small_farm()
+}
+
+test "each level gets its own discount" {
+  tab = open_tab("/")
+  tab.click("Arrange")
+  tab.type("Discount for a whole crop, %", "22")
+  tab.type("Discount for one crop at one location, %", "7.5")
+  tab.click("Arrange fields")
+  expect tab.texts(css(".is-branch small"))[..3] == ["45% off", "22% off", "7.5% off"]
 }

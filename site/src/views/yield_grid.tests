@@ -70,3 +70,10 @@ test "a removed year takes its yields with it" {
   tab.click("Add year")
   expect tab.value("Hill in 2022") == ""
 }
+
+test "a yield that just meets the guarantee isn't shaded" {
+  tab = open_yields()
+  tab.type("Hill in 2020", "40")
+  tab.press("enter")
+  expect tab.count(css("input.short")) == 6
+}
