@@ -65,7 +65,8 @@ calls that finish.
   On a very large outline it can run out of steps, and then the page says that something safer may exist.
 - Moving and arranging lose no field. That no field is in the outline twice is checked on every change
   and every file.
-- A year's income, the break-even discounts, the levels and their names, and reading and writing files.
+- Which discount a unit gets, a year's income, the break-even discounts, the levels and their names,
+  and reading and writing files.
 - All that's drawn. Page tests read back the figures, tables and drawings, and compare them with a
   small farm that was worked out by hand.
 
