@@ -34,18 +34,33 @@ pub data Field {
 
 pub Field is Json
 
-// What the whole field is worth at a given yield, to the nearest dollar.
+// Whether an amount is acres × yield × price, to the nearest dollar.
+spec fn is_worth(field: Field, per_acre: Yield, amount: Int) -> Bool {
+  -50_000 < amount * 100_000 - field.acres.units * per_acre.units * field.price.units <= 50_000
+}
+
+// What the whole field is worth at a given yield.
 fn Field.value_at(self, per_acre: Yield) -> Dollars {
-  claim -50_000 < result * 100_000 - @acres.units * per_acre.units * @price.units <= 50_000
+  claim is_worth(self, per_acre, result)
 
   (@acres.units * per_acre.units * @price.units + 50_000) / 100_000
 }
 
-pub fn Field.guaranteed_value(self) -> Dollars { @value_at(@guarantee) }
+pub fn Field.guaranteed_value(self) -> Dollars {
+  claim is_worth(self, @guarantee, result)
+
+  @value_at(@guarantee)
+}
 
 // A year with no yield on record counts as exactly the guarantee, so it neither makes a claim nor
 // cancels one.
 pub fn Field.harvest_value(self, year: Year) -> Dollars {
+  claim if @yields.get(year) is some(harvested) {
+    is_worth(self, harvested, result)
+  } else {
+    result == @guaranteed_value()
+  }
+
   @value_at(@yields.get(year) else @guarantee)
 }
 
@@ -71,6 +86,7 @@ pub fn Field.margin(self, year: Year) -> Dollars {
 
 // The yearly premium with no discount, to the nearest dollar.
 pub fn Field.full_premium(self) -> Dollars {
+  claim -500 < result * 1000 - @acres.units * @premium.units <= 500
   claim result >= 0
 
   (@acres.units * @premium.units + 500) / 1000

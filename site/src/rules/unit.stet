@@ -47,8 +47,12 @@ pub spec fn charged(fields: [Field], discount: Percent) -> Int {
 pub fn Unit.premium(self) -> Dollars {
   claim result == charged(@fields, @discount)
 
+  // What's taken off is the discount's share of the fields' own premiums, within half a dollar.
+  spec undiscounted = @fields.sum(field => field.full_premium())
+  claim -500 <= (undiscounted - result) * 1000 - undiscounted * @discount.units < 500
+
   // A discount never raises the premium, or turns it into a refund.
-  claim 0 <= result <= @fields.sum(field => field.full_premium())
+  claim 0 <= result <= undiscounted
 
   (@full_premium() * (1000 - @discount.units) + 500) / 1000
 }
