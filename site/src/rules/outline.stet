@@ -1,7 +1,7 @@
 // The outline: fields nested in branches. A branch that's marked as pooled is one insured unit.
 import json { Json }
 import ./field { Field, Id, Name, Year }
-import ./unit { Percent, Unit, gained, owed }
+import ./unit { Percent, Unit, charged, gained, owed }
 
 part proofs/outline
 
@@ -58,13 +58,27 @@ pub fn Node.fields(self) -> List<Field> {
   }
 }
 
-// A field that's insured alone gets no discount.
+// A field that's insured alone gets no discount. The claims below don't call this, so that they can
+// check it.
 pub fn Node.discount(self) -> Percent {
   if self is :branch(branch) { branch.discount } else { 0 }
 }
 
 pub fn Node.as_unit(self) -> Unit {
   Unit { id: @id(), name: @name(), discount: @discount(), fields: @fields() }
+}
+
+// Whether a marking makes this unit. It's either a field with no pooled branch above it, which gets
+// no discount, or all of a pooled branch with none above it, which gets just that branch's
+// discount.
+pub spec fn makes_unit(node: Node, pooled: Set<Id>, unit: Unit) -> Bool {
+  match node {
+    :field(field) => unit.id == field.id and identical(unit.fields, [field]) and unit.discount == 0
+    :branch(branch) if pooled.has(branch.id) => unit.id == branch.id
+      and identical(unit.fields, fields_of(node))
+      and unit.discount == branch.discount
+    :branch(branch) => any child in branch.children { makes_unit(child, pooled, unit) }
+  }
 }
 
 // What the units under a node owe together in a year.
@@ -76,12 +90,21 @@ pub spec fn owed_under(node: Node, pooled: Set<Id>, year: Year) -> Int {
   }
 }
 
+// What the units under a node are charged together each year.
+pub spec fn charged_under(node: Node, pooled: Set<Id>) -> Int {
+  match node {
+    :field(field) => field.full_premium()
+    :branch(branch) if pooled.has(branch.id) => charged(fields_of(node), branch.discount)
+    :branch(branch) => branch.children.sum(child => charged_under(child, pooled))
+  }
+}
+
 // What the units under a node are paid over the years, less what they're charged.
 pub spec fn gained_under(node: Node, pooled: Set<Id>, years: [Year]) -> Int {
   match node {
-    :branch(branch) if not pooled.has(branch.id) =>
-      branch.children.sum(child => gained_under(child, pooled, years))
-    else => gained(fields_of(node), node.discount(), years)
+    :field(field) => gained([field], 0, years)
+    :branch(branch) if pooled.has(branch.id) => gained(fields_of(node), branch.discount, years)
+    :branch(branch) => branch.children.sum(child => gained_under(child, pooled, years))
   }
 }
 
@@ -91,6 +114,8 @@ pub fn Node.units(self, pooled: Set<Id>) -> List<Unit> {
   // Every field is in exactly one unit: laid end to end, the units are just the outline's fields.
   claim identical(result.flat_map(unit => unit.fields), fields_of(self))
   claim every unit in result { not unit.fields.is_empty() }
+  claim every unit in result { makes_unit(self, pooled, unit) }
+  claim result.sum(unit => charged(unit.fields, unit.discount)) == charged_under(self, pooled)
   claim every year: Year {
     result.sum(unit => owed(unit.fields, year)) == owed_under(self, pooled, year)
   }
