@@ -1,7 +1,11 @@
 // Replays past harvests under one division of the farm into units.
 import ./field { Dollars, Id, Year }
 import ./outline { Node, pooling_never_pays_more }
-import ./unit { Unit, charged, owed }
+import ./unit {
+  Unit, charged, gained, guaranteed, harvested, lost, owed, payout_makes_up_the_guarantee,
+}
+
+part proofs/replay
 
 // How one year went for the whole farm.
 pub data Season {
@@ -15,19 +19,32 @@ pub data Season {
 // What the farm had to live on: its crop and its payouts, less its premiums.
 pub fn Season.income(self) -> Dollars { @harvest + @payout - @premium }
 
+pub spec fn left_with(season: Season) -> Int { season.harvest + season.payout - season.premium }
+
 // The fields' losses before any were canceled, which is what they'd be paid if each stood alone.
 pub fn Season.losses(self) -> Dollars { @payout + @canceled }
 
-pub fn replay_year(units: [Unit], year: Year) -> Season {
-  claim result.year == year
+// Whether a season has the right figures for these units. Each is paid by its own fields alone, so
+// no surplus reaches past its unit.
+spec fn is_season_of(units: [Unit], season: Season) -> Bool {
+  season.harvest == units.sum(unit => harvested(unit.fields, season.year))
+    and season.payout == units.sum(unit => owed(unit.fields, season.year))
+    and season.payout + season.canceled == units.sum(unit => lost(unit.fields, season.year))
+    and season.premium == units.sum(unit => charged(unit.fields, unit.discount))
+}
 
-  // Each unit is paid by its own fields alone, so no surplus reaches past its unit.
-  claim result.payout == units.sum(unit => owed(unit.fields, year))
-  claim result.premium == units.sum(unit => charged(unit.fields, unit.discount))
+pub fn replay_year(units: [Unit], year: Year) -> Season {
+  claim result.year == year and is_season_of(units, result)
   claim result.payout >= 0 and result.canceled >= 0
+
+  // Each unit is left with its crop or its guarantee, whichever is more, less its premium.
+  claim result.income()
+    == units.sum(unit => max(harvested(unit.fields, year), guaranteed(unit.fields)))
+      - result.premium
 
   var season = Season { year }
   for unit in units {
+    proof payout_makes_up_the_guarantee(unit.fields, year)
     settlement = unit.settle(year)
     season.harvest += unit.fields.sum(field => field.harvest_value(year))
     season.canceled += settlement.canceled
@@ -54,9 +71,15 @@ pub data Replay { seasons: List<Season> }
 pub fn Replay.new(units: [Unit], years: [Year]) -> Replay {
   claim result.seasons.size == years.size
   claim every at, season in result.seasons {
-    season.year == years[at] and season.payout == units.sum(unit => owed(unit.fields, years[at]))
+    season.year == years[at] and is_season_of(units, season)
   }
 
+  // Adding up by years gives the same totals as adding up by units.
+  claim result.payouts() == units.sum(unit => years.sum(year => owed(unit.fields, year)))
+  claim result.premiums() == years.size * units.sum(unit => charged(unit.fields, unit.discount))
+  claim result.net() == units.sum(unit => gained(unit.fields, unit.discount, years))
+
+  proof totals_by_unit(units, years)
   Replay { seasons: years.map(year => replay_year(units, year)) }
 }
 
@@ -66,9 +89,25 @@ pub fn Replay.canceled(self) -> Dollars { @seasons.sum(season => season.canceled
 pub fn Replay.net(self) -> Dollars { @payouts() - @premiums() }
 
 // The year with the least income. Of two that tie, it's the earlier.
-pub fn Replay.worst(self) -> Season? { @seasons.min_by(season => season.income()) }
+pub fn Replay.worst(self) -> Season? {
+  claim (result is none) == @seasons.is_empty()
+  claim if result is some(worst) {
+    any at, season in @seasons {
+      season == worst
+        and (every other in @seasons { left_with(worst) <= left_with(other) })
+        and (every earlier in @seasons[..at] { left_with(worst) < left_with(earlier) })
+    }
+  }
+
+  @seasons.min_by(season => season.income())
+}
 
 // The year in which surpluses canceled the most, if they ever canceled anything.
 pub fn Replay.costliest(self) -> Season? {
+  claim (result is none) == every season in @seasons { season.canceled <= 0 }
+  claim if result is some(costliest) {
+    @seasons.has(costliest) and every other in @seasons { other.canceled <= costliest.canceled }
+  }
+
   @seasons.filter(season => season.canceled > 0).min_by(season => -season.canceled)
 }

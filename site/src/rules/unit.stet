@@ -14,9 +14,14 @@ pub spec fn owed(fields: [Field], year: Year) -> Int {
   max(0, -fields.sum(field => field.margin(year)))
 }
 
+// What the same fields lost, before any surplus is set against it.
+pub spec fn lost(fields: [Field], year: Year) -> Int {
+  fields.sum(field => max(0, -field.margin(year)))
+}
+
 pub fn Unit.settle(self, year: Year) -> Settlement {
   claim result.payout == owed(@fields, year)
-  claim result.losses == @fields.sum(field => max(0, -field.margin(year)))
+  claim result.losses == lost(@fields, year)
   claim result.surpluses == @fields.sum(field => max(0, field.margin(year)))
   claim result.payout + result.canceled == result.losses
 
@@ -69,6 +74,26 @@ pub fn Unit.net(self, years: [Year]) -> Dollars {
   for year in years { payouts += @settle(year).payout }
 
   payouts - years.size * @premium()
+}
+
+pub spec fn harvested(fields: [Field], year: Year) -> Int {
+  fields.sum(field => field.harvest_value(year))
+}
+
+pub spec fn guaranteed(fields: [Field]) -> Int { fields.sum(field => field.guaranteed_value()) }
+
+// What insurance is for: with its payout, a unit has its crop or its guarantee, whichever is more.
+pub proof fn payout_makes_up_the_guarantee(fields: [Field], year: Year) {
+  claim harvested(fields, year) + owed(fields, year)
+    == max(harvested(fields, year), guaranteed(fields))
+
+  margins_add_up(fields, year)
+}
+
+proof fn margins_add_up(fields: [Field], year: Year) {
+  claim fields.sum(field => field.margin(year)) == harvested(fields, year) - guaranteed(fields)
+
+  if fields.size > 0 { margins_add_up(fields[..fields.size - 1], year) }
 }
 
 // Any two units pay no more together than apart, wherever they are in the outline.
