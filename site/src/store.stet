@@ -5,7 +5,7 @@ import widgets/toasts
 import ./rules/example { example_farm }
 import ./rules/farm { Farm, Refusal }
 import ./rules/field { Id }
-import ./rules/replay { Replay }
+import ./rules/pooling { Pooling }
 
 var history = undo.History<Farm>.new(max_steps: 100)
 
@@ -24,10 +24,11 @@ pub live can_redo = @history.can_redo()
 pub live current = @saved.value
 pub live units = @current.units()
 pub live years = @current.harvest_years()
-pub live marked = Replay(@units, @years)
+pub live pooling = Pooling(@current)
+pub live marked = @pooling.marked
 
 // The same years with every field insured alone, which is what pooling is measured against.
-pub live alone = Replay(@current.outline.units(Set()), @years)
+pub live alone = @pooling.alone
 
 live titles = @current.titles()
 

@@ -15,12 +15,7 @@ pub data Comparison { levels: List<Plan>, best_return: Plan, safest: Plan, is_sa
 
 pub fn Plan.new(title: Str, farm: Farm, pooled: Set<Id>) -> Plan {
   units = farm.outline.units(pooled)
-  Plan {
-    title,
-    pooled,
-    unit_ids: units.map(unit => unit.id),
-    replay: Replay(units, farm.harvest_years()),
-  }
+  Plan { title, pooled, unit_ids: units.map(unit => unit.id), replay: farm.replay(pooled) }
 }
 
 pub fn Plan.worst_income(self) -> Dollars { @replay.worst()?.income() else 0 }

@@ -1,8 +1,9 @@
 // A farm as it's saved: its outline, the branches that are marked as units, and its years.
 import json { Json }
 import ./field { Field, Id, Name, Year }
-import ./outline { Branch, Node }
-import ./unit { Unit }
+import ./outline { Branch, Node, charged_under, fields_of, gained_under, owed_under }
+import ./replay { Replay, returned }
+import ./unit { Unit, harvested, lost, units_add_up }
 
 // These limits keep every sum in range, and the page quick.
 pub const max_fields = 200
@@ -25,10 +26,45 @@ pub fn Farm.fields(self) -> List<Field> { @outline.fields() }
 pub fn Farm.units(self) -> List<Unit> { @outline.units(@pooled) }
 pub fn Farm.next_id(self) -> Id { (@outline.places().map(place => place.id).max() else 0) + 1 }
 
+pub spec fn replayed_years(farm: Farm) -> [Year] {
+  farm.years.filter(year => any field in fields_of(farm.outline) { field.yields.has(year) })
+}
+
 // The years to replay. One that has no yields yet would only add a premium, so it's left out.
 pub fn Farm.harvest_years(self) -> List<Year> {
+  claim identical(result, replayed_years(self))
+
   fields = @fields()
   @years.filter(year => fields.any(field => field.yields.has(year)))
+}
+
+// Whether a replay has the right figures for a farm that's marked this way, in each of its years.
+pub spec fn is_replay_of(farm: Farm, pooled: Set<Id>, replay: Replay) -> Bool {
+  years = replayed_years(farm)
+  replay.seasons.size == years.size and every at, season in replay.seasons {
+    season.year == years[at]
+      and season.harvest == harvested(fields_of(farm.outline), season.year)
+      and season.payout == owed_under(farm.outline, pooled, season.year)
+      and season.canceled == lost(fields_of(farm.outline), season.year) - season.payout
+      and season.premium == charged_under(farm.outline, pooled)
+  }
+}
+
+// How the farm would have done if these were its marks. The verdict and every plan come from here.
+pub fn Farm.replay(self, pooled: Set<Id>) -> Replay {
+  claim is_replay_of(self, pooled, result)
+  claim every season in result.seasons { season.payout >= 0 and season.canceled >= 0 }
+  claim returned(result) == gained_under(@outline, pooled, replayed_years(self))
+
+  units = @outline.units(pooled)
+  prove every year: Year {
+    units.sum(unit => harvested(unit.fields, year)) == harvested(fields_of(@outline), year)
+      and units.sum(unit => lost(unit.fields, year)) == lost(fields_of(@outline), year)
+  } by {
+    units_add_up(units, year)
+  }
+
+  Replay(units, @harvest_years())
 }
 
 // How many yields are missing from the years that are replayed.

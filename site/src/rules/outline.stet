@@ -1,7 +1,7 @@
 // The outline: fields nested in branches. A branch that's marked as pooled is one insured unit.
 import json { Json }
 import ./field { Field, Id, Name, Year }
-import ./unit { Percent, Unit, charged, gained, owed }
+import ./unit { Percent, Unit, charged, gained, lost, owed, undiscounted }
 
 part proofs/outline
 
@@ -146,6 +146,43 @@ pub fn Node.units(self, pooled: Set<Id>) -> List<Unit> {
 
   unit = @as_unit()
   if unit.fields.is_empty() { [] } else { [unit] }
+}
+
+// With nothing marked, every loss is paid.
+pub proof fn alone_every_loss_is_paid(node: Node, year: Year) {
+  claim owed_under(node, Set(), year) == lost(fields_of(node), year)
+
+  if node is :branch(branch) {
+    prove every child in branch.children {
+      owed_under(child, Set(), year) == lost(fields_of(child), year)
+    } by {
+      alone_every_loss_is_paid(child, year)
+    }
+
+    sum_by_nodes(branch.children, field => max(0, -field.margin(year)))
+  }
+}
+
+// With nothing marked, each field is charged its own premium, and no marking is charged more.
+pub proof fn alone_costs_most(node: Node, pooled: Set<Id>) {
+  claim charged_under(node, Set()) == undiscounted(fields_of(node))
+  claim charged_under(node, pooled) <= undiscounted(fields_of(node))
+
+  if node is :branch(branch) {
+    prove every child in branch.children {
+      charged_under(child, pooled) <= charged_under(child, Set()) == undiscounted(fields_of(child))
+    } by {
+      alone_costs_most(child, pooled)
+    }
+
+    sum_by_nodes(branch.children, field => field.full_premium())
+    discount_never_costs_more(fields_of(node), branch.discount)
+    sum_le(
+      branch.children,
+      child => charged_under(child, pooled),
+      child => undiscounted(fields_of(child)),
+    )
+  }
 }
 
 // Merging units never increases any year's payout. Here `more` pools every branch that `fewer`

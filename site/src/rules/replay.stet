@@ -74,19 +74,33 @@ pub fn Replay.new(units: [Unit], years: [Year]) -> Replay {
     season.year == years[at] and is_season_of(units, season)
   }
 
+  claim every season in result.seasons { season.payout >= 0 and season.canceled >= 0 }
+
   // Adding up by years gives the same totals as adding up by units.
   claim result.payouts() == units.sum(unit => years.sum(year => owed(unit.fields, year)))
   claim result.premiums() == years.size * units.sum(unit => charged(unit.fields, unit.discount))
-  claim result.net() == units.sum(unit => gained(unit.fields, unit.discount, years))
+  claim returned(result) == units.sum(unit => gained(unit.fields, unit.discount, years))
 
   proof totals_by_unit(units, years)
-  Replay { seasons: years.map(year => replay_year(units, year)) }
+  seasons = years.map(year => replay_year(units, year))
+  spec premium = units.sum(unit => charged(unit.fields, unit.discount))
+  proof sum_bounds(seasons, season => season.premium, premium, premium)
+  Replay { seasons }
 }
 
 pub fn Replay.premiums(self) -> Dollars { @seasons.sum(season => season.premium) }
 pub fn Replay.payouts(self) -> Dollars { @seasons.sum(season => season.payout) }
 pub fn Replay.canceled(self) -> Dollars { @seasons.sum(season => season.canceled) }
-pub fn Replay.net(self) -> Dollars { @payouts() - @premiums() }
+
+pub spec fn paid(replay: Replay) -> Int { replay.seasons.sum(season => season.payout) }
+pub spec fn billed(replay: Replay) -> Int { replay.seasons.sum(season => season.premium) }
+pub spec fn returned(replay: Replay) -> Int { paid(replay) - billed(replay) }
+
+pub fn Replay.net(self) -> Dollars {
+  claim result == returned(self)
+
+  @payouts() - @premiums()
+}
 
 // The year with the least income. Of two that tie, it's the earlier.
 pub fn Replay.worst(self) -> Season? {

@@ -43,9 +43,11 @@ pub fn Unit.settle(self, year: Year) -> Settlement {
 
 pub fn Unit.full_premium(self) -> Dollars { @fields.sum(field => field.full_premium()) }
 
+pub spec fn undiscounted(fields: [Field]) -> Int { fields.sum(field => field.full_premium()) }
+
 // What a policy charges each year for some fields, to the nearest dollar.
 pub spec fn charged(fields: [Field], discount: Percent) -> Int {
-  (fields.sum(field => field.full_premium()) * (1000 - discount.units) + 500) / 1000
+  (undiscounted(fields) * (1000 - discount.units) + 500) / 1000
 }
 
 // The yearly premium after the unit's discount.
@@ -53,11 +55,11 @@ pub fn Unit.premium(self) -> Dollars {
   claim result == charged(@fields, @discount)
 
   // What's taken off is the discount's share of the fields' own premiums, within half a dollar.
-  spec undiscounted = @fields.sum(field => field.full_premium())
-  claim -500 <= (undiscounted - result) * 1000 - undiscounted * @discount.units < 500
+  spec full = undiscounted(@fields)
+  claim -500 <= (full - result) * 1000 - full * @discount.units < 500
 
   // A discount never raises the premium, or turns it into a refund.
-  claim 0 <= result <= undiscounted
+  claim 0 <= result <= full
 
   (@full_premium() * (1000 - @discount.units) + 500) / 1000
 }
@@ -99,4 +101,13 @@ proof fn margins_add_up(fields: [Field], year: Year) {
 // Any two units pay no more together than apart, wherever they are in the outline.
 pub proof fn merging_never_pays_more(a: [Field], b: [Field], year: Year) {
   claim owed(a + b, year) <= owed(a, year) + owed(b, year)
+}
+
+// A crop and its losses come to the same, however the fields are divided.
+pub proof fn units_add_up(units: [Unit], year: Year) {
+  spec fields = units.flat_map(unit => unit.fields)
+  claim units.sum(unit => harvested(unit.fields, year)) == harvested(fields, year)
+  claim units.sum(unit => lost(unit.fields, year)) == lost(fields, year)
+
+  if units.size > 0 { units_add_up(units[..units.size - 1], year) }
 }

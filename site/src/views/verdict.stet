@@ -3,9 +3,9 @@ import ../store
 import ./words { dollars }
 
 pub view Verdict() {
-  live saved = store.alone.premiums() - store.marked.premiums()
-  live canceled = store.marked.canceled()
-  live lead = @saved - @canceled
+  live saved = store.pooling.saved
+  live canceled = store.pooling.canceled
+  live lead = store.pooling.lead
   live missing = store.current.missing_yields()
   live harvests = store.years.size.with_noun("harvest", "harvests")
 

@@ -21,3 +21,14 @@ proof fn joined_pay_less(nodes: [Node], year: Year) {
 
   if nodes.size > 0 { joined_pay_less(nodes[..nodes.size - 1], year) }
 }
+
+proof fn sum_by_nodes(nodes: [Node], amount: fn(Field) -> Int) {
+  claim nodes.flat_map(node => fields_of(node)).sum(amount)
+    == nodes.sum(node => fields_of(node).sum(amount))
+
+  if nodes.size > 0 { sum_by_nodes(nodes[..nodes.size - 1], amount) }
+}
+
+proof fn discount_never_costs_more(fields: [Field], discount: Percent) {
+  claim charged(fields, discount) <= undiscounted(fields)
+}

@@ -1,0 +1,59 @@
+// What the marked units save and give up, against insuring every field alone.
+import ./farm { Farm, is_replay_of }
+import ./field { Dollars, Year }
+import ./outline { alone_costs_most, alone_every_loss_is_paid, fields_of, owed_under }
+import ./replay { Replay, Season, billed, paid, returned }
+import ./unit { lost }
+
+// `saved` is in premiums and `canceled` is in claims. `lead` is negative if pooling did worse.
+pub data Pooling { marked: Replay, alone: Replay, saved: Dollars, canceled: Dollars, lead: Dollars }
+
+pub fn Pooling.new(farm: Farm) -> Pooling {
+  claim is_replay_of(farm, farm.pooled, result.marked) and is_replay_of(farm, Set(), result.alone)
+
+  // What's canceled is just what pooling gave up, in each year and over them all.
+  claim every at, season in result.marked.seasons {
+    season.canceled == result.alone.seasons[at].payout - season.payout
+  }
+
+  claim result.canceled == paid(result.alone) - paid(result.marked)
+  claim result.saved == billed(result.alone) - billed(result.marked)
+
+  // The lead is the whole difference in return, so pooling has no cost that the verdict leaves out.
+  claim result.lead == returned(result.marked) - returned(result.alone)
+
+  // Pooling never pays a claim that fields alone wouldn't, or costs more in premiums.
+  claim result.canceled >= 0 and result.saved >= 0
+
+  proof alone_costs_most(farm.outline, farm.pooled)
+  prove every year: Year {
+    owed_under(farm.outline, Set(), year) == lost(fields_of(farm.outline), year)
+  } by {
+    alone_every_loss_is_paid(farm.outline, year)
+  }
+
+  (marked, alone) = (farm.replay(farm.pooled), farm.replay(Set()))
+  prove every at, season in marked.seasons {
+    season.canceled == alone.seasons[at].payout - season.payout
+      and season.premium <= alone.seasons[at].premium
+  }
+
+  proof compare_totals(marked.seasons, alone.seasons)
+  (saved, canceled) = (alone.premiums() - marked.premiums(), marked.canceled())
+  Pooling { marked, alone, saved, canceled, lead: saved - canceled }
+}
+
+proof fn compare_totals(marked: [Season], alone: [Season]) {
+  require marked.size == alone.size
+  require every at, season in marked {
+    season.canceled == alone[at].payout - season.payout and season.premium <= alone[at].premium
+  }
+
+  claim marked.sum(season => season.canceled)
+    == alone.sum(season => season.payout) - marked.sum(season => season.payout)
+  claim marked.sum(season => season.premium) <= alone.sum(season => season.premium)
+
+  if marked.size > 0 {
+    compare_totals(marked[..marked.size - 1], alone[..alone.size - 1])
+  }
+}
