@@ -3,7 +3,7 @@ import storage
 import extra/undo
 import widgets/toasts
 import ./rules/example { example_farm }
-import ./rules/farm { Farm, Refusal }
+import ./rules/farm { Farm, Refusal, is_sound }
 import ./rules/field { Id }
 import ./rules/pooling { Pooling }
 
@@ -22,6 +22,10 @@ pub live can_undo = @history.can_undo()
 pub live can_redo = @history.can_redo()
 
 pub live current = @saved.value
+
+// The example, Undo and Redo don't go through `change`, so the page tests watch for this.
+tested claim @current.passes_check()
+
 pub live units = @current.units()
 pub live years = @current.harvest_years()
 pub live pooling = Pooling(@current)
@@ -46,12 +50,15 @@ pub fn change(make_change: fn(edit Farm) fails Refusal) -> ignorable Bool {
     return false
   }
 
-  if next != @current {
-    @history.record(@current)
-    @saved.set(next)
-  }
-
+  if next != @current { keep(next) }
   true
+}
+
+fn keep(farm: Farm) {
+  proved require is_sound(farm)
+
+  @history.record(@current)
+  @saved.set(farm)
 }
 
 pub fn step_back() {

@@ -1,7 +1,9 @@
 // A farm as it's saved: its outline, the branches that are marked as units, and its years.
 import json { Json }
 import ./field { Field, Id, Name, Year }
-import ./outline { Branch, Node, charged_under, fields_of, gained_under, owed_under }
+import ./outline {
+  Branch, Node, charged_under, fields_of, gained_under, owed_under, repeats_nothing,
+}
 import ./replay { Replay, returned }
 import ./unit { Unit, harvested, lost, units_add_up }
 
@@ -73,8 +75,19 @@ pub fn Farm.missing_yields(self) -> Int {
   @fields().sum(field => years.count(year => not field.yields.has(year)))
 }
 
+// Nothing is in the outline twice, and no year is replayed twice or out of turn.
+pub spec fn is_sound(farm: Farm) -> Bool {
+  farm.outline is :branch(_)
+    and repeats_nothing(farm.outline)
+    and fields_of(farm.outline).size <= max_fields
+    and farm.years.size <= max_years
+    and every at in 1..farm.years.size { farm.years[at - 1] < farm.years[at] }
+}
+
 // Every change and every file has to pass this before the page takes it.
 pub fn Farm.check(self) {
+  claim if succeeds { is_sound(self) }
+
   places = @outline.places()
   if @outline is :field(_) {
     fail Refusal { reason: "The outline has to begin with a farm." }
@@ -101,14 +114,20 @@ pub fn Farm.check(self) {
   }
 }
 
+pub fn Farm.passes_check(self) -> Bool {
+  @check() catch _ { return false }
+  true
+}
+
 pub fn Farm.to_json(self) -> Text {
   json.encode_deep(self) catch _ { panic("check limits the depth") }
 }
 
 pub fn Farm.from_json(text: Str) -> Farm? {
+  claim if result is some(farm) { is_sound(farm) }
+
   farm = try json.try_decode<Farm>(text)
-  farm.check() catch _ { return none }
-  farm
+  if farm.passes_check() { farm } else { none }
 }
 
 pub fn Farm.set_pooled(edit self, id: Id, is_pooled: Bool) {

@@ -31,10 +31,41 @@ pub fn Node.children(self) -> [Node] {
 // A node's place in the outline. The farm itself has a depth of 0.
 pub data Place { id: Id, depth: Int, is_branch: Bool }
 
+// How many fields and branches have this id, at or under a node.
+pub spec fn times_in(node: Node, id: Id) -> Int {
+  claim result >= 0
+
+  match node {
+    :field(field) => Int(field.id == id)
+    :branch(branch) => Int(branch.id == id) + branch.children.sum(child => times_in(child, id))
+  }
+}
+
+// Marks and edits go by id, so they rely on this.
+pub spec fn repeats_nothing(node: Node) -> Bool {
+  every id: Id { times_in(node, id) <= 1 }
+}
+
 // The places of this node and all that's under it, from the top of the outline down.
 pub fn Node.places(self, depth: Int = 0) -> List<Place> {
-  [Place { id: @id(), depth, is_branch: self is :branch(_) }]
-    + @children().flat_map(child => child.places(depth: depth + 1))
+  claim every id: Id { result.count(place => place.id == id) == times_in(self, id) }
+  claim result.count(place => not place.is_branch) == fields_of(self).size
+
+  var places: List<Place> = [Place { id: @id(), depth, is_branch: self is :branch(_) }]
+  :branch(branch) = self else return places
+  for at, child in branch.children {
+    invariant every id: Id {
+      places.count(place => place.id == id)
+        == Int(branch.id == id) + branch.children[..at].sum(done => times_in(done, id))
+    }
+
+    invariant places.count(place => not place.is_branch)
+      == branch.children[..at].flat_map(done => fields_of(done)).size
+
+    places.append(child.places(depth: depth + 1))
+  }
+
+  places
 }
 
 pub spec fn fields_of(node: Node) -> [Field] {

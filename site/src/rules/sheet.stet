@@ -1,7 +1,7 @@
 // Fields and their yields as a CSV file, with a row for each field and a column for each year.
 import csv
 import ./details { Details }
-import ./farm { Farm, Refusal }
+import ./farm { Farm, Refusal, is_sound }
 import ./field { Name, Year, Yield, read_yield }
 import ./outline { Branch, Node }
 
@@ -9,6 +9,8 @@ const headings: List<Text> = ["Field", "Crop", "Location", "Acres", "Guarantee",
 
 // Returns a farm whose fields aren't yet in any branches.
 pub fn read_sheet(name: Name, text: Str) -> Farm fails Refusal {
+  claim if succeeds { is_sound(result) }
+
   farm = read_rows(name, text) catch problem {
     match problem {
       Refusal(refusal) => fail refusal
