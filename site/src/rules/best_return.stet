@@ -1,22 +1,30 @@
-// Finds the units that would have returned the most, in payouts less premiums.
+// Finds the marks that would have returned the most, in payouts less premiums.
 import ./field { Dollars, Id, Year }
-import ./outline { Node, fields_of, gained_under }
-import ./unit { Unit, gained }
+import ./outline { Node, gained_under, repeats_nothing, times_in }
 
-pub data Best { units: List<Unit> = [], net: Dollars = 0 }
+pub data Best { pooled: List<Id> = [], net: Dollars = 0 }
+
+// Whether a marking of a larger outline has just these marks at and under a node.
+spec fn has_just(pooled: Set<Id>, node: Node, marks: [Id]) -> Bool {
+  every id: Id { times_in(node, id) == 0 or pooled.has(id) == marks.has(id) }
+}
 
 // Units don't affect each other, so each branch can choose for itself between being one unit and
 // the best that its children can do. If those tie, it stays apart, since that gives up no claims.
 pub fn best_return(node: Node, years: [Year]) -> Best {
-  claim identical(result.units.flat_map(unit => unit.fields), fields_of(node))
-  claim result.net == result.units.sum(unit => gained(unit.fields, unit.discount, years))
-
   // No way of marking the branches does better.
   claim every pooled: Set<Id> { gained_under(node, pooled, years) <= result.net }
 
-  whole = node.as_unit()
-  together = Best { net: whole.net(years), units: [whole] }
-  :branch(branch) = node else return together
+  // These marks really do that well, whatever is marked elsewhere.
+  claim every id in result.pooled { times_in(node, id) > 0 }
+  claim if repeats_nothing(node) {
+    every pooled: Set<Id> {
+      if has_just(pooled, node, result.pooled) { gained_under(node, pooled, years) == result.net }
+    }
+  }
+
+  together = node.as_unit().net(years)
+  :branch(branch) = node else return Best { net: together }
 
   var apart = Best {}
   for at, child in branch.children {
@@ -24,10 +32,27 @@ pub fn best_return(node: Node, years: [Year]) -> Best {
       branch.children[..at].sum(done => gained_under(done, pooled, years)) <= apart.net
     }
 
+    invariant every id in apart.pooled { branch.children[..at].sum(done => times_in(done, id)) > 0 }
+    invariant if repeats_nothing(node) {
+      every pooled: Set<Id> {
+        if every id: Id {
+          branch.children[..at].sum(done => times_in(done, id)) == 0
+            or pooled.has(id) == apart.pooled.has(id)
+        } {
+          branch.children[..at].sum(done => gained_under(done, pooled, years)) == apart.net
+        }
+      }
+    }
+
+    prove every id: Id {
+      branch.children[..at].sum(done => times_in(done, id)) + times_in(child, id)
+        <= times_in(node, id)
+    }
+
     best = best_return(child, years)
     apart.net += best.net
-    apart.units.append(best.units)
+    apart.pooled.append(best.pooled)
   }
 
-  if together.net > apart.net { together } else { apart }
+  if together > apart.net { Best { pooled: [branch.id], net: together } } else { apart }
 }

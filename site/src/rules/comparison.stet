@@ -1,9 +1,11 @@
 // The ways of dividing a farm that are worth putting side by side.
 import ./arrange { Trait }
 import ./best_return { best_return }
-import ./farm { Farm }
+import ./farm { Farm, is_replay_of, is_sound, replayed_years }
 import ./field { Dollars, Id }
-import ./replay { Replay }
+import ./outline { gained_under }
+import ./pooling { Pooling }
+import ./replay { Replay, returned }
 import ./safest { safest, usual_max_steps }
 import ./unit { Unit }
 
@@ -13,7 +15,15 @@ pub data Plan { title: Text, pooled: Set<Id>, unit_ids: List<Id>, replay: Replay
 // `levels` go from every field alone up to the whole farm.
 pub data Comparison { levels: List<Plan>, best_return: Plan, safest: Plan, is_safest_sure: Bool }
 
+// Whether a plan shows the figures of the very marks that Use would apply.
+spec fn is_plan_for(farm: Farm, plan: Plan) -> Bool {
+  is_replay_of(farm, plan.pooled, plan.replay)
+    and returned(plan.replay) == gained_under(farm.outline, plan.pooled, replayed_years(farm))
+}
+
 pub fn Plan.new(title: Str, farm: Farm, pooled: Set<Id>) -> Plan {
+  claim identical(result.pooled, pooled) and is_plan_for(farm, result)
+
   units = farm.outline.units(pooled)
   Plan { title, pooled, unit_ids: units.map(unit => unit.id), replay: farm.replay(pooled) }
 }
@@ -21,12 +31,21 @@ pub fn Plan.new(title: Str, farm: Farm, pooled: Set<Id>) -> Plan {
 pub fn Plan.worst_income(self) -> Dollars { @replay.worst()?.income() else 0 }
 
 pub fn Comparison.new(farm: Farm, max_steps: Int = usual_max_steps) -> Comparison {
+  claim is_plan_for(farm, result.best_return) and is_plan_for(farm, result.safest)
+  claim every level in result.levels { is_plan_for(farm, level) }
+
+  // "No other way of marking this outline returns more."
+  claim if is_sound(farm) {
+    every pooled: Set<Id> {
+      gained_under(farm.outline, pooled, replayed_years(farm))
+        <= returned(result.best_return.replay)
+    }
+  }
+
   years = farm.harvest_years()
-  richest = Set.of(best_return(farm.outline, years).units.map(unit => unit.id))
-  branches = farm.outline.places().filter(place => place.is_branch).map(place => place.id)
   search = safest(farm.outline, years, max_steps: max_steps)
 
-  best = Plan("Best return", farm, Set.of(branches.filter(id => richest.has(id))))
+  best = Plan("Best return", farm, Set.of(best_return(farm.outline, years).pooled))
   by_level = levels(farm)
 
   // A search that was cut short mustn't offer less than a plan that's shown beside it.
@@ -45,8 +64,21 @@ pub fn Comparison.new(farm: Farm, max_steps: Int = usual_max_steps) -> Compariso
   }
 }
 
+// Once the best plan is used, the verdict has the return that was promised, and no switch raises
+// it.
+pub proof fn best_return_keeps_its_word(farm: Farm, other: Set<Id>) {
+  require is_sound(farm)
+  claim if Comparison(farm) returns offered
+      and Pooling(Farm { ..farm, pooled: offered.best_return.pooled }) returns used
+      and Pooling(Farm { ..farm, pooled: other }) returns switched {
+    returned(switched.marked) <= returned(used.marked) == returned(offered.best_return.replay)
+  }
+}
+
 // A level pools every branch at one depth. Fields that are higher up than that stand alone.
 fn levels(farm: Farm) -> List<Plan> {
+  claim every level in result { is_plan_for(farm, level) }
+
   branches = farm.outline.places().filter(place => place.is_branch)
   var plans: List<Plan> = [Plan("Every field alone", farm, Set())]
   for depth in reverse 0..=(branches.map(place => place.depth).max() else 0) {

@@ -1,7 +1,7 @@
 // What the marked units save and give up, against insuring every field alone.
-import ./farm { Farm, is_replay_of }
+import ./farm { Farm, is_replay_of, replayed_years }
 import ./field { Dollars, Year }
-import ./outline { alone_costs_most, alone_every_loss_is_paid, fields_of, owed_under }
+import ./outline { alone_costs_most, alone_every_loss_is_paid, fields_of, gained_under, owed_under }
 import ./replay { Replay, Season, billed, paid, returned }
 import ./unit { lost }
 
@@ -10,6 +10,7 @@ pub data Pooling { marked: Replay, alone: Replay, saved: Dollars, canceled: Doll
 
 pub fn Pooling.new(farm: Farm) -> Pooling {
   claim is_replay_of(farm, farm.pooled, result.marked) and is_replay_of(farm, Set(), result.alone)
+  claim returned(result.marked) == gained_under(farm.outline, farm.pooled, replayed_years(farm))
 
   // What's canceled is just what pooling gave up, in each year and over them all.
   claim every at, season in result.marked.seasons {
