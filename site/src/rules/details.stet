@@ -18,6 +18,8 @@ pub Details is csv.Csv { name as "field" }
 pub Details is fields.Fields
 
 pub fn Details.to_field(self, id: Id, take yields: Map<Year, Yield>) -> Field {
+  claim result.id == id and identical(result.yields, yields)
+
   Field {
     id,
     name: @name.trim(),

@@ -1,63 +1,146 @@
 // Changes to a farm's outline. Each finds its node by id, and is refused if that has gone.
 import ./details { Details }
 import ./farm { Farm, Refusal }
-import ./field { Field, Id }
-import ./outline { Branch, Node }
+import ./field { Field, Id, Name }
+import ./outline { Branch, Node, fields_of }
+import ./unit { Percent }
 
 pub fn gone() -> Refusal { Refusal { reason: "That’s no longer part of the farm." } }
 
+// The nodes that have this id, from the top of the outline down. A sound farm has one at most.
+spec fn with_id(node: Node, id: Id) -> [Node] {
+  claim every found in result { found.id() == id }
+
+  match node {
+    :field(field) => if field.id == id { [node] } else { [] }
+    :branch(branch) => (if branch.id == id { [node] } else { [] })
+      + branch.children.flat_map(child => with_id(child, id))
+  }
+}
+
+// How many times a field, with just these figures, is in some nodes.
+spec fn copies(nodes: [Node], field: Field) -> Int {
+  nodes.flat_map(node => fields_of(node)).count_of(field)
+}
+
+// Whether two farms have the same fields with the same figures, with none lost or repeated.
+pub spec fn has_same_fields(after: Farm, before: Farm) -> Bool {
+  is_permutation(fields_of(after.outline), fields_of(before.outline))
+}
+
 pub fn find(node: Node, id: Id) -> Node? {
+  claim identical(result, with_id(node, id).first())
+
   if node.id() == id { return node }
-  for child in node.children() {
+  :branch(branch) = node else return none
+  for at, child in branch.children {
+    invariant branch.children[..at].flat_map(done => with_id(done, id)).is_empty()
+
     if find(child, id) is some(found) { return found }
   }
 
   none
 }
 
-// Calls `change` on the branch that `is_wanted` first picks, and returns whether there was one.
-fn change_where(edit node: Node, is_wanted: fn(Branch) -> Bool, change: fn(edit Branch)) -> Bool {
-  :branch(branch) = edit node else return false
-  if is_wanted(branch) {
-    change(edit branch)
-    return true
+// Puts any number of nodes in the place of one that's under this node, and returns the one that
+// went.
+fn splice(edit node: Node, id: Id, replacements: [Node]) -> Node? {
+  claim if (old node).id() != id { identical(result, with_id(old node, id).first()) }
+  claim if result is some(taken) {
+    every field: Field {
+      fields_of(node).count_of(field) + fields_of(taken).count_of(field)
+        == fields_of(old node).count_of(field) + copies(replacements, field)
+    }
+  } else {
+    identical(node, old node)
   }
 
-  for edit child in branch.children {
-    if change_where(edit child, is_wanted, change) { return true }
+  claim if result is some(taken) {
+    every field: Field {
+      fields_of(taken).count_of(field) <= fields_of(old node).count_of(field)
+    }
   }
 
-  false
+  :branch(branch) = edit node else return none
+  for at in 0..branch.children.size {
+    invariant identical(node, old node)
+    invariant branch.children[..at].flat_map(done => with_id(done, id)).is_empty()
+
+    if branch.children[at].id() == id {
+      taken = branch.children[at]
+      branch.children = branch.children[..at] + replacements + branch.children[at + 1..]
+      return taken
+    }
+
+    if splice(edit branch.children[at], id, replacements) is some(taken) { return taken }
+  }
+
+  none
 }
 
-pub fn change_branch(edit farm: Farm, id: Id, change: fn(edit Branch)) {
-  if not change_where(edit farm.outline, branch => branch.id == id, change) { fail gone() }
+fn change_branch(edit farm: Farm, id: Id, change: fn(edit Branch)) {
+  some(:branch(found)) = find(farm.outline, id) else fail gone()
+  var branch = copy found
+  change(edit branch)
+  if id == farm.outline.id() {
+    farm.outline = :branch(branch)
+  } else {
+    _ = splice(edit farm.outline, id, [:branch(branch)]) else fail gone()
+  }
 }
 
-// Puts any number of nodes in the place of one.
-fn splice(edit farm: Farm, id: Id, replacements: [Node]) {
-  was_found = change_where(
-    edit farm.outline,
-    branch => branch.children.any(child => child.id() == id),
-    parent => parent.children =
-      parent.children.flat_map(child => if child.id() == id { replacements } else { [child] }),
-  )
-  if not was_found { fail gone() }
+pub fn rename_branch(edit farm: Farm, id: Id, name: Name) {
+  claim if succeeds { has_same_fields(farm, old farm) }
+
+  change_branch(edit farm, id, branch => branch.name = name)
+}
+
+pub fn set_discount(edit farm: Farm, id: Id, discount: Percent) {
+  claim if succeeds { has_same_fields(farm, old farm) }
+
+  change_branch(edit farm, id, branch => branch.discount = discount)
 }
 
 pub fn change_field(edit farm: Farm, id: Id, change: fn(edit Field)) {
+  // Whatever the change does, every other field is still there.
+  claim if succeeds {
+    every other: Field {
+      other.id == id
+        or fields_of(farm.outline).count_of(other) >= fields_of(old farm.outline).count_of(other)
+    }
+  }
+
   some(:field(found)) = find(farm.outline, id) else fail gone()
   var field = copy found
   change(edit field)
-  splice(edit farm, id, [:field(field)])
+  spec changed = field
+  _ = splice(edit farm.outline, id, [:field(field)]) else fail gone()
+  prove fields_of(farm.outline).count_of(changed) > 0
+  proof count_of_identical(fields_of(farm.outline), changed)
 }
 
 pub fn set_details(edit farm: Farm, id: Id, details: Details) {
+  // No other field changes, and this one keeps its id and its yields.
+  claim if succeeds {
+    every other: Field {
+      other.id == id
+        or fields_of(farm.outline).count_of(other) == fields_of(old farm.outline).count_of(other)
+    }
+  }
+
+  claim if succeeds and with_id(old farm.outline, id).first() is some(:field(was)) {
+    any now in fields_of(farm.outline) { now.id == id and identical(now.yields, was.yields) }
+  }
+
   change_field(edit farm, id, field => field = details.to_field(id, field.yields))
 }
 
 // Adds a node to a branch, just before one of its children, or else last.
 pub fn insert(edit farm: Farm, node: Node, parent: Id, before: Id? = none) {
+  claim if succeeds {
+    is_permutation(fields_of(farm.outline), fields_of(old farm.outline) + fields_of(node))
+  }
+
   change_branch(edit farm, parent, branch => {
     at = branch.children.find_where(child => child.id() == before) else branch.children.size
     branch.children.insert(at, node)
@@ -66,18 +149,29 @@ pub fn insert(edit farm: Farm, node: Node, parent: Id, before: Id? = none) {
 
 // Removing a branch keeps what was in it, which moves up a level.
 pub fn remove(edit farm: Farm, id: Id) {
+  claim if succeeds {
+    match with_id(old farm.outline, id).first() {
+      some(:field(field)) =>
+        is_permutation(fields_of(farm.outline) + [field], fields_of(old farm.outline))
+      else => has_same_fields(farm, old farm)
+    }
+  }
+
   node = find(farm.outline, id) else fail gone()
-  splice(edit farm, id, node.children())
+  if id == farm.outline.id() { fail gone() }
+  _ = splice(edit farm.outline, id, node.children()) else fail gone()
   farm.set_pooled(id, false)
 }
 
 pub fn move(edit farm: Farm, id: Id, parent: Id, before: Id?) {
+  claim if succeeds { has_same_fields(farm, old farm) }
+
   node = find(farm.outline, id) else fail gone()
   if find(node, parent) is not none { fail Refusal { reason: "A branch can’t go inside itself." } }
   if find(farm.outline, parent) is not some(:branch(_)) { fail gone() }
 
-  splice(edit farm, id, [])
-  insert(edit farm, node, parent, before: before)
+  taken = splice(edit farm.outline, id, []) else fail gone()
+  insert(edit farm, taken, parent, before: before)
 }
 
 // The branch that something new should go in while this node is selected: itself, or a field's own.

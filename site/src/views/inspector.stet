@@ -28,11 +28,11 @@ view BranchControls(branch: Branch) {
 
   fn rename(text: Str) {
     name = Name.of(text.trim()) else return toasts.show("A branch needs a name.", kind: :warning)
-    store.change(farm => editing.change_branch(edit farm, branch.id, it => it.name = name))
+    store.change(farm => editing.rename_branch(edit farm, branch.id, name))
   }
 
   fn set_discount(discount: Percent) {
-    store.change(farm => editing.change_branch(edit farm, branch.id, it => it.discount = discount))
+    store.change(farm => editing.set_discount(edit farm, branch.id, discount))
   }
 
   <div class="fields">
