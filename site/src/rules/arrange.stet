@@ -1,8 +1,8 @@
 // Builds a two-level outline from the fields' crops and locations.
 import unicode
-import ./farm { Farm }
+import ./farm { Farm, has_same_fields }
 import ./field { Field, Id, Name }
-import ./outline { Branch, Node }
+import ./outline { Branch, Node, fields_of }
 import ./unit { Percent }
 
 pub table Trait | word: Str  | other: Trait {
@@ -22,6 +22,10 @@ pub fn Trait.of(self, field: Field) -> Name {
 
 // Sorts fields into groups that share the trait, however it's capitalized or spaced.
 pub fn Trait.groups(self, fields: [Field]) -> List<List<Field>> {
+  claim every field: Field {
+    result.sum(group => group.count_of(field)) == fields.count_of(field)
+  }
+
   var groups = Map<Text, List<Field>>()
   for field in fields {
     groups.get_or_insert(unicode.name_key(@of(field)), []).push(field)
@@ -30,14 +34,46 @@ pub fn Trait.groups(self, fields: [Field]) -> List<List<Field>> {
   groups.values()
 }
 
+// Whether a node is a branch with this discount, or with none if it has only one field.
+spec fn earns(node: Node, discount: Percent) -> Bool {
+  node is :branch(branch) and branch.discount == if fields_of(node).size > 1 { discount } else { 0 }
+}
+
+spec fn is_outer_branch(node: Node, arrangement: Arrangement) -> Bool {
+  earns(node, arrangement.outer_discount)
+    and node is :branch(branch)
+    and every inner in branch.children { earns(inner, arrangement.inner_discount) }
+}
+
 // Replaces all the branches under the farm, and marks the new outer ones as units.
 pub fn arranged(farm: Farm, arrangement: Arrangement) -> Farm {
+  claim has_same_fields(result, farm) and identical(result.years, farm.years)
+  claim result.outline is :branch(top) and every node in top.children {
+    is_outer_branch(node, arrangement) and result.pooled.has(node.id())
+  }
+
   (outer, inner) = (arrangement.first, arrangement.first.other)
   var next_id = farm.next_id(), branches = List<Node>()
-  for group in outer.groups(farm.fields()) {
+  groups = outer.groups(farm.fields())
+  for at, group in groups {
+    invariant every field: Field {
+      branches.flat_map(node => fields_of(node)).count_of(field)
+        == groups[..at].sum(done => done.count_of(field))
+    }
+
+    invariant every node in branches { is_outer_branch(node, arrangement) }
+
     var children = List<Node>()
-    for fields in inner.groups(group) {
-      leaves = fields.map(field => Node.field(field))
+    subgroups = inner.groups(group)
+    for within, fields in subgroups {
+      invariant every field: Field {
+        children.flat_map(node => fields_of(node)).count_of(field)
+          == subgroups[..within].sum(done => done.count_of(field))
+      }
+
+      invariant every node in children { earns(node, arrangement.inner_discount) }
+
+      leaves = as_nodes(fields)
       children.push(
         new_branch(edit next_id, inner.of(fields[0]), arrangement.inner_discount, leaves)
       )
@@ -59,8 +95,19 @@ pub fn arranged(farm: Farm, arrangement: Arrangement) -> Farm {
   Farm { outline: :branch(root), pooled, years: farm.years }
 }
 
+fn as_nodes(fields: [Field]) -> List<Node> {
+  claim identical(result.flat_map(node => fields_of(node)), fields)
+
+  var nodes = List<Node>()
+  for field in fields { nodes.push(:field(field)) }
+  nodes
+}
+
 // A branch with one field pools nothing, so it isn't given the discount for pooling.
 fn new_branch(edit next_id: Id, name: Name, discount: Percent, take children: List<Node>) -> Node {
+  claim earns(result, discount)
+  claim result is :branch(branch) and identical(branch.children, children)
+
   is_pool = children.sum(child => child.fields().size) > 1
   next_id += 1
   :branch(Branch { id: next_id - 1, name, discount: if is_pool { discount } else { 0 }, children })

@@ -26,3 +26,35 @@ test "arranging loses no field and repeats no id" (seed: u32, arrangement: Arran
   after.check()
   expect after.fields().sorted_by(field => field.id) == before.fields().sorted_by(field => field.id)
 }
+
+type Spelling = Int where 0 <= it <= 3
+
+test "two fields share a branch just when they share its crop or location" (
+  spellings: List<(Spelling, Spelling)>,
+) {
+  // The first two of each are one name.
+  crops: List<Name> = ["Wheat", " WHEAT", "Canola", "Home"]
+  locations: List<Name> = ["Home", "home ", "River", "Ridge"]
+  fields = List.filled_by(min(spellings.size, 12), at => Node.field(Field {
+    ..plain_field(at + 1, []),
+    crop: crops[spellings[at].0],
+    location: locations[spellings[at].1],
+  }))
+
+  after = arranged(Farm { outline: branch_of(0, "Farm", 0, fields) }, Arrangement { first: :crop })
+  after.check()
+  outer = after.outline.children()
+  inner = outer.flat_map(branch => branch.children())
+  for a in 0..fields.size {
+    for b in 0..a {
+      same_crop = max(spellings[a].0, 1) == max(spellings[b].0, 1)
+      same_location = max(spellings[a].1, 1) == max(spellings[b].1, 1)
+      expect outer.any(branch => has_both(branch, a + 1, b + 1)) == same_crop
+      expect inner.any(branch => has_both(branch, a + 1, b + 1)) == (same_crop and same_location)
+    }
+  }
+}
+
+fn has_both(node: Node, a: Id, b: Id) -> Bool {
+  node.fields().count(field => field.id == a or field.id == b) == 2
+}

@@ -1,6 +1,6 @@
 // Changes to a farm's outline. Each finds its node by id, and is refused if that has gone.
 import ./details { Details }
-import ./farm { Farm, Refusal }
+import ./farm { Farm, Refusal, has_same_fields }
 import ./field { Field, Id, Name }
 import ./outline { Branch, Node, fields_of }
 import ./unit { Percent }
@@ -21,11 +21,6 @@ spec fn with_id(node: Node, id: Id) -> [Node] {
 // How many times a field, with just these figures, is in some nodes.
 spec fn copies(nodes: [Node], field: Field) -> Int {
   nodes.flat_map(node => fields_of(node)).count_of(field)
-}
-
-// Whether two farms have the same fields with the same figures, with none lost or repeated.
-pub spec fn has_same_fields(after: Farm, before: Farm) -> Bool {
-  is_permutation(fields_of(after.outline), fields_of(before.outline))
 }
 
 pub fn find(node: Node, id: Id) -> Node? {

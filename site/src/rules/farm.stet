@@ -75,6 +75,11 @@ pub fn Farm.missing_yields(self) -> Int {
   @fields().sum(field => years.count(year => not field.yields.has(year)))
 }
 
+// Whether two farms have the same fields with the same figures, with none lost or repeated.
+pub spec fn has_same_fields(after: Farm, before: Farm) -> Bool {
+  is_permutation(fields_of(after.outline), fields_of(before.outline))
+}
+
 // Nothing is in the outline twice, and no year is replayed twice or out of turn.
 pub spec fn is_sound(farm: Farm) -> Bool {
   farm.outline is :branch(_)
