@@ -3,6 +3,7 @@ import widgets/dialog
 import widgets/shortcuts
 import widgets/toasts
 import widgets/tooltips
+import ./files
 import ./navigation
 import ./store
 import ./views/arrange_dialog { ArrangeDialog }
@@ -10,6 +11,9 @@ import ./views/field_dialog { AddFieldDialog }
 import ./views/masthead { Masthead }
 import ./views/outline_panel { OutlinePanel }
 import ./views/workspace { Workspace }
+
+// Only opening another farm may go around the check that no field is lost.
+claim never uses store.replace_with except [store.take_change, files.replace_farm]
 
 const config = site.Config { base: "./" }
 

@@ -83,7 +83,7 @@ fn replace_farm(next: Farm) -> Bool {
     }
   }
 
-  if not store.change(farm => farm = next) { return false }
+  if not store.replace_with(next) { return false }
   selection.select(none)
   playhead.show_costliest()
   true

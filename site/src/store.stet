@@ -3,7 +3,7 @@ import storage
 import extra/undo
 import widgets/toasts
 import ./rules/example { example_farm }
-import ./rules/farm { Farm, Refusal, is_sound }
+import ./rules/farm { Farm, Refusal, is_sound, loses_no_field }
 import ./rules/field { Id }
 import ./rules/pooling { Pooling }
 
@@ -39,19 +39,31 @@ live titles = @current.titles()
 // A view can ask about a node just after it has been removed, and then gets a blank.
 pub fn title(id: Id) -> Text { @titles.get(id) else "" }
 
-// Every change to the farm goes through here. If it's refused, the person is told why.
-pub fn change(make_change: fn(edit Farm) fails Refusal) -> ignorable Bool {
+// Every change to the farm goes through here. If it's refused, the person is told why. It may not
+// lose a field, unless that's the one that it `removes`.
+pub fn change(make_change: fn(edit Farm) fails Refusal, removes: Id? = none) -> ignorable Bool {
   var next = copy @current
-  {
-    make_change(edit next)
-    next.check()
-  } catch refusal {
-    toasts.show(refusal.reason, kind: :warning)
-    return false
-  }
+  make_change(edit next) catch refusal { return refuse(refusal) }
+  take_change(next, removes)
+}
 
+fn take_change(next: Farm, removes: Id?) -> Bool {
+  claim before replace_with(kept) { loses_no_field(kept, old @current, removes) }
+
+  next.check_none_lost(@current, removes) catch refusal { return refuse(refusal) }
+  replace_with(next)
+}
+
+// This is only for opening another farm, since it doesn't keep the fields of the one that's open.
+pub fn replace_with(next: Farm) -> Bool {
+  next.check() catch refusal { return refuse(refusal) }
   if next != @current { keep(next) }
   true
+}
+
+fn refuse(refusal: Refusal) -> Bool {
+  toasts.show(refusal.reason, kind: :warning)
+  false
 }
 
 fn keep(farm: Farm) {

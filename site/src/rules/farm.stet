@@ -119,6 +119,24 @@ pub fn Farm.check(self) {
   }
 }
 
+// Whether every field that a farm had is still there, other than one that was to be removed.
+pub spec fn loses_no_field(after: Farm, before: Farm, removed: Id?) -> Bool {
+  every was in fields_of(before.outline) {
+    was.id == removed or any now in fields_of(after.outline) { now.id == was.id }
+  }
+}
+
+pub fn Farm.check_none_lost(self, before: Farm, removed: Id?) {
+  claim succeeds == loses_no_field(self, before, removed)
+
+  ids = Set.of(@fields().map(field => field.id))
+  for field in before.fields() {
+    if field.id != removed and not ids.has(field.id) {
+      fail Refusal { reason: "That would have lost {field.name}, so nothing was changed." }
+    }
+  }
+}
+
 pub fn Farm.passes_check(self) -> Bool {
   @check() catch _ { return false }
   true

@@ -39,3 +39,17 @@ test "a branch's title names the branches above it, but not the farm" {
   farm = Farm { outline: branch_of(0, "Farm", 0, [branch_of(1, "Wheat", 0, [ridge])]) }
   expect farm.titles().values() == ["Farm", "Wheat", "Wheat · Ridge", "Field 3"]
 }
+
+test "a change may lose only the field that it's meant to remove" {
+  before = Farm {
+    outline: branch_of(0, "Farm", 0, [:field(plain_field(1, [])), :field(plain_field(2, []))]),
+  }
+
+  after = Farm {
+    outline: branch_of(0, "Farm", 0, [:field(plain_field(1, [])), branch_of(2, "Branch", 0, [])]),
+  }
+
+  expect after.check_none_lost(before, 2) succeeds
+  expect after.check_none_lost(before, 1) fails Refusal { .. }
+  expect after.check_none_lost(before, none) fails Refusal { .. }
+}

@@ -79,7 +79,7 @@ view FieldControls(field: Field) {
 
 fn remove(id: Id) {
   title = store.title(id)
-  if store.change(farm => editing.remove(edit farm, id)) {
+  if store.change(farm => editing.remove(edit farm, id), removes: id) {
     selection.select(none)
     toasts.show("Removed {title}. Undo brings it back.")
   }
