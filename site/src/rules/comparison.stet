@@ -3,9 +3,9 @@ import ./arrange { Trait }
 import ./best_return { best_return }
 import ./farm { Farm, is_replay_of, is_sound, replayed_years }
 import ./field { Dollars, Id }
-import ./outline { gained_under }
+import ./outline { gained_under, income_under }
 import ./pooling { Pooling }
-import ./replay { Replay, returned }
+import ./replay { Replay, left_with, returned }
 import ./safest { safest, usual_max_steps }
 import ./unit { Unit }
 
@@ -28,7 +28,17 @@ pub fn Plan.new(title: Str, farm: Farm, pooled: Set<Id>) -> Plan {
   Plan { title, pooled, unit_ids: units.map(unit => unit.id), replay: farm.replay(pooled) }
 }
 
-pub fn Plan.worst_income(self) -> Dollars { @replay.worst()?.income() else 0 }
+pub fn Plan.worst_income(self) -> Dollars {
+  claim is_worst_income(@replay, result)
+
+  @replay.worst()?.income() else 0
+}
+
+spec fn is_worst_income(replay: Replay, income: Int) -> Bool {
+  replay.seasons.is_empty()
+    or (any season in replay.seasons { left_with(season) == income })
+      and (every season in replay.seasons { left_with(season) >= income })
+}
 
 pub fn Comparison.new(farm: Farm, max_steps: Int = usual_max_steps) -> Comparison {
   claim is_plan_for(farm, result.best_return) and is_plan_for(farm, result.safest)
@@ -39,6 +49,17 @@ pub fn Comparison.new(farm: Farm, max_steps: Int = usual_max_steps) -> Compariso
     every pooled: Set<Id> {
       gained_under(farm.outline, pooled, replayed_years(farm))
         <= returned(result.best_return.replay)
+    }
+  }
+
+  // "No other way of marking this outline has a better worst year."
+  claim if result.is_safest_sure and not replayed_years(farm).is_empty() {
+    every pooled: Set<Id> {
+      any year in replayed_years(farm) {
+        every season in result.safest.replay.seasons {
+          income_under(farm.outline, pooled, year) <= left_with(season)
+        }
+      }
     }
   }
 
@@ -56,12 +77,10 @@ pub fn Comparison.new(farm: Farm, max_steps: Int = usual_max_steps) -> Compariso
     }
   }
 
-  Comparison {
-    levels: by_level,
-    best_return: best,
-    safest: safest_plan,
-    is_safest_sure: search.is_complete,
-  }
+  // The search is proved to miss nothing better. That its marks do as well as it says is checked
+  // here.
+  is_safest_sure = search.is_complete and safest_plan.worst_income() >= search.worst_income
+  Comparison { levels: by_level, best_return: best, safest: safest_plan, is_safest_sure }
 }
 
 // Once the best plan is used, the verdict has the return that was promised, and no switch raises

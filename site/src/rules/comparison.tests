@@ -27,6 +27,7 @@ test "a level of empty branches is left out" {
 
 test "no level beats either of the best plans at its own aim" (seed: u32) {
   comparison = Comparison(Farm { outline: random_outline(seed), years: random_years })
+  expect comparison.is_safest_sure
   for level in comparison.levels {
     expect level.replay.net() <= comparison.best_return.replay.net()
     expect (level.replay.worst()?.income() else 0)

@@ -1,7 +1,7 @@
 // The outline: fields nested in branches. A branch that's marked as pooled is one insured unit.
 import json { Json }
 import ./field { Field, Id, Name, Year }
-import ./unit { Percent, Unit, charged, gained, lost, owed, undiscounted }
+import ./unit { Percent, Unit, charged, gained, harvested, lost, owed, undiscounted }
 
 part proofs/outline
 
@@ -137,6 +137,11 @@ pub spec fn gained_under(node: Node, pooled: Set<Id>, years: [Year]) -> Int {
     :branch(branch) if pooled.has(branch.id) => gained(fields_of(node), branch.discount, years)
     :branch(branch) => branch.children.sum(child => gained_under(child, pooled, years))
   }
+}
+
+// What the fields under a node leave the farm in a year: their crop and payouts, less premiums.
+pub spec fn income_under(node: Node, pooled: Set<Id>, year: Year) -> Int {
+  harvested(fields_of(node), year) + owed_under(node, pooled, year) - charged_under(node, pooled)
 }
 
 // Divides the fields into units. Each belongs to the highest pooled branch above it, or else is a

@@ -5,18 +5,24 @@
 // each year. Each real choice lowers that, and a path is dropped once it can't beat the best so
 // far.
 import ./field { Dollars, Id, Year }
-import ./outline { Node }
+import ./outline { Node, charged_under, fields_of, income_under, owed_under }
 import ./replay { replay_year }
+import ./unit { charged, harvested, owed }
+
+part proofs/safest
 
 // The number of ways to mark an outline can grow exponentially, and the page mustn't freeze.
 pub const usual_max_steps = 20_000
 
+// `worst_income` is what the search reckons that its marks leave in their worst year.
 // `is_complete` is false if the search ran out of steps, so that something safer may exist.
-pub data Safest { pooled: Set<Id>, is_complete: Bool }
+pub data Safest { pooled: Set<Id>, worst_income: Dollars, is_complete: Bool }
 
 // One branch's decision, with how far each answer lowers the ceiling in each year. The forks are
 // in outline order, and the `inner_count` that follow this one are inside its branch.
-type Fork { id: Id, if_pooled: List<Dollars>, if_apart: List<Dollars>, inner_count: Int }
+type Fork { id: Id, if_pooled: List<Dollars>, if_apart: List<Dollars>, inner_count: Size }
+  claim every cut in @if_pooled { cut >= 0 }
+  claim every cut in @if_apart { cut >= 0 }
 
 // Plans are ranked by their worst year's income, and then by their total.
 type Score = (Dollars, Dollars)
@@ -31,23 +37,45 @@ type Search {
 }
 
 pub fn safest(node: Node, years: [Year], max_steps: Int = usual_max_steps) -> Safest {
+  // If the search finished, then every marking has a year that's as bad as this, or worse.
+  claim if result.is_complete and not years.is_empty() {
+    every pooled: Set<Id> {
+      any year in years { income_under(node, pooled, year) <= result.worst_income }
+    }
+  }
+
   (ceiling, forks) = survey(node, years)
   var search = Search { forks, steps_left: max_steps }
   search.explore(0, ceiling)
 
-  Safest { pooled: Set.of(search.best), is_complete: search.is_complete }
+  (worst_income, _) = search.best_score else panic("the first path is always followed to its end")
+  Safest { pooled: Set.of(search.best), worst_income, is_complete: search.is_complete }
 }
 
 // Returns the most income that a node could have in each year, and the forks at and under it.
 fn survey(node: Node, years: [Year]) -> (List<Dollars>, List<Fork>) {
-  whole = [node.as_unit()]
-  pooled = years.map(year => replay_year(whole, year).income())
+  claim result.0.size == years.size and are_whole(result.1, years.size)
+  claim every marks: Set<Id> {
+    every at, year in years {
+      result.0[at] - lowered(result.1, marks, at) == income_under(node, marks, year)
+    }
+  }
+
+  pooled = incomes_as_unit(node, years)
   :branch(branch) = node else return (pooled, [])
 
   var apart = List.filled(years.size, 0), inner = List<Fork>()
-  for child in branch.children {
+  for count, child in branch.children {
+    invariant apart.size == years.size and are_whole(inner, years.size)
+    invariant every marks: Set<Id> {
+      every at, year in years {
+        apart[at] - lowered(inner, marks, at) == income_apart(branch.children[..count], marks, year)
+      }
+    }
+
     (incomes, forks) = survey(child, years)
-    for at, income in incomes { apart[at] += income }
+    proof forks_join(inner, forks, years.size)
+    apart = List.filled_by(years.size, at => apart[at] + incomes[at])
     inner.append(forks)
   }
 
@@ -59,10 +87,28 @@ fn survey(node: Node, years: [Year]) -> (List<Dollars>, List<Fork>) {
     inner_count: inner.size,
   }
 
+  proof fork_leads(fork, inner, years.size)
   (ceiling, [fork] + inner)
 }
 
+fn incomes_as_unit(node: Node, years: [Year]) -> List<Dollars> {
+  claim result.size == years.size
+  claim every at, year in years {
+    result[at]
+      == harvested(fields_of(node), year)
+        + owed(fields_of(node), year)
+        - charged(fields_of(node), node.discount())
+  }
+
+  whole = [node.as_unit()]
+  years.map(year => replay_year(whole, year).income())
+}
+
 fn Search.explore(edit self, at: Int, ceiling: [Dollars]) {
+  proved require 0 <= at <= @forks.size and are_whole(@forks, ceiling.size)
+  claim has_gone_on(self, old self)
+  claim every marks: Set<Id> { has_covered(self, at, ceiling, marks) }
+
   if @best_score is some(best_score) {
     if score(ceiling) <= best_score { return }
     if @steps_left == 0 {
@@ -92,13 +138,27 @@ fn Search.explore(edit self, at: Int, ceiling: [Dollars]) {
 }
 
 fn Search.explore_pooled(edit self, at: Int, ceiling: [Dollars]) {
+  proved require 0 <= at < @forks.size and are_whole(@forks, ceiling.size)
+  claim has_gone_on(self, old self)
+  claim every marks: Set<Id> {
+    has_covered(self, at + 1 + (old @forks)[at].inner_count, ceiling, marks)
+  }
+
   @path.push(@forks[at].id)
   @explore(at + 1 + @forks[at].inner_count, ceiling)
   @path.pop()
 }
 
-fn score(incomes: [Dollars]) -> Score { (incomes.min() else 0, incomes.sum()) }
+fn score(incomes: [Dollars]) -> Score {
+  claim incomes.is_empty() or any at in 0..incomes.size { incomes[at] == result.0 }
+
+  (incomes.min() else 0, incomes.sum())
+}
 
 fn less(amounts: [Dollars], cuts: [Dollars]) -> List<Dollars> {
+  proved require amounts.size == cuts.size
+  claim result.size == amounts.size
+    and every at in 0..amounts.size { result[at] == amounts[at] - cuts[at] }
+
   List.filled_by(amounts.size, at => amounts[at] - cuts[at])
 }

@@ -16,6 +16,7 @@ test "the search finds what trying every marking does" (seed: u32) {
   found = safest(node, random_years)
   expect found.is_complete
   expect score_of(node, found.pooled, random_years) == scores.max()
+  expect found.worst_income == scores.max()?.0
 }
 
 test "a search that's cut short says so whenever it has missed the best" {
