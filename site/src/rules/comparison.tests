@@ -1,5 +1,9 @@
 import ./arrange { Arrangement, arranged }
 import ./example { example_farm }
+import ./farm { max_fields, max_years }
+import ./field { Field, Year }
+import ./outline { Node }
+import ./tradeoff { tradeoffs }
 import ./helpers { branch_of, plain_field, random_outline, random_years, small_farm, small_outline }
 
 fn titles(farm: Farm) -> List<Text> { levels(farm).map(plan => plan.title) }
@@ -41,4 +45,36 @@ test "even a search that's cut short offers nothing less safe than a level" {
     comparison = Comparison(farm, max_steps: 0)
     expect comparison.levels.all(level => level.worst_income() <= comparison.safest.worst_income())
   }
+}
+
+test "a level pools each branch at its depth, and fields that are higher up stand alone" {
+  inner = branch_of(3, "Inner", 0, [:field(plain_field(4, [])), :field(plain_field(5, []))])
+  outer = branch_of(1, "Outer", 0, [:field(plain_field(2, [])), inner])
+  other = branch_of(6, "Other", 0, [:field(plain_field(7, []))])
+  outline = branch_of(0, "Farm", 0, [outer, other, :field(plain_field(8, []))])
+
+  // The farm's own marks have no part in any level.
+  expect levels(Farm { outline, pooled: Set.of([1]) }).map(plan => plan.unit_ids)
+    == [[2, 4, 5, 7, 8], [2, 3, 7, 8], [1, 6, 8], [0]]
+}
+
+test "a farm at the limit of every amount is compared without overflow" {
+  years: List<Year> = List.filled_by(max_years, at => 2020 + at)
+  fields = List.filled_by(max_fields, at => Node.field(Field {
+    ..plain_field(at + 1, List.filled(max_years, if at == 0 { 100_000 } else { 0 })),
+    acres: 100_000,
+    guarantee: if at == 0 { 0 } else { 100_000 },
+    price: 5_000,
+    premium: 10_000,
+  }))
+
+  farm = Farm { outline: branch_of(0, "Farm", 50, fields), pooled: Set.of([0]), years }
+  farm.check()
+
+  // Each year, 199 fields lose $50 trillion, one gains as much, and each costs $1 billion to
+  // insure.
+  expect Comparison(farm).best_return.replay.net()
+    == 50 * (199 * 50_000_000_000_000 - 200_000_000_000)
+  expect Pooling(farm).lead == 50 * (100_000_000_000 - 50_000_000_000_000)
+  expect tradeoffs(farm.outline, years)[0].break_even is none
 }

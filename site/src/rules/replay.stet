@@ -36,6 +36,7 @@ spec fn is_season_of(units: [Unit], season: Season) -> Bool {
 pub fn replay_year(units: [Unit], year: Year) -> Season {
   claim result.year == year and is_season_of(units, result)
   claim result.payout >= 0 and result.canceled >= 0
+  claim result.losses() == units.sum(unit => lost(unit.fields, year))
 
   // Each unit is left with its crop or its guarantee, whichever is more, less its premium.
   claim result.income()
