@@ -1,7 +1,9 @@
 import test_tabs { css }
-import ../pages { open_farm, open_small_farm, outline_row, table_rows, units_in_outline }
+import ../pages {
+  open_farm, open_small_farm, outline_row, saved_farm, table_rows, units_in_outline,
+}
 import ../rules/farm { Farm }
-import ../rules/helpers { branch_of, plain_field }
+import ../rules/helpers { branch_of, plain_field, small_farm }
 import ../rules/outline { Node }
 
 with test_tabs
@@ -31,6 +33,23 @@ test "using a plan marks the outline that way" {
 
   tab.click("Use Whole farm")
   expect units_in_outline(tab) == ["Small farm"]
+}
+
+test "each best plan says that nothing beats it, and using it gives the figure that it showed" {
+  tab = open_farm(Farm { ..small_farm(), pooled: Set.of([10, 11]) })
+  tab.click("Compare")
+  expect tab.texts(css(".winner .note")) == [
+    "Payouts less premiums, over 3 harvests. No other way of marking this outline returns more.",
+    "Crop and payouts less premiums, in 2021. No other way of marking this outline has a better worst year.",
+  ]
+
+  // Wheat's mark was hidden under the farm's, and mustn't come back. $42,000 − $21,600 = $20,400.
+  tab.click(css(".winner:first-child button"))
+  expect saved_farm(tab).pooled == Set.of([12])
+  expect tab.texts(css(".stats dd:not(.muted)")) == ["3", "$21,600", "$42,000", "$152,800"]
+
+  tab.click(css(".winner:last-child button"))
+  expect tab.texts(css(".stats dd:not(.muted)")) == ["1", "$12,000", "$24,000", "$156,000"]
 }
 
 test "each plan's payouts are shown for every year" {
