@@ -28,9 +28,7 @@ pub fn find(node: Node, id: Id) -> Node? {
 
   if node.id() == id { return node }
   :branch(branch) = node else return none
-  for at, child in branch.children {
-    invariant branch.children[..at].flat_map(done => with_id(done, id)).is_empty()
-
+  for child in branch.children {
     if find(child, id) is some(found) { return found }
   }
 
@@ -61,16 +59,32 @@ fn splice(edit node: Node, id: Id, replacements: [Node]) -> Node? {
     invariant identical(node, old node)
     invariant branch.children[..at].flat_map(done => with_id(done, id)).is_empty()
 
+    // Only the child at this position changes.
+    proof copies_around(branch.children, at)
     if branch.children[at].id() == id {
       taken = branch.children[at]
       branch.children = branch.children[..at] + replacements + branch.children[at + 1..]
       return taken
     }
 
-    if splice(edit branch.children[at], id, replacements) is some(taken) { return taken }
+    if splice(edit branch.children[at], id, replacements) is some(taken) {
+      // The same holds once it has changed.
+      proof copies_around(branch.children, at)
+      return taken
+    }
   }
 
   none
+}
+
+proof fn copies_around(nodes: [Node], at: Int) {
+  require 0 <= at < nodes.size
+  claim every field: Field {
+    copies(nodes, field)
+      == copies(nodes[..at], field)
+        + fields_of(nodes[at]).count_of(field)
+        + copies(nodes[at + 1..], field)
+  }
 }
 
 fn change_branch(edit farm: Farm, id: Id, change: fn(edit Branch)) {
@@ -111,7 +125,6 @@ pub fn change_field(edit farm: Farm, id: Id, change: fn(edit Field)) {
   spec changed = field
   _ = splice(edit farm.outline, id, [:field(field)]) else fail gone()
   prove fields_of(farm.outline).count_of(changed) > 0
-  proof count_of_identical(fields_of(farm.outline), changed)
 }
 
 pub fn set_details(edit farm: Farm, id: Id, details: Details) {

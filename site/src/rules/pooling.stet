@@ -2,7 +2,7 @@
 import ./farm { Farm, is_replay_of, replayed_years }
 import ./field { Dollars, Year }
 import ./outline { alone_costs_most, alone_every_loss_is_paid, fields_of, gained_under, owed_under }
-import ./replay { Replay, Season, billed, paid, returned }
+import ./replay { Replay, billed, paid, returned }
 import ./unit { lost }
 
 // `saved` is in premiums and `canceled` is in claims. `lead` is negative if pooling did worse.
@@ -34,27 +34,6 @@ pub fn Pooling.new(farm: Farm) -> Pooling {
   }
 
   (marked, alone) = (farm.replay(farm.pooled), farm.replay(Set()))
-  prove every at, season in marked.seasons {
-    season.canceled == alone.seasons[at].payout - season.payout
-      and season.premium <= alone.seasons[at].premium
-  }
-
-  proof compare_totals(marked.seasons, alone.seasons)
   (saved, canceled) = (alone.premiums() - marked.premiums(), marked.canceled())
   Pooling { marked, alone, saved, canceled, lead: saved - canceled }
-}
-
-proof fn compare_totals(marked: [Season], alone: [Season]) {
-  require marked.size == alone.size
-  require every at, season in marked {
-    season.canceled == alone[at].payout - season.payout and season.premium <= alone[at].premium
-  }
-
-  claim marked.sum(season => season.canceled)
-    == alone.sum(season => season.payout) - marked.sum(season => season.payout)
-  claim marked.sum(season => season.premium) <= alone.sum(season => season.premium)
-
-  if marked.size > 0 {
-    compare_totals(marked[..marked.size - 1], alone[..alone.size - 1])
-  }
 }

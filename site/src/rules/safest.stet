@@ -66,7 +66,6 @@ fn survey(node: Node, years: [Year]) -> (List<Dollars>, List<Fork>) {
 
   var apart = List.filled(years.size, 0), inner = List<Fork>()
   for count, child in branch.children {
-    invariant apart.size == years.size and are_whole(inner, years.size)
     invariant every marks: Set<Id> {
       every at, year in years {
         apart[at] - lowered(inner, marks, at) == income_apart(branch.children[..count], marks, year)

@@ -62,8 +62,6 @@ proof fn forks_join(a: [Fork], b: [Fork], year_count: Int) {
   if a.size > 0 {
     forks_join(a[1..], b, year_count)
     forks_join(a[1 + a[0].inner_count..], b, year_count)
-    prove identical((a + b)[1..], a[1..] + b)
-    prove identical((a + b)[1 + a[0].inner_count..], a[1 + a[0].inner_count..] + b)
   }
 }
 
