@@ -9,8 +9,6 @@ pub fn gone() -> Refusal { Refusal { reason: "That’s no longer part of the far
 
 // The nodes that have this id, from the top of the outline down. A sound farm has one at most.
 spec fn with_id(node: Node, id: Id) -> [Node] {
-  claim every found in result { found.id() == id }
-
   match node {
     :field(field) => if field.id == id { [node] } else { [] }
     :branch(branch) => (if branch.id == id { [node] } else { [] })
@@ -25,6 +23,7 @@ spec fn copies(nodes: [Node], field: Field) -> Int {
 
 pub fn find(node: Node, id: Id) -> Node? {
   claim identical(result, with_id(node, id).first())
+  claim if result is some(found) { found.id() == id }
 
   if node.id() == id { return node }
   :branch(branch) = node else return none
