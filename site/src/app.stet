@@ -12,8 +12,10 @@ import ./views/masthead { Masthead }
 import ./views/outline_panel { OutlinePanel }
 import ./views/workspace { Workspace }
 
-// Only opening another farm may go around the check that no field is lost.
+// Nothing but Undo and Redo saves a farm unchecked, and only opening another farm may lose a field.
 claim never uses store.replace_with except [store.take_change, files.replace_farm]
+claim never uses store.keep except [store.replace_with]
+claim never uses Storage.set except [store.keep, store.step_back, store.step_forward]
 
 const config = site.Config { base: "./" }
 
