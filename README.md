@@ -41,39 +41,86 @@ The brief leaves the rest open, and the page decides it this way.
   yields at all is left out.
 - Return is payouts less premiums. The worst year is the one with the least income, which is the
   crop's value and the payouts, less the premiums.
+- The discount that a branch needs is the least, to a tenth of a percent, at which its rounded premium
+  saves as much as it cancels.
 - Any branch can be a unit. The page doesn't know which units a real insurer would allow.
 - A farm can have 200 fields, 50 years and 6 levels.
 
 ## What's proved
 
-These hold for every outline, yield and discount. They're about the code in site/src/rules, and about
-calls that finish.
+These hold for every outline, yield and discount, in calls that finish. They're about the code in
+site/src/rules. That the page passes it the open farm, and draws its answers, is only tested.
 
-- Dividing an outline into units leaves no field out and repeats none.
-- A unit is paid the amount by which its own fields together fell short, and a year's payout is the
-  sum of those. A unit's payout is never negative or more than its losses, and no more is canceled
-  than its own surpluses.
+**Units**
+
+- Every field is in exactly one unit, which is the highest marked branch above it, or else itself.
+- A unit gets its own branch's discount, and a field that stands alone gets none. A discount takes off
+  its share of the premium, to the nearest dollar, and never raises it or makes it negative.
+- A field's guarantee, harvest and premium are right to the nearest dollar, and its surplus or loss is
+  within a dollar of acres × (yield − guarantee) × price.
+- A unit is paid the amount by which its own fields together fell short. Its payout is never negative
+  or more than its losses, and no more is canceled than its own surpluses.
 - Two units never pay more together than apart, and marking more branches never raises a year's payout.
-- A field's surplus or loss is within a dollar of acres × (yield − guarantee) × price.
-- A discount never raises a premium or makes it negative.
-- The search for the best return gives units that cover every field, and that no marking of the
-  outline beats. Turning those units into marks, and adding up the return that's shown, are only tested.
+
+**Years and totals**
+
+- The years that are replayed are the farm's years that have a yield.
+- A year's crop value, payout and premium are the sums of its units'. Its income gives each unit its
+  crop or its guarantee, whichever is more, less its premium. The totals are the sums over the years.
+- The worst year has the least income, and is the earliest of any that tie.
+- What's called canceled is the payout with every field alone less the payout as marked, in each year
+  and in total. What's saved is the difference in premiums. Neither is negative, and the verdict's
+  "better" or "worse" figure is the whole difference in return.
+
+**Comparing**
+
+- Every plan has the figures of the very marks that it would apply.
+- No marking returns more than the best-return plan, and a farm with that plan's marks has that
+  return. This needs an outline with nothing in it twice, which is checked as below.
+- Whenever the page says that no marking has a better worst year, that's so. The search is proved to
+  miss nothing, and that the plan does as well as the search reckoned is checked on every call.
+- Each branch that's listed has the right savings and canceled claims. It's never behind at the
+  discount that it needs or more, and always is at less.
+
+**Changing the outline**
+
+- Moving, ungrouping, arranging, renaming a branch and setting a discount keep just the same fields,
+  with their figures unchanged. None is lost or repeated. Adding or removing a field changes only that one.
+- Editing a field's details keeps its yields, and changes no other field.
+- Arrange keeps the years, marks the outer branches, and gives each new branch the discount that was
+  asked for, or none if it has only one field.
+
+## What's checked as it runs
+
+Each check is proved to catch what it says here, and no change can be saved without it.
+
+- A change or a file is refused if anything would be in the outline twice, the years would be out of
+  order or repeated, or there would be too many fields or years.
+- A change is refused if it would lose a field, other than the one that's being removed. Opening
+  another farm is the only exception.
+
+Undo and Redo bring back earlier farms without checking them again. The page tests check the open farm
+after every event.
 
 ## What's only tested
 
-- The search for the best worst year is compared with trying every marking of small random outlines.
-  On a very large outline it can run out of steps, and then the page says that something safer may exist.
-- Moving and arranging lose no field. That no field is in the outline twice is checked on every change
-  and every file.
-- Which discount a unit gets, a year's income, the break-even discounts, the levels and their names,
-  and reading and writing files.
-- All that's drawn. Page tests read back the figures, tables and drawings, and compare them with a
-  small farm that was worked out by hand.
+- That a fair change or file is accepted, and that one which is too deep is refused.
+- That a change does what was asked. Where a moved or ungrouped row lands, and that branches keep their
+  names and discounts, are compared with a plain model. So are the cells that a pasted block changes,
+  and which fields Arrange puts together.
+- That the search for the best worst year finishes on small outlines, where it's compared with trying
+  every marking. On a very large outline it can run out of steps. Then the page says that something
+  safer may exist, and offers nothing less safe than a level.
+- Which branches each level marks, the levels' names, the units that a plan lists, that every branch
+  with fields is listed, and the count of blank yields.
+- That a file reads back as it was written.
+- All that's drawn, and what each control does, including Use. Page tests read back the figures, tables
+  and drawings, and compare them with a small farm that was worked out by hand.
 
 ## The code
 
-site/src/rules has the rules, with no page in them. Start at unit.stet and outline.stet. The files in
-site/src hold the page's state, and site/src/views draws it.
+site/src/rules has the rules, with no page in them. Start at unit.stet and outline.stet. Its proofs/
+folder has the longer lemmas. The files in site/src hold the page's state, and site/src/views draws it.
 
 The page uses Stet's look, tree_view, data_table and its grid, undo, uploads, icons, and the dialog,
 toasts, tabs, menus, tooltips, shortcuts and combobox widgets. It leaves these out:
