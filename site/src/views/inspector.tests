@@ -76,3 +76,10 @@ test "a removed field comes back with Undo" {
   tab.click("Undo")
   expect saved_farm(tab) == small_farm()
 }
+
+test "a new branch's name is typed over the one that it starts with" {
+  tab = open_small_farm()
+  tab.click("Add branch")
+  for key in ["O", "a", "t", "s", "enter"] { tab.press(key) }
+  expect tab.value("Branch name") == "Oats"
+}

@@ -77,3 +77,10 @@ test "a yield that just meets the guarantee isn't shaded" {
   tab.press("enter")
   expect tab.count(css("input.short")) == 6
 }
+
+test "a yield that's typed after Enter replaces the one that was there" {
+  tab = open_yields()
+  tab.focus("Hill in 2020")
+  for key in ["enter", "3", "5", "enter"] { tab.press(key) }
+  expect tab.value("Flat in 2020") == "35"
+}
