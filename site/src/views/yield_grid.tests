@@ -1,3 +1,4 @@
+import random
 import test_tabs { BrowserTab, css }
 import ../pages { open_small_farm, saved_farm, verdict }
 import ../rules/helpers { small_farm }
@@ -83,4 +84,32 @@ test "a yield that's typed after Enter replaces the one that was there" {
   tab.focus("Hill in 2020")
   for key in ["enter", "3", "5", "enter"] { tab.press(key) }
   expect tab.value("Flat in 2020") == "35"
+}
+
+fn saved_yields(tab: BrowserTab) -> List<List<Int>> {
+  farm = saved_farm(tab)
+  farm.fields().map(field => farm.years.map(year => field.yields[year].units / 10))
+}
+
+// The keys are pressed one by one, since `type` would clear the cell first.
+test "whatever is keyed in, the yields end up as they would in a spreadsheet" {
+  set_time_limit(120s)
+  tab = open_yields()
+  var expected = saved_yields(tab), rng = random.new(1), row = 0, column = 0
+  tab.focus("Hill in 2020")
+  for _ in 0..40 {
+    (key, down, across) = [
+      ("enter", 1, 0), ("down", 1, 0), ("up", -1, 0), ("tab", 0, 1), ("shift+tab", 0, -1),
+    ][rng.below(5)]
+    if not (0 <= row + down < 4 and 0 <= column + across < 3) { continue }
+
+    if rng.below(3) > 0 {
+      expected[row][column] = rng.below(100)
+      for digit in "{expected[row][column]}".chars { tab.press("{digit}") }
+    }
+
+    tab.press(key)
+    (row, column) = (row + down, column + across)
+    expect saved_yields(tab) == expected
+  }
 }
