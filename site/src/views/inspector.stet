@@ -9,6 +9,7 @@ import ../rules/tradeoff { tradeoffs }
 import ../rules/unit { Percent }
 import ../selection
 import ../store
+import ../typing
 import ./words { plain, unit_price }
 
 pub view Inspector() {
@@ -40,6 +41,7 @@ view BranchControls(branch: Branch) {
       if @is_farm { "Farm name" } else { "Branch name" } <input
         id="branch-name"
         value="{branch.name}"
+        on.focus={typing.select_all()}
         on.change={rename(value)}
       />
     </label>

@@ -7,6 +7,7 @@ import widgets/menus
 import ../rules/field { Field, Id, Year }
 import ../rules/harvests
 import ../store
+import ../typing
 import ./words { plain }
 
 data YieldRow { position: Int, id: Id, name: Text }
@@ -75,6 +76,7 @@ view YieldCell(field: Field, position: Int, year: Year) {
     autocomplete="off"
     class.short={@harvested is some(amount) and amount < field.guarantee}
     value={@harvested.map(amount => plain(amount)) else ""}
+    on.focus={typing.select_all()}
     on.change={enter([[value]])}
     on.paste={paste(event)}
     on.keydown.enter={Window.focus("yield-{position + 1}-{year}")}

@@ -1,0 +1,8 @@
+// Text that's being typed, and isn't yet part of the farm.
+import browser
+
+// Selects the text of the field that has the focus, so that typing replaces it. The browser does
+// that for Tab, but not when the page moves the focus.
+pub fn select_all() {
+  if document.active_element?.as<HTMLInputElement>() is some(input) { input.select() }
+}
