@@ -86,9 +86,19 @@ test "a yield that's typed after Enter replaces the one that was there" {
   expect tab.value("Flat in 2020") == "35"
 }
 
+test "a block that's pasted into a cell that was just cleared fills that cell too" {
+  tab = open_yields()
+  tab.type("Hill in 2020", "")
+  tab.paste("Hill in 2020", "31\t2")
+  tab.press("tab")
+  expect saved_yields(tab)[0] == [31, 2, 45]
+}
+
+// Each field's yields, with -1 for a blank.
 fn saved_yields(tab: BrowserTab) -> List<List<Int>> {
   farm = saved_farm(tab)
-  farm.fields().map(field => farm.years.map(year => field.yields[year].units / 10))
+  farm.fields()
+    .map(field => farm.years.map(year => field.yields.get(year).map(it => it.units / 10) else -1))
 }
 
 // The keys are pressed one by one, since `type` would clear the cell first.
