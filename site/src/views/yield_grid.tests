@@ -102,7 +102,7 @@ fn saved_yields(tab: BrowserTab) -> List<List<Int>> {
 }
 
 // The keys are pressed one by one, since `type` would clear the cell first.
-test "whatever is keyed in, the yields end up as they would in a spreadsheet" {
+test "whatever is keyed in or pasted, the yields end up as they would in a spreadsheet" {
   set_time_limit(120s)
   tab = open_yields()
   var expected = saved_yields(tab), rng = random.new(1), row = 0, column = 0
@@ -116,6 +116,13 @@ test "whatever is keyed in, the yields end up as they would in a spreadsheet" {
     if rng.below(3) > 0 {
       expected[row][column] = rng.below(100)
       for digit in "{expected[row][column]}".chars { tab.press("{digit}") }
+    }
+
+    if column < 2 and rng.below(3) == 0 {
+      // Half of the blocks begin with the yield that's already saved, and so don't change it.
+      first = if rng.below(2) == 0 { saved_yields(tab)[row][column] } else { rng.below(100) }
+      (expected[row][column], expected[row][column + 1]) = (first, rng.below(100))
+      tab.paste(css(":focus"), "{first}\t{expected[row][column + 1]}")
     }
 
     tab.press(key)
