@@ -57,7 +57,10 @@ pub view YieldGrid() {
 view YieldCell(field: Field, position: Int, year: Year) {
   live harvested = field.yields.get(year)
 
-  fn enter(block: [List<Text>]) {
+  // The input starts over after a block is pasted, or what was typed before would be saved over it.
+  var blocks_pasted = 0
+
+  fn enter(block: [List<Text>]) -> ignorable Bool {
     store.change(farm => harvests.enter_yields(edit farm, field.id, year, block))
   }
 
@@ -66,10 +69,14 @@ view YieldCell(field: Field, position: Int, year: Year) {
     block = clipboard_text.read(event.text)
     if block.sum(row => row.size) <= 1 { return }
     event.prevent_default()
-    enter(block)
+    if enter(block) {
+      @blocks_pasted += 1
+      Window.focus("yield-{position}-{year}")
+    }
   }
 
   <input
+    key={@blocks_pasted}
     id="yield-{position}-{year}"
     aria-label="{field.name} in {year}"
     inputmode="decimal"
