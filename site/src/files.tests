@@ -1,6 +1,7 @@
-import test_tabs { BrowserTab, css }
-import ./pages { open_small_farm, saved_farm, units_in_outline, verdict }
-import ./rules/helpers { small_farm }
+import test_tabs { BrowserTab, css, open_tab }
+import ./pages { open_farm, open_small_farm, saved_farm, units_in_outline, verdict }
+import ./rules/farm { Farm }
+import ./rules/helpers { branch_of, small_farm }
 
 with test_tabs
 
@@ -85,4 +86,34 @@ test "a farm is replaced only after asking, and Undo brings it back" {
   tab.click("Replace")
   tab.click("Undo")
   expect saved_farm(tab) == small_farm()
+}
+
+test "branches and discounts are asked about, though they have no fields yet" {
+  tab = open_farm(Farm { outline: branch_of(0, "Olsen", 40, [branch_of(1, "Wheat", 30, [])]) })
+  pick(tab, "Open the example")
+  expect tab.is_visible("Replace Olsen?")
+}
+
+test "the example is asked about once its units have been changed" {
+  tab = open_tab("/")
+  tab.click("Insure Wheat as one unit")
+  pick(tab, "Start a new farm")
+  expect tab.is_visible("Replace Example farm?")
+}
+
+test "a yes to replacing one farm doesn't replace another that a second tab has opened since" {
+  tab = open_small_farm()
+  pick(tab, "Open the example")
+  other = Farm { ..small_farm(), outline: branch_of(0, "Olsen", 0, [small_farm().outline]) }
+  tab.store(:local, "farm", other.to_json())
+  tab.click("Replace")
+  expect saved_farm(tab) == other and tab.is_visible("Replace Olsen?")
+}
+
+test "the example and a new farm are replaced without asking while they're untouched" {
+  tab = open_tab("/")
+  pick(tab, "Start a new farm")
+  expect saved_farm(tab).name() == "New farm"
+  pick(tab, "Open the example")
+  expect saved_farm(tab).name() == "Example farm"
 }
