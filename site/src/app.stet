@@ -5,6 +5,7 @@ import widgets/toasts
 import widgets/tooltips
 import ./files
 import ./navigation
+import ./rules/example { example_farm }
 import ./store
 import ./views/arrange_dialog { ArrangeDialog }
 import ./views/field_dialog { AddFieldDialog }
@@ -13,9 +14,17 @@ import ./views/outline_panel { OutlinePanel }
 import ./views/workspace { Workspace }
 
 // Nothing but Undo and Redo saves a farm unchecked, and only opening another farm may lose a field.
-claim never uses store.replace_with except [store.take_change, files.replace_farm]
+claim never uses store.replace_with except [store.take_change, store.open_another]
 claim never uses store.keep except [store.replace_with]
 claim never uses Storage.set except [store.keep, store.step_back, store.step_forward]
+
+// The farm that another replaces is one that the page can make again, or the very one that the
+// person agreed to lose.
+claim before store.open_another(_) {
+  example_farm returned store.current
+    or files.new_farm returned store.current
+    or files.agrees_to_replace(farm: store.current) returned true
+}
 
 const config = site.Config { base: "./" }
 

@@ -28,9 +28,13 @@ pub fn save_sheet() {
 pub action start_new_farm() {
   skip if running
 
+  _ = await replace_farm(new_farm())
+}
+
+pub fn new_farm() -> Farm {
   this_year = locale.local_date(Clock.now())?.year else 2000
   years = List.filled_by(years_in_new_farm, at => this_year - years_in_new_farm + at)
-  _ = await replace_farm(Farm.empty("New farm", years.filter_map(year => Year.of(year))))
+  Farm.empty("New farm", years.filter_map(year => Year.of(year)))
 }
 
 pub action open_example() {
@@ -72,19 +76,17 @@ fn read_farm(file: File) -> (Farm, Bool) {
 fn replace_farm(next: Farm) -> Bool {
   has_own_work =
     not store.current.fields().is_empty() and store.current.outline != example_farm().outline
-  if has_own_work {
-    detail = "This browser keeps one farm at a time. To keep this one, save it to a file first."
-    if not await dialog.confirm(
-      "Replace {store.current.name()}?",
-      detail: detail,
-      accept: "Replace",
-    ) {
-      return false
-    }
-  }
+  if has_own_work and not await agrees_to_replace(store.current) { return false }
 
-  if not store.replace_with(next) { return false }
+  if not store.open_another(next) { return false }
   selection.select(none)
   playhead.show_costliest()
   true
+}
+
+pub fn agrees_to_replace(farm: Farm) -> Bool {
+  claim if result { dialog.confirm returned true }
+
+  detail = "This browser keeps one farm at a time. To keep this one, save it to a file first."
+  await dialog.confirm("Replace {farm.name()}?", detail: detail, accept: "Replace")
 }

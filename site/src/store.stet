@@ -54,8 +54,10 @@ fn take_change(next: Farm, removes: Id?) -> Bool {
   replace_with(next)
 }
 
-// This is only for opening another farm, since it doesn't keep the fields of the one that's open.
-pub fn replace_with(next: Farm) -> Bool {
+// This doesn't keep the fields of the farm that's open.
+pub fn open_another(next: Farm) -> Bool { replace_with(next) }
+
+fn replace_with(next: Farm) -> Bool {
   next.check() catch refusal { return refuse(refusal) }
   if next != @current { keep(next) }
   true
