@@ -5,7 +5,6 @@ import widgets/toasts
 import widgets/tooltips
 import ./files
 import ./navigation
-import ./rules/example { example_farm }
 import ./store
 import ./views/arrange_dialog { ArrangeDialog }
 import ./views/field_dialog { AddFieldDialog }
@@ -20,10 +19,8 @@ claim never uses Storage.set except [store.keep, store.step_back, store.step_for
 
 // The farm that another replaces is one that the page can make again, or the very one that the
 // person agreed to lose.
-claim before store.open_another(_) {
-  example_farm returned store.current
-    or files.new_farm returned store.current
-    or files.agrees_to_replace(farm: store.current) returned true
+claim before store.open_another(_, gone) {
+  files.is_untouched(farm: gone) returned true or files.agrees_to_replace(farm: gone) returned true
 }
 
 const config = site.Config { base: "./" }

@@ -31,7 +31,7 @@ pub action start_new_farm() {
   _ = await replace_farm(new_farm())
 }
 
-pub fn new_farm() -> Farm {
+fn new_farm() -> Farm {
   this_year = locale.local_date(Clock.now())?.year else 2000
   years = List.filled_by(years_in_new_farm, at => this_year - years_in_new_farm + at)
   Farm.empty("New farm", years.filter_map(year => Year.of(year)))
@@ -74,15 +74,16 @@ fn read_farm(file: File) -> (Farm, Bool) {
 // The browser keeps only one farm, and Undo doesn't outlast a reload, so this asks first unless
 // there's nothing of the person's own to lose.
 fn replace_farm(next: Farm) -> Bool {
-  has_own_work =
-    not store.current.fields().is_empty() and store.current.outline != example_farm().outline
-  if has_own_work and not await agrees_to_replace(store.current) { return false }
-
-  if not store.open_another(next) { return false }
+  gone = copy store.current
+  if not is_untouched(gone) and not await agrees_to_replace(gone) { return false }
+  if not store.open_another(next, gone) { return false }
   selection.select(none)
   playhead.show_costliest()
   true
 }
+
+// Whether the page can make this very farm again.
+pub fn is_untouched(farm: Farm) -> Bool { farm == example_farm() or farm == new_farm() }
 
 pub fn agrees_to_replace(farm: Farm) -> Bool {
   claim if result { dialog.confirm returned true }

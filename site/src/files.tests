@@ -107,7 +107,8 @@ test "a yes to replacing one farm doesn't replace another that a second tab has 
   other = Farm { ..small_farm(), outline: branch_of(0, "Olsen", 0, [small_farm().outline]) }
   tab.store(:local, "farm", other.to_json())
   tab.click("Replace")
-  expect saved_farm(tab) == other and tab.is_visible("Replace Olsen?")
+  expect saved_farm(tab) == other
+  expect tab.is_visible("Another tab has changed the farm, so it wasn’t replaced.")
 }
 
 test "the example and a new farm are replaced without asking while they're untouched" {

@@ -54,8 +54,16 @@ fn take_change(next: Farm, removes: Id?) -> Bool {
   replace_with(next)
 }
 
-// This doesn't keep the fields of the farm that's open.
-pub fn open_another(next: Farm) -> Bool { replace_with(next) }
+// `gone` is the farm that may be lost. Another tab can change it while the person is being asked.
+pub fn open_another(next: Farm, gone: Farm) -> Bool {
+  claim before replace_with(_) { gone == old @current }
+
+  if gone != @current {
+    return refuse(Refusal { reason: "Another tab has changed the farm, so it wasn’t replaced." })
+  }
+
+  replace_with(next)
+}
 
 fn replace_with(next: Farm) -> Bool {
   next.check() catch refusal { return refuse(refusal) }
