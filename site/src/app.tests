@@ -83,6 +83,14 @@ test "a damaged save opens the example, and isn't thrown away" {
   expect tab.stored(:local, "farm.unread") == "\{ damaged"
 }
 
+test "the browser asks before a reload loses a yield that's being typed" {
+  tab = open_small_farm()
+  tab.click("Yields")
+  tab.type("Hill in 2020", "7")
+  tab.reload()
+  expect tab.browser_messages() == ["Leave site?"]
+}
+
 test "random clicks and typing never break the page" {
   set_time_limit(120s)
   open_small_farm().run_random_steps(150)
