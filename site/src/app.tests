@@ -1,5 +1,5 @@
-import test_tabs { css, open_tab }
-import ./pages { open_farm, open_small_farm, units_in_outline, verdict }
+import test_tabs { BrowserTab, css, open_tab }
+import ./pages { open_farm, open_small_farm, outline_row, saved_farm, units_in_outline, verdict }
 import ./rules/farm { Farm }
 import ./rules/helpers { largest_farm, small_farm }
 
@@ -89,6 +89,49 @@ test "the browser asks before a reload loses a yield that's being typed" {
   tab.type("Hill in 2020", "7")
   tab.reload()
   expect tab.browser_messages() == ["Leave site?"]
+}
+
+type Entry = yield_cell | field_cell | branch_name | discount | new_field | arrangement
+
+// Leaves something typed, which Enter would save.
+fn begin(tab: BrowserTab, entry: Entry) {
+  match entry {
+    :yield_cell => {
+      tab.click("Yields")
+      tab.type("Hill in 2020", "7")
+    }
+    :field_cell => {
+      tab.click("Fields")
+      tab.click(css("td", text: "Hill"))
+      tab.press("X")
+    }
+    :branch_name | :discount => {
+      tab.click(outline_row("Wheat"))
+      tab.type(if entry is :discount { "Discount, %" } else { "Branch name" }, "7")
+    }
+    :new_field => {
+      tab.click("Add field")
+      tab.type("Name", "North")
+      tab.focus("Acres")
+    }
+    :arrangement => {
+      tab.click("Arrange")
+      tab.type("Discount for a whole crop, %", "7")
+      tab.press("tab")
+    }
+  }
+}
+
+test "wherever something is typed, the browser asks before leaving just if it isn't saved" {
+  set_time_limit(120s)
+  (entry, ending) = (each(Entry.all), each("left", "saved", "storage is full"))
+  tab = open_small_farm()
+  tab.set_storage_full(ending == "storage is full")
+  begin(tab, entry)
+  if ending != "left" { tab.press("enter") }
+  tab.reload()
+  expect (saved_farm(tab) != small_farm()) == (ending == "saved")
+  expect tab.browser_messages().size == if ending == "saved" { 0 } else { 1 }
 }
 
 test "random clicks and typing never break the page" {
