@@ -1,3 +1,4 @@
+import router
 import site
 import widgets/dialog
 import widgets/shortcuts
@@ -6,6 +7,7 @@ import widgets/tooltips
 import ./files
 import ./navigation
 import ./store
+import ./typing
 import ./views/arrange_dialog { ArrangeDialog }
 import ./views/field_dialog { AddFieldDialog }
 import ./views/masthead { Masthead }
@@ -33,6 +35,12 @@ const commands: List<shortcuts.Command<Step>> = [
   shortcuts.Command { id: :redo, label: "Redo", keys: "mod+y" },
 ]
 
+task guard_unsaved_work {
+  run while typing.is_under_way or navigation.dialog is not none or store.has_failed_to_save
+
+  await router.ask_before_leaving("Leave without saving?")
+}
+
 view Page() {
   var listener = shortcuts.Listener()
 
@@ -43,7 +51,13 @@ view Page() {
     }
   }
 
-  <div class="page" on.keydown={press(event)}>
+  <div
+    class="page"
+    on.keydown={press(event)}
+    on.input={typing.begin()}
+    on.change={typing.end()}
+    on.focusin={typing.end()}
+  >
     <Masthead/>
     <OutlinePanel/>
     <Workspace/>

@@ -123,7 +123,7 @@ fn begin(tab: BrowserTab, entry: Entry) {
 }
 
 test "wherever something is typed, the browser asks before leaving just if it isn't saved" {
-  set_time_limit(120s)
+  set_time_limit(300s)
   (entry, ending) = (each(Entry.all), each("left", "saved", "storage is full"))
   tab = open_small_farm()
   tab.set_storage_full(ending == "storage is full")

@@ -22,6 +22,7 @@ pub live can_undo = @history.can_undo()
 pub live can_redo = @history.can_redo()
 
 pub live current = @saved.value
+pub live has_failed_to_save = @saved.has_failed
 
 // The example, Undo and Redo don't go through `change`, so the page tests watch for this.
 tested claim @current.passes_check()

@@ -1,5 +1,6 @@
 // The fields' details, as a spreadsheet.
 import fields
+import router
 import extra/data_table
 import extra/data_table/grid
 import ../rules/details { Details }
@@ -25,6 +26,13 @@ pub view FieldGrid() {
   ]
   live table = data_table.table(@rows, row => "{row.id}", @columns, is_paged: false)
   live cursor = grid.cursor(@table, can_edit: (_, _) => true, on.edit: save(value))
+
+  // The key that opens a cell is its first letter too, and the page hears no `input` for that.
+  task guard_edit {
+    run while @cursor.editing is not none
+
+    await router.ask_before_leaving("Leave without saving?")
+  }
 
   <section class="panel stack" aria-labelledby="fields-title">
     <header><h2 id="fields-title">"Fields and guarantees"</h2></header>
