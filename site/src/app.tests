@@ -83,6 +83,16 @@ test "a damaged save opens the example, and isn't thrown away" {
   expect tab.stored(:local, "farm.unread") == "\{ damaged"
 }
 
+test "a save that can't be read is owned up to, and offered as a file" {
+  tab = open_small_farm()
+  expect not tab.is_visible("Download what was saved")
+  tab.store(:local, "farm", "\{ damaged")
+  tab.reload()
+  expect tab.has_text(css(".alert"), "The farm that was saved in this browser can’t be read")
+  tab.click("Download what was saved")
+  expect tab.downloads()[0].body == "\{ damaged".bytes
+}
+
 test "the browser asks before a reload loses a yield that's being typed" {
   tab = open_small_farm()
   tab.click("Yields")
