@@ -25,6 +25,10 @@ pub fn save_sheet() {
   Files.download(File([write_sheet(store.current)], "{store.current.name()}.csv"))
 }
 
+pub fn save_unreadable_text() {
+  if store.saved_text() is some(text) { Files.download(File([text], "Unreadable farm.json")) }
+}
+
 pub action start_new_farm() {
   skip if running
 

@@ -23,6 +23,9 @@ pub live can_redo = @history.can_redo()
 
 pub live current = @saved.value
 pub live has_failed_to_save = @saved.has_failed
+pub live is_save_unreadable = @saved.is_unreadable
+
+pub fn saved_text() -> Text? { Storage.get(:local, "farm") }
 
 // The example, Undo and Redo don't go through `change`, so the page tests watch for this.
 tested claim @current.passes_check()

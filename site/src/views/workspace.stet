@@ -14,6 +14,7 @@ import ./yield_grid { YieldGrid }
 
 pub view Workspace() {
   <main>
+    if store.is_save_unreadable { <UnreadableSave/> }
     if store.current.fields().is_empty() { <NoFields/> } else { <Parts/> }
   </main>
 }
@@ -48,6 +49,13 @@ view Parts() {
       }
     }
   </tabs.Panel>
+}
+
+view UnreadableSave() {
+  <div class="alert warning row">
+    "The farm that was saved in this browser can’t be read, so this is the example. Before you change anything, download what was saved, in case it can be mended."
+    <button class="small" on.click={files.save_unreadable_text()}>"Download what was saved"</button>
+  </div>
 }
 
 view NoFields() {
