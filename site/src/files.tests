@@ -118,3 +118,11 @@ test "the example and a new farm are replaced without asking while they're untou
   pick(tab, "Open the example")
   expect saved_farm(tab).name() == "Example farm"
 }
+
+test "a sheet's column that isn't read is named" {
+  tab = open_tab("/")
+  sheet = "Field,Crop,Location,Acres,Guarantee,Price,Premium,2020,2021 (hail)\nHill,Oats,Home,1,40,8,19,44,3"
+  open_file(tab, "Olsen.csv", sheet)
+  expect saved_farm(tab).years == [2020]
+  expect tab.has_text(css(".toasts"), "left out: “2021 (hail)”.")
+}
