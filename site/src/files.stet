@@ -72,7 +72,7 @@ fn read_farm(file: File) -> (Farm, Bool) {
     return (farm, false)
   }
 
-  (read_sheet(Name.of(Files.name(file).cut_last('.').0) else "New farm", text), true)
+  (read_sheet(Name.of(Files.name(file).cut_last('.').0) else "New farm", text).farm, true)
 }
 
 // The browser keeps only one farm, and Undo doesn't outlast a reload, so this asks first unless

@@ -6,7 +6,7 @@ import ./sheet { read_sheet }
 const example_sheet: Str = embed "example.csv"
 
 pub fn example_farm() -> Farm {
-  var farm = read_sheet("Example farm", example_sheet) catch _ {
+  var farm = read_sheet("Example farm", example_sheet).farm catch _ {
     panic("the example is a valid sheet")
   }
 

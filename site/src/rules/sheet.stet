@@ -7,11 +7,14 @@ import ./outline { Branch, Node }
 
 const headings: List<Text> = ["Field", "Crop", "Location", "Acres", "Guarantee", "Price", "Premium"]
 
-// Returns a farm whose fields aren't yet in any branches.
-pub fn read_sheet(name: Name, text: Str) -> Farm fails Refusal {
-  claim if succeeds { is_sound(result) }
+// The farm's fields aren't yet in any branches. `left_out` names the columns that have something
+// in them but weren't read, since one may be a year whose heading wasn't understood.
+pub data Sheet { farm: Farm, left_out: List<Text> }
 
-  farm = read_rows(name, text) catch problem {
+pub fn read_sheet(name: Name, text: Str) -> Sheet fails Refusal {
+  claim if succeeds { is_sound(result.farm) }
+
+  sheet = read_rows(name, text) catch problem {
     match problem {
       Refusal(refusal) => fail refusal
       csv.ParseError(error) => fail Refusal { reason: "That isn't a CSV file: {error}." }
@@ -19,11 +22,11 @@ pub fn read_sheet(name: Name, text: Str) -> Farm fails Refusal {
     }
   }
 
-  farm.check()
-  farm
+  sheet.farm.check()
+  sheet
 }
 
-fn read_rows(name: Name, text: Str) -> Farm {
+fn read_rows(name: Name, text: Str) -> Sheet {
   separator = csv.guess_separator(text)
   repaired = csv.repair(text, separator)
   var reader = csv.named_reader(repaired, separator)
@@ -42,7 +45,8 @@ fn read_rows(name: Name, text: Str) -> Farm {
   }
 
   if children.is_empty() { fail Refusal { reason: "It has headings, but no fields." } }
-  Farm { outline: :branch(Branch { id: 0, name, children }), years: years.sorted() }
+  farm = Farm { outline: :branch(Branch { id: 0, name, children }), years: years.sorted() }
+  Sheet { farm, left_out: [] }
 }
 
 fn read_yields(reader: csv.Reader, years: [Year]) -> Map<Year, Yield> {

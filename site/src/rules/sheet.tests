@@ -9,7 +9,7 @@ fn refusal_of(text: Str) -> Text {
 }
 
 test "a sheet gives its fields, with the years in order and blanks left out" {
-  farm = read_sheet("Farm", "{top} Hill ,Wheat,Home,160.5,40,8.255,19.50,,31.5\n,,,,,,,,\n")
+  farm = read_sheet("Farm", "{top} Hill ,Wheat,Home,160.5,40,8.255,19.50,,31.5\n,,,,,,,,\n").farm
   expect farm.years == [2020, 2021]
   expect farm.fields() == [
     Field {
@@ -30,16 +30,16 @@ test "columns can be in any order or case, with others among them" {
   farm = read_sheet(
     "Farm",
     "2020\tnotes\tPREMIUM\tprice\tguarantee\tacres\tlocation\tcrop\t field\n30\tstony\t20\t10\t40\t100\tHome\tWheat\tField 1",
-  )
+  ).farm
   expect farm.fields() == [plain_field(1, [30])]
 }
 
 test "a farm's fields read back from its sheet, even with awkward names" {
-  expect read_sheet("Farm", write_sheet(small_farm())).fields() == small_farm().fields()
+  expect read_sheet("Farm", write_sheet(small_farm())).farm.fields() == small_farm().fields()
 
   odd = Field { ..plain_field(1, [0]), name: `=SUM(1, "2")`, location: "12-34" }
   farm = Farm { outline: branch_of(0, "Farm", 0, [:field(odd)]), years: [2020, 2021] }
-  expect read_sheet("Farm", write_sheet(farm)) == farm
+  expect read_sheet("Farm", write_sheet(farm)) == Sheet { farm, left_out: [] }
 }
 
 test "a mistake is refused with its place" {
@@ -56,4 +56,22 @@ test "a mistake is refused with its place" {
 test "no text makes the reader panic" (text: Text) {
   _ = refusal_of(text)
   _ = refusal_of(top + text)
+}
+
+test "whatever its heading, a column's numbers are its year's yields, or it's said to be left out" (
+  other: Text,
+) {
+  before = each("", " ", "+", "0", "'", "Yield ", other)
+  after = each("", " ", "\u{a0}", ".0", "0", " (hail)", other)
+  heading = each("{before}2019{after}", "")
+  var out = csv.Writer.for_programs(',')
+  out.write_row(headings + [heading, "Empty"])
+  out.write_row(["Hill", "Wheat", "Home", "10", "40", "8", "19", "", ""])
+  out.write_row(["Flat", "Wheat", "Home", "10", "40", "8", "19", "33", " "])
+
+  sheet = read_sheet("Farm", out.take_text())
+  yields = sheet.farm.fields()[1].yields
+  expect sheet.farm.years == yields.keys()
+  expect yields.is_empty() or yields.get(2019) == 33
+  expect yields.size + sheet.left_out.size == 1
 }
