@@ -51,17 +51,27 @@ pub action open(file: File) {
   queue if running
 
   name = Files.name(file)
-  (farm, is_sheet) = await read_farm(file) catch refusal {
+  (farm, left_out) = await read_farm(file) catch refusal {
     toasts.show("{name} wasn’t opened. {refusal.reason}", kind: :error, duration: 15s)
     return
   }
 
+  if not await replace_farm(farm) { return }
+  columns = left_out else return
+  if not columns.is_empty() {
+    toasts.show(
+      "Some of {name} was left out: {columns.join(", ")}. A column of yields needs just its year as a heading.",
+      kind: :warning,
+      duration: 0s,
+    )
+  }
+
   // A sheet has no branches or discounts, so those are asked for next.
-  if await replace_farm(farm) and is_sheet { navigation.open(:arrange) }
+  navigation.open(:arrange)
 }
 
-// Also returns whether the file was a sheet, and not a saved farm.
-fn read_farm(file: File) -> (Farm, Bool) {
+// For a sheet, but not for a saved farm, this also returns the columns that were left out.
+fn read_farm(file: File) -> (Farm, List<Text>?) {
   if Files.size(file) > max_file_size { fail Refusal { reason: "It’s too large to be a farm." } }
   text = await Files.read_text(file)
     else fail Refusal { reason: "It isn’t UTF-8 text. From a spreadsheet, save it as “CSV UTF-8”." }
@@ -69,10 +79,11 @@ fn read_farm(file: File) -> (Farm, Bool) {
   if text.trim().starts_with("\{") {
     farm = Farm.from_json(text)
       else fail Refusal { reason: "It isn’t a farm that this page saved." }
-    return (farm, false)
+    return (farm, none)
   }
 
-  (read_sheet(Name.of(Files.name(file).cut_last('.').0) else "New farm", text).farm, true)
+  sheet = read_sheet(Name.of(Files.name(file).cut_last('.').0) else "New farm", text)
+  (sheet.farm, sheet.left_out)
 }
 
 // The browser keeps only one farm, and Undo doesn't outlast a reload, so this asks first unless

@@ -30,29 +30,46 @@ fn read_rows(name: Name, text: Str) -> Sheet {
   separator = csv.guess_separator(text)
   repaired = csv.repair(text, separator)
   var reader = csv.named_reader(repaired, separator)
+  written_headings = copy reader.names
   reader.rename_columns(heading => heading.trim().lower_ascii())
   if headings.first_where(heading => not reader.names.has(heading.lower_ascii())) is some(missing) {
     fail Refusal { reason: "The first row has no “{missing}” column." }
   }
 
-  years: List<Year> = reader.names.filter_map(heading => Year.of(try heading.to_int()))
   options = csv.RecordOptions { trim_cells: true, unescape_formulas: true }
-  var children = List<Node>()
+  var children = List<Node>(), is_filled = List.filled(reader.names.size, false)
   while reader.next() {
     if reader.row.all(cell => cell.is_blank()) { continue }
     details = reader.decode<Details>(records: options)
-    children.push(:field(details.to_field(children.size + 1, read_yields(reader, years))))
+    children.push(:field(details.to_field(children.size + 1, read_yields(reader))))
+    for at, cell in reader.row { is_filled[at] = is_filled[at] or not cell.is_blank() }
   }
 
   if children.is_empty() { fail Refusal { reason: "It has headings, but no fields." } }
+  var left_out = List<Text>()
+  for at, heading in reader.names {
+    if not is_filled[at] or is_read(heading) { continue }
+    left_out.push(
+      if heading.is_empty() { "column {at + 1}" } else { "“{written_headings[at].trim()}”" }
+    )
+  }
+
+  years: List<Year> = reader.names.filter_map(heading => year_of(heading))
   farm = Farm { outline: :branch(Branch { id: 0, name, children }), years: years.sorted() }
-  Sheet { farm, left_out: [] }
+  Sheet { farm, left_out }
 }
 
-fn read_yields(reader: csv.Reader, years: [Year]) -> Map<Year, Yield> {
+fn year_of(heading: Str) -> Year? { Year.of(try heading.to_int()) }
+
+fn is_read(heading: Str) -> Bool {
+  year_of(heading) is not none or headings.any(known => known.lower_ascii() == heading)
+}
+
+fn read_yields(reader: csv.Reader) -> Map<Year, Yield> {
   var yields = Map<Year, Yield>()
-  for year in years {
-    cell = (reader.get("{year}") else "").trim()
+  for at, heading in reader.names {
+    year = year_of(heading) else continue
+    cell = reader.row[at].trim()
     if cell.is_empty() { continue }
     yields[year] = read_yield(cell) else fail bad_cell(
       reader.line,
