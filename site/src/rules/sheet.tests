@@ -75,3 +75,11 @@ test "whatever its heading, a column's numbers are its year's yields, or it's sa
   expect yields.is_empty() or yields.get(2019) == 33
   expect yields.size + sheet.left_out.size == 1
 }
+
+test "between semicolons, a point that may mark thousands is refused in plain words" {
+  why = "could be in thousands, so save the file with commas between its cells."
+  expect refusal_of("{top}Hill,Lentils,Home,10,900,8,19,1.200,30".replace(",", ";"))
+    == "Line 2, column “2021”: 1.200 {why}"
+  expect refusal_of("{top}Hill,Lentils,Home,10,1.100,8,19,30,30".replace(",", ";"))
+    == "Line 2, column “guarantee”: 1.100 {why}"
+}
