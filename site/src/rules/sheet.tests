@@ -83,3 +83,26 @@ test "between semicolons, a point that may mark thousands is refused in plain wo
   expect refusal_of("{top}Hill,Lentils,Home,10,1.100,8,19,30,30".replace(",", ";"))
     == "Line 2, column “guarantee”: 1.100 {why}"
 }
+
+type Whole = Int where 0 <= it <= 2000
+
+fn field_of(separator: Str, guarantee: Str, harvested: Str) -> Field? {
+  text = "{top}Hill,Wheat,Home,10,{guarantee},8,19,,{harvested}".replace(",", separator)
+  read_sheet("Farm", text).farm.fields().first() catch _ { none }
+}
+
+test "a cell means the same as a yield and as a guarantee, and never a thousandth of itself" (
+  whole: Whole,
+) {
+  separator = each(",", ";", "\t")
+  fraction = each("", ".", ".5", ".50", ".000", ".500", ".5000", ".25")
+  cell = "{each("", "+", "0", " ")}{whole}{fraction}"
+  as_yield = field_of(separator, "40", cell)?.yields.get(2020)
+  expect as_yield == field_of(separator, cell, "30")?.guarantee
+
+  if separator == ";" and cell == "{whole}{fraction}" and fraction.size == 4 and 1 <= whole <= 999 {
+    expect as_yield is none
+  } else if separator != ";" or fraction.size != 4 {
+    expect as_yield == read_yield(cell.trim())
+  }
+}
