@@ -36,10 +36,11 @@ fn read_rows(name: Name, text: Str) -> Sheet {
     fail Refusal { reason: "The first row has no “{missing}” column." }
   }
 
-  options = csv.RecordOptions { trim_cells: true, unescape_formulas: true }
+  options = csv.RecordOptions { trim_cells: true, unescape_formulas: true, decimal_mark: :point }
   var children = List<Node>(), is_filled = List.filled(reader.names.size, false)
   while reader.next() {
     if reader.row.all(cell => cell.is_blank()) { continue }
+    if separator == ';' { check_points(reader) }
     details = reader.decode<Details>(records: options)
     children.push(:field(details.to_field(children.size + 1, read_yields(reader))))
     for at, cell in reader.row { is_filled[at] = is_filled[at] or not cell.is_blank() }
@@ -63,6 +64,22 @@ fn year_of(heading: Str) -> Year? { Year.of(try heading.to_int()) }
 
 fn is_read(heading: Str) -> Bool {
   year_of(heading) is not none or headings.any(known => known.lower_ascii() == heading)
+}
+
+// Where cells are separated by semicolons, 1.200 often means 1200.
+fn check_points(reader: csv.Reader) {
+  for at, heading in reader.names {
+    if not is_read(heading) or heading is "field" | "crop" | "location" { continue }
+    cell = reader.row[at].trim()
+    (whole, some(fraction)) = cell.cut('.') else continue
+    if fraction.size == 3 and whole.to_int() is some(1..=999) {
+      fail bad_cell(
+        reader.line,
+        heading,
+        "{cell} could be in thousands, so save the file with commas between its cells",
+      )
+    }
+  }
 }
 
 fn read_yields(reader: csv.Reader) -> Map<Year, Yield> {
