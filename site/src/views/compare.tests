@@ -1,4 +1,4 @@
-import test_tabs { css }
+import test_tabs { css, role, wait }
 import ../pages {
   open_farm, open_small_farm, outline_row, saved_farm, table_rows, units_in_outline,
 }
@@ -92,4 +92,12 @@ test "a branch that cancels more than its whole premium can't break even" {
   expect table_rows(tab, "branch-table") == ["Home | $400 | $10,000 | −$9,600 | 10% | over 100%"]
   tab.click(outline_row("Home"))
   expect tab.is_visible("No discount covers what it cancels.")
+}
+
+test "the keys reach a plan's exact payout in a year, as the pointer does" {
+  tab = open_small_farm()
+  tab.click("Compare")
+  tab.press_in(role(:region, "Payouts by year"), "tab")
+  wait(1s)
+  expect tab.texts(role(:tooltip)) == ["$11,000 paid, $0 canceled"]
 }

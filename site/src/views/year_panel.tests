@@ -1,4 +1,4 @@
-import test_tabs { BrowserTab, css }
+import test_tabs { BrowserTab, css, role, wait }
 import ../pages { open_farm, open_small_farm, table_rows }
 import ../rules/farm { Farm }
 import ../rules/field { Field }
@@ -63,4 +63,12 @@ test "a good year has no loss to show" {
 
   expect headline_of(tab) == "2020: no field fell below its guarantee"
   expect tab.texts(css(".signpost")) == ["No loss"]
+}
+
+test "the keys reach a field's exact loss, as the pointer does" {
+  tab = open_small_farm()
+  tab.press_in("The fields in 2020", "tab")
+  wait(1s)
+  expect tab.texts(role(:tooltip))
+    == ["Hill yielded 30 against a guarantee of 40: −$10,000 on 100 acres."]
 }
