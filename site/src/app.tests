@@ -75,6 +75,16 @@ test "no tab is wider than a phone" {
   }
 }
 
+test "everything that has a tooltip can be reached by Tab" {
+  tab = open_tab("/")
+  tab.click(outline_row("Wheat"))
+  for name in ["Replay", "Compare", "Fields", "Yields"] {
+    tab.click(name)
+    expect tab.count(css("[data-tip]")) > 0
+    expect tab.count(css(`[data-tip]:not(button, [tabindex="0"])`)) == 0
+  }
+}
+
 test "a damaged save opens the example, and isn't thrown away" {
   tab = open_small_farm()
   tab.store(:local, "farm", "\{ damaged")
