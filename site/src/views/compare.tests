@@ -97,7 +97,11 @@ test "a branch that cancels more than its whole premium can't break even" {
 test "the keys reach a plan's exact payout in a year, as the pointer does" {
   tab = open_small_farm()
   tab.click("Compare")
-  tab.press_in(role(:region, "Payouts by year"), "tab")
+
+  // Going to the table scrolls the page, and a scroll hides any tooltip, so that has to end first.
+  tab.focus(role(:region, "Payouts by year"))
+  wait(1s)
+  tab.press("tab")
   wait(1s)
   expect tab.texts(role(:tooltip)) == ["$11,000 paid, $0 canceled"]
 }

@@ -33,7 +33,8 @@
   text-overflow: ellipsis;
 }
 
-.plot:hover .name { color: var(--foreground) }
+.plot:focus-visible { z-index: 2; outline-offset: -2px }
+.plot:is(:hover, :focus-visible) .name { color: var(--foreground) }
 
 .above, .below { display: flex; box-sizing: content-box; flex-direction: column }
 

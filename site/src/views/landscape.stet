@@ -31,6 +31,7 @@ view PlotOfLand(plot: Plot, year: Year) {
   <div
     class="plot"
     role="img"
+    tabindex="0"
     aria-label={@story}
     data-tip={@story}
     style.flex-grow="{plot.field.acres.units}"

@@ -46,10 +46,11 @@ pub view PayoutTable(plans: List<Plan>) {
 
 view Payout(season: Season) {
   if season.losses() == 0 {
-    <span class="muted" data-tip="No field had a loss.">"–"</span>
+    <span class="muted" tabindex="0" data-tip="No field had a loss.">"–"</span>
   } else {
     <span
       class="payout"
+      tabindex="0"
       data-tip="{dollars(season.payout)} paid, {dollars(season.canceled)} canceled"
     >
       {short_dollars(season.payout)}
