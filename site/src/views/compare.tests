@@ -5,6 +5,7 @@ import ../pages {
 import ../rules/farm { Farm }
 import ../rules/helpers { branch_of, plain_field, small_farm }
 import ../rules/outline { Node }
+import ../rules/unit { Percent }
 
 with test_tabs
 
@@ -104,4 +105,32 @@ test "the keys reach a plan's exact payout in a year, as the pointer does" {
   tab.press("tab")
   wait(1s)
   expect tab.texts(role(:tooltip)) == ["$11,000 paid, $0 canceled"]
+}
+
+test "a farm with thousands of empty branches is compared" {
+  set_time_limit(120s)
+  empty = List.filled_by(20_000, at => branch_of(at + 2, "Empty", 0, []))
+  outline = branch_of(0, "Farm", 0, [Node.field(plain_field(1, [30]))] + empty)
+  tab = open_farm(Farm { outline, years: [2020] })
+  tab.click("Compare")
+  expect tab.texts(css(".winner strong")) == ["+$8,000", "$38,000"]
+  expect not tab.has_text(css(".winners"), "too large to search in full")
+}
+
+test "the outline with the most branches that hold fields is compared" {
+  set_time_limit(120s)
+  children = List.filled_by(200, at => {
+    var node = Node.field(plain_field(at + 1, [30]))
+    for level in 1..=5 {
+      node = branch_of(1000 * level + at, "Branch", Percent.units(level), [node])
+    }
+
+    node
+  })
+
+  tab = open_farm(Farm { outline: branch_of(0, "Farm", 0, children), years: [2020] })
+  tab.click("Compare")
+
+  // Each field is paid $10,000, and its best discount takes $10 off its $2,000.
+  expect tab.texts(css(".winner strong")) == ["+$1,602,000", "$7,602,000"]
 }
