@@ -55,6 +55,9 @@ pub fn safest(node: Node, years: [Year], max_steps: Int = usual_max_steps) -> Sa
 // Returns the most income that a node could have in each year, and the forks at and under it.
 fn survey(node: Node, years: [Year]) -> (List<Dollars>, List<Fork>) {
   claim result.0.size == years.size and are_whole(result.1, years.size)
+
+  // The search goes a call deeper for each fork, and only the branches with fields are limited.
+  claim if fields_of(node).is_empty() { result.1.is_empty() }
   claim every marks: Set<Id> {
     every at, year in years {
       result.0[at] - lowered(result.1, marks, at) == income_under(node, marks, year)
