@@ -57,7 +57,10 @@ fn survey(node: Node, years: [Year]) -> (List<Dollars>, List<Fork>) {
   claim result.0.size == years.size and are_whole(result.1, years.size)
 
   // The search goes a call deeper for each fork, and only the branches with fields are limited.
-  claim if fields_of(node).is_empty() { result.1.is_empty() }
+  claim if fields_of(node).is_empty() {
+    result.1.is_empty() and every income in result.0 { income == 0 }
+  }
+
   claim every marks: Set<Id> {
     every at, year in years {
       result.0[at] - lowered(result.1, marks, at) == income_under(node, marks, year)
@@ -75,11 +78,18 @@ fn survey(node: Node, years: [Year]) -> (List<Dollars>, List<Fork>) {
       }
     }
 
+    invariant if fields_of(node).is_empty() {
+      inner.is_empty() and every income in apart { income == 0 }
+    }
+
     (incomes, forks) = survey(child, years)
     proof forks_join(inner, forks, years.size)
     apart = List.filled_by(years.size, at => apart[at] + incomes[at])
     inner.append(forks)
   }
+
+  // There's nothing to decide if marking this branch changes nothing, as when it's empty.
+  if inner.is_empty() and pooled == apart { return (pooled, []) }
 
   ceiling = List.filled_by(years.size, at => max(pooled[at], apart[at]))
   fork = Fork {
