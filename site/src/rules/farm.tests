@@ -53,3 +53,8 @@ test "a change may lose only the field that it's meant to remove" {
   expect after.check_none_lost(before, 1) fails Refusal { .. }
   expect after.check_none_lost(before, none) fails Refusal { .. }
 }
+
+test "a file whose id leaves no room for another is refused" {
+  outline = branch_of(0, "Farm", 0, [:field(plain_field(Int.max_value(), []))])
+  expect Farm.from_json(Farm { outline }.to_json()) is none
+}
