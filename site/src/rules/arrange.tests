@@ -58,3 +58,10 @@ test "two fields share a branch just when they share its crop or location" (
 fn has_both(node: Node, a: Id, b: Id) -> Bool {
   node.fields().count(field => field.id == a or field.id == b) == 2
 }
+
+test "any farm that opens has room for new ids" (id: Int, headroom: u8) {
+  outline = branch_of(each(id, Int.max_value() - headroom), "Farm", 0, [small_farm().outline])
+  farm = Farm.from_json(Farm { outline }.to_json()) else return
+  expect farm.outline.places().all(place => place.id < farm.next_id())
+  expect arranged(farm, Arrangement { first: :crop }).fields().size == 4
+}
