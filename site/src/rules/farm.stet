@@ -12,6 +12,9 @@ pub const max_fields = 200
 pub const max_years = 50
 pub const max_depth_below_farm = 6
 
+// New ids count on from the largest, which only a file that was edited by hand gets near this.
+const max_id = 1_000_000_000_000_000_000
+
 // A mark under a pooled branch has no effect, but is kept for when that branch is split again.
 pub data Farm { outline: Node, pooled: Set<Id> = Set(), years: List<Year> = [] }
 pub Farm is Json
@@ -100,6 +103,10 @@ pub fn Farm.check(self) {
 
   if Set.of(places.map(place => place.id)).size < places.size {
     fail Refusal { reason: "Something is in the outline twice." }
+  }
+
+  if places.any(place => place.id > max_id) {
+    fail Refusal { reason: "Something in the outline has too large an id." }
   }
 
   if places.count(place => not place.is_branch) > max_fields {
