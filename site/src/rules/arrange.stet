@@ -52,6 +52,15 @@ pub fn arranged(farm: Farm, arrangement: Arrangement) -> Farm {
     is_outer_branch(node, arrangement) and result.pooled.has(node.id())
   }
 
+  // No other mark is left to pool more than was asked, and the farm's own discount isn't lost.
+  claim result.outline is :branch(top) and every id in result.pooled {
+    any node in top.children { node.id() == id }
+  }
+
+  claim if farm.outline is :branch(was) {
+    result.outline is :branch(top) and top.name == was.name and top.discount == was.discount
+  }
+
   (outer, inner) = (arrangement.first, arrangement.first.other)
   var next_id = farm.next_id(), branches = List<Node>()
   groups = outer.groups(farm.fields())
