@@ -106,3 +106,9 @@ test "a cell means the same as a yield and as a guarantee, and never a thousandt
     expect as_yield == read_yield(cell.trim())
   }
 }
+
+test "tabs and line breaks inside a quoted heading aren't taken for separators" {
+  row = "Hill,Wheat,Home,10,40,8,19,30,\n"
+  sheet = read_sheet("Farm", top.replace("2020", "\"\n\t\n\ta2019\n\t\n\ta\"") + row + row)
+  expect sheet.farm.years == [2021] and sheet.farm.fields().size == 2
+}
