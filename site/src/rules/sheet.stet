@@ -27,7 +27,7 @@ pub fn read_sheet(name: Name, text: Str) -> Sheet fails Refusal {
 }
 
 fn read_rows(name: Name, text: Str) -> Sheet {
-  separator = csv.guess_separator(text)
+  separator = separator_of(text)
   repaired = csv.repair(text, separator)
   var reader = csv.named_reader(repaired, separator)
   written_headings = copy reader.names
@@ -58,6 +58,18 @@ fn read_rows(name: Name, text: Str) -> Sheet {
   years: List<Year> = reader.names.filter_map(heading => year_of(heading))
   farm = Farm { outline: :branch(Branch { id: 0, name, children }), years: years.sorted() }
   Sheet { farm, left_out }
+}
+
+// It's the one that sets the Field heading apart. Failing that, a guess helps to say what's wrong.
+fn separator_of(text: Str) -> csv.Separator {
+  separators: List<csv.Separator> = [',', ';', '\t', '|']
+  for separator in separators {
+    repaired = csv.repair(text, separator)
+    reader = csv.named_reader(repaired, separator) catch _ { continue }
+    if reader.names.any(heading => heading.trim().lower_ascii() == "field") { return separator }
+  }
+
+  csv.guess_separator(text)
 }
 
 fn year_of(heading: Str) -> Year? { Year.of(try heading.to_int()) }
