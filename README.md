@@ -12,16 +12,41 @@ are experimental. It has been tried only in Chromium.
     stet prove          # proves the claims
     stet release        # writes the site to site/dist
 
+## Questions for the owner
+
+The brief doesn't settle these. The first three can make a plan look better than it is.
+
+1. **Should a branch with one field keep its discount?** It does, even when the others were removed or
+   moved out after the discount was set. Remove Stone pile from the example, and Barley · Sand Ridge
+   still saves $2,880 for pooling nothing, which the best plans are free to use. It could get none.
+2. **Should a year with blank yields be replayed?** One yield is enough. Every field is then charged its
+   premium, and the blank ones can't lose. A single yield in a new year makes the example's pooling look
+   $16,824 better, with a warning that yields are missing. Such a year could be left out.
+3. **Should the best plans keep to units that an insurer sells?** Any branch can be a unit, even one that
+   mixes crops. A branch could have a way to say that it isn't on offer.
+4. **Is a minute of work worth guarding?** The farm is in the browser's local storage, where a browser
+   that's killed can lose the last minute of changes. Stet's `:unsent` area wouldn't, but the farms that
+   are already saved would have to be moved to it.
+5. **Should the search for the best worst year go on longer?** It ran out of steps on 9 of 20 made-up
+   farms with 80 fields in 45 branches. The page says so, and its plan was at most $900 short in
+   $3.2 million. More steps would slow every change while Compare is open.
+
 ## Using it
 
 - **The outline** nests fields in branches. Switch on a branch to insure it as one unit, and select
-  it to set its discount. Drag rows to regroup them, or use Arrange to sort them by crop and location.
+  it to set its discount. Regroup rows by dragging, or by Alt, Shift and an arrow key, or use Arrange to
+  sort them by crop and location.
 - **Replay** shows what was paid and what was canceled in each year. Pick a year, or play them all.
 - **Compare** puts every level of the outline side by side. It finds the mix of levels with the best
   return and the one with the best worst year, and the discount that each branch needs to break even.
 - **Fields** and **Yields** take typed numbers, or blocks pasted from a spreadsheet.
-- **Open** takes a saved farm, or a CSV file like [the example's](site/src/rules/example.csv). The
-  browser keeps one farm at a time, so save each client's to a file from the Farm menu.
+- **Open** takes a saved farm, or a CSV file like [the example's](site/src/rules/example.csv). A column
+  of yields needs just its year as a heading, and the page names any column that it leaves out. Between
+  semicolons, a number such as 1.200 is refused, since it may be in thousands.
+- The browser keeps one farm at a time, so save each client's to a file from the Farm menu. The page asks
+  before it replaces any farm but the untouched example or an untouched new one. The browser asks before
+  you leave with a form open, or with typing or a change that isn't saved. If the saved farm can't be
+  read, the page says so and offers it as a file, until the next change.
 
 ## The rules
 
@@ -87,8 +112,8 @@ site/src/rules. That the page passes it the open farm, and draws its answers, is
 - Moving, ungrouping, arranging, renaming a branch and setting a discount keep just the same fields,
   with their figures unchanged. None is lost or repeated. Adding or removing a field changes only that one.
 - Editing a field's details keeps its yields, and changes no other field.
-- Arrange keeps the years, marks the outer branches, and gives each new branch the discount that was
-  asked for, or none if it has only one field.
+- Arrange keeps the years and the farm's own name and discount, and marks just the outer branches. It
+  gives each new branch the discount that was asked for, or none if it has only one field.
 
 ## What's checked as it runs
 
@@ -97,23 +122,27 @@ Each check is proved to catch what it says here, and no change can be saved with
 - A change or a file is refused if anything would be in the outline twice, the years would be out of
   order or repeated, or there would be too many fields or years.
 - A change is refused if it would lose a field, other than the one that's being removed. Opening
-  another farm is the only exception.
+  another farm is the only exception. This check goes by ids, so it wouldn't notice a lost yield.
+- Another farm is opened only in place of one that was found untouched, or of the very one that the
+  person agreed to replace. Which farms count as untouched is only tested.
 
 Undo and Redo bring back earlier farms without checking them again. The page tests check the open farm
 after every event.
 
 ## What's only tested
 
-- That a fair change or file is accepted, and that one which is too deep is refused.
+- That a fair change or file is accepted, and that one which is too deep or has too large an id is refused.
 - That a change does what was asked. Where a moved or ungrouped row lands, and that branches keep their
   names and discounts, are compared with a plain model. So are the cells that a pasted block changes,
   and which fields Arrange puts together.
 - That the search for the best worst year finishes on small outlines, where it's compared with trying
-  every marking. On a very large outline it can run out of steps. Then the page says that something
+  every marking. With some dozens of branches it can run out of steps. Then the page says that something
   safer may exist, and offers nothing less safe than a level.
 - Which branches each level marks, the levels' names, the units that a plan lists, that every branch
   with fields is listed, and the count of blank yields.
-- That a file reads back as it was written.
+- That a file reads back as it was written, and that each column of a sheet is read or named as left out.
+- That typing and pasting in the yields do what they would in a spreadsheet, that the browser asks before
+  unsaved work is left, and that Tab reaches every tooltip.
 - All that's drawn, and what each control does, including Use. Page tests read back the figures, tables
   and drawings, and compare them with a small farm that was worked out by hand.
 
