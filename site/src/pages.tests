@@ -1,5 +1,5 @@
 // Helpers for the tests that open the page.
-import test_tabs { BrowserTab, css, open_blank_tab }
+import test_tabs { BrowserTab, css, open_blank_tab, open_tab }
 import ./rules/farm { Farm }
 import ./rules/helpers { small_farm }
 
@@ -28,4 +28,17 @@ pub fn outline_row(name: Str) -> Text { css(".node .name", text: name) }
 
 pub fn saved_farm(tab: BrowserTab) -> Farm {
   Farm.from_json(tab.stored(:local, "farm") else "") else panic("no farm is saved")
+}
+
+// Adds 2027 to the example, with the same yield for each of these fields, and stays in Yields.
+pub fn open_example_with_2027(names: [Str], harvested: Int) -> BrowserTab {
+  tab = open_tab("/")
+  tab.click("Yields")
+  tab.click("Add year")
+  for name in names {
+    tab.type("{name} in 2027", "{harvested}")
+    tab.press("enter")
+  }
+
+  tab
 }
