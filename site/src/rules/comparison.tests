@@ -1,8 +1,11 @@
+import random
 import ./arrange { Arrangement, arranged }
 import ./example { example_farm }
 import ./farm { max_fields, max_years }
 import ./field { Field, Year }
+import ./harvests
 import ./outline { Node }
+import ./terrain { Scale }
 import ./tradeoff { tradeoffs }
 import ./helpers { branch_of, plain_field, random_outline, random_years, small_farm, small_outline }
 
@@ -77,4 +80,23 @@ test "a farm at the limit of every amount is compared without overflow" {
     == 50 * (199 * 50_000_000_000_000 - 200_000_000_000)
   expect Pooling(farm).lead == 50 * (100_000_000_000 - 50_000_000_000_000)
   expect tradeoffs(farm.outline, years)[0].break_even is none
+}
+
+test "a year that most fields have no yield in changes no figure" (seed: u32) {
+  outline = random_outline(seed)
+  before = Farm { outline, pooled: Set.of([outline.id()]), years: random_years }
+  var after = copy before, rng = random.new(seed), fields = before.fields()
+  year: Year = each(2019, 2025)
+  harvests.add_year(edit after, year)
+  rng.shuffle(edit fields)
+  for field in fields[..(fields.size - 1) / 2] {
+    harvests.enter_yields(edit after, field.id, year, [["{rng.below(100)}"]])
+  }
+
+  expect Pooling(after) == Pooling(before) and Comparison(after) == Comparison(before)
+  expect tradeoffs(after.outline, after.harvest_years())
+    == tradeoffs(before.outline, before.harvest_years())
+  expect Scale(after.fields(), after.harvest_years())
+    == Scale(before.fields(), before.harvest_years())
+  expect after.missing_yields() == before.missing_yields()
 }

@@ -31,8 +31,14 @@ pub fn Farm.fields(self) -> List<Field> { @outline.fields() }
 pub fn Farm.units(self) -> List<Unit> { @outline.units(@pooled) }
 pub fn Farm.next_id(self) -> Id { (@outline.places().map(place => place.id).max() else 0) + 1 }
 
+// Whether some fields have a yield in a year, and no more of them are blank than have one.
+spec fn is_half_recorded(fields: [Field], year: Year) -> Bool {
+  recorded = fields.count(field => field.yields.has(year))
+  recorded > 0 and recorded >= fields.size - recorded
+}
+
 pub spec fn replayed_years(farm: Farm) -> [Year] {
-  farm.years.filter(year => any field in fields_of(farm.outline) { field.yields.has(year) })
+  farm.years.filter(year => is_half_recorded(fields_of(farm.outline), year))
 }
 
 // The years to replay. One that has no yields yet would only add a premium, so it's left out.
