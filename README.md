@@ -19,9 +19,6 @@ The brief doesn't settle these. The first three can make a plan look better than
 1. **Should a branch with one field keep its discount?** It does, even when the others were removed or
    moved out after the discount was set. Remove Stone pile from the example, and Barley · Sand Ridge
    still saves $2,880 for pooling nothing, which the best plans are free to use. It could get none.
-2. **Should a year with blank yields be replayed?** One yield is enough. Every field is then charged its
-   premium, and the blank ones can't lose. A single yield in a new year makes the example's pooling look
-   $16,824 better, with a warning that yields are missing. Such a year could be left out.
 3. **Should the best plans keep to units that an insurer sells?** Any branch can be a unit, even one that
    mixes crops. A branch could have a way to say that it isn't on offer.
 4. **Is a minute of work worth guarding?** The farm is in the browser's local storage, where a browser
@@ -62,8 +59,10 @@ The brief leaves the rest open, and the page decides it this way.
   discounted premium. Crops are pooled by their value in dollars.
 - A unit gets its own branch's discount, and no other. A field that stands alone gets none. Arrange
   gives none to a branch with one field, though you can.
-- A blank yield counts as exactly the guarantee, and the page says how many there are. A year with no
-  yields at all is left out.
+- A blank yield counts as exactly the guarantee, and the page says how many there are.
+- A year is replayed only if at least half of the farm's fields have a yield in it, whatever their acres.
+  A yield of 0 counts. A year that's left out changes no figure. If it has some yields, they're kept, and
+  the page names it and says why. If no year qualifies, the page says what's needed and gives no verdict.
 - Return is payouts less premiums. The worst year is the one with the least income, which is the
   crop's value and the payouts, less the premiums.
 - The discount that a branch needs is the least, to a tenth of a percent, at which its rounded premium
@@ -89,7 +88,8 @@ site/src/rules. That the page passes it the open farm, and draws its answers, is
 
 **Years and totals**
 
-- The years that are replayed are the farm's years that have a yield.
+- The years that are replayed are just those in which at least half of the fields have a yield. Every
+  other year that has a yield is listed as left out.
 - A year's crop value, payout and premium are the sums of its units'. Its income gives each unit its
   crop or its guarantee, whichever is more, less its premium. The totals are the sums over the years.
 - The worst year has the least income, and is the earliest of any that tie.

@@ -41,12 +41,32 @@ pub spec fn replayed_years(farm: Farm) -> [Year] {
   farm.years.filter(year => is_half_recorded(fields_of(farm.outline), year))
 }
 
-// The years to replay. One that has no yields yet would only add a premium, so it's left out.
+// How many fields have a yield in a year.
+pub fn Farm.yield_count(self, year: Year) -> Int {
+  @fields().count(field => field.yields.has(year))
+}
+
+// A blank can't lose, so a year that's mostly blank would add a premium and little else.
+pub fn Farm.yields_needed(self) -> Int { max(1, @fields().size.ceil_div(2)) }
+
 pub fn Farm.harvest_years(self) -> List<Year> {
   claim identical(result, replayed_years(self))
 
-  fields = @fields()
-  @years.filter(year => fields.any(field => field.yields.has(year)))
+  (fields, needed) = (@fields(), @yields_needed())
+  @years.filter(year => fields.count(field => field.yields.has(year)) >= needed)
+}
+
+// The years that have some yields, but too few to be replayed.
+pub fn Farm.years_left_out(self) -> List<Year> {
+  // No yield goes unused without its year being named.
+  claim every year in @years {
+    result.has(year)
+      == (not replayed_years(self).has(year)
+        and any field in fields_of(@outline) { field.yields.has(year) })
+  }
+
+  replayed = @harvest_years()
+  @years.filter(year => not replayed.has(year) and @yield_count(year) > 0)
 }
 
 // Whether a replay has the right figures for a farm that's marked this way, in each of its years.

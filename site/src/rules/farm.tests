@@ -7,6 +7,22 @@ test "a year with no yields isn't replayed, and its blanks aren't counted" {
   expect farm.missing_yields() == 1
 }
 
+test "a year needs yields for half of the fields, whatever their acres, and 0 is a yield" {
+  fields = [
+    Node.field(Field { ..plain_field(1, [0, 0, 30]), acres: 5000 }),
+    :field(plain_field(2, [0, 0])),
+    :field(plain_field(3, [0])),
+    :field(plain_field(4, [])),
+    :field(plain_field(5, [])),
+  ]
+  years: List<Year> = [2020, 2021, 2022, 2023]
+  four = Farm { outline: branch_of(0, "Farm", 0, fields[..4]), years }
+  expect four.harvest_years() == [2020, 2021] and four.years_left_out() == [2022]
+  five = Farm { outline: branch_of(0, "Farm", 0, fields), years }
+  expect five.harvest_years() == [2020] and five.years_left_out() == [2021, 2022]
+  expect Farm.empty("Farm", years).harvest_years().is_empty()
+}
+
 test "a farm reads back from its file" {
   expect Farm.from_json(small_farm().to_json()) == small_farm()
 }

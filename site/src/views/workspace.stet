@@ -10,6 +10,7 @@ import ./field_grid { FieldGrid }
 import ./verdict { Verdict }
 import ./year_chart { YearChart }
 import ./year_panel { YearPanel }
+import ./years_left_out { YearsLeftOut }
 import ./yield_grid { YieldGrid }
 
 pub view Workspace() {
@@ -34,17 +35,20 @@ view Parts() {
       :replay | :compare if store.years.is_empty() => <NoYields/>
       :replay => {
         <Verdict/>
+        <YearsLeftOut/>
         <YearChart/>
         if playhead.year is some(year) { <YearPanel year={year}/> }
       }
       :compare => {
         <Verdict/>
+        <YearsLeftOut/>
         <Compare/>
       }
       :fields | :yields => {
         if navigation.tab is :fields { <FieldGrid/> } else { <YieldGrid/> }
 
-        // The verdict goes last here, so that the cells don't move as it changes.
+        // These go last here, so that the cells don't move as they change.
+        <YearsLeftOut/>
         if not store.years.is_empty() { <Verdict/> }
       }
     }
@@ -76,6 +80,7 @@ view NoYields() {
   <section class="panel empty">
     <Icon name={icons.tractor}/>
     <h2>"There are no harvests to replay"</h2>
+    <YearsLeftOut/>
     <button class="primary" on.click={navigation.show(:yields)}>"Enter past yields"</button>
   </section>
 }

@@ -37,7 +37,7 @@ pub view YieldGrid() {
       <YearControls/>
     </header>
     <p class="note">
-      "Type into a cell, or paste a block from a spreadsheet. A yield below the guarantee is shaded. Enter 0 for a total loss, since a blank counts as exactly the guarantee."
+      "Type into a cell, or paste a block from a spreadsheet. A yield below the guarantee is shaded. Enter 0 for a total loss, since a blank counts as exactly the guarantee. A year needs yields for at least half of the fields."
     </p>
     <data_table.Table table={@table} label="Yields" cards={false} class="yield-grid pin-first">
       view cell(row, column) {

@@ -46,7 +46,7 @@ test "a block that's too large, or has one bad cell, changes nothing" {
   expect saved_farm(tab) == small_farm()
 }
 
-test "a new year is replayed once it has a yield, and can't be added twice" {
+test "a new year is replayed once half of the fields have a yield, and can't be added twice" {
   tab = open_yields()
   tab.type("Year to add", "2019")
   tab.click("Add year")
@@ -59,8 +59,12 @@ test "a new year is replayed once it has a yield, and can't be added twice" {
 
   tab.type("Hill in 2019", "35")
   tab.press("enter")
+  expect verdict(tab).starts_with("Over 3 harvests")
+
+  tab.type("Creek in 2019", "40")
+  tab.press("enter")
   expect verdict(tab).starts_with("Over 4 harvests") and payouts(tab) == "$38,000"
-  expect tab.has_text(css(".alert"), "The replay is missing 3 yields.")
+  expect tab.has_text(css(".alert"), "The replay is missing 2 yields.")
 }
 
 test "a removed year takes its yields with it" {
