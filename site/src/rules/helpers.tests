@@ -6,10 +6,10 @@ import ./outline { Branch, Node }
 import ./unit { Percent }
 
 // A field of 100 acres at $10 a bushel, so each bushel above or below its guarantee of 40 is worth
-// $1,000. Its premium is $2,000, and its yields begin in 2020.
-pub fn plain_field(id: Id, yields: [Yield]) -> Field {
+// $1,000. Its premium is $2,000, and its yields are for one year after another.
+pub fn plain_field(id: Id, yields: [Yield], from: Year = 2020) -> Field {
   var by_year = Map<Year, Yield>()
-  for at, harvested in yields { by_year[2020 + at] = harvested }
+  for at, harvested in yields { by_year[from + at] = harvested }
 
   Field {
     id,
@@ -111,4 +111,15 @@ pub fn largest_farm() -> Farm {
 
   farm = Farm { outline: branch_of(0, "Largest farm", 40, children), years }
   arranged(farm, Arrangement { first: :crop, outer_discount: 30, inner_discount: 20 })
+}
+
+// Three fields in one unit at 25% off. C is blank in 2025, and only A has a yield in 2026.
+pub fn farm_with_blanks() -> Farm {
+  fields = [
+    Field { ..plain_field(1, [39, 30, 20], from: 2024), name: "A" },
+    Field { ..plain_field(2, [50, 41], from: 2024), name: "B" },
+    Field { ..plain_field(3, [40], from: 2024), name: "C" },
+  ]
+  outline = branch_of(0, "Home", 25, fields.map(field => Node.field(field)))
+  Farm { outline, pooled: Set.of([0]), years: [2024, 2025, 2026] }
 }

@@ -1,9 +1,9 @@
-import test_tabs { css, role, wait }
+import test_tabs { css, open_tab, role, wait }
 import ../pages {
-  open_farm, open_small_farm, outline_row, saved_farm, table_rows, units_in_outline,
+  open_farm, open_small_farm, outline_row, saved_farm, table_rows, units_in_outline, verdict,
 }
 import ../rules/farm { Farm }
-import ../rules/helpers { branch_of, plain_field, small_farm }
+import ../rules/helpers { branch_of, farm_with_blanks, plain_field, small_farm }
 import ../rules/outline { Node }
 import ../rules/unit { Percent }
 
@@ -133,4 +133,31 @@ test "the outline with the most branches that hold fields is compared" {
 
   // Each field is paid $10,000, and its best discount takes $10 off its $2,000.
   expect tab.texts(css(".winner strong")) == ["+$1,602,000", "$7,602,000"]
+}
+
+test "a branch that's left with one field saves nothing, but keeps its discount" {
+  tab = open_tab("/")
+  tab.click(outline_row("Stone pile"))
+  tab.click("Remove field")
+  tab.click("Compare")
+  expect table_rows(tab, "branch-table")[8] == "Barley · Sand Ridge | $0 | $0 | $0 | 10% | 0%"
+  level = table_rows(tab, "plan-table")[1]
+  expect level.starts_with("By crop and location | 6 | $582,624 |") and level.contains("+$55,992")
+
+  tab.click("Undo")
+  expect table_rows(tab, "branch-table")[8].starts_with("Barley · Sand Ridge | $5,760 |")
+}
+
+test "a blank pays its full premium, in the verdict, the plans and the discount that's needed" {
+  tab = open_farm(farm_with_blanks())
+  tab.click("Compare")
+  expect verdict(tab)
+    == "Over 2 harvests, pooling would have saved $2,500 in premiums and canceled $2,000 in claims. That’s $500 better than insuring each field alone."
+  expect table_rows(tab, "plan-table")[..4] == [
+    "Every field alone | 3 | $12,000 | $11,000 | −$1,000 | $115,000 in 2025 | Use",
+    "Whole farm | 1 | $9,500 | $9,000 | −$500 | $115,000 in 2025 | In use",
+    "Best return | 1 | $9,500 | $9,000 | −$500 | $115,000 in 2025 | In use",
+    "Best worst year | 1 | $9,500 | $9,000 | −$500 | $115,000 in 2025 | In use",
+  ]
+  expect table_rows(tab, "branch-table") == ["Home | $2,500 | $2,000 | +$500 | 25% | 20%"]
 }
