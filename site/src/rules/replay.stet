@@ -3,6 +3,7 @@ import ./field { Dollars, Id, Year }
 import ./outline { Node, pooling_never_pays_more }
 import ./unit {
   Unit, charged, gained, guaranteed, harvested, lost, owed, payout_makes_up_the_guarantee,
+  undiscounted,
 }
 
 part proofs/replay
@@ -65,6 +66,19 @@ pub proof fn more_marks_never_pay_more(outline: Node, fewer: Set<Id>, more: Set<
   }
 
   pooling_never_pays_more(outline, fewer, more, year)
+}
+
+// A discount is only for real pooling. In any year, a unit with fewer than two yields costs and
+// pays just what its fields would alone, and no unit saves more than the premiums of its fields
+// that could have lost.
+pub proof fn only_pooling_is_discounted(unit: Unit, year: Year) {
+  claim if unit.fields.count(field => field.yields.has(year)) < 2 {
+    replay_year([unit], year).premium == undiscounted(unit.fields)
+      and replay_year([unit], year).payout == lost(unit.fields, year)
+  }
+
+  claim replay_year([unit], year).premium
+    >= unit.fields.sum(field => if field.yields.has(year) { 0 } else { field.full_premium() })
 }
 
 pub data Replay { seasons: List<Season> }
