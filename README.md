@@ -16,9 +16,6 @@ are experimental. It has been tried only in Chromium.
 
 The brief doesn't settle these. The first three can make a plan look better than it is.
 
-1. **Should a branch with one field keep its discount?** It does, even when the others were removed or
-   moved out after the discount was set. Remove Stone pile from the example, and Barley · Sand Ridge
-   still saves $2,880 for pooling nothing, which the best plans are free to use. It could get none.
 3. **Should the best plans keep to units that an insurer sells?** Any branch can be a unit, even one that
    mixes crops. A branch could have a way to say that it isn't on offer.
 4. **Is a minute of work worth guarding?** The farm is in the browser's local storage, where a browser
@@ -51,22 +48,27 @@ The brief doesn't settle these. The first three can make a plan look better than
 2. A surplus offsets losses only inside its own unit.
 3. A payout is never negative.
 4. With guarantees and prices unchanged, merging units never increases any year's payout.
+5. In any year, a unit with fewer than two yields costs and pays exactly what its fields would alone.
+6. A year that's left out changes no figure.
 
-The brief leaves the rest open, and the page decides it this way.
+The page does the rest this way.
 
 - Every year is replayed with today's acres, guarantees, prices and premiums.
 - A field's guarantee, harvest and premium are each rounded to a whole dollar, and so is a unit's
-  discounted premium. Crops are pooled by their value in dollars.
-- A unit gets its own branch's discount, and no other. A field that stands alone gets none. Arrange
-  gives none to a branch with one field, though you can.
-- A blank yield counts as exactly the guarantee, and the page says how many there are.
+  discounted premium, once a year. Crops are pooled by their value in dollars.
+- A unit gets its own branch's discount, and no other. A field that stands alone gets none.
+- In each year, the discount comes off only the premiums of the unit's fields that have a yield, and only
+  if at least two have one. So premiums can differ by year.
+- A branch with one field keeps its discount for when it gains another, and says so when it's selected.
+  Arrange gives none to a new branch with one field, though you can.
+- A blank yield counts as exactly the guarantee and pays its full premium. The page says how many there are.
 - A year is replayed only if at least half of the farm's fields have a yield in it, whatever their acres.
-  A yield of 0 counts. A year that's left out changes no figure. If it has some yields, they're kept, and
+  A yield of 0 counts. If a year that's left out has some yields, they're kept and saved, and
   the page names it and says why. If no year qualifies, the page says what's needed and gives no verdict.
 - Return is payouts less premiums. The worst year is the one with the least income, which is the
   crop's value and the payouts, less the premiums.
-- The discount that a branch needs is the least, to a tenth of a percent, at which its rounded premium
-  saves as much as it cancels.
+- The discount that a branch needs is the least, to a tenth of a percent, at which its rounded premiums
+  save as much as it cancels.
 - Any branch can be a unit. The page doesn't know which units a real insurer would allow.
 - A farm can have 200 fields, 50 years and 6 levels.
 
@@ -78,8 +80,10 @@ site/src/rules. That the page passes it the open farm, and draws its answers, is
 **Units**
 
 - Every field is in exactly one unit, which is the highest marked branch above it, or else itself.
-- A unit gets its own branch's discount, and a field that stands alone gets none. A discount takes off
-  its share of the premium, to the nearest dollar, and never raises it or makes it negative.
+- A unit gets its own branch's discount, and a field that stands alone gets none. In a year when at least
+  two of its fields have a yield, the discount takes off its share of just their premiums, to the nearest
+  dollar. It never raises a premium or makes it negative, and a blank always pays in full.
+- In any year, a unit with fewer than two yields costs and pays exactly what its fields would alone.
 - A field's guarantee, harvest and premium are right to the nearest dollar, and its surplus or loss is
   within a dollar of acres × (yield − guarantee) × price.
 - A unit is paid the amount by which its own fields together fell short. Its payout is never negative

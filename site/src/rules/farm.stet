@@ -77,7 +77,7 @@ pub spec fn is_replay_of(farm: Farm, pooled: Set<Id>, replay: Replay) -> Bool {
       and season.harvest == harvested(fields_of(farm.outline), season.year)
       and season.payout == owed_under(farm.outline, pooled, season.year)
       and season.canceled == lost(fields_of(farm.outline), season.year) - season.payout
-      and season.premium == charged_under(farm.outline, pooled)
+      and season.premium == charged_under(farm.outline, pooled, season.year)
   }
 }
 

@@ -121,12 +121,12 @@ pub spec fn owed_under(node: Node, pooled: Set<Id>, year: Year) -> Int {
   }
 }
 
-// What the units under a node are charged together each year.
-pub spec fn charged_under(node: Node, pooled: Set<Id>) -> Int {
+// What the units under a node are charged together in a year.
+pub spec fn charged_under(node: Node, pooled: Set<Id>, year: Year) -> Int {
   match node {
     :field(field) => field.full_premium()
-    :branch(branch) if pooled.has(branch.id) => charged(fields_of(node), branch.discount)
-    :branch(branch) => branch.children.sum(child => charged_under(child, pooled))
+    :branch(branch) if pooled.has(branch.id) => charged(fields_of(node), branch.discount, year)
+    :branch(branch) => branch.children.sum(child => charged_under(child, pooled, year))
   }
 }
 
@@ -141,7 +141,9 @@ pub spec fn gained_under(node: Node, pooled: Set<Id>, years: [Year]) -> Int {
 
 // What the fields under a node leave the farm in a year: their crop and payouts, less premiums.
 pub spec fn income_under(node: Node, pooled: Set<Id>, year: Year) -> Int {
-  harvested(fields_of(node), year) + owed_under(node, pooled, year) - charged_under(node, pooled)
+  harvested(fields_of(node), year)
+    + owed_under(node, pooled, year)
+    - charged_under(node, pooled, year)
 }
 
 // Divides the fields into units. Each belongs to the highest pooled branch above it, or else is a
@@ -151,7 +153,11 @@ pub fn Node.units(self, pooled: Set<Id>) -> List<Unit> {
   claim identical(result.flat_map(unit => unit.fields), fields_of(self))
   claim every unit in result { not unit.fields.is_empty() }
   claim every unit in result { makes_unit(self, pooled, unit) }
-  claim result.sum(unit => charged(unit.fields, unit.discount)) == charged_under(self, pooled)
+  claim every year: Year {
+    result.sum(unit => charged(unit.fields, unit.discount, year))
+      == charged_under(self, pooled, year)
+  }
+
   claim every year: Year {
     result.sum(unit => owed(unit.fields, year)) == owed_under(self, pooled, year)
   }
@@ -164,6 +170,11 @@ pub fn Node.units(self, pooled: Set<Id>) -> List<Unit> {
   if self is :branch(branch) and not pooled.has(branch.id) {
     var units = List<Unit>()
     for at, child in branch.children {
+      invariant every year: Year {
+        units.sum(unit => charged(unit.fields, unit.discount, year))
+          == branch.children[..at].sum(done => charged_under(done, pooled, year))
+      }
+
       invariant every year: Year {
         units.sum(unit => owed(unit.fields, year))
           == branch.children[..at].sum(done => owed_under(done, pooled, year))
@@ -200,22 +211,24 @@ pub proof fn alone_every_loss_is_paid(node: Node, year: Year) {
 }
 
 // With nothing marked, each field is charged its own premium, and no marking is charged more.
-pub proof fn alone_costs_most(node: Node, pooled: Set<Id>) {
-  claim charged_under(node, Set()) == undiscounted(fields_of(node))
-  claim charged_under(node, pooled) <= undiscounted(fields_of(node))
+pub proof fn alone_costs_most(node: Node, pooled: Set<Id>, year: Year) {
+  claim charged_under(node, Set(), year) == undiscounted(fields_of(node))
+  claim charged_under(node, pooled, year) <= undiscounted(fields_of(node))
 
   if node is :branch(branch) {
     prove every child in branch.children {
-      charged_under(child, pooled) <= charged_under(child, Set()) == undiscounted(fields_of(child))
+      charged_under(child, pooled, year)
+        <= charged_under(child, Set(), year)
+        == undiscounted(fields_of(child))
     } by {
-      alone_costs_most(child, pooled)
+      alone_costs_most(child, pooled, year)
     }
 
     sum_by_nodes(branch.children, field => field.full_premium())
-    discount_never_costs_more(fields_of(node), branch.discount)
+    discount_never_costs_more(fields_of(node), branch.discount, year)
     sum_le(
       branch.children,
-      child => charged_under(child, pooled),
+      child => charged_under(child, pooled, year),
       child => undiscounted(fields_of(child)),
     )
   }

@@ -12,8 +12,8 @@ test "a field belongs to the highest pooled branch above it, or else stands alon
 }
 
 test "only a unit's own branch gives it a discount" {
-  expect small_outline().units(Set.of([12])).map(unit => unit.premium()) == [2000, 2000, 3200]
-  expect small_outline().units(Set.of([10, 12])).map(unit => unit.premium()) == [4000]
+  expect small_outline().units(Set.of([12])).map(unit => unit.premium(2020)) == [2000, 2000, 3200]
+  expect small_outline().units(Set.of([10, 12])).map(unit => unit.premium(2020)) == [4000]
 }
 
 test "an empty branch makes no unit" {

@@ -1,7 +1,9 @@
 // What the marked units save and give up, against insuring every field alone.
 import ./farm { Farm, is_replay_of, replayed_years }
 import ./field { Dollars, Year }
-import ./outline { alone_costs_most, alone_every_loss_is_paid, fields_of, gained_under, owed_under }
+import ./outline {
+  alone_costs_most, alone_every_loss_is_paid, charged_under, fields_of, gained_under, owed_under,
+}
 import ./replay { Replay, billed, paid, returned }
 import ./unit { lost }
 
@@ -26,7 +28,12 @@ pub fn Pooling.new(farm: Farm) -> Pooling {
   // Pooling never pays a claim that fields alone wouldn't, or costs more in premiums.
   claim result.canceled >= 0 and result.saved >= 0
 
-  proof alone_costs_most(farm.outline, farm.pooled)
+  prove every year: Year {
+    charged_under(farm.outline, farm.pooled, year) <= charged_under(farm.outline, Set(), year)
+  } by {
+    alone_costs_most(farm.outline, farm.pooled, year)
+  }
+
   prove every year: Year {
     owed_under(farm.outline, Set(), year) == lost(fields_of(farm.outline), year)
   } by {

@@ -1,5 +1,5 @@
 // Replays past harvests under one division of the farm into units.
-import ./field { Dollars, Id, Year }
+import ./field { Dollars, Field, Id, Year }
 import ./outline { Node, pooling_never_pays_more }
 import ./unit {
   Unit, charged, gained, guaranteed, harvested, lost, owed, payout_makes_up_the_guarantee,
@@ -31,7 +31,7 @@ spec fn is_season_of(units: [Unit], season: Season) -> Bool {
   season.harvest == units.sum(unit => harvested(unit.fields, season.year))
     and season.payout == units.sum(unit => owed(unit.fields, season.year))
     and season.payout + season.canceled == units.sum(unit => lost(unit.fields, season.year))
-    and season.premium == units.sum(unit => charged(unit.fields, unit.discount))
+    and season.premium == units.sum(unit => charged(unit.fields, unit.discount, season.year))
 }
 
 pub fn replay_year(units: [Unit], year: Year) -> Season {
@@ -51,7 +51,7 @@ pub fn replay_year(units: [Unit], year: Year) -> Season {
     season.harvest += unit.fields.sum(field => field.harvest_value(year))
     season.canceled += settlement.canceled
     season.payout += settlement.payout
-    season.premium += unit.premium()
+    season.premium += unit.premium(year)
   }
 
   season
@@ -72,13 +72,17 @@ pub proof fn more_marks_never_pay_more(outline: Node, fewer: Set<Id>, more: Set<
 // pays just what its fields would alone, and no unit saves more than the premiums of its fields
 // that could have lost.
 pub proof fn only_pooling_is_discounted(unit: Unit, year: Year) {
-  claim if unit.fields.count(field => field.yields.has(year)) < 2 {
-    replay_year([unit], year).premium == undiscounted(unit.fields)
-      and replay_year([unit], year).payout == lost(unit.fields, year)
+  spec yield_count = unit.fields.count(field => field.yields.has(year))
+  claim if replay_year([unit], year) returns season and yield_count < 2 {
+    season.premium == undiscounted(unit.fields) and season.payout == lost(unit.fields, year)
   }
 
-  claim replay_year([unit], year).premium
-    >= unit.fields.sum(field => if field.yields.has(year) { 0 } else { field.full_premium() })
+  claim if replay_year([unit], year) returns season {
+    season.premium
+      >= unit.fields.sum(field => if field.yields.has(year) { 0 } else { field.full_premium() })
+  }
+
+  blanks_pool_nothing(unit.fields, year)
 }
 
 pub data Replay { seasons: List<Season> }
@@ -93,14 +97,12 @@ pub fn Replay.new(units: [Unit], years: [Year]) -> Replay {
 
   // Adding up by years gives the same totals as adding up by units.
   claim result.payouts() == units.sum(unit => years.sum(year => owed(unit.fields, year)))
-  claim result.premiums() == years.size * units.sum(unit => charged(unit.fields, unit.discount))
+  claim result.premiums()
+    == units.sum(unit => years.sum(year => charged(unit.fields, unit.discount, year)))
   claim returned(result) == units.sum(unit => gained(unit.fields, unit.discount, years))
 
   proof totals_by_unit(units, years)
-  seasons = years.map(year => replay_year(units, year))
-  spec premium = units.sum(unit => charged(unit.fields, unit.discount))
-  proof sum_bounds(seasons, season => season.premium, premium, premium)
-  Replay { seasons }
+  Replay { seasons: years.map(year => replay_year(units, year)) }
 }
 
 pub fn Replay.premiums(self) -> Dollars { @seasons.sum(season => season.premium) }

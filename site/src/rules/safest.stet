@@ -109,7 +109,7 @@ fn incomes_as_unit(node: Node, years: [Year]) -> List<Dollars> {
     result[at]
       == harvested(fields_of(node), year)
         + owed(fields_of(node), year)
-        - charged(fields_of(node), node.discount())
+        - charged(fields_of(node), node.discount(), year)
   }
 
   whole = [node.as_unit()]

@@ -1,10 +1,10 @@
 // What pooling one branch saves and gives up, against insuring each of its fields alone.
 import ./field { Dollars, Field, Id, Year }
 import ./outline { Node, fields_of }
-import ./unit { Percent, Unit, charged, gained, lost, owed, undiscounted }
+import ./unit { Percent, Unit, charged, gained, lost, owed, taken_off, undiscounted }
 
 // `break_even` is the discount that would just have paid for the canceled claims. It's none if even
-// free insurance wouldn't have.
+// 100% off wouldn't have.
 pub data Tradeoff {
   id: Id,
   discount: Percent,
@@ -17,7 +17,7 @@ pub fn Tradeoff.gain(self) -> Dollars { @saved - @canceled }
 
 // What a discount saves on some fields over the years.
 spec fn saving(fields: [Field], discount: Percent, years: [Year]) -> Int {
-  years.size * (undiscounted(fields) - charged(fields, discount))
+  years.sum(year => undiscounted(fields) - charged(fields, discount, year))
 }
 
 // Whether a tradeoff has the right figures for these fields as one unit.
@@ -62,39 +62,77 @@ fn weigh(unit: Unit, years: [Year]) -> Tradeoff {
   var canceled = 0
   for year in years { canceled += unit.settle(year).canceled }
 
-  full_premium = unit.full_premium()
+  premiums = years.map(year => unit.pooled_premium(year))
+  prove every offered: Percent {
+    saving(unit.fields, offered, years) == saving_on(premiums, offered)
+  }
+
   Tradeoff {
     id: unit.id,
     discount: unit.discount,
-    saved: (full_premium - unit.premium()) * years.size,
+    saved: saved_on(premiums, unit.discount),
     canceled,
-    break_even: break_even(canceled, full_premium, years.size),
+    break_even: break_even(canceled, premiums),
   }
 }
 
-// The premium is a year's, and a discount has to cover what was canceled after that's been rounded.
-fn break_even(canceled: Dollars, premium: Dollars, year_count: Size) -> Percent? {
-  require canceled >= 0 and premium >= 0
-  claim (result is none) == (canceled > premium * year_count)
+spec fn saving_on(premiums: [Dollars], discount: Percent) -> Int {
+  premiums.sum(premium => premium - (premium * (1000 - discount.units) + 500) / 1000)
+}
+
+// `premiums` has the part of each year's premium that a discount comes off.
+fn saved_on(premiums: [Dollars], discount: Percent) -> Dollars {
+  claim result == saving_on(premiums, discount)
+
+  premiums.sum(premium => taken_off(premium, discount))
+}
+
+// Each year's premium is rounded by itself, so no formula gives this, and it's found by halving.
+fn break_even(canceled: Dollars, premiums: [Dollars]) -> Percent? {
+  require every premium in premiums { premium >= 0 }
+  claim (result is none) == (canceled > premiums.sum())
   claim every offered: Percent {
-    (year_count * (premium - (premium * (1000 - offered.units) + 500) / 1000) >= canceled)
-      == (result is some(needed) and offered >= needed)
+    (saving_on(premiums, offered) >= canceled) == (result is some(needed) and offered >= needed)
   }
 
-  if canceled > premium * year_count { return none }
-  if canceled == 0 { return 0 }
+  prove every less: Percent {
+    every more: Percent {
+      more < less or saving_on(premiums, less) <= saving_on(premiums, more)
+    }
+  } by {
+    more_off_saves_more(premiums, less, more)
+  }
 
-  // A discount that's short of this by less than half a dollar is rounded up to it.
-  yearly_saving = canceled.ceil_div(year_count)
-  Percent.units((yearly_saving * 1000 - 500) / premium + 1)
+  if canceled > saved_on(premiums, 100) { return none }
+
+  var low: Percent = 0, high: Percent = 100
+  while low < high {
+    invariant low <= high and saving_on(premiums, high) >= canceled
+    invariant every offered: Percent { offered >= low or saving_on(premiums, offered) < canceled }
+
+    middle = Percent.units((low.units + high.units) / 2)
+    if saved_on(premiums, middle) >= canceled { high = middle } else { low = middle + 0.1 }
+  }
+
+  high
+}
+
+proof fn more_off_saves_more(premiums: [Dollars], less: Percent, more: Percent) {
+  require every premium in premiums { premium >= 0 }
+  claim more < less or saving_on(premiums, less) <= saving_on(premiums, more)
+
+  if premiums.size > 0 {
+    more_off_saves_more(premiums[..premiums.size - 1], less, more)
+  }
 }
 
 test break_even {
-  0, 0, 0       => 0
-  1, 3, 1       => 16.7
-  3, 3, 1       => 83.4
-  4, 3, 1       => none
-  1000, 3000, 1 => 33.4
-  3000, 3000, 1 => 100
-  3001, 4002, 3 => 25.1
+  0, []                    => 0
+  1, [3]                   => 16.7
+  3, [3]                   => 83.4
+  4, [3]                   => none
+  1000, [3000]             => 33.4
+  3000, [3000]             => 100
+  3001, [4002, 4002, 4002] => 25.1
+  2000, [6000, 0, 4000]    => 20
 }

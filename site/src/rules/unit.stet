@@ -45,37 +45,65 @@ pub fn Unit.full_premium(self) -> Dollars { @fields.sum(field => field.full_prem
 
 pub spec fn undiscounted(fields: [Field]) -> Int { fields.sum(field => field.full_premium()) }
 
-// What a policy charges each year for some fields, to the nearest dollar.
-pub spec fn charged(fields: [Field], discount: Percent) -> Int {
-  (undiscounted(fields) * (1000 - discount.units) + 500) / 1000
+// The premiums that a discount comes off in a year: those of the fields that have a yield, so long
+// as at least two do.
+pub spec fn discountable(fields: [Field], year: Year) -> Int {
+  claim 0 <= result <= undiscounted(fields)
+
+  if fields.count(field => field.yields.has(year)) < 2 { return 0 }
+  fields.sum(field => if field.yields.has(year) { field.full_premium() } else { 0 })
 }
 
-// The yearly premium after the unit's discount.
-pub fn Unit.premium(self) -> Dollars {
-  claim result == charged(@fields, @discount)
+// A blank can't lose and can't cancel, so it isn't pooled, and one yield has nothing to pool with.
+pub fn Unit.pooled_premium(self, year: Year) -> Dollars {
+  claim result == discountable(@fields, year)
 
-  // What's taken off is the discount's share of the fields' own premiums, within half a dollar.
+  var yield_count = 0, premium = 0
+  for field in @fields {
+    if field.yields.has(year) {
+      yield_count += 1
+      premium += field.full_premium()
+    }
+  }
+
+  if yield_count >= 2 { premium } else { 0 }
+}
+
+// What a policy charges for some fields in a year, to the nearest dollar.
+pub spec fn charged(fields: [Field], discount: Percent, year: Year) -> Int {
+  (undiscounted(fields) * 1000 - discountable(fields, year) * discount.units + 500) / 1000
+}
+
+// What a discount takes off a premium, once what's left has been rounded to the nearest dollar.
+pub fn taken_off(premium: Dollars, discount: Percent) -> Dollars {
+  require premium >= 0
+
+  premium - (premium * (1000 - discount.units) + 500) / 1000
+}
+
+// A year's premium after the unit's discount.
+pub fn Unit.premium(self, year: Year) -> Dollars {
+  claim result == charged(@fields, @discount, year)
+
+  // What's taken off is the discount's share of the pooled fields' premiums, within half a dollar.
   spec full = undiscounted(@fields)
-  claim -500 <= (full - result) * 1000 - full * @discount.units < 500
+  claim -500 <= (full - result) * 1000 - discountable(@fields, year) * @discount.units < 500
 
   // A discount never raises the premium, or turns it into a refund.
   claim 0 <= result <= full
 
-  (@full_premium() * (1000 - @discount.units) + 500) / 1000
+  @full_premium() - taken_off(@pooled_premium(year), @discount)
 }
 
 // What a policy on some fields pays over the years, less what it charges.
 pub spec fn gained(fields: [Field], discount: Percent, years: [Year]) -> Int {
-  years.sum(year => owed(fields, year)) - years.size * charged(fields, discount)
+  years.sum(year => owed(fields, year) - charged(fields, discount, year))
 }
 
 pub fn Unit.net(self, years: [Year]) -> Dollars {
   claim result == gained(@fields, @discount, years)
 
-  var payouts = 0
-  for year in years { payouts += @settle(year).payout }
-
-  payouts - years.size * @premium()
+  years.sum(year => @settle(year).payout - @premium(year))
 }
 
 pub spec fn harvested(fields: [Field], year: Year) -> Int {

@@ -16,8 +16,24 @@ test "a surplus cancels some of a loss, all of it, or has nothing to cancel" {
   expect unit.settle(2023) == Settlement { losses: 0, surpluses: 11_000, canceled: 0, payout: 0 }
 }
 
-test "a discount comes off the whole unit's premium" {
-  expect pair(0).premium() == 4000
-  expect pair(12.5).premium() == 3500
-  expect pair(100).premium() == 0
+test "a discount comes off the whole premium of a unit that has all its yields" {
+  expect pair(0).premium(2020) == 4000
+  expect pair(12.5).premium(2020) == 3500
+  expect pair(100).premium(2020) == 0
+}
+
+test "a discount comes off only the fields that have a yield, if there are two" {
+  fields = [plain_field(1, [0, 0, 0]), plain_field(2, [50, 50]), plain_field(3, [40])]
+  unit = Unit { id: 9, name: "Three", discount: 25, fields }
+  expect [2020, 2021, 2022, 2023].map(year => unit.premium(year)) == [4500, 5000, 6000, 6000]
+}
+
+// Each premium is $2,002. Rounding each field's $1,501.50 would give a dollar more.
+test "a unit's premium is rounded once a year" {
+  fields = [plain_field(1, [30]), plain_field(2, [50]), plain_field(3, [])].map(field => Field {
+    ..field,
+    premium: 20.02,
+  })
+
+  expect Unit { id: 9, name: "Three", discount: 25, fields }.premium(2020) == 3003 + 2002
 }

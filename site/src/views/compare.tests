@@ -131,8 +131,8 @@ test "the outline with the most branches that hold fields is compared" {
   tab = open_farm(Farm { outline: branch_of(0, "Farm", 0, children), years: [2020] })
   tab.click("Compare")
 
-  // Each field is paid $10,000, and its best discount takes $10 off its $2,000.
-  expect tab.texts(css(".winner strong")) == ["+$1,602,000", "$7,602,000"]
+  // Each field is paid $10,000 and is charged $2,000, since a branch of one field has no discount.
+  expect tab.texts(css(".winner strong")) == ["+$1,600,000", "$7,600,000"]
 }
 
 test "a branch that's left with one field saves nothing, but keeps its discount" {
@@ -160,4 +160,22 @@ test "a blank pays its full premium, in the verdict, the plans and the discount 
     "Best worst year | 1 | $9,500 | $9,000 | −$500 | $115,000 in 2025 | In use",
   ]
   expect table_rows(tab, "branch-table") == ["Home | $2,500 | $2,000 | +$500 | 25% | 20%"]
+}
+
+test "the outline with the most branches that pool fields is compared" {
+  set_time_limit(120s)
+  children = List.filled_by(100, at => {
+    var nodes = [1, 2].map(nth => Node.field(plain_field(2 * at + nth, [30])))
+    for level in 1..=5 {
+      nodes = [branch_of(1000 * level + at, "Branch", Percent.units(level), nodes)]
+    }
+
+    nodes[0]
+  })
+
+  tab = open_farm(Farm { outline: branch_of(0, "Farm", 0, children), years: [2020] })
+  tab.click("Compare")
+
+  // Each field is paid $10,000, and its best discount takes $10 off its $2,000.
+  expect tab.texts(css(".winner strong")) == ["+$1,602,000", "$7,602,000"]
 }

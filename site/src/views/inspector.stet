@@ -4,7 +4,7 @@ import widgets/toasts
 import ../navigation
 import ../rules/editing
 import ../rules/field { Field, Id, Name }
-import ../rules/outline { Branch }
+import ../rules/outline { Branch, Node }
 import ../rules/tradeoff { tradeoffs }
 import ../rules/unit { Percent }
 import ../selection
@@ -88,8 +88,12 @@ fn remove(id: Id) {
 }
 
 fn break_even_note(branch: Branch) -> Text {
-  tradeoff =
-    tradeoffs(:branch(branch), store.years).first() else return "Drag fields in, or add one."
+  node = Node.branch(branch)
+  if node.fields().size == 1 {
+    return "The discount needs two fields. It’s kept until there’s another."
+  }
+
+  tradeoff = tradeoffs(node, store.years).first() else return "Drag fields in, or add one."
   if store.years.is_empty() { return "" }
   if tradeoff.canceled == 0 { return "As one unit, it cancels no claims." }
   needed = tradeoff.break_even else return "No discount covers what it cancels."

@@ -1,5 +1,5 @@
 import test_tabs { BrowserTab, css }
-import ../pages { open_small_farm, outline_row, saved_farm, verdict }
+import ../pages { open_small_farm, outline_row, saved_farm, table_rows, verdict }
 import ../rules/helpers { sketch, small_farm }
 
 with test_tabs
@@ -64,7 +64,7 @@ test "a new field starts with its neighbor's details, and needs a name and acres
   tab.click("Save field")
   expect sketch(saved_farm(tab).outline)
     == "Small farm(Wheat(Hill Flat) Canola(Creek Slough Bench))"
-  expect tab.texts(css(".stats dd"))[2] == "$21,000"
+  expect tab.texts(css(".stats dd"))[2] == "$21,600"
 }
 
 test "a removed field comes back with Undo" {
@@ -82,4 +82,18 @@ test "a new branch's name is typed over the one that it starts with" {
   tab.click("Add branch")
   for key in ["O", "a", "t", "s", "enter"] { tab.press(key) }
   expect tab.value("Branch name") == "Oats"
+}
+
+test "a branch with one field says that its discount needs two, and has it when it gains another" {
+  note = "The discount needs two fields. It’s kept until there’s another."
+  tab = open_small_farm()
+  tab.click(outline_row("Hill"))
+  tab.click("Remove field")
+  tab.click(outline_row("Wheat"))
+  expect tab.is_visible(note) and tab.value("Discount, %") == "25.0"
+  expect table_rows(tab, "unit-table")[0].ends_with("| $2,000")
+
+  tab.drag(outline_row("Creek"), outline_row("Wheat"))
+  tab.click(outline_row("Wheat"))
+  expect not tab.is_visible(note) and table_rows(tab, "unit-table")[0].ends_with("| $3,000")
 }

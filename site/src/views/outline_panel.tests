@@ -10,7 +10,7 @@ test "a field that's dragged to another branch is settled with that unit" {
   expect sketch(saved_farm(tab).outline) == "Small farm(Wheat(Hill Flat Creek) Canola(Slough))"
   expect table_rows(tab, "unit-table") == [
     "Wheat | $10,000 | $13,000 | $10,000 | $0 | $4,500",
-    "Canola | $1,000 | $0 | $0 | $1,000 | $1,600",
+    "Canola | $1,000 | $0 | $0 | $1,000 | $2,000",
   ]
 }
 

@@ -11,7 +11,7 @@ pub view Verdict() {
 
   <section class="verdict" aria-label="Verdict">
     <h2>
-      if store.units.all(unit => unit.fields.size == 1) and @saved == 0 {
+      if store.units.all(unit => unit.fields.size == 1) {
         "Every field stands alone, so every loss is paid. Switch on a branch to see what pooling gives up."
       } else {
         "Over {@harvests}, pooling would have saved " <b class="saving">{dollars(@saved)}</b>
@@ -47,7 +47,7 @@ pub view Verdict() {
     </dl>
     if @missing > 0 {
       <p class="alert warning">
-        "The replay is missing {@missing.with_noun("yield", "yields")}. A blank counts as exactly the guarantee, so it neither makes a claim nor cancels one."
+        "The replay is missing {@missing.with_noun("yield", "yields")}. A blank counts as exactly the guarantee, so it neither makes a claim nor cancels one, and it pays its full premium."
       </p>
     }
   </section>

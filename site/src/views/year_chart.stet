@@ -8,7 +8,6 @@ import ./words { dollars, short_dollars }
 
 pub view YearChart() {
   live seasons = store.marked.seasons
-  live premium = @seasons.first()?.premium else 0
 
   // Pooling doesn't change a year's losses, so the bars keep their heights as units are switched.
   live top = store.alone.seasons.map(season => max(season.losses(), season.premium)).max() else 0
@@ -19,7 +18,7 @@ pub view YearChart() {
       <ul class="legend">
         <li class="of-paid">"Paid"</li>
         <li class="of-canceled">"Canceled by a surplus"</li>
-        <li class="of-premium">"Premium, {dollars(@premium)} a year"</li>
+        <li class="of-premium">"Premium, {premium_range(@seasons)} a year"</li>
       </ul>
       if playhead.play.running {
         <button class="small" on.click={playhead.play.stop()}>
@@ -54,6 +53,12 @@ view YearBar(season: Season, top: Dollars) {
     </span>
     <span class="label">"{season.year}"</span>
   </button>
+}
+
+fn premium_range(seasons: [Season]) -> Text {
+  premiums = seasons.map(season => season.premium)
+  (least, most) = (premiums.min() else 0, premiums.max() else 0)
+  if least == most { dollars(most) } else { "{dollars(least)} to {dollars(most)}" }
 }
 
 fn percent(part: Dollars, whole: Dollars) -> F64 {

@@ -1,5 +1,6 @@
 import test_tabs { BrowserTab, css, wait }
-import ../pages { open_small_farm }
+import ../pages { open_farm, open_small_farm, table_rows }
+import ../rules/helpers { farm_with_blanks }
 
 with test_tabs
 
@@ -39,4 +40,17 @@ test "playing goes through the years once, and picking a year stops it" {
   tab.click("2021: $20,000 paid, $0 canceled")
   wait(10s)
   expect year_on_show(tab) == "2021" and tab.is_visible("Play the years")
+}
+
+test "each year has its own premium, in the chart and in the table of units" {
+  tab = open_farm(farm_with_blanks())
+  expect tab.texts(css(".year .label")) == ["2024", "2025"]
+  expect tab.is_visible("Premium, $4,500 to $5,000 a year")
+  expect tab.attribute(css(".year:first-child .premium"), "style") == "bottom: 45%;"
+  expect tab.attribute(css(".year:last-child .premium"), "style") == "bottom: 50%;"
+
+  tab.click("2024: $0 paid, $1,000 canceled")
+  expect table_rows(tab, "unit-table") == ["Home | $1,000 | $10,000 | $1,000 | $0 | $4,500"]
+  tab.click("2025: $9,000 paid, $1,000 canceled")
+  expect table_rows(tab, "unit-table") == ["Home | $10,000 | $1,000 | $1,000 | $9,000 | $5,000"]
 }

@@ -48,7 +48,7 @@ view UnitTable(year: Year) {
       surpluses: settlement.surpluses,
       canceled: settlement.canceled,
       payout: settlement.payout,
-      premium: unit.premium(),
+      premium: unit.premium(year),
     }
   })
 

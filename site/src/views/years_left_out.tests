@@ -27,6 +27,19 @@ test "a year with five yields of twelve is named as left out, and its yields are
   expect names.all(name => tab.value("{name} in 2027") == "60")
 }
 
+test "a sixth yield brings the year in, and only a unit with two yields is discounted" {
+  names = ["Home quarter", "Windmill", "Grandpa's", "Oxbow", "Gravel pit", "Tower hill"]
+  tab = open_example_with_2027(names, 60)
+  tab.click("Replay")
+  expect verdict(tab).starts_with(
+    "Over 13 harvests, pooling would have saved $207,816 in premiums and canceled $343,604"
+  )
+  expect not tab.has_text(css("main"), "Left out of the replay")
+
+  tab.click("2027: $0 paid, $0 canceled")
+  expect tab.texts(css(".unit-table td:last-child")) == ["$13,832", "$25,520", "$10,800"]
+}
+
 test "a year with no yields isn't named" {
   expect open_example_with_2027([], 60).count(css(".alert")) == 0
 }

@@ -29,6 +29,6 @@ proof fn sum_by_nodes(nodes: [Node], amount: fn(Field) -> Int) {
   if nodes.size > 0 { sum_by_nodes(nodes[..nodes.size - 1], amount) }
 }
 
-proof fn discount_never_costs_more(fields: [Field], discount: Percent) {
-  claim charged(fields, discount) <= undiscounted(fields)
+proof fn discount_never_costs_more(fields: [Field], discount: Percent, year: Year) {
+  claim charged(fields, discount, year) <= undiscounted(fields)
 }

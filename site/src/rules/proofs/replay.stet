@@ -2,9 +2,10 @@ part of replay
 
 proof fn totals_by_unit(units: [Unit], years: [Year]) {
   spec payouts = years.sum(year => units.sum(unit => owed(unit.fields, year)))
+  spec premiums = years.sum(year => units.sum(unit => charged(unit.fields, unit.discount, year)))
   claim payouts == units.sum(unit => years.sum(year => owed(unit.fields, year)))
-  claim units.sum(unit => gained(unit.fields, unit.discount, years))
-    == payouts - years.size * units.sum(unit => charged(unit.fields, unit.discount))
+  claim premiums == units.sum(unit => years.sum(year => charged(unit.fields, unit.discount, year)))
+  claim units.sum(unit => gained(unit.fields, unit.discount, years)) == payouts - premiums
 
   sum_by_rows_or_columns(
     units,
@@ -13,13 +14,32 @@ proof fn totals_by_unit(units: [Unit], years: [Year]) {
     unit => years.sum(year => owed(unit.fields, year)),
     year => units.sum(unit => owed(unit.fields, year)),
   )
+  sum_by_rows_or_columns(
+    units,
+    years,
+    (unit, year) => charged(unit.fields, unit.discount, year),
+    unit => years.sum(year => charged(unit.fields, unit.discount, year)),
+    year => units.sum(unit => charged(unit.fields, unit.discount, year)),
+  )
   gains_add_up(units, years)
 }
 
 proof fn gains_add_up(units: [Unit], years: [Year]) {
   claim units.sum(unit => gained(unit.fields, unit.discount, years))
     == units.sum(unit => years.sum(year => owed(unit.fields, year)))
-      - years.size * units.sum(unit => charged(unit.fields, unit.discount))
+      - units.sum(unit => years.sum(year => charged(unit.fields, unit.discount, year)))
 
   if units.size > 0 { gains_add_up(units[..units.size - 1], years) }
+}
+
+// A blank has no margin, so it takes two yields for a surplus to meet a loss.
+proof fn blanks_pool_nothing(fields: [Field], year: Year) {
+  spec yield_count = fields.count(field => field.yields.has(year))
+  claim if yield_count == 0 { fields.sum(field => field.margin(year)) == 0 }
+  claim if yield_count < 2 { owed(fields, year) == lost(fields, year) }
+  claim undiscounted(fields)
+    == fields.sum(field => if field.yields.has(year) { field.full_premium() } else { 0 })
+      + fields.sum(field => if field.yields.has(year) { 0 } else { field.full_premium() })
+
+  if fields.size > 0 { blanks_pool_nothing(fields[..fields.size - 1], year) }
 }

@@ -26,7 +26,7 @@ spec fn lowered(forks: [Fork], marks: Set<Id>, at: Int) -> Int {
 spec fn income_apart(nodes: [Node], marks: Set<Id>, year: Year) -> Int {
   harvested(nodes.flat_map(node => fields_of(node)), year)
     + nodes.sum(node => owed_under(node, marks, year))
-    - nodes.sum(node => charged_under(node, marks))
+    - nodes.sum(node => charged_under(node, marks, year))
 }
 
 // The best so far only gets better, and a search that has run out of steps stays that way.
