@@ -126,3 +126,15 @@ test "a sheet's column that isn't read is named" {
   expect saved_farm(tab).years == [2020]
   expect tab.has_text(css(".toasts"), "left out: “2021 (hail)”.")
 }
+
+test "a new branch starts switched off, though the file had a mark for its id" {
+  tab = open_tab("/")
+  pick(tab, "Save the farm to a file")
+  var farm = Farm.from_json(tab.downloads()[0].text()) else panic("the example was saved")
+  farm.pooled.add(farm.next_id())
+  open_file(tab, "Edited.json", farm.to_json())
+  expect units_in_outline(tab) == ["Wheat", "Canola", "Barley"]
+
+  tab.click("Add branch")
+  expect not tab.is_checked("Insure New branch as one unit")
+}
