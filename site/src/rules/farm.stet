@@ -2,7 +2,7 @@
 import json { Json }
 import ./field { Field, Id, Name, Year }
 import ./outline {
-  Branch, Node, charged_under, fields_of, gained_under, owed_under, repeats_nothing,
+  Branch, Node, charged_under, fields_of, gained_under, owed_under, repeats_nothing, times_in,
 }
 import ./replay { Replay, returned }
 import ./unit { Unit, harvested, lost, units_add_up }
@@ -29,7 +29,15 @@ pub fn Farm.empty(name: Name, years: List<Year>) -> Farm {
 pub fn Farm.name(self) -> Name { @outline.name() }
 pub fn Farm.fields(self) -> List<Field> { @outline.fields() }
 pub fn Farm.units(self) -> List<Unit> { @outline.units(@pooled) }
-pub fn Farm.next_id(self) -> Id { (@outline.places().map(place => place.id).max() else 0) + 1 }
+
+pub fn Farm.next_id(self) -> Id {
+  // Whatever is added starts switched off.
+  claim if is_sound(self) {
+    every id in @pooled { id < result }
+  }
+
+  (@outline.places().map(place => place.id).max() else 0) + 1
+}
 
 // Whether some fields have a yield in a year, and no more of them are blank than have one.
 spec fn is_half_recorded(fields: [Field], year: Year) -> Bool {
@@ -109,10 +117,12 @@ pub spec fn has_same_fields(after: Farm, before: Farm) -> Bool {
   is_permutation(fields_of(after.outline), fields_of(before.outline))
 }
 
-// Nothing is in the outline twice, and no year is replayed twice or out of turn.
+// Nothing is in the outline twice, no mark is waiting for something new to take its id, and no year
+// is replayed twice or out of turn.
 pub spec fn is_sound(farm: Farm) -> Bool {
   farm.outline is :branch(_)
     and repeats_nothing(farm.outline)
+    and (every id in farm.pooled { times_in(farm.outline, id) > 0 })
     and fields_of(farm.outline).size <= max_fields
     and farm.years.size <= max_years
     and every at in 1..farm.years.size { farm.years[at - 1] < farm.years[at] }

@@ -1,4 +1,4 @@
-import ./helpers { branch_of, plain_field, small_farm }
+import ./helpers { branch_of, plain_field, random_outline, small_farm }
 
 test "a year with no yields isn't replayed, and its blanks aren't counted" {
   fields = [Node.field(plain_field(1, [30, 40])), :field(plain_field(2, [30]))]
@@ -73,4 +73,15 @@ test "a change may lose only the field that it's meant to remove" {
 test "a file whose id leaves no room for another is refused" {
   outline = branch_of(0, "Farm", 0, [:field(plain_field(Int.max_value(), []))])
   expect Farm.from_json(Farm { outline }.to_json()) is none
+}
+
+test "a file opens with just those of its marks that are in its outline" (
+  seed: u32,
+  marks: List<i8>,
+) {
+  outline = random_outline(seed)
+  pooled = Set.of(marks.map(id => Int(id)) + [Int.max_value()])
+  real = outline.places().map(place => place.id).filter(id => pooled.has(id))
+  expect Farm.from_json(Farm { outline, pooled }.to_json())
+    == Farm { outline, pooled: Set.of(real) }
 }
