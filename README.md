@@ -36,7 +36,8 @@ The brief doesn't settle these. The first three can make a plan look better than
 - **Fields** and **Yields** take typed numbers, or blocks pasted from a spreadsheet.
 - **Open** takes a saved farm, or a CSV file like [the example's](site/src/rules/example.csv). A column
   of yields needs just its year as a heading, and the page names any column that it leaves out. Between
-  semicolons, a number such as 1.200 is refused, since it may be in thousands.
+  semicolons, a number such as 1.200 is refused, since it may be in thousands. A saved farm's marks for
+  anything that isn't in its outline are dropped.
 - The browser keeps one farm at a time, so save each client's to a file from the Farm menu. The page asks
   before it replaces any farm but the untouched example or an untouched new one. The browser asks before
   you leave with a form open, or with typing or a change that isn't saved. If the saved farm can't be
@@ -125,6 +126,7 @@ Each check is proved to catch what it says here, and no change can be saved with
 
 - A change or a file is refused if anything would be in the outline twice, the years would be out of
   order or repeated, or there would be too many fields or years.
+- No farm is kept with a mark for something that isn't in its outline, so a new id is never marked.
 - A change is refused if it would lose a field, other than the one that's being removed. Opening
   another farm is the only exception. This check goes by ids, so it wouldn't notice a lost yield.
 - Another farm is opened only in place of one that was found untouched, or of the very one that the
@@ -144,7 +146,7 @@ after every event.
   safer may exist, and offers nothing less safe than a level.
 - Which branches each level marks, the levels' names, the units that a plan lists, that every branch
   with fields is listed, and the count of blank yields.
-- That a file reads back as it was written, and that each column of a sheet is read or named as left out.
+- That a file reads back as it was written, with its real marks, and that each column of a sheet is read or named as left out.
 - That typing and pasting in the yields do what they would in a spreadsheet, that the browser asks before
   unsaved work is left, and that Tab reaches every tooltip.
 - All that's drawn, and what each control does, including Use. Page tests read back the figures, tables

@@ -137,8 +137,13 @@ pub fn Farm.check(self) {
     fail Refusal { reason: "The outline has to begin with a farm." }
   }
 
-  if Set.of(places.map(place => place.id)).size < places.size {
+  ids = Set.of(places.map(place => place.id))
+  if ids.size < places.size {
     fail Refusal { reason: "Something is in the outline twice." }
+  }
+
+  if @pooled.any(id => not ids.has(id)) {
+    fail Refusal { reason: "Something that’s marked as a unit isn’t in the outline." }
   }
 
   if places.any(place => place.id > max_id) {
@@ -192,7 +197,10 @@ pub fn Farm.to_json(self) -> Text {
 pub fn Farm.from_json(text: Str) -> Farm? {
   claim if result is some(farm) { is_sound(farm) }
 
-  farm = try json.try_decode<Farm>(text)
+  var farm = try json.try_decode<Farm>(text)
+
+  // A file that was edited by hand may have marks for things that aren't there.
+  farm.pooled.retain_all(Set.of(farm.outline.places().map(place => place.id)))
   if farm.passes_check() { farm } else { none }
 }
 
