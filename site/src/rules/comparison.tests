@@ -100,3 +100,18 @@ test "a year that most fields have no yield in changes no figure" (seed: u32) {
     == Scale(before.fields(), before.harvest_years())
   expect after.missing_yields() == before.missing_yields()
 }
+
+// The search's first path splits Outer, which is the safest unit, so the level of Outer and Unsold
+// beats it.
+test "a search that runs out of steps doesn't offer a branch whose discount is 0" {
+  pair = [Node.field(plain_field(1, [40, 33])), :field(plain_field(2, [42, 47]))]
+  steady = [Node.field(plain_field(3, [40, 40])), :field(plain_field(4, [40, 40]))]
+  outline = branch_of(10, "Farm", 0, [
+    branch_of(11, "Outer", 100, [branch_of(12, "Inner", 75, pair)]),
+    branch_of(13, "Unsold", 0, steady),
+  ])
+  comparison = Comparison(Farm { outline, years: [2020, 2021] }, max_steps: 0)
+  expect comparison.levels[2].pooled == Set.of([11, 13]) and not comparison.is_safest_sure
+  expect comparison.safest.pooled == Set.of([11])
+  expect comparison.safest.worst_income() == 156_000
+}
