@@ -3,7 +3,7 @@ import ./arrange { Trait }
 import ./best_return { best_return }
 import ./farm { Farm, is_replay_of, is_sound, replayed_years }
 import ./field { Dollars, Id }
-import ./outline { gained_under, income_under }
+import ./outline { gained_under, income_under, saves_premium }
 import ./pooling { Pooling }
 import ./replay { Replay, left_with, returned }
 import ./safest { safest, usual_max_steps }
@@ -61,6 +61,12 @@ pub fn Comparison.new(farm: Farm, max_steps: Int = usual_max_steps) -> Compariso
         }
       }
     }
+  }
+
+  // "Neither plan uses a branch that saves no premium."
+  claim every id: Id {
+    saves_premium(farm.outline, id, replayed_years(farm))
+      or not result.best_return.pooled.has(id) and not result.safest.pooled.has(id)
   }
 
   years = farm.harvest_years()

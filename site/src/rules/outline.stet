@@ -1,7 +1,7 @@
 // The outline: fields nested in branches. A branch that's marked as pooled is one insured unit.
 import json { Json }
 import ./field { Field, Id, Name, Year }
-import ./unit { Percent, Unit, charged, gained, harvested, lost, owed, undiscounted }
+import ./unit { Percent, Unit, charged, gained, harvested, lost, owed, saving, undiscounted }
 
 part proofs/outline
 
@@ -137,6 +137,13 @@ pub spec fn gained_under(node: Node, pooled: Set<Id>, years: [Year]) -> Int {
     :branch(branch) if pooled.has(branch.id) => gained(fields_of(node), branch.discount, years)
     :branch(branch) => branch.children.sum(child => gained_under(child, pooled, years))
   }
+}
+
+// Whether this is the id of a branch, at or under a node, that would save some premium as a unit.
+pub spec fn saves_premium(node: Node, id: Id, years: [Year]) -> Bool {
+  :branch(branch) = node else return false
+  branch.id == id and saving(fields_of(node), branch.discount, years) > 0
+    or any child in branch.children { saves_premium(child, id, years) }
 }
 
 // What the fields under a node leave the farm in a year: their crop and payouts, less premiums.

@@ -1,7 +1,7 @@
 // What pooling one branch saves and gives up, against insuring each of its fields alone.
 import ./field { Dollars, Field, Id, Year }
 import ./outline { Node, fields_of }
-import ./unit { Percent, Unit, charged, gained, lost, owed, taken_off, undiscounted }
+import ./unit { Percent, Unit, gained, lost, owed, saving, taken_off, undiscounted }
 
 // `break_even` is the discount that would just have paid for the canceled claims. It's none if even
 // 100% off wouldn't have.
@@ -14,11 +14,6 @@ pub data Tradeoff {
 }
 
 pub fn Tradeoff.gain(self) -> Dollars { @saved - @canceled }
-
-// What a discount saves on some fields over the years.
-spec fn saving(fields: [Field], discount: Percent, years: [Year]) -> Int {
-  years.sum(year => undiscounted(fields) - charged(fields, discount, year))
-}
 
 // Whether a tradeoff has the right figures for these fields as one unit.
 spec fn weighs(tradeoff: Tradeoff, fields: [Field], years: [Year]) -> Bool {

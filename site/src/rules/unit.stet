@@ -95,6 +95,11 @@ pub fn Unit.premium(self, year: Year) -> Dollars {
   @full_premium() - taken_off(@pooled_premium(year), @discount)
 }
 
+// What a discount saves on some fields over the years.
+pub spec fn saving(fields: [Field], discount: Percent, years: [Year]) -> Int {
+  years.sum(year => undiscounted(fields) - charged(fields, discount, year))
+}
+
 // What a policy on some fields pays over the years, less what it charges.
 pub spec fn gained(fields: [Field], discount: Percent, years: [Year]) -> Int {
   years.sum(year => owed(fields, year) - charged(fields, discount, year))
