@@ -16,8 +16,6 @@ are experimental. It has been tried only in Chromium.
 
 The brief doesn't settle these. The first three can make a plan look better than it is.
 
-3. **Should the best plans keep to units that an insurer sells?** Any branch can be a unit, even one that
-   mixes crops. A branch could have a way to say that it isn't on offer.
 4. **Is a minute of work worth guarding?** The farm is in the browser's local storage, where a browser
    that's killed can lose the last minute of changes. Stet's `:unsent` area wouldn't, but the farms that
    are already saved would have to be moved to it.
@@ -70,7 +68,8 @@ The page does the rest this way.
   crop's value and the payouts, less the premiums.
 - The discount that a branch needs is the least, to a tenth of a percent, at which its rounded premiums
   save as much as it cancels.
-- Any branch can be a unit. The page doesn't know which units a real insurer would allow.
+- Neither best plan marks a branch that saves no premium. So the adviser rules out a unit that no insurer
+  sells by setting its discount to 0. It's still in the levels, and can still be switched on.
 - A farm can have 200 fields, 50 years and 6 levels.
 
 ## What's proved
@@ -109,6 +108,7 @@ site/src/rules. That the page passes it the open farm, and draws its answers, is
   return. This needs an outline with nothing in it twice, which is checked as below.
 - Whenever the page says that no marking has a better worst year, that's so. The search is proved to
   miss nothing, and that the plan does as well as the search reckoned is checked on every call.
+- Neither best plan marks a branch that saves no premium, even on a tie or when the search runs out of steps.
 - Each branch that's listed has the right savings and canceled claims. It's never behind at the
   discount that it needs or more, and always is at less.
 

@@ -1,6 +1,6 @@
 // Finds the marks that would have returned the most, in payouts less premiums.
 import ./field { Dollars, Id, Year }
-import ./outline { Node, gained_under, repeats_nothing, times_in }
+import ./outline { Node, gained_under, pooling_gains_only_its_saving, repeats_nothing, saves_premium, times_in }
 
 pub data Best { pooled: List<Id> = [], net: Dollars = 0 }
 
@@ -22,6 +22,9 @@ pub fn best_return(node: Node, years: [Year]) -> Best {
       if has_just(pooled, node, result.pooled) { gained_under(node, pooled, years) == result.net }
     }
   }
+
+  // A branch that saves no premium can at best tie with its fields alone.
+  claim every id in result.pooled { saves_premium(node, id, years) }
 
   together = node.as_unit().net(years)
   :branch(branch) = node else return Best { net: together }
@@ -54,5 +57,6 @@ pub fn best_return(node: Node, years: [Year]) -> Best {
     apart.pooled.append(best.pooled)
   }
 
+  proof pooling_gains_only_its_saving(node, branch.discount, years)
   if together > apart.net { Best { pooled: [branch.id], net: together } } else { apart }
 }

@@ -7,6 +7,7 @@ import ./outline { gained_under, income_under, saves_premium }
 import ./pooling { Pooling }
 import ./replay { Replay, left_with, returned }
 import ./safest { safest, usual_max_steps }
+import ./tradeoff { saving_branches }
 import ./unit { Unit }
 
 // One way to mark the outline, and how it would have gone.
@@ -75,11 +76,13 @@ pub fn Comparison.new(farm: Farm, max_steps: Int = usual_max_steps) -> Compariso
   best = Plan("Best return", farm, Set.of(best_return(farm.outline, years).pooled))
   by_level = levels(farm)
 
-  // A search that was cut short mustn't offer less than a plan that's shown beside it.
-  var safest_plan = Plan("Best worst year", farm, search.pooled)
+  // A search that was cut short mustn't offer less than a plan that's shown beside it. Splitting a
+  // branch that saves no premium never lowers a year's income.
+  savers = saving_branches(farm.outline, years)
+  var safest_plan = Plan("Best worst year", farm, search.pooled.intersection(savers))
   for rival in by_level + [best] {
     if rival.worst_income() > safest_plan.worst_income() {
-      safest_plan = Plan { ..rival, title: safest_plan.title }
+      safest_plan = Plan(safest_plan.title, farm, rival.pooled.intersection(savers))
     }
   }
 

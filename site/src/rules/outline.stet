@@ -256,3 +256,18 @@ pub proof fn pooling_never_pays_more(node: Node, fewer: Set<Id>, more: Set<Id>, 
     }
   }
 }
+
+// As one unit, a node is never further ahead of its fields alone than by what its discount saves.
+pub proof fn pooling_gains_only_its_saving(node: Node, discount: Percent, years: [Year]) {
+  claim gained(fields_of(node), discount, years)
+    <= gained_under(node, Set(), years) + saving(fields_of(node), discount, years)
+
+  gained_year_by_year(node, Set(), years)
+  if years.size > 0 {
+    (earlier, last) = (years[..years.size - 1], years[years.size - 1])
+    pooling_gains_only_its_saving(node, discount, earlier)
+    gained_year_by_year(node, Set(), earlier)
+    one_unit_pays_least(node, Set(), last)
+    alone_costs_most(node, Set(), last)
+  }
+}

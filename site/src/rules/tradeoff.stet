@@ -1,6 +1,6 @@
 // What pooling one branch saves and gives up, against insuring each of its fields alone.
 import ./field { Dollars, Field, Id, Year }
-import ./outline { Node, fields_of }
+import ./outline { Node, fields_of, saves_premium }
 import ./unit { Percent, Unit, gained, lost, owed, saving, taken_off, undiscounted }
 
 // `break_even` is the discount that would just have paid for the canceled claims. It's none if even
@@ -37,6 +37,7 @@ spec fn weighs_a_branch(tradeoff: Tradeoff, node: Node, years: [Year]) -> Bool {
 // Returns one for each branch that has fields, in outline order.
 pub fn tradeoffs(node: Node, years: [Year]) -> List<Tradeoff> {
   claim every tradeoff in result { weighs_a_branch(tradeoff, node, years) }
+  claim every tradeoff in result { tradeoff.saved <= 0 or saves_premium(node, tradeoff.id, years) }
 
   :branch(branch) = node else return []
   unit = node.as_unit()
@@ -45,6 +46,14 @@ pub fn tradeoffs(node: Node, years: [Year]) -> List<Tradeoff> {
   var found: List<Tradeoff> = [weigh(unit, years)]
   for child in branch.children { found.append(tradeoffs(child, years)) }
   found
+}
+
+// The branches that would save some premium as units.
+pub fn saving_branches(node: Node, years: [Year]) -> Set<Id> {
+  claim every id in result { saves_premium(node, id, years) }
+
+  found = tradeoffs(node, years)
+  Set.of(found.filter(tradeoff => tradeoff.saved > 0).map(tradeoff => tradeoff.id))
 }
 
 fn weigh(unit: Unit, years: [Year]) -> Tradeoff {

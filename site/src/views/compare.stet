@@ -45,6 +45,9 @@ pub view Compare() {
       </Winner>
     }
   </div>
+  <p class="note">
+    "Neither plan uses a branch that saves no premium. To rule out a unit that no insurer sells, set its discount to 0."
+  </p>
   <section class="panel stack" aria-labelledby="levels-title">
     <h2 id="levels-title">"Every level of the outline"</h2>
     <PlanTable plans={@plans}/>

@@ -2,6 +2,7 @@ import test_tabs { css, open_tab, role, wait }
 import ../pages {
   open_farm, open_small_farm, outline_row, saved_farm, table_rows, units_in_outline, verdict,
 }
+import ../rules/editing
 import ../rules/farm { Farm }
 import ../rules/helpers { branch_of, farm_with_blanks, plain_field, small_farm }
 import ../rules/outline { Node }
@@ -178,4 +179,29 @@ test "the outline with the most branches that pool fields is compared" {
 
   // Each field is paid $10,000, and its best discount takes $10 off its $2,000.
   expect tab.texts(css(".winner strong")) == ["+$1,602,000", "$7,602,000"]
+}
+
+test "a discount of 0 rules a branch out of both best plans, but not out of the levels" {
+  tab = open_tab("/")
+  tab.click("Compare")
+  expect tab.texts(css(".winner strong")) == ["+$66,976", "$873,380"]
+  expect tab.texts(css(".winners + .note")) == [
+    "Neither plan uses a branch that saves no premium. To rule out a unit that no insurer sells, set its discount to 0.",
+  ]
+
+  tab.click(outline_row("Example farm"))
+  tab.type("Discount, %", "0")
+  tab.press("enter")
+  expect tab.texts(css(".winner:last-child :is(strong, li)"))
+    == ["$864,968", "Wheat", "Canola", "Barley"]
+
+  var farm = saved_farm(tab)
+  for place in farm.outline.places().filter(place => place.is_branch) {
+    editing.set_discount(edit farm, place.id, 0)
+  }
+
+  tab.store(:local, "farm", farm.to_json())
+  expect tab.texts(css(".winner li")) == ["12 fields alone", "12 fields alone"]
+  expect tab.texts(css(".plan-table td:nth-child(2)")) == ["12", "6", "3", "1", "12", "12", "3"]
+  expect tab.texts(css(".plan-table td:nth-child(5)"))[4..6] == ["+$18,128", "+$18,128"]
 }

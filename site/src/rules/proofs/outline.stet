@@ -32,3 +32,25 @@ proof fn sum_by_nodes(nodes: [Node], amount: fn(Field) -> Int) {
 proof fn discount_never_costs_more(fields: [Field], discount: Percent, year: Year) {
   claim charged(fields, discount, year) <= undiscounted(fields)
 }
+
+proof fn gained_year_by_year(node: Node, pooled: Set<Id>, years: [Year]) {
+  claim gained_under(node, pooled, years)
+    == years.sum(year => owed_under(node, pooled, year) - charged_under(node, pooled, year))
+
+  if node is :branch(branch) {
+    prove every child in branch.children {
+      gained_under(child, pooled, years)
+        == years.sum(year => owed_under(child, pooled, year) - charged_under(child, pooled, year))
+    } by {
+      gained_year_by_year(child, pooled, years)
+    }
+
+    sum_by_rows_or_columns(
+      branch.children,
+      years,
+      (child, year) => owed_under(child, pooled, year) - charged_under(child, pooled, year),
+      child => gained_under(child, pooled, years),
+      year => branch.children.sum(child => owed_under(child, pooled, year) - charged_under(child, pooled, year)),
+    )
+  }
+}
