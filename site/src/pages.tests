@@ -42,3 +42,9 @@ pub fn open_example_with_2027(names: [Str], harvested: Int) -> BrowserTab {
 
   tab
 }
+
+// How much wider the widest of these is than the narrowest, in pixels.
+pub fn spread_of_widths(tab: BrowserTab, selector: Str) -> F64 {
+  widths = tab.bounding_boxes(css(selector)).map(box => box.width)
+  (widths.max() else 0.0) - (widths.min() else 0.0)
+}

@@ -1,6 +1,7 @@
 import test_tabs { css, open_tab, role, wait }
 import ../pages {
-  open_farm, open_small_farm, outline_row, saved_farm, table_rows, units_in_outline, verdict,
+  open_farm, open_small_farm, outline_row, saved_farm, spread_of_widths, table_rows,
+  units_in_outline, verdict,
 }
 import ../rules/editing
 import ../rules/farm { Farm }
@@ -204,4 +205,11 @@ test "a discount of 0 rules a branch out of both best plans, but not out of the 
   expect tab.texts(css(".winner li")) == ["12 fields alone", "12 fields alone"]
   expect tab.texts(css(".plan-table td:nth-child(2)")) == ["12", "6", "3", "1", "12", "12", "3"]
   expect tab.texts(css(".plan-table td:nth-child(5)"))[4..6] == ["+$18,128", "+$18,128"]
+}
+
+test "the example's yearly payouts have columns of one width" {
+  tab = open_tab("/")
+  tab.resize(1366, 768)
+  tab.click("Compare")
+  expect spread_of_widths(tab, ".payout-table thead th:not(:first-child)") <= 1.0
 }
