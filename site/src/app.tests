@@ -1,7 +1,9 @@
 import test_tabs { BrowserTab, css, open_tab }
-import ./pages { open_farm, open_small_farm, outline_row, saved_farm, units_in_outline, verdict }
+import ./pages {
+  open_farm, open_small_farm, outline_row, saved_farm, spread_of_widths, units_in_outline, verdict,
+}
 import ./rules/farm { Farm }
-import ./rules/helpers { largest_farm, small_farm }
+import ./rules/helpers { branch_of, largest_farm, plain_field, small_farm }
 
 with test_tabs
 
@@ -72,6 +74,25 @@ test "no tab is wider than a phone" {
   for name in ["Replay", "Compare", "Fields", "Yields"] {
     tab.click(name)
     expect not tab.overflows_horizontally(css("html"))
+  }
+}
+
+test "in every table, the years have columns of one width, however many there are" {
+  set_time_limit(120s)
+  (part, count) = (each("Compare", "Yields"), each(2, 12, 50))
+  outline = branch_of(0, "Farm", 0, [:field(plain_field(1, List.filled(count, 30)))])
+  tab = open_farm(Farm { outline, years: List.filled_by(count, at => 2020 + at) })
+  tab.click(part)
+  headings = if part == "Compare" {
+    ".payout-table thead th:nth-child(n + 2)"
+  } else {
+    ".yield-grid thead th:nth-child(n + 3)"
+  }
+
+  expect tab.count(css(headings)) == count
+  for width in [390, 1366, 1920] {
+    tab.resize(width, 800)
+    expect spread_of_widths(tab, headings) <= 1.0 and not tab.overflows_horizontally(css(headings))
   }
 }
 
