@@ -58,6 +58,9 @@ h2 { font-family: var(--font-heading); font-size: 1.2rem }
 :is(.plan-table, .branch-table, .unit-table) table { table-layout: auto }
 :is(.plan-table, .branch-table, .unit-table) td:not(:first-child) { max-width: none }
 
+/* The years share a table's spare room, which would otherwise all go to the last of them. */
+.payout-table th:nth-child(n + 2), .yield-grid th:nth-child(n + 3) { width: auto }
+
 .panel tr { --row-background: var(--card) }
 .panel thead th { background: var(--card) }
 .note { margin: 0; color: var(--muted-foreground); font-size: 0.85rem }
