@@ -1,4 +1,4 @@
-import test_tabs { BrowserTab, css, wait }
+import test_tabs { BrowserTab, css, open_tab, wait }
 import ../pages { open_farm, open_small_farm, table_rows }
 import ../rules/helpers { farm_with_blanks }
 
@@ -53,4 +53,19 @@ test "each year has its own premium, in the chart and in the table of units" {
   expect table_rows(tab, "unit-table") == ["Home | $1,000 | $10,000 | $1,000 | $0 | $4,500"]
   tab.click("2025: $9,000 paid, $1,000 canceled")
   expect table_rows(tab, "unit-table") == ["Home | $10,000 | $1,000 | $1,000 | $9,000 | $5,000"]
+}
+
+fn expect_amounts_clear(tab: BrowserTab) {
+  marks = tab.bounding_boxes(css(".year :is(.premium, .paid, .canceled)"))
+  chart = tab.bounding_box(css(".years"))
+  for amount in tab.bounding_boxes(css(".year small")) {
+    expect amount.y >= chart.y and not marks.any(mark => mark.overlaps(amount))
+  }
+}
+
+test "the premium's line is clear of the example's amounts" {
+  tab = open_tab("/")
+  tab.resize(1366, 768)
+  expect tab.texts(css(".year:nth-child(5) small")) == ["$9.2k"]
+  expect_amounts_clear(tab)
 }
