@@ -1,6 +1,8 @@
 import test_tabs { BrowserTab, css, open_tab, wait }
 import ../pages { open_farm, open_small_farm, table_rows }
-import ../rules/helpers { farm_with_blanks }
+import ../rules/farm { Farm }
+import ../rules/field { Field, Rate, Yield }
+import ../rules/helpers { branch_of, farm_with_blanks, plain_field }
 
 with test_tabs
 
@@ -67,5 +69,17 @@ test "the premium's line is clear of the example's amounts" {
   tab = open_tab("/")
   tab.resize(1366, 768)
   expect tab.texts(css(".year:nth-child(5) small")) == ["$9.2k"]
+  expect_amounts_clear(tab)
+}
+
+// The losses go up by $2,000 a year to $40,000, and the premium from nothing to more than that.
+test "every amount is clear of its bar and the premium's line, wherever they fall" {
+  set_time_limit(120s)
+  yields = List.filled_by(20, at => Yield.units(380 - 20 * at))
+  premium = Rate.units(100 * each(0, 19, 101, 200, 285, 399, 700))
+  outline = branch_of(0, "Farm", 0, [:field(Field { ..plain_field(1, yields), premium })])
+  tab = open_farm(Farm { outline, years: List.filled_by(20, at => 2020 + at) })
+  tab.resize(1366, 768)
+  expect tab.count(css(".year small")) == 20
   expect_amounts_clear(tab)
 }
