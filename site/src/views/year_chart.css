@@ -1,8 +1,7 @@
 .years { display: flex; margin-top: 0.5rem; overflow-x: auto }
 
 .year {
-  --behind: var(--card);
-  background: var(--behind);
+  background: var(--card);
   display: grid;
   container-type: inline-size;
   flex: 1 0 0.875rem;
@@ -15,8 +14,8 @@
   outline-offset: -2px;
 }
 
-.year:hover { --behind: color-mix(in srgb, var(--foreground) 4%, var(--card)) }
-.year[aria-pressed=true] { --behind: color-mix(in srgb, var(--canceled) 16%, var(--card)) }
+.year:hover { background: color-mix(in srgb, var(--foreground) 4%, var(--card)) }
+.year[aria-pressed=true] { background: color-mix(in srgb, var(--canceled) 16%, var(--card)) }
 .year[aria-pressed=true] .label { color: var(--foreground); font-weight: 700 }
 
 .bar {
@@ -41,7 +40,7 @@
   transition: bottom 0.4s;
 }
 
-small { z-index: 1; font-size: 0.72rem; line-height: 1.4; padding-inline: 2px; background: var(--behind) }
+small { position: absolute; font-size: 0.72rem; line-height: 1.4; transition: bottom 0.4s }
 .label { color: var(--muted-foreground); font-size: 0.85rem }
 
 @container (max-width: 2.4rem) {

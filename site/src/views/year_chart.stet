@@ -6,6 +6,11 @@ import ../rules/replay { Season }
 import ../store
 import ./words { dollars, short_dollars }
 
+// An amount's line of text, with a little to spare, and the premium's line, as percentages of the
+// chart's height.
+const amount_room = 23.0
+const line_room = 2.0
+
 pub view YearChart() {
   live seasons = store.marked.seasons
 
@@ -48,11 +53,19 @@ view YearBar(season: Season, top: Dollars) {
     <span class="bar">
       <span class="paid" style.height="{percent(season.payout, top)}%"></span>
       <span class="canceled" style.height="{percent(season.canceled, top)}%"></span>
-      if season.losses() > 0 { <small>{short_dollars(season.losses())}</small> }
+      if season.losses() > 0 {
+        <small style.bottom="{amount_height(season, top)}%">{short_dollars(season.losses())}</small>
+      }
       <span class="premium" style.bottom="{percent(season.premium, top)}%"></span>
     </span>
     <span class="label">"{season.year}"</span>
   </button>
+}
+
+// An amount sits on its bar, or on the premium's line if that would run through it.
+fn amount_height(season: Season, top: Dollars) -> F64 {
+  (bar, line) = (percent(season.losses(), top), percent(season.premium, top))
+  if line < bar + amount_room { max(bar, line + line_room) } else { bar }
 }
 
 fn premium_range(seasons: [Season]) -> Text {
