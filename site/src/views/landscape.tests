@@ -1,10 +1,11 @@
 import random
-import test_tabs { BoundingBox, BrowserTab, css }
+import test_tabs { BoundingBox, BrowserTab, css, wait }
 import ../pages { open_farm }
 import ../rules/farm { Farm }
 import ../rules/field { Acres, Field, Yield }
 import ../rules/helpers { branch_of, plain_field }
 import ../rules/outline { Node }
+import ./words { dollars }
 
 with test_tabs
 
@@ -49,4 +50,75 @@ test "forty fields in four units are all in view, and each unit is named" {
   tab.resize(1366, 768)
   expect has_every_unit_in_view(tab) and not tab.overflows_horizontally(css(".scroller, .plot"))
   expect tab.texts(css(".signpost b")) == crops
+}
+
+// Each label is whole in its own room or else out of it, and nothing spills onto a neighbor.
+fn expect_nothing_cut_off(tab: BrowserTab) {
+  expect not tab.overflows_horizontally(css(".plot, .signpost, .signpost > *"))
+  for unit in 1..=tab.count(css(".paddock")) {
+    paddock = ".paddock:nth-child({unit})"
+    for nth in 1..=tab.count(css("{paddock} .plot")) {
+      for label in [".name", "small"] {
+        plot = "{paddock} .plot:nth-child({nth})"
+        if tab.count(css("{plot} {label}")) == 0 { continue }
+
+        (text, room) =
+          (tab.bounding_box(css("{plot} {label}")), tab.bounding_box(css("{plot} :has(> {label})")))
+        if text.overlaps(room) {
+          expect is_inside(text, room) and not tab.overflows_horizontally(css("{plot} {label}"))
+        }
+      }
+    }
+  }
+}
+
+test "however forty fields are shared among four units, each unit is in view with its figures" {
+  set_time_limit(120s)
+  farm = prairie_farm(each([10, 10, 10, 10], [1, 2, 3, 34], [36, 2, 1, 1]))
+  tab = open_farm(farm)
+  tab.resize(1366, 768)
+  expect has_every_unit_in_view(tab) and not tab.is_visible(css(".more"))
+  expect_nothing_cut_off(tab)
+
+  signs = tab.texts(css(".signpost"))
+  for at, unit in farm.units() {
+    settlement = unit.settle(2020)
+    expect signs[at].starts_with(crops[at])
+    expect signs[at].contains("{dollars(settlement.payout)} paid") == (settlement.payout > 0)
+    expect signs[at].contains("{dollars(settlement.canceled)} canceled")
+      == (settlement.canceled > 0)
+  }
+}
+
+test "in any window, nothing is cut off, and the page says so just when there's more" {
+  set_time_limit(120s)
+  farm = prairie_farm([2, 4, 6, 8])
+  tab = open_farm(Farm { ..farm, pooled: each(farm.pooled, Set.of([102]), Set()) })
+  for width in [390, 1024, 2400] {
+    tab.resize(width, 768)
+    wait(1s)
+    expect tab.is_visible(css(".more")) == not has_every_unit_in_view(tab)
+    expect not tab.overflows_horizontally(css("html"))
+    expect_nothing_cut_off(tab)
+  }
+}
+
+test "among forty fields, width is still acres and area is still dollars" {
+  farm = prairie_farm([1, 2, 3, 34])
+  tab = open_farm(farm)
+  tab.resize(1366, 768)
+  wait(1s)
+  (plots, earth) = (tab.bounding_boxes(css(".plot")), tab.bounding_boxes(css(".earth:has(small)")))
+  fields = farm.fields()
+  for at, field in fields {
+    expect (plots[at].width / plots[0].width - F64(field.acres.units) / 800.0).abs() < 0.02
+  }
+
+  // A sliver's height is too near to a pixel to measure.
+  margins = fields.map(field => F64(field.margin(2020).abs())).filter(margin => margin > 0.0)
+  scales = List
+    .filled_by(margins.size, at => at)
+    .filter(at => earth[at].height > 10.0)
+    .map(at => earth[at].width * earth[at].height / margins[at])
+  expect scales.size > 20 and scales.all(scale => (scale / scales[0] - 1.0).abs() < 0.03)
 }
