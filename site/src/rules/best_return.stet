@@ -1,6 +1,8 @@
 // Finds the marks that would have returned the most, in payouts less premiums.
 import ./field { Dollars, Id, Year }
-import ./outline { Node, gained_under, pooling_gains_only_its_saving, repeats_nothing, saves_premium, times_in }
+import ./outline {
+  Node, gained_under, pooling_gains_only_its_saving, repeats_nothing, saves_premium, times_in,
+}
 
 pub data Best { pooled: List<Id> = [], net: Dollars = 0 }
 

@@ -37,7 +37,9 @@ spec fn weighs_a_branch(tradeoff: Tradeoff, node: Node, years: [Year]) -> Bool {
 // Returns one for each branch that has fields, in outline order.
 pub fn tradeoffs(node: Node, years: [Year]) -> List<Tradeoff> {
   claim every tradeoff in result { weighs_a_branch(tradeoff, node, years) }
-  claim every tradeoff in result { tradeoff.saved <= 0 or saves_premium(node, tradeoff.id, years) }
+  claim every tradeoff in result {
+    tradeoff.saved <= 0 or saves_premium(node, tradeoff.id, years)
+  }
 
   :branch(branch) = node else return []
   unit = node.as_unit()

@@ -50,7 +50,9 @@ proof fn gained_year_by_year(node: Node, pooled: Set<Id>, years: [Year]) {
       years,
       (child, year) => owed_under(child, pooled, year) - charged_under(child, pooled, year),
       child => gained_under(child, pooled, years),
-      year => branch.children.sum(child => owed_under(child, pooled, year) - charged_under(child, pooled, year)),
+      year => branch.children.sum(
+        child => owed_under(child, pooled, year) - charged_under(child, pooled, year)
+      ),
     )
   }
 }
