@@ -29,6 +29,9 @@ The brief doesn't settle these. The first three can make a plan look better than
   it to set its discount. Regroup rows by dragging, or by Alt, Shift and an arrow key, or use Arrange to
   sort them by crop and location.
 - **Replay** shows what was paid and what was canceled in each year. Pick a year, or play them all.
+  In the landscape, each unit has a signpost with its name and what it paid and canceled. If they can't
+  all be read at once, it scrolls sideways and says so. A field's name and amount are shown whole, or
+  else left to its tooltip.
 - **Compare** puts every level of the outline side by side. It finds the mix of levels with the best
   return and the one with the best worst year, and the discount that each branch needs to break even.
 - **Fields** and **Yields** take typed numbers, or blocks pasted from a spreadsheet.
@@ -149,6 +152,8 @@ after every event.
 - That a file reads back as it was written, with its real marks, and that each column of a sheet is read or named as left out.
 - That typing and pasting in the yields do what they would in a spreadsheet, that the browser asks before
   unsaved work is left, and that Tab reaches every tooltip.
+- That forty fields in four units fit a window 1366 wide with no label cut off, that the years have
+  columns of one width, and that the premium's line is clear of the amounts.
 - All that's drawn, and what each control does, including Use. Page tests read back the figures, tables
   and drawings, and compare them with a small farm that was worked out by hand.
 

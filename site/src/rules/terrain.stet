@@ -46,4 +46,18 @@ pub fn Paddock.new(unit: Unit, year: Year, scale: Scale) -> Paddock {
   Paddock { id: unit.id, settlement, plots }
 }
 
+// Each unit's share of the landscape's width, and its signpost's share of the row under that.
+pub data Frontage { land: F64, sign: F64 }
+
+// A signpost is as wide as its land, unless some unit has less than half of the average unit's
+// acres. That one's is as wide as if it had half, so that it can be read, and the others make room.
+pub fn frontages(units: [Unit]) -> List<Frontage> {
+  lands = units.map(unit => unit.fields.sum(field => field.acres.units))
+  signs = lands.map(land => max(2 * lands.size * land, lands.sum()))
+  List.filled_by(units.size, at => Frontage {
+    land: F64(lands[at]) / F64(lands.sum()),
+    sign: F64(signs[at]) / F64(signs.sum()),
+  })
+}
+
 fn acres(field: Field) -> F64 { F64(field.acres.units) / 10.0 }

@@ -1,4 +1,6 @@
+import ./field { Acres }
 import ./helpers { plain_field }
+import ./outline { Node }
 
 test "area is dollars, so the canceled parts of the hills and the holes are the same size" {
   wide = Field { ..plain_field(1, [30, 20]), acres: 200 }
@@ -15,4 +17,15 @@ test "a farm that always met its guarantee is flat" {
   fields = [plain_field(1, [40])]
   paddock = Paddock(Unit { id: 1, name: "One", discount: 0, fields }, 2020, Scale(fields, [2020]))
   expect paddock.plots.map(plot => (plot.reach, plot.canceled)) == [(0.0, 0.0)]
+}
+
+test "signposts stand under their land, unless a small unit's needs more room" {
+  expect frontages_of([100, 300]) == [(0.25, 0.25), (0.75, 0.75)]
+  expect frontages_of([100, 700]).map(it => it.0) == [0.125, 0.875]
+  expect frontages_of([100, 700]).map(it => it.1) == [2.0 / 9.0, 7.0 / 9.0]
+}
+
+fn frontages_of(sizes: [Acres]) -> List<(F64, F64)> {
+  units = sizes.map(acres => Node.field(Field { ..plain_field(1, []), acres }).as_unit())
+  frontages(units).map(frontage => (frontage.land, frontage.sign))
 }

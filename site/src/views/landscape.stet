@@ -1,6 +1,9 @@
 // Draws the year that's on show as hills and holes, with a fence between units.
+import browser
+import icons { Icon }
 import ../rules/field { Year }
-import ../rules/terrain { Paddock, Plot, Scale }
+import ../rules/terrain { Frontage, Paddock, Plot, Scale, frontages }
+import ../rules/unit { Unit }
 import ../store
 import ./words { dollars, plain, short_dollars, signed_dollars }
 
@@ -9,19 +12,70 @@ pub view Landscape(year: Year) {
   live scale = Scale(@fields, store.years)
   live paddocks = store.units.map(unit => Paddock(unit, year, @scale))
   live sky = @scale.highest / (@scale.highest + @scale.deepest)
+  live shares = frontages(store.units)
+  live letters = letters_across(store.units, @shares)
 
-  <div class="scroller" tabindex="0" role="group" aria-label="The fields in {year}">
-    <div class="landscape" style.--sky="{@sky}" style.--fields="{@fields.size}">
-      for paddock in @paddocks {
-        <div class="paddock" style.flex-grow="{paddock.plots.sum(plot => plot.field.acres.units)}">
-          <div class="plots">
+  var frame_width = 0, land_width = 0
+
+  if @land_width > @frame_width {
+    <p class="note more">
+      <Icon name={icons.move_horizontal}/>"It doesn’t all fit. Scroll sideways to see more."
+    </p>
+  }
+  <div
+    class="scroller"
+    tabindex="0"
+    role="group"
+    aria-label="The fields in {year}"
+    on.mount={ResizeObserver(_ => @frame_width = element.client_width).observe(element)}
+  >
+    <div
+      class="landscape"
+      style.--sky="{@sky}"
+      style.--fields="{@fields.size}"
+      style.--letters="{@letters}"
+      on.mount={ResizeObserver(_ => @land_width = element.client_width).observe(element)}
+    >
+      <div class="paddocks">
+        for at, paddock in @paddocks {
+          <div class="paddock" style.width="{@shares[at].land * 100.0}%">
             for plot in paddock.plots { <PlotOfLand plot={plot} year={year}/> }
           </div>
-          <Signpost paddock={paddock}/>
-        </div>
-      }
+        }
+      </div>
+      <FenceLines shares={@shares}/>
+      <div class="signposts">
+        for at, paddock in @paddocks { <Signpost paddock={paddock} share={@shares[at].sign}/> }
+      </div>
     </div>
   </div>
+}
+
+// How wide the landscape has to be for every signpost to hold its amounts. No unit can lose more
+// than its guarantee, so going by that keeps the land still as the years play.
+fn letters_across(units: [Unit], shares: [Frontage]) -> F64 {
+  var across = 0.0
+  for at, unit in units {
+    most = dollars(unit.fields.sum(field => field.guaranteed_value()))
+    word = if unit.fields.size > 1 { "canceled" } else { "No loss" }
+    across = max(across, F64(max(most.size, word.size) + 1) / shares[at].sign)
+  }
+
+  across
+}
+
+// Carries each fence from the land to the edge of its signpost, which may be off to one side.
+view FenceLines(shares: List<Frontage>) {
+  <svg class="fence-lines" aria-hidden="true">
+    for at in 1..shares.size {
+      <line
+        x1="{shares[..at].sum(share => share.land) * 100.0}%"
+        y1="0"
+        x2="{shares[..at].sum(share => share.sign) * 100.0}%"
+        y2="100%"
+      />
+    }
+  </svg>
 }
 
 view PlotOfLand(plot: Plot, year: Year) {
@@ -36,7 +90,7 @@ view PlotOfLand(plot: Plot, year: Year) {
     data-tip={@story}
     style.flex-grow="{plot.field.acres.units}"
   >
-    <span class="name">{plot.field.name}</span>
+    <span class="label"><span class="name">{plot.field.name}</span></span>
     <div class="above"><Earth plot={plot} is_shown={plot.margin > 0}/></div>
     <div class="below"><Earth plot={plot} is_shown={plot.margin < 0}/></div>
   </div>
@@ -49,16 +103,18 @@ view Earth(plot: Plot, is_shown: Bool) {
   >
     <div class="canceled" style.height="{(plot.canceled * 100.0).round_to(1)}%"></div>
     if is_shown {
-      <small>"{if plot.margin > 0 { "+" } else { "" }}{short_dollars(plot.margin)}"</small>
+      <span class="label">
+        <small>"{if plot.margin > 0 { "+" } else { "" }}{short_dollars(plot.margin)}"</small>
+      </span>
     }
   </div>
 }
 
-view Signpost(paddock: Paddock) {
+view Signpost(paddock: Paddock, share: F64) {
   live settlement = paddock.settlement
 
-  <div class="signpost">
-    if paddock.plots.size > 1 { <b>{store.title(paddock.id)}</b> }
+  <div class="signpost" style.width="{share * 100.0}%">
+    <b class.is-alone={paddock.plots.size == 1}>{store.title(paddock.id)}</b>
     if @settlement.losses == 0 { <span class="muted">"No loss"</span> }
     if @settlement.payout > 0 {
       <span class="is-paid">"{dollars(@settlement.payout)} paid"</span>

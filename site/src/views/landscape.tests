@@ -1,11 +1,11 @@
 import random
-import test_tabs { BoundingBox, BrowserTab, css, wait }
+import test_tabs { BoundingBox, BrowserTab, css, open_tab, role, wait }
 import ../pages { open_farm }
 import ../rules/farm { Farm }
 import ../rules/field { Acres, Field, Yield }
 import ../rules/helpers { branch_of, plain_field }
 import ../rules/outline { Node }
-import ./words { dollars }
+import ./words { dollars, plain, signed_dollars }
 
 with test_tabs
 
@@ -55,18 +55,13 @@ test "forty fields in four units are all in view, and each unit is named" {
 // Each label is whole in its own room or else out of it, and nothing spills onto a neighbor.
 fn expect_nothing_cut_off(tab: BrowserTab) {
   expect not tab.overflows_horizontally(css(".plot, .signpost, .signpost > *"))
-  for unit in 1..=tab.count(css(".paddock")) {
-    paddock = ".paddock:nth-child({unit})"
-    for nth in 1..=tab.count(css("{paddock} .plot")) {
-      for label in [".name", "small"] {
-        plot = "{paddock} .plot:nth-child({nth})"
-        if tab.count(css("{plot} {label}")) == 0 { continue }
-
-        (text, room) =
-          (tab.bounding_box(css("{plot} {label}")), tab.bounding_box(css("{plot} :has(> {label})")))
-        if text.overlaps(room) {
-          expect is_inside(text, room) and not tab.overflows_horizontally(css("{plot} {label}"))
-        }
+  for label in [".name", "small"] {
+    names = tab.texts(css(".plot:has({label}) .name"))
+    rooms = tab.bounding_boxes(css(".plot :has(> {label})"))
+    for at, text in tab.bounding_boxes(css(".plot {label}")) {
+      if text.overlaps(rooms[at]) {
+        expect is_inside(text, rooms[at])
+        expect not tab.overflows_horizontally(css(".plot[aria-label^='{names[at]}'] {label}"))
       }
     }
   }
@@ -121,4 +116,39 @@ test "among forty fields, width is still acres and area is still dollars" {
     .filter(at => earth[at].height > 10.0)
     .map(at => earth[at].width * earth[at].height / margins[at])
   expect scales.size > 20 and scales.all(scale => (scale / scales[0] - 1.0).abs() < 0.03)
+}
+
+test "the pointer and Tab both reach the exact figures of each of forty fields" {
+  set_time_limit(120s)
+  farm = prairie_farm([1, 2, 3, 34])
+  tab = open_farm(farm)
+  tab.resize(1366, 1400)
+  tab.focus("The fields in 2020")
+  stories = farm.fields().map(field => {
+    "{field.name} yielded {plain(field.yields[2020])} against a guarantee of 40: "
+      + "{signed_dollars(field.margin(2020))} on {plain(field.acres)} acres."
+  })
+
+  for story in stories {
+    tab.press("tab")
+    wait(1s)
+    expect tab.texts(role(:tooltip)) == [story]
+  }
+
+  for story in stories {
+    tab.hover(css(".plot[aria-label='{story}']"))
+    wait(1s)
+    expect tab.texts(role(:tooltip)) == [story]
+  }
+}
+
+test "the example's labels all fit, and so do its fields when each stands alone" {
+  tab = open_tab("/")
+  tab.resize(1366, 768)
+  (rooms, texts) =
+    (tab.bounding_boxes(css(".plot .label")), tab.bounding_boxes(css(".plot .label > *")))
+  expect texts.size == 24 and every at, text in texts { is_inside(text, rooms[at]) }
+
+  for crop in ["Wheat", "Canola", "Barley"] { tab.click("Insure {crop} as one unit") }
+  expect has_every_unit_in_view(tab)
 }

@@ -32,7 +32,7 @@ pub view YearPanel(year: Year) {
     </header>
     <Landscape year={year}/>
     <p class="note">
-      "The ground is each field’s guarantee. Hills fill holes, but never across a fence, and insurance pays for what’s left. Width is acres, and area is dollars."
+      "The ground is each field’s guarantee. Hills fill holes, but never across a fence, and insurance pays for what’s left. Width is acres, and area is dollars. Point at a field for its name and figures."
     </p>
     <UnitTable year={year}/>
   </section>

@@ -62,7 +62,7 @@ test "a good year has no loss to show" {
   })
 
   expect headline_of(tab) == "2020: no field fell below its guarantee"
-  expect tab.texts(css(".signpost")) == ["No loss"]
+  expect tab.texts(css(".signpost > *")) == ["Field 1", "No loss"]
 }
 
 test "the keys reach a field's exact loss, as the pointer does" {
