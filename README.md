@@ -12,17 +12,6 @@ are experimental. It has been tried only in Chromium.
     stet prove          # proves the claims
     stet release        # writes the site to site/dist
 
-## Questions for the owner
-
-The brief doesn't settle these. The first three can make a plan look better than it is.
-
-4. **Is a minute of work worth guarding?** The farm is in the browser's local storage, where a browser
-   that's killed can lose the last minute of changes. Stet's `:unsent` area wouldn't, but the farms that
-   are already saved would have to be moved to it.
-5. **Should the search for the best worst year go on longer?** It ran out of steps on 9 of 20 made-up
-   farms with 80 fields in 45 branches. The page says so, and its plan was at most $900 short in
-   $3.2 million. More steps would slow every change while Compare is open.
-
 ## Using it
 
 - **The outline** nests fields in branches. Switch on a branch to insure it as one unit, and select
@@ -73,7 +62,14 @@ The page does the rest this way.
   save as much as it cancels.
 - Neither best plan marks a branch that saves no premium. So the adviser rules out a unit that no insurer
   sells by setting its discount to 0. It's still in the levels, and can still be switched on.
+
+## Limits
+
 - A farm can have 200 fields, 50 years and 6 levels.
+- The farm is in the browser's local storage, so a browser that's killed may lose its last minute of changes.
+- The search for the best worst year may stop early, as it can with some dozens of branches. The page
+  then says that something safer may exist.
+- Pasted cells take a point as a decimal point, so 1.200 is never read as twelve hundred.
 
 ## What's proved
 
@@ -145,8 +141,8 @@ after every event.
   names and discounts, are compared with a plain model. So are the cells that a pasted block changes,
   and which fields Arrange puts together.
 - That the search for the best worst year finishes on small outlines, where it's compared with trying
-  every marking. With some dozens of branches it can run out of steps. Then the page says that something
-  safer may exist, and offers nothing less safe than a level.
+  every marking. When it runs out of steps, it offers nothing less safe than a level.
+- That a year which is left out changes no figure. Which years are replayed is proved.
 - Which branches each level marks, the levels' names, the units that a plan lists, that every branch
   with fields is listed, and the count of blank yields.
 - That a file reads back as it was written, with its real marks, and that each column of a sheet is read or named as left out.
