@@ -262,6 +262,7 @@ pub proof fn pooling_gains_only_its_saving(node: Node, discount: Percent, years:
   claim gained(fields_of(node), discount, years)
     <= gained_under(node, Set(), years) + saving(fields_of(node), discount, years)
 
+  // It holds in each year by itself, and the gains are sums over the years.
   gained_year_by_year(node, Set(), years)
   if years.size > 0 {
     (earlier, last) = (years[..years.size - 1], years[years.size - 1])

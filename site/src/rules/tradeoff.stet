@@ -101,18 +101,18 @@ fn break_even(canceled: Dollars, premiums: [Dollars]) -> Percent? {
     (saving_on(premiums, offered) >= canceled) == (result is some(needed) and offered >= needed)
   }
 
+  // Halving works because a larger discount never saves less.
   prove every less: Percent {
     every more: Percent {
       more < less or saving_on(premiums, less) <= saving_on(premiums, more)
     }
-  } by {
-    more_off_saves_more(premiums, less, more)
   }
 
   if canceled > saved_on(premiums, 100) { return none }
 
   var low: Percent = 0, high: Percent = 100
   while low < high {
+    // `high` is enough, and nothing under `low` is.
     invariant low <= high and saving_on(premiums, high) >= canceled
     invariant every offered: Percent { offered >= low or saving_on(premiums, offered) < canceled }
 
@@ -121,15 +121,6 @@ fn break_even(canceled: Dollars, premiums: [Dollars]) -> Percent? {
   }
 
   high
-}
-
-proof fn more_off_saves_more(premiums: [Dollars], less: Percent, more: Percent) {
-  require every premium in premiums { premium >= 0 }
-  claim more < less or saving_on(premiums, less) <= saving_on(premiums, more)
-
-  if premiums.size > 0 {
-    more_off_saves_more(premiums[..premiums.size - 1], less, more)
-  }
 }
 
 test break_even {

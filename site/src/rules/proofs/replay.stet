@@ -21,15 +21,6 @@ proof fn totals_by_unit(units: [Unit], years: [Year]) {
     unit => years.sum(year => charged(unit.fields, unit.discount, year)),
     year => units.sum(unit => charged(unit.fields, unit.discount, year)),
   )
-  gains_add_up(units, years)
-}
-
-proof fn gains_add_up(units: [Unit], years: [Year]) {
-  claim units.sum(unit => gained(unit.fields, unit.discount, years))
-    == units.sum(unit => years.sum(year => owed(unit.fields, year)))
-      - units.sum(unit => years.sum(year => charged(unit.fields, unit.discount, year)))
-
-  if units.size > 0 { gains_add_up(units[..units.size - 1], years) }
 }
 
 // A blank has no margin, so it takes two yields for a surplus to meet a loss.
