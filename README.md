@@ -104,7 +104,7 @@ site/src/rules. That the page passes it the open farm, and draws its answers, is
 
 - Every plan has the figures of the very marks that it would apply.
 - No marking returns more than the best-return plan, and a farm with that plan's marks has that
-  return. This needs an outline with nothing in it twice, which is checked as below.
+  return. This needs a farm that passes the checks below, such as having nothing in it twice.
 - Whenever the page says that no marking has a better worst year, that's so. The search is proved to
   miss nothing, and that the plan does as well as the search reckoned is checked on every call.
 - Neither best plan marks a branch that saves no premium, even on a tie or when the search runs out of steps.
@@ -145,7 +145,8 @@ after every event.
 - That a year which is left out changes no figure. Which years are replayed is proved.
 - Which branches each level marks, the levels' names, the units that a plan lists, that every branch
   with fields is listed, and the count of blank yields.
-- That a file reads back as it was written, with its real marks, and that each column of a sheet is read or named as left out.
+- That a file reads back as it was written, with its real marks, and that each column of a sheet is read
+  or named as left out.
 - That typing and pasting in the yields do what they would in a spreadsheet, that the browser asks before
   unsaved work is left, and that Tab reaches every tooltip.
 - That forty fields in four units fit a window 1366 wide with no label cut off, that the years have
