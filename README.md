@@ -41,6 +41,9 @@ are experimental. It has been tried only in Chromium.
 4. With guarantees and prices unchanged, merging units never increases any year's payout.
 5. In any year, a unit with fewer than two yields costs and pays exactly what its fields would alone.
 6. A year that's left out changes no figure.
+7. No piece of land is insured twice in one year.
+8. A field that isn't insured in a year adds nothing to that year's money or acres.
+9. A farm with no Land and no dashes has the figures that it had before there were any.
 
 The page does the rest this way.
 
@@ -51,13 +54,27 @@ The page does the rest this way.
 - In each year, the discount comes off only the premiums of the unit's fields that have a yield, and only
   if at least two have one. So premiums can differ by year.
 - A branch with one field keeps its discount for when it gains another, and says so when it's selected.
-  Arrange gives none to a new branch with one field, though you can.
-- A blank yield counts as exactly the guarantee and pays its full premium. The page says how many there are.
-- A year is replayed only if at least half of the farm's fields have a yield in it, whatever their acres.
-  A yield of 0 counts. If a year that's left out has some yields, they're kept and saved, and
-  the page names it and says why. If no year qualifies, the page says what's needed and gives no verdict.
-- Return is payouts less premiums. The worst year is the one with the least income, which is the
-  crop's value and the payouts, less the premiums.
+- Fields with the same Land are one piece of land under different crops. Capitals and spaces don't
+  count, so "NW 12" is "nw12". A field with no Land is its own piece, whatever its name.
+- A dash in place of a yield means "not grown that year". In each year, on each piece of land:
+
+  | If | Then |
+  |-|-|
+  | one field has a yield | only that field is insured |
+  | every field has a dash | the land wasn't farmed |
+  | none has a yield, and just one is blank | that one is insured, and its yield is missing |
+  | none has a yield, and several are blank | the crop is unknown, and none is insured |
+  | two fields would have a yield | the change or the file is refused |
+
+- A missing yield counts as exactly the guarantee and pays its full premium. For the years that are
+  replayed, the page says how many there are, and names each land whose crop is unknown.
+- A year is replayed only if at least half of the pieces of land that were farmed have a yield in it,
+  whatever their acres, and at least one does. A yield of 0 counts, and land whose crop is unknown was
+  farmed. If a year that's left out has some yields, they're kept and saved, and the page names it and
+  says why. If no year qualifies, the page says what's needed and gives no verdict.
+- Return is payouts less premiums. Income is the crop's value and the payouts, less the premiums.
+- The worst year has the least income per insured acre, compared exactly, and is the earliest on a tie.
+  If the replayed years' acres differ, it's shown in dollars an acre, beside its whole income.
 - The discount that a branch needs is the least, to a tenth of a percent, at which its rounded premiums
   save as much as it cancels.
 - Neither best plan marks a branch that saves no premium. So the adviser rules out a unit that no insurer
