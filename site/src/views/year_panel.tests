@@ -67,7 +67,12 @@ test "a good year has no loss to show" {
 
 test "the keys reach a field's exact loss, as the pointer does" {
   tab = open_small_farm()
-  tab.press_in("The fields in 2020", "tab")
+
+  // Going to the landscape scrolls the page, and a scroll hides any tooltip, so that has to end
+  // first.
+  tab.focus("The fields in 2020")
+  wait(1s)
+  tab.press("tab")
   wait(1s)
   expect tab.texts(role(:tooltip))
     == ["Hill yielded 30 against a guarantee of 40: −$10,000 on 100 acres."]
