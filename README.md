@@ -134,7 +134,7 @@ site/src/rules. That the page passes it the open farm, and draws its answers, is
   with their figures unchanged. None is lost or repeated. Adding or removing a field changes only that one.
 - Editing a field's details keeps its yields, and changes no other field.
 - Arrange keeps the years and the farm's own name and discount, and marks just the outer branches. It
-  gives each new branch the discount that was asked for, or none if it has only one field.
+  gives each new branch the discount that was asked for.
 
 ## What's checked as it runs
 

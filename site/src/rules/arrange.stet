@@ -34,9 +34,9 @@ pub fn Trait.groups(self, fields: [Field]) -> List<List<Field>> {
   groups.values()
 }
 
-// Whether a node is a branch with this discount, or with none if it has only one field.
+// Whether a node is a branch with this discount.
 spec fn earns(node: Node, discount: Percent) -> Bool {
-  node is :branch(branch) and branch.discount == if fields_of(node).size > 1 { discount } else { 0 }
+  node is :branch(branch) and branch.discount == discount
 }
 
 spec fn is_outer_branch(node: Node, arrangement: Arrangement) -> Bool {
@@ -112,12 +112,10 @@ fn as_nodes(fields: [Field]) -> List<Node> {
   nodes
 }
 
-// A branch with one field pools nothing, so it isn't given the discount for pooling.
 fn new_branch(edit next_id: Id, name: Name, discount: Percent, take children: List<Node>) -> Node {
   claim earns(result, discount)
   claim result is :branch(branch) and identical(branch.children, children)
 
-  is_pool = children.sum(child => child.fields().size) > 1
   next_id += 1
-  :branch(Branch { id: next_id - 1, name, discount: if is_pool { discount } else { 0 }, children })
+  :branch(Branch { id: next_id - 1, name, discount, children })
 }

@@ -7,11 +7,11 @@ test "fields are arranged by either trait first" {
     == "Small farm(Home(Wheat(Hill) Canola(Slough)) River(Wheat(Flat) Canola(Creek)))"
 }
 
-test "the outer branches become the units, and a lone field earns no discount" {
+test "the outer branches become the units, and a branch of one field has its discount too" {
   farm =
     arranged(small_farm(), Arrangement { first: :location, outer_discount: 15, inner_discount: 5 })
   expect farm.units().map(unit => "{unit.name} {unit.discount}") == ["Home 15.0", "River 15.0"]
-  expect farm.outline.children()[0].children()[0].discount() == 0
+  expect farm.outline.children()[0].children()[0].discount() == 5
   expect farm.outline.discount() == 50
 }
 

@@ -36,7 +36,7 @@ pub view ArrangeDialog(on.close) {
         <input name="inner_discount" inputmode="decimal" value="0"/>
       </label>
       <p class="note">
-        "This replaces every branch under the farm, and makes each {@first.word} a unit. A branch with only one field gets no discount."
+        "This replaces every branch under the farm, and makes each {@first.word} a unit."
       </p>
       <footer>
         <button type="button" on.click={on.close()}>"Cancel"</button>

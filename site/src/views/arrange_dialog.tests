@@ -1,5 +1,5 @@
 import test_tabs { css, open_tab }
-import ../pages { open_small_farm, saved_farm, table_rows, units_in_outline }
+import ../pages { open_small_farm, outline_row, saved_farm, table_rows, units_in_outline }
 import ../rules/helpers { small_farm }
 
 with test_tabs
@@ -33,4 +33,16 @@ test "each level gets its own discount" {
   tab.type("Discount for one crop at one location, %", "7.5")
   tab.click("Arrange fields")
   expect tab.texts(css(".is-branch small"))[..3] == ["45% off", "22% off", "7.5% off"]
+}
+
+test "a branch of one field gets the discount that was asked for, and saves nothing by it" {
+  tab = open_tab("/")
+  tab.click(outline_row("Stone pile"))
+  tab.click("Remove field")
+  tab.click("Arrange")
+  tab.type("Discount for a whole crop, %", "30")
+  tab.type("Discount for one crop at one location, %", "10")
+  tab.click("Arrange fields")
+  tab.click("Compare")
+  expect table_rows(tab, "branch-table")[8] == "Barley · Sand Ridge | $0 | $0 | $0 | 10% | 0%"
 }
