@@ -2,7 +2,7 @@
 // a CSV file are all read as this.
 import csv
 import fields
-import ./field { Acres, Field, Id, Name, Price, Rate, Year, Yield }
+import ./field { Acres, Field, Id, Name, Price, Rate, Yield }
 
 pub data Details {
   name: Name,
@@ -17,9 +17,8 @@ pub data Details {
 pub Details is csv.Csv { name as "field" }
 pub Details is fields.Fields
 
-pub fn Details.to_field(self, id: Id, take yields: Map<Year, Yield>) -> Field {
-  claim result.id == id and identical(result.yields, yields)
-
+// Its years are all blank.
+pub fn Details.to_field(self, id: Id) -> Field {
   Field {
     id,
     name: @name.trim(),
@@ -29,7 +28,6 @@ pub fn Details.to_field(self, id: Id, take yields: Map<Year, Yield>) -> Field {
     guarantee: @guarantee,
     price: @price,
     premium: @premium,
-    yields,
   }
 }
 

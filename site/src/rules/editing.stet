@@ -127,7 +127,7 @@ pub fn change_field(edit farm: Farm, id: Id, change: fn(edit Field)) {
 }
 
 pub fn set_details(edit farm: Farm, id: Id, details: Details) {
-  // No other field changes, and this one keeps its id and its yields.
+  // No other field changes, and this one keeps its id, its yields and its dashes.
   claim if succeeds {
     every other: Field {
       other.id == id
@@ -136,10 +136,16 @@ pub fn set_details(edit farm: Farm, id: Id, details: Details) {
   }
 
   claim if succeeds and with_id(old farm.outline, id).first() is some(:field(was)) {
-    any now in fields_of(farm.outline) { now.id == id and identical(now.yields, was.yields) }
+    any now in fields_of(farm.outline) {
+      now.id == id and identical(now.yields, was.yields) and identical(now.dashes, was.dashes)
+    }
   }
 
-  change_field(edit farm, id, field => field = details.to_field(id, field.yields))
+  change_field(edit farm, id, field => field = Field {
+    ..details.to_field(id),
+    yields: field.yields,
+    dashes: field.dashes,
+  })
 }
 
 // Adds a node to a branch, just before one of its children, or else last.

@@ -42,7 +42,7 @@ pub fn Farm.next_id(self) -> Id {
 // Whether some fields have a yield in a year, and no more of them are blank than have one.
 spec fn is_half_recorded(fields: [Field], year: Year) -> Bool {
   recorded = fields.count(field => field.yields.has(year))
-  recorded > 0 and recorded >= fields.size - recorded
+  recorded > 0 and recorded >= fields.count(field => field.is_grown(year)) - recorded
 }
 
 pub spec fn replayed_years(farm: Farm) -> [Year] {
@@ -54,14 +54,20 @@ pub fn Farm.yield_count(self, year: Year) -> Int {
   @fields().count(field => field.yields.has(year))
 }
 
+// How many pieces of land were farmed in a year.
+pub fn Farm.farmed_count(self, year: Year) -> Int { @fields().count(field => field.is_grown(year)) }
+
 // A blank can't lose, so a year that's mostly blank would add a premium and little else.
-pub fn Farm.yields_needed(self) -> Int { max(1, @fields().size.ceil_div(2)) }
+pub fn yields_needed(farmed_count: Int) -> Int { max(1, farmed_count.ceil_div(2)) }
 
 pub fn Farm.harvest_years(self) -> List<Year> {
   claim identical(result, replayed_years(self))
 
-  (fields, needed) = (@fields(), @yields_needed())
-  @years.filter(year => fields.count(field => field.yields.has(year)) >= needed)
+  fields = @fields()
+  @years.filter(
+    year => fields.count(field => field.yields.has(year))
+      >= yields_needed(fields.count(field => field.is_grown(year)))
+  )
 }
 
 // The years that have some yields, but too few to be replayed.
@@ -109,7 +115,7 @@ pub fn Farm.replay(self, pooled: Set<Id>) -> Replay {
 // How many yields are missing from the years that are replayed.
 pub fn Farm.missing_yields(self) -> Int {
   years = @harvest_years()
-  @fields().sum(field => years.count(year => not field.yields.has(year)))
+  @fields().sum(field => years.count(year => field.entry(year) is :blank))
 }
 
 // Whether two farms have the same fields with the same figures, with none lost or repeated.

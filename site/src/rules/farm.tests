@@ -23,6 +23,17 @@ test "a year needs yields for half of the fields, whatever their acres, and 0 is
   expect Farm.empty("Farm", years).harvest_years().is_empty()
 }
 
+test "land that wasn't farmed isn't missing a yield, and pushes no year out" {
+  bought =
+    [2, 3].map(id => Node.field(Field { ..plain_field(id, []), dashes: Set.of([2019, 2020]) }))
+  first = Field { ..plain_field(1, [30, 30]), dashes: Set.of([2019]) }
+  outline = branch_of(0, "Farm", 0, [Node.field(first)] + bought)
+  farm = Farm { outline, years: [2019, 2020, 2021] }
+  expect farm.harvest_years() == [2020] and farm.years_left_out() == [2021]
+  expect farm.missing_yields() == 0
+  expect Farm.from_json(farm.to_json()) == farm
+}
+
 test "a farm reads back from its file" {
   expect Farm.from_json(small_farm().to_json()) == small_farm()
 }

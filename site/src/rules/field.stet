@@ -18,6 +18,18 @@ pub type Rate = Decimal(2) where 0 <= it <= 10_000, "must be from 0 to 10,000"
 
 pub fn read_yield(text: Str) -> Yield? { Yield.of(try Tenths.read(text)) }
 
+// What a field's record has for one year. A dash means that it wasn't grown.
+pub type Entry = harvested(Yield) | dash | blank
+
+// A spreadsheet or a phone may turn a hyphen into a longer dash.
+pub fn read_entry(cell: Str) -> Entry? {
+  match cell.trim() {
+    "" => :blank
+    "-" | "–" | "—" | "−" => :dash
+    text => :harvested(try read_yield(text))
+  }
+}
+
 // The guarantee and the yields are per acre, in whatever measure the price is for. The premium is
 // in dollars an acre, for insuring the field alone.
 pub data Field {
@@ -30,9 +42,32 @@ pub data Field {
   price: Price,
   premium: Rate,
   yields: Map<Year, Yield> = Map(),
+  dashes: Set<Year> = Set(),
 }
 
 pub Field is Json
+
+// Only a file that was edited by hand can have a yield and a dash in one year, and the yield
+// counts.
+pub fn Field.entry(self, year: Year) -> Entry {
+  if @yields.get(year) is some(amount) { return :harvested(amount) }
+  if @dashes.has(year) { :dash } else { :blank }
+}
+
+pub fn Field.enter(edit self, year: Year, entry: Entry) {
+  match entry {
+    :harvested(amount) => @yields[year] = amount
+    else => @yields.retain((other, _) => other != year)
+  }
+
+  if entry is :dash { @dashes.add(year) } else { @dashes.swap_remove(year) }
+}
+
+pub fn Field.is_grown(self, year: Year) -> Bool {
+  claim result == (@entry(year) is not :dash)
+
+  not @dashes.has(year) or @yields.has(year)
+}
 
 // Whether an amount is acres × yield × price, to the nearest dollar.
 spec fn is_worth(field: Field, per_acre: Yield, amount: Int) -> Bool {
@@ -52,16 +87,19 @@ pub fn Field.guaranteed_value(self) -> Dollars {
   @value_at(@guarantee)
 }
 
-// A year with no yield on record counts as exactly the guarantee, so it neither makes a claim nor
-// cancels one.
+pub fn Field.guarantee_in(self, year: Year) -> Dollars {
+  if @is_grown(year) { @guaranteed_value() } else { 0 }
+}
+
+// A blank counts as exactly the guarantee, so it neither makes a claim nor cancels one.
 pub fn Field.harvest_value(self, year: Year) -> Dollars {
-  claim if @yields.get(year) is some(harvested) {
-    is_worth(self, harvested, result)
-  } else {
-    result == @guaranteed_value()
+  claim match @entry(year) {
+    :harvested(amount) => is_worth(self, amount, result)
+    :blank => result == @guaranteed_value()
+    :dash => result == 0
   }
 
-  @value_at(@yields.get(year) else @guarantee)
+  if @yields.get(year) is some(harvested) { @value_at(harvested) } else { @guarantee_in(year) }
 }
 
 // How far the harvest was above its guarantee. A loss is negative.
@@ -81,7 +119,7 @@ pub fn Field.margin(self, year: Year) -> Dollars {
     if harvested >= @guarantee { result >= 0 } else { result <= 0 }
   }
 
-  @harvest_value(year) - @guaranteed_value()
+  @harvest_value(year) - @guarantee_in(year)
 }
 
 // The yearly premium with no discount, to the nearest dollar.
@@ -90,4 +128,8 @@ pub fn Field.full_premium(self) -> Dollars {
   claim result >= 0
 
   (@acres.units * @premium.units + 500) / 1000
+}
+
+pub fn Field.premium_in(self, year: Year) -> Dollars {
+  if @is_grown(year) { @full_premium() } else { 0 }
 }

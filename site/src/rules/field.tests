@@ -24,3 +24,29 @@ test "the largest field doesn't overflow" {
   field = Field { ..plain_field(1, [0]), acres: 100_000, guarantee: 100_000, price: 5_000 }
   expect field.margin(2020) == -50_000_000_000_000
 }
+
+test "a field with a dash has no crop, guarantee or premium that year" {
+  var field = plain_field(1, [30, 30])
+  field.enter(2020, :dash)
+  amounts = [2020, 2021, 2022].map(
+    year => (field.harvest_value(year), field.guarantee_in(year), field.premium_in(year))
+  )
+  expect amounts == [(0, 0, 0), (30_000, 40_000, 2000), (40_000, 40_000, 2000)]
+}
+
+test "an entry replaces the year's last one" (entries: List<Entry>) {
+  var field = plain_field(1, [])
+  for entry in entries {
+    field.enter(2020, entry)
+    expect field.entry(2020) == entry and field.yields.size + field.dashes.size <= 1
+  }
+}
+
+test read_entry {
+  " 4.5 " => some(:harvested(4.5))
+  " "     => some(:blank)
+  " - "   => some(:dash)
+  "–"     => some(:dash)
+  "--"    => none
+  "-5"    => none
+}

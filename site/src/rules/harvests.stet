@@ -1,7 +1,7 @@
 // Changes to a farm's years and yields.
 import ./editing
 import ./farm { Farm, Refusal }
-import ./field { Field, Id, Year, Yield, read_yield }
+import ./field { Entry, Id, Year, read_entry }
 
 pub fn add_year(edit farm: Farm, year: Year) {
   if farm.years.has(year) { fail Refusal { reason: "{year} is already there." } }
@@ -12,19 +12,12 @@ pub fn add_year(edit farm: Farm, year: Year) {
 pub fn remove_year(edit farm: Farm, year: Year) {
   farm.years.retain(other => other != year)
   for id in farm.fields().map(field => field.id) {
-    editing.change_field(edit farm, id, field => set_yield(edit field, year, none))
-  }
-}
-
-fn set_yield(edit field: Field, year: Year, harvested: Yield?) {
-  match harvested {
-    some(amount) => field.yields[year] = amount
-    none => field.yields.retain((other, _) => other != year)
+    editing.change_field(edit farm, id, field => field.enter(year, :blank))
   }
 }
 
 // Enters a block of typed or pasted cells, from one field and year on, down the outline and along
-// the years. A blank cell clears its yield.
+// the years. A blank cell clears its yield or its dash.
 pub fn enter_yields(edit farm: Farm, first_field: Id, first_year: Year, block: [List<Text>]) {
   ids = farm.fields().map(field => field.id)
   top = ids.find(first_field) else fail editing.gone()
@@ -37,18 +30,17 @@ pub fn enter_yields(edit farm: Farm, first_field: Id, first_year: Year, block: [
   }
 
   for down, row in block {
-    yields = row.map(cell => read_cell(cell))
+    entries = row.map(cell => read_cell(cell))
     editing.change_field(edit farm, ids[top + down], field => {
-      for across, harvested in yields { set_yield(edit field, years[across], harvested) }
+      for across, entry in entries { field.enter(years[across], entry) }
     })
   }
 }
 
-fn read_cell(cell: Str) -> Yield? {
-  if cell.is_blank() { return none }
-  harvested = read_yield(cell.trim()) else fail Refusal {
-    reason: "“{cell.trim()}” isn’t a yield. Enter a number from 0 to 100000, with one decimal at most.",
+fn read_cell(cell: Str) -> Entry {
+  entry = read_entry(cell) else fail Refusal {
+    reason: "“{cell.trim()}” isn’t a yield. Enter a number from 0 to 100000, with one decimal at most, or a dash if it wasn’t grown.",
   }
 
-  harvested
+  entry
 }

@@ -1,3 +1,4 @@
+import ./field { Field }
 import ./helpers { sketch, small_farm }
 
 type Cell = Int where -1 <= it <= 60
@@ -38,6 +39,7 @@ test "a block that fits changes just the cells under it, and one that doesn't is
 
 test "removing a year clears it for every field, and leaves the other years" {
   var farm = small_farm()
+  enter_yields(edit farm, 2, 2021, [["-"]])
   remove_year(edit farm, 2021)
   expect farm.years == [2020, 2022]
   expect grid_of(farm, [2020, 2021, 2022])

@@ -124,7 +124,7 @@ pub spec fn owed_under(node: Node, pooled: Set<Id>, year: Year) -> Int {
 // What the units under a node are charged together in a year.
 pub spec fn charged_under(node: Node, pooled: Set<Id>, year: Year) -> Int {
   match node {
-    :field(field) => field.full_premium()
+    :field(field) => field.premium_in(year)
     :branch(branch) if pooled.has(branch.id) => charged(fields_of(node), branch.discount, year)
     :branch(branch) => branch.children.sum(child => charged_under(child, pooled, year))
   }
@@ -219,24 +219,24 @@ pub proof fn alone_every_loss_is_paid(node: Node, year: Year) {
 
 // With nothing marked, each field is charged its own premium, and no marking is charged more.
 pub proof fn alone_costs_most(node: Node, pooled: Set<Id>, year: Year) {
-  claim charged_under(node, Set(), year) == undiscounted(fields_of(node))
-  claim charged_under(node, pooled, year) <= undiscounted(fields_of(node))
+  claim charged_under(node, Set(), year) == undiscounted(fields_of(node), year)
+  claim charged_under(node, pooled, year) <= undiscounted(fields_of(node), year)
 
   if node is :branch(branch) {
     prove every child in branch.children {
       charged_under(child, pooled, year)
         <= charged_under(child, Set(), year)
-        == undiscounted(fields_of(child))
+        == undiscounted(fields_of(child), year)
     } by {
       alone_costs_most(child, pooled, year)
     }
 
-    sum_by_nodes(branch.children, field => field.full_premium())
+    sum_by_nodes(branch.children, field => field.premium_in(year))
     discount_never_costs_more(fields_of(node), branch.discount, year)
     sum_le(
       branch.children,
       child => charged_under(child, pooled, year),
-      child => undiscounted(fields_of(child)),
+      child => undiscounted(fields_of(child), year),
     )
   }
 }

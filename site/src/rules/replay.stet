@@ -41,7 +41,7 @@ pub fn replay_year(units: [Unit], year: Year) -> Season {
 
   // Each unit is left with its crop or its guarantee, whichever is more, less its premium.
   claim result.income()
-    == units.sum(unit => max(harvested(unit.fields, year), guaranteed(unit.fields)))
+    == units.sum(unit => max(harvested(unit.fields, year), guaranteed(unit.fields, year)))
       - result.premium
 
   var season = Season { year }
@@ -74,12 +74,12 @@ pub proof fn more_marks_never_pay_more(outline: Node, fewer: Set<Id>, more: Set<
 pub proof fn only_pooling_is_discounted(unit: Unit, year: Year) {
   spec yield_count = unit.fields.count(field => field.yields.has(year))
   claim if replay_year([unit], year) returns season and yield_count < 2 {
-    season.premium == undiscounted(unit.fields) and season.payout == lost(unit.fields, year)
+    season.premium == undiscounted(unit.fields, year) and season.payout == lost(unit.fields, year)
   }
 
   claim if replay_year([unit], year) returns season {
     season.premium
-      >= unit.fields.sum(field => if field.yields.has(year) { 0 } else { field.full_premium() })
+      >= unit.fields.sum(field => if field.yields.has(year) { 0 } else { field.premium_in(year) })
   }
 
   blanks_pool_nothing(unit.fields, year)

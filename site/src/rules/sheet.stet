@@ -2,7 +2,7 @@
 import csv
 import ./details { Details }
 import ./farm { Farm, Refusal, is_sound }
-import ./field { Name, Year, Yield, read_yield }
+import ./field { Entry, Field, Name, Year, read_entry }
 import ./outline { Branch, Node }
 
 const headings: List<Text> = ["Field", "Crop", "Location", "Acres", "Guarantee", "Price", "Premium"]
@@ -42,7 +42,7 @@ fn read_rows(name: Name, text: Str) -> Sheet {
     if reader.row.all(cell => cell.is_blank()) { continue }
     if separator == ';' { check_points(reader) }
     details = reader.decode<Details>(records: options)
-    children.push(:field(details.to_field(children.size + 1, read_yields(reader))))
+    children.push(:field(with_yields(details.to_field(children.size + 1), reader)))
     for at, cell in reader.row { is_filled[at] = is_filled[at] or not cell.is_blank() }
   }
 
@@ -94,20 +94,19 @@ fn check_points(reader: csv.Reader) {
   }
 }
 
-fn read_yields(reader: csv.Reader) -> Map<Year, Yield> {
-  var yields = Map<Year, Yield>()
+fn with_yields(take field: Field, reader: csv.Reader) -> Field {
   for at, heading in reader.names {
     year = year_of(heading) else continue
-    cell = reader.row[at].trim()
-    if cell.is_empty() { continue }
-    yields[year] = read_yield(cell) else fail bad_cell(
+    entry = read_entry(reader.row[at]) else fail bad_cell(
       reader.line,
       "{year}",
       "must be from 0 to 100,000, with one decimal at most",
     )
+
+    field.enter(year, entry)
   }
 
-  yields
+  field
 }
 
 fn bad_cell(line: Int, column: Str, message: Str) -> Refusal {
@@ -117,20 +116,34 @@ fn bad_cell(line: Int, column: Str, message: Str) -> Refusal {
 pub fn write_sheet(farm: Farm) -> Text {
   var out = csv.Writer.for_people(',', [:words, :words, :words])
   out.write_row(headings + farm.years.map(year => "{year}"))
-  for field in farm.fields() {
-    out.write_row(
-      [
-        field.name,
-        field.crop,
-        field.location,
-        "{field.acres}",
-        "{field.guarantee}",
-        "{field.price}",
-        "{field.premium}",
-      ] + farm.years.map(year => field.yields.get(year).map(harvested => "{harvested}") else "")
-    )
-  }
 
   // Without the byte order mark, Excel would garble any accents.
-  "\u{feff}{out.take_text()}"
+  var text = "\u{feff}{out.take_text()}"
+  for field in farm.fields() {
+    out.write_row([
+      field.name,
+      field.crop,
+      field.location,
+      "{field.acres}",
+      "{field.guarantee}",
+      "{field.price}",
+      "{field.premium}",
+    ])
+
+    // The writer would put a ' before each dash, which Excel shows. No yield needs escaping.
+    row = out.take_text()
+    text.add(row.strip_suffix("\r\n") else panic("the writer ends a row with CR LF"))
+    for year in farm.years { text.add(",{cell_of(field.entry(year))}") }
+    text.add("\r\n")
+  }
+
+  text
+}
+
+fn cell_of(entry: Entry) -> Text {
+  match entry {
+    :harvested(amount) => "{amount}"
+    :dash => "-"
+    :blank => ""
+  }
 }

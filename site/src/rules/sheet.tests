@@ -1,4 +1,4 @@
-import ./field { Field }
+import ./field { read_yield }
 import ./helpers { branch_of, plain_field, small_farm }
 
 const top = "Field,Crop,Location,Acres,Guarantee,Price,Premium,2021,2020\n"
@@ -40,6 +40,13 @@ test "a farm's fields read back from its sheet, even with awkward names" {
   odd = Field { ..plain_field(1, [0]), name: `=SUM(1, "2")`, location: "12-34" }
   farm = Farm { outline: branch_of(0, "Farm", 0, [:field(odd)]), years: [2020, 2021] }
   expect read_sheet("Farm", write_sheet(farm)) == Sheet { farm, left_out: [] }
+}
+
+test "a dash is read, and is written bare" {
+  farm = read_sheet("Farm", "{top}Hill,Wheat,Home,10,40,8,19, - ,31.5\n").farm
+  expect farm.fields()[0].dashes == Set.of([2021])
+  expect write_sheet(farm).ends_with(",31.5,-\r\n")
+  expect read_sheet("Farm", write_sheet(farm)).farm == farm
 }
 
 test "a mistake is refused with its place" {

@@ -63,7 +63,7 @@ fn weigh(unit: Unit, years: [Year]) -> Tradeoff {
   claim weighs(result, unit.fields, years)
   claim result.gain()
     == gained(unit.fields, unit.discount, years)
-      - (years.sum(year => lost(unit.fields, year)) - years.size * undiscounted(unit.fields))
+      - years.sum(year => lost(unit.fields, year) - undiscounted(unit.fields, year))
 
   var canceled = 0
   for year in years { canceled += unit.settle(year).canceled }

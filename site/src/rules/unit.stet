@@ -19,6 +19,13 @@ pub spec fn lost(fields: [Field], year: Year) -> Int {
   fields.sum(field => max(0, -field.margin(year)))
 }
 
+// The units as they stood in one year: each has just the fields that were grown, and has some.
+pub fn standing_in(units: [Unit], year: Year) -> List<Unit> {
+  units
+    .map(unit => Unit { ..unit, fields: unit.fields.filter(field => field.is_grown(year)) })
+    .filter(unit => not unit.fields.is_empty())
+}
+
 pub fn Unit.settle(self, year: Year) -> Settlement {
   claim result.payout == owed(@fields, year)
   claim result.losses == lost(@fields, year)
@@ -41,14 +48,18 @@ pub fn Unit.settle(self, year: Year) -> Settlement {
   Settlement { losses, surpluses, canceled, payout: losses - canceled }
 }
 
-pub fn Unit.full_premium(self) -> Dollars { @fields.sum(field => field.full_premium()) }
+pub fn Unit.full_premium(self, year: Year) -> Dollars {
+  @fields.sum(field => field.premium_in(year))
+}
 
-pub spec fn undiscounted(fields: [Field]) -> Int { fields.sum(field => field.full_premium()) }
+pub spec fn undiscounted(fields: [Field], year: Year) -> Int {
+  fields.sum(field => field.premium_in(year))
+}
 
 // The premiums that a discount comes off in a year: those of the fields that have a yield, so long
 // as at least two do.
 pub spec fn discountable(fields: [Field], year: Year) -> Int {
-  claim 0 <= result <= undiscounted(fields)
+  claim 0 <= result <= undiscounted(fields, year)
 
   if fields.count(field => field.yields.has(year)) < 2 { return 0 }
   fields.sum(field => if field.yields.has(year) { field.full_premium() } else { 0 })
@@ -71,7 +82,7 @@ pub fn Unit.pooled_premium(self, year: Year) -> Dollars {
 
 // What a policy charges for some fields in a year, to the nearest dollar.
 pub spec fn charged(fields: [Field], discount: Percent, year: Year) -> Int {
-  (undiscounted(fields) * 1000 - discountable(fields, year) * discount.units + 500) / 1000
+  (undiscounted(fields, year) * 1000 - discountable(fields, year) * discount.units + 500) / 1000
 }
 
 // What a discount takes off a premium, once what's left has been rounded to the nearest dollar.
@@ -86,18 +97,18 @@ pub fn Unit.premium(self, year: Year) -> Dollars {
   claim result == charged(@fields, @discount, year)
 
   // What's taken off is the discount's share of the pooled fields' premiums, within half a dollar.
-  spec full = undiscounted(@fields)
+  spec full = undiscounted(@fields, year)
   claim -500 <= (full - result) * 1000 - discountable(@fields, year) * @discount.units < 500
 
   // A discount never raises the premium, or turns it into a refund.
   claim 0 <= result <= full
 
-  @full_premium() - taken_off(@pooled_premium(year), @discount)
+  @full_premium(year) - taken_off(@pooled_premium(year), @discount)
 }
 
 // What a discount saves on some fields over the years.
 pub spec fn saving(fields: [Field], discount: Percent, years: [Year]) -> Int {
-  years.sum(year => undiscounted(fields) - charged(fields, discount, year))
+  years.sum(year => undiscounted(fields, year) - charged(fields, discount, year))
 }
 
 // What a policy on some fields pays over the years, less what it charges.
@@ -115,18 +126,21 @@ pub spec fn harvested(fields: [Field], year: Year) -> Int {
   fields.sum(field => field.harvest_value(year))
 }
 
-pub spec fn guaranteed(fields: [Field]) -> Int { fields.sum(field => field.guaranteed_value()) }
+pub spec fn guaranteed(fields: [Field], year: Year) -> Int {
+  fields.sum(field => field.guarantee_in(year))
+}
 
 // What insurance is for: with its payout, a unit has its crop or its guarantee, whichever is more.
 pub proof fn payout_makes_up_the_guarantee(fields: [Field], year: Year) {
   claim harvested(fields, year) + owed(fields, year)
-    == max(harvested(fields, year), guaranteed(fields))
+    == max(harvested(fields, year), guaranteed(fields, year))
 
   margins_add_up(fields, year)
 }
 
 proof fn margins_add_up(fields: [Field], year: Year) {
-  claim fields.sum(field => field.margin(year)) == harvested(fields, year) - guaranteed(fields)
+  claim fields.sum(field => field.margin(year))
+    == harvested(fields, year) - guaranteed(fields, year)
 
   if fields.size > 0 { margins_add_up(fields[..fields.size - 1], year) }
 }

@@ -17,9 +17,7 @@ pub view AddFieldDialog(on.close) {
 
   fn add(details: Details) {
     id = store.current.next_id()
-    if store.change(
-      farm => editing.insert(edit farm, :field(details.to_field(id, Map())), @parent)
-    ) {
+    if store.change(farm => editing.insert(edit farm, :field(details.to_field(id)), @parent)) {
       selection.select(id)
       on.close()
     }

@@ -3,17 +3,17 @@ import browser
 import icons { Icon }
 import ../rules/field { Year }
 import ../rules/terrain { Frontage, Paddock, Plot, Scale, frontages }
-import ../rules/unit { Unit }
+import ../rules/unit { Unit, standing_in }
 import ../store
 import ./words { dollars, plain, short_dollars, signed_dollars }
 
 pub view Landscape(year: Year) {
-  live fields = store.current.fields()
-  live scale = Scale(@fields, store.years)
-  live paddocks = store.units.map(unit => Paddock(unit, year, @scale))
+  live units = standing_in(store.units, year)
+  live scale = Scale(store.current.fields(), store.years)
+  live paddocks = @units.map(unit => Paddock(unit, year, @scale))
   live sky = @scale.highest / (@scale.highest + @scale.deepest)
-  live shares = frontages(store.units)
-  live letters = letters_across(store.units, @shares)
+  live shares = frontages(@units)
+  live letters = letters_across(@units, @shares)
 
   var frame_width = 0, land_width = 0
 
@@ -32,7 +32,7 @@ pub view Landscape(year: Year) {
     <div
       class="landscape"
       style.--sky="{@sky}"
-      style.--fields="{@fields.size}"
+      style.--fields="{@units.sum(unit => unit.fields.size)}"
       style.--letters="{@letters}"
       on.mount={ResizeObserver(_ => @land_width = element.client_width).observe(element)}
     >

@@ -3,6 +3,7 @@ import fields
 import extra/data_table
 import ../rules/field { Dollars, Id, Year }
 import ../rules/replay { Season, replay_year }
+import ../rules/unit { standing_in }
 import ../store
 import ./landscape { Landscape }
 import ./words { dollars }
@@ -39,7 +40,7 @@ pub view YearPanel(year: Year) {
 }
 
 view UnitTable(year: Year) {
-  live rows = store.units.map(unit => {
+  live rows = standing_in(store.units, year).map(unit => {
     settlement = unit.settle(year)
     UnitRow {
       id: unit.id,

@@ -6,7 +6,7 @@ section :global(.yield-grid th:nth-child(n + 3)) { padding-inline-end: 0.5rem }
 section :global(.yield-grid :is(th, td):nth-child(2)) { padding-inline: 0 0.5rem }
 section :global(.yield-grid td) { padding-block: 2px }
 
-input[inputmode=decimal] {
+input.entry {
   width: 100%;
   min-width: 0;
   padding-inline: 0 0.25rem;

@@ -4,7 +4,7 @@ import icons { Icon }
 import extra/data_table
 import extra/data_table/clipboard_text
 import widgets/menus
-import ../rules/field { Field, Id, Year }
+import ../rules/field { Entry, Field, Id, Year }
 import ../rules/harvests
 import ../store
 import ../typing
@@ -37,7 +37,7 @@ pub view YieldGrid() {
       <YearControls/>
     </header>
     <p class="note">
-      "Type into a cell, or paste a block from a spreadsheet. A yield below the guarantee is shaded. Enter 0 for a total loss, since a blank counts as exactly the guarantee. A year needs yields for at least half of the fields."
+      "Type into a cell, or paste a block from a spreadsheet. A yield below the guarantee is shaded. Enter 0 for a total loss, since a blank counts as exactly the guarantee, and a dash where a field wasn’t grown. A year needs yields for at least half of the pieces of land that were farmed."
     </p>
     <data_table.Table table={@table} label="Yields" cards={false} class="yield-grid pin-first">
       view cell(row, column) {
@@ -55,7 +55,7 @@ pub view YieldGrid() {
 }
 
 view YieldCell(field: Field, position: Int, year: Year) {
-  live harvested = field.yields.get(year)
+  live entry = field.entry(year)
 
   // The input starts over after a block is pasted, or what was typed before would be saved over it.
   var blocks_pasted = 0
@@ -75,14 +75,15 @@ view YieldCell(field: Field, position: Int, year: Year) {
     }
   }
 
+  // It has no inputmode, since some phones' keypads for numbers have no dash.
   <input
     key={@blocks_pasted}
     id="yield-{position}-{year}"
     aria-label="{field.name} in {year}"
-    inputmode="decimal"
     autocomplete="off"
-    class.short={@harvested is some(amount) and amount < field.guarantee}
-    value={@harvested.map(amount => plain(amount)) else ""}
+    class="entry"
+    class.short={@entry is :harvested(amount) and amount < field.guarantee}
+    value={text_of(@entry)}
     on.focus={typing.select_all()}
     on.change={enter([[value]])}
     on.paste={paste(event)}
@@ -90,6 +91,14 @@ view YieldCell(field: Field, position: Int, year: Year) {
     on.keydown.down.prevent={Window.focus("yield-{position + 1}-{year}")}
     on.keydown.up.prevent={Window.focus("yield-{position - 1}-{year}")}
   />
+}
+
+fn text_of(entry: Entry) -> Text {
+  match entry {
+    :harvested(amount) => plain(amount)
+    :dash => "-"
+    :blank => ""
+  }
 }
 
 view YearControls() {

@@ -1,6 +1,6 @@
 import random
 import test_tabs { BrowserTab, css }
-import ../pages { open_small_farm, saved_farm, verdict }
+import ../pages { open_small_farm, saved_farm, table_rows, verdict }
 import ../rules/helpers { small_farm }
 
 with test_tabs
@@ -74,6 +74,21 @@ test "a removed year takes its yields with it" {
   expect payouts(tab) == "$26,000"
   tab.click("Add year")
   expect tab.value("Hill in 2022") == ""
+}
+
+test "a typed or pasted dash takes its field out of the year, and a unit with none left goes too" {
+  tab = open_yields()
+  tab.type("Flat in 2020", "-")
+  tab.paste("Creek in 2020", "-\n–")
+  tab.reload()
+  tab.click("Yields")
+  expect ["Flat", "Creek", "Slough"].all(name => tab.value("{name} in 2020") == "-")
+  expect verdict(tab).starts_with("Over 3 harvests") and tab.count(css(".alert")) == 0
+
+  tab.click("Replay")
+  tab.click("2020: $10,000 paid, $0 canceled")
+  expect tab.texts(css(".plot .name, .signpost b")) == ["Hill", "Wheat"]
+  expect table_rows(tab, "unit-table") == ["Wheat | $10,000 | $0 | $0 | $10,000 | $2,000"]
 }
 
 test "a yield that just meets the guarantee isn't shaded" {

@@ -30,7 +30,7 @@ proof fn sum_by_nodes(nodes: [Node], amount: fn(Field) -> Int) {
 }
 
 proof fn discount_never_costs_more(fields: [Field], discount: Percent, year: Year) {
-  claim charged(fields, discount, year) <= undiscounted(fields)
+  claim charged(fields, discount, year) <= undiscounted(fields, year)
 }
 
 proof fn gained_year_by_year(node: Node, pooled: Set<Id>, years: [Year]) {

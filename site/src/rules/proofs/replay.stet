@@ -28,9 +28,9 @@ proof fn blanks_pool_nothing(fields: [Field], year: Year) {
   spec yield_count = fields.count(field => field.yields.has(year))
   claim if yield_count == 0 { fields.sum(field => field.margin(year)) == 0 }
   claim if yield_count < 2 { owed(fields, year) == lost(fields, year) }
-  claim undiscounted(fields)
+  claim undiscounted(fields, year)
     == fields.sum(field => if field.yields.has(year) { field.full_premium() } else { 0 })
-      + fields.sum(field => if field.yields.has(year) { 0 } else { field.full_premium() })
+      + fields.sum(field => if field.yields.has(year) { 0 } else { field.premium_in(year) })
 
   if fields.size > 0 { blanks_pool_nothing(fields[..fields.size - 1], year) }
 }
