@@ -2,6 +2,7 @@
 // a CSV file are all read as this.
 import csv
 import fields
+import unicode
 import ./field { Acres, Field, Id, Name, Price, Rate, Yield }
 
 pub data Details {
@@ -12,6 +13,7 @@ pub data Details {
   guarantee: Yield,
   price: Price,
   premium: Rate,
+  land: Text = "",
 }
 
 pub Details is csv.Csv { name as "field" }
@@ -28,6 +30,7 @@ pub fn Details.to_field(self, id: Id) -> Field {
     guarantee: @guarantee,
     price: @price,
     premium: @premium,
+    land: Name.of(unicode.trim(@land)),
   }
 }
 
@@ -40,5 +43,6 @@ pub fn Details.from_field(field: Field) -> Details {
     guarantee: field.guarantee,
     price: field.price,
     premium: field.premium,
+    land: field.land else "",
   }
 }

@@ -186,7 +186,7 @@ pub fn Farm.check_none_lost(self, before: Farm, removed: Id?) {
   ids = Set.of(@fields().map(field => field.id))
   for field in before.fields() {
     if field.id != removed and not ids.has(field.id) {
-      fail Refusal { reason: "That would have lost {field.name}, so nothing was changed." }
+      fail Refusal { reason: "That would have lost {field.title()}, so nothing was changed." }
     }
   }
 }
@@ -215,7 +215,7 @@ pub fn Farm.set_pooled(edit self, id: Id, is_pooled: Bool) {
 }
 
 // Names such as "Sand Ridge" come up under several crops, so a branch's title has the branches
-// above it too, as in "Wheat · Sand Ridge". A field's title is just its name.
+// above it too, as in "Wheat · Sand Ridge". A field's title is its own.
 pub fn Farm.titles(self) -> Map<Id, Text> {
   var titles = Map<Id, Text>()
   titles[@outline.id()] = @name()
@@ -225,6 +225,6 @@ pub fn Farm.titles(self) -> Map<Id, Text> {
 }
 
 fn add_titles(edit titles: Map<Id, Text>, node: Node, prefix: Str) {
-  titles[node.id()] = if node is :field(_) { node.name() } else { "{prefix}{node.name()}" }
+  titles[node.id()] = if node is :field(field) { field.title() } else { "{prefix}{node.name()}" }
   for child in node.children() { add_titles(edit titles, child, "{prefix}{node.name()} · ") }
 }

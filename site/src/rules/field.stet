@@ -31,7 +31,7 @@ pub fn read_entry(cell: Str) -> Entry? {
 }
 
 // The guarantee and the yields are per acre, in whatever measure the price is for. The premium is
-// in dollars an acre, for insuring the field alone.
+// in dollars an acre, for insuring the field alone. Fields with the same land take turns on it.
 pub data Field {
   id: Id,
   name: Name,
@@ -41,11 +41,17 @@ pub data Field {
   guarantee: Yield,
   price: Price,
   premium: Rate,
+  land: Name? = none,
   yields: Map<Year, Yield> = Map(),
   dashes: Set<Year> = Set(),
 }
 
 pub Field is Json
+
+// The fields on one piece of land tend to share a name, so their crops tell them apart.
+pub fn Field.title(self) -> Text {
+  if @land is none { @name } else { "{@name} ({@crop})" }
+}
 
 // Only a file that was edited by hand can have a yield and a dash in one year, and the yield
 // counts.

@@ -5,7 +5,11 @@ import ./farm { Farm, Refusal, is_sound }
 import ./field { Entry, Field, Name, Year, read_entry }
 import ./outline { Branch, Node }
 
-const headings: List<Text> = ["Field", "Crop", "Location", "Acres", "Guarantee", "Price", "Premium"]
+const needed_headings: List<Text> = [
+  "Field", "Crop", "Location", "Acres", "Guarantee", "Price", "Premium",
+]
+
+const headings: List<Text> = needed_headings + ["Land"]
 
 // The farm's fields aren't yet in any branches. `left_out` names the columns that have something
 // in them but weren't read, since one may be a year whose heading wasn't understood.
@@ -32,11 +36,18 @@ fn read_rows(name: Name, text: Str) -> Sheet {
   var reader = csv.named_reader(repaired, separator)
   written_headings = copy reader.names
   reader.rename_columns(heading => heading.trim().lower_ascii())
-  if headings.first_where(heading => not reader.names.has(heading.lower_ascii())) is some(missing) {
+  if needed_headings.first_where(heading => not reader.names.has(heading.lower_ascii()))
+      is some(missing) {
     fail Refusal { reason: "The first row has no “{missing}” column." }
   }
 
-  options = csv.RecordOptions { trim_cells: true, unescape_formulas: true, decimal_mark: :point }
+  options = csv.RecordOptions {
+    allow_missing: ["land"],
+    trim_cells: true,
+    unescape_formulas: true,
+    decimal_mark: :point,
+  }
+
   var children = List<Node>(), is_filled = List.filled(reader.names.size, false)
   while reader.next() {
     if reader.row.all(cell => cell.is_blank()) { continue }
@@ -81,7 +92,7 @@ fn is_read(heading: Str) -> Bool {
 // Where cells are separated by semicolons, 1.200 often means 1200.
 fn check_points(reader: csv.Reader) {
   for at, heading in reader.names {
-    if not is_read(heading) or heading is "field" | "crop" | "location" { continue }
+    if not is_read(heading) or heading is "field" | "crop" | "location" | "land" { continue }
     cell = reader.row[at].trim()
     (whole, some(fraction)) = cell.cut('.') else continue
     if fraction.size == 3 and whole.to_int() is some(1..=999) {
@@ -114,7 +125,9 @@ fn bad_cell(line: Int, column: Str, message: Str) -> Refusal {
 }
 
 pub fn write_sheet(farm: Farm) -> Text {
-  var out = csv.Writer.for_people(',', [:words, :words, :words])
+  var out = csv.Writer.for_people(',', [
+    :words, :words, :words, :general, :general, :general, :general, :words,
+  ])
   out.write_row(headings + farm.years.map(year => "{year}"))
 
   // Without the byte order mark, Excel would garble any accents.
@@ -128,6 +141,7 @@ pub fn write_sheet(farm: Farm) -> Text {
       "{field.guarantee}",
       "{field.price}",
       "{field.premium}",
+      field.land else "",
     ])
 
     // The writer would put a ' before each dash, which Excel shows. No yield needs escaping.

@@ -42,6 +42,19 @@ test "a farm's fields read back from its sheet, even with awkward names" {
   expect read_sheet("Farm", write_sheet(farm)) == Sheet { farm, left_out: [] }
 }
 
+test "a Land is optional, and reads back from a sheet however it's spelled" {
+  for land in ["North", "12-34", "=A1", "007", "-", "a,\"b\""] {
+    field = Field { ..plain_field(1, [30]), land: Name.of(land) }
+    outline = branch_of(0, "Farm", 0, [:field(field), :field(plain_field(2, []))])
+    farm = Farm { outline, years: [2020] }
+    expect read_sheet("Farm", write_sheet(farm)) == Sheet { farm, left_out: [] }
+  }
+
+  rows = "LAND,{top} 1.200 ,Hill,Oats,Home,10,40,8,19,,\n\u{a0},Flat,Oats,Home,10,40,8,19,,"
+  expect read_sheet("Farm", rows.replace(",", ";")).farm.fields().map(field => field.land)
+    == [some("1.200"), none]
+}
+
 test "a dash is read, and is written bare" {
   farm = read_sheet("Farm", "{top}Hill,Wheat,Home,10,40,8,19, - ,31.5\n").farm
   expect farm.fields()[0].dashes == Set.of([2021])
@@ -72,7 +85,7 @@ test "whatever its heading, a column's numbers are its year's yields, or it's sa
   after = each("", " ", "\u{a0}", ".0", "0", " (hail)", other)
   heading = each("{before}2019{after}", "")
   var out = csv.Writer.for_programs(',')
-  out.write_row(headings + [heading, "Empty"])
+  out.write_row(needed_headings + [heading, "Empty"])
   out.write_row(["Hill", "Wheat", "Home", "10", "40", "8", "19", "", ""])
   out.write_row(["Flat", "Wheat", "Home", "10", "40", "8", "19", "33", " "])
 

@@ -48,8 +48,9 @@ pub view AddFieldDialog(on.close) {
           start={@neighbor.map(it => plain(it.premium))}
         />
       </div>
+      <label>"Land" <input name="land"/></label>
       <p class="note">
-        "Give the premium for insuring this field alone, before any discount. Pounds or kilograms work in place of bushels, if the price and the yields use them too."
+        "Land is optional. Give the same one to each crop that takes its turn on a piece of land. Give the premium for insuring this field alone, before any discount. Pounds or kilograms work in place of bushels, if the price and the yields use them too."
       </p>
       <footer>
         <button type="button" on.click={on.close()}>"Cancel"</button>

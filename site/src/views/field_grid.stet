@@ -23,6 +23,7 @@ pub view FieldGrid() {
     data_table.column("details.guarantee", "Guarantee", width: 120),
     data_table.column("details.price", "Price, $/bu", width: 116),
     data_table.column("details.premium", "Premium, $/ac", width: 140),
+    data_table.column("details.land", "Land", width: 120),
   ]
   live table = data_table.table(@rows, row => "{row.id}", @columns, is_paged: false)
   live cursor = grid.cursor(@table, can_edit: (_, _) => true, on.edit: save(value))
@@ -37,7 +38,7 @@ pub view FieldGrid() {
   <section class="panel stack" aria-labelledby="fields-title">
     <header><h2 id="fields-title">"Fields and guarantees"</h2></header>
     <p class="note">
-      "Type into a cell, or paste a block from a spreadsheet. The guarantee is in bushels an acre, and the premium is for insuring the field alone. Changing a crop or a location doesn’t move the field in the outline."
+      "Type into a cell, or paste a block from a spreadsheet. The guarantee is in bushels an acre, and the premium is for insuring the field alone. Changing a crop or a location doesn’t move the field in the outline. Fields with the same Land are one piece of land under different crops."
     </p>
     <grid.Grid
       table={@table}

@@ -1,5 +1,5 @@
 import test_tabs { css }
-import ../pages { open_small_farm, outline_row, saved_farm, table_rows }
+import ../pages { open_small_farm, outline_row, saved_farm }
 import ../rules/helpers { small_farm }
 
 with test_tabs
@@ -8,7 +8,8 @@ test "editing a field's guarantee keeps its yields, and changes its claims" {
   tab = open_small_farm()
   tab.click(outline_row("Hill"))
   tab.click("Edit fields")
-  expect table_rows(tab, "field-grid")[0] == "Hill | Wheat | Home | 100 | 40 | $10.00 | $20.00"
+  expect tab.texts(css(`.field-grid tr[aria-rowindex="2"] td`))
+    == ["Hill", "Wheat", "Home", "100", "40", "$10.00", "$20.00", ""]
 
   tab.click(css("td", text: "Hill"))
   for _ in 0..4 { tab.press("right") }
@@ -27,4 +28,30 @@ test "a block is pasted whole, or not at all" {
   tab.paste(css("[role=grid]"), "Bench\tOats\tRiver\t80\nDraw\tOats\tRiver\t60.5")
   expect saved_farm(tab).fields().map(field => "{field.name} {field.acres}")
     == ["Hill 100.0", "Flat 100.0", "Bench 80.0", "Draw 60.5"]
+}
+
+test "a field that's given a Land keeps its dashes, and is named with its crop everywhere" {
+  tab = open_small_farm()
+  tab.click("Insure Wheat as one unit")
+  tab.click("Yields")
+  tab.type("Hill in 2022", "-")
+  tab.click("Fields")
+  expect tab.texts(css(".field-grid th")).last() == "Land"
+  tab.click(css("td", text: "Hill"))
+  for _ in 0..7 { tab.press("right") }
+  for key in ["N", "W", "enter"] { tab.press(key) }
+  expect saved_farm(tab).fields().map(field => field.land) == [some("NW"), none, none, none]
+
+  tab.click("Yields")
+  expect tab.texts(css(".yield-grid td:first-child")) == ["Hill (Wheat)", "Flat", "Creek", "Slough"]
+  expect tab.value("Hill (Wheat) in 2022") == "-"
+  tab.click("Replay")
+  for place in [".plot .name", ".signpost b", ".unit-table td"] {
+    expect tab.texts(css(place))[0] == "Hill (Wheat)"
+  }
+
+  expect tab.is_visible("Hill (Wheat) yielded 30 against a guarantee of 40: −$10,000 on 100 acres.")
+  tab.click(outline_row("Hill (Wheat)"))
+  tab.click("Remove field")
+  expect tab.is_visible("Removed Hill (Wheat). Undo brings it back.")
 }

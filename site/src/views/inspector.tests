@@ -67,6 +67,19 @@ test "a new field starts with its neighbor's details, and needs a name and acres
   expect tab.texts(css(".stats dd"))[2] == "$21,600"
 }
 
+test "a new field can have a Land, and doesn't take its neighbor's" {
+  tab = open_small_farm()
+  for (name, land) in [("Bench", " NW 12 "), ("Draw", " ")] {
+    tab.click("Add field")
+    expect tab.value("Land") == ""
+    tab.type("Name", name)
+    tab.type("Land", land)
+    tab.click("Save field")
+  }
+
+  expect saved_farm(tab).fields()[4..].map(field => field.land) == [some("NW 12"), none]
+}
+
 test "a removed field comes back with Undo" {
   tab = open_small_farm()
   tab.click(outline_row("Hill"))

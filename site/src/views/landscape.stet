@@ -90,7 +90,7 @@ view PlotOfLand(plot: Plot, year: Year) {
     data-tip={@story}
     style.flex-grow="{plot.field.acres.units}"
   >
-    <span class="label"><span class="name">{plot.field.name}</span></span>
+    <span class="label"><span class="name">{plot.field.title()}</span></span>
     <div class="above"><Earth plot={plot} is_shown={plot.margin > 0}/></div>
     <div class="below"><Earth plot={plot} is_shown={plot.margin < 0}/></div>
   </div>
@@ -128,8 +128,8 @@ view Signpost(paddock: Paddock, share: F64) {
 fn describe(plot: Plot, year: Year) -> Text {
   field = plot.field
   harvested = field.yields.get(year)
-    else return "{field.name} has no yield for {year}, so it counts as meeting its guarantee."
+    else return "{field.title()} has no yield for {year}, so it counts as meeting its guarantee."
 
-  "{field.name} yielded {plain(harvested)} against a guarantee of {plain(field.guarantee)}: "
+  "{field.title()} yielded {plain(harvested)} against a guarantee of {plain(field.guarantee)}: "
     + "{signed_dollars(plot.margin)} on {plain(field.acres)} acres."
 }

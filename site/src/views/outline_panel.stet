@@ -104,7 +104,7 @@ fn id_of(item_id: Str) -> Id { item_id.to_int() else panic("item_of writes a num
 fn item_of(node: Node) -> tree_view.Item {
   tree_view.Item {
     id: "{node.id()}",
-    label: node.name(),
+    label: if node is :field(field) { field.title() } else { node.name() },
     detail: match node {
       :field(field) => "{plain(field.acres)} ac"
       :branch(branch) => "{plain(branch.discount)}% off"

@@ -67,7 +67,7 @@ view NoFields() {
     <Icon name={icons.sprout}/>
     <h2>"{store.current.name()} has no fields yet"</h2>
     <p>
-      "Add them one at a time, or open a CSV file with a row for each field. Its columns are Field, Crop, Location, Acres, Guarantee, Price and Premium, and then one of yields for each year."
+      "Add them one at a time, or open a CSV file with a row for each field. Its columns are Field, Crop, Location, Acres, Guarantee, Price, Premium and an optional Land, and then one of yields for each year."
     </p>
     <div class="row">
       <button class="primary" on.click={navigation.open(:add_field)}>"Add the first field"</button>

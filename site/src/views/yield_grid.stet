@@ -18,7 +18,7 @@ pub view YieldGrid() {
   live rows = List.filled_by(@all_fields.size, position => YieldRow {
     position,
     id: @all_fields[position].id,
-    name: @all_fields[position].name,
+    name: @all_fields[position].title(),
   })
 
   // Rows aren't sorted, since a paste goes down them in the outline's order.
@@ -79,7 +79,7 @@ view YieldCell(field: Field, position: Int, year: Year) {
   <input
     key={@blocks_pasted}
     id="yield-{position}-{year}"
-    aria-label="{field.name} in {year}"
+    aria-label="{field.title()} in {year}"
     autocomplete="off"
     class="entry"
     class.short={@entry is :harvested(amount) and amount < field.guarantee}
