@@ -76,11 +76,7 @@ fn read_farm(file: File) -> (Farm, List<Text>?) {
   text = await Files.read_text(file)
     else fail Refusal { reason: "It isn’t UTF-8 text. From a spreadsheet, save it as “CSV UTF-8”." }
 
-  if text.trim().starts_with("\{") {
-    farm = Farm.from_json(text)
-      else fail Refusal { reason: "It isn’t a farm that this page saved." }
-    return (farm, none)
-  }
+  if text.trim().starts_with("\{") { return (Farm.read_file(text), none) }
 
   sheet = read_sheet(Name.of(Files.name(file).cut_last('.').0) else "New farm", text)
   (sheet.farm, sheet.left_out)

@@ -1,19 +1,11 @@
-import test_tabs { BrowserTab, css, open_tab }
-import ./pages { open_farm, open_small_farm, saved_farm, units_in_outline, verdict }
+import test_tabs { css, open_tab }
+import ./pages {
+  open_farm, open_file, open_small_farm, pick, saved_farm, units_in_outline, verdict,
+}
 import ./rules/farm { Farm }
 import ./rules/helpers { branch_of, small_farm }
 
 with test_tabs
-
-fn pick(tab: BrowserTab, item: Str) {
-  tab.click("Farm")
-  tab.click(item)
-}
-
-fn open_file(tab: BrowserTab, name: Str, bytes: [u8]) {
-  tab.add_file(name, "text/plain", bytes)
-  tab.type(css("input[type=file]"), name)
-}
 
 test "a saved farm opens again as it was" {
   tab = open_small_farm()

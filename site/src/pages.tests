@@ -14,6 +14,16 @@ pub fn open_farm(farm: Farm) -> BrowserTab {
 // Wheat and canola are its units. Its figures are beside `small_outline`.
 pub fn open_small_farm() -> BrowserTab { open_farm(small_farm()) }
 
+pub fn pick(tab: BrowserTab, item: Str) {
+  tab.click("Farm")
+  tab.click(item)
+}
+
+pub fn open_file(tab: BrowserTab, name: Str, bytes: [u8]) {
+  tab.add_file(name, "text/plain", bytes)
+  tab.type(css("input[type=file]"), name)
+}
+
 pub fn verdict(tab: BrowserTab) -> Text { tab.texts(css(".verdict h2")).join("") }
 
 pub fn units_in_outline(tab: BrowserTab) -> List<Text> { tab.texts(css(".node.is-unit .name")) }

@@ -1,6 +1,7 @@
 // A farm as it's saved: its outline, the branches that are marked as units, and its years.
 import json { Json }
 import ./field { Field, Id, Name, Year }
+import ./land { find_clash, has_one_yield_a_year }
 import ./outline {
   Branch, Node, charged_under, fields_of, gained_under, owed_under, repeats_nothing, times_in,
 }
@@ -123,13 +124,14 @@ pub spec fn has_same_fields(after: Farm, before: Farm) -> Bool {
   is_permutation(fields_of(after.outline), fields_of(before.outline))
 }
 
-// Nothing is in the outline twice, no mark is waiting for something new to take its id, and no year
-// is replayed twice or out of turn.
+// Nothing is in the outline twice, no mark is waiting for something new to take its id, no year
+// is replayed twice or out of turn, and no piece of land has two yields in a year.
 pub spec fn is_sound(farm: Farm) -> Bool {
   farm.outline is :branch(_)
     and repeats_nothing(farm.outline)
     and (every id in farm.pooled { times_in(farm.outline, id) > 0 })
     and fields_of(farm.outline).size <= max_fields
+    and has_one_yield_a_year(fields_of(farm.outline))
     and farm.years.size <= max_years
     and every at in 1..farm.years.size { farm.years[at - 1] < farm.years[at] }
 }
@@ -171,6 +173,17 @@ pub fn Farm.check(self) {
   if any at in 1..@years.size { @years[at - 1] >= @years[at] } {
     fail Refusal { reason: "The years have to be in order, with none twice." }
   }
+
+  @check_lands()
+}
+
+fn Farm.check_lands(self) {
+  claim succeeds == has_one_yield_a_year(fields_of(@outline))
+
+  clash = find_clash(@fields()) else return
+  fail Refusal {
+    reason: "{clash.land} can’t have two yields in {clash.year}, from {clash.first.title()} and {clash.second.title()}. A piece of land grows one crop a year.",
+  }
 }
 
 // Whether every field that a farm had is still there, other than one that was to be removed.
@@ -200,14 +213,25 @@ pub fn Farm.to_json(self) -> Text {
   json.encode_deep(self) catch _ { panic("check limits the depth") }
 }
 
-pub fn Farm.from_json(text: Str) -> Farm? {
-  claim if result is some(farm) { is_sound(farm) }
+pub fn Farm.read_file(text: Str) -> Farm {
+  claim if succeeds { is_sound(result) }
 
-  var farm = try json.try_decode<Farm>(text)
+  not_a_farm = Refusal { reason: "It isn’t a farm that this page saved." }
+  var farm = json.try_decode<Farm>(text) else fail not_a_farm
 
   // A file that was edited by hand may have marks for things that aren't there.
   farm.pooled.retain_all(Set.of(farm.outline.places().map(place => place.id)))
-  if farm.passes_check() { farm } else { none }
+  if farm.passes_check() { return farm }
+
+  // Two yields on one piece of land are worth naming, since a person can mend that.
+  farm.check_lands()
+  fail not_a_farm
+}
+
+pub fn Farm.from_json(text: Str) -> Farm? {
+  claim if result is some(farm) { is_sound(farm) }
+
+  Farm.read_file(text) catch _ { none }
 }
 
 pub fn Farm.set_pooled(edit self, id: Id, is_pooled: Bool) {

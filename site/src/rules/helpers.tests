@@ -3,6 +3,7 @@ import ./arrange { Arrangement, arranged }
 import ./farm { Farm, max_fields, max_years }
 import ./field { Field, Id, Year, Yield }
 import ./outline { Branch, Node }
+import ./sheet { read_sheet }
 import ./unit { Percent }
 
 // A field of 100 acres at $10 a bushel, so each bushel above or below its guarantee of 40 is worth
@@ -122,4 +123,19 @@ pub fn farm_with_blanks() -> Farm {
   ]
   outline = branch_of(0, "Home", 25, fields.map(field => Node.field(field)))
   Farm { outline, pooled: Set.of([0]), years: [2024, 2025, 2026] }
+}
+
+// North and South swap wheat and canola each year, and East was bought in 2025.
+pub const rotating_sheet = """
+  Field,Crop,Location,Acres,Guarantee,Price,Premium,Land,2023,2024,2025,2026
+  North,Wheat,Home,100,40,8,20,North,38,,50,
+  South,Wheat,Home,100,40,8,20,South,60,,,35
+  East,Wheat,Home,200,40,8,20,,-,-,32,38
+  North,Canola,Home,100,30,15,30,North,,36,,20
+  South,Canola,Home,100,30,15,30,South,,22,33,
+  """
+
+pub fn rotating_farm() -> Farm {
+  sheet = read_sheet("Rotating", rotating_sheet) catch _ { panic("it's a valid sheet") }
+  arranged(sheet.farm, Arrangement { first: :crop, outer_discount: 25 })
 }
