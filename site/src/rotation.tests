@@ -1,6 +1,6 @@
 // A farm that rotates its crops and buys land, through the whole page.
 import test_tabs { BrowserTab, css, open_tab }
-import ./pages { open_file, saved_farm }
+import ./pages { open_file, outline_row, pick, saved_farm, table_rows, verdict }
 import ./rules/helpers { rotating_farm, rotating_sheet }
 
 with test_tabs
@@ -21,6 +21,100 @@ fn enter(tab: BrowserTab, cell: Str, text: Str) {
   tab.click("Yields")
   tab.type(cell, text)
   tab.press("enter")
+}
+
+// Shows a year, and returns its units' rows.
+fn units_in(tab: BrowserTab, year: Int) -> List<Text> {
+  tab.click("Replay")
+  tab.click(css(".year .label", text: "{year}"))
+  table_rows(tab, "unit-table")
+}
+
+fn alerts(tab: BrowserTab) -> List<Text> { tab.texts(css("main .alert")) }
+
+fn expect_as_opened(tab: BrowserTab) {
+  expect verdict(tab).starts_with(
+    "Over 4 harvests, pooling would have saved $5,500 in premiums and canceled $18,600"
+  )
+  expect alerts(tab).is_empty()
+  expect [2026, 2025, 2024, 2023].map(year => units_in(tab, year)) == [
+    ["Wheat | $7,200 | $0 | $0 | $7,200 | $4,500", "Canola | $15,000 | $0 | $0 | $15,000 | $3,000"],
+    [
+      "Wheat | $12,800 | $8,000 | $8,000 | $4,800 | $4,500",
+      "Canola | $0 | $4,500 | $0 | $0 | $3,000",
+    ],
+    ["Canola | $12,000 | $9,000 | $9,000 | $3,000 | $4,500"],
+    ["Wheat | $1,600 | $16,000 | $1,600 | $0 | $3,000"],
+  ]
+  expect tab.texts(css(".plot .name, .signpost b")) == ["North (Wheat)", "South (Wheat)", "Wheat"]
+  expect tab.is_visible("Premium, $3,000 to $7,500 a year")
+
+  tab.click("Compare")
+  expect table_rows(tab, "payout-table").last() == "As marked now | $0 | $3k | $4.8k | $22k"
+  branches = table_rows(tab, "branch-table")
+  expect branches[1] == "Wheat | $4,000 | $9,600 | −$5,600 | 25% | 60%"
+  expect branches[3] == "Canola | $1,500 | $9,000 | −$7,500 | 25% | over 100%"
+}
+
+test "each year insures just the crop that each piece of land grew" {
+  tab = open_rotating()
+  expect_as_opened(tab)
+  tab.click(outline_row("Wheat"))
+  expect tab.is_visible("It breaks even at 60% off.")
+}
+
+test "it's all the same from a saved farm or an exported sheet" {
+  set_time_limit(120s)
+  tab = open_rotating()
+  pick(tab, each("Save the farm to a file", "Export fields and yields as CSV"))
+  pick(tab, "Open the example")
+  tab.click("Replace")
+  file = tab.downloads()[0]
+  open_file(tab, file.name, file.body)
+  if file.name.ends_with(".csv") { arrange_by_crop(tab) }
+  expect saved_farm(tab) == rotating_farm()
+  expect_as_opened(tab)
+}
+
+test "a pasted block is judged as a whole, and is undone as one" {
+  tab = open_rotating()
+  tab.click("Yields")
+  tab.paste("North (Wheat) in 2024", "45\n-\n-\n-\n22")
+  expect units_in(tab, 2024)
+    == ["Wheat | $0 | $4,000 | $0 | $0 | $2,000", "Canola | $12,000 | $0 | $0 | $12,000 | $3,000"]
+
+  tab.click("Undo")
+  expect saved_farm(tab) == rotating_farm()
+}
+
+test "two blanks leave a crop unknown and uninsured, and one blank is a missing yield" {
+  tab = open_rotating()
+  canola = "Canola | $15,000 | $0 | $0 | $15,000 | $3,000"
+  enter(tab, "South (Wheat) in 2026", "")
+  expect alerts(tab) == [
+    "The crop is unknown for South in 2026. Land with several blanks and no yield isn’t insured that year. Enter its yield, or a dash for each crop that wasn’t grown.",
+  ]
+  expect units_in(tab, 2026) == ["Wheat | $3,200 | $0 | $0 | $3,200 | $4,000", canola]
+
+  enter(tab, "South (Canola) in 2026", "-")
+  expect alerts(tab).map(text => text.cut('.').0) == ["The replay is missing 1 yield"]
+  expect units_in(tab, 2026) == ["Wheat | $3,200 | $0 | $0 | $3,200 | $6,000", canola]
+}
+
+test "a year needs yields for half of the pieces of land that were farmed" {
+  tab = open_rotating()
+  tab.click("Yields")
+  tab.click("Add year")
+  enter(tab, "North (Wheat) in 2027", "50")
+  expect verdict(tab).starts_with("Over 4 harvests")
+  expect alerts(tab) == [
+    "Left out of the replay: 2027 (only 1 yield on 3 pieces of land). A year is replayed only if it has yields for at least half of the pieces of land that were farmed.",
+  ]
+
+  enter(tab, "East in 2027", "-")
+  expect verdict(tab).starts_with("Over 5 harvests")
+  expect alerts(tab).map(text => text.cut('.').0) == ["The crop is unknown for South in 2027"]
+  expect units_in(tab, 2027) == ["Wheat | $0 | $8,000 | $0 | $0 | $2,000"]
 }
 
 const two_in_2024 = "North can’t have two yields in 2024, from North (Wheat) and North (Canola)."

@@ -30,7 +30,8 @@ pub fn saved_text() -> Text? { Storage.get(:local, "farm") }
 // The example, Undo and Redo don't go through `change`, so the page tests watch for this.
 tested claim @current.passes_check()
 
-pub live units = @current.units()
+pub live insured = @current.insured()
+pub live units = @insured.units(@current.pooled)
 pub live years = @current.harvest_years()
 pub live pooling = Pooling(@current)
 pub live marked = @pooling.marked

@@ -19,7 +19,7 @@ pub data Comparison { levels: List<Plan>, best_return: Plan, safest: Plan, is_sa
 // Whether a plan shows the figures of the very marks that Use would apply.
 spec fn is_plan_for(farm: Farm, plan: Plan) -> Bool {
   is_replay_of(farm, plan.pooled, plan.replay)
-    and returned(plan.replay) == gained_under(farm.outline, plan.pooled, replayed_years(farm))
+    and returned(plan.replay) == gained_under(farm.insured(), plan.pooled, replayed_years(farm))
 }
 
 pub fn Plan.new(title: Str, farm: Farm, pooled: Set<Id>) -> Plan {
@@ -48,7 +48,7 @@ pub fn Comparison.new(farm: Farm, max_steps: Int = usual_max_steps) -> Compariso
   // "No other way of marking this outline returns more."
   claim if is_sound(farm) {
     every pooled: Set<Id> {
-      gained_under(farm.outline, pooled, replayed_years(farm))
+      gained_under(farm.insured(), pooled, replayed_years(farm))
         <= returned(result.best_return.replay)
     }
   }
@@ -58,7 +58,7 @@ pub fn Comparison.new(farm: Farm, max_steps: Int = usual_max_steps) -> Compariso
     every pooled: Set<Id> {
       any year in replayed_years(farm) {
         every season in result.safest.replay.seasons {
-          income_under(farm.outline, pooled, year) <= left_with(season)
+          income_under(farm.insured(), pooled, year) <= left_with(season)
         }
       }
     }
@@ -66,19 +66,19 @@ pub fn Comparison.new(farm: Farm, max_steps: Int = usual_max_steps) -> Compariso
 
   // "Neither plan uses a branch that saves no premium."
   claim every id: Id {
-    saves_premium(farm.outline, id, replayed_years(farm))
+    saves_premium(farm.insured(), id, replayed_years(farm))
       or not result.best_return.pooled.has(id) and not result.safest.pooled.has(id)
   }
 
-  years = farm.harvest_years()
-  search = safest(farm.outline, years, max_steps: max_steps)
+  (outline, years) = (farm.insured(), farm.harvest_years())
+  search = safest(outline, years, max_steps: max_steps)
 
-  best = Plan("Best return", farm, Set.of(best_return(farm.outline, years).pooled))
+  best = Plan("Best return", farm, Set.of(best_return(outline, years).pooled))
   by_level = levels(farm)
 
   // A search that was cut short mustn't offer less than a plan that's shown beside it. Splitting a
   // branch that saves no premium never lowers a year's income.
-  savers = saving_branches(farm.outline, years)
+  savers = saving_branches(outline, years)
   var safest_plan = Plan("Best worst year", farm, search.pooled.intersection(savers))
   for rival in by_level + [best] {
     if rival.worst_income() > safest_plan.worst_income() {

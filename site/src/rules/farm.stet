@@ -1,7 +1,8 @@
 // A farm as it's saved: its outline, the branches that are marked as units, and its years.
 import json { Json }
+import ./cover { as_insured }
 import ./field { Field, Id, Name, Year }
-import ./land { find_clash, has_one_yield_a_year }
+import ./land { find_clash, has_one_yield_a_year, lands, name_of, pieces, use_of }
 import ./outline {
   Branch, Node, charged_under, fields_of, gained_under, owed_under, repeats_nothing, times_in,
 }
@@ -29,7 +30,9 @@ pub fn Farm.empty(name: Name, years: List<Year>) -> Farm {
 
 pub fn Farm.name(self) -> Name { @outline.name() }
 pub fn Farm.fields(self) -> List<Field> { @outline.fields() }
-pub fn Farm.units(self) -> List<Unit> { @outline.units(@pooled) }
+fn Farm.pieces(self) -> List<List<Field>> { pieces(@fields()) }
+pub fn Farm.insured(self) -> Node { as_insured(@outline, @years) }
+pub fn Farm.units(self) -> List<Unit> { @insured().units(@pooled) }
 
 pub fn Farm.next_id(self) -> Id {
   // Whatever is added starts switched off.
@@ -40,14 +43,15 @@ pub fn Farm.next_id(self) -> Id {
   (@outline.places().map(place => place.id).max() else 0) + 1
 }
 
-// Whether some fields have a yield in a year, and no more of them are blank than have one.
-spec fn is_half_recorded(fields: [Field], year: Year) -> Bool {
-  recorded = fields.count(field => field.yields.has(year))
-  recorded > 0 and recorded >= fields.count(field => field.is_grown(year)) - recorded
+// Whether some pieces of land have a yield in a year, and no more were farmed without one.
+spec fn is_half_recorded(farm: Farm, year: Year) -> Bool {
+  recorded = farm.pieces().count(piece => any field in piece { field.yields.has(year) })
+  farmed = farm.pieces().count(piece => any field in piece { field.entry(year) is not :dash })
+  recorded > 0 and recorded >= farmed - recorded
 }
 
 pub spec fn replayed_years(farm: Farm) -> [Year] {
-  farm.years.filter(year => is_half_recorded(fields_of(farm.outline), year))
+  farm.years.filter(year => is_half_recorded(farm, year))
 }
 
 // How many fields have a yield in a year.
@@ -56,7 +60,9 @@ pub fn Farm.yield_count(self, year: Year) -> Int {
 }
 
 // How many pieces of land were farmed in a year.
-pub fn Farm.farmed_count(self, year: Year) -> Int { @fields().count(field => field.is_grown(year)) }
+pub fn Farm.farmed_count(self, year: Year) -> Int {
+  @pieces().count(piece => use_of(piece, year) is not :not_farmed)
+}
 
 // A blank can't lose, so a year that's mostly blank would add a premium and little else.
 pub fn yields_needed(farmed_count: Int) -> Int { max(1, farmed_count.ceil_div(2)) }
@@ -64,11 +70,11 @@ pub fn yields_needed(farmed_count: Int) -> Int { max(1, farmed_count.ceil_div(2)
 pub fn Farm.harvest_years(self) -> List<Year> {
   claim identical(result, replayed_years(self))
 
-  fields = @fields()
-  @years.filter(
-    year => fields.count(field => field.yields.has(year))
-      >= yields_needed(fields.count(field => field.is_grown(year)))
-  )
+  all_pieces = @pieces()
+  @years.filter(year => {
+    uses = all_pieces.map(piece => use_of(piece, year))
+    uses.count(use => use is :harvested) >= yields_needed(uses.count(use => use is not :not_farmed))
+  })
 }
 
 // The years that have some yields, but too few to be replayed.
@@ -86,13 +92,13 @@ pub fn Farm.years_left_out(self) -> List<Year> {
 
 // Whether a replay has the right figures for a farm that's marked this way, in each of its years.
 pub spec fn is_replay_of(farm: Farm, pooled: Set<Id>, replay: Replay) -> Bool {
-  years = replayed_years(farm)
+  (outline, years) = (farm.insured(), replayed_years(farm))
   replay.seasons.size == years.size and every at, season in replay.seasons {
     season.year == years[at]
-      and season.harvest == harvested(fields_of(farm.outline), season.year)
-      and season.payout == owed_under(farm.outline, pooled, season.year)
-      and season.canceled == lost(fields_of(farm.outline), season.year) - season.payout
-      and season.premium == charged_under(farm.outline, pooled, season.year)
+      and season.harvest == harvested(fields_of(outline), season.year)
+      and season.payout == owed_under(outline, pooled, season.year)
+      and season.canceled == lost(fields_of(outline), season.year) - season.payout
+      and season.premium == charged_under(outline, pooled, season.year)
   }
 }
 
@@ -100,12 +106,13 @@ pub spec fn is_replay_of(farm: Farm, pooled: Set<Id>, replay: Replay) -> Bool {
 pub fn Farm.replay(self, pooled: Set<Id>) -> Replay {
   claim is_replay_of(self, pooled, result)
   claim every season in result.seasons { season.payout >= 0 and season.canceled >= 0 }
-  claim returned(result) == gained_under(@outline, pooled, replayed_years(self))
+  claim returned(result) == gained_under(@insured(), pooled, replayed_years(self))
 
-  units = @outline.units(pooled)
+  outline = @insured()
+  units = outline.units(pooled)
   prove every year: Year {
-    units.sum(unit => harvested(unit.fields, year)) == harvested(fields_of(@outline), year)
-      and units.sum(unit => lost(unit.fields, year)) == lost(fields_of(@outline), year)
+    units.sum(unit => harvested(unit.fields, year)) == harvested(fields_of(outline), year)
+      and units.sum(unit => lost(unit.fields, year)) == lost(fields_of(outline), year)
   } by {
     units_add_up(units, year)
   }
@@ -116,7 +123,16 @@ pub fn Farm.replay(self, pooled: Set<Id>) -> Replay {
 // How many yields are missing from the years that are replayed.
 pub fn Farm.missing_yields(self) -> Int {
   years = @harvest_years()
-  @fields().sum(field => years.count(year => field.entry(year) is :blank))
+  @insured().fields().sum(field => years.count(year => field.entry(year) is :blank))
+}
+
+// Each piece of land whose crop is unknown in some of the years that are replayed, with those
+// years.
+pub fn Farm.unknown_crops(self) -> List<(Name, List<Year>)> {
+  years = @harvest_years()
+  lands(@fields())
+    .map((_, crops) => (name_of(crops), years.filter(year => use_of(crops, year) is :unknown_crop)))
+    .filter(((_, unknown)) => not unknown.is_empty())
 }
 
 // Whether two farms have the same fields with the same figures, with none lost or repeated.

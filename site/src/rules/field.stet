@@ -53,8 +53,7 @@ pub fn Field.title(self) -> Text {
   if @land is none { @name } else { "{@name} ({@crop})" }
 }
 
-// Only a file that was edited by hand can have a yield and a dash in one year, and the yield
-// counts.
+// A yield outranks a dash in the same year.
 pub fn Field.entry(self, year: Year) -> Entry {
   if @yields.get(year) is some(amount) { return :harvested(amount) }
   if @dashes.has(year) { :dash } else { :blank }

@@ -65,3 +65,33 @@ pub fn find_clash(fields: [Field]) -> Clash? {
 
   none
 }
+
+// What's known of a piece of land in a year, from the fields on it.
+pub type Use = harvested | one_blank | unknown_crop | not_farmed
+
+pub fn use_of(crops: [Field], year: Year) -> Use {
+  if crops.any(field => field.yields.has(year)) { return :harvested }
+  match crops.count(field => field.entry(year) is :blank) {
+    0 => :not_farmed
+    1 => :one_blank
+    else => :unknown_crop
+  }
+}
+
+// Every piece of land: each field that has no Land, and then those that share one.
+pub fn pieces(fields: [Field]) -> List<List<Field>> {
+  var found = List<List<Field>>()
+  for field in fields {
+    if field.land is none { found.push([field]) }
+  }
+
+  found + lands(fields).values()
+}
+
+// Of a farm's fields, the one that's insured on a piece of land is the one with a yield, or failing
+// that its only blank.
+pub spec fn is_insured(fields: [Field], field: Field, year: Year) -> Bool {
+  piece = if key_of(field) is some(key) { on_land(fields, key) } else { [field] }
+  if any other in piece { other.yields.has(year) } { return field.yields.has(year) }
+  field.entry(year) is :blank and piece.count(other => other.entry(year) is :blank) == 1
+}

@@ -12,7 +12,7 @@ pub data Pooling { marked: Replay, alone: Replay, saved: Dollars, canceled: Doll
 
 pub fn Pooling.new(farm: Farm) -> Pooling {
   claim is_replay_of(farm, farm.pooled, result.marked) and is_replay_of(farm, Set(), result.alone)
-  claim returned(result.marked) == gained_under(farm.outline, farm.pooled, replayed_years(farm))
+  claim returned(result.marked) == gained_under(farm.insured(), farm.pooled, replayed_years(farm))
 
   // What's canceled is just what pooling gave up, in each year and over them all.
   claim every at, season in result.marked.seasons {
@@ -29,15 +29,15 @@ pub fn Pooling.new(farm: Farm) -> Pooling {
   claim result.canceled >= 0 and result.saved >= 0
 
   prove every year: Year {
-    charged_under(farm.outline, farm.pooled, year) <= charged_under(farm.outline, Set(), year)
+    charged_under(farm.insured(), farm.pooled, year) <= charged_under(farm.insured(), Set(), year)
   } by {
-    alone_costs_most(farm.outline, farm.pooled, year)
+    alone_costs_most(farm.insured(), farm.pooled, year)
   }
 
   prove every year: Year {
-    owed_under(farm.outline, Set(), year) == lost(fields_of(farm.outline), year)
+    owed_under(farm.insured(), Set(), year) == lost(fields_of(farm.insured()), year)
   } by {
-    alone_every_loss_is_paid(farm.outline, year)
+    alone_every_loss_is_paid(farm.insured(), year)
   }
 
   (marked, alone) = (farm.replay(farm.pooled), farm.replay(Set()))

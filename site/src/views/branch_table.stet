@@ -20,7 +20,7 @@ data BranchRow {
 BranchRow is fields.Fields
 
 pub view BranchTable() {
-  live rows = tradeoffs(store.current.outline, store.years).map(tradeoff => BranchRow {
+  live rows = tradeoffs(store.insured, store.years).map(tradeoff => BranchRow {
     id: tradeoff.id,
     title: store.title(tradeoff.id),
     saved: tradeoff.saved,

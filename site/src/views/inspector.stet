@@ -4,7 +4,7 @@ import widgets/toasts
 import ../navigation
 import ../rules/editing
 import ../rules/field { Field, Id, Name }
-import ../rules/outline { Branch, Node }
+import ../rules/outline { Branch }
 import ../rules/tradeoff { tradeoffs }
 import ../rules/unit { Percent }
 import ../selection
@@ -51,7 +51,7 @@ view BranchControls(branch: Branch) {
     </label>
   </div>
   <div class="row">
-    <p class="note">{break_even_note(branch)}</p>
+    <p class="note">{break_even_note(branch.id)}</p>
     if not @is_farm {
       <button
         class="small ghost end"
@@ -87,8 +87,8 @@ fn remove(id: Id) {
   }
 }
 
-fn break_even_note(branch: Branch) -> Text {
-  node = Node.branch(branch)
+fn break_even_note(id: Id) -> Text {
+  node = editing.find(store.insured, id) else return ""
   if node.fields().size == 1 {
     return "The discount needs two fields. It’s kept until there’s another."
   }

@@ -7,6 +7,7 @@ pub view Verdict() {
   live canceled = store.pooling.canceled
   live lead = store.pooling.lead
   live missing = store.current.missing_yields()
+  live unknown = store.current.unknown_crops().map(((land, years)) => "{land} in {years.map(year => "{year}").join(", ")}")
   live harvests = store.years.size.with_noun("harvest", "harvests")
 
   <section class="verdict" aria-label="Verdict">
@@ -48,6 +49,11 @@ pub view Verdict() {
     if @missing > 0 {
       <p class="alert warning">
         "The replay is missing {@missing.with_noun("yield", "yields")}. A blank counts as exactly the guarantee, so it neither makes a claim nor cancels one, and it pays its full premium."
+      </p>
+    }
+    if not @unknown.is_empty() {
+      <p class="alert warning">
+        "The crop is unknown for {@unknown.join("; ")}. Land with several blanks and no yield isn’t insured that year. Enter its yield, or a dash for each crop that wasn’t grown."
       </p>
     }
   </section>

@@ -8,7 +8,7 @@ pub view YearsLeftOut() {
   live fields = store.current.fields()
 
   // Then every field is a piece of land that's farmed each year, so all years need as many yields.
-  live is_steady = @fields.all(field => field.dashes.is_empty())
+  live is_steady = @fields.all(field => field.land is none and field.dashes.is_empty())
 
   if store.years.is_empty() or not @years.is_empty() {
     <p class="alert warning">
