@@ -32,6 +32,9 @@ fn units_in(tab: BrowserTab, year: Int) -> List<Text> {
 
 fn alerts(tab: BrowserTab) -> List<Text> { tab.texts(css("main .alert")) }
 
+// The worst year's heading and its income, as marked and with every field alone.
+fn worst_year(tab: BrowserTab) -> List<Text> { tab.texts(css(".stats > :last-child > *")) }
+
 fn expect_as_opened(tab: BrowserTab) {
   expect verdict(tab).starts_with(
     "Over 4 harvests, pooling would have saved $5,500 in premiums and canceled $18,600"
@@ -61,6 +64,24 @@ test "each year insures just the crop that each piece of land grew" {
   expect_as_opened(tab)
   tab.click(outline_row("Wheat"))
   expect tab.is_visible("It breaks even at 60% off.")
+}
+
+test "the worst year goes by the acre, so it isn't the one in which the farm was smallest" {
+  tab = open_rotating()
+  expect worst_year(tab) == [
+    "Worst year’s income, 2026",
+    "$333.75 an acre ($133,500)",
+    "Fields alone: $330.00 an acre ($132,000) in 2026",
+  ]
+
+  tab.click("Compare")
+  expect tab.texts(css(".winner :is(strong, li)"))
+    == ["+$20,600", "5 fields alone", "$333.75 an acre ($133,500)", "Wheat", "2 fields alone"]
+  expect tab.has_text(css(".winners"), "in 2026. No other way of marking this outline has a better")
+  expect table_rows(tab, "plan-table")[0]
+    == "Every field alone | 5 | $28,000 | $48,600 | +$20,600 | $330.00 an acre ($132,000) in 2026 | Use"
+  expect tab.texts(css(".plan-table td:nth-child(6) .best"))
+    == List.filled(3, "$333.75 an acre ($133,500)")
 }
 
 test "it's all the same from a saved farm or an exported sheet" {
@@ -95,10 +116,12 @@ test "two blanks leave a crop unknown and uninsured, and one blank is a missing 
     "The crop is unknown for South in 2026. Land with several blanks and no yield isn’t insured that year. Enter its yield, or a dash for each crop that wasn’t grown.",
   ]
   expect units_in(tab, 2026) == ["Wheat | $3,200 | $0 | $0 | $3,200 | $4,000", canola]
+  expect worst_year(tab)[..2] == ["Worst year’s income, 2026", "$340.00 an acre ($102,000)"]
 
   enter(tab, "South (Canola) in 2026", "-")
   expect alerts(tab).map(text => text.cut('.').0) == ["The replay is missing 1 yield"]
   expect units_in(tab, 2026) == ["Wheat | $3,200 | $0 | $0 | $3,200 | $6,000", canola]
+  expect worst_year(tab)[..2] == ["Worst year’s income, 2026", "$330.00 an acre ($132,000)"]
 }
 
 test "a year needs yields for half of the pieces of land that were farmed" {
@@ -115,6 +138,8 @@ test "a year needs yields for half of the pieces of land that were farmed" {
   expect verdict(tab).starts_with("Over 5 harvests")
   expect alerts(tab).map(text => text.cut('.').0) == ["The crop is unknown for South in 2027"]
   expect units_in(tab, 2027) == ["Wheat | $0 | $8,000 | $0 | $0 | $2,000"]
+  expect worst_year(tab)[0] == "Worst year’s income, 2026"
+  expect saved_farm(tab).replay(Set()).seasons.last()?.income() == 38_000
 }
 
 const two_in_2024 = "North can’t have two yields in 2024, from North (Wheat) and North (Canola)."

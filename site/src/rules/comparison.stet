@@ -2,13 +2,14 @@
 import ./arrange { Trait }
 import ./best_return { best_return }
 import ./farm { Farm, is_replay_of, is_sound, replayed_years }
-import ./field { Dollars, Id }
-import ./outline { gained_under, income_under, saves_premium }
+import ./field { Id }
+import ./outline { fields_of, gained_under, income_under, saves_premium }
+import ./per_acre { PerAcre, is_at_most }
 import ./pooling { Pooling }
-import ./replay { Replay, left_with, returned }
+import ./replay { Replay, has_acres, left_with, returned }
 import ./safest { safest, usual_max_steps }
 import ./tradeoff { saving_branches }
-import ./unit { Unit }
+import ./unit { Unit, area_of }
 
 // One way to mark the outline, and how it would have gone.
 pub data Plan { title: Text, pooled: Set<Id>, unit_ids: List<Id>, replay: Replay }
@@ -19,6 +20,7 @@ pub data Comparison { levels: List<Plan>, best_return: Plan, safest: Plan, is_sa
 // Whether a plan shows the figures of the very marks that Use would apply.
 spec fn is_plan_for(farm: Farm, plan: Plan) -> Bool {
   is_replay_of(farm, plan.pooled, plan.replay)
+    and has_acres(plan.replay)
     and returned(plan.replay) == gained_under(farm.insured(), plan.pooled, replayed_years(farm))
 }
 
@@ -29,16 +31,20 @@ pub fn Plan.new(title: Str, farm: Farm, pooled: Set<Id>) -> Plan {
   Plan { title, pooled, unit_ids: units.map(unit => unit.id), replay: farm.replay(pooled) }
 }
 
-pub fn Plan.worst_income(self) -> Dollars {
-  claim is_worst_income(@replay, result)
+pub fn Plan.worst(self) -> PerAcre {
+  claim if has_acres(@replay) { is_worst(@replay, result) }
 
-  @replay.worst()?.income() else 0
+  @replay.worst()?.per_acre() else PerAcre {}
 }
 
-spec fn is_worst_income(replay: Replay, income: Int) -> Bool {
+spec fn is_worst(replay: Replay, worst: PerAcre) -> Bool {
   replay.seasons.is_empty()
-    or (any season in replay.seasons { left_with(season) == income })
-      and (every season in replay.seasons { left_with(season) >= income })
+    or (any season in replay.seasons {
+      left_with(season) == worst.income and season.area == worst.area
+    })
+      and (every season in replay.seasons {
+        is_at_most(worst.income, worst.area, left_with(season), season.area)
+      })
 }
 
 pub fn Comparison.new(farm: Farm, max_steps: Int = usual_max_steps) -> Comparison {
@@ -58,7 +64,12 @@ pub fn Comparison.new(farm: Farm, max_steps: Int = usual_max_steps) -> Compariso
     every pooled: Set<Id> {
       any year in replayed_years(farm) {
         every season in result.safest.replay.seasons {
-          income_under(farm.insured(), pooled, year) <= left_with(season)
+          is_at_most(
+            income_under(farm.insured(), pooled, year),
+            area_of(fields_of(farm.insured()), year),
+            left_with(season),
+            season.area,
+          )
         }
       }
     }
@@ -81,14 +92,14 @@ pub fn Comparison.new(farm: Farm, max_steps: Int = usual_max_steps) -> Compariso
   savers = saving_branches(outline, years)
   var safest_plan = Plan("Best worst year", farm, search.pooled.intersection(savers))
   for rival in by_level + [best] {
-    if rival.worst_income() > safest_plan.worst_income() {
+    if safest_plan.worst().is_below(rival.worst()) {
       safest_plan = Plan(safest_plan.title, farm, rival.pooled.intersection(savers))
     }
   }
 
   // The search is proved to miss nothing better. That its marks do as well as it says is checked
   // here.
-  is_safest_sure = search.is_complete and safest_plan.worst_income() >= search.worst_income
+  is_safest_sure = search.is_complete and not safest_plan.worst().is_below(search.worst)
   Comparison { levels: by_level, best_return: best, safest: safest_plan, is_safest_sure }
 }
 

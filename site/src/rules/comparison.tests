@@ -46,7 +46,7 @@ test "even a search that's cut short offers nothing less safe than a level" {
   for seed in 0..200 {
     farm = Farm { outline: random_outline(u32(seed)), years: random_years }
     comparison = Comparison(farm, max_steps: 0)
-    expect comparison.levels.all(level => level.worst_income() <= comparison.safest.worst_income())
+    expect comparison.levels.all(level => level.worst().income <= comparison.safest.worst().income)
   }
 }
 
@@ -113,5 +113,5 @@ test "a search that runs out of steps doesn't offer a branch whose discount is 0
   comparison = Comparison(Farm { outline, years: [2020, 2021] }, max_steps: 0)
   expect comparison.levels[2].pooled == Set.of([11, 13]) and not comparison.is_safest_sure
   expect comparison.safest.pooled == Set.of([11])
-  expect comparison.safest.worst_income() == 156_000
+  expect comparison.safest.worst().income == 156_000
 }

@@ -22,7 +22,8 @@ pub fn as_insured(outline: Node, years: [Year]) -> Node {
 fn dash_all(node: Node, idle: Idle) -> Node {
   match node {
     :field(field) => :field(dashed(field, idle))
-    :branch(branch) => :branch(Branch { ..branch, children: branch.children.map(child => dash_all(child, idle)) })
+    :branch(branch) =>
+      :branch(Branch { ..branch, children: branch.children.map(child => dash_all(child, idle)) })
   }
 }
 

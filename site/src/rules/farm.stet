@@ -6,8 +6,8 @@ import ./land { find_clash, has_one_yield_a_year, lands, name_of, pieces, use_of
 import ./outline {
   Branch, Node, charged_under, fields_of, gained_under, owed_under, repeats_nothing, times_in,
 }
-import ./replay { Replay, returned }
-import ./unit { Unit, harvested, lost, units_add_up }
+import ./replay { Replay, has_acres, returned }
+import ./unit { Unit, area_of, harvested, lost, units_add_up }
 
 // These limits keep every sum in range, and the page quick.
 pub const max_fields = 200
@@ -95,6 +95,7 @@ pub spec fn is_replay_of(farm: Farm, pooled: Set<Id>, replay: Replay) -> Bool {
   (outline, years) = (farm.insured(), replayed_years(farm))
   replay.seasons.size == years.size and every at, season in replay.seasons {
     season.year == years[at]
+      and season.area == area_of(fields_of(outline), season.year)
       and season.harvest == harvested(fields_of(outline), season.year)
       and season.payout == owed_under(outline, pooled, season.year)
       and season.canceled == lost(fields_of(outline), season.year) - season.payout
@@ -104,7 +105,7 @@ pub spec fn is_replay_of(farm: Farm, pooled: Set<Id>, replay: Replay) -> Bool {
 
 // How the farm would have done if these were its marks. The verdict and every plan come from here.
 pub fn Farm.replay(self, pooled: Set<Id>) -> Replay {
-  claim is_replay_of(self, pooled, result)
+  claim is_replay_of(self, pooled, result) and has_acres(result)
   claim every season in result.seasons { season.payout >= 0 and season.canceled >= 0 }
   claim returned(result) == gained_under(@insured(), pooled, replayed_years(self))
 
@@ -112,6 +113,7 @@ pub fn Farm.replay(self, pooled: Set<Id>) -> Replay {
   units = outline.units(pooled)
   prove every year: Year {
     units.sum(unit => harvested(unit.fields, year)) == harvested(fields_of(outline), year)
+      and units.sum(unit => area_of(unit.fields, year)) == area_of(fields_of(outline), year)
       and units.sum(unit => lost(unit.fields, year)) == lost(fields_of(outline), year)
   } by {
     units_add_up(units, year)

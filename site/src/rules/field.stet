@@ -4,6 +4,9 @@ import json { Json }
 // Each field's amounts are rounded to whole dollars once, here, so that all later sums are exact.
 pub type Dollars = Int
 
+// Acres are added up in tenths.
+pub type Area = Int
+
 pub type Id = Int
 pub type Name = Text where not it.is_blank(), "can't be blank"
 pub type Year = Int where 1900 <= it <= 2200, "must be a year from 1900 to 2200"
@@ -137,4 +140,8 @@ pub fn Field.full_premium(self) -> Dollars {
 
 pub fn Field.premium_in(self, year: Year) -> Dollars {
   if @is_grown(year) { @full_premium() } else { 0 }
+}
+
+pub fn Field.area_in(self, year: Year) -> Area {
+  if @is_grown(year) { @acres.units } else { 0 }
 }

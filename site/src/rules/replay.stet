@@ -1,8 +1,9 @@
 // Replays past harvests under one division of the farm into units.
-import ./field { Dollars, Field, Id, Year }
+import ./field { Area, Dollars, Field, Id, Year }
 import ./outline { Node, pooling_never_pays_more }
+import ./per_acre { PerAcre, is_at_most, poorest }
 import ./unit {
-  Unit, charged, gained, guaranteed, harvested, lost, owed, payout_makes_up_the_guarantee,
+  Unit, area_of, charged, gained, guaranteed, harvested, lost, owed, payout_makes_up_the_guarantee,
   undiscounted,
 }
 
@@ -11,6 +12,7 @@ part proofs/replay
 // How one year went for the whole farm.
 pub data Season {
   key year: Year,
+  area: Area = 0,
   harvest: Dollars = 0,
   canceled: Dollars = 0,
   payout: Dollars = 0,
@@ -19,6 +21,8 @@ pub data Season {
 
 // What the farm had to live on: its crop and its payouts, less its premiums.
 pub fn Season.income(self) -> Dollars { @harvest + @payout - @premium }
+
+pub fn Season.per_acre(self) -> PerAcre { PerAcre { income: @income(), area: @area } }
 
 pub spec fn left_with(season: Season) -> Int { season.harvest + season.payout - season.premium }
 
@@ -29,6 +33,7 @@ pub fn Season.losses(self) -> Dollars { @payout + @canceled }
 // no surplus reaches past its unit.
 spec fn is_season_of(units: [Unit], season: Season) -> Bool {
   season.harvest == units.sum(unit => harvested(unit.fields, season.year))
+    and season.area == units.sum(unit => area_of(unit.fields, season.year))
     and season.payout == units.sum(unit => owed(unit.fields, season.year))
     and season.payout + season.canceled == units.sum(unit => lost(unit.fields, season.year))
     and season.premium == units.sum(unit => charged(unit.fields, unit.discount, season.year))
@@ -49,6 +54,7 @@ pub fn replay_year(units: [Unit], year: Year) -> Season {
     proof payout_makes_up_the_guarantee(unit.fields, year)
     settlement = unit.settle(year)
     season.harvest += unit.fields.sum(field => field.harvest_value(year))
+    season.area += unit.fields.sum(field => field.area_in(year))
     season.canceled += settlement.canceled
     season.payout += settlement.payout
     season.premium += unit.premium(year)
@@ -119,18 +125,33 @@ pub fn Replay.net(self) -> Dollars {
   @payouts() - @premiums()
 }
 
-// The year with the least income. Of two that tie, it's the earlier.
+// Whether one year left no more an acre than another.
+pub spec fn is_as_bad(season: Season, other: Season) -> Bool {
+  is_at_most(left_with(season), season.area, left_with(other), other.area)
+}
+
+pub spec fn has_acres(replay: Replay) -> Bool {
+  every season in replay.seasons { season.area > 0 }
+}
+
+// The year with the least income per insured acre. Of two that tie, it's the earlier.
 pub fn Replay.worst(self) -> Season? {
   claim (result is none) == @seasons.is_empty()
-  claim if result is some(worst) {
+  claim if result is some(worst) and has_acres(self) {
     any at, season in @seasons {
       season == worst
-        and (every other in @seasons { left_with(worst) <= left_with(other) })
-        and (every earlier in @seasons[..at] { left_with(worst) < left_with(earlier) })
+        and (every other in @seasons { is_as_bad(worst, other) })
+        and (every earlier in @seasons[..at] { not is_as_bad(earlier, worst) })
     }
   }
 
-  @seasons.min_by(season => season.income())
+  @seasons[
+    try poorest(@seasons.map(season => season.income()), @seasons.map(season => season.area))
+  ]
+}
+
+pub fn Replay.do_acres_differ(self) -> Bool {
+  @seasons.any(season => season.area != @seasons[0].area)
 }
 
 // The year in which surpluses canceled the most, if they ever canceled anything.

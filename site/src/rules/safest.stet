@@ -1,22 +1,23 @@
-// Finds the units that would have left the most income in the farm's worst year.
+// Finds the units that would have left the most income per acre in the farm's worst year.
 //
 // Which year is worst depends on all the units at once, so branches can't choose for themselves
 // here. The search starts from a ceiling, which is the income if every branch could choose again
 // each year. Each real choice lowers that, and a path is dropped once it can't beat the best so
 // far.
-import ./field { Dollars, Id, Year }
+import ./field { Area, Dollars, Id, Year }
 import ./outline { Node, charged_under, fields_of, income_under, owed_under }
+import ./per_acre { PerAcre, are_farmed, is_at_most, poorest }
 import ./replay { replay_year }
-import ./unit { charged, harvested, owed }
+import ./unit { area_of, charged, harvested, owed }
 
 part proofs/safest
 
 // The number of ways to mark an outline can grow exponentially, and the page mustn't freeze.
 pub const usual_max_steps = 20_000
 
-// `worst_income` is what the search reckons that its marks leave in their worst year.
+// `worst` is what the search reckons that its marks leave in their worst year.
 // `is_complete` is false if the search ran out of steps, so that something safer may exist.
-pub data Safest { pooled: Set<Id>, worst_income: Dollars, is_complete: Bool }
+pub data Safest { pooled: Set<Id>, worst: PerAcre, is_complete: Bool }
 
 // One branch's decision, with how far each answer lowers the ceiling in each year. The forks are
 // in outline order, and the `inner_count` that follow this one are inside its branch.
@@ -24,10 +25,16 @@ type Fork { id: Id, if_pooled: List<Dollars>, if_apart: List<Dollars>, inner_cou
   claim every cut in @if_pooled { cut >= 0 }
   claim every cut in @if_apart { cut >= 0 }
 
-// Plans are ranked by their worst year's income, and then by their total.
-type Score = (Dollars, Dollars)
+// Plans are ranked by their worst year's income per acre, and then by their total income.
+type Score { worst: PerAcre, total: Dollars }
 
+fn Score.beats(self, other: Score) -> Bool {
+  other.worst.is_below(@worst) or not @worst.is_below(other.worst) and @total > other.total
+}
+
+// `areas` has each year's insured acres, which are the same however the outline is marked.
 type Search {
+  areas: List<Area>,
   forks: List<Fork>,
   steps_left: Int,
   path: List<Id> = [],
@@ -38,18 +45,29 @@ type Search {
 
 pub fn safest(node: Node, years: [Year], max_steps: Int = usual_max_steps) -> Safest {
   // If the search finished, then every marking has a year that's as bad as this, or worse.
-  claim if result.is_complete and not years.is_empty() {
+  spec has_acres = every year in years { area_of(fields_of(node), year) > 0 }
+  claim if has_acres and not years.is_empty() { result.worst.area > 0 }
+  claim if result.is_complete and has_acres and not years.is_empty() {
     every pooled: Set<Id> {
-      any year in years { income_under(node, pooled, year) <= result.worst_income }
+      any year in years {
+        is_at_most(
+          income_under(node, pooled, year),
+          area_of(fields_of(node), year),
+          result.worst.income,
+          result.worst.area,
+        )
+      }
     }
   }
 
   (ceiling, forks) = survey(node, years)
-  var search = Search { forks, steps_left: max_steps }
+  fields = node.fields()
+  areas = years.map(year => fields.sum(field => field.area_in(year)))
+  var search = Search { areas, forks, steps_left: max_steps }
   search.explore(0, ceiling)
 
-  (worst_income, _) = search.best_score else panic("the first path is always followed to its end")
-  Safest { pooled: Set.of(search.best), worst_income, is_complete: search.is_complete }
+  score = search.best_score else panic("the first path is always followed to its end")
+  Safest { pooled: Set.of(search.best), worst: score.worst, is_complete: search.is_complete }
 }
 
 // Returns the most income that a node could have in each year, and the forks at and under it.
@@ -117,12 +135,14 @@ fn incomes_as_unit(node: Node, years: [Year]) -> List<Dollars> {
 }
 
 fn Search.explore(edit self, at: Int, ceiling: [Dollars]) {
-  proved require 0 <= at <= @forks.size and are_whole(@forks, ceiling.size)
+  proved require 0 <= at <= @forks.size
+    and are_whole(@forks, ceiling.size)
+    and @areas.size == ceiling.size
   claim has_gone_on(self, old self)
   claim every marks: Set<Id> { has_covered(self, at, ceiling, marks) }
 
   if @best_score is some(best_score) {
-    if score(ceiling) <= best_score { return }
+    if not @score(ceiling).beats(best_score) { return }
     if @steps_left == 0 {
       @is_complete = false
       return
@@ -132,7 +152,7 @@ fn Search.explore(edit self, at: Int, ceiling: [Dollars]) {
   }
 
   if at == @forks.size {
-    (@best, @best_score) = (@path, score(ceiling))
+    (@best, @best_score) = (@path, @score(ceiling))
     return
   }
 
@@ -140,7 +160,7 @@ fn Search.explore(edit self, at: Int, ceiling: [Dollars]) {
   apart = less(ceiling, @forks[at].if_apart)
 
   // Trying the likelier answer first lets more paths be dropped.
-  if score(pooled) > score(apart) {
+  if @score(pooled).beats(@score(apart)) {
     @explore_pooled(at, pooled)
     @explore(at + 1, apart)
   } else {
@@ -150,7 +170,9 @@ fn Search.explore(edit self, at: Int, ceiling: [Dollars]) {
 }
 
 fn Search.explore_pooled(edit self, at: Int, ceiling: [Dollars]) {
-  proved require 0 <= at < @forks.size and are_whole(@forks, ceiling.size)
+  proved require 0 <= at < @forks.size
+    and are_whole(@forks, ceiling.size)
+    and @areas.size == ceiling.size
   claim has_gone_on(self, old self)
   claim every marks: Set<Id> {
     has_covered(self, at + 1 + (old @forks)[at].inner_count, ceiling, marks)
@@ -161,10 +183,14 @@ fn Search.explore_pooled(edit self, at: Int, ceiling: [Dollars]) {
   @path.pop()
 }
 
-fn score(incomes: [Dollars]) -> Score {
-  claim incomes.is_empty() or any at in 0..incomes.size { incomes[at] == result.0 }
+fn Search.score(self, incomes: [Dollars]) -> Score {
+  proved require incomes.size == @areas.size
+  claim incomes.is_empty() or any at in 0..incomes.size {
+    incomes[at] == result.worst.income and @areas[at] == result.worst.area
+  }
 
-  (incomes.min() else 0, incomes.sum())
+  at = poorest(incomes, @areas) else return Score { worst: PerAcre {}, total: 0 }
+  Score { worst: PerAcre { income: incomes[at], area: @areas[at] }, total: incomes.sum() }
 }
 
 fn less(amounts: [Dollars], cuts: [Dollars]) -> List<Dollars> {

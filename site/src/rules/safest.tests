@@ -1,8 +1,10 @@
 import ./helpers { every_marking, random_outline, random_years, small_outline }
 import ./replay { Replay }
 
-fn score_of(node: Node, pooled: Set<Id>, years: [Year]) -> Score {
-  score(Replay(node.units(pooled), years).seasons.map(season => season.income()))
+// These outlines have the same acres in every year.
+fn score_of(node: Node, pooled: Set<Id>, years: [Year]) -> (Dollars, Dollars) {
+  incomes = Replay(node.units(pooled), years).seasons.map(season => season.income())
+  (incomes.min() else 0, incomes.sum())
 }
 
 test "the safest units needn't be those with the best return" {
@@ -16,7 +18,7 @@ test "the search finds what trying every marking does" (seed: u32) {
   found = safest(node, random_years)
   expect found.is_complete
   expect score_of(node, found.pooled, random_years) == scores.max()
-  expect found.worst_income == scores.max()?.0
+  expect found.worst.income == scores.max()?.0
 }
 
 test "a search that's cut short says so whenever it has missed the best" {

@@ -126,6 +126,8 @@ pub spec fn harvested(fields: [Field], year: Year) -> Int {
   fields.sum(field => field.harvest_value(year))
 }
 
+pub spec fn area_of(fields: [Field], year: Year) -> Int { fields.sum(field => field.area_in(year)) }
+
 pub spec fn guaranteed(fields: [Field], year: Year) -> Int {
   fields.sum(field => field.guarantee_in(year))
 }
@@ -150,10 +152,11 @@ pub proof fn merging_never_pays_more(a: [Field], b: [Field], year: Year) {
   claim owed(a + b, year) <= owed(a, year) + owed(b, year)
 }
 
-// A crop and its losses come to the same, however the fields are divided.
+// A crop, its acres and its losses come to the same, however the fields are divided.
 pub proof fn units_add_up(units: [Unit], year: Year) {
   spec fields = units.flat_map(unit => unit.fields)
   claim units.sum(unit => harvested(unit.fields, year)) == harvested(fields, year)
+  claim units.sum(unit => area_of(unit.fields, year)) == area_of(fields, year)
   claim units.sum(unit => lost(unit.fields, year)) == lost(fields, year)
 
   if units.size > 0 { units_add_up(units[..units.size - 1], year) }

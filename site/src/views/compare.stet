@@ -8,7 +8,9 @@ import ../store
 import ./branch_table { BranchTable }
 import ./payout_table { PayoutTable }
 import ./words { dollars, signed_dollars }
+import ./worst_income { WorstIncome }
 
+// `worst_rank` is how many of the plans have a worse worst year.
 data PlanRow {
   position: Int,
   title: Text,
@@ -16,7 +18,7 @@ data PlanRow {
   premiums: Dollars,
   payouts: Dollars,
   net: Dollars,
-  worst: Dollars,
+  worst_rank: Int,
 }
 
 PlanRow is fields.Fields
@@ -28,14 +30,13 @@ pub view Compare() {
     + [Plan("As marked now", store.current, store.current.pooled)]
 
   <div class="winners">
-    <Winner
-      plan={@comparison.best_return}
-      figure={signed_dollars(@comparison.best_return.replay.net())}
-    >
+    <Winner plan={@comparison.best_return}>
+      view figure() { {signed_dollars(@comparison.best_return.replay.net())} }
       "Payouts less premiums, over {store.years.size.with_noun("harvest", "harvests")}. No other way of marking this outline returns more."
     </Winner>
     if @comparison.safest.replay.worst() is some(worst) {
-      <Winner plan={@comparison.safest} figure={dollars(worst.income())}>
+      <Winner plan={@comparison.safest}>
+        view figure() { <WorstIncome season={worst}/> }
         "Crop and payouts less premiums, in {worst.year}. "
         if @comparison.is_safest_sure {
           "No other way of marking this outline has a better worst year."
@@ -59,7 +60,7 @@ pub view Compare() {
   <BranchTable/>
 }
 
-view Winner(plan: Plan, figure: Str, children: view()) {
+view Winner(plan: Plan, figure: view(), children: view()) {
   live pools = plan.unit_ids.filter(id => plan.pooled.has(id))
   live alone = plan.unit_ids.size - @pools.size
 
@@ -68,7 +69,7 @@ view Winner(plan: Plan, figure: Str, children: view()) {
       <h2>{plan.title}</h2>
       <UseButton plan={plan}/>
     </header>
-    <strong>{figure}</strong>
+    <strong>figure()</strong>
     <p class="note">children()</p>
     <ul>
       for id in @pools {
@@ -96,16 +97,16 @@ view UseButton(plan: Plan) {
 }
 
 view PlanTable(plans: List<Plan>) {
-  live rows = List.filled_by(plans.size, position => row_of(position, plans[position]))
+  live rows = List.filled_by(plans.size, position => row_of(position, plans))
   live best_net = @rows.map(row => row.net).max()
-  live best_worst = @rows.map(row => row.worst).max()
+  live best_worst = @rows.map(row => row.worst_rank).max()
   live columns = [
     data_table.column("title", "Plan", width: 165),
     data_table.column("units", "Units", width: 86),
     data_table.column("premiums", "Premiums", width: 116),
     data_table.column("payouts", "Payouts", width: 104),
     data_table.column("net", "Return", width: 104),
-    data_table.column("worst", "Worst year", width: 160),
+    data_table.column("worst_rank", "Worst year", width: 160),
     data_table.actions_column("Use", width: 72),
   ]
   live table = data_table.table(@rows, row => row.title, @columns, is_paged: false)
@@ -119,9 +120,9 @@ view PlanTable(plans: List<Plan>) {
         "premiums" => "{dollars(row.premiums)}"
         "payouts" => "{dollars(row.payouts)}"
         "net" => <span class.best={@best_net == row.net}>{signed_dollars(row.net)}</span>
-        "worst" => {
-          <span class.best={@best_worst == row.worst}>{dollars(row.worst)}</span>
-          if plan.replay.worst() is some(worst) { <small class="muted">" in {worst.year}"</small> }
+        "worst_rank" => if plan.replay.worst() is some(worst) {
+          <span class.best={@best_worst == row.worst_rank}><WorstIncome season={worst}/></span>
+          <small class="muted">" in {worst.year}"</small>
         }
         else => <UseButton plan={plan}/>
       }
@@ -129,7 +130,9 @@ view PlanTable(plans: List<Plan>) {
   </data_table.Table>
 }
 
-fn row_of(position: Int, plan: Plan) -> PlanRow {
+fn row_of(position: Int, plans: [Plan]) -> PlanRow {
+  plan = plans[position]
+  worst = plan.worst()
   PlanRow {
     position,
     title: plan.title,
@@ -137,6 +140,6 @@ fn row_of(position: Int, plan: Plan) -> PlanRow {
     premiums: plan.replay.premiums(),
     payouts: plan.replay.payouts(),
     net: plan.replay.net(),
-    worst: plan.worst_income(),
+    worst_rank: plans.count(other => other.worst().is_below(worst)),
   }
 }

@@ -1,13 +1,15 @@
 // What the marked units come to over all the years, against insuring every field alone.
 import ../store
 import ./words { dollars }
+import ./worst_income { WorstIncome }
 
 pub view Verdict() {
   live saved = store.pooling.saved
   live canceled = store.pooling.canceled
   live lead = store.pooling.lead
   live missing = store.current.missing_yields()
-  live unknown = store.current.unknown_crops().map(((land, years)) => "{land} in {years.map(year => "{year}").join(", ")}")
+  live unknown = store.current.unknown_crops()
+    .map(((land, years)) => "{land} in {years.map(year => "{year}").join(", ")}")
   live harvests = store.years.size.with_noun("harvest", "harvests")
 
   <section class="verdict" aria-label="Verdict">
@@ -39,11 +41,13 @@ pub view Verdict() {
         alone={dollars(store.alone.payouts())}
       />
       if store.marked.worst() is some(worst) and store.alone.worst() is some(worst_alone) {
-        <Figure
-          title="Worst year’s income, {worst.year}"
-          value={dollars(worst.income())}
-          alone="{dollars(worst_alone.income())} in {worst_alone.year}"
-        />
+        <div>
+          <dt>"Worst year’s income, {worst.year}"</dt>
+          <dd><WorstIncome season={worst}/></dd>
+          <dd class="muted">
+            "Fields alone: " <WorstIncome season={worst_alone}/> " in {worst_alone.year}"
+          </dd>
+        </div>
       }
     </dl>
     if @missing > 0 {

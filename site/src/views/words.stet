@@ -9,6 +9,11 @@ pub fn signed_dollars(amount: Dollars) -> Text {
   if amount > 0 { "+{dollars(amount)}" } else { dollars(amount) }
 }
 
+pub fn dollars_and_cents(cents: Int) -> Text {
+  if cents < 0 { return "−{dollars_and_cents(-cents)}" }
+  "{dollars(cents / 100)}.{(cents % 100).zero_pad(2)}"
+}
+
 // A rounded amount for where there's little room, such as "$4.5k" or "$120k".
 pub fn short_dollars(amount: Dollars) -> Text {
   if amount < 0 { return "−{short_dollars(-amount)}" }
@@ -35,6 +40,8 @@ pub fn plain<D: Decimal>(number: D) -> Text {
 }
 
 expect [dollars(-1200), signed_dollars(0), signed_dollars(35)] == ["−$1,200", "$0", "+$35"]
+
+expect [123_405, 0, -7].map(cents => dollars_and_cents(cents)) == ["$1,234.05", "$0.00", "−$0.07"]
 
 expect [999, 4450, 9950, 120_499, 999_500, -2_340_000].map(amount => short_dollars(amount))
   == ["$999", "$4.5k", "$10k", "$120k", "$1M", "−$2.3M"]

@@ -32,19 +32,34 @@ spec fn income_apart(nodes: [Node], marks: Set<Id>, year: Year) -> Int {
 // The best so far only gets better, and a search that has run out of steps stays that way.
 spec fn has_gone_on(after: Search, before: Search) -> Bool {
   identical(after.forks, before.forks)
+    and identical(after.areas, before.areas)
     and (before.is_complete or not after.is_complete)
     and after.best_score is some(now)
-    and if before.best_score is some(was) { was.0 <= now.0 } else { true }
+    and if before.best_score is some(was) and can_rank(before) {
+      is_at_most(was.worst.income, was.worst.area, now.worst.income, now.worst.area)
+    } else {
+      true
+    }
+}
+
+// There's an income per acre only where there are years, and each has some acres.
+spec fn can_rank(search: Search) -> Bool {
+  not search.areas.is_empty() and are_farmed(search.areas)
 }
 
 // Whether a marking can't beat the best so far, by its answers from one fork on.
 spec fn has_covered(search: Search, from: Int, ceiling: [Dollars], marks: Set<Id>) -> Bool {
-  require 0 <= from <= search.forks.size
+  require 0 <= from <= search.forks.size and search.areas.size == ceiling.size
 
   not search.is_complete
-    or ceiling.is_empty()
+    or not can_rank(search)
     or search.best_score is some(best) and any at in 0..ceiling.size {
-      ceiling[at] - lowered(search.forks[from..], marks, at) <= best.0
+      is_at_most(
+        ceiling[at] - lowered(search.forks[from..], marks, at),
+        search.areas[at],
+        best.worst.income,
+        best.worst.area,
+      )
     }
 }
 
