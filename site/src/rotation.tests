@@ -124,6 +124,21 @@ test "two blanks leave a crop unknown and uninsured, and one blank is a missing 
   expect worst_year(tab)[..2] == ["Worst year’s income, 2026", "$330.00 an acre ($132,000)"]
 }
 
+test "in Yields, a blank under another crop, an unknown crop and a missing yield all look different" {
+  tab = open_rotating()
+  enter(tab, "South (Wheat) in 2026", "")
+  enter(tab, "East in 2026", "")
+  looks = ["North (Wheat)", "South (Wheat)", "East", "North (Canola)", "South (Canola)"].map(
+    name => {
+      cell = `[aria-label="` + name + ` in 2026"]`
+      (tab.count(css("{cell}.other-crop")), tab.attribute(css(cell), "placeholder"))
+    }
+  )
+
+  expect looks == [(1, none), (0, some("?")), (0, none), (0, none), (0, some("?"))]
+  expect tab.count(css(".other-crop")) == 7
+}
+
 test "a year needs yields for half of the pieces of land that were farmed" {
   tab = open_rotating()
   tab.click("Yields")

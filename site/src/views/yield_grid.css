@@ -18,3 +18,4 @@ input.entry {
 }
 
 input.short { background: color-mix(in srgb, var(--loss-text) 13%, var(--card)); color: var(--loss-text); font-weight: 600 }
+input.other-crop { border-color: transparent; background: color-mix(in srgb, var(--foreground) 12%, var(--card)) }

@@ -6,6 +6,7 @@ import extra/data_table/clipboard_text
 import widgets/menus
 import ../rules/field { Entry, Field, Id, Year }
 import ../rules/harvests
+import ../rules/land { Use, key_of, lands, use_of }
 import ../store
 import ../typing
 import ./words { plain }
@@ -15,15 +16,20 @@ YieldRow is fields.Fields
 
 pub view YieldGrid() {
   live all_fields = store.current.fields()
+  live keys = @all_fields.map(field => key_of(field))
+  live has_lands = @keys.any(key => key is not none)
   live rows = List.filled_by(@all_fields.size, position => YieldRow {
     position,
     id: @all_fields[position].id,
     name: @all_fields[position].title(),
   })
 
+  // What each Land was used for in each year.
+  live uses = find_uses(@all_fields, store.current.years)
+
   // Rows aren't sorted, since a paste goes down them in the outline's order.
   live columns = [
-    data_table.column("name", "Field", sortable: false, width: 124),
+    data_table.column("name", "Field", sortable: false, width: if @has_lands { 190 } else { 124 }),
     data_table.column("guarantee", "Guarantee", width: 84, numeric: true, has_data: false),
   ]
     + store.current.years.map(
@@ -39,11 +45,17 @@ pub view YieldGrid() {
     <p class="note">
       "Type into a cell, or paste a block from a spreadsheet. A yield below the guarantee is shaded. Enter 0 for a total loss, since a blank counts as exactly the guarantee, and a dash where a field wasn’t grown. A year needs yields for at least half of the pieces of land that were farmed."
     </p>
+    if @has_lands {
+      <p class="note">
+        "Fill in just the crop that each piece of land grew. Its other blanks turn gray, and aren’t missing. A question mark is land whose crop is unknown."
+      </p>
+    }
     <data_table.Table table={@table} label="Yields" cards={false} class="yield-grid pin-first">
       view cell(row, column) {
         field = @all_fields.get(row.position) else return
         if store.current.years.first_where(year => "{year}" == column) is some(year) {
-          <YieldCell field={field} position={row.position} year={year}/>
+          use = if @keys.get(row.position) is some(some(key)) { @uses.get((key, year)) } else { none }
+          <YieldCell field={field} position={row.position} year={year} use={use}/>
         } else if column == "guarantee" {
           <b>{plain(field.guarantee)}</b>
         } else {
@@ -54,8 +66,19 @@ pub view YieldGrid() {
   </section>
 }
 
-view YieldCell(field: Field, position: Int, year: Year) {
+fn find_uses(all_fields: [Field], years: [Year]) -> Map<(Text, Year), Use> {
+  var uses = Map<(Text, Year), Use>()
+  for key, crops in lands(all_fields) {
+    for year in years { uses[(key, year)] = use_of(crops, year) }
+  }
+
+  uses
+}
+
+view YieldCell(field: Field, position: Int, year: Year, use: Use?) {
   live entry = field.entry(year)
+  live is_other_crop = @entry is :blank and use is some(:harvested)
+  live is_unknown = @entry is :blank and use is some(:unknown_crop)
 
   // The input starts over after a block is pasted, or what was typed before would be saved over it.
   var blocks_pasted = 0
@@ -81,7 +104,10 @@ view YieldCell(field: Field, position: Int, year: Year) {
     id="yield-{position}-{year}"
     aria-label="{field.title()} in {year}"
     autocomplete="off"
+    aria-description={if @is_other_crop { some("Its land grew another crop.") } else { none }}
+    placeholder={if @is_unknown { some("?") } else { none }}
     class="entry"
+    class.other-crop={@is_other_crop}
     class.short={@entry is :harvested(amount) and amount < field.guarantee}
     value={text_of(@entry)}
     on.focus={typing.select_all()}
