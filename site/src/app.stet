@@ -9,7 +9,7 @@ import ./navigation
 import ./store
 import ./typing
 import ./views/arrange_dialog { ArrangeDialog }
-import ./views/field_dialog { AddFieldDialog }
+import ./views/field_dialog { AddCropDialog, AddFieldDialog }
 import ./views/masthead { Masthead }
 import ./views/outline_panel { OutlinePanel }
 import ./views/workspace { Workspace }
@@ -62,7 +62,8 @@ view Page() {
     <OutlinePanel/>
     <Workspace/>
     match navigation.dialog {
-      some(:add_field) => <AddFieldDialog on.close={navigation.close_dialog()}/>
+      some(:add_field) => <AddFieldDialog/>
+      some(:add_crop(field)) => <AddCropDialog field={field}/>
       some(:arrange) => <ArrangeDialog on.close={navigation.close_dialog()}/>
       none => {}
     }

@@ -1,4 +1,5 @@
 // The tab and the dialog that are open.
+import ./rules/field { Field }
 
 pub table Tab | label: Str {
   replay      | "Replay"
@@ -7,7 +8,7 @@ pub table Tab | label: Str {
   yields      | "Yields"
 }
 
-pub type Dialog = add_field | arrange
+pub type Dialog = add_field | add_crop(Field) | arrange
 
 pub var tab = Tab.replay
 pub var dialog: Dialog? = none

@@ -20,6 +20,8 @@ pub fn Trait.of(self, field: Field) -> Name {
   }
 }
 
+pub fn Trait.key_of(self, field: Field) -> Text { unicode.name_key(@of(field)) }
+
 // Sorts fields into groups that share the trait, however it's capitalized or spaced.
 pub fn Trait.groups(self, fields: [Field]) -> List<List<Field>> {
   claim every field: Field {
@@ -28,7 +30,7 @@ pub fn Trait.groups(self, fields: [Field]) -> List<List<Field>> {
 
   var groups = Map<Text, List<Field>>()
   for field in fields {
-    groups.get_or_insert(unicode.name_key(@of(field)), []).push(field)
+    groups.get_or_insert(@key_of(field), []).push(field)
   }
 
   groups.values()

@@ -1,4 +1,5 @@
 // Changes to a farm's outline. Each finds its node by id, and is refused if that has gone.
+import ./arrange { Trait }
 import ./details { Details }
 import ./farm { Farm, Refusal, has_same_fields }
 import ./field { Field, Id, Name }
@@ -158,6 +159,19 @@ pub fn insert(edit farm: Farm, node: Node, parent: Id, before: Id? = none) {
     at = branch.children.find_where(child => child.id() == before) else branch.children.size
     branch.children.insert(at, node)
   })
+}
+
+// Adds another crop to a field's land. If that field has no Land yet, it takes the new one's.
+pub fn add_crop(edit farm: Farm, id: Id, added: Field) {
+  change_field(edit farm, id, field => if field.land is none { field.land = added.land })
+
+  // It goes just after the first field with its crop and location, or else at the farm's end.
+  alike = farm.fields()
+      .first_where(field => Trait.all.all(kind => kind.key_of(field) == kind.key_of(added)))
+    else return insert(edit farm, :field(added), farm.outline.id())
+  parent = find(farm.outline, nearest_branch(farm, alike.id)) else fail gone()
+  at = parent.children().find_where(child => child.id() == alike.id) else fail gone()
+  insert(edit farm, :field(added), parent.id(), before: parent.children().get(at + 1)?.id())
 }
 
 // Removing a branch keeps what was in it, which moves up a level.

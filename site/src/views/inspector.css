@@ -1,4 +1,4 @@
 .inspector { display: grid; flex: none; gap: 0.5rem; padding-top: 0.625rem; border-top: 1px solid var(--border) }
 .fields { display: grid; grid-template-columns: minmax(0, 1fr) 6.5rem; gap: 0.5rem }
 .fields input { min-width: 0; width: 100% }
-.row { flex-wrap: nowrap }
+.row:not(.toolbar) { flex-wrap: nowrap }

@@ -69,7 +69,10 @@ view FieldControls(field: Field) {
     <b>{field.name}</b>
     ": {field.crop} at {field.location}, guaranteed {plain(field.guarantee)} bu/ac at {unit_price(field.price)}."
   </p>
-  <div class="row">
+  <div class="row toolbar">
+    <button class="small" on.click={navigation.open(:add_crop(field))}>
+      <Icon name={icons.sprout}/>"Add a crop"
+    </button>
     <button class="small" on.click={navigation.show(:fields)}>
       <Icon name={icons.pencil}/>"Edit fields"
     </button>

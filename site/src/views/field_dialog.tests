@@ -1,0 +1,75 @@
+import test_tabs { BrowserTab, css, open_tab }
+import ../pages { open_farm, open_small_farm, outline_row, saved_farm, table_rows, verdict }
+import ../rules/helpers { rotating_farm, sketch, small_farm }
+
+with test_tabs
+
+fn suggestions(tab: BrowserTab) -> List<Text> {
+  ["Name", "Crop", "Location", "Acres", "Price, $/bu", "Land"].map(label => tab.value(label))
+}
+
+fn save_crop(tab: BrowserTab, crop: Str) {
+  tab.type("Crop", crop)
+  tab.type("Guarantee, bu/ac", "30")
+  tab.type("Price, $/bu", "14.50")
+  tab.type("Premium, $/ac", "29")
+  tab.click("Save field")
+}
+
+fn dollar_figures(tab: BrowserTab) -> List<Text> {
+  tab.texts(css("main :is(h2, dd, td, strong)")).filter(text => text.has('$'))
+}
+
+test "a crop that's added to the example changes no dollar figure until it has a yield" {
+  set_time_limit(120s)
+  tab = open_tab("/")
+  tab.click("Compare")
+  before = dollar_figures(tab)
+  tab.click(outline_row("Home quarter"))
+  tab.click("Add a crop")
+  expect suggestions(tab) == ["Home quarter", "", "Sand Ridge", "320", "", "Home quarter"]
+  expect tab.is_focused("Crop")
+  save_crop(tab, "Canola")
+
+  farm = saved_farm(tab)
+  expect farm.fields().filter_map(field => field.land) == ["Home quarter", "Home quarter"]
+  expect sketch(farm.outline).contains("Canola(Sand Ridge(Gravel pit Home quarter School section)")
+  expect dollar_figures(tab) == before and tab.count(css("main .alert")) == 0
+
+  tab.click("Yields")
+  tab.type("Home quarter (Wheat) in 2026", "")
+  tab.type("Home quarter (Canola) in 2026", "40")
+  tab.click("Replay")
+  expect verdict(tab).contains("saved $202,848 in premiums and canceled $306,644")
+  tab.click(css(".year .label", text: "2026"))
+  units = table_rows(tab, "unit-table")
+  expect units[0].starts_with("Wheat") and units[0].ends_with("| $65,340 | $9,576")
+  expect units[1].starts_with("Canola") and units[1].ends_with("| $0 | $24,360")
+}
+
+test "both fields get the Land that's saved, in one step" {
+  tab = open_small_farm()
+  tab.click(outline_row("Hill"))
+  tab.click("Add a crop")
+  tab.type("Land", "NW 12")
+  save_crop(tab, "Oats")
+  expect saved_farm(tab).fields().map(field => field.land)
+    == [some("NW 12"), none, none, none, some("NW 12")]
+  expect tab.texts(css("[aria-selected=true] .name")) == ["Hill (Oats)"]
+  tab.click("Undo")
+  expect saved_farm(tab) == small_farm()
+}
+
+test "a field's own Land is suggested, and Cancel changes nothing" {
+  tab = open_farm(rotating_farm())
+  tab.click("Fields")
+  tab.click(css("td", text: "East"))
+  for _ in 0..7 { tab.press("right") }
+  tab.paste(css("[role=grid]"), "SE 4")
+  before = saved_farm(tab)
+  tab.click(outline_row("East (Wheat)"))
+  tab.click("Add a crop")
+  expect suggestions(tab) == ["East", "", "Home", "200", "", "SE 4"]
+  tab.click("Cancel")
+  expect saved_farm(tab) == before
+}
