@@ -29,9 +29,24 @@ are experimental. It has been tried only in Chromium.
   semicolons, a number such as 1.200 is refused, since it may be in thousands. A saved farm's marks for
   anything that isn't in its outline are dropped.
 - The browser keeps one farm at a time, so save each client's to a file from the Farm menu. The page asks
-  before it replaces any farm but the untouched example or an untouched new one. The browser asks before
+  before it replaces any farm but an untouched example or an untouched new one. The browser asks before
   you leave with a form open, or with typing or a change that isn't saved. If the saved farm can't be
   read, the page says so and offers it as a file, until the next change.
+
+### A farm that rotates crops or buys land
+
+Give each piece of land one field for each crop that it grows, all with the same **Land**. The quickest way
+is to select a field and press **Add a crop**. Then in Yields, fill in just the crop that was grown each year,
+and leave the others blank. Put a dash in all of a land's fields for the years before it was yours.
+
+    Field,Crop,Location,Acres,Guarantee,Price,Premium,Land,2023,2024,2025,2026
+    North,Wheat,Home,100,40,8,20,North,38,,50,
+    North,Canola,Home,100,30,15,30,North,,36,,20
+    East,Wheat,Home,200,40,8,20,,-,-,32,38
+
+Here North alternates wheat and canola, and East was bought in 2025. If you know a year's crop but not its
+yield, leave that one blank and put a dash in the others. To move a yield to another crop, clear it first, or
+paste both cells at once. The Farm menu has [a larger example](site/src/rules/rotating_example.csv).
 
 ## The rules
 

@@ -5,7 +5,7 @@ import widgets/dialog
 import widgets/toasts
 import ./navigation
 import ./playhead
-import ./rules/example { example_farm }
+import ./rules/example { example_farm, rotating_example_farm }
 import ./rules/farm { Farm, Refusal }
 import ./rules/field { Name, Year }
 import ./rules/sheet { read_sheet, write_sheet }
@@ -45,6 +45,12 @@ pub action open_example() {
   skip if running
 
   _ = await replace_farm(example_farm())
+}
+
+pub action open_rotating_example() {
+  skip if running
+
+  _ = await replace_farm(rotating_example_farm())
 }
 
 pub action open(file: File) {
@@ -94,7 +100,9 @@ fn replace_farm(next: Farm) -> Bool {
 }
 
 // Whether the page can make this very farm again.
-pub fn is_untouched(farm: Farm) -> Bool { farm == example_farm() or farm == new_farm() }
+pub fn is_untouched(farm: Farm) -> Bool {
+  farm == example_farm() or farm == rotating_example_farm() or farm == new_farm()
+}
 
 pub fn agrees_to_replace(farm: Farm) -> Bool {
   claim if result { dialog.confirm returned true }

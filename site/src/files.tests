@@ -111,6 +111,21 @@ test "the example and a new farm are replaced without asking while they're untou
   expect saved_farm(tab).name() == "Example farm"
 }
 
+// These figures were worked out from rotating_example.csv by a separate script.
+test "the second example rotates and buys land, and is replaced without asking while it's untouched" {
+  tab = open_tab("/")
+  pick(tab, "Open the rotating example")
+  expect verdict(tab).starts_with(
+    "Over 12 harvests, pooling would have saved $122,640 in premiums and canceled $330,880"
+  )
+  expect tab.is_visible("Worst year’s income, 2021")
+    and tab.is_visible("$319.81 an acre ($460,528)")
+  expect tab.count(css("main .alert")) == 0
+
+  pick(tab, "Open the example")
+  expect saved_farm(tab).name() == "Example farm"
+}
+
 test "a sheet's column that isn't read is named" {
   tab = open_tab("/")
   sheet = "Field,Crop,Location,Acres,Guarantee,Price,Premium,2020,2021 (hail)\nHill,Oats,Home,1,40,8,19,44,3"
