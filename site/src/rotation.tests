@@ -196,3 +196,30 @@ test "a sheet or a saved farm with two yields on a piece of land isn't opened" {
   expect tab.has_text(css(".toasts"), "{name} wasn’t opened. {two_in_2024}")
   expect saved_farm(tab) == rotating_farm()
 }
+
+test "a long name keeps to its row and still shows its crop, and Land is in view in Fields" {
+  tab = open_tab("/")
+  tab.resize(1366, 768)
+  open_file(
+    tab,
+    "Long.csv",
+    rotating_sheet.replace("South", "Southwest of 16-34-5 by the church").replace("North", "N"),
+  )
+  arrange_by_crop(tab)
+  tab.click("Insure Wheat as one unit")
+  for (part, table) in [("Replay", ".unit-table"), ("Yields", ".yield-grid")] {
+    tab.click(part)
+    expect tab.count(css("{table} .crop")) > 0
+    expect not tab.overflows_horizontally(css(".crop, .node .name, {table} td:first-child"))
+  }
+
+  row_height = tab.bounding_boxes(css(".tree-row"))[0].height
+  expect tab.bounding_boxes(css(".node")).all(box => box.height <= row_height)
+
+  tab.click("Fields")
+  (land, panel) = (
+    tab.bounding_box(css(".field-grid th:last-child")),
+    tab.bounding_box(css(".panel:has(.field-grid) .note")),
+  )
+  expect land.x + land.width <= panel.x + panel.width + 0.5
+}

@@ -16,14 +16,14 @@ pub view FieldGrid() {
   live rows = store.current.fields()
     .map(field => FieldRow { id: field.id, details: Details.from_field(field) })
   live columns = [
-    data_table.column("details.name", "Field", width: 136),
-    data_table.column("details.crop", "Crop", width: 90),
-    data_table.column("details.location", "Location", width: 115),
-    data_table.column("details.acres", "Acres", width: 88),
-    data_table.column("details.guarantee", "Guarantee", width: 120),
-    data_table.column("details.price", "Price, $/bu", width: 116),
-    data_table.column("details.premium", "Premium, $/ac", width: 140),
-    data_table.column("details.land", "Land", width: 120),
+    data_table.column("details.name", "Field", width: 128),
+    data_table.column("details.crop", "Crop", width: 82),
+    data_table.column("details.location", "Location", width: 104),
+    data_table.column("details.acres", "Acres", width: 76),
+    data_table.column("details.guarantee", "Guarantee", width: 108),
+    data_table.column("details.price", "Price, $/bu", width: 108),
+    data_table.column("details.premium", "Premium, $/ac", width: 132),
+    data_table.column("details.land", "Land", width: 136),
   ]
   live table = data_table.table(@rows, row => "{row.id}", @columns, is_paged: false)
   live cursor = grid.cursor(@table, can_edit: (_, _) => true, on.edit: save(value))

@@ -17,6 +17,9 @@ header p { margin: 0; font-size: 0.85rem }
 /* The switches show which branches are units, so they can't wait for the pointer. */
 .outline :global(.tree-buttons) { display: flex; visibility: visible; opacity: 1; min-width: 2.5rem; justify-content: end }
 
+/* Names with crops need the room, and a field has no switch. */
+.outline :global(.tree:has(.crop) .tree-row:not(:has(.is-branch)) .tree-buttons) { display: none }
+
 /* A unit's rows share one band of color. */
 .outline :global(.tree-row:has(.is-unit, .is-member)) { border-inline-start-color: var(--surplus) }
 .outline :global(.tree-row:has(.is-unit)) { box-shadow: inset 0 2px var(--card) }
@@ -28,7 +31,7 @@ header p { margin: 0; font-size: 0.85rem }
   background-color: color-mix(in srgb, var(--surplus) 32%, transparent);
 }
 
-.node { display: flex; flex: 1; align-items: center; gap: 0.375rem; min-width: 0 }
+.node { display: flex; flex: 1; align-items: center; gap: 0.375rem; min-width: 0; white-space: nowrap }
 .node :global(svg) { flex: none; color: var(--primary-text) }
 .name { overflow: hidden; text-overflow: ellipsis }
 .is-branch .name { font-weight: 600 }

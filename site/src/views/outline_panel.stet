@@ -10,6 +10,7 @@ import ../rules/outline { Branch, Node }
 import ../selection
 import ../store
 import ./inspector { Inspector }
+import ./row_name { RowName }
 import ./words { plain }
 
 // How a row of the outline stands to the units. A branch is `split` if its fields are in several.
@@ -62,7 +63,7 @@ view RowText(row: tree_view.Row) {
 
   <span class="node is-{@standing.name}" class.is-branch={row.is_open is not none}>
     if @standing is :unit { <Icon name={icons.fence}/> }
-    <span class="name">{row.label}</span>
+    <span class="name"><RowName id={id_of(row.id)} name={row.label}/></span>
     <small>{row.detail}</small>
   </span>
 }

@@ -7,3 +7,8 @@ h2 { max-width: 58rem; min-height: 2lh; font-size: 1.4rem; font-weight: 400; lin
 .stats { margin: 0 }
 .stats > :global(div) { gap: 0; padding: 0; border: 0 }
 dd:not(.muted) { font-size: 1.4rem }
+
+/* A worst year that's given by the acre needs more than its share of the row. */
+@media (min-width: 75rem) {
+  .stats { grid-template-columns: repeat(3, 1fr) minmax(max-content, 1fr) }
+}

@@ -1,2 +1,2 @@
 span, small { white-space: nowrap }
-small { color: var(--muted-foreground); font-family: var(--font-body, inherit); font-size: 0.85rem; font-weight: 400 }
+small { color: var(--muted-foreground); font-size: max(0.85rem, 0.55em); font-weight: 400; letter-spacing: normal }

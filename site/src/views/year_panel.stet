@@ -6,6 +6,7 @@ import ../rules/replay { Season, replay_year }
 import ../rules/unit { standing_in }
 import ../store
 import ./landscape { Landscape }
+import ./row_name { RowName }
 import ./words { dollars }
 
 data UnitRow {
@@ -66,7 +67,7 @@ view UnitTable(year: Year) {
   <data_table.Table table={@table} label="Units in {year}" class="unit-table">
     view cell(row, column) {
       match column {
-        "title" => "{row.title}"
+        "title" => <RowName id={row.id} name={row.title}/>
         "losses" => "{dollars(row.losses)}"
         "surpluses" => "{dollars(row.surpluses)}"
         "canceled" => "{dollars(row.canceled)}"

@@ -9,6 +9,7 @@ import ../rules/harvests
 import ../rules/land { Use, key_of, lands, use_of }
 import ../store
 import ../typing
+import ./row_name { RowName }
 import ./words { plain }
 
 data YieldRow { position: Int, id: Id, name: Text }
@@ -59,7 +60,7 @@ pub view YieldGrid() {
         } else if column == "guarantee" {
           <b>{plain(field.guarantee)}</b>
         } else {
-          "{row.name}"
+          <RowName id={row.id} name={row.name}/>
         }
       }
     </data_table.Table>
