@@ -3,7 +3,9 @@ import ./pages {
   open_farm, open_small_farm, outline_row, saved_farm, spread_of_widths, units_in_outline, verdict,
 }
 import ./rules/farm { Farm }
-import ./rules/helpers { branch_of, largest_farm, plain_field, small_farm }
+import ./rules/helpers {
+  branch_of, largest_farm, largest_rotating_farm, plain_field, rotating_farm, small_farm,
+}
 
 with test_tabs
 
@@ -176,8 +178,8 @@ test "wherever something is typed, the browser asks before leaving just if it is
 }
 
 test "random clicks and typing never break the page" {
-  set_time_limit(120s)
-  open_small_farm().run_random_steps(150)
+  set_time_limit(240s)
+  open_farm(each(small_farm(), rotating_farm())).run_random_steps(150)
 }
 
 test "the largest farm is replayed and compared, with no figure cut off" {
@@ -189,4 +191,16 @@ test "the largest farm is replayed and compared, with no figure cut off" {
   tab.click("Compare")
   expect tab.has_text(css(".winners"), "too large to search in full")
   expect not tab.overflows_horizontally(css(`.plan-table tr[aria-rowindex="2"] td:has(.best)`))
+}
+
+test "the largest rotating farm is replayed and compared by the acre" {
+  set_time_limit(120s)
+  tab = open_farm(largest_rotating_farm(50))
+  expect verdict(tab).starts_with("Over 50 harvests") and tab.count(css("main .alert")) == 0
+  tab.click(css(".year:last-child"))
+  expect tab.count(css(".plot")) == 50
+
+  tab.click("Compare")
+  expect tab.has_text(css(".winner:last-child strong"), " an acre")
+  expect not tab.overflows_horizontally(css(`.plan-table td:nth-child(6)`))
 }

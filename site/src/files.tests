@@ -2,6 +2,7 @@ import test_tabs { css, open_tab }
 import ./pages {
   open_farm, open_file, open_small_farm, pick, saved_farm, units_in_outline, verdict,
 }
+import ./rules/example { example_farm }
 import ./rules/farm { Farm }
 import ./rules/helpers { branch_of, small_farm }
 
@@ -18,6 +19,25 @@ test "a saved farm opens again as it was" {
   expect file.name == "Small farm.json"
   open_file(tab, file.name, file.body)
   expect saved_farm(tab) == small_farm()
+}
+
+const example_before_land: Str = embed "example_before_land.json"
+
+test "a farm that was saved before there were Lands and dashes is as it was" {
+  tab = open_small_farm()
+  if each("file", "browser") == "file" {
+    tab.click("Open")
+    open_file(tab, "Example farm.json", example_before_land)
+    tab.click("Replace")
+  } else {
+    tab.store(:local, "farm", example_before_land)
+    tab.reload()
+  }
+
+  expect saved_farm(tab) == example_farm()
+  expect verdict(tab).contains("saved $201,888 in premiums and canceled $343,604")
+  tab.click("Compare")
+  expect tab.texts(css(".winner strong")) == ["+$66,976", "$873,380"]
 }
 
 test "an exported sheet opens with its fields, and asks how to arrange them" {

@@ -29,9 +29,7 @@ pub fn Trait.groups(self, fields: [Field]) -> List<List<Field>> {
   }
 
   var groups = Map<Text, List<Field>>()
-  for field in fields {
-    groups.get_or_insert(@key_of(field), []).push(field)
-  }
+  for field in fields { groups.get_or_insert(@key_of(field), []).push(field) }
 
   groups.values()
 }

@@ -14,9 +14,7 @@ pub fn example_farm() -> Farm { made_up("Example farm", example_sheet) }
 pub fn rotating_example_farm() -> Farm { made_up("Rotating farm", rotating_sheet) }
 
 fn made_up(name: Name, sheet: Str) -> Farm {
-  var farm = read_sheet(name, sheet).farm catch _ {
-    panic("the examples are valid sheets")
-  }
+  var farm = read_sheet(name, sheet).farm catch _ { panic("the examples are valid sheets") }
 
   if edit farm.outline is :branch(root) { root.discount = 45 }
 

@@ -1,7 +1,8 @@
 import random
 import ./arrange { Arrangement, arranged }
+import ./editing
 import ./farm { Farm, max_fields, max_years }
-import ./field { Field, Id, Year, Yield }
+import ./field { Field, Id, Name, Year, Yield }
 import ./outline { Branch, Node }
 import ./sheet { read_sheet }
 import ./unit { Percent }
@@ -112,6 +113,28 @@ pub fn largest_farm() -> Farm {
 
   farm = Farm { outline: branch_of(0, "Largest farm", 40, children), years }
   arranged(farm, Arrangement { first: :crop, outer_discount: 30, inner_discount: 20 })
+}
+
+// The same, with its fields rotating on so many pieces of land. Each was bought in another year.
+pub fn largest_rotating_farm(land_count: Int) -> Farm {
+  var farm = largest_farm()
+  for id in 1..=max_fields {
+    (land, turn) = ((id - 1) % land_count, (id - 1) / land_count)
+    editing.change_field(edit farm, id, field => {
+      field.land = Name.of("Land {land}")
+      for at in 0..max_years {
+        if at < land % 25 {
+          field.enter(1977 + at, :dash)
+        } else if (at + land) % (max_fields / land_count) != turn {
+          field.enter(1977 + at, :blank)
+        }
+      }
+    }) catch _ {
+      panic("the field is there")
+    }
+  }
+
+  farm
 }
 
 // Three fields in one unit at 25% off. C is blank in 2025, and only A has a yield in 2026.

@@ -31,7 +31,9 @@ pub view Masthead() {
         view label() { "Farm" <Icon name={icons.chevron_down}/> }
         <menus.MenuItem on.click={files.start_new_farm()}>"Start a new farm"</menus.MenuItem>
         <menus.MenuItem on.click={files.open_example()}>"Open the example"</menus.MenuItem>
-        <menus.MenuItem on.click={files.open_rotating_example()}>"Open the rotating example"</menus.MenuItem>
+        <menus.MenuItem on.click={files.open_rotating_example()}>
+          "Open the rotating example"
+        </menus.MenuItem>
         <hr/>
         <menus.MenuItem on.click={files.save_farm()}>"Save the farm to a file"</menus.MenuItem>
         <menus.MenuItem on.click={files.save_sheet()}>

@@ -2,7 +2,8 @@
 import ../rules/field { Id }
 import ../store
 
-live on_lands = Map.of(store.current.fields().filter(field => field.land is not none), field => (field.id, field))
+live on_lands =
+  Map.of(store.current.fields().filter(field => field.land is not none), field => (field.id, field))
 
 // A field with a Land gives up the end of its name before it gives up its crop.
 pub view RowName(id: Id, name: Str) {

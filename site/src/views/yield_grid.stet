@@ -55,7 +55,11 @@ pub view YieldGrid() {
       view cell(row, column) {
         field = @all_fields.get(row.position) else return
         if store.current.years.first_where(year => "{year}" == column) is some(year) {
-          use = if @keys.get(row.position) is some(some(key)) { @uses.get((key, year)) } else { none }
+          use = if @keys.get(row.position) is some(some(key)) {
+            @uses.get((key, year))
+          } else {
+            none
+          }
           <YieldCell field={field} position={row.position} year={year} use={use}/>
         } else if column == "guarantee" {
           <b>{plain(field.guarantee)}</b>
