@@ -163,6 +163,15 @@ pub fn insert(edit farm: Farm, node: Node, parent: Id, before: Id? = none) {
 
 // Adds another crop to a field's land. If that field has no Land yet, it takes the new one's.
 pub fn add_crop(edit farm: Farm, id: Id, added: Field) {
+  // It adds just that field, and changes no other but the one that it was asked about.
+  claim if succeeds {
+    every other: Field {
+      other.id == id
+        or fields_of(farm.outline).count_of(other)
+          == fields_of(old farm.outline).count_of(other) + [added].count_of(other)
+    }
+  }
+
   change_field(edit farm, id, field => if field.land is none { field.land = added.land })
 
   // It goes just after the first field with its crop and location, or else at the farm's end.

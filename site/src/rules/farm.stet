@@ -1,12 +1,16 @@
 // A farm as it's saved: its outline, the branches that are marked as units, and its years.
 import json { Json }
-import ./cover { as_insured }
+import ./cover { a_yield_is_insured, as_insured, cover_adds_up, insured_sum, one_crop_is_grown }
 import ./field { Field, Id, Name, Year }
-import ./land { find_clash, has_one_yield_a_year, lands, name_of, pieces, use_of }
-import ./outline {
-  Branch, Node, charged_under, fields_of, gained_under, owed_under, repeats_nothing, times_in,
+import ./land {
+  find_clash, has_one_yield_a_year, lands, lone_pieces_count_as_fields, name_of, on_land, pieces,
+  use_of,
 }
-import ./replay { Replay, has_acres, returned }
+import ./outline {
+  Branch, Node, alone_costs_most, charged_under, fields_of, gained_under, owed_under,
+  repeats_nothing, times_in,
+}
+import ./replay { Replay, Season, has_acres, is_as_bad, left_with, returned }
 import ./unit { Unit, area_of, harvested, lost, units_add_up }
 
 // These limits keep every sum in range, and the page quick.
@@ -44,14 +48,15 @@ pub fn Farm.next_id(self) -> Id {
 }
 
 // Whether some pieces of land have a yield in a year, and no more were farmed without one.
-spec fn is_half_recorded(farm: Farm, year: Year) -> Bool {
-  recorded = farm.pieces().count(piece => any field in piece { field.yields.has(year) })
-  farmed = farm.pieces().count(piece => any field in piece { field.entry(year) is not :dash })
+spec fn is_half_recorded(all_pieces: [List<Field>], year: Year) -> Bool {
+  recorded = all_pieces.count(piece => any field in piece { field.yields.has(year) })
+  farmed = all_pieces.count(piece => any field in piece { field.entry(year) is not :dash })
   recorded > 0 and recorded >= farmed - recorded
 }
 
 pub spec fn replayed_years(farm: Farm) -> [Year] {
-  farm.years.filter(year => is_half_recorded(farm, year))
+  all_pieces = farm.pieces()
+  farm.years.filter(year => is_half_recorded(all_pieces, year))
 }
 
 // How many fields have a yield in a year.
@@ -69,12 +74,25 @@ pub fn yields_needed(farmed_count: Int) -> Int { max(1, farmed_count.ceil_div(2)
 
 pub fn Farm.harvest_years(self) -> List<Year> {
   claim identical(result, replayed_years(self))
+  claim every year in result {
+    any field in fields_of(@outline) { field.yields.has(year) }
+  }
 
   all_pieces = @pieces()
-  @years.filter(year => {
-    uses = all_pieces.map(piece => use_of(piece, year))
-    uses.count(use => use is :harvested) >= yields_needed(uses.count(use => use is not :not_farmed))
-  })
+  @years.filter(year => has_enough_yields(all_pieces, year))
+}
+
+fn has_enough_yields(all_pieces: [List<Field>], year: Year) -> Bool {
+  claim result == is_half_recorded(all_pieces, year)
+
+  var recorded = 0, farmed = 0
+  for piece in all_pieces {
+    use = use_of(piece, year)
+    if use is :harvested { recorded += 1 }
+    if use is not :not_farmed { farmed += 1 }
+  }
+
+  recorded >= yields_needed(farmed)
 }
 
 // The years that have some yields, but too few to be replayed.
@@ -119,7 +137,83 @@ pub fn Farm.replay(self, pooled: Set<Id>) -> Replay {
     units_add_up(units, year)
   }
 
-  Replay(units, @harvest_years())
+  years = @harvest_years()
+  prove every year in years { area_of(fields_of(outline), year) > 0 } by {
+    a_yield_is_insured(fields_of(outline), fields_of(@outline), year)
+  }
+
+  Replay(units, years)
+}
+
+pub proof fn no_land_is_insured_twice(farm: Farm, key: Text, year: Year) {
+  require is_sound(farm) and farm.years.has(year)
+  claim if farm.insured() returns outline {
+    on_land(fields_of(outline), key).count(field => field.is_grown(year)) <= 1
+  }
+
+  if farm.insured() returns outline {
+    one_crop_is_grown(fields_of(outline), fields_of(farm.outline), key, year)
+  }
+}
+
+// A field that isn't insured in a year adds nothing to that year's money or acres. This is in terms
+// of the fields as they were entered.
+pub proof fn only_the_insured_count(farm: Farm, pooled: Set<Id>, season: Season) {
+  spec fields = fields_of(farm.outline)
+  spec year = season.year
+  claim if farm.replay(pooled) returns replay and replay.seasons.has(season) {
+    season.area == insured_sum(fields, year, field => field.acres.units)
+      and season.harvest == insured_sum(fields, year, field => field.harvest_value(year))
+      and season.payout + season.canceled
+        == insured_sum(fields, year, field => max(0, -field.margin(year)))
+      and season.premium <= insured_sum(fields, year, field => field.full_premium())
+  }
+
+  if farm.replay(pooled) returns replay and replay.seasons.has(season) {
+    cover_adds_up(fields_of(farm.insured()), fields, year)
+    alone_costs_most(farm.insured(), pooled, year)
+  }
+}
+
+// With no Land and no dashes, every field is insured in every year, the half rule counts fields,
+// and years rank by their whole incomes.
+pub proof fn plain_farms_are_as_before(farm: Farm, pooled: Set<Id>) {
+  spec fields = fields_of(farm.outline)
+
+  require every field in fields { field.land is none and field.dashes.is_empty() }
+
+  claim if farm.insured() returns outline { identical(outline, farm.outline) }
+  claim every field in fields {
+    every year: Year { field.is_grown(year) }
+  }
+
+  claim if farm.harvest_years() returns replayed {
+    every year in farm.years {
+      replayed.has(year)
+        == (fields.size > 0 and 2 * fields.count(field => field.yields.has(year)) >= fields.size)
+    }
+  }
+
+  claim if farm.replay(pooled) returns replay {
+    every season in replay.seasons {
+      every other in replay.seasons {
+        is_as_bad(season, other) == (left_with(season) <= left_with(other))
+      }
+    }
+  }
+
+  if farm.pieces() returns all_pieces {
+    prove every year: Year {
+      is_half_recorded(all_pieces, year)
+        == (fields.size > 0 and 2 * fields.count(field => field.yields.has(year)) >= fields.size)
+    } by {
+      lone_pieces_count_as_fields(all_pieces, fields, year)
+    }
+  }
+
+  prove every year: Year {
+    area_of(fields, year) == fields.sum(field => field.acres.units)
+  }
 }
 
 // How many yields are missing from the years that are replayed.

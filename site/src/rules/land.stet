@@ -56,10 +56,21 @@ pub fn find_clash(fields: [Field]) -> Clash? {
   claim (result is none) == has_one_yield_a_year(fields)
 
   for _, crops in lands(fields) {
-    for year in crops.flat_map(field => field.yields.keys()) {
-      if crops.count(field => field.yields.has(year)) < 2 { continue }
-      both = crops.filter(field => field.yields.has(year))
-      return Clash { land: name_of(crops), year, first: both[0], second: both[1] }
+    if clash_on(crops) is some(clash) { return clash }
+  }
+
+  none
+}
+
+fn clash_on(crops: [Field]) -> Clash? {
+  claim (result is none) == every year: Year { crops.count(field => field.yields.has(year)) <= 1 }
+
+  for at, field in crops {
+    invariant every year: Year { crops[..at].count(done => done.yields.has(year)) <= 1 }
+
+    for year, _ in field.yields {
+      first = crops[..at].first_where(other => other.yields.has(year)) else continue
+      return Clash { land: name_of(crops), year, first, second: field }
     }
   }
 
@@ -70,6 +81,11 @@ pub fn find_clash(fields: [Field]) -> Clash? {
 pub type Use = harvested | one_blank | unknown_crop | not_farmed
 
 pub fn use_of(crops: [Field], year: Year) -> Use {
+  claim (result is :harvested) == any field in crops { field.yields.has(year) }
+  claim (result is :not_farmed) == every field in crops { field.entry(year) is :dash }
+  claim (result is :one_blank)
+    == (result is not :harvested and crops.count(field => field.entry(year) is :blank) == 1)
+
   if crops.any(field => field.yields.has(year)) { return :harvested }
   match crops.count(field => field.entry(year) is :blank) {
     0 => :not_farmed
@@ -78,14 +94,41 @@ pub fn use_of(crops: [Field], year: Year) -> Use {
   }
 }
 
+// Whether each field is a piece of land by itself.
+spec fn are_lone(all_pieces: [List<Field>], fields: [Field]) -> Bool {
+  all_pieces.size == fields.size
+    and every at, field in fields { identical(all_pieces[at], [field]) }
+}
+
 // Every piece of land: each field that has no Land, and then those that share one.
 pub fn pieces(fields: [Field]) -> List<List<Field>> {
+  spec own = fields.filter(field => field.land is none)
+  claim result.size == own.size + lands(fields).size
+  claim every at, field in own { identical(result[at], [field]) }
+  claim identical(result[own.size..], lands(fields).values())
+  claim if every field in fields { field.land is none } { are_lone(result, fields) }
+  claim every piece in result {
+    every field in piece { fields.has(field) }
+  }
+
   var found = List<List<Field>>()
   for field in fields {
     if field.land is none { found.push([field]) }
   }
 
   found + lands(fields).values()
+}
+
+pub proof fn lone_pieces_count_as_fields(all_pieces: [List<Field>], fields: [Field], year: Year) {
+  require are_lone(all_pieces, fields) and every field in fields { field.dashes.is_empty() }
+  claim all_pieces.count(piece => any field in piece { field.yields.has(year) })
+    == fields.count(field => field.yields.has(year))
+  claim all_pieces.count(piece => any field in piece { field.entry(year) is not :dash })
+    == fields.size
+
+  if fields.size > 0 {
+    lone_pieces_count_as_fields(all_pieces[..fields.size - 1], fields[..fields.size - 1], year)
+  }
 }
 
 // Of a farm's fields, the one that's insured on a piece of land is the one with a yield, or failing

@@ -28,19 +28,20 @@ pub fn Pooling.new(farm: Farm) -> Pooling {
   // Pooling never pays a claim that fields alone wouldn't, or costs more in premiums.
   claim result.canceled >= 0 and result.saved >= 0
 
-  prove every year: Year {
-    charged_under(farm.insured(), farm.pooled, year) <= charged_under(farm.insured(), Set(), year)
-  } by {
-    alone_costs_most(farm.insured(), farm.pooled, year)
-  }
-
-  prove every year: Year {
-    owed_under(farm.insured(), Set(), year) == lost(fields_of(farm.insured()), year)
-  } by {
-    alone_every_loss_is_paid(farm.insured(), year)
-  }
-
   (marked, alone) = (farm.replay(farm.pooled), farm.replay(Set()))
+  spec outline = farm.insured()
+  prove every year: Year {
+    charged_under(outline, farm.pooled, year) <= charged_under(outline, Set(), year)
+  } by {
+    alone_costs_most(outline, farm.pooled, year)
+  }
+
+  prove every year: Year {
+    owed_under(outline, Set(), year) == lost(fields_of(outline), year)
+  } by {
+    alone_every_loss_is_paid(outline, year)
+  }
+
   (saved, canceled) = (alone.premiums() - marked.premiums(), marked.canceled())
   Pooling { marked, alone, saved, canceled, lead: saved - canceled }
 }

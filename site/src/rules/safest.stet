@@ -6,7 +6,7 @@
 // far.
 import ./field { Area, Dollars, Id, Year }
 import ./outline { Node, charged_under, fields_of, income_under, owed_under }
-import ./per_acre { PerAcre, are_farmed, is_at_most, poorest }
+import ./per_acre { PerAcre, are_farmed, is_at_most, poorest, stays_at_most }
 import ./replay { replay_year }
 import ./unit { area_of, charged, harvested, owed }
 
@@ -42,6 +42,7 @@ type Search {
   best_score: Score? = none,
   is_complete: Bool = true,
 }
+  claim if can_rank(self) and @best_score is some(best) { best.worst.area > 0 }
 
 pub fn safest(node: Node, years: [Year], max_steps: Int = usual_max_steps) -> Safest {
   // If the search finished, then every marking has a year that's as bad as this, or worse.
@@ -142,7 +143,11 @@ fn Search.explore(edit self, at: Int, ceiling: [Dollars]) {
   claim every marks: Set<Id> { has_covered(self, at, ceiling, marks) }
 
   if @best_score is some(best_score) {
-    if not @score(ceiling).beats(best_score) { return }
+    if not @score(ceiling).beats(best_score) {
+      proof nothing_beats_the_ceiling(self, at, ceiling)
+      return
+    }
+
     if @steps_left == 0 {
       @is_complete = false
       return
@@ -162,11 +167,17 @@ fn Search.explore(edit self, at: Int, ceiling: [Dollars]) {
   // Trying the likelier answer first lets more paths be dropped.
   if @score(pooled).beats(@score(apart)) {
     @explore_pooled(at, pooled)
+    spec halfway = self
     @explore(at + 1, apart)
+    proof stays_covered(old self, halfway, self, at + 1 + @forks[at].inner_count, pooled)
   } else {
     @explore(at + 1, apart)
+    spec halfway = self
     @explore_pooled(at, pooled)
+    proof stays_covered(old self, halfway, self, at + 1, apart)
   }
+
+  proof both_answers_cover(self, at, ceiling, pooled, apart)
 }
 
 fn Search.explore_pooled(edit self, at: Int, ceiling: [Dollars]) {

@@ -21,6 +21,11 @@ pub spec fn lost(fields: [Field], year: Year) -> Int {
 
 // The units as they stood in one year: each has just the fields that were grown, and has some.
 pub fn standing_in(units: [Unit], year: Year) -> List<Unit> {
+  claim every unit in result { not unit.fields.is_empty() }
+  claim every unit in result {
+    every field in unit.fields { field.is_grown(year) }
+  }
+
   units
     .map(unit => Unit { ..unit, fields: unit.fields.filter(field => field.is_grown(year)) })
     .filter(unit => not unit.fields.is_empty())
@@ -160,4 +165,13 @@ pub proof fn units_add_up(units: [Unit], year: Year) {
   claim units.sum(unit => lost(unit.fields, year)) == lost(fields, year)
 
   if units.size > 0 { units_add_up(units[..units.size - 1], year) }
+}
+
+// A unit's figures for a year are just what they'd be without its fields that have a dash.
+pub proof fn dashes_add_nothing(fields: [Field], discount: Percent, year: Year) {
+  spec grown = fields.filter(field => field.is_grown(year))
+  claim owed(fields, year) == owed(grown, year) and lost(fields, year) == lost(grown, year)
+  claim charged(fields, discount, year) == charged(grown, discount, year)
+  claim harvested(fields, year) == harvested(grown, year)
+    and area_of(fields, year) == area_of(grown, year)
 }
