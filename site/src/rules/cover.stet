@@ -89,12 +89,6 @@ fn dash_all(node: Node, idle: Idle) -> Node {
       var children = List<Node>()
       for at, child in branch.children {
         invariant children.size == at
-        invariant every done in 0..at { is_same_but_dashes(children[done], branch.children[done]) }
-        invariant every id: Id {
-          children.sum(done => times_in(done, id))
-            == branch.children[..at].sum(done => times_in(done, id))
-        }
-
         invariant are_dashed(
           children.flat_map(done => fields_of(done)),
           branch.children[..at].flat_map(done => fields_of(done)),

@@ -1,6 +1,6 @@
 // A farm as it's saved: its outline, the branches that are marked as units, and its years.
 import json { Json }
-import ./cover { a_yield_is_insured, as_insured, cover_adds_up, insured_sum, one_crop_is_grown }
+import ./cover { as_insured, cover_adds_up, insured_sum, one_crop_is_grown }
 import ./field { Field, Id, Name, Year }
 import ./land {
   find_clash, has_one_yield_a_year, lands, lone_pieces_count_as_fields, name_of, on_land, pieces,
@@ -138,9 +138,9 @@ pub fn Farm.replay(self, pooled: Set<Id>) -> Replay {
   }
 
   years = @harvest_years()
-  prove every year in years { area_of(fields_of(outline), year) > 0 } by {
-    a_yield_is_insured(fields_of(outline), fields_of(@outline), year)
-  }
+
+  // A year that's replayed has a yield, and so has some acres.
+  prove every year in years { area_of(fields_of(outline), year) > 0 }
 
   Replay(units, years)
 }

@@ -9,15 +9,6 @@ pub spec fn is_at_most(income: Int, area: Int, other_income: Int, other_area: In
   income * other_area <= other_income * area
 }
 
-// Whatever is no more an acre than one amount is no more than a larger one.
-pub proof fn stays_at_most(income: Int, area: Area, lower: PerAcre, higher: PerAcre) {
-  require area > 0 and lower.area > 0 and higher.area > 0
-  require is_at_most(lower.income, lower.area, higher.income, higher.area)
-  claim if is_at_most(income, area, lower.income, lower.area) {
-    is_at_most(income, area, higher.income, higher.area)
-  }
-}
-
 pub fn PerAcre.is_below(self, other: PerAcre) -> Bool {
   claim if @area > 0 {
     result == not is_at_most(other.income, other.area, @income, @area)

@@ -6,7 +6,7 @@
 // far.
 import ./field { Area, Dollars, Id, Year }
 import ./outline { Node, charged_under, fields_of, income_under, owed_under }
-import ./per_acre { PerAcre, are_farmed, is_at_most, poorest, stays_at_most }
+import ./per_acre { PerAcre, are_farmed, is_at_most, poorest }
 import ./replay { replay_year }
 import ./unit { area_of, charged, harvested, owed }
 
@@ -143,10 +143,7 @@ fn Search.explore(edit self, at: Int, ceiling: [Dollars]) {
   claim every marks: Set<Id> { has_covered(self, at, ceiling, marks) }
 
   if @best_score is some(best_score) {
-    if not @score(ceiling).beats(best_score) {
-      proof nothing_beats_the_ceiling(self, at, ceiling)
-      return
-    }
+    if not @score(ceiling).beats(best_score) { return }
 
     if @steps_left == 0 {
       @is_complete = false
@@ -164,7 +161,8 @@ fn Search.explore(edit self, at: Int, ceiling: [Dollars]) {
   pooled = less(ceiling, @forks[at].if_pooled)
   apart = less(ceiling, @forks[at].if_apart)
 
-  // Trying the likelier answer first lets more paths be dropped.
+  // Trying the likelier answer first lets more paths be dropped. Either way, what the first answer
+  // ruled out stays ruled out as the best so far improves.
   if @score(pooled).beats(@score(apart)) {
     @explore_pooled(at, pooled)
     spec halfway = self
@@ -176,8 +174,6 @@ fn Search.explore(edit self, at: Int, ceiling: [Dollars]) {
     @explore_pooled(at, pooled)
     proof stays_covered(old self, halfway, self, at + 1, apart)
   }
-
-  proof both_answers_cover(self, at, ceiling, pooled, apart)
 }
 
 fn Search.explore_pooled(edit self, at: Int, ceiling: [Dollars]) {

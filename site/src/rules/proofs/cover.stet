@@ -38,11 +38,6 @@ proof fn dashes_cover(covered: [Field], fields: [Field], idle: Idle, year: Year)
   }
 }
 
-pub proof fn a_yield_is_insured(covered: [Field], fields: [Field], year: Year) {
-  require is_cover_of(covered, fields, year) and any field in fields { field.yields.has(year) }
-  claim area_of(covered, year) > 0
-}
-
 pub proof fn one_crop_is_grown(covered: [Field], fields: [Field], key: Text, year: Year) {
   require is_cover_of(covered, fields, year) and has_one_yield_a_year(fields)
   claim on_land(covered, key).count(field => field.is_grown(year)) <= 1

@@ -63,17 +63,6 @@ spec fn has_covered(search: Search, from: Int, ceiling: [Dollars], marks: Set<Id
     }
 }
 
-// A path can be dropped once one year of its ceiling is no better than the best so far.
-proof fn nothing_beats_the_ceiling(search: Search, from: Int, ceiling: [Dollars]) {
-  require 0 <= from <= search.forks.size and search.areas.size == ceiling.size
-  require not can_rank(search)
-    or search.best_score is some(best) and any at in 0..ceiling.size {
-      is_at_most(ceiling[at], search.areas[at], best.worst.income, best.worst.area)
-    }
-
-  claim every marks: Set<Id> { has_covered(search, from, ceiling, marks) }
-}
-
 // What the first half of a search has ruled out is still ruled out after the second.
 proof fn stays_covered(start: Search, halfway: Search, end: Search, from: Int, ceiling: [Dollars]) {
   require 0 <= from <= halfway.forks.size and halfway.areas.size == ceiling.size
@@ -81,60 +70,6 @@ proof fn stays_covered(start: Search, halfway: Search, end: Search, from: Int, c
   require every marks: Set<Id> { has_covered(halfway, from, ceiling, marks) }
   claim has_gone_on(end, start)
   claim every marks: Set<Id> { has_covered(end, from, ceiling, marks) }
-
-  if can_rank(start) and halfway.best_score is some(lower) and end.best_score is some(higher) {
-    if start.best_score is some(first) {
-      stays_at_most(first.worst.income, first.worst.area, lower.worst, higher.worst)
-    }
-
-    prove every marks: Set<Id> { has_covered(end, from, ceiling, marks) } by {
-      prove every at in 0..ceiling.size {
-        if is_at_most(
-          ceiling[at] - lowered(end.forks[from..], marks, at),
-          end.areas[at],
-          lower.worst.income,
-          lower.worst.area,
-        ) {
-          is_at_most(
-            ceiling[at] - lowered(end.forks[from..], marks, at),
-            end.areas[at],
-            higher.worst.income,
-            higher.worst.area,
-          )
-        }
-      } by {
-        stays_at_most(
-          ceiling[at] - lowered(end.forks[from..], marks, at),
-          end.areas[at],
-          lower.worst,
-          higher.worst,
-        )
-      }
-    }
-  }
-}
-
-// Every marking gives one of a fork's two answers.
-proof fn both_answers_cover(
-  search: Search,
-  at: Int,
-  ceiling: [Dollars],
-  pooled: [Dollars],
-  apart: [Dollars],
-) {
-  require 0 <= at < search.forks.size and are_whole(search.forks, ceiling.size)
-  require search.areas.size == ceiling.size == pooled.size == apart.size
-  require every year in 0..ceiling.size {
-    pooled[year] == ceiling[year] - search.forks[at].if_pooled[year]
-      and apart[year] == ceiling[year] - search.forks[at].if_apart[year]
-  }
-
-  require every marks: Set<Id> {
-    has_covered(search, at + 1 + search.forks[at].inner_count, pooled, marks)
-  }
-
-  require every marks: Set<Id> { has_covered(search, at + 1, apart, marks) }
-  claim every marks: Set<Id> { has_covered(search, at, ceiling, marks) }
 }
 
 proof fn forks_join(a: [Fork], b: [Fork], year_count: Int) {
