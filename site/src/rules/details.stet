@@ -19,8 +19,9 @@ pub data Details {
 pub Details is csv.Csv { name as "field" }
 pub Details is fields.Fields
 
-// Its years are all blank.
 pub fn Details.to_field(self, id: Id) -> Field {
+  claim result.id == id and result.yields.is_empty() and result.dashes.is_empty()
+
   Field {
     id,
     name: @name.trim(),
