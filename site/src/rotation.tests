@@ -73,6 +73,7 @@ test "the worst year goes by the acre, so it isn't the one in which the farm was
     "$333.75 an acre ($133,500)",
     "Fields alone: $330.00 an acre ($132,000) in 2026",
   ]
+  expect saved_farm(tab).replay(saved_farm(tab).pooled).seasons[0].income() == 75_400
 
   tab.click("Compare")
   expect tab.texts(css(".winner :is(strong, li)"))
@@ -184,6 +185,15 @@ test "a Land that would bring two yields together is refused" {
   )
   expect saved_farm(tab) == rotating_farm()
   expect tab.texts(css(".field-grid td:last-child")) == ["North", "South", "", "North", "South"]
+}
+
+test "a field whose Land is cleared is its own piece again, so its blanks are missing yields" {
+  tab = open_rotating()
+  tab.click("Fields")
+  tab.click(css(`.field-grid tr[aria-rowindex="2"] td:last-child`))
+  tab.press("delete")
+  expect saved_farm(tab).fields()[0].land is none
+  expect alerts(tab).map(text => text.cut('.').0) == ["The replay is missing 4 yields"]
 }
 
 test "a sheet or a saved farm with two yields on a piece of land isn't opened" {
