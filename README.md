@@ -20,10 +20,12 @@ are experimental. It has been tried only in Chromium.
 - **Replay** shows what was paid and what was canceled in each year. Pick a year, or play them all.
   In the landscape, each unit has a signpost with its name and what it paid and canceled. If they can't
   all be read at once, it scrolls sideways and says so. A field's name and amount are shown whole, or
-  else left to its tooltip.
+  else left to its tooltip. The landscape and the table of units have just what was insured that year.
 - **Compare** puts every level of the outline side by side. It finds the mix of levels with the best
   return and the one with the best worst year, and the discount that each branch needs to break even.
-- **Fields** and **Yields** take typed numbers, or blocks pasted from a spreadsheet.
+- **Fields** and **Yields** take typed numbers, or blocks pasted from a spreadsheet. A block is accepted or
+  refused as a whole. In Yields, a blank is gray if its land grew another crop, and has a question mark if
+  the crop is unknown.
 - **Open** takes a saved farm, or a CSV file like [the example's](site/src/rules/example.csv). A column
   of yields needs just its year as a heading, and the page names any column that it leaves out. Between
   semicolons, a number such as 1.200 is refused, since it may be in thousands. A saved farm's marks for
@@ -38,6 +40,7 @@ are experimental. It has been tried only in Chromium.
 Give each piece of land one field for each crop that it grows, all with the same **Land**. The quickest way
 is to select a field and press **Add a crop**. Then in Yields, fill in just the crop that was grown each year,
 and leave the others blank. Put a dash in all of a land's fields for the years before it was yours.
+A new crop goes just after the first field with its crop and location, or else directly under the farm.
 
     Field,Crop,Location,Acres,Guarantee,Price,Premium,Land,2023,2024,2025,2026
     North,Wheat,Home,100,40,8,20,North,38,,50,
@@ -58,7 +61,7 @@ paste both cells at once. The Farm menu has [a larger example](site/src/rules/ro
 6. A year that's left out changes no figure.
 7. No piece of land is insured twice in one year.
 8. A field that isn't insured in a year adds nothing to that year's money or acres.
-9. A farm with no Land and no dashes has the figures that it had before there were any.
+9. A farm with no Land and no dashes has the same figures as before the page had either.
 
 The page does the rest this way.
 
@@ -97,7 +100,7 @@ The page does the rest this way.
 
 ## Limits
 
-- A farm can have 200 fields, 50 years and 6 levels.
+- A farm can have 200 fields, 50 years and 6 levels. Each crop on a piece of land is one field.
 - The farm is in the browser's local storage, so a browser that's killed may lose its last minute of changes.
 - The search for the best worst year may stop early, as it can with some dozens of branches. The page
   then says that something safer may exist.
@@ -108,12 +111,25 @@ The page does the rest this way.
 These hold for every outline, yield and discount, in calls that finish. They're about the code in
 site/src/rules. That the page passes it the open farm, and draws its answers, is only tested.
 
+**Land**
+
+Which spellings count as the same Land is only tested.
+
+- In each year, the field that's insured on a piece of land is the one with a yield, or else its only
+  blank. The money is worked out from the farm's own outline, with a dash for each other field and nothing
+  else changed.
+- No piece of land is insured twice in one year, on a farm that passes the checks below.
+- A year's acres, crop value and losses are the sums over just the fields that are insured, and its premium
+  is no more than theirs. A unit's figures are what they'd be without its other fields.
+- With no Land and no dashes, every field is insured in every year, the half rule counts fields, and years
+  rank by their whole incomes.
+
 **Units**
 
 - Every field is in exactly one unit, which is the highest marked branch above it, or else itself.
 - A unit gets its own branch's discount, and a field that stands alone gets none. In a year when at least
   two of its fields have a yield, the discount takes off its share of just their premiums, to the nearest
-  dollar. It never raises a premium or makes it negative, and a blank always pays in full.
+  dollar. It never raises a premium or makes it negative, and a missing yield always pays in full.
 - In any year, a unit with fewer than two yields costs and pays exactly what its fields would alone.
 - A field's guarantee, harvest and premium are right to the nearest dollar, and its surplus or loss is
   within a dollar of acres × (yield − guarantee) × price.
@@ -123,11 +139,12 @@ site/src/rules. That the page passes it the open farm, and draws its answers, is
 
 **Years and totals**
 
-- The years that are replayed are just those in which at least half of the fields have a yield. Every
-  other year that has a yield is listed as left out.
+- The years that are replayed are just those in which at least half of the pieces of land that were farmed
+  have a yield, and at least one does. Every other year that has a yield is listed as left out.
 - A year's crop value, payout and premium are the sums of its units'. Its income gives each unit its
   crop or its guarantee, whichever is more, less its premium. The totals are the sums over the years.
-- The worst year has the least income, and is the earliest of any that tie.
+- Every year that's replayed has some insured acres. The worst has exactly the least income per acre, and
+  is the earliest of any that tie. Its dollars an acre are right to the nearest cent.
 - What's called canceled is the payout with every field alone less the payout as marked, in each year
   and in total. What's saved is the difference in premiums. Neither is negative, and the verdict's
   "better" or "worse" figure is the whole difference in return.
@@ -147,7 +164,8 @@ site/src/rules. That the page passes it the open farm, and draws its answers, is
 
 - Moving, ungrouping, arranging, renaming a branch and setting a discount keep just the same fields,
   with their figures unchanged. None is lost or repeated. Adding or removing a field changes only that one.
-- Editing a field's details keeps its yields, and changes no other field.
+- Editing a field's details keeps its yields and dashes, and changes no other field. Adding a crop changes no
+  field but the one that was selected.
 - Arrange keeps the years and the farm's own name and discount, and marks just the outer branches. It
   gives each new branch the discount that was asked for.
 
@@ -156,7 +174,8 @@ site/src/rules. That the page passes it the open farm, and draws its answers, is
 Each check is proved to catch what it says here, and no change can be saved without it.
 
 - A change or a file is refused if anything would be in the outline twice, the years would be out of
-  order or repeated, or there would be too many fields or years.
+  order or repeated, there would be too many fields or years, or a piece of land would have two yields in
+  a year.
 - No farm is kept with a mark for something that isn't in its outline, so a new id is never marked.
 - A change is refused if it would lose a field, other than the one that's being removed. Opening
   another farm is the only exception. This check goes by ids, so it wouldn't notice a lost yield.
@@ -176,9 +195,11 @@ after every event.
   every marking. When it runs out of steps, it offers nothing less safe than a level.
 - That a year which is left out changes no figure. Which years are replayed is proved.
 - Which branches each level marks, the levels' names, the units that a plan lists, that every branch
-  with fields is listed, and the count of blank yields.
-- That a file reads back as it was written, with its real marks, and that each column of a sheet is read
-  or named as left out.
+  with fields is listed, the count of missing yields and the list of unknown crops.
+- That whole rotating farms, with their best plans, agree with a plain model of the rules. What a refusal
+  of two yields names, where an added crop lands and which Land the selected field gets.
+- That a file reads back as it was written, with its real marks, Lands and dashes, that one saved before
+  there were Lands still opens, and that each column of a sheet is read or named as left out.
 - That typing and pasting in the yields do what they would in a spreadsheet, that the browser asks before
   unsaved work is left, and that Tab reaches every tooltip.
 - That forty fields in four units fit a window 1366 wide with no label cut off, that the years have
@@ -188,8 +209,9 @@ after every event.
 
 ## The code
 
-site/src/rules has the rules, with no page in them. Start at unit.stet and outline.stet. Its proofs/
-folder has the longer lemmas. The files in site/src hold the page's state, and site/src/views draws it.
+site/src/rules has the rules, with no page in them. Start at unit.stet and outline.stet. land.stet and
+cover.stet settle which fields are insured each year, and the proofs/ folder has the longer lemmas.
+The files in site/src hold the page's state, and site/src/views draws it.
 
 The page uses Stet's look, tree_view, data_table and its grid, undo, uploads, icons, and the dialog,
 toasts, tabs, menus, tooltips, shortcuts and combobox widgets. It leaves these out:
