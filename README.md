@@ -12,13 +12,23 @@ are experimental. It has been tried only in Chromium.
     stet prove          # proves the claims
     stet release        # writes the site to site/dist
 
+## An open question
+
+**Is the deductible per field, or per unit?** The ticket says that it comes off each claim, and none of its
+cases tells the two apart. The page takes it off each field's claim, before surpluses offset what's left.
+Taking it once per unit would break rule 4 below. With a $1,000 deductible, two fields that each lose $5,000
+are paid $8,000 apart, and would be paid $9,000 together, so that pooling would cancel −$1,000.
+
+The two differ only when several fields of one unit have a loss in the same year. For a policy that does
+take just one deductible per unit, the page understates that year's payout.
+
 ## Using it
 
 - **The outline** nests fields in branches. Switch on a branch to insure it as one unit, and select
   it to set its discount. Regroup rows by dragging, or by Alt, Shift and an arrow key, or use Arrange to
-  sort them by crop and location.
-- **Replay** shows what was paid and what was canceled in each year. Pick a year, or play them all.
-  In the landscape, each unit has a signpost with its name and what it paid and canceled. If they can't
+  sort them by crop and location. Select the farm's top row to set its deductible.
+- **Replay** shows what was paid, what was canceled and any deductible in each year. Pick a year, or play
+  them all. In the landscape, each unit has a signpost with its name and those amounts. If they can't
   all be read at once, it scrolls sideways and says so. A field's name and amount are shown whole, or
   else left to its tooltip. The landscape and the table of units have just what was insured that year.
 - **Compare** puts every level of the outline side by side. It finds the mix of levels with the best
@@ -62,6 +72,9 @@ paste both cells at once. The Farm menu has [a larger example](site/src/rules/ro
 7. No piece of land is insured twice in one year.
 8. A field that isn't insured in a year adds nothing to that year's money or acres.
 9. A farm with no Land and no dashes has the same figures as before the page had either.
+10. With a deductible of 0, every figure is as it was before the page had one.
+11. Raising the deductible never raises a payout, and never changes a premium.
+12. A unit's losses in a year are exactly its payout, what was canceled and its Deductible, added together.
 
 The page does the rest this way.
 
@@ -90,6 +103,12 @@ The page does the rest this way.
   whatever their acres, and at least one does. A yield of 0 counts, and land whose crop is unknown was
   farmed. If a year that's left out has some yields, they're kept and saved, and the page names it and
   says why. If no year qualifies, the page says what's needed and gives no verdict.
+- A farm has one deductible for every year and every plan, in whole dollars from 0 to 1,000,000. It's saved
+  with the farm and survives Arrange. It's 0 for a new farm, the examples, older saved farms and CSV files.
+- Each year, the deductible comes off each field's loss, so a loss that's no larger claims nothing. The
+  unit's surpluses then offset the claims that are left, and the rest is paid. So what's canceled is still
+  just what pooling gives up, and the deductible leaves the same with the farmer in every plan.
+- "Units" counts every field's unit, even one that has nothing insured in some years.
 - Return is payouts less premiums. Income is the crop's value and the payouts, less the premiums.
 - The worst year has the least income per insured acre, compared exactly, and is the earliest on a tie.
   If the replayed years' acres differ, it's shown in dollars an acre, beside its whole income.
@@ -105,6 +124,8 @@ The page does the rest this way.
 - The search for the best worst year may stop early, as it can with some dozens of branches. The page
   then says that something safer may exist.
 - Pasted cells take a point as a decimal point, so 1.200 is never read as twelve hundred.
+- A CSV column headed Land is always read as Land. Rename one that means something else, such as "owned".
+- A CSV file doesn't carry the deductible.
 
 ## What's proved
 
