@@ -33,6 +33,7 @@ tested claim @current.passes_check()
 pub live insured = @current.insured()
 pub live units = @insured.units(@current.pooled)
 pub live years = @current.harvest_years()
+pub live deductible = @current.deductible
 pub live pooling = Pooling(@current)
 pub live marked = @pooling.marked
 

@@ -48,6 +48,7 @@ spec fn is_outer_branch(node: Node, arrangement: Arrangement) -> Bool {
 // Replaces all the branches under the farm, and marks the new outer ones as units.
 pub fn arranged(farm: Farm, arrangement: Arrangement) -> Farm {
   claim has_same_fields(result, farm) and identical(result.years, farm.years)
+  claim result.deductible == farm.deductible
   claim result.outline is :branch(top) and every node in top.children {
     is_outer_branch(node, arrangement) and result.pooled.has(node.id())
   }
@@ -101,7 +102,7 @@ pub fn arranged(farm: Farm, arrangement: Arrangement) -> Farm {
     children: branches,
   }
 
-  Farm { outline: :branch(root), pooled, years: farm.years }
+  Farm { ..farm, outline: :branch(root), pooled }
 }
 
 fn as_nodes(fields: [Field]) -> List<Node> {

@@ -15,6 +15,11 @@ test "the outer branches become the units, and a branch of one field has its dis
   expect farm.outline.discount() == 50
 }
 
+test "the farm keeps its deductible" {
+  expect arranged(Farm { ..small_farm(), deductible: 750 }, Arrangement { first: :crop }).deductible
+    == 750
+}
+
 test "a crop is the same crop however it's capitalized" {
   fields = [plain_field(1, []), Field { ..plain_field(2, []), crop: "WHEAT " }]
   expect Trait.crop.groups(fields).size == 1

@@ -1,5 +1,5 @@
 // Finds the marks that would have returned the most, in payouts less premiums.
-import ./field { Dollars, Id, Year }
+import ./field { Deductible, Dollars, Id, Year }
 import ./outline {
   Node, gained_under, pooling_gains_only_its_saving, repeats_nothing, saves_premium, times_in,
 }
@@ -13,28 +13,30 @@ spec fn has_just(pooled: Set<Id>, node: Node, marks: [Id]) -> Bool {
 
 // Units don't affect each other, so each branch can choose for itself between being one unit and
 // the best that its children can do. If those tie, it stays apart, since that gives up no claims.
-pub fn best_return(node: Node, years: [Year]) -> Best {
+pub fn best_return(node: Node, deductible: Deductible, years: [Year]) -> Best {
   // No way of marking the branches does better.
-  claim every pooled: Set<Id> { gained_under(node, pooled, years) <= result.net }
+  claim every pooled: Set<Id> { gained_under(node, pooled, deductible, years) <= result.net }
 
   // These marks really do that well, whatever is marked elsewhere.
   claim every id in result.pooled { times_in(node, id) > 0 }
   claim if repeats_nothing(node) {
     every pooled: Set<Id> {
-      if has_just(pooled, node, result.pooled) { gained_under(node, pooled, years) == result.net }
+      if has_just(pooled, node, result.pooled) {
+        gained_under(node, pooled, deductible, years) == result.net
+      }
     }
   }
 
   // A branch that saves no premium can at best tie with its fields alone.
   claim every id in result.pooled { saves_premium(node, id, years) }
 
-  together = node.as_unit().net(years)
+  together = node.as_unit().net(deductible, years)
   :branch(branch) = node else return Best { net: together }
 
   var apart = Best {}
   for at, child in branch.children {
     invariant every pooled: Set<Id> {
-      branch.children[..at].sum(done => gained_under(done, pooled, years)) <= apart.net
+      branch.children[..at].sum(done => gained_under(done, pooled, deductible, years)) <= apart.net
     }
 
     invariant every id in apart.pooled { branch.children[..at].sum(done => times_in(done, id)) > 0 }
@@ -44,7 +46,8 @@ pub fn best_return(node: Node, years: [Year]) -> Best {
           branch.children[..at].sum(done => times_in(done, id)) == 0
             or pooled.has(id) == apart.pooled.has(id)
         } {
-          branch.children[..at].sum(done => gained_under(done, pooled, years)) == apart.net
+          branch.children[..at].sum(done => gained_under(done, pooled, deductible, years))
+            == apart.net
         }
       }
     }
@@ -54,11 +57,11 @@ pub fn best_return(node: Node, years: [Year]) -> Best {
         <= times_in(node, id)
     }
 
-    best = best_return(child, years)
+    best = best_return(child, deductible, years)
     apart.net += best.net
     apart.pooled.append(best.pooled)
   }
 
-  proof pooling_gains_only_its_saving(node, branch.discount, years)
+  proof pooling_gains_only_its_saving(node, branch.discount, deductible, years)
   if together > apart.net { Best { pooled: [branch.id], net: together } } else { apart }
 }

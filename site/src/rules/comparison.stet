@@ -21,7 +21,8 @@ pub data Comparison { levels: List<Plan>, best_return: Plan, safest: Plan, is_sa
 spec fn is_plan_for(farm: Farm, plan: Plan) -> Bool {
   is_replay_of(farm, plan.pooled, plan.replay)
     and has_acres(plan.replay)
-    and returned(plan.replay) == gained_under(farm.insured(), plan.pooled, replayed_years(farm))
+    and returned(plan.replay)
+      == gained_under(farm.insured(), plan.pooled, farm.deductible, replayed_years(farm))
 }
 
 pub fn Plan.new(title: Str, farm: Farm, pooled: Set<Id>) -> Plan {
@@ -54,7 +55,7 @@ pub fn Comparison.new(farm: Farm, max_steps: Int = usual_max_steps) -> Compariso
   // "No other way of marking this outline returns more."
   claim if is_sound(farm) {
     every pooled: Set<Id> {
-      gained_under(farm.insured(), pooled, replayed_years(farm))
+      gained_under(farm.insured(), pooled, farm.deductible, replayed_years(farm))
         <= returned(result.best_return.replay)
     }
   }
@@ -65,7 +66,7 @@ pub fn Comparison.new(farm: Farm, max_steps: Int = usual_max_steps) -> Compariso
       any year in replayed_years(farm) {
         every season in result.safest.replay.seasons {
           is_at_most(
-            income_under(farm.insured(), pooled, year),
+            income_under(farm.insured(), pooled, farm.deductible, year),
             area_of(fields_of(farm.insured()), year),
             left_with(season),
             season.area,
@@ -82,14 +83,14 @@ pub fn Comparison.new(farm: Farm, max_steps: Int = usual_max_steps) -> Compariso
   }
 
   (outline, years) = (farm.insured(), farm.harvest_years())
-  search = safest(outline, years, max_steps: max_steps)
+  search = safest(outline, farm.deductible, years, max_steps: max_steps)
 
-  best = Plan("Best return", farm, Set.of(best_return(outline, years).pooled))
+  best = Plan("Best return", farm, Set.of(best_return(outline, farm.deductible, years).pooled))
   by_level = levels(farm)
 
   // A search that was cut short mustn't offer less than a plan that's shown beside it. Splitting a
   // branch that saves no premium never lowers a year's income.
-  savers = saving_branches(outline, years)
+  savers = saving_branches(outline, farm.deductible, years)
   var safest_plan = Plan("Best worst year", farm, search.pooled.intersection(savers))
   for rival in by_level + [best] {
     if safest_plan.worst().is_below(rival.worst()) {

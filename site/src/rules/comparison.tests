@@ -79,7 +79,7 @@ test "a farm at the limit of every amount is compared without overflow" {
   expect Comparison(farm).best_return.replay.net()
     == 50 * (199 * 50_000_000_000_000 - 200_000_000_000)
   expect Pooling(farm).lead == 50 * (100_000_000_000 - 50_000_000_000_000)
-  expect tradeoffs(farm.outline, years)[0].break_even is none
+  expect tradeoffs(farm.outline, 0, years)[0].break_even is none
 }
 
 test "a year that most fields have no yield in changes no figure" (seed: u32) {
@@ -94,8 +94,8 @@ test "a year that most fields have no yield in changes no figure" (seed: u32) {
   }
 
   expect Pooling(after) == Pooling(before) and Comparison(after) == Comparison(before)
-  expect tradeoffs(after.outline, after.harvest_years())
-    == tradeoffs(before.outline, before.harvest_years())
+  expect tradeoffs(after.outline, 0, after.harvest_years())
+    == tradeoffs(before.outline, 0, before.harvest_years())
   expect Scale(after.fields(), after.harvest_years())
     == Scale(before.fields(), before.harvest_years())
   expect after.missing_yields() == before.missing_yields()

@@ -32,6 +32,8 @@ fn random_farm(seed: u32, may_clash: Bool) -> Farm {
     }
   }
 
+  // A loss is a multiple of $2,500, so some are just the size of the deductible.
+  farm.deductible = each(0, 1250 * (1 + rng.below(16)))
   farm
 }
 
@@ -77,22 +79,42 @@ fn replayed(farm: Farm) -> List<ModelYear> {
     .filter(model => model.yields > 0 and 2 * model.yields >= model.farmed)
 }
 
-data Figures { year: Year, acres: Int = 0, crop: Int = 0, payout: Int = 0, premium: Int = 0 }
+data Figures {
+  year: Year,
+  acres: Int = 0,
+  crop: Int = 0,
+  deducted: Int = 0,
+  canceled: Int = 0,
+  payout: Int = 0,
+  premium: Int = 0,
+}
 
 // Every field has a guarantee of 40, a price of $10 and a premium of $20.
-fn figures(node: Node, pooled: Set<Id>, model: ModelYear) -> Figures {
+fn figures(farm: Farm, pooled: Set<Id>, model: ModelYear) -> Figures {
   var total = Figures { year: model.year }
-  for unit in node.units(pooled) {
-    var acres = 0, crop = 0, pooled_acres = List<Int>()
+  for unit in farm.outline.units(pooled) {
+    var acres = 0, crop = 0, claims = 0, surpluses = 0, pooled_acres = List<Int>()
     for field in unit.fields.filter(field => model.insured.has(field.id)) {
       acres += field.acres.units / 10
-      crop += field.acres.units / 10 * (field.yields.get(model.year) else 40).units
+      worth = field.acres.units / 10 * (field.yields.get(model.year) else 40).units
+      crop += worth
+      loss = 40 * field.acres.units - worth
+      if loss <= 0 {
+        surpluses -= loss
+      } else if loss <= farm.deductible {
+        total.deducted += loss
+      } else {
+        total.deducted += farm.deductible
+        claims += loss - farm.deductible
+      }
+
       if field.yields.has(model.year) { pooled_acres.push(field.acres.units / 10) }
     }
 
     total.acres += acres
     total.crop += crop
-    total.payout += max(0, 400 * acres - crop)
+    total.canceled += min(claims, surpluses)
+    total.payout += max(0, claims - surpluses)
     total.premium += 20 * acres
     if pooled_acres.size >= 2 {
       total.premium -= 20 * pooled_acres.sum() * unit.discount.units / 1000
@@ -131,12 +153,14 @@ test "the years, their figures and their gaps are the model's, however the farm 
 
   markings = every_marking(farm.outline)
   for marks in markings.chunks(markings.size.ceil_div(4)).map(chunk => Set.of(chunk[0])) {
-    expected = models.map(model => figures(farm.outline, marks, model))
+    expected = models.map(model => figures(farm, marks, model))
     replay = farm.replay(marks)
     expect expected == replay.seasons.map(season => Figures {
       year: season.year,
       acres: season.area / 10,
       crop: season.harvest,
+      deducted: season.deducted,
+      canceled: season.canceled,
       payout: season.payout,
       premium: season.premium,
     })
@@ -152,11 +176,11 @@ test "the best plans are the best of the model's markings" (seed: u32) {
   if models.is_empty() { return }
   comparison = Comparison(farm)
   plans = every_marking(farm.outline)
-    .map(marks => models.map(model => figures(farm.outline, Set.of(marks), model)))
+    .map(marks => models.map(model => figures(farm, Set.of(marks), model)))
   expect comparison.best_return.replay.net()
     == plans.map(years => years.sum(year => year.payout - year.premium)).max()
 
-  safest = worst_of(models.map(model => figures(farm.outline, comparison.safest.pooled, model)))
+  safest = worst_of(models.map(model => figures(farm, comparison.safest.pooled, model)))
     else panic("it has years")
   expect comparison.is_safest_sure
   expect plans.all(years => years.any(year => per_acre(year) <= per_acre(safest)))
@@ -165,9 +189,9 @@ test "the best plans are the best of the model's markings" (seed: u32) {
 test "each branch saves and cancels what the model's does" (seed: u32) {
   farm = random_farm(seed, false)
   models = replayed(farm)
-  for tradeoff in tradeoffs(farm.insured(), farm.harvest_years()) {
-    alone = models.map(model => figures(farm.outline, Set(), model))
-    pooled = models.map(model => figures(farm.outline, Set.of([tradeoff.id]), model))
+  for tradeoff in tradeoffs(farm.insured(), farm.deductible, farm.harvest_years()) {
+    alone = models.map(model => figures(farm, Set(), model))
+    pooled = models.map(model => figures(farm, Set.of([tradeoff.id]), model))
     expect tradeoff.saved == alone.sum(year => year.premium) - pooled.sum(year => year.premium)
     expect tradeoff.canceled == alone.sum(year => year.payout) - pooled.sum(year => year.payout)
   }

@@ -1,7 +1,8 @@
-// A farm as it's saved: its outline, the branches that are marked as units, and its years.
+// A farm as it's saved: its outline, the branches that are marked as units, its years and its
+// deductible.
 import json { Json }
 import ./cover { as_insured, cover_adds_up, insured_sum, one_crop_is_grown }
-import ./field { Field, Id, Name, Year }
+import ./field { Deductible, Field, Id, Name, Year }
 import ./land {
   find_clash, has_one_yield_a_year, lands, lone_pieces_count_as_fields, name_of, on_land, pieces,
   use_of,
@@ -11,7 +12,7 @@ import ./outline {
   repeats_nothing, times_in,
 }
 import ./replay { Replay, Season, has_acres, is_as_bad, left_with, returned }
-import ./unit { Unit, area_of, harvested, lost, units_add_up }
+import ./unit { Unit, area_of, harvested, lost, units_add_up, withheld }
 
 // These limits keep every sum in range, and the page quick.
 pub const max_fields = 200
@@ -22,7 +23,13 @@ pub const max_depth_below_farm = 6
 const max_id = 1_000_000_000_000_000_000
 
 // A mark under a pooled branch has no effect, but is kept for when that branch is split again.
-pub data Farm { outline: Node, pooled: Set<Id> = Set(), years: List<Year> = [] }
+pub data Farm {
+  outline: Node,
+  pooled: Set<Id> = Set(),
+  years: List<Year> = [],
+  deductible: Deductible = 0,
+}
+
 pub Farm is Json
 
 // Why a change or a file was turned down, in words for the person who asked.
@@ -115,8 +122,9 @@ pub spec fn is_replay_of(farm: Farm, pooled: Set<Id>, replay: Replay) -> Bool {
     season.year == years[at]
       and season.area == area_of(fields_of(outline), season.year)
       and season.harvest == harvested(fields_of(outline), season.year)
-      and season.payout == owed_under(outline, pooled, season.year)
-      and season.canceled == lost(fields_of(outline), season.year) - season.payout
+      and season.payout == owed_under(outline, pooled, farm.deductible, season.year)
+      and season.deducted == withheld(fields_of(outline), farm.deductible, season.year)
+      and season.canceled == lost(fields_of(outline), season.year) - season.deducted - season.payout
       and season.premium == charged_under(outline, pooled, season.year)
   }
 }
@@ -125,7 +133,7 @@ pub spec fn is_replay_of(farm: Farm, pooled: Set<Id>, replay: Replay) -> Bool {
 pub fn Farm.replay(self, pooled: Set<Id>) -> Replay {
   claim is_replay_of(self, pooled, result) and has_acres(result)
   claim every season in result.seasons { season.payout >= 0 and season.canceled >= 0 }
-  claim returned(result) == gained_under(@insured(), pooled, replayed_years(self))
+  claim returned(result) == gained_under(@insured(), pooled, @deductible, replayed_years(self))
 
   outline = @insured()
   units = outline.units(pooled)
@@ -133,8 +141,10 @@ pub fn Farm.replay(self, pooled: Set<Id>) -> Replay {
     units.sum(unit => harvested(unit.fields, year)) == harvested(fields_of(outline), year)
       and units.sum(unit => area_of(unit.fields, year)) == area_of(fields_of(outline), year)
       and units.sum(unit => lost(unit.fields, year)) == lost(fields_of(outline), year)
+      and units.sum(unit => withheld(unit.fields, @deductible, year))
+        == withheld(fields_of(outline), @deductible, year)
   } by {
-    units_add_up(units, year)
+    units_add_up(units, @deductible, year)
   }
 
   years = @harvest_years()
@@ -142,7 +152,7 @@ pub fn Farm.replay(self, pooled: Set<Id>) -> Replay {
   // A year that's replayed has a yield, and so has some acres.
   prove every year in years { area_of(fields_of(outline), year) > 0 }
 
-  Replay(units, years)
+  Replay(units, @deductible, years)
 }
 
 pub proof fn no_land_is_insured_twice(farm: Farm, key: Text, year: Year) {
@@ -164,7 +174,7 @@ pub proof fn only_the_insured_count(farm: Farm, pooled: Set<Id>, season: Season)
   claim if farm.replay(pooled) returns replay and replay.seasons.has(season) {
     season.area == insured_sum(fields, year, field => field.acres.units)
       and season.harvest == insured_sum(fields, year, field => field.harvest_value(year))
-      and season.payout + season.canceled
+      and season.payout + season.canceled + season.deducted
         == insured_sum(fields, year, field => max(0, -field.margin(year)))
       and season.premium <= insured_sum(fields, year, field => field.full_premium())
   }

@@ -38,6 +38,12 @@ test "a farm reads back from its file" {
   expect Farm.from_json(small_farm().to_json()) == small_farm()
 }
 
+test "a file keeps its deductible, and is refused if that isn't whole dollars up to a million" {
+  farm = Farm { ..small_farm(), deductible: 1_000_000 }
+  expect Farm.from_json(farm.to_json()) == farm
+  expect Farm.from_json(farm.to_json().replace("1000000", each("-1", "12.5", "1000001"))) is none
+}
+
 test "a file is refused if a field is in it twice, or its numbers or years are wrong" {
   twice = branch_of(0, "Farm", 0, [:field(plain_field(1, [])), :field(plain_field(1, []))])
   expect Farm.from_json(Farm { outline: twice }.to_json()) is none

@@ -19,6 +19,10 @@ pub type Yield = Tenths where 0 <= it <= 100_000, "must be from 0 to 100,000"
 pub type Price = Decimal(3) where 0 <= it <= 5_000, "must be from 0 to 5,000"
 pub type Rate = Decimal(2) where 0 <= it <= 10_000, "must be from 0 to 10,000"
 
+// It comes off each field's claim. If a unit had just one, merging two units would spare the farm a
+// deductible, and so could raise a payout.
+pub type Deductible = Int where 0 <= it <= 1_000_000, "must be whole dollars from 0 to 1,000,000"
+
 pub fn read_yield(text: Str) -> Yield? { Yield.of(try Tenths.read(text)) }
 
 // What a field's record has for one year. A dash means that it wasn't grown.
@@ -128,6 +132,15 @@ pub fn Field.margin(self, year: Year) -> Dollars {
   }
 
   @harvest_value(year) - @guarantee_in(year)
+}
+
+// The part of a year's loss that the deductible leaves with the farmer.
+pub fn Field.deducted(self, deductible: Deductible, year: Year) -> Dollars {
+  // The field claims whatever it lost beyond the deductible, and nothing for a loss that's no
+  // larger.
+  claim max(0, -@margin(year)) - result == max(0, -@margin(year) - deductible)
+
+  min(deductible, max(0, -@margin(year)))
 }
 
 // The yearly premium with no discount, to the nearest dollar.

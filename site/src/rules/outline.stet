@@ -1,7 +1,7 @@
 // The outline: fields nested in branches. A branch that's marked as pooled is one insured unit.
 import json { Json }
-import ./field { Field, Id, Name, Year }
-import ./unit { Percent, Unit, charged, gained, harvested, lost, owed, saving, undiscounted }
+import ./field { Deductible, Field, Id, Name, Year }
+import ./unit { Percent, Unit, charged, claimed, gained, harvested, owed, saving, undiscounted }
 
 part proofs/outline
 
@@ -113,11 +113,11 @@ pub spec fn makes_unit(node: Node, pooled: Set<Id>, unit: Unit) -> Bool {
 }
 
 // What the units under a node owe together in a year.
-pub spec fn owed_under(node: Node, pooled: Set<Id>, year: Year) -> Int {
+pub spec fn owed_under(node: Node, pooled: Set<Id>, deductible: Deductible, year: Year) -> Int {
   match node {
     :branch(branch) if not pooled.has(branch.id) =>
-      branch.children.sum(child => owed_under(child, pooled, year))
-    else => owed(fields_of(node), year)
+      branch.children.sum(child => owed_under(child, pooled, deductible, year))
+    else => owed(fields_of(node), deductible, year)
   }
 }
 
@@ -131,11 +131,17 @@ pub spec fn charged_under(node: Node, pooled: Set<Id>, year: Year) -> Int {
 }
 
 // What the units under a node are paid over the years, less what they're charged.
-pub spec fn gained_under(node: Node, pooled: Set<Id>, years: [Year]) -> Int {
+pub spec fn gained_under(
+  node: Node,
+  pooled: Set<Id>,
+  deductible: Deductible,
+  years: [Year],
+) -> Int {
   match node {
-    :field(field) => gained([field], 0, years)
-    :branch(branch) if pooled.has(branch.id) => gained(fields_of(node), branch.discount, years)
-    :branch(branch) => branch.children.sum(child => gained_under(child, pooled, years))
+    :field(field) => gained([field], 0, deductible, years)
+    :branch(branch) if pooled.has(branch.id) =>
+      gained(fields_of(node), branch.discount, deductible, years)
+    :branch(branch) => branch.children.sum(child => gained_under(child, pooled, deductible, years))
   }
 }
 
@@ -147,9 +153,9 @@ pub spec fn saves_premium(node: Node, id: Id, years: [Year]) -> Bool {
 }
 
 // What the fields under a node leave the farm in a year: their crop and payouts, less premiums.
-pub spec fn income_under(node: Node, pooled: Set<Id>, year: Year) -> Int {
+pub spec fn income_under(node: Node, pooled: Set<Id>, deductible: Deductible, year: Year) -> Int {
   harvested(fields_of(node), year)
-    + owed_under(node, pooled, year)
+    + owed_under(node, pooled, deductible, year)
     - charged_under(node, pooled, year)
 }
 
@@ -165,13 +171,18 @@ pub fn Node.units(self, pooled: Set<Id>) -> List<Unit> {
       == charged_under(self, pooled, year)
   }
 
-  claim every year: Year {
-    result.sum(unit => owed(unit.fields, year)) == owed_under(self, pooled, year)
+  claim every deductible: Deductible {
+    every year: Year {
+      result.sum(unit => owed(unit.fields, deductible, year))
+        == owed_under(self, pooled, deductible, year)
+    }
   }
 
-  claim every years: List<Year> {
-    result.sum(unit => gained(unit.fields, unit.discount, years))
-      == gained_under(self, pooled, years)
+  claim every deductible: Deductible {
+    every years: List<Year> {
+      result.sum(unit => gained(unit.fields, unit.discount, deductible, years))
+        == gained_under(self, pooled, deductible, years)
+    }
   }
 
   if self is :branch(branch) and not pooled.has(branch.id) {
@@ -182,14 +193,18 @@ pub fn Node.units(self, pooled: Set<Id>) -> List<Unit> {
           == branch.children[..at].sum(done => charged_under(done, pooled, year))
       }
 
-      invariant every year: Year {
-        units.sum(unit => owed(unit.fields, year))
-          == branch.children[..at].sum(done => owed_under(done, pooled, year))
+      invariant every deductible: Deductible {
+        every year: Year {
+          units.sum(unit => owed(unit.fields, deductible, year))
+            == branch.children[..at].sum(done => owed_under(done, pooled, deductible, year))
+        }
       }
 
-      invariant every years: List<Year> {
-        units.sum(unit => gained(unit.fields, unit.discount, years))
-          == branch.children[..at].sum(done => gained_under(done, pooled, years))
+      invariant every deductible: Deductible {
+        every years: List<Year> {
+          units.sum(unit => gained(unit.fields, unit.discount, deductible, years))
+            == branch.children[..at].sum(done => gained_under(done, pooled, deductible, years))
+        }
       }
 
       units.append(child.units(pooled))
@@ -202,18 +217,19 @@ pub fn Node.units(self, pooled: Set<Id>) -> List<Unit> {
   if unit.fields.is_empty() { [] } else { [unit] }
 }
 
-// With nothing marked, every loss is paid.
-pub proof fn alone_every_loss_is_paid(node: Node, year: Year) {
-  claim owed_under(node, Set(), year) == lost(fields_of(node), year)
+// With nothing marked, every claim is paid.
+pub proof fn alone_every_claim_is_paid(node: Node, deductible: Deductible, year: Year) {
+  claim owed_under(node, Set(), deductible, year) == claimed(fields_of(node), deductible, year)
 
   if node is :branch(branch) {
     prove every child in branch.children {
-      owed_under(child, Set(), year) == lost(fields_of(child), year)
+      owed_under(child, Set(), deductible, year) == claimed(fields_of(child), deductible, year)
     } by {
-      alone_every_loss_is_paid(child, year)
+      alone_every_claim_is_paid(child, deductible, year)
     }
 
     sum_by_nodes(branch.children, field => max(0, -field.margin(year)))
+    sum_by_nodes(branch.children, field => field.deducted(deductible, year))
   }
 }
 
@@ -243,32 +259,43 @@ pub proof fn alone_costs_most(node: Node, pooled: Set<Id>, year: Year) {
 
 // Merging units never increases any year's payout. Here `more` pools every branch that `fewer`
 // does, and perhaps others.
-pub proof fn pooling_never_pays_more(node: Node, fewer: Set<Id>, more: Set<Id>, year: Year) {
+pub proof fn pooling_never_pays_more(
+  node: Node,
+  fewer: Set<Id>,
+  more: Set<Id>,
+  deductible: Deductible,
+  year: Year,
+) {
   require every id in fewer { more.has(id) }
-  claim owed_under(node, more, year) <= owed_under(node, fewer, year)
+  claim owed_under(node, more, deductible, year) <= owed_under(node, fewer, deductible, year)
 
   if node is :branch(branch) {
-    one_unit_pays_least(node, fewer, year)
+    one_unit_pays_least(node, fewer, deductible, year)
     prove every child in branch.children {
-      owed_under(child, more, year) <= owed_under(child, fewer, year)
+      owed_under(child, more, deductible, year) <= owed_under(child, fewer, deductible, year)
     } by {
-      pooling_never_pays_more(child, fewer, more, year)
+      pooling_never_pays_more(child, fewer, more, deductible, year)
     }
   }
 }
 
 // As one unit, a node is never further ahead of its fields alone than by what its discount saves.
-pub proof fn pooling_gains_only_its_saving(node: Node, discount: Percent, years: [Year]) {
-  claim gained(fields_of(node), discount, years)
-    <= gained_under(node, Set(), years) + saving(fields_of(node), discount, years)
+pub proof fn pooling_gains_only_its_saving(
+  node: Node,
+  discount: Percent,
+  deductible: Deductible,
+  years: [Year],
+) {
+  claim gained(fields_of(node), discount, deductible, years)
+    <= gained_under(node, Set(), deductible, years) + saving(fields_of(node), discount, years)
 
   // It holds in each year by itself, and the gains are sums over the years.
-  gained_year_by_year(node, Set(), years)
+  gained_year_by_year(node, Set(), deductible, years)
   if years.size > 0 {
     (earlier, last) = (years[..years.size - 1], years[years.size - 1])
-    pooling_gains_only_its_saving(node, discount, earlier)
-    gained_year_by_year(node, Set(), earlier)
-    one_unit_pays_least(node, Set(), last)
+    pooling_gains_only_its_saving(node, discount, deductible, earlier)
+    gained_year_by_year(node, Set(), deductible, earlier)
+    one_unit_pays_least(node, Set(), deductible, last)
     alone_costs_most(node, Set(), last)
   }
 }

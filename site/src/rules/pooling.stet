@@ -2,17 +2,18 @@
 import ./farm { Farm, is_replay_of, replayed_years }
 import ./field { Dollars, Year }
 import ./outline {
-  alone_costs_most, alone_every_loss_is_paid, charged_under, fields_of, gained_under, owed_under,
+  alone_costs_most, alone_every_claim_is_paid, charged_under, fields_of, gained_under, owed_under,
 }
 import ./replay { Replay, billed, paid, returned }
-import ./unit { lost }
+import ./unit { claimed }
 
 // `saved` is in premiums and `canceled` is in claims. `lead` is negative if pooling did worse.
 pub data Pooling { marked: Replay, alone: Replay, saved: Dollars, canceled: Dollars, lead: Dollars }
 
 pub fn Pooling.new(farm: Farm) -> Pooling {
   claim is_replay_of(farm, farm.pooled, result.marked) and is_replay_of(farm, Set(), result.alone)
-  claim returned(result.marked) == gained_under(farm.insured(), farm.pooled, replayed_years(farm))
+  claim returned(result.marked)
+    == gained_under(farm.insured(), farm.pooled, farm.deductible, replayed_years(farm))
 
   // What's canceled is just what pooling gave up, in each year and over them all.
   claim every at, season in result.marked.seasons {
@@ -37,9 +38,10 @@ pub fn Pooling.new(farm: Farm) -> Pooling {
   }
 
   prove every year: Year {
-    owed_under(outline, Set(), year) == lost(fields_of(outline), year)
+    owed_under(outline, Set(), farm.deductible, year)
+      == claimed(fields_of(outline), farm.deductible, year)
   } by {
-    alone_every_loss_is_paid(outline, year)
+    alone_every_claim_is_paid(outline, farm.deductible, year)
   }
 
   (saved, canceled) = (alone.premiums() - marked.premiums(), marked.canceled())

@@ -2,7 +2,7 @@ import ./field { Id }
 import ./helpers { small_outline }
 
 fn replay_of(pooled: [Id]) -> Replay {
-  Replay(small_outline().units(Set.of(pooled)), [2020, 2021, 2022])
+  Replay(small_outline().units(Set.of(pooled)), 0, [2020, 2021, 2022])
 }
 
 test "fields that stand alone are paid for every loss" {
@@ -27,5 +27,5 @@ test "the worst year is the one with the least income after insurance" {
 }
 
 test "with no years there's no worst one" {
-  expect Replay(small_outline().units(Set()), []).worst() is none
+  expect Replay(small_outline().units(Set()), 0, []).worst() is none
 }

@@ -4,7 +4,7 @@
 // here. The search starts from a ceiling, which is the income if every branch could choose again
 // each year. Each real choice lowers that, and a path is dropped once it can't beat the best so
 // far.
-import ./field { Area, Dollars, Id, Year }
+import ./field { Area, Deductible, Dollars, Id, Year }
 import ./outline { Node, charged_under, fields_of, income_under, owed_under }
 import ./per_acre { PerAcre, are_farmed, is_at_most, poorest }
 import ./replay { replay_year }
@@ -44,7 +44,12 @@ type Search {
 }
   claim if can_rank(self) and @best_score is some(best) { best.worst.area > 0 }
 
-pub fn safest(node: Node, years: [Year], max_steps: Int = usual_max_steps) -> Safest {
+pub fn safest(
+  node: Node,
+  deductible: Deductible,
+  years: [Year],
+  max_steps: Int = usual_max_steps,
+) -> Safest {
   // If the search finished, then every marking has a year that's as bad as this, or worse.
   spec has_acres = every year in years { area_of(fields_of(node), year) > 0 }
   claim if has_acres and not years.is_empty() { result.worst.area > 0 }
@@ -52,7 +57,7 @@ pub fn safest(node: Node, years: [Year], max_steps: Int = usual_max_steps) -> Sa
     every pooled: Set<Id> {
       any year in years {
         is_at_most(
-          income_under(node, pooled, year),
+          income_under(node, pooled, deductible, year),
           area_of(fields_of(node), year),
           result.worst.income,
           result.worst.area,
@@ -61,7 +66,7 @@ pub fn safest(node: Node, years: [Year], max_steps: Int = usual_max_steps) -> Sa
     }
   }
 
-  (ceiling, forks) = survey(node, years)
+  (ceiling, forks) = survey(node, deductible, years)
   fields = node.fields()
   areas = years.map(year => fields.sum(field => field.area_in(year)))
   var search = Search { areas, forks, steps_left: max_steps }
@@ -72,7 +77,7 @@ pub fn safest(node: Node, years: [Year], max_steps: Int = usual_max_steps) -> Sa
 }
 
 // Returns the most income that a node could have in each year, and the forks at and under it.
-fn survey(node: Node, years: [Year]) -> (List<Dollars>, List<Fork>) {
+fn survey(node: Node, deductible: Deductible, years: [Year]) -> (List<Dollars>, List<Fork>) {
   claim result.0.size == years.size and are_whole(result.1, years.size)
 
   // The search goes a call deeper for each fork, and only the branches with fields are limited.
@@ -82,18 +87,19 @@ fn survey(node: Node, years: [Year]) -> (List<Dollars>, List<Fork>) {
 
   claim every marks: Set<Id> {
     every at, year in years {
-      result.0[at] - lowered(result.1, marks, at) == income_under(node, marks, year)
+      result.0[at] - lowered(result.1, marks, at) == income_under(node, marks, deductible, year)
     }
   }
 
-  pooled = incomes_as_unit(node, years)
+  pooled = incomes_as_unit(node, deductible, years)
   :branch(branch) = node else return (pooled, [])
 
   var apart = List.filled(years.size, 0), inner = List<Fork>()
   for count, child in branch.children {
     invariant every marks: Set<Id> {
       every at, year in years {
-        apart[at] - lowered(inner, marks, at) == income_apart(branch.children[..count], marks, year)
+        apart[at] - lowered(inner, marks, at)
+          == income_apart(branch.children[..count], marks, deductible, year)
       }
     }
 
@@ -101,7 +107,7 @@ fn survey(node: Node, years: [Year]) -> (List<Dollars>, List<Fork>) {
       inner.is_empty() and every income in apart { income == 0 }
     }
 
-    (incomes, forks) = survey(child, years)
+    (incomes, forks) = survey(child, deductible, years)
     proof forks_join(inner, forks, years.size)
     apart = List.filled_by(years.size, at => apart[at] + incomes[at])
     inner.append(forks)
@@ -122,17 +128,17 @@ fn survey(node: Node, years: [Year]) -> (List<Dollars>, List<Fork>) {
   (ceiling, [fork] + inner)
 }
 
-fn incomes_as_unit(node: Node, years: [Year]) -> List<Dollars> {
+fn incomes_as_unit(node: Node, deductible: Deductible, years: [Year]) -> List<Dollars> {
   claim result.size == years.size
   claim every at, year in years {
     result[at]
       == harvested(fields_of(node), year)
-        + owed(fields_of(node), year)
+        + owed(fields_of(node), deductible, year)
         - charged(fields_of(node), node.discount(), year)
   }
 
   whole = [node.as_unit()]
-  years.map(year => replay_year(whole, year).income())
+  years.map(year => replay_year(whole, deductible, year).income())
 }
 
 fn Search.explore(edit self, at: Int, ceiling: [Dollars]) {

@@ -1,7 +1,7 @@
 // One year as a cross-section of land. The ground is the guarantee, a surplus is a hill and a loss
 // is a hole. A field's width is its acres and its height is dollars an acre, so its area is
 // dollars.
-import ./field { Dollars, Field, Id, Year }
+import ./field { Deductible, Dollars, Field, Id, Year }
 import ./unit { Settlement, Unit }
 
 // The highest hill and the deepest hole, in dollars an acre. All years share one scale.
@@ -29,8 +29,8 @@ pub fn Scale.new(fields: [Field], years: [Year]) -> Scale {
 
 // A unit's claim isn't assigned to its fields, so all its hills give the same share of themselves,
 // and all its holes are filled by the same share.
-pub fn Paddock.new(unit: Unit, year: Year, scale: Scale) -> Paddock {
-  settlement = unit.settle(year)
+pub fn Paddock.new(unit: Unit, deductible: Deductible, year: Year, scale: Scale) -> Paddock {
+  settlement = unit.settle(deductible, year)
   plots = unit.fields.map(field => {
     margin = field.margin(year)
     (room, total) = if margin < 0 {

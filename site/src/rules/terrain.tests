@@ -8,14 +8,15 @@ test "area is dollars, so the canceled parts of the hills and the holes are the 
   scale = Scale(fields, [2020, 2021])
   expect scale == Scale { highest: 100.0, deepest: 200.0 }
 
-  paddock = Paddock(Unit { id: 9, name: "Pair", discount: 0, fields }, 2020, scale)
+  paddock = Paddock(Unit { id: 9, name: "Pair", discount: 0, fields }, 0, 2020, scale)
   expect paddock.plots.map(plot => (plot.margin, plot.reach, plot.canceled))
     == [(-20_000, 0.5, 0.25), (5000, 0.5, 1.0)]
 }
 
 test "a farm that always met its guarantee is flat" {
   fields = [plain_field(1, [40])]
-  paddock = Paddock(Unit { id: 1, name: "One", discount: 0, fields }, 2020, Scale(fields, [2020]))
+  paddock =
+    Paddock(Unit { id: 1, name: "One", discount: 0, fields }, 0, 2020, Scale(fields, [2020]))
   expect paddock.plots.map(plot => (plot.reach, plot.canceled)) == [(0.0, 0.0)]
 }
 

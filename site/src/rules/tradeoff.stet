@@ -1,7 +1,7 @@
 // What pooling one branch saves and gives up, against insuring each of its fields alone.
-import ./field { Dollars, Field, Id, Year }
+import ./field { Deductible, Dollars, Field, Id, Year }
 import ./outline { Node, fields_of, saves_premium }
-import ./unit { Percent, Unit, gained, lost, owed, saving, taken_off, undiscounted }
+import ./unit { Percent, Unit, claimed, gained, owed, saving, taken_off, undiscounted }
 
 // `break_even` is the discount that would just have paid for the canceled claims. It's none if even
 // 100% off wouldn't have.
@@ -16,8 +16,9 @@ pub data Tradeoff {
 pub fn Tradeoff.gain(self) -> Dollars { @saved - @canceled }
 
 // Whether a tradeoff has the right figures for these fields as one unit.
-spec fn weighs(tradeoff: Tradeoff, fields: [Field], years: [Year]) -> Bool {
-  tradeoff.canceled == years.sum(year => lost(fields, year) - owed(fields, year))
+spec fn weighs(tradeoff: Tradeoff, fields: [Field], deductible: Deductible, years: [Year]) -> Bool {
+  tradeoff.canceled
+      == years.sum(year => claimed(fields, deductible, year) - owed(fields, deductible, year))
     and tradeoff.saved == saving(fields, tradeoff.discount, years)
     // The branch is never behind at the discount that it needs or more, and always is at less.
     and every offered: Percent {
@@ -26,17 +27,22 @@ spec fn weighs(tradeoff: Tradeoff, fields: [Field], years: [Year]) -> Bool {
     }
 }
 
-spec fn weighs_a_branch(tradeoff: Tradeoff, node: Node, years: [Year]) -> Bool {
+spec fn weighs_a_branch(
+  tradeoff: Tradeoff,
+  node: Node,
+  deductible: Deductible,
+  years: [Year],
+) -> Bool {
   :branch(branch) = node else return false
   tradeoff.id == branch.id
       and tradeoff.discount == branch.discount
-      and weighs(tradeoff, fields_of(node), years)
-    or any child in branch.children { weighs_a_branch(tradeoff, child, years) }
+      and weighs(tradeoff, fields_of(node), deductible, years)
+    or any child in branch.children { weighs_a_branch(tradeoff, child, deductible, years) }
 }
 
 // Returns one for each branch that has fields, in outline order.
-pub fn tradeoffs(node: Node, years: [Year]) -> List<Tradeoff> {
-  claim every tradeoff in result { weighs_a_branch(tradeoff, node, years) }
+pub fn tradeoffs(node: Node, deductible: Deductible, years: [Year]) -> List<Tradeoff> {
+  claim every tradeoff in result { weighs_a_branch(tradeoff, node, deductible, years) }
   claim every tradeoff in result {
     tradeoff.saved <= 0 or saves_premium(node, tradeoff.id, years)
   }
@@ -45,28 +51,28 @@ pub fn tradeoffs(node: Node, years: [Year]) -> List<Tradeoff> {
   unit = node.as_unit()
   if unit.fields.is_empty() { return [] }
 
-  var found: List<Tradeoff> = [weigh(unit, years)]
-  for child in branch.children { found.append(tradeoffs(child, years)) }
+  var found: List<Tradeoff> = [weigh(unit, deductible, years)]
+  for child in branch.children { found.append(tradeoffs(child, deductible, years)) }
   found
 }
 
 // The branches that would save some premium as units.
-pub fn saving_branches(node: Node, years: [Year]) -> Set<Id> {
+pub fn saving_branches(node: Node, deductible: Deductible, years: [Year]) -> Set<Id> {
   claim every id in result { saves_premium(node, id, years) }
 
-  found = tradeoffs(node, years)
+  found = tradeoffs(node, deductible, years)
   Set.of(found.filter(tradeoff => tradeoff.saved > 0).map(tradeoff => tradeoff.id))
 }
 
-fn weigh(unit: Unit, years: [Year]) -> Tradeoff {
+fn weigh(unit: Unit, deductible: Deductible, years: [Year]) -> Tradeoff {
   claim result.id == unit.id and result.discount == unit.discount
-  claim weighs(result, unit.fields, years)
+  claim weighs(result, unit.fields, deductible, years)
   claim result.gain()
-    == gained(unit.fields, unit.discount, years)
-      - years.sum(year => lost(unit.fields, year) - undiscounted(unit.fields, year))
+    == gained(unit.fields, unit.discount, deductible, years)
+      - years.sum(year => claimed(unit.fields, deductible, year) - undiscounted(unit.fields, year))
 
   var canceled = 0
-  for year in years { canceled += unit.settle(year).canceled }
+  for year in years { canceled += unit.settle(deductible, year).canceled }
 
   premiums = years.map(year => unit.pooled_premium(year))
   prove every offered: Percent {

@@ -1,7 +1,7 @@
 import ./helpers { branch_of, plain_field }
 
 fn tradeoff_of(fields: [Field], discount: Percent, years: [Year]) -> Tradeoff {
-  tradeoffs(branch_of(0, "Farm", discount, fields.map(field => Node.field(field))), years)[0]
+  tradeoffs(branch_of(0, "Farm", discount, fields.map(field => Node.field(field))), 0, years)[0]
 }
 
 // Its premium is $4,002, and 25% of that is $3,001.50 in three years. But at 25% off it's rounded

@@ -1,20 +1,38 @@
 // An insurance unit: fields whose harvests are added together before a claim is paid.
-import ./field { Dollars, Field, Id, Name, Year }
+import ./field { Deductible, Dollars, Field, Id, Name, Year }
 
 pub type Percent = Decimal(1) where 0 <= it <= 100, "must be from 0 to 100"
 
 // A unit has the id and the name of its branch, or of its field if that's insured alone.
 pub data Unit { id: Id, name: Name, discount: Percent, fields: List<Field> }
 
-// One year's reckoning. `canceled` is the part of the losses that surpluses made up for.
-pub data Settlement { losses: Dollars, surpluses: Dollars, canceled: Dollars, payout: Dollars }
-
-// What a policy owes on some fields: the amount by which they fell short, taken together.
-pub spec fn owed(fields: [Field], year: Year) -> Int {
-  max(0, -fields.sum(field => field.margin(year)))
+// One year's reckoning. `deducted` is the part of the losses that the deductible left with the
+// farmer, and `canceled` is the part of the rest that surpluses made up for.
+pub data Settlement {
+  losses: Dollars,
+  surpluses: Dollars,
+  deducted: Dollars,
+  canceled: Dollars,
+  payout: Dollars,
 }
 
-// What the same fields lost, before any surplus is set against it.
+// What a policy owes on some fields: the amount by which they fell short, taken together, beyond
+// what the deductible takes off each one's loss.
+pub spec fn owed(fields: [Field], deductible: Deductible, year: Year) -> Int {
+  max(0, -fields.sum(field => field.margin(year)) - withheld(fields, deductible, year))
+}
+
+// What the deductible takes off some fields' losses.
+pub spec fn withheld(fields: [Field], deductible: Deductible, year: Year) -> Int {
+  fields.sum(field => field.deducted(deductible, year))
+}
+
+// What the fields claim, before any surplus is set against it.
+pub spec fn claimed(fields: [Field], deductible: Deductible, year: Year) -> Int {
+  lost(fields, year) - withheld(fields, deductible, year)
+}
+
+// What the same fields lost in all.
 pub spec fn lost(fields: [Field], year: Year) -> Int {
   fields.sum(field => max(0, -field.margin(year)))
 }
@@ -31,11 +49,12 @@ pub fn standing_in(units: [Unit], year: Year) -> List<Unit> {
     .filter(unit => not unit.fields.is_empty())
 }
 
-pub fn Unit.settle(self, year: Year) -> Settlement {
-  claim result.payout == owed(@fields, year)
+pub fn Unit.settle(self, deductible: Deductible, year: Year) -> Settlement {
+  claim result.payout == owed(@fields, deductible, year)
   claim result.losses == lost(@fields, year)
   claim result.surpluses == @fields.sum(field => max(0, field.margin(year)))
-  claim result.payout + result.canceled == result.losses
+  claim result.deducted == withheld(@fields, deductible, year)
+  claim result.payout + result.canceled + result.deducted == result.losses
 
   // The farmer is never billed for a good year, or paid for more than was lost.
   claim 0 <= result.payout <= result.losses
@@ -43,14 +62,16 @@ pub fn Unit.settle(self, year: Year) -> Settlement {
   // Every canceled dollar is matched by a dollar of surplus in this same unit.
   claim 0 <= result.canceled <= result.surpluses
 
-  var losses = 0, surpluses = 0
+  var losses = 0, surpluses = 0, deducted = 0
   for field in @fields {
     margin = field.margin(year)
     if margin < 0 { losses -= margin } else { surpluses += margin }
+    deducted += field.deducted(deductible, year)
   }
 
-  canceled = min(losses, surpluses)
-  Settlement { losses, surpluses, canceled, payout: losses - canceled }
+  claims = losses - deducted
+  canceled = min(claims, surpluses)
+  Settlement { losses, surpluses, deducted, canceled, payout: claims - canceled }
 }
 
 pub fn Unit.full_premium(self, year: Year) -> Dollars {
@@ -117,14 +138,19 @@ pub spec fn saving(fields: [Field], discount: Percent, years: [Year]) -> Int {
 }
 
 // What a policy on some fields pays over the years, less what it charges.
-pub spec fn gained(fields: [Field], discount: Percent, years: [Year]) -> Int {
-  years.sum(year => owed(fields, year) - charged(fields, discount, year))
+pub spec fn gained(
+  fields: [Field],
+  discount: Percent,
+  deductible: Deductible,
+  years: [Year],
+) -> Int {
+  years.sum(year => owed(fields, deductible, year) - charged(fields, discount, year))
 }
 
-pub fn Unit.net(self, years: [Year]) -> Dollars {
-  claim result == gained(@fields, @discount, years)
+pub fn Unit.net(self, deductible: Deductible, years: [Year]) -> Dollars {
+  claim result == gained(@fields, @discount, deductible, years)
 
-  years.sum(year => @settle(year).payout - @premium(year))
+  years.sum(year => @settle(deductible, year).payout - @premium(year))
 }
 
 pub spec fn harvested(fields: [Field], year: Year) -> Int {
@@ -137,10 +163,15 @@ pub spec fn guaranteed(fields: [Field], year: Year) -> Int {
   fields.sum(field => field.guarantee_in(year))
 }
 
-// What insurance is for: with its payout, a unit has its crop or its guarantee, whichever is more.
-pub proof fn payout_makes_up_the_guarantee(fields: [Field], year: Year) {
-  claim harvested(fields, year) + owed(fields, year)
-    == max(harvested(fields, year), guaranteed(fields, year))
+// What insurance is for: with its payout, a unit has its crop, or its guarantee less its
+// deductibles, whichever is more.
+pub spec fn made_up_to(fields: [Field], deductible: Deductible, year: Year) -> Int {
+  max(harvested(fields, year), guaranteed(fields, year) - withheld(fields, deductible, year))
+}
+
+pub proof fn payout_makes_up_the_guarantee(fields: [Field], deductible: Deductible, year: Year) {
+  claim harvested(fields, year) + owed(fields, deductible, year)
+    == made_up_to(fields, deductible, year)
 
   margins_add_up(fields, year)
 }
@@ -153,24 +184,34 @@ proof fn margins_add_up(fields: [Field], year: Year) {
 }
 
 // Any two units pay no more together than apart, wherever they are in the outline.
-pub proof fn merging_never_pays_more(a: [Field], b: [Field], year: Year) {
-  claim owed(a + b, year) <= owed(a, year) + owed(b, year)
+pub proof fn merging_never_pays_more(a: [Field], b: [Field], deductible: Deductible, year: Year) {
+  claim owed(a + b, deductible, year) <= owed(a, deductible, year) + owed(b, deductible, year)
 }
 
-// A crop, its acres and its losses come to the same, however the fields are divided.
-pub proof fn units_add_up(units: [Unit], year: Year) {
+// A crop, its acres, its losses and their deductibles come to the same, however the fields are
+// divided.
+pub proof fn units_add_up(units: [Unit], deductible: Deductible, year: Year) {
   spec fields = units.flat_map(unit => unit.fields)
   claim units.sum(unit => harvested(unit.fields, year)) == harvested(fields, year)
   claim units.sum(unit => area_of(unit.fields, year)) == area_of(fields, year)
   claim units.sum(unit => lost(unit.fields, year)) == lost(fields, year)
+  claim units.sum(unit => withheld(unit.fields, deductible, year))
+    == withheld(fields, deductible, year)
 
-  if units.size > 0 { units_add_up(units[..units.size - 1], year) }
+  if units.size > 0 { units_add_up(units[..units.size - 1], deductible, year) }
 }
 
 // A unit's figures for a year are just what they'd be without its fields that have a dash.
-pub proof fn dashes_add_nothing(fields: [Field], discount: Percent, year: Year) {
+pub proof fn dashes_add_nothing(
+  fields: [Field],
+  discount: Percent,
+  deductible: Deductible,
+  year: Year,
+) {
   spec grown = fields.filter(field => field.is_grown(year))
-  claim owed(fields, year) == owed(grown, year) and lost(fields, year) == lost(grown, year)
+  claim owed(fields, deductible, year) == owed(grown, deductible, year)
+    and lost(fields, year) == lost(grown, year)
+  claim withheld(fields, deductible, year) == withheld(grown, deductible, year)
   claim charged(fields, discount, year) == charged(grown, discount, year)
   claim harvested(fields, year) == harvested(grown, year)
     and area_of(fields, year) == area_of(grown, year)

@@ -96,7 +96,8 @@ fn break_even_note(id: Id) -> Text {
     return "The discount needs two fields. It’s kept until there’s another."
   }
 
-  tradeoff = tradeoffs(node, store.years).first() else return "Drag fields in, or add one."
+  tradeoff = tradeoffs(node, store.deductible, store.years).first()
+    else return "Drag fields in, or add one."
   if store.years.is_empty() { return "" }
   if tradeoff.canceled == 0 { return "As one unit, it cancels no claims." }
   needed = tradeoff.break_even else return "No discount covers what it cancels."

@@ -10,7 +10,7 @@ import ./words { dollars, plain, short_dollars, signed_dollars }
 pub view Landscape(year: Year) {
   live units = standing_in(store.units, year)
   live scale = Scale(store.current.fields(), store.years)
-  live paddocks = @units.map(unit => Paddock(unit, year, @scale))
+  live paddocks = @units.map(unit => Paddock(unit, store.deductible, year, @scale))
   live sky = @scale.highest / (@scale.highest + @scale.deepest)
   live shares = frontages(@units)
   live letters = letters_across(@units, @shares)

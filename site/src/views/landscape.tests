@@ -77,7 +77,7 @@ test "however forty fields are shared among four units, each unit is in view wit
 
   signs = tab.texts(css(".signpost"))
   for at, unit in farm.units() {
-    settlement = unit.settle(2020)
+    settlement = unit.settle(farm.deductible, 2020)
     expect signs[at].starts_with(crops[at])
     expect signs[at].contains("{dollars(settlement.payout)} paid") == (settlement.payout > 0)
     expect signs[at].contains("{dollars(settlement.canceled)} canceled")

@@ -24,7 +24,7 @@ UnitRow is fields.Fields
 pub view YearPanel(year: Year) {
   <section class="panel stack" aria-labelledby="year-title">
     <header>
-      <h2 id="year-title">{headline(replay_year(store.units, year))}</h2>
+      <h2 id="year-title">{headline(replay_year(store.units, store.deductible, year))}</h2>
       <ul class="legend">
         <li class="of-ground">"Guarantee"</li>
         <li class="of-surplus">"Surplus"</li>
@@ -42,7 +42,7 @@ pub view YearPanel(year: Year) {
 
 view UnitTable(year: Year) {
   live rows = standing_in(store.units, year).map(unit => {
-    settlement = unit.settle(year)
+    settlement = unit.settle(store.deductible, year)
     UnitRow {
       id: unit.id,
       title: store.title(unit.id),
