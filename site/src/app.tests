@@ -134,7 +134,7 @@ test "the browser asks before a reload loses a yield that's being typed" {
   expect tab.browser_messages() == ["Leave site?"]
 }
 
-type Entry = yield_cell | field_cell | branch_name | discount | new_field | arrangement
+type Entry = yield_cell | field_cell | branch_name | discount | deductible | new_field | arrangement
 
 // Leaves something typed, which Enter would save.
 fn begin(tab: BrowserTab, entry: Entry) {
@@ -151,6 +151,10 @@ fn begin(tab: BrowserTab, entry: Entry) {
     :branch_name | :discount => {
       tab.click(outline_row("Wheat"))
       tab.type(if entry is :discount { "Discount, %" } else { "Branch name" }, "7")
+    }
+    :deductible => {
+      tab.click(outline_row("Small farm"))
+      tab.type("Deductible, $", "7")
     }
     :new_field => {
       tab.click("Add field")

@@ -3,7 +3,7 @@ import icons { Icon }
 import widgets/toasts
 import ../navigation
 import ../rules/editing
-import ../rules/field { Field, Id, Name }
+import ../rules/field { Deductible, Field, Id, Name }
 import ../rules/outline { Branch }
 import ../rules/tradeoff { tradeoffs }
 import ../rules/unit { Percent }
@@ -36,7 +36,9 @@ view BranchControls(branch: Branch) {
     store.change(farm => editing.set_discount(edit farm, branch.id, discount))
   }
 
-  <div class="fields">
+  fn set_deductible(deductible: Deductible) { store.change(farm => farm.deductible = deductible) }
+
+  <div class="fields" class.of-farm={@is_farm}>
     <label>
       if @is_farm { "Farm name" } else { "Branch name" } <input
         id="branch-name"
@@ -49,6 +51,12 @@ view BranchControls(branch: Branch) {
       "Discount, %"
       <input inputmode="decimal" value={branch.discount} on.change={set_discount(value)}/>
     </label>
+    if @is_farm {
+      <label>
+        "Deductible, $"
+        <input inputmode="numeric" value={store.deductible} on.change={set_deductible(value)}/>
+      </label>
+    }
   </div>
   <div class="row">
     <p class="note">{break_even_note(branch.id)}</p>
@@ -96,8 +104,8 @@ fn break_even_note(id: Id) -> Text {
     return "The discount needs two fields. It’s kept until there’s another."
   }
 
-  tradeoff = tradeoffs(node, store.deductible, store.years).first()
-    else return "Drag fields in, or add one."
+  tradeoff =
+    tradeoffs(node, store.deductible, store.years).first() else return "Drag fields in, or add one."
   if store.years.is_empty() { return "" }
   if tradeoff.canceled == 0 { return "As one unit, it cancels no claims." }
   needed = tradeoff.break_even else return "No discount covers what it cancels."

@@ -3,6 +3,7 @@
 h2 { max-width: 58rem; min-height: 2lh; font-size: 1.4rem; font-weight: 400; line-height: 1.35; text-wrap: pretty }
 .saving { color: var(--primary-text) }
 .canceled { color: var(--canceled-text) }
+.deductible { margin: 0 }
 
 .stats { margin: 0 }
 .stats > :global(div) { gap: 0; padding: 0; border: 0 }

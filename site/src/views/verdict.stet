@@ -15,7 +15,7 @@ pub view Verdict() {
   <section class="verdict" aria-label="Verdict">
     <h2>
       if store.units.all(unit => unit.fields.size == 1) {
-        "Every field stands alone, so every loss is paid. Switch on a branch to see what pooling gives up."
+        "Every field stands alone, so {if store.deductible == 0 { "every loss is paid" } else { "no claim is canceled" }}. Switch on a branch to see what pooling gives up."
       } else {
         "Over {@harvests}, pooling would have saved " <b class="saving">{dollars(@saved)}</b>
         " in premiums and canceled " <b class="canceled">{dollars(@canceled)}</b> " in claims. "
@@ -28,6 +28,12 @@ pub view Verdict() {
         }
       }
     </h2>
+    if store.deductible > 0 {
+      <p class="deductible">
+        "A deductible of " <b>{dollars(store.deductible)}</b>
+        " comes off each field’s claim in each year, whether it’s pooled or alone."
+      </p>
+    }
     <dl class="stats">
       <Figure title="Units" value="{store.units.size}" alone="{store.current.fields().size}"/>
       <Figure

@@ -1,0 +1,158 @@
+// A farm with a deductible, through the whole page.
+import test_tabs { BrowserTab, css, open_tab }
+import ./pages { open_file, outline_row, pick, saved_farm, table_rows, verdict }
+
+with test_tabs
+
+// Its margins, in dollars, are:
+//
+//                     2023   2024    2025    2026
+//     Wheat  North   -8000   -800    4000  -12000
+//            South    3200   1600   -4800       0
+//     Canola East     4500   1500  -15000       0
+const sheet = """
+  Field,Crop,Location,Acres,Guarantee,Price,Premium,2023,2024,2025,2026
+  North,Wheat,Home,100,40,8,20,30,39,45,25
+  South,Wheat,Home,100,40,8,20,44,42,34,40
+  East,Canola,Home,100,30,15,30,33,31,20,30
+  """
+
+fn arrange_by_crop(tab: BrowserTab) {
+  tab.type("Discount for a whole crop, %", "25")
+  tab.click("Arrange fields")
+}
+
+fn open_sheet() -> BrowserTab {
+  tab = open_tab("/")
+  open_file(tab, "Olsen.csv", sheet)
+  arrange_by_crop(tab)
+  tab
+}
+
+fn set_deductible(tab: BrowserTab, text: Str) {
+  tab.click(outline_row("Olsen"))
+  tab.type("Deductible, $", text)
+  tab.press("enter")
+}
+
+fn open_with(deductible: Int) -> BrowserTab {
+  tab = open_sheet()
+  set_deductible(tab, "{deductible}")
+  tab
+}
+
+// What each year's bar says of itself.
+fn bars(tab: BrowserTab) -> List<Text> {
+  [1, 2, 3, 4].map(nth => tab.attribute(css(".year:nth-child({nth})"), "aria-label") else "")
+}
+
+fn payouts(tab: BrowserTab) -> List<Text> { bars(tab).map(bar => bar.words().list()[1]) }
+
+// The units, premiums, payouts and worst year's income.
+fn totals(tab: BrowserTab) -> List<Text> { tab.texts(css(".stats dd:not(.muted)")) }
+
+fn best_return(tab: BrowserTab) -> List<Text> {
+  tab.texts(css(".winner:first-child :is(strong, li)"))
+}
+
+fn expect_figures_with_1000(tab: BrowserTab) {
+  tab.click("Replay")
+  expect payouts(tab) == ["$3,800", "$0", "$14,000", "$11,000"]
+  expect tab.is_visible("Premium, $6,000 a year")
+  expect verdict(tab).contains("saved $4,000 in premiums and canceled $7,000 in claims")
+  expect tab.is_visible("Worst year’s income, 2025") and totals(tab)[3] == "$101,200"
+  tab.click(outline_row("Wheat"))
+  expect tab.is_visible("It breaks even at 43.8% off.")
+
+  tab.click("Compare")
+  expect table_rows(tab, "branch-table")[1] == "Wheat | $4,000 | $7,000 | −$3,000 | 25% | 43.8%"
+  expect best_return(tab) == ["+$7,800", "3 fields alone"]
+}
+
+test "a deductible comes off the payouts, and what's canceled is still what pooling gives up" {
+  tab = open_sheet()
+  expect verdict(tab).contains("saved $4,000 in premiums and canceled $8,000 in claims")
+  set_deductible(tab, "1000")
+  expect tab.texts(css(".verdict .deductible")) == [
+    "A deductible of $1,000 comes off each field’s claim in each year, whether it’s pooled or alone.",
+  ]
+  expect_figures_with_1000(tab)
+}
+
+test "a larger deductible makes pooling the better plan" {
+  tab = open_with(4800)
+  expect payouts(tab) == ["$0", "$0", "$10,200", "$7,200"]
+  expect verdict(tab)
+    .contains("saved $4,000 in premiums and canceled $3,200 in claims. That’s $800 better")
+  tab.click("Compare")
+  expect table_rows(tab, "branch-table")[1] == "Wheat | $4,000 | $3,200 | +$800 | 25% | 20%"
+  expect best_return(tab) == ["−$6,600", "Wheat", "1 field alone"]
+
+  for crop in ["Wheat", "Canola"] { tab.click("Insure {crop} as one unit") }
+  expect totals(tab)[2] == "$20,600"
+  expect verdict(tab).starts_with("Every field stands alone, so no claim is canceled.")
+}
+
+// South and East both have losses in 2025. With one deductible for the unit, it would be paid
+// $11,000, which is more than the $10,200 that they're paid apart.
+test "making the whole farm one unit spares it no deductible" {
+  tab = open_with(4800)
+  tab.click("Insure Olsen as one unit")
+  expect payouts(tab) == ["$0", "$0", "$6,200", "$7,200"]
+}
+
+test "a field that wasn't grown has no part in a claim" {
+  tab = open_with(1000)
+  tab.click("Yields")
+  tab.type("South in 2023", "-")
+  tab.click("Replay")
+  expect payouts(tab)[0] == "$7,000" and tab.is_visible("Premium, $5,000 to $6,000 a year")
+  expect verdict(tab).contains("saved $3,000 in premiums and canceled $3,800 in claims")
+}
+
+test "anything but whole dollars up to a million is refused, and changes nothing" {
+  tab = open_with(1000)
+  before = saved_farm(tab)
+  for text in ["-1", "12.50", "1000001", "abc", ""] {
+    set_deductible(tab, text)
+    tab.press("tab")
+    expect saved_farm(tab) == before and tab.value("Deductible, $") == "1000"
+  }
+}
+
+test "the deductible survives Arrange and a saved file, and can be undone" {
+  tab = open_with(1000)
+  tab.click("Arrange")
+  arrange_by_crop(tab)
+  pick(tab, "Save the farm to a file")
+  pick(tab, "Open the example")
+  tab.click("Replace")
+  open_file(tab, "Olsen.json", tab.downloads()[0].body)
+  expect_figures_with_1000(tab)
+
+  set_deductible(tab, "1000000")
+  expect totals(tab)[1..3] == ["$24,000", "$0"] and verdict(tab).contains("canceled $0 in claims")
+  tab.click("Undo")
+  expect tab.value("Deductible, $") == "1000"
+  expect_figures_with_1000(tab)
+}
+
+test "a new farm, the examples and a sheet don't take the last farm's deductible" {
+  tab = open_with(1000)
+  next = each(
+    "Start a new farm",
+    "Open the example",
+    "Open the rotating example",
+    "Export fields and yields as CSV",
+  )
+  pick(tab, next)
+  if next.ends_with("CSV") { open_file(tab, "Olsen.csv", tab.downloads()[0].body) }
+  tab.click("Replace")
+  expect saved_farm(tab).deductible == 0 and tab.count(css(".deductible")) == 0
+}
+
+test "only the farm's own row has a deductible" {
+  tab = open_with(1000)
+  tab.click(outline_row("Wheat"))
+  expect tab.is_visible("Discount, %") and not tab.is_visible("Deductible, $")
+}
