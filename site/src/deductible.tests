@@ -79,6 +79,42 @@ test "a deductible comes off the payouts, and what's canceled is still what pool
   expect_figures_with_1000(tab)
 }
 
+// Shows a year, and returns its heading and its first unit's row.
+fn show(tab: BrowserTab, year: Int) -> List<Text> {
+  tab.click(css(".year .label", text: "{year}"))
+  tab.texts(css("#year-title")) + table_rows(tab, "unit-table")[..1]
+}
+
+test "a unit's losses are in three parts, and no heading gives them all to the wrong one" {
+  tab = open_with(1000)
+  expect tab.texts(css(".unit-table th"))
+    == ["Unit", "Losses", "Surpluses", "Canceled", "Deductible", "Payout", "Premium"]
+  expect [2023, 2024, 2025, 2026].flat_map(year => show(tab, year)) == [
+    "2023: good land canceled $3,200 of $8,000 in losses",
+    "Wheat | $8,000 | $3,200 | $3,200 | $1,000 | $3,800 | $3,000",
+    "2024: all $800 of losses was within the deductible",
+    "Wheat | $800 | $1,600 | $0 | $800 | $0 | $3,000",
+    "2025: good land canceled $3,800 of $19,800 in losses",
+    "Wheat | $4,800 | $4,000 | $3,800 | $1,000 | $0 | $3,000",
+    "2026: $11,000 of $12,000 in losses was paid, after the deductible",
+    "Wheat | $12,000 | $0 | $0 | $1,000 | $11,000 | $3,000",
+  ]
+
+  // Nothing is paid, but that isn't all the surplus's doing.
+  set_deductible(tab, "4800")
+  expect show(tab, 2023)[0] == "2023: good land canceled $3,200 of $8,000 in losses"
+}
+
+test "the Deductible column goes with the deductible, even while the units are sorted by it" {
+  tab = open_with(1000)
+  tab.click("Deductible")
+  set_deductible(tab, "0")
+  expect tab.texts(css(".unit-table th"))
+    == ["Unit", "Losses", "Surpluses", "Canceled", "Payout", "Premium"]
+  expect show(tab, 2026)
+    == ["2026: all $12,000 of losses was paid", "Wheat | $12,000 | $0 | $0 | $12,000 | $3,000"]
+}
+
 test "a larger deductible makes pooling the better plan" {
   tab = open_with(4800)
   expect payouts(tab) == ["$0", "$0", "$10,200", "$7,200"]
@@ -99,6 +135,7 @@ test "making the whole farm one unit spares it no deductible" {
   tab = open_with(4800)
   tab.click("Insure Olsen as one unit")
   expect payouts(tab) == ["$0", "$0", "$6,200", "$7,200"]
+  expect show(tab, 2025)[1] == "Olsen | $19,800 | $4,000 | $4,000 | $9,600 | $6,200 | $7,000"
 }
 
 test "a field that wasn't grown has no part in a claim" {

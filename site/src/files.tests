@@ -23,7 +23,7 @@ test "a saved farm opens again as it was" {
 
 const example_before_land: Str = embed "example_before_land.json"
 
-test "a farm that was saved before there were Lands and dashes is as it was" {
+test "a farm that was saved before there were Lands, dashes and deductibles is as it was" {
   tab = open_small_farm()
   if each("file", "browser") == "file" {
     tab.click("Open")
@@ -36,6 +36,7 @@ test "a farm that was saved before there were Lands and dashes is as it was" {
 
   expect saved_farm(tab) == example_farm()
   expect verdict(tab).contains("saved $201,888 in premiums and canceled $343,604")
+  expect saved_farm(tab).deductible == 0 and not tab.screen().lower_ascii().contains("deductible")
   tab.click("Compare")
   expect tab.texts(css(".winner strong")) == ["+$66,976", "$873,380"]
 }

@@ -15,6 +15,7 @@ data UnitRow {
   losses: Dollars,
   surpluses: Dollars,
   canceled: Dollars,
+  deducted: Dollars,
   payout: Dollars,
   premium: Dollars,
 }
@@ -49,6 +50,7 @@ view UnitTable(year: Year) {
       losses: settlement.losses,
       surpluses: settlement.surpluses,
       canceled: settlement.canceled,
+      deducted: settlement.deducted,
       payout: settlement.payout,
       premium: unit.premium(year),
     }
@@ -59,9 +61,10 @@ view UnitTable(year: Year) {
     data_table.column("losses", "Losses"),
     data_table.column("surpluses", "Surpluses"),
     data_table.column("canceled", "Canceled"),
+    data_table.column("deducted", "Deductible"),
     data_table.column("payout", "Payout"),
     data_table.column("premium", "Premium"),
-  ]
+  ].filter(column => column.field != "deducted" or store.deductible > 0)
   live table = data_table.table(@rows, row => "{row.id}", @columns, is_paged: false)
 
   <data_table.Table table={@table} label="Units in {year}" class="unit-table">
@@ -71,6 +74,7 @@ view UnitTable(year: Year) {
         "losses" => "{dollars(row.losses)}"
         "surpluses" => "{dollars(row.surpluses)}"
         "canceled" => "{dollars(row.canceled)}"
+        "deducted" => "{dollars(row.deducted)}"
         "payout" => "{dollars(row.payout)}"
         else => "{dollars(row.premium)}"
       }
@@ -81,7 +85,18 @@ view UnitTable(year: Year) {
 fn headline(season: Season) -> Text {
   (year, losses) = (season.year, dollars(season.losses()))
   if season.losses() == 0 { return "{year}: no field fell below its guarantee" }
-  if season.canceled == 0 { return "{year}: all {losses} of losses was paid" }
-  if season.payout == 0 { return "{year}: good land canceled all {losses} of losses" }
+  if season.payout == season.losses() { return "{year}: all {losses} of losses was paid" }
+  if season.canceled == season.losses() {
+    return "{year}: good land canceled all {losses} of losses"
+  }
+
+  if season.deducted == season.losses() {
+    return "{year}: all {losses} of losses was within the deductible"
+  }
+
+  if season.canceled == 0 {
+    return "{year}: {dollars(season.payout)} of {losses} in losses was paid, after the deductible"
+  }
+
   "{year}: good land canceled {dollars(season.canceled)} of {losses} in losses"
 }
