@@ -15,6 +15,9 @@
   --loss-text: light-dark(#a63d20, #f09073);
   --hatching: repeating-linear-gradient(
     135deg, var(--canceled) 0 5px, color-mix(in srgb, var(--canceled) 55%, var(--card)) 5px 8px);
+  --deducted: light-dark(#b5482a, #d9765a);
+  --stipple: radial-gradient(color-mix(in srgb, var(--deducted) 40%, var(--card)) 1px, transparent 1.5px)
+    0 0 / 5px 5px var(--deducted);
 }
 
 html, body { background: var(--paper) }
@@ -72,6 +75,7 @@ h2 { font-family: var(--font-heading); font-size: 1.2rem }
 .legend li::before { content: ""; width: 0.875rem; height: 0.875rem; border-radius: 3px; background: var(--swatch) }
 .legend .of-paid { --swatch: var(--paid) }
 .legend .of-canceled { --swatch: var(--hatching) }
+.legend .of-deducted { --swatch: var(--stipple) }
 .legend .of-surplus { --swatch: var(--surplus) }
 .legend .of-ground::before { height: 2px; background: var(--foreground) }
 .legend .of-premium::before { height: 0; border-top: 2px dashed var(--foreground); border-radius: 0 }

@@ -70,6 +70,24 @@ test "each plan's payouts are shown for every year" {
   expect tab.count(css(third_paid)) == 2
 }
 
+test "a deductible has its own share of each year's losses" {
+  tab = open_farm(Farm { ..small_farm(), deductible: 2000 })
+  tab.click("Compare")
+  expect table_rows(tab, "payout-table")[..3] == [
+    "Every field alone | $8k | $12k | $10k",
+    "By crop | $4k | $12k | $5k",
+    "Whole farm | $0 | $12k | $2k",
+  ]
+
+  cell = `[aria-rowindex="4"] [data-tip="$2,000 paid, $8,000 canceled, $2,000 deductible"]`
+  expect tab.attribute(css("{cell} .deducted"), "style") == "width: 16.7%;"
+  expect tab.is_visible("Share within the deductible")
+
+  // What was canceled shows between the other two.
+  (bar, part) = (tab.bounding_box(css("{cell} .shares")), tab.bounding_box(css("{cell} .deducted")))
+  expect (bar.x + bar.width - part.x - part.width).abs() < 0.5
+}
+
 test "each branch shows what it saves, what it cancels and the discount that it needs" {
   tab = open_small_farm()
   tab.click("Compare")

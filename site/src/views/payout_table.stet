@@ -2,9 +2,10 @@
 import fields
 import extra/data_table
 import ../rules/comparison { Plan }
+import ../rules/field { Dollars }
 import ../rules/replay { Season }
 import ../store
-import ./words { dollars, short_dollars }
+import ./words { loss_parts, short_dollars }
 
 data PayoutRow { position: Int, title: Text }
 PayoutRow is fields.Fields
@@ -24,6 +25,7 @@ pub view PayoutTable(plans: List<Plan>) {
       <ul class="legend">
         <li class="of-paid">"Share of losses paid"</li>
         <li class="of-canceled">"Share canceled"</li>
+        if store.deductible > 0 { <li class="of-deducted">"Share within the deductible"</li> }
       </ul>
     </header>
     <data_table.Table
@@ -51,12 +53,19 @@ view Payout(season: Season) {
     <span
       class="payout"
       tabindex="0"
-      data-tip="{dollars(season.payout)} paid, {dollars(season.canceled)} canceled"
+      data-tip={loss_parts(season)}
     >
       {short_dollars(season.payout)}
       <span class="shares" aria-hidden="true">
-        <span style.width="{(F64(season.payout) * 100.0 / F64(season.losses())).round_to(1)}%"></span>
+        <span style.width="{share(season.payout, season)}%"></span>
+        if season.deducted > 0 {
+          <span class="deducted" style.width="{share(season.deducted, season)}%"></span>
+        }
       </span>
     </span>
   }
+}
+
+fn share(part: Dollars, season: Season) -> F64 {
+  (F64(part) * 100.0 / F64(season.losses())).round_to(1)
 }

@@ -1,5 +1,6 @@
 // How numbers are written on the page.
 import ../rules/field { Dollars, Price, Tenths }
+import ../rules/replay { Season }
 
 pub fn dollars(amount: Dollars) -> Text {
   if amount < 0 { "−${(-amount).with_commas()}" } else { "${amount.with_commas()}" }
@@ -21,6 +22,12 @@ pub fn short_dollars(amount: Dollars) -> Text {
   if amount < 9950 { return "${plain(Tenths.units((amount + 50) / 100))}k" }
   if amount < 999_500 { return "${(amount + 500) / 1000}k" }
   "${plain(Tenths.units((amount + 50_000) / 100_000))}M"
+}
+
+// What became of a year's losses.
+pub fn loss_parts(season: Season) -> Text {
+  parts = "{dollars(season.payout)} paid, {dollars(season.canceled)} canceled"
+  if season.deducted == 0 { parts } else { "{parts}, {dollars(season.deducted)} deductible" }
 }
 
 // Shows a tenth of a cent only if the price has one.

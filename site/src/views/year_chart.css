@@ -28,9 +28,10 @@
 }
 
 .bar > * { flex: none }
-.paid, .canceled { width: 56%; transition: height 0.4s }
+.paid, .canceled, .deducted { width: 56%; transition: height 0.4s }
 .paid { background: var(--paid) }
 .canceled { background: var(--hatching) }
+.deducted { background: var(--stipple) }
 
 .premium {
   position: absolute;

@@ -1,10 +1,10 @@
-// A bar for each year's losses, split into what was paid and what was canceled.
+// A bar for each year's losses, split into what was paid, what was canceled and any deductible.
 import icons { Icon }
 import ../playhead
 import ../rules/field { Dollars }
 import ../rules/replay { Season }
 import ../store
-import ./words { dollars, short_dollars }
+import ./words { dollars, loss_parts, short_dollars }
 
 // An amount's line of text, with a little to spare, and the premium's line, as percentages of the
 // chart's height.
@@ -23,6 +23,7 @@ pub view YearChart() {
       <ul class="legend">
         <li class="of-paid">"Paid"</li>
         <li class="of-canceled">"Canceled by a surplus"</li>
+        if store.deductible > 0 { <li class="of-deducted">"Deductible"</li> }
         <li class="of-premium">"Premium, {premium_range(@seasons)} a year"</li>
       </ul>
       if playhead.play.running {
@@ -42,7 +43,7 @@ pub view YearChart() {
 }
 
 view YearBar(season: Season, top: Dollars) {
-  live summary = "{season.year}: {dollars(season.payout)} paid, {dollars(season.canceled)} canceled"
+  live summary = "{season.year}: {loss_parts(season)}"
 
   <button
     class="year plain"
@@ -53,6 +54,9 @@ view YearBar(season: Season, top: Dollars) {
     <span class="bar">
       <span class="paid" style.height="{percent(season.payout, top)}%"></span>
       <span class="canceled" style.height="{percent(season.canceled, top)}%"></span>
+      if store.deductible > 0 {
+        <span class="deducted" style.height="{percent(season.deducted, top)}%"></span>
+      }
       if season.losses() > 0 {
         <small style.bottom="{amount_height(season, top)}%">{short_dollars(season.losses())}</small>
       }

@@ -2,7 +2,7 @@ import test_tabs { BrowserTab, css, open_tab, wait }
 import ../pages { open_farm, open_small_farm, table_rows }
 import ../rules/farm { Farm }
 import ../rules/field { Field, Rate, Yield }
-import ../rules/helpers { branch_of, farm_with_blanks, plain_field }
+import ../rules/helpers { branch_of, farm_with_blanks, plain_field, small_farm }
 
 with test_tabs
 
@@ -21,6 +21,17 @@ test "each year's bar is drawn from its payout and what was canceled" {
   expect styles(tab, "canceled") == ["height: 25%;", "height: 0%;", "height: 25%;"]
   expect styles(tab, "premium") == ["bottom: 31%;", "bottom: 31%;", "bottom: 31%;"]
   expect tab.is_visible("Premium, $6,200 a year")
+}
+
+test "a deductible takes its part of each bar, which stays as tall" {
+  tab = open_farm(Farm { ..small_farm(), deductible: 2000 })
+  expect tab.texts(css(".year small")) == ["$11k", "$20k", "$12k"]
+  expect styles(tab, "paid") == ["height: 20%;", "height: 60%;", "height: 25%;"]
+  expect styles(tab, "canceled") == ["height: 20%;", "height: 0%;", "height: 25%;"]
+  expect styles(tab, "deducted") == ["height: 15%;", "height: 40%;", "height: 10%;"]
+  expect tab.is_visible("2020: $4,000 paid, $4,000 canceled, $3,000 deductible")
+  expect tab.is_visible(css("[aria-labelledby=years-title] .of-deducted"))
+  expect_amounts_clear(tab)
 }
 
 test "the costliest year shows first, and stays as the units change" {
@@ -58,7 +69,7 @@ test "each year has its own premium, in the chart and in the table of units" {
 }
 
 fn expect_amounts_clear(tab: BrowserTab) {
-  marks = tab.bounding_boxes(css(".year :is(.premium, .paid, .canceled)"))
+  marks = tab.bounding_boxes(css(".year :is(.premium, .paid, .canceled, .deducted)"))
   chart = tab.bounding_box(css(".years"))
   for amount in tab.bounding_boxes(css(".year small")) {
     expect amount.y >= chart.y and not marks.any(mark => mark.overlaps(amount))
