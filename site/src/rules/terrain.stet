@@ -8,8 +8,16 @@ import ./unit { Settlement, Unit }
 pub data Scale { highest: F64, deepest: F64 }
 
 // `reach` is the plot's share of the room above or below the ground, and `canceled` is the share of
-// the plot that went into canceling, whether as a surplus or as a loss.
-pub data Plot { key id: Id, field: Field, margin: Dollars, reach: F64, canceled: F64 }
+// the plot that went into canceling, whether as a surplus or as a loss. `deducted` is the share of
+// a loss that the deductible left with the farmer.
+pub data Plot {
+  key id: Id,
+  field: Field,
+  margin: Dollars,
+  reach: F64,
+  canceled: F64,
+  deducted: F64,
+}
 
 // The land between two fences, which is one unit.
 pub data Paddock { key id: Id, settlement: Settlement, plots: List<Plot> }
@@ -27,20 +35,28 @@ pub fn Scale.new(fields: [Field], years: [Year]) -> Scale {
   scale
 }
 
-// A unit's claim isn't assigned to its fields, so all its hills give the same share of themselves,
-// and all its holes are filled by the same share.
+// Each hole has its own deductible. But a unit's payout isn't assigned to its fields, so all its
+// hills give the same share of themselves, and fill the same share of what's left of each hole.
 pub fn Paddock.new(unit: Unit, deductible: Deductible, year: Year, scale: Scale) -> Paddock {
   settlement = unit.settle(deductible, year)
   plots = unit.fields.map(field => {
     margin = field.margin(year)
     (room, total) = if margin < 0 {
-      (scale.deepest, settlement.losses)
+      (scale.deepest, settlement.losses - settlement.deducted)
     } else {
       (scale.highest, settlement.surpluses)
     }
 
-    canceled = if total == 0 { 0.0 } else { F64(settlement.canceled) / F64(total) }
-    Plot { id: field.id, field, margin, reach: F64(margin.abs()) / acres(field) / room, canceled }
+    deducted = share(field.deducted(deductible, year), margin.abs())
+    canceled = (1.0 - deducted) * share(settlement.canceled, total)
+    Plot {
+      id: field.id,
+      field,
+      margin,
+      reach: F64(margin.abs()) / acres(field) / room,
+      canceled,
+      deducted,
+    }
   })
 
   Paddock { id: unit.id, settlement, plots }
@@ -58,6 +74,10 @@ pub fn frontages(units: [Unit]) -> List<Frontage> {
     land: F64(lands[at]) / F64(lands.sum()),
     sign: F64(signs[at]) / F64(signs.sum()),
   })
+}
+
+fn share(part: Dollars, whole: Dollars) -> F64 {
+  if whole == 0 { 0.0 } else { F64(part) / F64(whole) }
 }
 
 fn acres(field: Field) -> F64 { F64(field.acres.units) / 10.0 }

@@ -13,6 +13,16 @@ test "area is dollars, so the canceled parts of the hills and the holes are the 
     == [(-20_000, 0.5, 0.25), (5000, 0.5, 1.0)]
 }
 
+test "each hole has its own deductible, and the hills fill just what's left" {
+  fields = [plain_field(1, [32]), plain_field(2, [36]), plain_field(3, [39]), plain_field(4, [44])]
+  unit = Unit { id: 9, name: "Four", discount: 0, fields }
+
+  // They claim $6,000, $2,000 and nothing, and the hill cancels half of each claim.
+  expect Paddock(unit, 2000, 2020, Scale(fields, [2020])).plots
+      .map(plot => (plot.deducted, plot.canceled))
+    == [(0.25, 0.375), (0.5, 0.25), (1.0, 0.0), (0.0, 1.0)]
+}
+
 test "a farm that always met its guarantee is flat" {
   fields = [plain_field(1, [40])]
   paddock =

@@ -58,8 +58,9 @@
 }
 
 .earth { position: relative; display: flex; flex: none; flex-direction: column; margin-inline: 2% }
-.earth, .canceled { transition: height 0.6s ease-in-out }
+.earth, .canceled, .deducted { transition: height 0.6s ease-in-out }
 .canceled { border-radius: inherit; background: var(--hatching) }
+.deducted { margin-bottom: auto; background: var(--stipple) }
 
 .above .earth { border-radius: 4px 4px 0 0; background: var(--surplus) }
 .below .earth { justify-content: end; border-radius: 0 0 4px 4px; background: var(--paid) }
@@ -88,6 +89,7 @@
 .signpost b.is-alone { font-weight: 400 }
 .is-paid { color: var(--paid); font-weight: 600 }
 .is-canceled { color: var(--canceled-text); font-weight: 600 }
+.is-deducted { color: var(--loss-text); font-weight: 600 }
 
 @container (max-width: 9rem) {
   .signpost > * { font-size: 0.72rem }
@@ -104,5 +106,5 @@
 }
 
 @media (prefers-reduced-motion: reduce) {
-  .earth, .canceled { transition: none }
+  .earth, .canceled, .deducted { transition: none }
 }

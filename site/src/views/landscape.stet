@@ -1,7 +1,7 @@
 // Draws the year that's on show as hills and holes, with a fence between units.
 import browser
 import icons { Icon }
-import ../rules/field { Year }
+import ../rules/field { Deductible, Year }
 import ../rules/terrain { Frontage, Paddock, Plot, Scale, frontages }
 import ../rules/unit { Unit, standing_in }
 import ../store
@@ -13,7 +13,7 @@ pub view Landscape(year: Year) {
   live paddocks = @units.map(unit => Paddock(unit, store.deductible, year, @scale))
   live sky = @scale.highest / (@scale.highest + @scale.deepest)
   live shares = frontages(@units)
-  live letters = letters_across(@units, @shares)
+  live letters = letters_across(@units, @shares, store.deductible > 0)
 
   var frame_width = 0, land_width = 0
 
@@ -53,11 +53,18 @@ pub view Landscape(year: Year) {
 
 // How wide the landscape has to be for every signpost to hold its amounts. No unit can lose more
 // than its guarantee, so going by that keeps the land still as the years play.
-fn letters_across(units: [Unit], shares: [Frontage]) -> F64 {
+fn letters_across(units: [Unit], shares: [Frontage], has_deductible: Bool) -> F64 {
   var across = 0.0
   for at, unit in units {
     most = dollars(unit.fields.sum(field => field.guaranteed_value()))
-    word = if unit.fields.size > 1 { "canceled" } else { "No loss" }
+    word = if has_deductible {
+      "deductible"
+    } else if unit.fields.size > 1 {
+      "canceled"
+    } else {
+      "No loss"
+    }
+
     across = max(across, F64(max(most.size, word.size) + 1) / shares[at].sign)
   }
 
@@ -79,7 +86,7 @@ view FenceLines(shares: List<Frontage>) {
 }
 
 view PlotOfLand(plot: Plot, year: Year) {
-  live story = describe(plot, year)
+  live story = describe(plot, store.deductible, year)
 
   // Both halves are always drawn, so that a hill can sink into a hole as the years play.
   <div
@@ -101,6 +108,9 @@ view Earth(plot: Plot, is_shown: Bool) {
     class="earth"
     style.height="{if is_shown { (plot.reach * 100.0).round_to(1) } else { 0.0 }}%"
   >
+    if store.deductible > 0 {
+      <div class="deducted" style.height="{(plot.deducted * 100.0).round_to(1)}%"></div>
+    }
     <div class="canceled" style.height="{(plot.canceled * 100.0).round_to(1)}%"></div>
     if is_shown {
       <span class="label">
@@ -122,14 +132,23 @@ view Signpost(paddock: Paddock, share: F64) {
     if @settlement.canceled > 0 {
       <span class="is-canceled">"{dollars(@settlement.canceled)} canceled"</span>
     }
+    if @settlement.deducted > 0 {
+      <span class="is-deducted">"{dollars(@settlement.deducted)} deductible"</span>
+    }
   </div>
 }
 
-fn describe(plot: Plot, year: Year) -> Text {
+fn describe(plot: Plot, deductible: Deductible, year: Year) -> Text {
   field = plot.field
   harvested = field.yields.get(year)
     else return "{field.title()} has no yield for {year}, so it counts as meeting its guarantee."
 
+  deducted = field.deducted(deductible, year)
   "{field.title()} yielded {plain(harvested)} against a guarantee of {plain(field.guarantee)}: "
     + "{signed_dollars(plot.margin)} on {plain(field.acres)} acres."
+    + if deducted > 0 {
+      " The deductible leaves {dollars(deducted)} of that with the farmer."
+    } else {
+      ""
+    }
 }

@@ -69,7 +69,8 @@ fn expect_nothing_cut_off(tab: BrowserTab) {
 
 test "however forty fields are shared among four units, each unit is in view with its figures" {
   set_time_limit(120s)
-  farm = prairie_farm(each([10, 10, 10, 10], [1, 2, 3, 34], [36, 2, 1, 1]))
+  counts: List<Int> = each([10, 10, 10, 10], [1, 2, 3, 34], [36, 2, 1, 1])
+  farm = Farm { ..prairie_farm(counts), deductible: each(0, 2500) }
   tab = open_farm(farm)
   tab.resize(1366, 768)
   expect has_every_unit_in_view(tab) and not tab.is_visible(css(".more"))
@@ -82,6 +83,8 @@ test "however forty fields are shared among four units, each unit is in view wit
     expect signs[at].contains("{dollars(settlement.payout)} paid") == (settlement.payout > 0)
     expect signs[at].contains("{dollars(settlement.canceled)} canceled")
       == (settlement.canceled > 0)
+    expect signs[at].contains("{dollars(settlement.deducted)} deductible")
+      == (settlement.deducted > 0)
   }
 }
 

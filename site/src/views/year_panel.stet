@@ -31,11 +31,16 @@ pub view YearPanel(year: Year) {
         <li class="of-surplus">"Surplus"</li>
         <li class="of-canceled">"Canceled out"</li>
         <li class="of-paid">"Loss paid"</li>
+        if store.deductible > 0 { <li class="of-deducted">"Deductible"</li> }
       </ul>
     </header>
     <Landscape year={year}/>
     <p class="note">
-      "The ground is each field’s guarantee. Hills fill holes, but never across a fence, and insurance pays for what’s left. Width is acres, and area is dollars. Point at a field for its name and figures."
+      "The ground is each field’s guarantee. "
+      if store.deductible > 0 {
+        "The top of each hole is its deductible, which nothing fills. "
+      }
+      "Hills fill holes, but never across a fence, and insurance pays for what’s left. Width is acres, and area is dollars. Point at a field for its name and figures."
     </p>
     <UnitTable year={year}/>
   </section>

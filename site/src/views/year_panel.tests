@@ -3,6 +3,7 @@ import ../pages { open_farm, open_small_farm, table_rows }
 import ../rules/farm { Farm }
 import ../rules/field { Field }
 import ../rules/helpers { branch_of, plain_field }
+import ../rules/outline { Node }
 
 with test_tabs
 
@@ -53,6 +54,31 @@ test "areas on the screen are in proportion to dollars" {
     == "Field 1 yielded 30 against a guarantee of 40: −$30,000 on 300 acres."
   expect tab.attribute(css(".plot:nth-child(3)"), "aria-label")
     == "Field 3 has no yield for 2020, so it counts as meeting its guarantee."
+}
+
+test "the top of each hole is its deductible, in proportion to dollars" {
+  wide = Field { ..plain_field(1, [30]), acres: 300 }
+  fields = [Node.field(wide), :field(plain_field(2, [55])), :field(plain_field(3, [35]))]
+  outline = branch_of(0, "Farm", 0, fields)
+  tab = open_farm(Farm { outline, pooled: Set.of([0]), years: [2020], deductible: 7500 })
+  expect tab.texts(css(".signpost > *"))
+    == ["Farm", "$7,500 paid", "$15,000 canceled", "$12,500 deductible"]
+  expect tab.is_visible(css("[aria-labelledby=year-title] .of-deducted"))
+
+  // The $15,000 hill all goes into the $30,000 hole, since the $5,000 one claims nothing.
+  hill = area(tab, ".plot:nth-child(2) .above .earth")
+  for (nth, part, amount) in [
+    (1, "deducted", 7500), (1, "canceled", 15_000), (3, "deducted", 5000), (3, "canceled", 0),
+  ] {
+    expect (
+      area(tab, ".plot:nth-child({nth}) .below .{part}") / hill - F64(amount) / 15_000.0
+    ).abs() < 0.02
+  }
+
+  expect tab.bounding_box(css(".plot:first-child .below .deducted")).y
+    == tab.bounding_box(css(".plot:first-child .below .earth")).y
+  expect tab.attribute(css(".plot:first-child"), "aria-label")
+    == "Field 1 yielded 30 against a guarantee of 40: −$30,000 on 300 acres. The deductible leaves $7,500 of that with the farmer."
 }
 
 test "a good year has no loss to show" {
