@@ -8,11 +8,11 @@ import ./land {
   use_of,
 }
 import ./outline {
-  Branch, Node, alone_costs_most, charged_under, fields_of, gained_under, owed_under,
-  repeats_nothing, times_in,
+  Branch, Node, alone_costs_most, charged_under, deductible_never_raises_payout, fields_of,
+  gained_under, owed_under, repeats_nothing, times_in,
 }
 import ./replay { Replay, Season, has_acres, is_as_bad, left_with, returned }
-import ./unit { Unit, area_of, harvested, lost, units_add_up, withheld }
+import ./unit { Unit, area_of, harvested, lost, owed, units_add_up, withheld }
 
 // These limits keep every sum in range, and the page quick.
 pub const max_fields = 200
@@ -223,6 +223,52 @@ pub proof fn plain_farms_are_as_before(farm: Farm, pooled: Set<Id>) {
 
   prove every year: Year {
     area_of(fields, year) == fields.sum(field => field.acres.units)
+  }
+}
+
+// Raising the deductible never raises a year's payout, and never changes its premium or its losses.
+pub proof fn raising_the_deductible(farm: Farm, pooled: Set<Id>, raised: Deductible) {
+  require farm.deductible <= raised
+  claim if farm.replay(pooled) returns before
+      and Farm { ..farm, deductible: raised }.replay(pooled) returns after {
+    after.seasons.size == before.seasons.size and every at, now in after.seasons {
+      was = before.seasons[at]
+      now.year == was.year
+        and now.payout <= was.payout
+        and now.premium == was.premium
+        and now.payout + now.canceled + now.deducted == was.payout + was.canceled + was.deducted
+    }
+  }
+
+  if farm.insured() returns outline {
+    prove every year: Year {
+      owed_under(outline, pooled, raised, year)
+        <= owed_under(outline, pooled, farm.deductible, year)
+    } by {
+      deductible_never_raises_payout(outline, pooled, farm.deductible, raised, year)
+    }
+  }
+}
+
+// With a deductible of 0, each unit is paid all that it fell short by, and every other dollar of
+// loss is canceled.
+pub proof fn no_deductible_is_as_before(farm: Farm, pooled: Set<Id>) {
+  require farm.deductible == 0
+  claim if farm.replay(pooled) returns replay and farm.insured().units(pooled) returns units {
+    every season in replay.seasons {
+      season.deducted == 0
+        and season.payout
+          == units.sum(unit => max(0, -unit.fields.sum(field => field.margin(season.year))))
+    }
+  }
+
+  if farm.insured().units(pooled) returns units {
+    prove every year: Year {
+      units.sum(unit => owed(unit.fields, 0, year))
+        == units.sum(unit => max(0, -unit.fields.sum(field => field.margin(year))))
+    } by {
+      prove every unit in units { withheld(unit.fields, 0, year) == 0 }
+    }
   }
 }
 

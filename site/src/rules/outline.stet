@@ -1,7 +1,10 @@
 // The outline: fields nested in branches. A branch that's marked as pooled is one insured unit.
 import json { Json }
 import ./field { Deductible, Field, Id, Name, Year }
-import ./unit { Percent, Unit, charged, claimed, gained, harvested, owed, saving, undiscounted }
+import ./unit {
+  Percent, Unit, charged, claimed, gained, harvested, larger_deductible_owes_no_more, owed, saving,
+  undiscounted,
+}
 
 part proofs/outline
 
@@ -275,6 +278,27 @@ pub proof fn pooling_never_pays_more(
       owed_under(child, more, deductible, year) <= owed_under(child, fewer, deductible, year)
     } by {
       pooling_never_pays_more(child, fewer, more, deductible, year)
+    }
+  }
+}
+
+// However a node is marked, a larger deductible never has its units owe more.
+pub proof fn deductible_never_raises_payout(
+  node: Node,
+  pooled: Set<Id>,
+  less: Deductible,
+  more: Deductible,
+  year: Year,
+) {
+  require less <= more
+  claim owed_under(node, pooled, more, year) <= owed_under(node, pooled, less, year)
+
+  larger_deductible_owes_no_more(fields_of(node), less, more, year)
+  if node is :branch(branch) {
+    prove every child in branch.children {
+      owed_under(child, pooled, more, year) <= owed_under(child, pooled, less, year)
+    } by {
+      deductible_never_raises_payout(child, pooled, less, more, year)
     }
   }
 }

@@ -59,6 +59,17 @@ pub fn Unit.settle(self, deductible: Deductible, year: Year) -> Settlement {
   // The farmer is never billed for a good year, or paid for more than was lost.
   claim 0 <= result.payout <= result.losses
 
+  // The deductible is borne only by fields that had a loss, and at most once by each.
+  claim 0 <= result.deducted <= deductible * @fields.count(field => field.margin(year) < 0)
+
+  // A unit that fell short by no more than the deductible is paid nothing.
+  claim if -@fields.sum(field => field.margin(year)) <= deductible { result.payout == 0 }
+
+  // With no deductible, it's paid the whole amount by which its fields together fell short.
+  claim if deductible == 0 {
+    result.deducted == 0 and result.payout == max(0, -@fields.sum(field => field.margin(year)))
+  }
+
   // Every canceled dollar is matched by a dollar of surplus in this same unit.
   claim 0 <= result.canceled <= result.surpluses
 
@@ -186,6 +197,16 @@ proof fn margins_add_up(fields: [Field], year: Year) {
 // Any two units pay no more together than apart, wherever they are in the outline.
 pub proof fn merging_never_pays_more(a: [Field], b: [Field], deductible: Deductible, year: Year) {
   claim owed(a + b, deductible, year) <= owed(a, deductible, year) + owed(b, deductible, year)
+}
+
+pub proof fn larger_deductible_owes_no_more(
+  fields: [Field],
+  less: Deductible,
+  more: Deductible,
+  year: Year,
+) {
+  require less <= more
+  claim owed(fields, more, year) <= owed(fields, less, year)
 }
 
 // A crop, its acres, its losses and their deductibles come to the same, however the fields are

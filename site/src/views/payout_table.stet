@@ -50,11 +50,7 @@ view Payout(season: Season) {
   if season.losses() == 0 {
     <span class="muted" tabindex="0" data-tip="No field had a loss.">"–"</span>
   } else {
-    <span
-      class="payout"
-      tabindex="0"
-      data-tip={loss_parts(season)}
-    >
+    <span class="payout" tabindex="0" data-tip={loss_parts(season)}>
       {short_dollars(season.payout)}
       <span class="shares" aria-hidden="true">
         <span style.width="{share(season.payout, season)}%"></span>
