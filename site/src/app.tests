@@ -2,6 +2,7 @@ import test_tabs { BrowserTab, css, open_tab }
 import ./pages {
   open_farm, open_small_farm, outline_row, saved_farm, spread_of_widths, units_in_outline, verdict,
 }
+import ./rules/example { example_farm }
 import ./rules/farm { Farm }
 import ./rules/helpers {
   branch_of, largest_farm, largest_rotating_farm, plain_field, rotating_farm, small_farm,
@@ -71,7 +72,7 @@ test "another tab's change shows here, and can't be undone from here" {
 }
 
 test "no tab is wider than a phone" {
-  tab = open_tab("/")
+  tab = open_farm(Farm { ..example_farm(), deductible: each(0, 1_000_000) })
   tab.resize(390, 800)
   for name in ["Replay", "Compare", "Fields", "Yields"] {
     tab.click(name)
@@ -183,7 +184,8 @@ test "wherever something is typed, the browser asks before leaving just if it is
 
 test "random clicks and typing never break the page" {
   set_time_limit(240s)
-  open_farm(each(small_farm(), rotating_farm())).run_random_steps(150)
+  open_farm(each(small_farm(), rotating_farm(), Farm { ..small_farm(), deductible: 2000 }))
+    .run_random_steps(150)
 }
 
 test "the largest farm is replayed and compared, with no figure cut off" {
@@ -195,6 +197,20 @@ test "the largest farm is replayed and compared, with no figure cut off" {
   tab.click("Compare")
   expect tab.has_text(css(".winners"), "too large to search in full")
   expect not tab.overflows_horizontally(css(`.plan-table tr[aria-rowindex="2"] td:has(.best)`))
+}
+
+test "the largest farm takes a deductible, which changes no premium" {
+  set_time_limit(120s)
+  tab = open_farm(largest_farm())
+  tab.click(outline_row("Largest farm"))
+  tab.type("Deductible, $", "5000")
+  tab.press("enter")
+  expect verdict(tab).starts_with("Over 50 harvests, pooling would have saved $6,000,000 in")
+  expect tab.count(css(".year .deducted")) == 50
+    and not tab.overflows_horizontally(css(".unit-table td"))
+
+  tab.click("Compare")
+  expect tab.count(css(".shares .deducted")) == 50 * tab.count(css(".payout-table tbody tr"))
 }
 
 test "the largest rotating farm is replayed and compared by the acre" {
