@@ -129,8 +129,8 @@ The page does the rest this way.
 
 ## What's proved
 
-These hold for every outline, yield and discount, in calls that finish. They're about the code in
-site/src/rules. That the page passes it the open farm, and draws its answers, is only tested.
+These hold for every outline, yield, discount and deductible, in calls that finish. They're about the code
+in site/src/rules. That the page passes it the open farm, and draws its answers, is only tested.
 
 **Land**
 
@@ -154,16 +154,28 @@ Which spellings count as the same Land is only tested.
 - In any year, a unit with fewer than two yields costs and pays exactly what its fields would alone.
 - A field's guarantee, harvest and premium are right to the nearest dollar, and its surplus or loss is
   within a dollar of acres × (yield − guarantee) × price.
-- A unit is paid the amount by which its own fields together fell short. Its payout is never negative
-  or more than its losses, and no more is canceled than its own surpluses.
+- A unit is paid the amount by which its own fields together fell short, less what the deductible takes
+  off their losses. Its payout is never negative or more than its losses, and no more is canceled than its
+  own surpluses.
 - Two units never pay more together than apart, and marking more branches never raises a year's payout.
+
+**The deductible**
+
+- A field claims just what it lost beyond the deductible. Only a field with a loss bears the deductible,
+  and at most once a year. A unit that fell short by no more than the deductible is paid nothing.
+- A unit's losses in a year are exactly its payout, what was canceled and its Deductible, and none of the
+  three is negative. The farm's Deductible in a year is the same however it's marked.
+- However the farm is marked, raising the deductible never raises a year's payout, and changes neither
+  its premium nor its losses.
+- With a deductible of 0, nothing is deducted, and each unit is paid all that it fell short by, as before.
 
 **Years and totals**
 
 - The years that are replayed are just those in which at least half of the pieces of land that were farmed
   have a yield, and at least one does. Every other year that has a yield is listed as left out.
 - A year's crop value, payout and premium are the sums of its units'. Its income gives each unit its
-  crop or its guarantee, whichever is more, less its premium. The totals are the sums over the years.
+  crop, or its guarantee less its Deductible if that's more, and then takes off its premium. The totals are
+  the sums over the years.
 - Every year that's replayed has some insured acres. The worst has exactly the least income per acre, and
   is the earliest of any that tie. Its dollars an acre are right to the nearest cent.
 - What's called canceled is the payout with every field alone less the payout as marked, in each year
@@ -187,8 +199,8 @@ Which spellings count as the same Land is only tested.
   with their figures unchanged. None is lost or repeated. Adding or removing a field changes only that one.
 - Editing a field's details keeps its yields and dashes, and changes no other field. Adding a crop changes no
   field but the one that was selected.
-- Arrange keeps the years and the farm's own name and discount, and marks just the outer branches. It
-  gives each new branch the discount that was asked for.
+- Arrange keeps the years and the farm's own name, discount and deductible, and marks just the outer
+  branches. It gives each new branch the discount that was asked for.
 
 ## What's checked as it runs
 
@@ -217,10 +229,14 @@ after every event.
 - That a year which is left out changes no figure. Which years are replayed is proved.
 - Which branches each level marks, the levels' names, the units that a plan lists, that every branch
   with fields is listed, the count of missing yields and the list of unknown crops.
-- That whole rotating farms, with their best plans, agree with a plain model of the rules. What a refusal
-  of two yields names, where an added crop lands and which Land the selected field gets.
-- That a file reads back as it was written, with its real marks, Lands and dashes, that one saved before
-  there were Lands still opens, and that each column of a sheet is read or named as left out.
+- That whole rotating farms and their best plans agree with a plain model of the rules, with a deductible
+  and without. What a refusal of two yields names, where an added crop lands and which Land the selected
+  field gets.
+- That a file reads back as it was written, with its real marks, Lands, dashes and deductible, that one saved
+  before there were Lands or deductibles still opens, and that each column of a sheet is read or named as
+  left out.
+- That a deductible is refused unless it's whole dollars from 0 to 1,000,000, and that no heading says that a
+  loss was all paid or all canceled when it wasn't.
 - That typing and pasting in the yields do what they would in a spreadsheet, that the browser asks before
   unsaved work is left, and that Tab reaches every tooltip.
 - That forty fields in four units fit a window 1366 wide with no label cut off, that the years have
