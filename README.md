@@ -20,7 +20,7 @@ Taking it once per unit would break rule 4 below. With a $1,000 deductible, two 
 are paid $8,000 apart, and would be paid $9,000 together, so that pooling would cancel −$1,000.
 
 The two differ only when several fields of one unit have a loss in the same year. For a policy that does
-take just one deductible per unit, the page understates that year's payout.
+take just one deductible per unit, the page can understate that year's payout.
 
 ## Using it
 
