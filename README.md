@@ -129,21 +129,21 @@ The page does the rest this way.
 
 ## What's proved
 
-These hold for every outline, yield, discount and deductible, in calls that finish. They're about the code
-in site/src/rules. That the page passes it the open farm, and draws its answers, is only tested.
+These hold for every outline, yield, discount and deductible, whenever the page gives an answer. They're
+about the calculations and edits in site/src/rules. Reading what's typed, pasted or opened is only tested.
+So is giving those rules the right farm and field, and drawing their answers.
 
 **Land**
 
 Which spellings count as the same Land is only tested.
 
 - In each year, the field that's insured on a piece of land is the one with a yield, or else its only
-  blank. The money is worked out from the farm's own outline, with a dash for each other field and nothing
-  else changed.
+  blank. The land's other fields count as not grown that year, and nothing else about the farm changes.
 - No piece of land is insured twice in one year, on a farm that passes the checks below.
 - A year's acres, crop value and losses are the sums over just the fields that are insured, and its premium
-  is no more than theirs. A unit's figures are what they'd be without its other fields.
-- With no Land and no dashes, every field is insured in every year, the half rule counts fields, and years
-  rank by their whole incomes.
+  is no more than theirs. A field that isn't insured changes none of its unit's figures.
+- With no Land and no dashes, every field is insured in every year. A year is then replayed if at least half
+  of the fields have a yield, and the worst year is the one with the least income.
 
 **Units**
 
@@ -173,9 +173,10 @@ Which spellings count as the same Land is only tested.
 
 - The years that are replayed are just those in which at least half of the pieces of land that were farmed
   have a yield, and at least one does. Every other year that has a yield is listed as left out.
-- A year's crop value, payout and premium are the sums of its units'. Its income gives each unit its
-  crop, or its guarantee less its Deductible if that's more, and then takes off its premium. The totals are
-  the sums over the years.
+- A year's crop value, payout and premium are the sums of its units', and the totals are the sums over the
+  years.
+- A unit's income is its crop's value, topped up to its guarantee less its Deductible, minus its premium. A
+  year's income is the sum of its units'.
 - Every year that's replayed has some insured acres. The worst has exactly the least income per acre, and
   is the earliest of any that tie. Its dollars an acre are right to the nearest cent.
 - What's called canceled is the payout with every field alone less the payout as marked, in each year
@@ -184,21 +185,21 @@ Which spellings count as the same Land is only tested.
 
 **Comparing**
 
-- Every plan has the figures of the very marks that it would apply.
-- No marking returns more than the best-return plan, and a farm with that plan's marks has that
-  return. This needs a farm that passes the checks below, such as having nothing in it twice.
+- A plan's premiums, payouts and incomes are just what the farm would have with that plan's marks.
+- No marking returns more than the best-return plan, on a farm that passes the checks below.
 - Whenever the page says that no marking has a better worst year, that's so. The search is proved to
   miss nothing, and that the plan does as well as the search reckoned is checked on every call.
 - Neither best plan marks a branch that saves no premium, even on a tie or when the search runs out of steps.
-- Each branch that's listed has the right savings and canceled claims. It's never behind at the
-  discount that it needs or more, and always is at less.
+- Each branch that's listed has the right savings and canceled claims. At the discount that it needs, or
+  more, it saves at least as much as it cancels. At any smaller discount, it saves less than it cancels.
 
 **Changing the outline**
 
 - Moving, ungrouping, arranging, renaming a branch and setting a discount keep just the same fields,
   with their figures unchanged. None is lost or repeated. Adding or removing a field changes only that one.
-- Editing a field's details keeps its yields and dashes, and changes no other field. Adding a crop changes no
-  field but the one that was selected.
+- Editing a field's details keeps its yields and dashes, and changes no other field.
+- Adding a crop to a field changes no other field. That the field itself keeps its yields and details is
+  only tested.
 - Arrange keeps the years and the farm's own name, discount and deductible, and marks just the outer
   branches. It gives each new branch the discount that was asked for.
 
@@ -213,7 +214,8 @@ Each check is proved to catch what it says here, and no change can be saved with
 - A change is refused if it would lose a field, other than the one that's being removed. Opening
   another farm is the only exception. This check goes by ids, so it wouldn't notice a lost yield.
 - Another farm is opened only in place of one that was found untouched, or of the very one that the
-  person agreed to replace. Which farms count as untouched is only tested.
+  person agreed to replace. Which farms count as untouched is only tested. A saved farm that can't be read
+  isn't protected, since the page shows the untouched example in its place.
 
 Undo and Redo bring back earlier farms without checking them again. The page tests check the open farm
 after every event.
@@ -227,8 +229,9 @@ after every event.
 - That the search for the best worst year finishes on small outlines, where it's compared with trying
   every marking. When it runs out of steps, it offers nothing less safe than a level.
 - That a year which is left out changes no figure. Which years are replayed is proved.
-- Which branches each level marks, the levels' names, the units that a plan lists, that every branch
-  with fields is listed, the count of missing yields and the list of unknown crops.
+- Which branches each level marks, the levels' names, the units that a plan lists and counts, that every
+  branch with fields is listed, the count of missing yields and the list of unknown crops.
+- That a year's landscape and table of units leave out nothing that was insured.
 - That whole rotating farms and their best plans agree with a plain model of the rules, with a deductible
   and without. What a refusal of two yields names, where an added crop lands and which Land the selected
   field gets.
