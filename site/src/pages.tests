@@ -24,6 +24,35 @@ pub fn open_file(tab: BrowserTab, name: Str, bytes: [u8]) {
   tab.type(css("input[type=file]"), name)
 }
 
+pub fn arrange_by_crop(tab: BrowserTab) {
+  tab.type("Discount for a whole crop, %", "25")
+  tab.click("Arrange fields")
+}
+
+// Arranged by crop, it has premiums of $24,000 and payouts of $32,600.
+const olsen_sheet = """
+  Field,Crop,Location,Acres,Guarantee,Price,Premium,2023,2024,2025,2026
+  North,Wheat,Home,100,40,8,20,30,39,45,25
+  South,Wheat,Home,100,40,8,20,44,42,34,40
+  East,Canola,Home,100,30,15,30,33,31,20,30
+  """
+
+pub fn open_olsen(part: Str) -> BrowserTab {
+  tab = open_tab("/")
+  open_file(tab, "Olsen.csv", olsen_sheet)
+  arrange_by_crop(tab)
+  tab.click(part)
+  tab
+}
+
+// Presses the keys one by one, where `type` would clear the cell first.
+pub fn key_in(tab: BrowserTab, text: Str, then: Str? = none) {
+  for letter in text.chars { tab.press("{letter}") }
+  if then is some(key) { tab.press(key) }
+}
+
+pub fn payouts(tab: BrowserTab) -> Text { tab.texts(css(".stats dd"))[4] }
+
 pub fn verdict(tab: BrowserTab) -> Text { tab.texts(css(".verdict h2")).join("") }
 
 pub fn units_in_outline(tab: BrowserTab) -> List<Text> { tab.texts(css(".node.is-unit .name")) }

@@ -1,14 +1,9 @@
 // A farm that rotates its crops and buys land, through the whole page.
 import test_tabs { BrowserTab, css, open_tab }
-import ./pages { open_file, outline_row, pick, saved_farm, table_rows, verdict }
+import ./pages { arrange_by_crop, open_file, outline_row, pick, saved_farm, table_rows, verdict }
 import ./rules/helpers { rotating_farm, rotating_sheet }
 
 with test_tabs
-
-fn arrange_by_crop(tab: BrowserTab) {
-  tab.type("Discount for a whole crop, %", "25")
-  tab.click("Arrange fields")
-}
 
 fn open_rotating() -> BrowserTab {
   tab = open_tab("/")

@@ -1,6 +1,6 @@
 import random
 import test_tabs { BrowserTab, css }
-import ../pages { open_small_farm, saved_farm, table_rows, verdict }
+import ../pages { key_in, open_olsen, open_small_farm, payouts, saved_farm, table_rows, verdict }
 import ../rules/helpers { small_farm }
 
 with test_tabs
@@ -10,8 +10,6 @@ fn open_yields() -> BrowserTab {
   tab.click("Yields")
   tab
 }
-
-fn payouts(tab: BrowserTab) -> Text { tab.texts(css(".stats dd"))[4] }
 
 test "a typed yield is replayed, and Enter goes down to the next field" {
   tab = open_yields()
@@ -111,6 +109,37 @@ test "a block that's pasted into a cell that was just cleared fills that cell to
   tab.paste("Hill in 2020", "31\t2")
   tab.press("tab")
   expect saved_yields(tab)[0] == [31, 2, 45]
+}
+
+test "a click on the cell that Enter moved to, and typing, replace its yield" {
+  tab = open_olsen("Yields")
+  tab.click("North in 2025")
+  key_in(tab, "46", then: "enter")
+  tab.click("South in 2025")
+  key_in(tab, "36", then: "enter")
+  expect tab.value("North in 2025") == "46" and tab.value("South in 2025") == "36"
+  expect payouts(tab) == "$31,800"
+  expect verdict(tab).contains("saved $4,000 in premiums and canceled $7,200 in claims")
+}
+
+test "in the last row, typing replaces a yield that was just refused or entered" {
+  tab = open_olsen("Yields")
+  tab.click("East in 2025")
+  key_in(tab, "22.25", then: "enter")
+  expect tab.has_text(css(".toasts"), "“22.25” isn’t a yield.")
+  key_in(tab, "22.3", then: "enter")
+  expect tab.value("East in 2025") == "22.3" and payouts(tab) == "$29,150"
+  key_in(tab, "25", then: "enter")
+  key_in(tab, "22", then: "enter")
+  expect tab.value("East in 2025") == "22"
+}
+
+test "one pasted cell replaces another" {
+  tab = open_olsen("Yields")
+  tab.click("North in 2025")
+  for cell in ["50", "48"] { tab.paste("North in 2025", cell) }
+  tab.press("tab")
+  expect saved_yields(tab)[0] == [30, 39, 48, 25]
 }
 
 // Each field's yields, with -1 for a blank.
