@@ -1,0 +1,76 @@
+// Yields beside a plain model of a spreadsheet, under any mix of clicks, keys and pastes.
+import random
+import test_tabs { BrowserTab, css }
+import ../pages { open_small_farm, saved_farm }
+import ./words { plain }
+
+with test_tabs
+
+const names: List<Text> = ["Hill", "Flat", "Creek", "Slough"]
+
+type Cells = List<List<Text>>
+
+// `typed` is what has been typed in the current cell, and isn't yet entered.
+data Sheet { cells: Cells, row: Int = 0, column: Int = 0, typed: Text? = none }
+
+fn Sheet.label(self) -> Text { "{names[@row]} in {2020 + @column}" }
+
+fn Sheet.put(edit self, texts: [Text]) {
+  @typed = none
+  if @column + texts.size > 3 { return }
+  if not texts.all(text => text.to_int() is some(amount) and amount <= 100_000) { return }
+  for across, text in texts { @cells[@row][@column + across] = text }
+}
+
+fn Sheet.enter(edit self) {
+  if @typed.take() is some(text) { @put([text]) }
+}
+
+fn saved_cells(tab: BrowserTab) -> Cells {
+  farm = saved_farm(tab)
+  farm.fields().map(field => farm.years.map(year => plain(field.yields[year])))
+}
+
+type Step = digit | letter | enter | down | up | click_here | click_any | paste_cell | paste_block
+
+fn take_step(tab: BrowserTab, edit sheet: Sheet, step: Step, edit rng: random.Rng) {
+  match step {
+    :digit | :letter => {
+      key = if step is :digit { "{1 + rng.below(9)}" } else { "x" }
+      tab.press(key)
+      sheet.typed = "{sheet.typed else ""}{key}"
+    }
+    :enter | :down | :up => {
+      tab.press(step.name)
+      sheet.enter()
+      sheet.row = (sheet.row + if step is :up { -1 } else { 1 }).clamp(0, 3)
+    }
+    :click_here | :click_any => {
+      sheet.enter()
+      if step is :click_any { (sheet.row, sheet.column) = (rng.below(4), rng.below(3)) }
+      tab.click(sheet.label())
+    }
+    :paste_cell | :paste_block => {
+      // Some are refused, and some change nothing.
+      first = ["hail", sheet.cells[sheet.row][sheet.column], "{rng.below(100)}"][rng.below(3)]
+      texts: List<Text> = if step is :paste_cell { [first] } else { [first, "{rng.below(100)}"] }
+      tab.paste(css(":focus"), texts.join("\t"))
+      sheet.put(texts)
+    }
+  }
+}
+
+test "whatever came before, a cell holds just what was last typed or pasted in it" {
+  set_time_limit(240s)
+  tab = open_small_farm()
+  tab.click("Yields")
+  var sheet = Sheet { cells: saved_cells(tab) }, rng = random.new(each(1, 2, 3))
+  tab.click(sheet.label())
+  for _ in 0..100 {
+    step = if rng.below(3) == 0 { Step.digit } else { Step.all[rng.below(Step.all.size)] }
+    take_step(tab, edit sheet, step, edit rng)
+    expect tab.is_focused(sheet.label())
+    expect tab.value(sheet.label()) == (sheet.typed else sheet.cells[sheet.row][sheet.column])
+    expect saved_cells(tab) == sheet.cells
+  }
+}
