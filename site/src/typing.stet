@@ -12,3 +12,12 @@ pub fn end() { @is_under_way = false }
 pub fn select_all() {
   if document.active_element?.as<HTMLInputElement>() is some(input) { input.select() }
 }
+
+// Gives a field the focus and selects its text, even if it had the focus already.
+pub action start_over_in(id: Text) {
+  restart if running
+
+  Window.focus(id)
+  await next_draw()
+  select_all()
+}

@@ -85,27 +85,38 @@ view YieldCell(field: Field, position: Int, year: Year, use: Use?) {
   live is_other_crop = @entry is :blank and use is some(:harvested)
   live is_unknown = @entry is :blank and use is some(:unknown_crop)
 
-  // The input starts over after a block is pasted, or what was typed before would be saved over it.
-  var blocks_pasted = 0
+  // What's been typed and isn't yet entered. While there's none, the cell that has the focus keeps
+  // its text selected, so that the next key replaces it.
+  var typed: Text? = none
 
-  fn enter(block: [List<Text>]) -> ignorable Bool {
+  fn enter(block: [List<Text>]) {
+    drop_typing()
     store.change(farm => harvests.enter_yields(edit farm, field.id, year, block))
   }
 
-  // One value is left to the browser to paste, as in any other field.
+  fn enter_typing() {
+    if @typed is some(text) { enter([[text]]) }
+  }
+
+  fn drop_typing() {
+    @typed = none
+    typing.end()
+  }
+
+  // Where there's no row that far down, the focus stays here.
+  fn go_down(rows: Int) {
+    enter_typing()
+    typing.start_over_in("yield-{position + rows}-{year}")
+  }
+
   fn paste(event: TextEvent) {
-    block = clipboard_text.read(event.text)
-    if block.sum(row => row.size) <= 1 { return }
-    event.prevent_default()
-    if enter(block) {
-      @blocks_pasted += 1
-      Window.focus("yield-{position}-{year}")
-    }
+    if event.text.is_empty() { return }
+    enter(clipboard_text.read(event.text))
+    go_down(0)
   }
 
   // It has no inputmode, since some phones' keypads for numbers have no dash.
   <input
-    key={@blocks_pasted}
     id="yield-{position}-{year}"
     aria-label="{field.title()} in {year}"
     autocomplete="off"
@@ -114,13 +125,16 @@ view YieldCell(field: Field, position: Int, year: Year, use: Use?) {
     class="entry"
     class.other-crop={@is_other_crop}
     class.short={@entry is :harvested(amount) and amount < field.guarantee}
-    value={text_of(@entry)}
+    value={@typed else text_of(@entry)}
     on.focus={typing.select_all()}
-    on.change={enter([[value]])}
-    on.paste={paste(event)}
-    on.keydown.enter={Window.focus("yield-{position + 1}-{year}")}
-    on.keydown.down.prevent={Window.focus("yield-{position + 1}-{year}")}
-    on.keydown.up.prevent={Window.focus("yield-{position - 1}-{year}")}
+    on.input={@typed = value}
+    on.change={enter_typing()}
+    on.blur={enter_typing()}
+    on.paste.prevent={paste(event)}
+    on.mousedown.prevent={go_down(0)}
+    on.keydown.enter={go_down(1)}
+    on.keydown.down.prevent={go_down(1)}
+    on.keydown.up.prevent={go_down(-1)}
   />
 }
 

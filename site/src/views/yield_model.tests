@@ -1,6 +1,6 @@
 // Yields beside a plain model of a spreadsheet, under any mix of clicks, keys and pastes.
 import random
-import test_tabs { BrowserTab, css }
+import test_tabs { BrowserTab, css, wait }
 import ../pages { open_small_farm, saved_farm }
 import ./words { plain }
 
@@ -48,6 +48,7 @@ fn take_step(tab: BrowserTab, edit sheet: Sheet, step: Step, edit rng: random.Rn
     :click_here | :click_any => {
       sheet.enter()
       if step is :click_any { (sheet.row, sheet.column) = (rng.below(4), rng.below(3)) }
+      wait(10s)  // Until then, notices may cover the cell.
       tab.click(sheet.label())
     }
     :paste_cell | :paste_block => {
