@@ -1,6 +1,8 @@
 import random
 import test_tabs { BrowserTab, css }
-import ../pages { key_in, open_olsen, open_small_farm, payouts, saved_farm, table_rows, verdict }
+import ../pages {
+  key_in, open_olsen, open_small_farm, outline_row, payouts, saved_farm, table_rows, verdict,
+}
 import ../rules/helpers { small_farm }
 
 with test_tabs
@@ -140,6 +142,43 @@ test "one pasted cell replaces another" {
   for cell in ["50", "48"] { tab.paste("North in 2025", cell) }
   tab.press("tab")
   expect saved_yields(tab)[0] == [30, 39, 48, 25]
+}
+
+test "Ctrl+Z takes back a paste, or else just the typing that isn't entered" {
+  tab = open_olsen("Yields")
+  tab.click("East in 2026")
+  key_in(tab, "11", then: "enter")
+  tab.click("North in 2023")
+  tab.paste("North in 2023", "1\t2\n3\t4")
+  tab.press("ctrl+z")
+  with_11: List<List<Int>> = [[30, 39, 45, 25], [44, 42, 34, 40], [33, 31, 20, 11]]
+  expect saved_yields(tab) == with_11 and payouts(tab) == "$61,100"
+  tab.press("ctrl+z")
+  expect payouts(tab) == "$32,600"
+  tab.press("ctrl+y")
+  expect payouts(tab) == "$61,100"
+
+  key_in(tab, "7", then: "ctrl+z")
+  tab.press("tab")
+  expect saved_yields(tab) == with_11 and tab.value("North in 2023") == "30"
+}
+
+test "Escape takes back what was typed" {
+  tab = open_olsen("Yields")
+  tab.click("North in 2024")
+  key_in(tab, "12", then: "escape")
+  tab.press("tab")
+  expect saved_yields(tab)[0] == [30, 39, 45, 25]
+}
+
+test "Ctrl+Z in a branch's discount leaves the yields alone" {
+  tab = open_olsen("Yields")
+  tab.click("East in 2026")
+  key_in(tab, "11", then: "enter")
+  tab.click(outline_row("Wheat"))
+  tab.press_in("Discount, %", "ctrl+z")
+  tab.press("tab")
+  expect saved_yields(tab)[2] == [33, 31, 20, 11]
 }
 
 // Each field's yields, with -1 for a blank.
