@@ -182,6 +182,26 @@ test "wherever something is typed, the browser asks before leaving just if it is
   expect tab.browser_messages().size == if ending == "saved" { 0 } else { 1 }
 }
 
+test "the keys for Undo and Redo in one text box change nothing that was entered in another" {
+  set_time_limit(300s)
+  (entry, box) =
+    (each(Entry.yield_cell, :branch_name, :deductible), each("Discount, %", "Year to add"))
+  tab = open_small_farm()
+  tab.click("Yields")
+  tab.click(outline_row("Wheat"))
+  begin(tab, entry)
+  tab.press("enter")
+  entered = saved_farm(tab)
+  tab.focus(box)
+  for key in ["ctrl+z", "ctrl+z", "ctrl+shift+z"] {
+    tab.press(key)
+    expect tab.is_focused(box)
+  }
+
+  tab.click("Replay")
+  expect saved_farm(tab) == entered and entered != small_farm()
+}
+
 test "random clicks and typing never break the page" {
   set_time_limit(240s)
   open_farm(each(small_farm(), rotating_farm(), Farm { ..small_farm(), deductible: 2000 }))

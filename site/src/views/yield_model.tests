@@ -11,7 +11,14 @@ const names: List<Text> = ["Hill", "Flat", "Creek", "Slough"]
 type Cells = List<List<Text>>
 
 // `typed` is what has been typed in the current cell, and isn't yet entered.
-data Sheet { cells: Cells, row: Int = 0, column: Int = 0, typed: Text? = none }
+data Sheet {
+  cells: Cells,
+  row: Int = 0,
+  column: Int = 0,
+  typed: Text? = none,
+  earlier: List<Cells> = [],
+  undone: List<Cells> = [],
+}
 
 fn Sheet.label(self) -> Text { "{names[@row]} in {2020 + @column}" }
 
@@ -19,11 +26,25 @@ fn Sheet.put(edit self, texts: [Text]) {
   @typed = none
   if @column + texts.size > 3 { return }
   if not texts.all(text => text.to_int() is some(amount) and amount <= 100_000) { return }
+
+  before = copy @cells
   for across, text in texts { @cells[@row][@column + across] = text }
+  if @cells != before {
+    @earlier.push(before)
+    @undone.clear()
+  }
 }
 
 fn Sheet.enter(edit self) {
   if @typed.take() is some(text) { @put([text]) }
+}
+
+fn Sheet.undo(edit self) {
+  if @earlier.pop() is some(cells) { @undone.push(replace(edit @cells, cells)) }
+}
+
+fn Sheet.redo(edit self) {
+  if @undone.pop() is some(cells) { @earlier.push(replace(edit @cells, cells)) }
 }
 
 fn saved_cells(tab: BrowserTab) -> Cells {
@@ -31,7 +52,19 @@ fn saved_cells(tab: BrowserTab) -> Cells {
   farm.fields().map(field => farm.years.map(year => plain(field.yields[year])))
 }
 
-type Step = digit | letter | enter | down | up | click_here | click_any | paste_cell | paste_block
+type Step =
+  | digit
+  | letter
+  | enter
+  | down
+  | up
+  | click_here
+  | click_any
+  | paste_cell
+  | paste_block
+  | escape
+  | undo
+  | redo
 
 fn take_step(tab: BrowserTab, edit sheet: Sheet, step: Step, edit rng: random.Rng) {
   match step {
@@ -58,18 +91,32 @@ fn take_step(tab: BrowserTab, edit sheet: Sheet, step: Step, edit rng: random.Rn
       tab.paste(css(":focus"), texts.join("\t"))
       sheet.put(texts)
     }
+    :escape => {
+      tab.press("escape")
+      sheet.typed = none
+    }
+    :undo => {
+      tab.press(["ctrl+z", "meta+z"][rng.below(2)])
+      if sheet.typed.take() is none { sheet.undo() }
+    }
+    :redo => {
+      // To press the Redo button, a person would leave the cell, and so enter its typing.
+      tab.press(["ctrl+y", "ctrl+shift+z"][rng.below(2)])
+      sheet.enter()
+      sheet.redo()
+    }
   }
 }
 
-test "whatever came before, a cell holds just what was last typed or pasted in it" {
+test "whatever came before, a cell holds just what was last entered in it and not taken back" {
   set_time_limit(240s)
   tab = open_small_farm()
   tab.click("Yields")
   var sheet = Sheet { cells: saved_cells(tab) }, rng = random.new(each(1, 2, 3))
   tab.click(sheet.label())
-  for _ in 0..100 {
-    step = if rng.below(3) == 0 { Step.digit } else { Step.all[rng.below(Step.all.size)] }
-    take_step(tab, edit sheet, step, edit rng)
+  steps: List<Step> = Step.all + [Step.digit, :digit, :digit, :digit, :undo, :undo, :redo]
+  for _ in 0..140 {
+    take_step(tab, edit sheet, steps[rng.below(steps.size)], edit rng)
     expect tab.is_focused(sheet.label())
     expect tab.value(sheet.label()) == (sheet.typed else sheet.cells[sheet.row][sheet.column])
     expect saved_cells(tab) == sheet.cells
