@@ -36,7 +36,8 @@ take just one deductible per unit, the page can understate that year's payout.
 - **Fields** and **Yields** take typed numbers, or blocks pasted from a spreadsheet. A block is accepted or
   refused as a whole. In Yields, a blank is gray if its land grew another crop, and has a question mark if
   the crop is unknown. Typing replaces a yield after a click, Enter or a paste, and a paste is entered at
-  once. To change just one digit, press the left or right arrow first.
+  once. To change just one digit, press the left or right arrow first. In a yield's cell, the keys for Undo and
+  Redo do what the buttons do, except that Ctrl+Z or Escape first takes back typing that isn't yet entered.
 - **Open** takes a saved farm, or a CSV file like [the example's](site/src/rules/example.csv). A column
   of yields needs just its year as a heading, and the page names any column that it leaves out. Between
   semicolons, a number such as 1.200 is refused, since it may be in thousands. A saved farm's marks for

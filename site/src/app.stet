@@ -8,6 +8,7 @@ import ./files
 import ./navigation
 import ./store
 import ./typing
+import ./undo_keys
 import ./views/arrange_dialog { ArrangeDialog }
 import ./views/field_dialog { AddCropDialog, AddFieldDialog }
 import ./views/masthead { Masthead }
@@ -27,14 +28,6 @@ claim before store.open_another(_, gone) {
 
 const config = site.Config { base: "./" }
 
-type Step = undo | redo
-
-const commands: List<shortcuts.Command<Step>> = [
-  shortcuts.Command { id: :undo, label: "Undo", keys: "mod+z" },
-  shortcuts.Command { id: :redo, label: "Redo", keys: "mod+shift+z" },
-  shortcuts.Command { id: :redo, label: "Redo", keys: "mod+y" },
-]
-
 task guard_unsaved_work {
   run while typing.is_under_way or navigation.dialog is not none or store.has_failed_to_save
 
@@ -45,15 +38,13 @@ view Page() {
   var listener = shortcuts.Listener()
 
   fn press(key: KeyEvent) {
-    match (@listener.press(key, commands) else return) {
-      :undo => store.step_back()
-      :redo => store.step_forward()
-    }
+    if @listener.press(key, undo_keys.commands) is some(step) { undo_keys.run(step) }
   }
 
   <div
     class="page"
     on.keydown={press(event)}
+    on.beforeinput={undo_keys.keep_to_own_box(event)}
     on.input={typing.begin()}
     on.change={typing.end()}
     on.focusin={typing.end()}

@@ -202,6 +202,13 @@ test "the keys for Undo and Redo in one text box change nothing that was entered
   expect saved_farm(tab) == entered and entered != small_farm()
 }
 
+test "Ctrl+Z in a text box still takes back its own typing" {
+  tab = open_small_farm()
+  begin(tab, :branch_name)
+  tab.press("ctrl+z")
+  expect tab.value("Branch name") == "Wheat"
+}
+
 test "random clicks and typing never break the page" {
   set_time_limit(240s)
   open_farm(each(small_farm(), rotating_farm(), Farm { ..small_farm(), deductible: 2000 }))

@@ -13,11 +13,10 @@ pub fn select_all() {
   if document.active_element?.as<HTMLInputElement>() is some(input) { input.select() }
 }
 
-// Gives a field the focus and selects its text, even if it had the focus already.
-pub action start_over_in(id: Text) {
+// The same, once the field shows its new text. It may have had the focus all along.
+pub action select_when_drawn() {
   restart if running
 
-  Window.focus(id)
   await next_draw()
   select_all()
 }

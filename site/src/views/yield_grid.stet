@@ -9,6 +9,7 @@ import ../rules/harvests
 import ../rules/land { Use, key_of, lands, use_of }
 import ../store
 import ../typing
+import ../undo_keys
 import ./row_name { RowName }
 import ./words { plain }
 
@@ -106,7 +107,24 @@ view YieldCell(field: Field, position: Int, year: Year, use: Use?) {
   // Where there's no row that far down, the focus stays here.
   fn go_down(rows: Int) {
     enter_typing()
-    typing.start_over_in("yield-{position + rows}-{year}")
+    Window.focus("yield-{position + rows}-{year}")
+    typing.select_when_drawn()
+  }
+
+  fn take_back_typing() {
+    drop_typing()
+    typing.select_when_drawn()
+  }
+
+  fn undo_or_redo(key: KeyEvent) {
+    step = undo_keys.step_for(key) else return
+    key.prevent_default()
+    if step is :undo and @typed is not none { return take_back_typing() }
+
+    // Going to the Redo button would enter the typing too.
+    enter_typing()
+    undo_keys.run(step)
+    typing.select_when_drawn()
   }
 
   fn paste(event: TextEvent) {
@@ -132,6 +150,8 @@ view YieldCell(field: Field, position: Int, year: Year, use: Use?) {
     on.blur={enter_typing()}
     on.paste.prevent={paste(event)}
     on.mousedown.prevent={go_down(0)}
+    on.keydown={undo_or_redo(event)}
+    on.keydown.escape={take_back_typing()}
     on.keydown.enter={go_down(1)}
     on.keydown.down.prevent={go_down(1)}
     on.keydown.up.prevent={go_down(-1)}
