@@ -37,6 +37,13 @@ const olsen_sheet = """
   East,Canola,Home,100,30,15,30,33,31,20,30
   """
 
+// Arranged by crop, it has premiums of $34,560 and no payouts.
+pub const berg_sheet = """
+  Field,Crop,Location,Acres,Guarantee,Price,Premium,2023,2024,2025,2026
+  Creek,Oats,River,640,90,4,12,95,100,92,98
+  Hill,Oats,River,320,90,4,12,80,100,92,98
+  """
+
 pub fn open_olsen(part: Str) -> BrowserTab {
   tab = open_tab("/")
   open_file(tab, "Olsen.csv", olsen_sheet)
@@ -51,6 +58,18 @@ pub fn key_in(tab: BrowserTab, text: Str, then: Str? = none) {
   if then is some(key) { tab.press(key) }
 }
 
+// Fills in the rest of the form for a new field, and saves it.
+pub fn save_crop(tab: BrowserTab, crop: Str, guarantee: Str, price: Str, premium: Str) {
+  tab.type("Crop", crop)
+  tab.type("Guarantee, bu/ac", guarantee)
+  tab.type("Price, $/bu", price)
+  tab.type("Premium, $/ac", premium)
+  tab.click("Save field")
+}
+
+pub fn notices(tab: BrowserTab) -> Text { tab.texts(css(".toasts")).join(" ") }
+
+pub fn premiums(tab: BrowserTab) -> Text { tab.texts(css(".stats dd"))[2] }
 pub fn payouts(tab: BrowserTab) -> Text { tab.texts(css(".stats dd"))[4] }
 
 pub fn verdict(tab: BrowserTab) -> Text { tab.texts(css(".verdict h2")).join("") }

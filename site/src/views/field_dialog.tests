@@ -1,19 +1,14 @@
 import test_tabs { BrowserTab, css, open_tab }
-import ../pages { open_farm, open_small_farm, outline_row, saved_farm, table_rows, verdict }
+import ../pages {
+  arrange_by_crop, berg_sheet, open_farm, open_file, open_olsen, open_small_farm, outline_row,
+  save_crop, saved_farm, table_rows, verdict,
+}
 import ../rules/helpers { rotating_farm, sketch, small_farm }
 
 with test_tabs
 
 fn suggestions(tab: BrowserTab) -> List<Text> {
   ["Name", "Crop", "Location", "Acres", "Price, $/bu", "Land"].map(label => tab.value(label))
-}
-
-fn save_crop(tab: BrowserTab, crop: Str) {
-  tab.type("Crop", crop)
-  tab.type("Guarantee, bu/ac", "30")
-  tab.type("Price, $/bu", "14.50")
-  tab.type("Premium, $/ac", "29")
-  tab.click("Save field")
 }
 
 fn dollar_figures(tab: BrowserTab) -> List<Text> {
@@ -29,7 +24,7 @@ test "a crop that's added to the example changes no dollar figure until it has a
   tab.click("Add a crop")
   expect suggestions(tab) == ["Home quarter", "", "Sand Ridge", "320", "", "Home quarter"]
   expect tab.is_focused("Crop")
-  save_crop(tab, "Canola")
+  save_crop(tab, "Canola", "30", "14.50", "29")
 
   farm = saved_farm(tab)
   expect farm.fields().filter_map(field => field.land) == ["Home quarter", "Home quarter"]
@@ -52,7 +47,7 @@ test "both fields get the Land that's saved, in one step" {
   tab.click(outline_row("Hill"))
   tab.click("Add a crop")
   tab.type("Land", "NW 12")
-  save_crop(tab, "Oats")
+  save_crop(tab, "Oats", "30", "14.50", "29")
   expect saved_farm(tab).fields().map(field => field.land)
     == [some("NW 12"), none, none, none, some("NW 12")]
   expect tab.texts(css("[aria-selected=true] .name")) == ["Hill (Oats)"]
@@ -72,4 +67,20 @@ test "a field's own Land is suggested, and Cancel changes nothing" {
   expect suggestions(tab) == ["East", "", "Home", "200", "", "SE 4"]
   tab.click("Cancel")
   expect saved_farm(tab) == before
+}
+
+test "a crop that was begun for one client isn't added to the farm that another tab opens" {
+  tab = open_olsen("Replay")
+  tab.click(outline_row("North"))
+  tab.click("Add a crop")
+
+  other = open_tab("/")
+  other.click("Open")
+  open_file(other, "Berg.csv", berg_sheet)
+  other.click("Replace")
+  arrange_by_crop(other)
+  berg = saved_farm(other)
+
+  if tab.is_visible("Save field") { save_crop(tab, "Oats", "90", "4", "12") }
+  expect saved_farm(tab) == berg
 }

@@ -1,8 +1,33 @@
-import test_tabs { css }
-import ../pages { open_small_farm, outline_row, saved_farm }
+import test_tabs { BrowserTab, css }
+import ../pages {
+  arrange_by_crop, berg_sheet, key_in, open_file, open_olsen, open_small_farm, outline_row, payouts,
+  premiums, save_crop, saved_farm,
+}
 import ../rules/helpers { small_farm }
 
 with test_tabs
+
+const headings: List<Text> = [
+  "Field", "Crop", "Location", "Acres", "Guarantee", "Price, $/bu", "Premium, $/ac", "Land",
+]
+
+// The first field's cell under a heading.
+fn first_cell(heading: Str) -> Text {
+  at = headings.find(heading) else panic("it's one of the headings")
+  css(`.field-grid tr[aria-rowindex="2"] ` + "td:nth-child({at + 1})")
+}
+
+// Enters text in that cell, or in place of what's there if the cell is still open.
+fn enter(tab: BrowserTab, heading: Str, text: Str) {
+  if tab.count(css(".field-grid input")) > 0 {
+    tab.type(css(".field-grid input"), text)
+  } else {
+    tab.click(first_cell(heading))
+    key_in(tab, text)
+  }
+
+  tab.press("enter")
+}
 
 test "editing a field's guarantee keeps its yields, and changes its claims" {
   tab = open_small_farm()
@@ -54,4 +79,39 @@ test "a field that's given a Land keeps its dashes, and is named with its crop e
   tab.click(outline_row("Hill (Wheat)"))
   tab.click("Remove field")
   expect tab.is_visible("Removed Hill (Wheat). Undo brings it back.")
+}
+
+test "a price that was refused for one client is gone from the next client's farm" {
+  tab = open_olsen("Fields")
+  enter(tab, "Price, $/bu", "$9.50")
+  open_file(tab, "Berg.csv", berg_sheet)
+  tab.click("Replace")
+  arrange_by_crop(tab)
+  berg = saved_farm(tab)
+  expect tab.count(css(".field-grid input")) == 0
+  expect tab.texts(first_cell("Price, $/bu")) == ["$4.00"]
+
+  enter(tab, "Price, $/bu", "4")
+  expect saved_farm(tab) == berg and premiums(tab) == "$34,560"
+}
+
+test "correcting a refused price keeps a Land that was given since" {
+  tab = open_olsen("Fields")
+  enter(tab, "Price, $/bu", "$9.50")
+  tab.click(outline_row("North"))
+  tab.click("Add a crop")
+  save_crop(tab, "Oats", "90", "4", "12")
+  enter(tab, "Price, $/bu", "9.5")
+  expect saved_farm(tab).fields().filter_map(field => field.land) == ["North", "North"]
+  expect premiums(tab) == "$24,000" and payouts(tab) == "$35,600"
+}
+
+test "correcting a refused price doesn't bring back a change that was undone" {
+  tab = open_olsen("Fields")
+  enter(tab, "Acres", "500")
+  enter(tab, "Price, $/bu", "$9.50")
+  tab.click("Undo")
+  enter(tab, "Price, $/bu", "9.5")
+  north = saved_farm(tab).fields()[0]
+  expect north.acres == 100 and north.price == 9.5
 }
