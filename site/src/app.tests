@@ -1,6 +1,7 @@
 import test_tabs { BrowserTab, css, open_tab }
 import ./pages {
-  open_farm, open_small_farm, outline_row, saved_farm, spread_of_widths, units_in_outline, verdict,
+  notices, open_farm, open_small_farm, outline_row, saved_farm, spread_of_widths, units_in_outline,
+  verdict,
 }
 import ./rules/example { example_farm }
 import ./rules/farm { Farm }
@@ -135,7 +136,15 @@ test "the browser asks before a reload loses a yield that's being typed" {
   expect tab.browser_messages() == ["Leave site?"]
 }
 
-type Entry = yield_cell | field_cell | branch_name | discount | deductible | new_field | arrangement
+type Entry =
+  | yield_cell
+  | field_cell
+  | branch_name
+  | discount
+  | deductible
+  | new_field
+  | new_crop
+  | arrangement
 
 // Leaves something typed, which Enter would save.
 fn begin(tab: BrowserTab, entry: Entry) {
@@ -162,6 +171,13 @@ fn begin(tab: BrowserTab, entry: Entry) {
       tab.type("Name", "North")
       tab.focus("Acres")
     }
+    :new_crop => {
+      tab.click(outline_row("Hill"))
+      tab.click("Add a crop")
+      for label in ["Crop", "Guarantee, bu/ac", "Price, $/bu", "Premium, $/ac"] {
+        tab.type(label, "7")
+      }
+    }
     :arrangement => {
       tab.click("Arrange")
       tab.type("Discount for a whole crop, %", "7")
@@ -180,6 +196,20 @@ test "wherever something is typed, the browser asks before leaving just if it is
   tab.reload()
   expect (saved_farm(tab) != small_farm()) == (ending == "saved")
   expect tab.browser_messages().size == if ending == "saved" { 0 } else { 1 }
+}
+
+test "whatever is half entered as another tab opens a farm isn't saved in it, and the page says so" {
+  set_time_limit(300s)
+  tab = open_small_farm()
+  begin(tab, each(Entry.all))
+
+  // Nothing that's on show tells this farm from the first.
+  another = Farm { ..small_farm(), years: [2020, 2021, 2022, 2023] }
+  tab.store(:local, "farm", another.to_json())
+  expect notices(tab).contains("wasn’t saved, since another tab changed the farm.")
+  tab.press("enter")
+  tab.click("Compare")
+  expect saved_farm(tab) == another
 }
 
 test "the keys for Undo and Redo in one text box change nothing that was entered in another" {

@@ -3,6 +3,7 @@ import ../pages {
   arrange_by_crop, berg_sheet, key_in, open_file, open_olsen, open_small_farm, outline_row, payouts,
   premiums, save_crop, saved_farm,
 }
+import ../rules/field { Field }
 import ../rules/helpers { small_farm }
 
 with test_tabs
@@ -114,4 +115,34 @@ test "correcting a refused price doesn't bring back a change that was undone" {
   enter(tab, "Price, $/bu", "9.5")
   north = saved_farm(tab).fields()[0]
   expect north.acres == 100 and north.price == 9.5
+}
+
+test "in every column, an entry changes just that detail of the field as it now is" {
+  set_time_limit(240s)
+  tab = open_small_farm()
+  tab.click("Fields")
+  tab.click(first_cell("Field"))
+  tab.paste(css("[role=grid]"), "Bench\tOats\tRiver\t80\t90\t4\t12\tNW")
+
+  // Every detail is undone while the cell is blank, which only Land accepts.
+  heading = each(headings)
+  tab.click(first_cell(heading))
+  for key in ["1", "backspace"] { tab.press(key) }
+  while tab.is_enabled("Undo") { tab.click("Undo") }
+
+  enter(tab, heading, "7")
+  was = small_farm().fields()
+  hill = was[0]
+  expected = match heading {
+    "Field" => Field { ..hill, name: "7" }
+    "Crop" => Field { ..hill, crop: "7" }
+    "Location" => Field { ..hill, location: "7" }
+    "Acres" => Field { ..hill, acres: 7 }
+    "Guarantee" => Field { ..hill, guarantee: 7 }
+    "Price, $/bu" => Field { ..hill, price: 7 }
+    "Premium, $/ac" => Field { ..hill, premium: 7 }
+    else => Field { ..hill, land: some("7") }
+  }
+
+  expect saved_farm(tab).fields() == [expected] + was[1..]
 }
