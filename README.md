@@ -46,6 +46,8 @@ take just one deductible per unit, the page can understate that year's payout.
   before it replaces any farm but an untouched example or an untouched new one. The browser asks before
   you leave with a form open, or with typing or a change that isn't saved. If the saved farm can't be
   read, the page says so and offers it as a file, until the next change.
+- When a farm is opened, or another tab changes the farm at all, any open form closes and any typing that
+  isn't entered is dropped. The page says so.
 
 ### A farm that rotates crops or buys land
 

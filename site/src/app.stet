@@ -29,7 +29,7 @@ claim before store.open_another(_, gone) {
 const config = site.Config { base: "./" }
 
 task guard_unsaved_work {
-  run while typing.is_under_way or navigation.dialog is not none or store.has_failed_to_save
+  run while typing.is_unfinished or store.has_failed_to_save
 
   await router.ask_before_leaving("Leave without saving?")
 }
@@ -45,7 +45,7 @@ view Page() {
     class="page"
     on.keydown={press(event)}
     on.beforeinput={undo_keys.keep_to_own_box(event)}
-    on.input={typing.begin()}
+    on.input={if event.in_text_field { typing.begin() }}
     on.change={typing.end()}
     on.focusin={typing.end()}
   >

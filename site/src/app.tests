@@ -207,7 +207,7 @@ test "whatever is half entered as another tab opens a farm isn't saved in it, an
   another = Farm { ..small_farm(), years: [2020, 2021, 2022, 2023] }
   tab.store(:local, "farm", another.to_json())
   expect notices(tab).contains("wasn’t saved, since another tab changed the farm.")
-  tab.press("enter")
+  if tab.count(css("input:focus")) > 0 { tab.press("enter") }
   tab.click("Compare")
   expect saved_farm(tab) == another
 }

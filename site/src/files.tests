@@ -1,6 +1,7 @@
 import test_tabs { css, open_tab }
 import ./pages {
-  open_farm, open_file, open_small_farm, pick, saved_farm, units_in_outline, verdict,
+  arrange_by_crop, berg_sheet, key_in, notices, open_farm, open_file, open_small_farm, pick,
+  saved_farm, units_in_outline, verdict,
 }
 import ./rules/example { example_farm }
 import ./rules/farm { Farm }
@@ -165,4 +166,20 @@ test "a new branch starts switched off, though the file had a mark for its id" {
 
   tab.click("Add branch")
   expect not tab.is_checked("Insure New branch as one unit")
+}
+
+test "typing that's under way as a file opens isn't saved in that farm, and the page says so" {
+  tab = open_tab("/")
+  tab.click("Fields")
+  tab.click(css("td", text: "Home quarter"))
+  is_typing = each(true, false)
+  if is_typing { key_in(tab, "Olsen") }
+  open_file(tab, "Berg.csv", berg_sheet)
+  arrange_by_crop(tab)
+  expect saved_farm(tab).fields().map(field => field.name) == ["Creek", "Hill"]
+  expect tab.count(css(".field-grid input")) == 0
+  expect notices(tab).contains(
+    "What you were entering for Home quarter’s name wasn’t saved, since another farm was opened."
+  ) == is_typing
+  expect notices(tab).is_empty() == not is_typing
 }

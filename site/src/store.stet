@@ -6,17 +6,32 @@ import ./rules/example { example_farm }
 import ./rules/farm { Farm, Refusal, is_sound, loses_no_field }
 import ./rules/field { Id }
 import ./rules/pooling { Pooling }
+import ./typing
 
 var history = undo.History<Farm>.new(max_steps: 100)
 
-// Undoing past another tab's change would erase it, so that clears the history.
+// This goes up whenever another farm may have taken the open one's place. Every farm uses the same
+// ids, so whatever holds a half-made entry has to start over then.
+pub var edition = 0
+
 live saved = storage.slot(
   "farm",
   example_farm(),
   from_text: Farm.from_json,
   to_text: Farm.to_json,
-  on.outside_change: @history.clear(),
+  on.outside_change: follow_other_tab(),
 )
+
+fn follow_other_tab() {
+  // Undoing past another tab's change would erase it.
+  @history.clear()
+  begin_edition("another tab changed the farm")
+}
+
+fn begin_edition(why: Str) {
+  typing.abandon(why)
+  @edition += 1
+}
 
 pub live can_undo = @history.can_undo()
 pub live can_redo = @history.can_redo()
@@ -68,7 +83,9 @@ pub fn open_another(next: Farm, gone: Farm) -> Bool {
     return refuse(Refusal { reason: "Another tab has changed the farm, so it wasn’t replaced." })
   }
 
-  replace_with(next)
+  if not replace_with(next) { return false }
+  begin_edition("another farm was opened")
+  true
 }
 
 fn replace_with(next: Farm) -> Bool {

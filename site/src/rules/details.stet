@@ -19,6 +19,9 @@ pub data Details {
 pub Details is csv.Csv { name as "field" }
 pub Details is fields.Fields
 
+// One of those, named as it is in Details.
+pub type Detail = name | crop | location | acres | guarantee | price | premium | land
+
 pub fn Details.to_field(self, id: Id) -> Field {
   claim result.id == id and result.yields.is_empty() and result.dashes.is_empty()
 

@@ -1,12 +1,12 @@
 // The fields' details, as a spreadsheet.
 import fields
-import router
 import extra/data_table
 import extra/data_table/grid
-import ../rules/details { Details }
+import ../rules/details { Detail, Details }
 import ../rules/editing
 import ../rules/field { Id }
 import ../store
+import ../typing
 import ./words { plain, unit_price }
 
 data FieldRow { id: Id, details: Details }
@@ -28,11 +28,20 @@ pub view FieldGrid() {
   live table = data_table.table(@rows, row => "{row.id}", @columns, is_paged: false)
   live cursor = grid.cursor(@table, can_edit: (_, _) => true, on.edit: save(value))
 
-  // The key that opens a cell is its first letter too, and the page hears no `input` for that.
-  task guard_edit {
-    run while @cursor.editing is not none
+  live open_cell = @cursor.editing.map(open => name_of(open.record, open.column.field))
 
-    await router.ask_before_leaving("Leave without saving?")
+  task note_open_cell {
+    restart on @open_cell
+
+    typing.set_open_cell(@open_cell)
+    _closing = on_exit(() => typing.set_open_cell(none))
+    await until false
+  }
+
+  task start_over {
+    restart on store.edition
+
+    if @open_cell is not none { @cursor.cancel() }
   }
 
   <section class="panel stack" aria-labelledby="fields-title">
@@ -63,7 +72,18 @@ pub view FieldGrid() {
 fn save(edits: [grid.Edit<FieldRow>]) {
   store.change(
     farm => for change in edits {
-      editing.set_details(edit farm, change.after.id, change.after.details)
+      entered = change.fields.map(column => detail_in(column))
+      editing.set_details(edit farm, change.after.id, change.after.details, entered)
     }
   )
+}
+
+fn detail_in(column: Str) -> Detail {
+  Detail.from_name(column.cut_last('.').1 else column) else panic("every column shows a detail")
+}
+
+// As in "North’s price".
+fn name_of(row: FieldRow, column: Str) -> Text {
+  detail = detail_in(column)
+  "{store.title(row.id)}’s {if detail is :land { "Land" } else { detail.name }}"
 }

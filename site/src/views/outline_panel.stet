@@ -54,7 +54,7 @@ pub view OutlinePanel() {
         if row.is_open is not none { <UnitSwitch row={row}/> }
       }
     </movable.Movable>
-    <Inspector/>
+    <Inspector key={store.edition}/>
   </aside>
 }
 

@@ -42,7 +42,7 @@ pub view YieldGrid() {
   <section class="panel stack" aria-labelledby="yields-title">
     <header>
       <h2 id="yields-title">"Past yields, bu/ac"</h2>
-      <YearControls/>
+      <YearControls key={store.edition}/>
     </header>
     <p class="note">
       "Type into a cell, or paste a block from a spreadsheet. A yield below the guarantee is shaded. Enter 0 for a total loss, since a blank counts as exactly the guarantee, and a dash where a field wasn’t grown. A year needs yields for at least half of the pieces of land that were farmed."
@@ -61,7 +61,7 @@ pub view YieldGrid() {
           } else {
             none
           }
-          <YieldCell field={field} position={row.position} year={year} use={use}/>
+          <YieldCell key={store.edition} field={field} position={row.position} year={year} use={use}/>
         } else if column == "guarantee" {
           <b>{plain(field.guarantee)}</b>
         } else {
