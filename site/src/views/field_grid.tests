@@ -1,7 +1,7 @@
-import test_tabs { BrowserTab, css }
+import test_tabs { BrowserTab, css, wait }
 import ../pages {
-  arrange_by_crop, berg_sheet, key_in, open_file, open_olsen, open_small_farm, outline_row, payouts,
-  premiums, save_crop, saved_farm,
+  arrange_by_crop, berg_sheet, key_in, notices, open_file, open_olsen, open_small_farm, outline_row,
+  payouts, premiums, save_crop, saved_farm,
 }
 import ../rules/field { Field }
 import ../rules/helpers { small_farm }
@@ -145,4 +145,25 @@ test "in every column, an entry changes just that detail of the field as it now 
   }
 
   expect saved_farm(tab).fields() == [expected] + was[1..]
+}
+
+test "an entry that's refused as another part is clicked is named, and a good one is saved" {
+  tab = open_olsen("Fields")
+  olsen = saved_farm(tab)
+  for (heading, text, part, notice) in [
+    ("Price, $/bu", "$9.50", "Replay", "North’s price was refused."),
+    ("Acres", "1,200", "Yields", "North’s acres were refused."),
+  ] {
+    tab.click(first_cell(heading))
+    key_in(tab, text)
+    tab.click(part)
+    expect notices(tab).contains(notice) and saved_farm(tab) == olsen
+    wait(10s)
+    tab.click("Fields")
+  }
+
+  tab.click(first_cell("Price, $/bu"))
+  key_in(tab, "9.5")
+  tab.click("Replay")
+  expect notices(tab).is_empty() and payouts(tab) == "$35,600"
 }
