@@ -1,10 +1,10 @@
 import test_tabs { BrowserTab, css, wait }
 import ../pages {
-  arrange_by_crop, berg_sheet, key_in, notices, open_file, open_olsen, open_small_farm, outline_row,
-  payouts, premiums, save_crop, saved_farm,
+  arrange_by_crop, berg_sheet, key_in, notices, open_farm, open_file, open_olsen, open_small_farm,
+  outline_row, payouts, premiums, save_crop, saved_farm,
 }
 import ../rules/field { Field }
-import ../rules/helpers { small_farm }
+import ../rules/helpers { rotating_farm, small_farm }
 
 with test_tabs
 
@@ -166,4 +166,95 @@ test "an entry that's refused as another part is clicked is named, and a good on
   key_in(tab, "9.5")
   tab.click("Replay")
   expect notices(tab).is_empty() and payouts(tab) == "$35,600"
+}
+
+type Exit =
+  | part
+  | cell
+  | heading
+  | outline
+  | box
+  | menu
+  | background
+  | tapped_cell
+  | tapped_part
+  | keyboard
+
+fn leave(tab: BrowserTab, exit: Exit) {
+  match exit {
+    :part => tab.click("Compare")
+    :cell => tab.click(css("td", text: "Creek"))
+    :heading => tab.click(css("th", text: "Crop"))
+    :outline => tab.click(outline_row("Flat"))
+    :box => tab.click("Discount, %")
+    :menu => tab.click("Farm")
+    :background => tab.click(css("h1"))
+    :tapped_cell => tab.tap(css("td", text: "Creek"))
+    :tapped_part => tab.tap("Compare")
+    :keyboard => tab.focus("Arrange")
+  }
+}
+
+test "however a cell is left, its entry is saved, or else it closes and is named as refused, once" {
+  set_time_limit(240s)
+  tab = open_small_farm()
+  exit = each(Exit.all)
+  for (text, is_refused) in [("x", true), ("0", true), ("100", false), ("7", false)] {
+    tab.click(outline_row("Wheat"))
+    tab.click("Fields")
+    tab.click(first_cell("Acres"))
+    key_in(tab, text)
+    if text == "0" { tab.press("enter") }
+    leave(tab, exit)
+    expect notices(tab).split_text("Hill’s acres were refused.").size
+      == if is_refused { 2 } else { 1 }
+    expect saved_farm(tab).fields()[0].acres == if text == "7" { 7 } else { 100 }
+    expect tab.count(css(".field-grid input")) == 0
+    if exit is :box { expect tab.is_focused("Discount, %") }
+    tab.reload()
+  }
+}
+
+test "in every column, a refusal names the field and the column, whether it's typed or pasted" {
+  set_time_limit(240s)
+  tab = open_farm(rotating_farm())
+  (heading, text, detail) = each(
+    ("Field", "", "name"),
+    ("Crop", "", "crop"),
+    ("Location", "", "location"),
+    ("Acres", "0", "acres"),
+    ("Guarantee", "40.25", "guarantee"),
+    ("Price, $/bu", "5001", "price"),
+    ("Premium, $/ac", "$20", "premium"),
+    ("Land", "South", "land"),
+  )
+  for way in ["typed", "pasted"] {
+    tab.click("Fields")
+    tab.click(first_cell(heading))
+    if way == "typed" {
+      key_in(tab, "1", then: "backspace")
+      key_in(tab, text)
+    } else if text.is_empty() {
+      tab.press("delete")
+    } else {
+      tab.paste(css("[role=grid]"), text)
+    }
+
+    tab.click("Replay")
+    said = notices(tab).lower_ascii()
+    expect said.contains("north")
+      and (said.contains(detail) or said.contains(heading.lower_ascii()))
+    expect said.contains("refused") or said.contains("nothing was changed")
+    expect saved_farm(tab) == rotating_farm()
+    wait(10s)
+    expect notices(tab).is_empty()
+  }
+}
+
+test "Escape takes back a refused entry, with no notice" {
+  tab = open_olsen("Fields")
+  enter(tab, "Price, $/bu", "$9.50")
+  tab.press("escape")
+  tab.click("Replay")
+  expect notices(tab).is_empty() and payouts(tab) == "$32,600"
 }

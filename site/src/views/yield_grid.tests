@@ -1,7 +1,8 @@
 import random
 import test_tabs { BrowserTab, css }
 import ../pages {
-  key_in, open_olsen, open_small_farm, outline_row, payouts, saved_farm, table_rows, verdict,
+  key_in, notices, open_olsen, open_small_farm, outline_row, payouts, saved_farm, table_rows,
+  verdict,
 }
 import ../rules/helpers { small_farm }
 
@@ -27,6 +28,22 @@ test "a yield that isn't a number is turned down, and the cell goes back" {
   tab.press("tab")
   expect tab.has_text(css(".toasts"), "“-5” isn’t a yield.")
   expect tab.value("Hill in 2020") == "30" and saved_farm(tab) == small_farm()
+}
+
+test "however a refused yield is left, the page names its field and year" {
+  tab = open_yields()
+  tab.click("Flat in 2021")
+  match each("enter", "tab", "up", "click", "paste") {
+    "click" => {
+      key_in(tab, "hail")
+      tab.click("Replay")
+    }
+    "paste" => tab.paste("Hill in 2020", "1\t2\n3\thail")
+    key => key_in(tab, "hail", then: key)
+  }
+
+  expect notices(tab).starts_with("Flat’s yield in 2021 was refused. “hail” isn’t a yield.")
+  expect saved_farm(tab) == small_farm()
 }
 
 test "a pasted block goes down and across, as one step" {
