@@ -38,6 +38,8 @@ take just one deductible per unit, the page can understate that year's payout.
   the crop is unknown. Typing replaces a yield after a click, Enter or a paste, and a paste is entered at
   once. To change just one digit, press the left or right arrow first. In a yield's cell, the keys for Undo and
   Redo do what the buttons do, except that Ctrl+Z or Escape first takes back typing that isn't yet entered.
+- However you leave a cell whose entry is refused, a notice names its field and its column, and the cell goes
+  back to what's saved. In Fields, Enter and Tab keep it open to be corrected, and Escape takes it back.
 - **Open** takes a saved farm, or a CSV file like [the example's](site/src/rules/example.csv). A column
   of yields needs just its year as a heading, and the page names any column that it leaves out. Between
   semicolons, a number such as 1.200 is refused, since it may be in thousands. A saved farm's marks for

@@ -60,18 +60,19 @@ live titles = @current.titles()
 // A view can ask about a node just after it has been removed, and then gets a blank.
 pub fn title(id: Id) -> Text { @titles.get(id) else "" }
 
-// Every change to the farm goes through here. If it's refused, the person is told why. It may not
-// lose a field, unless that's the one that it `removes`.
-pub fn change(make_change: fn(edit Farm) fails Refusal, removes: Id? = none) -> ignorable Bool {
+// Every change to the farm goes through here. If it's refused, the person is told why, after any
+// `preface`. It may not lose a field, unless that's the one that it `removes`.
+pub fn change(make_change: fn(edit Farm) fails Refusal, removes: Id? = none, preface: Str = "") -> ignorable Bool {
   var next = copy @current
-  make_change(edit next) catch refusal { return refuse(refusal) }
-  take_change(next, removes)
+  make_change(edit next) catch refusal { return refuse(refusal, preface: preface) }
+  take_change(next, removes) catch refusal { return refuse(refusal, preface: preface) }
+  true
 }
 
-fn take_change(next: Farm, removes: Id?) -> Bool {
+fn take_change(next: Farm, removes: Id?) {
   claim before replace_with(kept) { loses_no_field(kept, old @current, removes) }
 
-  next.check_none_lost(@current, removes) catch refusal { return refuse(refusal) }
+  next.check_none_lost(@current, removes)
   replace_with(next)
 }
 
@@ -83,19 +84,18 @@ pub fn open_another(next: Farm, gone: Farm) -> Bool {
     return refuse(Refusal { reason: "Another tab has changed the farm, so it wasn’t replaced." })
   }
 
-  if not replace_with(next) { return false }
+  replace_with(next) catch refusal { return refuse(refusal) }
   begin_edition("another farm was opened")
   true
 }
 
-fn replace_with(next: Farm) -> Bool {
-  next.check() catch refusal { return refuse(refusal) }
+fn replace_with(next: Farm) {
+  next.check()
   if next != @current { keep(next) }
-  true
 }
 
-fn refuse(refusal: Refusal) -> Bool {
-  toasts.show(refusal.reason, kind: :warning)
+fn refuse(refusal: Refusal, preface: Str = "") -> Bool {
+  toasts.show("{preface} {refusal.reason}".trim(), kind: :warning)
   false
 }
 

@@ -1,7 +1,7 @@
 // Changes to a farm's years and yields.
 import ./editing
 import ./farm { Farm, Refusal }
-import ./field { Entry, Id, Year, read_entry }
+import ./field { Entry, Field, Id, Year, read_entry }
 
 pub fn add_year(edit farm: Farm, year: Year) {
   if farm.years.has(year) { fail Refusal { reason: "{year} is already there." } }
@@ -19,27 +19,28 @@ pub fn remove_year(edit farm: Farm, year: Year) {
 // Enters a block of typed or pasted cells, from one field and year on, down the outline and along
 // the years. A blank cell clears its yield or its dash.
 pub fn enter_yields(edit farm: Farm, first_field: Id, first_year: Year, block: [List<Text>]) {
-  ids = farm.fields().map(field => field.id)
-  top = ids.find(first_field) else fail editing.gone()
+  fields = farm.fields()
+  top = fields.find_where(field => field.id == first_field) else fail editing.gone()
   left = farm.years.find(first_year) else fail editing.gone()
   years: List<Year> = farm.years[left..]
-  if block.size > ids.size - top or block.any(row => row.size > years.size) {
+  if block.size > fields.size - top or block.any(row => row.size > years.size) {
     fail Refusal {
       reason: "That doesn’t fit. Add more fields or years, or paste nearer the top left.",
     }
   }
 
   for down, row in block {
-    entries = row.map(cell => read_cell(cell))
-    editing.change_field(edit farm, ids[top + down], field => {
+    was = fields[top + down]
+    entries = List.filled_by(row.size, across => read_cell(row[across], was, years[across]))
+    editing.change_field(edit farm, was.id, field => {
       for across, entry in entries { field.enter(years[across], entry) }
     })
   }
 }
 
-fn read_cell(cell: Str) -> Entry {
+fn read_cell(cell: Str, field: Field, year: Year) -> Entry {
   entry = read_entry(cell) else fail Refusal {
-    reason: "“{cell.trim()}” isn’t a yield. Enter a number from 0 to 100000, with one decimal at most, or a dash if it wasn’t grown.",
+    reason: "{field.title()}’s yield in {year} was refused. “{cell.trim()}” isn’t a yield. Enter a number from 0 to 100000, with one decimal at most, or a dash if it wasn’t grown.",
   }
 
   entry

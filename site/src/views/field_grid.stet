@@ -1,7 +1,9 @@
 // The fields' details, as a spreadsheet.
+import browser
 import fields
 import extra/data_table
 import extra/data_table/grid
+import widgets/toasts
 import ../rules/details { Detail, Details }
 import ../rules/editing
 import ../rules/field { Id }
@@ -44,7 +46,62 @@ pub view FieldGrid() {
     if @open_cell is not none { @cursor.cancel() }
   }
 
-  <section class="panel stack" aria-labelledby="fields-title">
+  // The grid drops a refused entry when another cell is pressed, before the focus moves. A finger's
+  // press counts as it lifts, since until then it may be scrolling.
+  task leave_at_press {
+    run while @open_cell is not none
+
+    document.on_pointerdown(
+      press => if press.pointer_type != "touch" { leave_for(press.target) },
+      capture: true,
+    )
+    document.on_pointerup(
+      press => if press.pointer_type == "touch" { leave_for(press.target) },
+      capture: true,
+    )
+    await until false
+  }
+
+  fn leave_for(target: EventTarget?) {
+    if target?.as<Element>()?.closest(".field-grid td:not(:has(input))") is not none { leave() }
+  }
+
+  // The grid says why it refused something only in the line under it, which may be out of sight
+  // and goes with it. So this and `repeat_refusal` give notices.
+  fn leave() {
+    if @cursor.editing is none or @cursor.keep() { return }
+    open = @cursor.editing else return
+    warn("{refusal_of(open.record, open.column.field)} {open.problem else ""}")
+    @cursor.cancel()
+  }
+
+  fn follow_focus(event: FocusEvent?) {
+    box = event?.target?.as<HTMLInputElement>() else return
+
+    // It's still the active element if the person has only gone to another window.
+    if @cursor.editing is none or box.is_same_node(document.active_element) { return }
+    leave()
+
+    // Closing the cell takes the focus back to the grid.
+    next = event?.related_target?.as<HTMLElement>() else return
+    await next_draw()
+    next.focus()
+  }
+
+  // That line is the only sign that a paste or Delete was refused.
+  fn repeat_refusal() {
+    if @cursor.editing is none and @cursor.news.starts_with("Nothing was") {
+      warn("That was refused. {@cursor.news}")
+    }
+  }
+
+  <section
+    class="panel stack"
+    aria-labelledby="fields-title"
+    on.focusout={await follow_focus(browser.event_of(event.handle)?.as<FocusEvent>())}
+    on.paste={repeat_refusal()}
+    on.keyup={if event.key is "Delete" | "Backspace" { repeat_refusal() }}
+  >
     <header><h2 id="fields-title">"Fields and guarantees"</h2></header>
     <p class="note">
       "Type into a cell, or paste a block from a spreadsheet. The guarantee is in bushels an acre, and the premium is for insuring the field alone. Changing a crop or a location doesn’t move the field in the outline. Fields with the same Land are one piece of land under different crops."
@@ -69,12 +126,20 @@ pub view FieldGrid() {
   </section>
 }
 
+fn warn(text: Str) { toasts.show(text, kind: :warning) }
+
 fn save(edits: [grid.Edit<FieldRow>]) {
+  preface = match edits {
+    [only] if only.fields is [column] => refusal_of(only.before, column)
+    else => "That block was refused."
+  }
+
   store.change(
     farm => for change in edits {
       entered = change.fields.map(column => detail_in(column))
       editing.set_details(edit farm, change.after.id, change.after.details, entered)
-    }
+    },
+    preface: preface,
   )
 }
 
@@ -86,4 +151,8 @@ fn detail_in(column: Str) -> Detail {
 fn name_of(row: FieldRow, column: Str) -> Text {
   detail = detail_in(column)
   "{store.title(row.id)}’s {if detail is :land { "Land" } else { detail.name }}"
+}
+
+fn refusal_of(row: FieldRow, column: Str) -> Text {
+  "{name_of(row, column)} {if detail_in(column) is :acres { "were" } else { "was" }} refused."
 }

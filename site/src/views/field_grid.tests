@@ -211,6 +211,7 @@ test "however a cell is left, its entry is saved, or else it closes and is named
     expect saved_farm(tab).fields()[0].acres == if text == "7" { 7 } else { 100 }
     expect tab.count(css(".field-grid input")) == 0
     if exit is :box { expect tab.is_focused("Discount, %") }
+    if exit is :menu { expect tab.is_visible("Print") }
     tab.reload()
   }
 }

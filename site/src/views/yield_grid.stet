@@ -61,7 +61,13 @@ pub view YieldGrid() {
           } else {
             none
           }
-          <YieldCell key={store.edition} field={field} position={row.position} year={year} use={use}/>
+          <YieldCell
+            key={store.edition}
+            field={field}
+            position={row.position}
+            year={year}
+            use={use}
+          />
         } else if column == "guarantee" {
           <b>{plain(field.guarantee)}</b>
         } else {
