@@ -1,8 +1,9 @@
 import test_tabs { BrowserTab, css, open_tab }
 import ../pages {
-  arrange_by_crop, berg_sheet, open_farm, open_file, open_olsen, open_small_farm, outline_row,
-  save_crop, saved_farm, table_rows, verdict,
+  arrange_by_crop, berg_sheet, open_farm, open_file, open_olsen, open_small_farm, outline_row, pick,
+  premiums, save_crop, saved_farm, table_rows, verdict,
 }
+import ../rules/example { rotating_example_farm }
 import ../rules/helpers { rotating_farm, sketch, small_farm }
 
 with test_tabs
@@ -83,4 +84,58 @@ test "a crop that was begun for one client isn't added to the farm that another 
 
   if tab.is_visible("Save field") { save_crop(tab, "Oats", "90", "4", "12") }
   expect saved_farm(tab) == berg
+}
+
+// A field's cells in Yields.
+fn yields_of(tab: BrowserTab, title: Str) -> List<Text> {
+  tab.click("Yields")
+  saved_farm(tab).years.map(year => tab.value("{title} in {year}"))
+}
+
+test "a crop that's added to land that was bought later isn't insured before then" {
+  set_time_limit(120s)
+  tab = open_tab("/")
+  pick(tab, "Open the rotating example")
+  tab.click(outline_row("Railway (Wheat)"))
+  if each("Add a crop", "Add field") == "Add a crop" {
+    tab.click("Add a crop")
+  } else {
+    tab.click("Add field")
+    tab.type("Name", "Railway")
+    tab.type("Land", "railway")
+  }
+
+  save_crop(tab, "Flax", "30", "14.50", "29")
+  expect premiums(tab) == "$286,160" and tab.count(css("main .alert")) == 0
+  expect tab.texts(css(".stats dd"))[6].starts_with("$319.81 an acre")
+  expect yields_of(tab, "Railway (Flax)") == List<Text>.filled(8, "-") + List<Text>.filled(4, "")
+  tab.click("Undo")
+  expect saved_farm(tab) == rotating_example_farm()
+}
+
+test "a crop that's added to a field with no Land starts with its dashes, which can be changed" {
+  tab = open_tab("/")
+  open_file(
+    tab,
+    "Rotating.csv",
+    """
+      Field,Crop,Location,Acres,Guarantee,Price,Premium,Land,2023,2024,2025,2026
+      North,Wheat,Home,100,40,8,20,North,38,,50,
+      North,Canola,Home,100,30,15,30,North,,36,,20
+      East,Wheat,Home,200,40,8,20,,-,-,32,38
+      """,
+  )
+  arrange_by_crop(tab)
+  tab.click(outline_row("East"))
+  tab.click("Add a crop")
+  save_crop(tab, "Canola", "30", "15", "30")
+  expect yields_of(tab, "East (Canola)") == ["-", "-", "", ""] and premiums(tab) == "$16,500"
+  expect tab.texts(css(".stats dt")).last() == "Worst year’s income, 2023"
+  expect tab.texts(css(".stats dd"))[6].starts_with("$300.00 an acre")
+
+  tab.type("East (Canola) in 2023", "")
+  tab.type("East (Canola) in 2024", "31")
+  tab.press("enter")
+  tab.reload()
+  expect yields_of(tab, "East (Canola)") == ["", "31", "", ""]
 }
