@@ -2,7 +2,8 @@
 import ./arrange { Trait }
 import ./details { Detail, Details }
 import ./farm { Farm, Refusal, has_same_fields }
-import ./field { Field, Id, Name }
+import ./field { Field, Id, Name, Year }
+import ./land { key_of }
 import ./outline { Branch, Node, fields_of }
 import ./unit { Percent }
 
@@ -180,6 +181,27 @@ pub fn insert(edit farm: Farm, node: Node, parent: Id, before: Id? = none) {
   })
 }
 
+// Whether a field has no yields or dashes yet, and an id that no field of the farm has.
+spec fn is_new(added: Field, farm: Farm) -> Bool {
+  added.yields.is_empty()
+    and added.dashes.is_empty()
+    and every field in fields_of(farm.outline) { field.id != added.id }
+}
+
+spec fn shares_land(other: Field, added: Field) -> Bool {
+  other.id != added.id and added.land is not none and key_of(other) == key_of(added)
+}
+
+// Whether an added field has a dash in a year if it shares its land and nothing else was grown
+// there, and is blank otherwise.
+spec fn starts_right(fields: [Field], added: Field, year: Year) -> Bool {
+  is_unfarmed = (any other in fields { shares_land(other, added) })
+    and every other in fields { not shares_land(other, added) or other.entry(year) is :dash }
+  every now in fields {
+    now.id != added.id or now.entry(year) == if is_unfarmed { :dash } else { :blank }
+  }
+}
+
 // Adds another crop to a field's land. If that field has no Land yet, it takes the new one's.
 pub fn add_crop(edit farm: Farm, id: Id, added: Field) {
   // It adds just that field, and changes no other but the one that it was asked about.
@@ -189,6 +211,10 @@ pub fn add_crop(edit farm: Farm, id: Id, added: Field) {
         or fields_of(farm.outline).count_of(other)
           == fields_of(old farm.outline).count_of(other) + [added].count_of(other)
     }
+  }
+
+  claim if succeeds and is_new(added, old farm) {
+    every year in farm.years { starts_right(fields_of(farm.outline), added, year) }
   }
 
   change_field(edit farm, id, field => if field.land is none { field.land = added.land })

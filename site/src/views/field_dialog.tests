@@ -139,3 +139,35 @@ test "a crop that's added to a field with no Land starts with its dashes, which 
   tab.reload()
   expect yields_of(tab, "East (Canola)") == ["", "31", "", ""]
 }
+
+test "by either form and with any Land, a new field has dashes just where that land wasn't farmed" {
+  set_time_limit(240s)
+  tab = open_tab("/")
+  open_file(
+    tab,
+    "Bought.csv",
+    """
+      Field,Crop,Location,Acres,Guarantee,Price,Premium,Land,2023,2024,2025,2026
+      North,Wheat,Home,100,40,8,20,NW 12,-,-,-,30
+      North,Canola,Home,100,30,15,30,NW 12,-,,-,-
+      East,Wheat,Home,200,40,8,20,,-,35,32,-
+      """,
+  )
+  arrange_by_crop(tab)
+  (selected, button, land, expected) = each(
+    ("North (Wheat)", "Add a crop", "NW 12", "-,,-,"),
+    ("North (Wheat)", "Add a crop", "SE 4", ",,,"),
+    ("East", "Add a crop", "East", "-,,,-"),
+    ("East", "Add a crop", "nw12", "-,,,"),
+    ("East", "Add a crop", "", ",,,"),
+    ("East", "Add field", "nw12", "-,,-,"),
+    ("East", "Add field", "East", ",,,"),
+    ("East", "Add field", "", ",,,"),
+  )
+  tab.click(outline_row(selected))
+  tab.click(button)
+  tab.type("Name", "New")
+  tab.type("Land", land)
+  save_crop(tab, "Flax", "30", "14.50", "29")
+  expect yields_of(tab, if land.is_empty() { "New" } else { "New (Flax)" }).join(",") == expected
+}
