@@ -57,6 +57,8 @@ Give each piece of land one field for each crop that it grows, all with the same
 is to select a field and press **Add a crop**. Then in Yields, fill in just the crop that was grown each year,
 and leave the others blank. Put a dash in all of a land's fields for the years before it was yours.
 A new crop goes just after the first field with its crop and location, or else directly under the farm.
+It starts with a dash in each year when the land that it joins wasn't farmed, and so does any new field whose
+Land is in use. Changing a field's Land later adds no dashes.
 
     Field,Crop,Location,Acres,Guarantee,Price,Premium,Land,2023,2024,2025,2026
     North,Wheat,Home,100,40,8,20,North,38,,50,

@@ -62,7 +62,11 @@ pub fn title(id: Id) -> Text { @titles.get(id) else "" }
 
 // Every change to the farm goes through here. If it's refused, the person is told why, after any
 // `preface`. It may not lose a field, unless that's the one that it `removes`.
-pub fn change(make_change: fn(edit Farm) fails Refusal, removes: Id? = none, preface: Str = "") -> ignorable Bool {
+pub fn change(
+  make_change: fn(edit Farm) fails Refusal,
+  removes: Id? = none,
+  preface: Str = "",
+) -> ignorable Bool {
   var next = copy @current
   make_change(edit next) catch refusal { return refuse(refusal, preface: preface) }
   take_change(next, removes) catch refusal { return refuse(refusal, preface: preface) }

@@ -21,7 +21,11 @@ pub fn set_open_cell(cell: Text?) { @open_cell = cell }
 pub fn abandon(why: Str) {
   if not @is_unfinished { return }
   place = if @open_cell is some(cell) { " for {cell}" } else { "" }
-  toasts.show("What you were entering{place} wasn’t saved, since {why}.", kind: :warning, duration: 0s)
+  toasts.show(
+    "What you were entering{place} wasn’t saved, since {why}.",
+    kind: :warning,
+    duration: 0s,
+  )
   end()
   navigation.close_dialog()
 }

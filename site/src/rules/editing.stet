@@ -3,7 +3,7 @@ import ./arrange { Trait }
 import ./details { Detail, Details }
 import ./farm { Farm, Refusal, has_same_fields }
 import ./field { Field, Id, Name, Year }
-import ./land { key_of }
+import ./land { key_of, unfarmed_years }
 import ./outline { Branch, Node, fields_of }
 import ./unit { Percent }
 
@@ -144,7 +144,8 @@ spec fn differs_only_in(now: Field, was: Field, entered: [Detail]) -> Bool {
 
 // Takes just the details that were entered, since the rest may be out of date.
 pub fn set_details(edit farm: Farm, id: Id, details: Details, entered: [Detail]) {
-  // No other field changes, and this one keeps its id, its yields, its dashes and its other details.
+  // No other field changes, and this one keeps its id, its yields, its dashes and its other
+  // details.
   claim if succeeds {
     every other: Field {
       other.id == id
@@ -170,7 +171,7 @@ pub fn set_details(edit farm: Farm, id: Id, details: Details, entered: [Detail])
 }
 
 // Adds a node to a branch, just before one of its children, or else last.
-pub fn insert(edit farm: Farm, node: Node, parent: Id, before: Id? = none) {
+fn insert(edit farm: Farm, node: Node, parent: Id, before: Id? = none) {
   claim if succeeds {
     is_permutation(fields_of(farm.outline), fields_of(old farm.outline) + fields_of(node))
   }
@@ -179,6 +180,10 @@ pub fn insert(edit farm: Farm, node: Node, parent: Id, before: Id? = none) {
     at = branch.children.find_where(child => child.id() == before) else branch.children.size
     branch.children.insert(at, node)
   })
+}
+
+pub fn add_branch(edit farm: Farm, id: Id, name: Name, parent: Id) {
+  insert(edit farm, :branch(Branch { id, name }), parent)
 }
 
 // Whether a field has no yields or dashes yet, and an id that no field of the farm has.
@@ -202,14 +207,33 @@ spec fn starts_right(fields: [Field], added: Field, year: Year) -> Bool {
   }
 }
 
+// A blank would be insured, so the field gets a dash for each year when its land wasn't farmed.
+pub fn add_field(edit farm: Farm, added: Field, parent: Id, before: Id? = none) {
+  claim if succeeds {
+    any now in fields_of(farm.outline) {
+      identical(now, Field { ..added, dashes: now.dashes })
+        and is_permutation(fields_of(farm.outline), fields_of(old farm.outline) + [now])
+    }
+  }
+
+  claim if succeeds and is_new(added, old farm) {
+    every year in farm.years { starts_right(fields_of(farm.outline), added, year) }
+  }
+
+  dashes = added.dashes.union(unfarmed_years(farm.fields(), added, farm.years))
+  insert(edit farm, :field(Field { ..added, dashes }), parent, before: before)
+}
+
 // Adds another crop to a field's land. If that field has no Land yet, it takes the new one's.
 pub fn add_crop(edit farm: Farm, id: Id, added: Field) {
   // It adds just that field, and changes no other but the one that it was asked about.
   claim if succeeds {
-    every other: Field {
-      other.id == id
-        or fields_of(farm.outline).count_of(other)
-          == fields_of(old farm.outline).count_of(other) + [added].count_of(other)
+    any now in fields_of(farm.outline) {
+      identical(now, Field { ..added, dashes: now.dashes }) and every other: Field {
+        other.id == id
+          or fields_of(farm.outline).count_of(other)
+            == fields_of(old farm.outline).count_of(other) + [now].count_of(other)
+      }
     }
   }
 
@@ -218,14 +242,15 @@ pub fn add_crop(edit farm: Farm, id: Id, added: Field) {
   }
 
   change_field(edit farm, id, field => if field.land is none { field.land = added.land })
+  prove if is_new(added, old farm) { is_new(added, farm) }
 
   // It goes just after the first field with its crop and location, or else at the farm's end.
   alike = farm.fields()
       .first_where(field => Trait.all.all(kind => kind.key_of(field) == kind.key_of(added)))
-    else return insert(edit farm, :field(added), farm.outline.id())
+    else return add_field(edit farm, added, farm.outline.id())
   parent = find(farm.outline, nearest_branch(farm, alike.id)) else fail gone()
   at = parent.children().find_where(child => child.id() == alike.id) else fail gone()
-  insert(edit farm, :field(added), parent.id(), before: parent.children().get(at + 1)?.id())
+  add_field(edit farm, added, parent.id(), before: parent.children().get(at + 1)?.id())
 }
 
 // Removing a branch keeps what was in it, which moves up a level.

@@ -94,6 +94,21 @@ pub fn use_of(crops: [Field], year: Year) -> Use {
   }
 }
 
+// The years when the land that a new field joins wasn't farmed. New land has none.
+pub fn unfarmed_years(fields: [Field], added: Field, years: [Year]) -> Set<Year> {
+  claim every year in years {
+    result.has(year)
+      == (added.land is not none
+        and (any field in fields { key_of(field) == key_of(added) })
+        and every field in fields { key_of(field) != key_of(added) or field.entry(year) is :dash })
+  }
+
+  key = key_of(added) else return Set()
+  crops = fields.filter(field => key_of(field) == some(key))
+  if crops.is_empty() { return Set() }
+  Set.of(years.filter(year => use_of(crops, year) is :not_farmed))
+}
+
 // Whether each field is a piece of land by itself.
 spec fn are_lone(all_pieces: [List<Field>], fields: [Field]) -> Bool {
   all_pieces.size == fields.size

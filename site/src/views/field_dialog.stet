@@ -34,7 +34,7 @@ pub view AddFieldDialog() {
     label="Add a field"
     place={store.title(@parent)}
     start={@neighbor.map(field => like(field)) else Suggested {}}
-    on.save={add(value, (farm, added) => editing.insert(edit farm, :field(added), @parent))}
+    on.save={add(value, (farm, added) => editing.add_field(edit farm, added, @parent))}
   />
 }
 

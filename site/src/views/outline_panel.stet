@@ -6,7 +6,7 @@ import extra/viewers/trees
 import ../navigation
 import ../rules/editing
 import ../rules/field { Id }
-import ../rules/outline { Branch, Node }
+import ../rules/outline { Node }
 import ../selection
 import ../store
 import ./inspector { Inspector }
@@ -85,8 +85,7 @@ view UnitSwitch(row: tree_view.Row) {
 
 fn add_branch() {
   id = store.current.next_id()
-  branch = Branch { id, name: "New branch" }
-  if store.change(farm => editing.insert(edit farm, :branch(branch), selection.branch_id)) {
+  if store.change(farm => editing.add_branch(edit farm, id, "New branch", selection.branch_id)) {
     selection.select(id)
     Window.focus("branch-name")
   }
