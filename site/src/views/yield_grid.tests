@@ -153,6 +153,23 @@ test "in the last row, typing replaces a yield that was just refused or entered"
   expect tab.value("East in 2025") == "22"
 }
 
+test "typing replaces a yield after Shift and Enter, which stay in the cell" {
+  tab = open_olsen("Yields")
+  tab.click("North in 2025")
+  key_in(tab, each("45", "46"), then: "shift+enter")
+  key_in(tab, "47", then: "tab")
+  expect saved_yields(tab)[0] == [30, 39, 47, 25]
+}
+
+test "a paste that's refused doesn't lose the typing that it would have replaced" {
+  tab = open_olsen("Yields")
+  tab.click("North in 2025")
+  key_in(tab, "46")
+  tab.paste("North in 2025", "1\t2\t3")
+  tab.press("tab")
+  expect saved_yields(tab)[0] == [30, 39, 46, 25]
+}
+
 test "one pasted cell replaces another" {
   tab = open_olsen("Yields")
   tab.click("North in 2025")

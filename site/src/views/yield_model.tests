@@ -22,10 +22,10 @@ data Sheet {
 
 fn Sheet.label(self) -> Text { "{names[@row]} in {2020 + @column}" }
 
-fn Sheet.put(edit self, texts: [Text]) {
-  @typed = none
-  if @column + texts.size > 3 { return }
-  if not texts.all(text => text.to_int() is some(amount) and amount <= 100_000) { return }
+// Returns false if the texts are refused.
+fn Sheet.put(edit self, texts: [Text]) -> Bool {
+  if @column + texts.size > 3 { return false }
+  if not texts.all(text => text.to_int() is some(amount) and amount <= 100_000) { return false }
 
   before = copy @cells
   for across, text in texts { @cells[@row][@column + across] = text }
@@ -33,10 +33,12 @@ fn Sheet.put(edit self, texts: [Text]) {
     @earlier.push(before)
     @undone.clear()
   }
+
+  true
 }
 
 fn Sheet.enter(edit self) {
-  if @typed.take() is some(text) { @put([text]) }
+  if @typed.take() is some(text) { _ = @put([text]) }
 }
 
 fn Sheet.undo(edit self) {
@@ -56,6 +58,7 @@ type Step =
   | digit
   | letter
   | enter
+  | shift_enter
   | down
   | up
   | click_here
@@ -78,18 +81,22 @@ fn take_step(tab: BrowserTab, edit sheet: Sheet, step: Step, edit rng: random.Rn
       sheet.enter()
       sheet.row = (sheet.row + if step is :up { -1 } else { 1 }).clamp(0, 3)
     }
+    :shift_enter => {
+      tab.press("shift+enter")
+      sheet.enter()
+    }
     :click_here | :click_any => {
       sheet.enter()
       if step is :click_any { (sheet.row, sheet.column) = (rng.below(4), rng.below(3)) }
       wait(10s)  // Until then, notices may cover the cell.
-      tab.click(sheet.label())
+      if rng.below(3) == 0 { tab.tap(sheet.label()) } else { tab.click(sheet.label()) }
     }
     :paste_cell | :paste_block => {
       // Some are refused, and some change nothing.
       first = ["hail", sheet.cells[sheet.row][sheet.column], "{rng.below(100)}"][rng.below(3)]
       texts: List<Text> = if step is :paste_cell { [first] } else { [first, "{rng.below(100)}"] }
       tab.paste(css(":focus"), texts.join("\t"))
-      sheet.put(texts)
+      if sheet.put(texts) { sheet.typed = none } else { sheet.enter() }
     }
     :escape => {
       tab.press("escape")
