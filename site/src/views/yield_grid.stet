@@ -96,13 +96,15 @@ view YieldCell(field: Field, position: Int, year: Year, use: Use?) {
   // its text selected, so that the next key replaces it.
   var typed: Text? = none
 
-  fn enter(block: [List<Text>]) {
-    drop_typing()
+  fn enter(block: [List<Text>]) -> ignorable Bool {
     store.change(farm => harvests.enter_yields(edit farm, field.id, year, block))
   }
 
   fn enter_typing() {
-    if @typed is some(text) { enter([[text]]) }
+    if @typed is some(text) {
+      enter([[text]])
+      drop_typing()
+    }
   }
 
   fn drop_typing() {
@@ -122,9 +124,7 @@ view YieldCell(field: Field, position: Int, year: Year, use: Use?) {
     typing.select_when_drawn()
   }
 
-  fn undo_or_redo(key: KeyEvent) {
-    step = undo_keys.step_for(key) else return
-    key.prevent_default()
+  fn undo_or_redo(step: undo_keys.Step) {
     if step is :undo and @typed is not none { return take_back_typing() }
 
     // Going to the Redo button would enter the typing too.
@@ -133,9 +133,21 @@ view YieldCell(field: Field, position: Int, year: Year, use: Use?) {
     typing.select_when_drawn()
   }
 
+  fn press(key: KeyEvent) {
+    match key.key {
+      "Enter" => go_down(if key.shift { 0 } else { 1 })
+      "Escape" => take_back_typing()
+      else => {
+        undo_or_redo(undo_keys.step_for(key) else return)
+        key.prevent_default()
+      }
+    }
+  }
+
+  // A paste takes the place of any typing, unless it's refused.
   fn paste(event: TextEvent) {
     if event.text.is_empty() { return }
-    enter(clipboard_text.read(event.text))
+    if enter(clipboard_text.read(event.text)) { drop_typing() }
     go_down(0)
   }
 
@@ -156,9 +168,7 @@ view YieldCell(field: Field, position: Int, year: Year, use: Use?) {
     on.blur={enter_typing()}
     on.paste.prevent={paste(event)}
     on.mousedown.prevent={go_down(0)}
-    on.keydown={undo_or_redo(event)}
-    on.keydown.escape={take_back_typing()}
-    on.keydown.enter={go_down(1)}
+    on.keydown={press(event)}
     on.keydown.down.prevent={go_down(1)}
     on.keydown.up.prevent={go_down(-1)}
   />
