@@ -12,16 +12,6 @@ are experimental. It has been tried only in Chromium.
     stet prove          # proves the claims
     stet release        # writes the site to site/dist
 
-## An open question
-
-**Is the deductible per field, or per unit?** The ticket says that it comes off each claim, and none of its
-cases tells the two apart. The page takes it off each field's claim, before surpluses offset what's left.
-Taking it once per unit would break rule 4 below. With a $1,000 deductible, two fields that each lose $5,000
-are paid $8,000 apart, and would be paid $9,000 together, so that pooling would cancel −$1,000.
-
-The two differ only when several fields of one unit have a loss in the same year. For a policy that does
-take just one deductible per unit, the page can understate that year's payout.
-
 ## Using it
 
 - **The outline** nests fields in branches. Switch on a branch to insure it as one unit, and select
@@ -134,6 +124,8 @@ The page does the rest this way.
 - Pasted cells take a point as a decimal point, so 1.200 is never read as twelve hundred.
 - A CSV column headed Land is always read as Land. Rename one that means something else, such as "owned".
 - A CSV file doesn't carry the deductible.
+- The deductible is per field, since merging must never raise a payout. So the page can understate a policy
+  with one deductible per unit, in a year when several of a unit's fields have a loss.
 
 ## What's proved
 
