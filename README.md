@@ -25,9 +25,10 @@ are experimental. It has been tried only in Chromium.
   return and the one with the best worst year, and the discount that each branch needs to break even.
 - **Fields** and **Yields** take typed numbers, or blocks pasted from a spreadsheet. A block is accepted or
   refused as a whole. In Yields, a blank is gray if its land grew another crop, and has a question mark if
-  the crop is unknown. Typing replaces a yield after a click, Enter or a paste, and a paste is entered at
-  once. To change just one digit, press the left or right arrow first. In a yield's cell, the keys for Undo and
-  Redo do what the buttons do, except that Ctrl+Z or Escape first takes back typing that isn't yet entered.
+  the crop is unknown.
+- In Yields, typing replaces a yield after a click, Enter or a paste, and a paste is entered at once. To
+  change just one digit, press the left or right arrow first. Ctrl+Z or Escape takes back typing that isn't
+  yet entered. Otherwise the keys for Undo and Redo do what the buttons do.
 - However you leave a cell whose entry is refused, a notice names its field and its column, and the cell goes
   back to what's saved. In Fields, Enter and Tab keep it open to be corrected, and Escape takes it back.
 - **Open** takes a saved farm, or a CSV file like [the example's](site/src/rules/example.csv). A column
@@ -73,6 +74,9 @@ paste both cells at once. The Farm menu has [a larger example](site/src/rules/ro
 10. With a deductible of 0, every figure is as it was before the page had one.
 11. Raising the deductible never raises a payout, and never changes a premium.
 12. A unit's losses in a year are exactly its payout, what was canceled and its Deductible, added together.
+13. An entry changes only what was entered, on the farm that it was entered for.
+14. Whatever is entered is saved as it was given, or the page says that it wasn't, unless it's taken back.
+15. A crop that's added to a piece of land isn't insured in a year when that land wasn't farmed.
 
 The page does the rest this way.
 
@@ -197,9 +201,12 @@ Which spellings count as the same Land is only tested.
 
 - Moving, ungrouping, arranging, renaming a branch and setting a discount keep just the same fields,
   with their figures unchanged. None is lost or repeated. Adding or removing a field changes only that one.
-- Editing a field's details keeps its yields and dashes, and changes no other field.
+- Editing some of a field's details keeps the others, and its yields and dashes, and changes no other field.
+  That the edited ones get the values that were entered is only tested.
 - Adding a crop to a field changes no other field. That the field itself keeps its yields and details is
   only tested.
+- A new field that shares its Land has a dash in just the years when all the other fields on it have one, and
+  is blank in the rest. Any other new field is all blank. That the forms give it an unused id is only tested.
 - Arrange keeps the years and the farm's own name, discount and deductible, and marks just the outer
   branches. It gives each new branch the discount that was asked for.
 
@@ -240,8 +247,10 @@ after every event.
   left out.
 - That a deductible is refused unless it's whole dollars from 0 to 1,000,000, and that no heading says that a
   loss was all paid or all canceled when it wasn't.
-- That typing and pasting in the yields do what they would in a spreadsheet, that the browser asks before
-  unsaved work is left, and that Tab reaches every tooltip.
+- That clicks, typing, pasting, Escape, Undo and Redo in the yields agree with a plain model of a spreadsheet,
+  and that Ctrl+Z in one text box doesn't change another.
+- That nothing half entered is saved in another farm, and that a refused cell is named however it's left.
+- That the browser asks before unsaved work is left, and that Tab reaches every tooltip.
 - That forty fields in four units fit a window 1366 wide with no label cut off, that the years have
   columns of one width, and that the premium's line is clear of the amounts.
 - All that's drawn, and what each control does, including Use. Page tests read back the figures, tables
