@@ -88,7 +88,10 @@ fn take_step(tab: BrowserTab, edit sheet: Sheet, step: Step, edit rng: random.Rn
     :click_here | :click_any => {
       sheet.enter()
       if step is :click_any { (sheet.row, sheet.column) = (rng.below(4), rng.below(3)) }
-      wait(10s)  // Until then, notices may cover the cell.
+
+      // Notices may cover the cell, and they don't go while the pointer is over them.
+      tab.hover(css("h1"))
+      wait(10s)
       if rng.below(3) == 0 { tab.tap(sheet.label()) } else { tab.click(sheet.label()) }
     }
     :paste_cell | :paste_block => {
