@@ -1,7 +1,7 @@
 import test_tabs { BrowserTab, css, open_tab }
 import ./pages {
-  notices, open_farm, open_small_farm, outline_row, saved_farm, spread_of_widths, units_in_outline,
-  verdict,
+  enter, notices, open_farm, open_small_farm, outline_row, saved_farm, spread_of_widths,
+  units_in_outline, verdict,
 }
 import ./rules/example { example_farm }
 import ./rules/farm { Farm }
@@ -260,8 +260,7 @@ test "the largest farm takes a deductible, which changes no premium" {
   set_time_limit(120s)
   tab = open_farm(largest_farm())
   tab.click(outline_row("Largest farm"))
-  tab.type("Deductible, $", "5000")
-  tab.press("enter")
+  enter(tab, "Deductible, $", "5000")
   expect verdict(tab).starts_with("Over 50 harvests, pooling would have saved $6,000,000 in")
   expect tab.count(css(".year .deducted")) == 50
     and not tab.overflows_horizontally(css(".unit-table td"))

@@ -1,42 +1,18 @@
-// A farm with a deductible, through the whole page.
-import test_tabs { BrowserTab, css, open_tab }
-import ./pages { open_file, outline_row, pick, saved_farm, table_rows, verdict }
+// Olsen with a deductible, through the whole page. Its margins are beside `olsen_sheet`.
+import test_tabs { BrowserTab, css }
+import ./pages {
+  arrange_by_crop, enter, open_file, open_olsen, outline_row, pick, saved_farm, table_rows, verdict,
+}
 
 with test_tabs
 
-// Its margins, in dollars, are:
-//
-//                     2023   2024    2025    2026
-//     Wheat  North   -8000   -800    4000  -12000
-//            South    3200   1600   -4800       0
-//     Canola East     4500   1500  -15000       0
-const sheet = """
-  Field,Crop,Location,Acres,Guarantee,Price,Premium,2023,2024,2025,2026
-  North,Wheat,Home,100,40,8,20,30,39,45,25
-  South,Wheat,Home,100,40,8,20,44,42,34,40
-  East,Canola,Home,100,30,15,30,33,31,20,30
-  """
-
-fn arrange_by_crop(tab: BrowserTab) {
-  tab.type("Discount for a whole crop, %", "25")
-  tab.click("Arrange fields")
-}
-
-fn open_sheet() -> BrowserTab {
-  tab = open_tab("/")
-  open_file(tab, "Olsen.csv", sheet)
-  arrange_by_crop(tab)
-  tab
-}
-
 fn set_deductible(tab: BrowserTab, text: Str) {
   tab.click(outline_row("Olsen"))
-  tab.type("Deductible, $", text)
-  tab.press("enter")
+  enter(tab, "Deductible, $", text)
 }
 
 fn open_with(deductible: Int) -> BrowserTab {
-  tab = open_sheet()
+  tab = open_olsen("Replay")
   set_deductible(tab, "{deductible}")
   tab
 }
@@ -46,7 +22,7 @@ fn bars(tab: BrowserTab) -> List<Text> {
   [1, 2, 3, 4].map(nth => tab.attribute(css(".year:nth-child({nth})"), "aria-label") else "")
 }
 
-fn payouts(tab: BrowserTab) -> List<Text> { bars(tab).map(bar => bar.words().list()[1]) }
+fn yearly_payouts(tab: BrowserTab) -> List<Text> { bars(tab).map(bar => bar.words().list()[1]) }
 
 // The units, premiums, payouts and worst year's income.
 fn totals(tab: BrowserTab) -> List<Text> { tab.texts(css(".stats dd:not(.muted)")) }
@@ -57,7 +33,7 @@ fn best_return(tab: BrowserTab) -> List<Text> {
 
 fn expect_figures_with_1000(tab: BrowserTab) {
   tab.click("Replay")
-  expect payouts(tab) == ["$3,800", "$0", "$14,000", "$11,000"]
+  expect yearly_payouts(tab) == ["$3,800", "$0", "$14,000", "$11,000"]
   expect tab.is_visible("Premium, $6,000 a year")
   expect verdict(tab).contains("saved $4,000 in premiums and canceled $7,000 in claims")
   expect tab.is_visible("Worst year’s income, 2025") and totals(tab)[3] == "$101,200"
@@ -70,7 +46,7 @@ fn expect_figures_with_1000(tab: BrowserTab) {
 }
 
 test "a deductible comes off the payouts, and what's canceled is still what pooling gives up" {
-  tab = open_sheet()
+  tab = open_olsen("Replay")
   expect verdict(tab).contains("saved $4,000 in premiums and canceled $8,000 in claims")
   set_deductible(tab, "1000")
   expect tab.texts(css(".verdict .deductible")) == [
@@ -117,7 +93,7 @@ test "the Deductible column goes with the deductible, even while the units are s
 
 test "a larger deductible makes pooling the better plan" {
   tab = open_with(4800)
-  expect payouts(tab) == ["$0", "$0", "$10,200", "$7,200"]
+  expect yearly_payouts(tab) == ["$0", "$0", "$10,200", "$7,200"]
   expect verdict(tab)
     .contains("saved $4,000 in premiums and canceled $3,200 in claims. That’s $800 better")
   tab.click("Compare")
@@ -134,7 +110,7 @@ test "a larger deductible makes pooling the better plan" {
 test "making the whole farm one unit spares it no deductible" {
   tab = open_with(4800)
   tab.click("Insure Olsen as one unit")
-  expect payouts(tab) == ["$0", "$0", "$6,200", "$7,200"]
+  expect yearly_payouts(tab) == ["$0", "$0", "$6,200", "$7,200"]
   expect show(tab, 2025)[1] == "Olsen | $19,800 | $4,000 | $4,000 | $9,600 | $6,200 | $7,000"
 }
 
@@ -143,7 +119,7 @@ test "a field that wasn't grown has no part in a claim" {
   tab.click("Yields")
   tab.type("South in 2023", "-")
   tab.click("Replay")
-  expect payouts(tab)[0] == "$7,000" and tab.is_visible("Premium, $5,000 to $6,000 a year")
+  expect yearly_payouts(tab)[0] == "$7,000" and tab.is_visible("Premium, $5,000 to $6,000 a year")
   expect verdict(tab).contains("saved $3,000 in premiums and canceled $3,800 in claims")
 }
 

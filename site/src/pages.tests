@@ -29,13 +29,22 @@ pub fn arrange_by_crop(tab: BrowserTab) {
   tab.click("Arrange fields")
 }
 
-// Arranged by crop, it has premiums of $24,000 and payouts of $32,600.
-const olsen_sheet = """
-  Field,Crop,Location,Acres,Guarantee,Price,Premium,2023,2024,2025,2026
-  North,Wheat,Home,100,40,8,20,30,39,45,25
-  South,Wheat,Home,100,40,8,20,44,42,34,40
-  East,Canola,Home,100,30,15,30,33,31,20,30
-  """
+// Opens a CSV file in a new tab, and arranges it by crop.
+pub fn open_sheet(name: Str, sheet: Str) -> BrowserTab {
+  tab = open_tab("/")
+  open_file(tab, name, sheet)
+  arrange_by_crop(tab)
+  tab
+}
+
+// Arranged by crop, it has premiums of $24,000 and payouts of $32,600. Its margins, in dollars,
+// are:
+//
+//                     2023   2024    2025    2026
+//     Wheat  North   -8000   -800    4000  -12000
+//            South    3200   1600   -4800       0
+//     Canola East     4500   1500  -15000       0
+const olsen_sheet: Str = embed "../../samples/Olsen.csv"
 
 // Arranged by crop, it has premiums of $34,560 and no payouts.
 pub const berg_sheet = """
@@ -45,11 +54,15 @@ pub const berg_sheet = """
   """
 
 pub fn open_olsen(part: Str) -> BrowserTab {
-  tab = open_tab("/")
-  open_file(tab, "Olsen.csv", olsen_sheet)
-  arrange_by_crop(tab)
+  tab = open_sheet("Olsen.csv", olsen_sheet)
   tab.click(part)
   tab
+}
+
+// Replaces what's in a text box, and presses Enter.
+pub fn enter(tab: BrowserTab, label: Str, text: Str) {
+  tab.type(label, text)
+  tab.press("enter")
 }
 
 // Presses the keys one by one, where `type` would clear the cell first.
@@ -93,10 +106,7 @@ pub fn open_example_with_2027(names: [Str], harvested: Int) -> BrowserTab {
   tab = open_tab("/")
   tab.click("Yields")
   tab.click("Add year")
-  for name in names {
-    tab.type("{name} in 2027", "{harvested}")
-    tab.press("enter")
-  }
+  for name in names { enter(tab, "{name} in 2027", "{harvested}") }
 
   tab
 }

@@ -1,21 +1,17 @@
 // A farm that rotates its crops and buys land, through the whole page.
 import test_tabs { BrowserTab, css, open_tab }
-import ./pages { arrange_by_crop, open_file, outline_row, pick, saved_farm, table_rows, verdict }
+import ./pages {
+  arrange_by_crop, enter, open_file, open_sheet, outline_row, pick, saved_farm, table_rows, verdict,
+}
 import ./rules/helpers { rotating_farm, rotating_sheet }
 
 with test_tabs
 
-fn open_rotating() -> BrowserTab {
-  tab = open_tab("/")
-  open_file(tab, "Rotating.csv", rotating_sheet)
-  arrange_by_crop(tab)
-  tab
-}
+fn open_rotating() -> BrowserTab { open_sheet("Rotating.csv", rotating_sheet) }
 
-fn enter(tab: BrowserTab, cell: Str, text: Str) {
+fn enter_yield(tab: BrowserTab, cell: Str, text: Str) {
   tab.click("Yields")
-  tab.type(cell, text)
-  tab.press("enter")
+  enter(tab, cell, text)
 }
 
 // Shows a year, and returns its units' rows.
@@ -107,14 +103,14 @@ test "a pasted block is judged as a whole, and is undone as one" {
 test "two blanks leave a crop unknown and uninsured, and one blank is a missing yield" {
   tab = open_rotating()
   canola = "Canola | $15,000 | $0 | $0 | $15,000 | $3,000"
-  enter(tab, "South (Wheat) in 2026", "")
+  enter_yield(tab, "South (Wheat) in 2026", "")
   expect alerts(tab) == [
     "The crop is unknown for South in 2026. Land with several blanks and no yield isn’t insured that year. Enter its yield, or a dash for each crop that wasn’t grown.",
   ]
   expect units_in(tab, 2026) == ["Wheat | $3,200 | $0 | $0 | $3,200 | $4,000", canola]
   expect worst_year(tab)[..2] == ["Worst year’s income, 2026", "$340.00 an acre ($102,000)"]
 
-  enter(tab, "South (Canola) in 2026", "-")
+  enter_yield(tab, "South (Canola) in 2026", "-")
   expect alerts(tab).map(text => text.cut('.').0) == ["The replay is missing 1 yield"]
   expect units_in(tab, 2026) == ["Wheat | $3,200 | $0 | $0 | $3,200 | $6,000", canola]
   expect worst_year(tab)[..2] == ["Worst year’s income, 2026", "$330.00 an acre ($132,000)"]
@@ -122,8 +118,8 @@ test "two blanks leave a crop unknown and uninsured, and one blank is a missing 
 
 test "in Yields, a blank under another crop, an unknown crop and a missing yield all look different" {
   tab = open_rotating()
-  enter(tab, "South (Wheat) in 2026", "")
-  enter(tab, "East in 2026", "")
+  enter_yield(tab, "South (Wheat) in 2026", "")
+  enter_yield(tab, "East in 2026", "")
   looks = ["North (Wheat)", "South (Wheat)", "East", "North (Canola)", "South (Canola)"].map(
     name => {
       cell = `[aria-label="` + name + ` in 2026"]`
@@ -139,13 +135,13 @@ test "a year needs yields for half of the pieces of land that were farmed" {
   tab = open_rotating()
   tab.click("Yields")
   tab.click("Add year")
-  enter(tab, "North (Wheat) in 2027", "50")
+  enter_yield(tab, "North (Wheat) in 2027", "50")
   expect verdict(tab).starts_with("Over 4 harvests")
   expect alerts(tab) == [
     "Left out of the replay: 2027 (only 1 yield on 3 pieces of land). A year is replayed only if it has yields for at least half of the pieces of land that were farmed.",
   ]
 
-  enter(tab, "East in 2027", "-")
+  enter_yield(tab, "East in 2027", "-")
   expect verdict(tab).starts_with("Over 5 harvests")
   expect alerts(tab).map(text => text.cut('.').0) == ["The crop is unknown for South in 2027"]
   expect units_in(tab, 2027) == ["Wheat | $0 | $8,000 | $0 | $0 | $2,000"]
@@ -158,7 +154,7 @@ const two_in_2024 = "North can’t have two yields in 2024, from North (Wheat) a
 test "a second yield on a piece of land is refused, whether it's typed or pasted" {
   tab = open_rotating()
   if each(true, false) {
-    enter(tab, "North (Wheat) in 2024", "45")
+    enter_yield(tab, "North (Wheat) in 2024", "45")
   } else {
     tab.click("Yields")
     tab.paste("North (Wheat) in 2023", "39\t45")

@@ -1,6 +1,6 @@
 import test_tabs { css, open_tab, role, wait }
 import ../pages {
-  open_farm, open_small_farm, outline_row, saved_farm, spread_of_widths, table_rows,
+  enter, open_farm, open_small_farm, outline_row, saved_farm, spread_of_widths, table_rows,
   units_in_outline, verdict,
 }
 import ../rules/editing
@@ -209,8 +209,7 @@ test "a discount of 0 rules a branch out of both best plans, but not out of the 
   ]
 
   tab.click(outline_row("Example farm"))
-  tab.type("Discount, %", "0")
-  tab.press("enter")
+  enter(tab, "Discount, %", "0")
   expect tab.texts(css(".winner:last-child :is(strong, li)"))
     == ["$864,968", "Wheat", "Canola", "Barley"]
 

@@ -1,7 +1,7 @@
 import test_tabs { BrowserTab, css, open_tab }
 import ../pages {
-  arrange_by_crop, berg_sheet, open_farm, open_file, open_olsen, open_small_farm, outline_row, pick,
-  premiums, save_crop, saved_farm, table_rows, verdict,
+  arrange_by_crop, berg_sheet, enter, open_farm, open_file, open_olsen, open_sheet, open_small_farm,
+  outline_row, pick, premiums, save_crop, saved_farm, table_rows, verdict,
 }
 import ../rules/example { rotating_example_farm }
 import ../rules/helpers { rotating_farm, sketch, small_farm }
@@ -114,9 +114,7 @@ test "a crop that's added to land that was bought later isn't insured before the
 }
 
 test "a crop that's added to a field with no Land starts with its dashes, which can be changed" {
-  tab = open_tab("/")
-  open_file(
-    tab,
+  tab = open_sheet(
     "Rotating.csv",
     """
       Field,Crop,Location,Acres,Guarantee,Price,Premium,Land,2023,2024,2025,2026
@@ -125,7 +123,6 @@ test "a crop that's added to a field with no Land starts with its dashes, which 
       East,Wheat,Home,200,40,8,20,,-,-,32,38
       """,
   )
-  arrange_by_crop(tab)
   tab.click(outline_row("East"))
   tab.click("Add a crop")
   save_crop(tab, "Canola", "30", "15", "30")
@@ -134,17 +131,14 @@ test "a crop that's added to a field with no Land starts with its dashes, which 
   expect tab.texts(css(".stats dd"))[6].starts_with("$300.00 an acre")
 
   tab.type("East (Canola) in 2023", "")
-  tab.type("East (Canola) in 2024", "31")
-  tab.press("enter")
+  enter(tab, "East (Canola) in 2024", "31")
   tab.reload()
   expect yields_of(tab, "East (Canola)") == ["", "31", "", ""]
 }
 
 test "by either form and with any Land, a new field has dashes just where that land wasn't farmed" {
   set_time_limit(240s)
-  tab = open_tab("/")
-  open_file(
-    tab,
+  tab = open_sheet(
     "Bought.csv",
     """
       Field,Crop,Location,Acres,Guarantee,Price,Premium,Land,2023,2024,2025,2026
@@ -153,7 +147,6 @@ test "by either form and with any Land, a new field has dashes just where that l
       East,Wheat,Home,200,40,8,20,,-,35,32,-
       """,
   )
-  arrange_by_crop(tab)
   (selected, button, land, expected) = each(
     ("North (Wheat)", "Add a crop", "NW 12", "-,,-,"),
     ("North (Wheat)", "Add a crop", "SE 4", ",,,"),

@@ -19,7 +19,7 @@ fn first_cell(heading: Str) -> Text {
 }
 
 // Enters text in that cell, or in place of what's there if the cell is still open.
-fn enter(tab: BrowserTab, heading: Str, text: Str) {
+fn enter_detail(tab: BrowserTab, heading: Str, text: Str) {
   if tab.count(css(".field-grid input")) > 0 {
     tab.type(css(".field-grid input"), text)
   } else {
@@ -84,7 +84,7 @@ test "a field that's given a Land keeps its dashes, and is named with its crop e
 
 test "a price that was refused for one client is gone from the next client's farm" {
   tab = open_olsen("Fields")
-  enter(tab, "Price, $/bu", "$9.50")
+  enter_detail(tab, "Price, $/bu", "$9.50")
   open_file(tab, "Berg.csv", berg_sheet)
   tab.click("Replace")
   arrange_by_crop(tab)
@@ -92,27 +92,27 @@ test "a price that was refused for one client is gone from the next client's far
   expect tab.count(css(".field-grid input")) == 0
   expect tab.texts(first_cell("Price, $/bu")) == ["$4.00"]
 
-  enter(tab, "Price, $/bu", "4")
+  enter_detail(tab, "Price, $/bu", "4")
   expect saved_farm(tab) == berg and premiums(tab) == "$34,560"
 }
 
 test "correcting a refused price keeps a Land that was given since" {
   tab = open_olsen("Fields")
-  enter(tab, "Price, $/bu", "$9.50")
+  enter_detail(tab, "Price, $/bu", "$9.50")
   tab.click(outline_row("North"))
   tab.click("Add a crop")
   save_crop(tab, "Oats", "90", "4", "12")
-  enter(tab, "Price, $/bu", "9.5")
+  enter_detail(tab, "Price, $/bu", "9.5")
   expect saved_farm(tab).fields().filter_map(field => field.land) == ["North", "North"]
   expect premiums(tab) == "$24,000" and payouts(tab) == "$35,600"
 }
 
 test "correcting a refused price doesn't bring back a change that was undone" {
   tab = open_olsen("Fields")
-  enter(tab, "Acres", "500")
-  enter(tab, "Price, $/bu", "$9.50")
+  enter_detail(tab, "Acres", "500")
+  enter_detail(tab, "Price, $/bu", "$9.50")
   tab.click("Undo")
-  enter(tab, "Price, $/bu", "9.5")
+  enter_detail(tab, "Price, $/bu", "9.5")
   north = saved_farm(tab).fields()[0]
   expect north.acres == 100 and north.price == 9.5
 }
@@ -130,7 +130,7 @@ test "in every column, an entry changes just that detail of the field as it now 
   for key in ["1", "backspace"] { tab.press(key) }
   while tab.is_enabled("Undo") { tab.click("Undo") }
 
-  enter(tab, heading, "7")
+  enter_detail(tab, heading, "7")
   was = small_farm().fields()
   hill = was[0]
   expected = match heading {
@@ -254,7 +254,7 @@ test "in every column, a refusal names the field and the column, whether it's ty
 
 test "Escape takes back a refused entry, with no notice" {
   tab = open_olsen("Fields")
-  enter(tab, "Price, $/bu", "$9.50")
+  enter_detail(tab, "Price, $/bu", "$9.50")
   tab.press("escape")
   tab.click("Replay")
   expect notices(tab).is_empty() and payouts(tab) == "$32,600"

@@ -1,13 +1,8 @@
-import test_tabs { BrowserTab, css }
-import ../pages { open_small_farm, outline_row, saved_farm, table_rows, verdict }
+import test_tabs { css }
+import ../pages { enter, open_small_farm, outline_row, saved_farm, table_rows, verdict }
 import ../rules/helpers { sketch, small_farm }
 
 with test_tabs
-
-fn enter(tab: BrowserTab, label: Str, text: Str) {
-  tab.type(label, text)
-  tab.press("enter")
-}
 
 test "at the discount that it needs, a branch breaks even" {
   tab = open_small_farm()

@@ -1,7 +1,7 @@
 import random
 import test_tabs { BrowserTab, css }
 import ../pages {
-  key_in, notices, open_olsen, open_small_farm, outline_row, payouts, saved_farm, table_rows,
+  enter, key_in, notices, open_olsen, open_small_farm, outline_row, payouts, saved_farm, table_rows,
   verdict,
 }
 import ../rules/helpers { small_farm }
@@ -17,8 +17,7 @@ fn open_yields() -> BrowserTab {
 test "a typed yield is replayed, and Enter goes down to the next field" {
   tab = open_yields()
   expect tab.value("Flat in 2022") == "28" and tab.count(css("input.short")) == 7
-  tab.type("Hill in 2020", "0")
-  tab.press("enter")
+  enter(tab, "Hill in 2020", "0")
   expect payouts(tab) == "$63,000" and tab.is_focused("Flat in 2020")
 }
 
@@ -74,12 +73,10 @@ test "a new year is replayed once half of the fields have a yield, and can't be 
   expect saved_farm(tab).years == [2019, 2020, 2021, 2022]
   expect verdict(tab).starts_with("Over 3 harvests")
 
-  tab.type("Hill in 2019", "35")
-  tab.press("enter")
+  enter(tab, "Hill in 2019", "35")
   expect verdict(tab).starts_with("Over 3 harvests")
 
-  tab.type("Creek in 2019", "40")
-  tab.press("enter")
+  enter(tab, "Creek in 2019", "40")
   expect verdict(tab).starts_with("Over 4 harvests") and payouts(tab) == "$38,000"
   expect tab.has_text(css(".alert"), "The replay is missing 2 yields.")
 }
@@ -110,8 +107,7 @@ test "a typed or pasted dash takes its field out of the year, and a unit with no
 
 test "a yield that just meets the guarantee isn't shaded" {
   tab = open_yields()
-  tab.type("Hill in 2020", "40")
-  tab.press("enter")
+  enter(tab, "Hill in 2020", "40")
   expect tab.count(css("input.short")) == 6
 }
 
