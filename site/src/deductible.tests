@@ -1,7 +1,8 @@
 // Olsen with a deductible, through the whole page. Its margins are beside `olsen_sheet`.
 import test_tabs { BrowserTab, css }
 import ./pages {
-  arrange_by_crop, enter, open_file, open_olsen, outline_row, pick, saved_farm, table_rows, verdict,
+  arrange_by_crop, enter, open_file, open_olsen, outline_row, payouts, pick, premiums, saved_farm,
+  table_rows, verdict, worst_income,
 }
 
 with test_tabs
@@ -24,9 +25,6 @@ fn bars(tab: BrowserTab) -> List<Text> {
 
 fn yearly_payouts(tab: BrowserTab) -> List<Text> { bars(tab).map(bar => bar.words().list()[1]) }
 
-// The units, premiums, payouts and worst year's income.
-fn totals(tab: BrowserTab) -> List<Text> { tab.texts(css(".stats dd:not(.muted)")) }
-
 fn best_return(tab: BrowserTab) -> List<Text> {
   tab.texts(css(".winner:first-child :is(strong, li)"))
 }
@@ -36,7 +34,7 @@ fn expect_figures_with_1000(tab: BrowserTab) {
   expect yearly_payouts(tab) == ["$3,800", "$0", "$14,000", "$11,000"]
   expect tab.is_visible("Premium, $6,000 a year")
   expect verdict(tab).contains("saved $4,000 in premiums and canceled $7,000 in claims")
-  expect tab.is_visible("Worst year’s income, 2025") and totals(tab)[3] == "$101,200"
+  expect tab.is_visible("Worst year’s income, 2025") and worst_income(tab) == "$101,200"
   tab.click(outline_row("Wheat"))
   expect tab.is_visible("It breaks even at 43.8% off.")
 
@@ -101,7 +99,7 @@ test "a larger deductible makes pooling the better plan" {
   expect best_return(tab) == ["−$6,600", "Wheat", "1 field alone"]
 
   for crop in ["Wheat", "Canola"] { tab.click("Insure {crop} as one unit") }
-  expect totals(tab)[2] == "$20,600"
+  expect payouts(tab) == "$20,600"
   expect verdict(tab).starts_with("Every field stands alone, so no claim is canceled.")
 }
 
@@ -144,7 +142,8 @@ test "the deductible survives Arrange and a saved file, and can be undone" {
   expect_figures_with_1000(tab)
 
   set_deductible(tab, "1000000")
-  expect totals(tab)[1..3] == ["$24,000", "$0"] and verdict(tab).contains("canceled $0 in claims")
+  expect premiums(tab) == "$24,000" and payouts(tab) == "$0"
+  expect verdict(tab).contains("canceled $0 in claims")
   tab.click("Undo")
   expect tab.value("Deductible, $") == "1000"
   expect_figures_with_1000(tab)

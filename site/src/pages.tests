@@ -82,8 +82,21 @@ pub fn save_crop(tab: BrowserTab, crop: Str, guarantee: Str, price: Str, premium
 
 pub fn notices(tab: BrowserTab) -> Text { tab.texts(css(".toasts")).join(" ") }
 
-pub fn premiums(tab: BrowserTab) -> Text { tab.texts(css(".stats dd"))[2] }
-pub fn payouts(tab: BrowserTab) -> Text { tab.texts(css(".stats dd"))[4] }
+// The verdict's units, premiums, payouts and worst year's income, as the farm is marked.
+pub fn totals(tab: BrowserTab) -> List<Text> { tab.texts(css(".stats dd:not(.muted)")) }
+
+// The one of those whose title begins this way.
+fn total(tab: BrowserTab, title: Str) -> Text {
+  at = tab.texts(css(".stats dt")).find_where(shown => shown.starts_with(title))
+  totals(tab)[at else panic("the verdict has no such figure")]
+}
+
+pub fn premiums(tab: BrowserTab) -> Text { total(tab, "Premiums") }
+pub fn payouts(tab: BrowserTab) -> Text { total(tab, "Payouts") }
+pub fn worst_income(tab: BrowserTab) -> Text { total(tab, "Worst year’s income") }
+
+// The worst year's title and its income, and then the same with every field alone.
+pub fn worst_year(tab: BrowserTab) -> List<Text> { tab.texts(css(".stats > :last-child > *")) }
 
 pub fn verdict(tab: BrowserTab) -> Text { tab.texts(css(".verdict h2")).join("") }
 
@@ -96,6 +109,23 @@ pub fn table_rows(tab: BrowserTab, class: Str) -> List<Text> {
 }
 
 pub fn outline_row(name: Str) -> Text { css(".node .name", text: name) }
+
+pub const field_headings: List<Text> = [
+  "Field", "Crop", "Location", "Acres", "Guarantee", "Price, $/bu", "Premium, $/ac", "Land",
+]
+
+// The cell in Fields that's under a heading, in the first row that has this name.
+pub fn field_cell(tab: BrowserTab, name: Str, heading: Str) -> Text {
+  row = tab.texts(css(".field-grid td:first-child")).find(name) else panic("no field has that name")
+  column = field_headings.find(heading) else panic("no column has that heading")
+  css(".field-grid tr[aria-rowindex='{row + 2}'] td:nth-child({column + 1})")
+}
+
+// Pastes into Fields, from that cell on.
+pub fn paste_details(tab: BrowserTab, name: Str, heading: Str, block: Str) {
+  tab.click(field_cell(tab, name, heading))
+  tab.paste(css("[role=grid]"), block)
+}
 
 pub fn saved_farm(tab: BrowserTab) -> Farm {
   Farm.from_json(tab.stored(:local, "farm") else "") else panic("no farm is saved")

@@ -1,7 +1,8 @@
 // A farm that rotates its crops and buys land, through the whole page.
 import test_tabs { BrowserTab, css, open_tab }
 import ./pages {
-  arrange_by_crop, enter, open_file, open_sheet, outline_row, pick, saved_farm, table_rows, verdict,
+  arrange_by_crop, enter, field_cell, open_file, open_sheet, outline_row, paste_details, pick,
+  saved_farm, table_rows, verdict, worst_year,
 }
 import ./rules/helpers { rotating_farm, rotating_sheet }
 
@@ -22,9 +23,6 @@ fn units_in(tab: BrowserTab, year: Int) -> List<Text> {
 }
 
 fn alerts(tab: BrowserTab) -> List<Text> { tab.texts(css("main .alert")) }
-
-// The worst year's heading and its income, as marked and with every field alone.
-fn worst_year(tab: BrowserTab) -> List<Text> { tab.texts(css(".stats > :last-child > *")) }
 
 fn expect_as_opened(tab: BrowserTab) {
   expect verdict(tab).starts_with(
@@ -167,9 +165,7 @@ test "a second yield on a piece of land is refused, whether it's typed or pasted
 test "a Land that would bring two yields together is refused" {
   tab = open_rotating()
   tab.click("Fields")
-  tab.click(css("td", text: "East"))
-  for _ in 0..7 { tab.press("right") }
-  tab.paste(css("[role=grid]"), " north")
+  paste_details(tab, "East", "Land", " north")
   expect tab.has_text(
     css(".toasts"),
     "North can’t have two yields in 2025, from North (Wheat) and East (Wheat).",
@@ -181,7 +177,7 @@ test "a Land that would bring two yields together is refused" {
 test "a field whose Land is cleared is its own piece again, so its blanks are missing yields" {
   tab = open_rotating()
   tab.click("Fields")
-  tab.click(css(`.field-grid tr[aria-rowindex="2"] td:last-child`))
+  tab.click(field_cell(tab, "North", "Land"))
   tab.press("delete")
   expect saved_farm(tab).fields()[0].land is none
   expect alerts(tab).map(text => text.cut('.').0) == ["The replay is missing 4 yields"]

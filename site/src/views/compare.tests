@@ -1,6 +1,6 @@
 import test_tabs { css, open_tab, role, wait }
 import ../pages {
-  enter, open_farm, open_small_farm, outline_row, saved_farm, spread_of_widths, table_rows,
+  enter, open_farm, open_small_farm, outline_row, saved_farm, spread_of_widths, table_rows, totals,
   units_in_outline, verdict,
 }
 import ../rules/editing
@@ -49,10 +49,10 @@ test "each best plan says that nothing beats it, and using it gives the figure t
   // Wheat's mark was hidden under the farm's, and mustn't come back. $42,000 − $21,600 = $20,400.
   tab.click(css(".winner:first-child button"))
   expect saved_farm(tab).pooled == Set.of([12])
-  expect tab.texts(css(".stats dd:not(.muted)")) == ["3", "$21,600", "$42,000", "$152,800"]
+  expect totals(tab) == ["3", "$21,600", "$42,000", "$152,800"]
 
   tab.click(css(".winner:last-child button"))
-  expect tab.texts(css(".stats dd:not(.muted)")) == ["1", "$12,000", "$24,000", "$156,000"]
+  expect totals(tab) == ["1", "$12,000", "$24,000", "$156,000"]
 }
 
 test "each plan's payouts are shown for every year" {

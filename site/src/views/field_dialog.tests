@@ -1,12 +1,43 @@
 import test_tabs { BrowserTab, css, open_tab }
 import ../pages {
   arrange_by_crop, berg_sheet, enter, open_farm, open_file, open_olsen, open_sheet, open_small_farm,
-  outline_row, pick, premiums, save_crop, saved_farm, table_rows, verdict,
+  outline_row, paste_details, pick, premiums, save_crop, saved_farm, table_rows, verdict,
+  worst_income, worst_year,
 }
 import ../rules/example { rotating_example_farm }
 import ../rules/helpers { rotating_farm, sketch, small_farm }
 
 with test_tabs
+
+test "a new field starts with its neighbor's details, and needs a name and acres" {
+  tab = open_small_farm()
+  tab.click(outline_row("Canola"))
+  tab.click("Add field")
+  expect tab.value("Crop") == "Canola" and tab.value("Price, $/bu") == "10"
+  tab.type("Acres", "0")
+  tab.click("Save field")
+  expect saved_farm(tab) == small_farm()
+
+  tab.type("Name", " Bench ")
+  tab.type("Acres", "50")
+  tab.click("Save field")
+  expect sketch(saved_farm(tab).outline)
+    == "Small farm(Wheat(Hill Flat) Canola(Creek Slough Bench))"
+  expect premiums(tab) == "$21,600"
+}
+
+test "a new field can have a Land, and doesn't take its neighbor's" {
+  tab = open_small_farm()
+  for (name, land) in [("Bench", " NW 12 "), ("Draw", " ")] {
+    tab.click("Add field")
+    expect tab.value("Land") == ""
+    tab.type("Name", name)
+    tab.type("Land", land)
+    tab.click("Save field")
+  }
+
+  expect saved_farm(tab).fields()[4..].map(field => field.land) == [some("NW 12"), none]
+}
 
 fn suggestions(tab: BrowserTab) -> List<Text> {
   ["Name", "Crop", "Location", "Acres", "Price, $/bu", "Land"].map(label => tab.value(label))
@@ -59,9 +90,7 @@ test "both fields get the Land that's saved, in one step" {
 test "a field's own Land is suggested, and Cancel changes nothing" {
   tab = open_farm(rotating_farm())
   tab.click("Fields")
-  tab.click(css("td", text: "East"))
-  for _ in 0..7 { tab.press("right") }
-  tab.paste(css("[role=grid]"), "SE 4")
+  paste_details(tab, "East", "Land", "SE 4")
   before = saved_farm(tab)
   tab.click(outline_row("East (Wheat)"))
   tab.click("Add a crop")
@@ -107,7 +136,7 @@ test "a crop that's added to land that was bought later isn't insured before the
 
   save_crop(tab, "Flax", "30", "14.50", "29")
   expect premiums(tab) == "$286,160" and tab.count(css("main .alert")) == 0
-  expect tab.texts(css(".stats dd"))[6].starts_with("$319.81 an acre")
+  expect worst_income(tab).starts_with("$319.81 an acre")
   expect yields_of(tab, "Railway (Flax)") == List<Text>.filled(8, "-") + List<Text>.filled(4, "")
   tab.click("Undo")
   expect saved_farm(tab) == rotating_example_farm()
@@ -127,8 +156,8 @@ test "a crop that's added to a field with no Land starts with its dashes, which 
   tab.click("Add a crop")
   save_crop(tab, "Canola", "30", "15", "30")
   expect yields_of(tab, "East (Canola)") == ["-", "-", "", ""] and premiums(tab) == "$16,500"
-  expect tab.texts(css(".stats dt")).last() == "Worst year’s income, 2023"
-  expect tab.texts(css(".stats dd"))[6].starts_with("$300.00 an acre")
+  expect worst_year(tab)[0] == "Worst year’s income, 2023"
+  expect worst_income(tab).starts_with("$300.00 an acre")
 
   tab.type("East (Canola) in 2023", "")
   enter(tab, "East (Canola) in 2024", "31")

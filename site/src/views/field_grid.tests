@@ -1,29 +1,19 @@
 import test_tabs { BrowserTab, css, wait }
 import ../pages {
-  arrange_by_crop, berg_sheet, key_in, notices, open_farm, open_file, open_olsen, open_small_farm,
-  outline_row, payouts, premiums, save_crop, saved_farm,
+  arrange_by_crop, berg_sheet, field_cell, field_headings, key_in, notices, open_farm, open_file,
+  open_olsen, open_small_farm, outline_row, paste_details, payouts, premiums, save_crop, saved_farm,
 }
 import ../rules/field { Field }
 import ../rules/helpers { rotating_farm, small_farm }
 
 with test_tabs
 
-const headings: List<Text> = [
-  "Field", "Crop", "Location", "Acres", "Guarantee", "Price, $/bu", "Premium, $/ac", "Land",
-]
-
-// The first field's cell under a heading.
-fn first_cell(heading: Str) -> Text {
-  at = headings.find(heading) else panic("it's one of the headings")
-  css(`.field-grid tr[aria-rowindex="2"] ` + "td:nth-child({at + 1})")
-}
-
-// Enters text in that cell, or in place of what's there if the cell is still open.
-fn enter_detail(tab: BrowserTab, heading: Str, text: Str) {
+// Enters text in a field's cell, or in place of what's there if the cell is still open.
+fn enter_detail(tab: BrowserTab, name: Str, heading: Str, text: Str) {
   if tab.count(css(".field-grid input")) > 0 {
     tab.type(css(".field-grid input"), text)
   } else {
-    tab.click(first_cell(heading))
+    tab.click(field_cell(tab, name, heading))
     key_in(tab, text)
   }
 
@@ -37,11 +27,18 @@ test "editing a field's guarantee keeps its yields, and changes its claims" {
   expect tab.texts(css(`.field-grid tr[aria-rowindex="2"] td`))
     == ["Hill", "Wheat", "Home", "100", "40", "$10.00", "$20.00", ""]
 
-  tab.click(css("td", text: "Hill"))
-  for _ in 0..4 { tab.press("right") }
-  for key in ["5", "0", "enter"] { tab.press(key) }
+  enter_detail(tab, "Hill", "Guarantee", "50")
   tab.click("Replay")
   expect tab.texts(css(".earth small"))[0] == "−$20k"
+}
+
+test "the arrow keys go along a row, whose columns are in this order" {
+  tab = open_olsen("Fields")
+  expect tab.texts(css(".field-grid th")) == field_headings
+  tab.click(field_cell(tab, "North", "Field"))
+  for _ in field_headings[1..] { tab.press("right") }
+  key_in(tab, "NW", then: "enter")
+  expect tab.texts(field_cell(tab, "North", "Land")) == ["NW"]
 }
 
 test "a block is pasted whole, or not at all" {
@@ -63,9 +60,7 @@ test "a field that's given a Land keeps its dashes, and is named with its crop e
   tab.type("Hill in 2022", "-")
   tab.click("Fields")
   expect tab.texts(css(".field-grid th")).last() == "Land"
-  tab.click(css("td", text: "Hill"))
-  for _ in 0..7 { tab.press("right") }
-  for key in ["N", "W", "enter"] { tab.press(key) }
+  enter_detail(tab, "Hill", "Land", "NW")
   expect saved_farm(tab).fields().map(field => field.land) == [some("NW"), none, none, none]
 
   tab.click("Yields")
@@ -84,35 +79,35 @@ test "a field that's given a Land keeps its dashes, and is named with its crop e
 
 test "a price that was refused for one client is gone from the next client's farm" {
   tab = open_olsen("Fields")
-  enter_detail(tab, "Price, $/bu", "$9.50")
+  enter_detail(tab, "North", "Price, $/bu", "$9.50")
   open_file(tab, "Berg.csv", berg_sheet)
   tab.click("Replace")
   arrange_by_crop(tab)
   berg = saved_farm(tab)
   expect tab.count(css(".field-grid input")) == 0
-  expect tab.texts(first_cell("Price, $/bu")) == ["$4.00"]
+  expect tab.texts(field_cell(tab, "Creek", "Price, $/bu")) == ["$4.00"]
 
-  enter_detail(tab, "Price, $/bu", "4")
+  enter_detail(tab, "Creek", "Price, $/bu", "4")
   expect saved_farm(tab) == berg and premiums(tab) == "$34,560"
 }
 
 test "correcting a refused price keeps a Land that was given since" {
   tab = open_olsen("Fields")
-  enter_detail(tab, "Price, $/bu", "$9.50")
+  enter_detail(tab, "North", "Price, $/bu", "$9.50")
   tab.click(outline_row("North"))
   tab.click("Add a crop")
   save_crop(tab, "Oats", "90", "4", "12")
-  enter_detail(tab, "Price, $/bu", "9.5")
+  enter_detail(tab, "North", "Price, $/bu", "9.5")
   expect saved_farm(tab).fields().filter_map(field => field.land) == ["North", "North"]
   expect premiums(tab) == "$24,000" and payouts(tab) == "$35,600"
 }
 
 test "correcting a refused price doesn't bring back a change that was undone" {
   tab = open_olsen("Fields")
-  enter_detail(tab, "Acres", "500")
-  enter_detail(tab, "Price, $/bu", "$9.50")
+  enter_detail(tab, "North", "Acres", "500")
+  enter_detail(tab, "North", "Price, $/bu", "$9.50")
   tab.click("Undo")
-  enter_detail(tab, "Price, $/bu", "9.5")
+  enter_detail(tab, "North", "Price, $/bu", "9.5")
   north = saved_farm(tab).fields()[0]
   expect north.acres == 100 and north.price == 9.5
 }
@@ -121,16 +116,15 @@ test "in every column, an entry changes just that detail of the field as it now 
   set_time_limit(240s)
   tab = open_small_farm()
   tab.click("Fields")
-  tab.click(first_cell("Field"))
-  tab.paste(css("[role=grid]"), "Bench\tOats\tRiver\t80\t90\t4\t12\tNW")
+  paste_details(tab, "Hill", "Field", "Bench\tOats\tRiver\t80\t90\t4\t12\tNW")
 
   // Every detail is undone while the cell is blank, which only Land accepts.
-  heading = each(headings)
-  tab.click(first_cell(heading))
+  heading = each(field_headings)
+  tab.click(field_cell(tab, "Bench", heading))
   for key in ["1", "backspace"] { tab.press(key) }
   while tab.is_enabled("Undo") { tab.click("Undo") }
 
-  enter_detail(tab, heading, "7")
+  enter_detail(tab, "Hill", heading, "7")
   was = small_farm().fields()
   hill = was[0]
   expected = match heading {
@@ -154,7 +148,7 @@ test "an entry that's refused as another part is clicked is named, and a good on
     ("Price, $/bu", "$9.50", "Replay", "North’s price was refused."),
     ("Acres", "1,200", "Yields", "North’s acres were refused."),
   ] {
-    tab.click(first_cell(heading))
+    tab.click(field_cell(tab, "North", heading))
     key_in(tab, text)
     tab.click(part)
     expect notices(tab).contains(notice) and saved_farm(tab) == olsen
@@ -162,7 +156,7 @@ test "an entry that's refused as another part is clicked is named, and a good on
     tab.click("Fields")
   }
 
-  tab.click(first_cell("Price, $/bu"))
+  tab.click(field_cell(tab, "North", "Price, $/bu"))
   key_in(tab, "9.5")
   tab.click("Replay")
   expect notices(tab).is_empty() and payouts(tab) == "$35,600"
@@ -202,7 +196,7 @@ test "however a cell is left, its entry is saved, or else it closes and is named
   for (text, is_refused) in [("x", true), ("0", true), ("100", false), ("7", false)] {
     tab.click(outline_row("Wheat"))
     tab.click("Fields")
-    tab.click(first_cell("Acres"))
+    tab.click(field_cell(tab, "Hill", "Acres"))
     key_in(tab, text)
     if text == "0" { tab.press("enter") }
     leave(tab, exit)
@@ -231,7 +225,7 @@ test "in every column, a refusal names the field and the column, whether it's ty
   )
   for way in ["typed", "pasted"] {
     tab.click("Fields")
-    tab.click(first_cell(heading))
+    tab.click(field_cell(tab, "North", heading))
     if way == "typed" {
       key_in(tab, "1", then: "backspace")
       key_in(tab, text)
@@ -254,7 +248,7 @@ test "in every column, a refusal names the field and the column, whether it's ty
 
 test "Escape takes back a refused entry, with no notice" {
   tab = open_olsen("Fields")
-  enter_detail(tab, "Price, $/bu", "$9.50")
+  enter_detail(tab, "North", "Price, $/bu", "$9.50")
   tab.press("escape")
   tab.click("Replay")
   expect notices(tab).is_empty() and payouts(tab) == "$32,600"

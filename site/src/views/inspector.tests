@@ -45,36 +45,6 @@ test "a new branch is ready to name, and ungrouping keeps a branch's fields" {
   expect not tab.is_visible("Ungroup")
 }
 
-test "a new field starts with its neighbor's details, and needs a name and acres" {
-  tab = open_small_farm()
-  tab.click(outline_row("Canola"))
-  tab.click("Add field")
-  expect tab.value("Crop") == "Canola" and tab.value("Price, $/bu") == "10"
-  tab.type("Acres", "0")
-  tab.click("Save field")
-  expect saved_farm(tab) == small_farm()
-
-  tab.type("Name", " Bench ")
-  tab.type("Acres", "50")
-  tab.click("Save field")
-  expect sketch(saved_farm(tab).outline)
-    == "Small farm(Wheat(Hill Flat) Canola(Creek Slough Bench))"
-  expect tab.texts(css(".stats dd"))[2] == "$21,600"
-}
-
-test "a new field can have a Land, and doesn't take its neighbor's" {
-  tab = open_small_farm()
-  for (name, land) in [("Bench", " NW 12 "), ("Draw", " ")] {
-    tab.click("Add field")
-    expect tab.value("Land") == ""
-    tab.type("Name", name)
-    tab.type("Land", land)
-    tab.click("Save field")
-  }
-
-  expect saved_farm(tab).fields()[4..].map(field => field.land) == [some("NW 12"), none]
-}
-
 test "a removed field comes back with Undo" {
   tab = open_small_farm()
   tab.click(outline_row("Hill"))
