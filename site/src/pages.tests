@@ -1,7 +1,7 @@
 // Helpers for the tests that open the page.
 import test_tabs { BrowserTab, css, open_blank_tab, open_tab }
 import ./rules/farm { Farm }
-import ./rules/helpers { small_farm }
+import ./rules/helpers { small_farm, yield_cells }
 
 pub fn open_farm(farm: Farm) -> BrowserTab {
   tab = open_blank_tab()
@@ -130,6 +130,8 @@ pub fn paste_details(tab: BrowserTab, name: Str, heading: Str, block: Str) {
 pub fn saved_farm(tab: BrowserTab) -> Farm {
   Farm.from_json(tab.stored(:local, "farm") else "") else panic("no farm is saved")
 }
+
+pub fn saved_yields(tab: BrowserTab) -> List<List<Text>> { yield_cells(saved_farm(tab)) }
 
 // Adds 2027 to the example, with the same yield for each of these fields, and stays in Yields.
 pub fn open_example_with_2027(names: [Str], harvested: Int) -> BrowserTab {

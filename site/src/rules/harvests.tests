@@ -1,14 +1,8 @@
 import ./field { Field }
-import ./helpers { sketch, small_farm }
+import ./helpers { sketch, small_farm, yield_cells }
 
 type Cell = Int where -1 <= it <= 60
 type Block = List<Cell> where 1 <= it.size <= 12
-
-// Each field's yields, with -1 for a blank.
-fn grid_of(farm: Farm, years: [Year]) -> List<List<Int>> {
-  farm.fields()
-    .map(field => years.map(year => field.yields.get(year).map(it => it.units / 10) else -1))
-}
 
 fn without_yields(farm: Farm) -> List<Field> {
   farm.fields().map(field => Field { ..field, yields: Map() })
@@ -26,13 +20,13 @@ test "a block that fits changes just the cells under it, and one that doesn't is
     return
   }
 
-  var expected = grid_of(farm, farm.years)
-  for down, row in rows {
-    for across, cell in row { expected[top + down][left + across] = cell }
+  var expected = yield_cells(farm)
+  for down, row in block {
+    for across, cell in row { expected[top + down][left + across] = cell.trim() }
   }
 
   enter_yields(edit farm, top + 1, 2020 + left, block)
-  expect grid_of(farm, farm.years) == expected
+  expect yield_cells(farm) == expected
   expect without_yields(farm) == without_yields(small_farm())
   expect sketch(farm.outline) == sketch(small_farm().outline)
 }
@@ -42,7 +36,7 @@ test "removing a year clears it for every field, and leaves the other years" {
   enter_yields(edit farm, 2, 2021, [["-"]])
   remove_year(edit farm, 2021)
   expect farm.years == [2020, 2022]
-  expect grid_of(farm, [2020, 2021, 2022])
-    == [[30, -1, 45], [44, -1, 28], [49, -1, 41], [39, -1, 42]]
+  expect yield_cells(Farm { ..farm, years: [2020, 2021, 2022] })
+    == [["30", "", "45"], ["44", "", "28"], ["49", "", "41"], ["39", "", "42"]]
   expect without_yields(farm) == without_yields(small_farm())
 }

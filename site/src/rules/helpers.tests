@@ -2,7 +2,7 @@ import random
 import ./arrange { Arrangement, arranged }
 import ./editing
 import ./farm { Farm, max_fields, max_years }
-import ./field { Field, Id, Name, Year, Yield }
+import ./field { Entry, Field, Id, Name, Year, Yield }
 import ./outline { Branch, Node }
 import ./sheet { read_sheet }
 import ./unit { Percent }
@@ -94,6 +94,19 @@ pub fn small_farm() -> Farm {
 pub fn sketch(node: Node) -> Text {
   if node is :field(field) { return field.name }
   "{node.name()}({node.children().map(child => sketch(child)).join(" ")})"
+}
+
+// A farm's yields as they'd be typed, with a row for each field and a cell for each year.
+pub fn yield_cells(farm: Farm) -> List<List<Text>> {
+  farm.fields().map(field => farm.years.map(year => as_typed(field.entry(year))))
+}
+
+fn as_typed(entry: Entry) -> Text {
+  match entry {
+    :harvested(amount) => "{amount}".replace(".0", "")
+    :dash => "-"
+    :blank => ""
+  }
 }
 
 // A farm with the most fields and years that are allowed, in 88 branches.

@@ -116,7 +116,7 @@ test "a crop that was begun for one client isn't added to the farm that another 
 }
 
 // A field's cells in Yields.
-fn yields_of(tab: BrowserTab, title: Str) -> List<Text> {
+fn shown_yields(tab: BrowserTab, title: Str) -> List<Text> {
   tab.click("Yields")
   saved_farm(tab).years.map(year => tab.value("{title} in {year}"))
 }
@@ -137,7 +137,7 @@ test "a crop that's added to land that was bought later isn't insured before the
   save_crop(tab, "Flax", "30", "14.50", "29")
   expect premiums(tab) == "$286,160" and tab.count(css("main .alert")) == 0
   expect worst_income(tab).starts_with("$319.81 an acre")
-  expect yields_of(tab, "Railway (Flax)") == List<Text>.filled(8, "-") + List<Text>.filled(4, "")
+  expect shown_yields(tab, "Railway (Flax)") == List<Text>.filled(8, "-") + List<Text>.filled(4, "")
   tab.click("Undo")
   expect saved_farm(tab) == rotating_example_farm()
 }
@@ -155,14 +155,14 @@ test "a crop that's added to a field with no Land starts with its dashes, which 
   tab.click(outline_row("East"))
   tab.click("Add a crop")
   save_crop(tab, "Canola", "30", "15", "30")
-  expect yields_of(tab, "East (Canola)") == ["-", "-", "", ""] and premiums(tab) == "$16,500"
+  expect shown_yields(tab, "East (Canola)") == ["-", "-", "", ""] and premiums(tab) == "$16,500"
   expect worst_year(tab)[0] == "Worst year’s income, 2023"
   expect worst_income(tab).starts_with("$300.00 an acre")
 
   tab.type("East (Canola) in 2023", "")
   enter(tab, "East (Canola) in 2024", "31")
   tab.reload()
-  expect yields_of(tab, "East (Canola)") == ["", "31", "", ""]
+  expect shown_yields(tab, "East (Canola)") == ["", "31", "", ""]
 }
 
 test "by either form and with any Land, a new field has dashes just where that land wasn't farmed" {
@@ -191,5 +191,5 @@ test "by either form and with any Land, a new field has dashes just where that l
   tab.type("Name", "New")
   tab.type("Land", land)
   save_crop(tab, "Flax", "30", "14.50", "29")
-  expect yields_of(tab, if land.is_empty() { "New" } else { "New (Flax)" }).join(",") == expected
+  expect shown_yields(tab, if land.is_empty() { "New" } else { "New (Flax)" }).join(",") == expected
 }

@@ -1,8 +1,7 @@
-import random
 import test_tabs { BrowserTab, css }
 import ../pages {
-  enter, key_in, notices, open_olsen, open_small_farm, outline_row, payouts, saved_farm, table_rows,
-  verdict,
+  enter, key_in, notices, open_olsen, open_small_farm, outline_row, payouts, saved_farm,
+  saved_yields, table_rows, verdict,
 }
 import ../rules/helpers { small_farm }
 
@@ -123,7 +122,7 @@ test "a block that's pasted into a cell that was just cleared fills that cell to
   tab.type("Hill in 2020", "")
   tab.paste("Hill in 2020", "31\t2")
   tab.press("tab")
-  expect saved_yields(tab)[0] == [31, 2, 45]
+  expect saved_yields(tab)[0] == ["31", "2", "45"]
 }
 
 test "a click on the cell that Enter moved to, and typing, replace its yield" {
@@ -154,7 +153,7 @@ test "typing replaces a yield after Shift and Enter, which stay in the cell" {
   tab.click("North in 2025")
   key_in(tab, each("45", "46"), then: "shift+enter")
   key_in(tab, "47", then: "tab")
-  expect saved_yields(tab)[0] == [30, 39, 47, 25]
+  expect saved_yields(tab)[0] == ["30", "39", "47", "25"]
 }
 
 test "a paste that's refused doesn't lose the typing that it would have replaced" {
@@ -163,7 +162,7 @@ test "a paste that's refused doesn't lose the typing that it would have replaced
   key_in(tab, "46")
   tab.paste("North in 2025", "1\t2\t3")
   tab.press("tab")
-  expect saved_yields(tab)[0] == [30, 39, 46, 25]
+  expect saved_yields(tab)[0] == ["30", "39", "46", "25"]
 }
 
 test "one pasted cell replaces another" {
@@ -171,7 +170,7 @@ test "one pasted cell replaces another" {
   tab.click("North in 2025")
   for cell in ["50", "48"] { tab.paste("North in 2025", cell) }
   tab.press("tab")
-  expect saved_yields(tab)[0] == [30, 39, 48, 25]
+  expect saved_yields(tab)[0] == ["30", "39", "48", "25"]
 }
 
 test "Ctrl+Z takes back a paste, or else just the typing that isn't entered" {
@@ -181,7 +180,11 @@ test "Ctrl+Z takes back a paste, or else just the typing that isn't entered" {
   tab.click("North in 2023")
   tab.paste("North in 2023", "1\t2\n3\t4")
   tab.press("ctrl+z")
-  with_11: List<List<Int>> = [[30, 39, 45, 25], [44, 42, 34, 40], [33, 31, 20, 11]]
+  with_11: List<List<Text>> = [
+    ["30", "39", "45", "25"],
+    ["44", "42", "34", "40"],
+    ["33", "31", "20", "11"],
+  ]
   expect saved_yields(tab) == with_11 and payouts(tab) == "$61,100"
   tab.press("ctrl+z")
   expect payouts(tab) == "$32,600"
@@ -198,7 +201,7 @@ test "Escape takes back what was typed" {
   tab.click("North in 2024")
   key_in(tab, "12", then: "escape")
   tab.press("tab")
-  expect saved_yields(tab)[0] == [30, 39, 45, 25]
+  expect saved_yields(tab)[0] == ["30", "39", "45", "25"]
 }
 
 test "Ctrl+Z in a branch's discount leaves the yields alone" {
@@ -208,42 +211,5 @@ test "Ctrl+Z in a branch's discount leaves the yields alone" {
   tab.click(outline_row("Wheat"))
   tab.press_in("Discount, %", "ctrl+z")
   tab.press("tab")
-  expect saved_yields(tab)[2] == [33, 31, 20, 11]
-}
-
-// Each field's yields, with -1 for a blank.
-fn saved_yields(tab: BrowserTab) -> List<List<Int>> {
-  farm = saved_farm(tab)
-  farm.fields()
-    .map(field => farm.years.map(year => field.yields.get(year).map(it => it.units / 10) else -1))
-}
-
-// The keys are pressed one by one, since `type` would clear the cell first.
-test "whatever is keyed in or pasted, the yields end up as they would in a spreadsheet" {
-  set_time_limit(120s)
-  tab = open_yields()
-  var expected = saved_yields(tab), rng = random.new(1), row = 0, column = 0
-  tab.focus("Hill in 2020")
-  for _ in 0..40 {
-    (key, down, across) = [
-      ("enter", 1, 0), ("down", 1, 0), ("up", -1, 0), ("tab", 0, 1), ("shift+tab", 0, -1),
-    ][rng.below(5)]
-    if not (0 <= row + down < 4 and 0 <= column + across < 3) { continue }
-
-    if rng.below(3) > 0 {
-      expected[row][column] = rng.below(100)
-      for digit in "{expected[row][column]}".chars { tab.press("{digit}") }
-    }
-
-    if column < 2 and rng.below(3) == 0 {
-      // Half of the blocks begin with the yield that's already saved, and so don't change it.
-      first = if rng.below(2) == 0 { saved_yields(tab)[row][column] } else { rng.below(100) }
-      (expected[row][column], expected[row][column + 1]) = (first, rng.below(100))
-      tab.paste(css(":focus"), "{first}\t{expected[row][column + 1]}")
-    }
-
-    tab.press(key)
-    (row, column) = (row + down, column + across)
-    expect saved_yields(tab) == expected
-  }
+  expect saved_yields(tab)[2] == ["33", "31", "20", "11"]
 }

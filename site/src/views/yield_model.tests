@@ -1,8 +1,7 @@
 // Yields beside a plain model of a spreadsheet, under any mix of clicks, keys and pastes.
 import random
 import test_tabs { BrowserTab, css, wait }
-import ../pages { open_small_farm, saved_farm }
-import ./words { plain }
+import ../pages { open_small_farm, saved_yields }
 
 with test_tabs
 
@@ -25,10 +24,11 @@ fn Sheet.label(self) -> Text { "{names[@row]} in {2020 + @column}" }
 // Returns false if the texts are refused.
 fn Sheet.put(edit self, texts: [Text]) -> Bool {
   if @column + texts.size > 3 { return false }
-  if not texts.all(text => text.to_int() is some(amount) and amount <= 100_000) { return false }
+  amounts = texts.filter_map(text => text.to_int()).filter(amount => amount <= 100_000)
+  if amounts.size < texts.size { return false }
 
   before = copy @cells
-  for across, text in texts { @cells[@row][@column + across] = text }
+  for across, amount in amounts { @cells[@row][@column + across] = "{amount}" }
   if @cells != before {
     @earlier.push(before)
     @undone.clear()
@@ -49,11 +49,6 @@ fn Sheet.redo(edit self) {
   if @undone.pop() is some(cells) { @earlier.push(replace(edit @cells, cells)) }
 }
 
-fn saved_cells(tab: BrowserTab) -> Cells {
-  farm = saved_farm(tab)
-  farm.fields().map(field => farm.years.map(year => plain(field.yields[year])))
-}
-
 type Step =
   | digit
   | letter
@@ -61,6 +56,8 @@ type Step =
   | shift_enter
   | down
   | up
+  | tab
+  | shift_tab
   | click_here
   | click_any
   | paste_cell
@@ -72,7 +69,7 @@ type Step =
 fn take_step(tab: BrowserTab, edit sheet: Sheet, step: Step, edit rng: random.Rng) {
   match step {
     :digit | :letter => {
-      key = if step is :digit { "{1 + rng.below(9)}" } else { "x" }
+      key = if step is :digit { "{rng.below(10)}" } else { "x" }
       tab.press(key)
       sheet.typed = "{sheet.typed else ""}{key}"
     }
@@ -84,6 +81,14 @@ fn take_step(tab: BrowserTab, edit sheet: Sheet, step: Step, edit rng: random.Rn
     :shift_enter => {
       tab.press("shift+enter")
       sheet.enter()
+    }
+    :tab | :shift_tab => {
+      // They go on from one row to the next, and would leave the grid at either end.
+      next = 3 * sheet.row + sheet.column + if step is :tab { 1 } else { -1 }
+      if not (0 <= next < 12) { return }
+      tab.press(if step is :tab { "tab" } else { "shift+tab" })
+      sheet.enter()
+      (sheet.row, sheet.column) = (next / 3, next % 3)
     }
     :click_here | :click_any => {
       sheet.enter()
@@ -122,13 +127,13 @@ test "whatever came before, a cell holds just what was last entered in it and no
   set_time_limit(240s)
   tab = open_small_farm()
   tab.click("Yields")
-  var sheet = Sheet { cells: saved_cells(tab) }, rng = random.new(each(1, 2, 3))
+  var sheet = Sheet { cells: saved_yields(tab) }, rng = random.new(each(1, 2, 3))
   tab.click(sheet.label())
   steps: List<Step> = Step.all + [Step.digit, :digit, :digit, :digit, :undo, :undo, :redo]
-  for _ in 0..140 {
+  for _ in 0..160 {
     take_step(tab, edit sheet, steps[rng.below(steps.size)], edit rng)
     expect tab.is_focused(sheet.label())
     expect tab.value(sheet.label()) == (sheet.typed else sheet.cells[sheet.row][sheet.column])
-    expect saved_cells(tab) == sheet.cells
+    expect saved_yields(tab) == sheet.cells
   }
 }
