@@ -58,6 +58,7 @@ type Step =
   | up
   | tab
   | shift_tab
+  | focus_another
   | click_here
   | click_any
   | paste_cell
@@ -89,6 +90,12 @@ fn take_step(tab: BrowserTab, edit sheet: Sheet, step: Step, edit rng: random.Rn
       tab.press(if step is :tab { "tab" } else { "shift+tab" })
       sheet.enter()
       (sheet.row, sheet.column) = (next / 3, next % 3)
+    }
+    :focus_another => {
+      // A screen reader moves the focus this way, with no key or click.
+      sheet.enter()
+      (sheet.row, sheet.column) = ((sheet.row + 1 + rng.below(3)) % 4, rng.below(3))
+      tab.focus(sheet.label())
     }
     :click_here | :click_any => {
       sheet.enter()
@@ -130,7 +137,7 @@ test "whatever came before, a cell holds just what was last entered in it and no
   var sheet = Sheet { cells: saved_yields(tab) }, rng = random.new(each(1, 2, 3))
   tab.click(sheet.label())
   steps: List<Step> = Step.all + [Step.digit, :digit, :digit, :digit, :undo, :undo, :redo]
-  for _ in 0..160 {
+  for _ in 0..165 {
     take_step(tab, edit sheet, steps[rng.below(steps.size)], edit rng)
     expect tab.is_focused(sheet.label())
     expect tab.value(sheet.label()) == (sheet.typed else sheet.cells[sheet.row][sheet.column])
