@@ -121,6 +121,14 @@ test "a field that wasn't grown has no part in a claim" {
   expect verdict(tab).contains("saved $3,000 in premiums and canceled $3,800 in claims")
 }
 
+test "a deductible with a comma is saved as another row is clicked" {
+  tab = open_olsen("Replay")
+  tab.click(outline_row("Olsen"))
+  tab.type("Deductible, $", "1,500")
+  tab.click(outline_row("Wheat"))
+  expect payouts(tab) == "$27,300" and verdict(tab).contains("canceled $6,500 in claims")
+}
+
 test "anything but whole dollars up to a million is refused, and changes nothing" {
   tab = open_with(1000)
   before = saved_farm(tab)

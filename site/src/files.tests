@@ -1,7 +1,7 @@
 import test_tabs { css, open_tab }
 import ./pages {
-  arrange_by_crop, berg_sheet, key_in, notices, open_farm, open_file, open_small_farm, pick,
-  saved_farm, units_in_outline, verdict,
+  arrange_by_crop, berg_sheet, key_in, notices, open_farm, open_file, open_olsen, open_small_farm,
+  payouts, pick, premiums, saved_farm, units_in_outline, verdict,
 }
 import ./rules/example { example_farm }
 import ./rules/farm { Farm }
@@ -50,6 +50,24 @@ test "an exported sheet opens with its fields, and asks how to arrange them" {
   tab.click("Arrange fields")
   expect saved_farm(tab).name() == "Olsen" and units_in_outline(tab) == ["Wheat", "Canola"]
   expect verdict(tab).contains("saved $0 in premiums and canceled $10,000")
+}
+
+test "an exported sheet has a dash or a blank where one was entered" {
+  tab = open_olsen("Yields")
+  tab.click("South in 2023")
+  for key in ["-", "enter", "delete", "enter"] { tab.press(key) }
+  expect ["North", "South", "East"].map(name => tab.value("{name} in 2023")) == ["30", "-", ""]
+  expect premiums(tab) == "$23,000" and payouts(tab) == "$35,800"
+  expect tab.has_text(css(".alert"), "The replay is missing 1 yield.")
+
+  pick(tab, "Export fields and yields as CSV")
+  lines = [
+    "\u{feff}Field,Crop,Location,Acres,Guarantee,Price,Premium,Land,2023,2024,2025,2026",
+    "North,Wheat,Home,100.0,40.0,8.000,20.00,,30.0,39.0,45.0,25.0",
+    "South,Wheat,Home,100.0,40.0,8.000,20.00,,-,42.0,34.0,40.0",
+    "East,Canola,Home,100.0,30.0,15.000,30.00,,,31.0,20.0,30.0",
+  ]
+  expect tab.downloads()[0].body == "{lines.join("\r\n")}\r\n".bytes
 }
 
 test "a file that can't be opened says why, and changes nothing" {

@@ -1,10 +1,10 @@
 // A farm that rotates its crops and buys land, through the whole page.
 import test_tabs { BrowserTab, css, open_tab }
 import ./pages {
-  arrange_by_crop, enter, field_cell, open_file, open_sheet, outline_row, paste_details, pick,
-  saved_farm, table_rows, verdict, worst_year,
+  arrange_by_crop, enter, field_cell, open_file, open_sheet, outline_row, paste_details, payouts,
+  pick, premiums, saved_farm, table_rows, verdict, worst_year,
 }
-import ./rules/helpers { rotating_farm, rotating_sheet }
+import ./rules/helpers { rotating_farm, rotating_sheet, sketch }
 
 with test_tabs
 
@@ -181,6 +181,21 @@ test "a field whose Land is cleared is its own piece again, so its blanks are mi
   tab.press("delete")
   expect saved_farm(tab).fields()[0].land is none
   expect alerts(tab).map(text => text.cut('.').0) == ["The replay is missing 4 yields"]
+}
+
+test "a space between words tells two locations apart, but not two Lands" {
+  tab = open_sheet(
+    "Spaces.csv",
+    """
+      Field,Crop,Location,Acres,Guarantee,Price,Premium,Land,2025,2026
+      A,Wheat,Sand Ridge,100,40,8,20,NW 12,30,
+      B,Wheat,sand ridge,100,40,8,20,,44,42
+      C,Wheat,SandRidge,100,40,8,20,nw12,,35
+      """,
+  )
+  expect sketch(saved_farm(tab).outline) == "Spaces(Wheat(Sand Ridge(A B) SandRidge(C)))"
+  expect alerts(tab).is_empty() and premiums(tab) == "$6,000" and payouts(tab) == "$7,200"
+  expect verdict(tab).contains("canceled $4,800 in claims")
 }
 
 test "a sheet or a saved farm with two yields on a piece of land isn't opened" {

@@ -99,6 +99,16 @@ test "a field's own Land is suggested, and Cancel changes nothing" {
   expect saved_farm(tab) == before
 }
 
+test "the keys for Undo don't reach the farm behind the form" {
+  tab = open_olsen("Replay")
+  olsen = saved_farm(tab)
+  tab.click(outline_row("North"))
+  tab.click("Add a crop")
+  for _ in 0..2 { tab.press_in("Cancel", "ctrl+z") }
+  tab.click("Cancel")
+  expect saved_farm(tab) == olsen and premiums(tab) == "$24,000"
+}
+
 test "a crop that was begun for one client isn't added to the farm that another tab opens" {
   tab = open_olsen("Replay")
   tab.click(outline_row("North"))

@@ -53,6 +53,15 @@ test "a block is pasted whole, or not at all" {
     == ["Hill 100.0", "Flat 100.0", "Bench 80.0", "Draw 60.5"]
 }
 
+test "a block that would give one Land two yields is refused, and the notice says why" {
+  tab = open_olsen("Fields")
+  paste_details(tab, "North", "Land", "A\nA")
+  expect tab.is_visible(
+    "That block was refused. A can’t have two yields in 2023, from North (Wheat) and South (Wheat). A piece of land grows one crop a year."
+  )
+  expect saved_farm(tab).fields().all(field => field.land is none) and payouts(tab) == "$32,600"
+}
+
 test "a field that's given a Land keeps its dashes, and is named with its crop everywhere" {
   tab = open_small_farm()
   tab.click("Insure Wheat as one unit")
@@ -244,6 +253,19 @@ test "in every column, a refusal names the field and the column, whether it's ty
     wait(10s)
     expect notices(tab).is_empty()
   }
+}
+
+// The grid words these reasons, and `repeat_refusal` knows them by how they begin.
+test "a paste or Delete that the grid refuses gets a notice in the grid's words" {
+  tab = open_olsen("Fields")
+  if each("paste", "delete") == "paste" {
+    paste_details(tab, "North", "Acres", "0")
+  } else {
+    tab.click(field_cell(tab, "North", "Acres"))
+    tab.press("delete")
+  }
+
+  expect notices(tab).starts_with("That was refused. Nothing was")
 }
 
 test "Escape takes back a refused entry, with no notice" {

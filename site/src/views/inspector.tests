@@ -1,5 +1,8 @@
-import test_tabs { css }
-import ../pages { enter, open_small_farm, outline_row, saved_farm, table_rows, verdict }
+import test_tabs { css, role }
+import ../pages {
+  enter, open_olsen, open_small_farm, outline_row, payouts, premiums, saved_farm, table_rows,
+  verdict,
+}
 import ../rules/helpers { sketch, small_farm }
 
 with test_tabs
@@ -20,6 +23,19 @@ test "a discount over 100 or a blank name changes nothing" {
   enter(tab, "Branch name", "  ")
   expect tab.is_visible("A branch needs a name.") and tab.value("Branch name") == "Wheat"
   expect saved_farm(tab) == small_farm()
+}
+
+test "a discount is saved or refused for its own branch, though another is clicked next" {
+  tab = open_olsen("Replay")
+  (text, said, wheat, total) = each(
+    ("35%", "Discount, %: This isn't valid. Dismiss", "25% off", "$24,000"),
+    ("35", "", "35% off", "$22,400"),
+  )
+  tab.click(outline_row("Wheat"))
+  tab.type("Discount, %", text)
+  tab.click(outline_row("Canola"))
+  expect tab.texts(role(:alert)).join("") == said
+  expect tab.texts(css(".node.is-unit small")) == [wheat, "25% off"] and premiums(tab) == total
 }
 
 test "a name that's typed goes to its own branch, though another is clicked next" {
@@ -74,4 +90,15 @@ test "a branch with one field says that its discount needs two, and has it when 
   tab.drag(outline_row("Creek"), outline_row("Wheat"))
   tab.click(outline_row("Wheat"))
   expect not tab.is_visible(note) and table_rows(tab, "unit-table")[0].ends_with("| $3,000")
+}
+
+test "a branch's note says when it cancels nothing, or has no fields" {
+  tab = open_olsen("Yields")
+  for year in 2023..=2025 { enter(tab, "South in {year}", "40") }
+  tab.click(outline_row("Wheat"))
+  expect tab.is_visible("As one unit, it cancels no claims.")
+  expect verdict(tab).contains("That’s $4,000 better") and payouts(tab) == "$35,800"
+
+  tab.click("Add branch")
+  expect tab.is_visible("Drag fields in, or add one.")
 }

@@ -136,6 +136,14 @@ test "a click on the cell that Enter moved to, and typing, replace its yield" {
   expect verdict(tab).contains("saved $4,000 in premiums and canceled $7,200 in claims")
 }
 
+test "after an arrow key, one digit of a yield can be changed" {
+  tab = open_olsen("Yields")
+  tab.click("North in 2025")
+  for key in ["right", "backspace", "7", "enter"] { tab.press(key) }
+  expect tab.value("North in 2025") == "47" and payouts(tab) == "$31,800"
+  expect verdict(tab).contains("canceled $8,800 in claims")
+}
+
 test "in the last row, typing replaces a yield that was just refused or entered" {
   tab = open_olsen("Yields")
   tab.click("East in 2025")
