@@ -4,10 +4,10 @@ import widgets/dialog
 import widgets/shortcuts
 import widgets/toasts
 import widgets/tooltips
+import ./entries
 import ./files
 import ./navigation
 import ./store
-import ./typing
 import ./undo_keys
 import ./views/arrange_dialog { ArrangeDialog }
 import ./views/field_dialog { AddCropDialog, AddFieldDialog }
@@ -29,7 +29,7 @@ claim before store.open_another(_, gone) {
 const config = site.Config { base: "./" }
 
 task guard_unsaved_work {
-  run while typing.is_unfinished or store.has_failed_to_save
+  run while entries.is_unfinished or store.has_failed_to_save
 
   await router.ask_before_leaving("Leave without saving?")
 }
@@ -41,13 +41,10 @@ view Page() {
     if @listener.press(key, undo_keys.commands) is some(step) { undo_keys.run(step) }
   }
 
-  <div
+  <entries.Watched
     class="page"
     on.keydown={press(event)}
     on.beforeinput={undo_keys.keep_to_own_box(event)}
-    on.input={if event.in_text_field { typing.begin() }}
-    on.change={typing.end()}
-    on.focusin={typing.end()}
   >
     <Masthead/>
     <OutlinePanel/>
@@ -61,5 +58,5 @@ view Page() {
     <dialog.ConfirmDialog/>
     <toasts.ToastList/>
     <tooltips.Tooltips/>
-  </div>
+  </entries.Watched>
 }

@@ -2,17 +2,13 @@
 import storage
 import extra/undo
 import widgets/toasts
+import ./entries
 import ./rules/example { example_farm }
 import ./rules/farm { Farm, Refusal, is_sound, loses_no_field }
 import ./rules/field { Id }
 import ./rules/pooling { Pooling }
-import ./typing
 
 var history = undo.History<Farm>.new(max_steps: 100)
-
-// This goes up whenever another farm may have taken the open one's place. Every farm uses the same
-// ids, so whatever holds a half-made entry has to start over then.
-pub var edition = 0
 
 live saved = storage.slot(
   "farm",
@@ -25,12 +21,7 @@ live saved = storage.slot(
 fn follow_other_tab() {
   // Undoing past another tab's change would erase it.
   @history.clear()
-  begin_edition("another tab changed the farm")
-}
-
-fn begin_edition(why: Str) {
-  typing.abandon(why)
-  @edition += 1
+  entries.drop_all("another tab changed the farm")
 }
 
 pub live can_undo = @history.can_undo()
@@ -89,7 +80,7 @@ pub fn open_another(next: Farm, gone: Farm) -> Bool {
   }
 
   replace_with(next) catch refusal { return refuse(refusal) }
-  begin_edition("another farm was opened")
+  entries.drop_all("another farm was opened")
   true
 }
 

@@ -4,11 +4,11 @@ import fields
 import extra/data_table
 import extra/data_table/grid
 import widgets/toasts
+import ../entries
 import ../rules/details { Detail, Details }
 import ../rules/editing
 import ../rules/field { Id }
 import ../store
-import ../typing
 import ./words { plain, unit_price }
 
 data FieldRow { id: Id, details: Details }
@@ -35,13 +35,13 @@ pub view FieldGrid() {
   task note_open_cell {
     restart on @open_cell
 
-    typing.set_open_cell(@open_cell)
-    _closing = on_exit(() => typing.set_open_cell(none))
+    entries.set_open_cell(@open_cell)
+    _closing = on_exit(() => entries.set_open_cell(none))
     await until false
   }
 
   task start_over {
-    restart on store.edition
+    restart on entries.edition
 
     if @open_cell is not none { @cursor.cancel() }
   }

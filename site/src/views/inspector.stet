@@ -1,6 +1,7 @@
 // The controls for the selected row, under the outline.
 import icons { Icon }
 import widgets/toasts
+import ../entries
 import ../navigation
 import ../rules/editing
 import ../rules/field { Deductible, Field, Id, Name }
@@ -9,7 +10,6 @@ import ../rules/tradeoff { tradeoffs }
 import ../rules/unit { Percent }
 import ../selection
 import ../store
-import ../typing
 import ./words { plain, unit_price }
 
 pub view Inspector() {
@@ -43,7 +43,7 @@ view BranchControls(branch: Branch) {
       if @is_farm { "Farm name" } else { "Branch name" } <input
         id="branch-name"
         value="{branch.name}"
-        on.focus={typing.select_all()}
+        on.focus={entries.select_all()}
         on.change={rename(value)}
       />
     </label>

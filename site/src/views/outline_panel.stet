@@ -3,6 +3,7 @@ import icons { Icon }
 import extra/tree_view
 import extra/tree_view/movable
 import extra/viewers/trees
+import ../entries
 import ../navigation
 import ../rules/editing
 import ../rules/field { Id }
@@ -54,7 +55,7 @@ pub view OutlinePanel() {
         if row.is_open is not none { <UnitSwitch row={row}/> }
       }
     </movable.Movable>
-    <Inspector key={store.edition}/>
+    <Inspector key={entries.edition}/>
   </aside>
 }
 

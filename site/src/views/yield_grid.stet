@@ -4,11 +4,11 @@ import icons { Icon }
 import extra/data_table
 import extra/data_table/clipboard_text
 import widgets/menus
+import ../entries
 import ../rules/field { Entry, Field, Id, Year }
 import ../rules/harvests
 import ../rules/land { Use, key_of, lands, use_of }
 import ../store
-import ../typing
 import ../undo_keys
 import ./row_name { RowName }
 import ./words { plain }
@@ -42,7 +42,7 @@ pub view YieldGrid() {
   <section class="panel stack" aria-labelledby="yields-title">
     <header>
       <h2 id="yields-title">"Past yields, bu/ac"</h2>
-      <YearControls key={store.edition}/>
+      <YearControls key={entries.edition}/>
     </header>
     <p class="note">
       "Type into a cell, or paste a block from a spreadsheet. A yield below the guarantee is shaded. Enter 0 for a total loss, since a blank counts as exactly the guarantee, and a dash where a field wasn’t grown. A year needs yields for at least half of the pieces of land that were farmed."
@@ -62,7 +62,7 @@ pub view YieldGrid() {
             none
           }
           <YieldCell
-            key={store.edition}
+            key={entries.edition}
             field={field}
             position={row.position}
             year={year}
@@ -92,36 +92,38 @@ view YieldCell(field: Field, position: Int, year: Year, use: Use?) {
   live is_other_crop = @entry is :blank and use is some(:harvested)
   live is_unknown = @entry is :blank and use is some(:unknown_crop)
 
-  // What's been typed and isn't yet entered. While there's none, the cell that has the focus keeps
-  // its text selected, so that the next key replaces it.
+  // The entry that's under way here (see entries.stet). While there's none, the cell that has the
+  // focus keeps its yield selected, so that the next key replaces it.
   var typed: Text? = none
 
-  fn enter(block: [List<Text>]) -> ignorable Bool {
+  fn save(block: [List<Text>]) -> ignorable Bool {
     store.change(farm => harvests.enter_yields(edit farm, field.id, year, block))
   }
 
   fn enter_typing() {
     if @typed is some(text) {
-      enter([[text]])
+      save([[text]])
       drop_typing()
     }
   }
 
   fn drop_typing() {
     @typed = none
-    typing.end()
+    entries.end_typing()
   }
 
-  // Where there's no row that far down, the focus stays here.
-  fn go_down(rows: Int) {
+  // Selects this year's yield in that row, or this cell's again if there's no such row.
+  fn enter_and_go_to(row: Int) {
     enter_typing()
-    Window.focus("yield-{position + rows}-{year}")
-    typing.select_when_drawn()
+    Window.focus("yield-{row}-{year}")
+    entries.select_when_drawn()
   }
+
+  fn enter_and_stay() { enter_and_go_to(position) }
 
   fn take_back_typing() {
     drop_typing()
-    typing.select_when_drawn()
+    entries.select_when_drawn()
   }
 
   fn undo_or_redo(step: undo_keys.Step) {
@@ -130,12 +132,13 @@ view YieldCell(field: Field, position: Int, year: Year, use: Use?) {
     // Going to the Redo button would enter the typing too.
     enter_typing()
     undo_keys.run(step)
-    typing.select_when_drawn()
+    entries.select_when_drawn()
   }
 
   fn press(key: KeyEvent) {
     match key.key {
-      "Enter" => go_down(if key.shift { 0 } else { 1 })
+      "Enter" if key.shift => enter_and_stay()
+      "Enter" => enter_and_go_to(position + 1)
       "Escape" => take_back_typing()
       else => {
         undo_or_redo(undo_keys.step_for(key) else return)
@@ -147,8 +150,8 @@ view YieldCell(field: Field, position: Int, year: Year, use: Use?) {
   // A paste takes the place of any typing, unless it's refused.
   fn paste(event: TextEvent) {
     if event.text.is_empty() { return }
-    if enter(clipboard_text.read(event.text)) { drop_typing() }
-    go_down(0)
+    if save(clipboard_text.read(event.text)) { drop_typing() }
+    enter_and_stay()
   }
 
   // It has no inputmode, since some phones' keypads for numbers have no dash.
@@ -162,15 +165,15 @@ view YieldCell(field: Field, position: Int, year: Year, use: Use?) {
     class.other-crop={@is_other_crop}
     class.short={@entry is :harvested(amount) and amount < field.guarantee}
     value={@typed else text_of(@entry)}
-    on.focus={typing.select_all()}
+    on.focus={entries.select_all()}
     on.input={@typed = value}
     on.change={enter_typing()}
     on.blur={enter_typing()}
     on.paste.prevent={paste(event)}
-    on.mousedown.prevent={go_down(0)}
+    on.mousedown.prevent={enter_and_stay()}
     on.keydown={press(event)}
-    on.keydown.down.prevent={go_down(1)}
-    on.keydown.up.prevent={go_down(-1)}
+    on.keydown.down.prevent={enter_and_go_to(position + 1)}
+    on.keydown.up.prevent={enter_and_go_to(position - 1)}
   />
 }
 
