@@ -11,9 +11,10 @@
 // It's saved by Enter, by leaving its box or cell, or by its form's button. Each of those gives the
 // store a change to make.
 //
-// It's refused if its text can't be read, or if the farm would fail its check. The person is told
-// why, and a box or a cell goes back to what's saved. A form stays open to be corrected, and so
-// does a cell in Fields that can't be read, until the focus leaves it.
+// It's refused if its text can't be read, or if the farm would fail its check. `refuse` tells
+// the person why, in the words of rules/refusals.stet, though Stet itself does so for a form's box
+// or a box for a number. A box or a cell then goes back to what's saved. A form stays open to be
+// corrected, and so does a cell in Fields that can't be read, until it's left.
 //
 // It's dropped if the person takes it back, as by Escape or Cancel. The store also calls `drop_all`
 // whenever another farm may have taken the open one's place. Every farm uses the same ids, so an
@@ -24,12 +25,13 @@
 import browser
 import widgets/toasts
 import ./navigation
+import ./rules/refusals { Refusal, Subject }
 
 var is_typing = false
 
-// The cell that's open in Fields, as in "North’s price". `is_typing` misses it, since the key that
+// The cell that's open in Fields. `is_typing` misses it, since the key that
 // opens it is its first letter too, and the page hears no `input` for that.
-var open_cell: Text? = none
+var open_cell: Subject? = none
 
 // This goes up when every entry is dropped. A view that has it as its key then starts over.
 pub var edition = 0
@@ -49,13 +51,15 @@ pub view Watched(children: view(), ...div) {
 }
 
 pub fn end_typing() { @is_typing = false }
-pub fn set_open_cell(cell: Text?) { @open_cell = cell }
+pub fn set_open_cell(cell: Subject?) { @open_cell = cell }
+
+pub fn refuse(refusal: Refusal) { toasts.show(refusal.notice().trim(), kind: :warning) }
 
 // Drops every entry, and tells the person if there was one. They may be in another tab, so the
 // notice stays.
 pub fn drop_all(why: Str) {
   if @is_unfinished {
-    place = if @open_cell is some(cell) { " for {cell}" } else { "" }
+    place = if @open_cell is some(cell) { " for {cell.title()}" } else { "" }
     toasts.show(
       "What you were entering{place} wasn’t saved, since {why}.",
       kind: :warning,

@@ -3,11 +3,13 @@ import browser
 import locale
 import widgets/dialog
 import widgets/toasts
+import ./entries
 import ./navigation
 import ./playhead
 import ./rules/example { example_farm, rotating_example_farm }
-import ./rules/farm { Farm, Refusal }
+import ./rules/farm { Farm }
 import ./rules/field { Name, Year }
+import ./rules/refusals { Refusal }
 import ./rules/sheet { read_sheet, write_sheet }
 import ./selection
 import ./store
@@ -93,7 +95,11 @@ fn read_farm(file: File) -> (Farm, List<Text>?) {
 fn replace_farm(next: Farm) -> Bool {
   gone = copy store.current
   if not is_untouched(gone) and not await agrees_to_replace(gone) { return false }
-  if not store.open_another(next, gone) { return false }
+  store.open_another(next, gone) catch refusal {
+    entries.refuse(refusal)
+    return false
+  }
+
   selection.select(none)
   playhead.show_costliest()
   true

@@ -1,12 +1,12 @@
 // The farm that's open, which is saved in the browser, and what follows from it.
 import storage
 import extra/undo
-import widgets/toasts
 import ./entries
 import ./rules/example { example_farm }
-import ./rules/farm { Farm, Refusal, is_sound, loses_no_field }
+import ./rules/farm { Farm, is_sound, loses_no_field }
 import ./rules/field { Id }
 import ./rules/pooling { Pooling }
+import ./rules/refusals { Refusal }
 
 var history = undo.History<Farm>.new(max_steps: 100)
 
@@ -33,7 +33,7 @@ pub live is_save_unreadable = @saved.is_unreadable
 
 pub fn saved_text() -> Text? { Storage.get(:local, "farm") }
 
-// The example, Undo and Redo don't go through `change`, so the page tests watch for this.
+// The first example, Undo and Redo aren't checked, so the page tests watch for this.
 tested claim @current.passes_check()
 
 pub live insured = @current.insured()
@@ -51,17 +51,22 @@ live titles = @current.titles()
 // A view can ask about a node just after it has been removed, and then gets a blank.
 pub fn title(id: Id) -> Text { @titles.get(id) else "" }
 
-// Every change to the farm goes through here. If it's refused, the person is told why, after any
-// `preface`. It may not lose a field, unless that's the one that it `removes`.
-pub fn change(
-  make_change: fn(edit Farm) fails Refusal,
-  removes: Id? = none,
-  preface: Str = "",
-) -> ignorable Bool {
-  var next = copy @current
-  make_change(edit next) catch refusal { return refuse(refusal, preface: preface) }
-  take_change(next, removes) catch refusal { return refuse(refusal, preface: preface) }
+// Changes the open farm, or else tells the person why not. The change may not lose a field, unless
+// that's the one that it `removes`. Opening a farm, Undo and Redo have their own ways in, below.
+pub fn change(make_change: fn(edit Farm) fails Refusal, removes: Id? = none) -> ignorable Bool {
+  change_or_fail(make_change, removes: removes) catch refusal {
+    entries.refuse(refusal)
+    return false
+  }
+
   true
+}
+
+// The same, for a caller that has something to add to a refusal.
+pub fn change_or_fail(make_change: fn(edit Farm) fails Refusal, removes: Id? = none) {
+  var next = copy @current
+  make_change(edit next)
+  take_change(next, removes)
 }
 
 fn take_change(next: Farm, removes: Id?) {
@@ -72,26 +77,20 @@ fn take_change(next: Farm, removes: Id?) {
 }
 
 // `gone` is the farm that may be lost. Another tab can change it while the person is being asked.
-pub fn open_another(next: Farm, gone: Farm) -> Bool {
+pub fn open_another(next: Farm, gone: Farm) {
   claim before replace_with(_) { gone == old @current }
 
   if gone != @current {
-    return refuse(Refusal { reason: "Another tab has changed the farm, so it wasn’t replaced." })
+    fail Refusal { reason: "Another tab has changed the farm, so it wasn’t replaced." }
   }
 
-  replace_with(next) catch refusal { return refuse(refusal) }
+  replace_with(next)
   entries.drop_all("another farm was opened")
-  true
 }
 
 fn replace_with(next: Farm) {
   next.check()
   if next != @current { keep(next) }
-}
-
-fn refuse(refusal: Refusal, preface: Str = "") -> Bool {
-  toasts.show("{preface} {refusal.reason}".trim(), kind: :warning)
-  false
 }
 
 fn keep(farm: Farm) {

@@ -1,10 +1,11 @@
 // Changes to a farm's outline. Each finds its node by id, and is refused if that has gone.
 import ./arrange { Trait }
 import ./details { Detail, Details }
-import ./farm { Farm, Refusal, has_same_fields }
+import ./farm { Farm, has_same_fields }
 import ./field { Field, Id, Name, Year }
 import ./land { key_of, unfarmed_years }
 import ./outline { Branch, Node, fields_of }
+import ./refusals { Refusal }
 import ./unit { Percent }
 
 pub fn gone() -> Refusal { Refusal { reason: "That’s no longer part of the farm." } }

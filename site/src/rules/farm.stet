@@ -11,6 +11,7 @@ import ./outline {
   Branch, Node, alone_costs_most, charged_under, deductible_never_raises_payout, fields_of,
   gained_under, owed_under, repeats_nothing, times_in,
 }
+import ./refusals { Refusal }
 import ./replay { Replay, Season, has_acres, is_as_bad, left_with, returned }
 import ./unit { Unit, area_of, harvested, lost, owed, units_add_up, withheld }
 
@@ -31,9 +32,6 @@ pub data Farm {
 }
 
 pub Farm is Json
-
-// Why a change or a file was turned down, in words for the person who asked.
-pub data Refusal { reason: Text }
 
 pub fn Farm.empty(name: Name, years: List<Year>) -> Farm {
   Farm { outline: :branch(Branch { id: 0, name }), years }

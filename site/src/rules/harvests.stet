@@ -1,7 +1,8 @@
 // Changes to a farm's years and yields.
 import ./editing
-import ./farm { Farm, Refusal }
+import ./farm { Farm }
 import ./field { Entry, Field, Id, Year, read_entry }
+import ./refusals { Refusal }
 
 pub fn add_year(edit farm: Farm, year: Year) {
   if farm.years.has(year) { fail Refusal { reason: "{year} is already there." } }
@@ -40,7 +41,8 @@ pub fn enter_yields(edit farm: Farm, first_field: Id, first_year: Year, block: [
 
 fn read_cell(cell: Str, field: Field, year: Year) -> Entry {
   entry = read_entry(cell) else fail Refusal {
-    reason: "{field.title()}’s yield in {year} was refused. “{cell.trim()}” isn’t a yield. Enter a number from 0 to 100000, with one decimal at most, or a dash if it wasn’t grown.",
+    subject: some(:yield(field.title(), year)),
+    reason: "“{cell.trim()}” isn’t a yield. Enter a number from 0 to 100000, with one decimal at most, or a dash if it wasn’t grown.",
   }
 
   entry

@@ -1,9 +1,10 @@
 // Fields and their yields as a CSV file, with a row for each field and a column for each year.
 import csv
 import ./details { Details }
-import ./farm { Farm, Refusal, is_sound }
+import ./farm { Farm, is_sound }
 import ./field { Entry, Field, Name, Year, read_entry }
 import ./outline { Branch, Node }
+import ./refusals { Refusal }
 
 const needed_headings: List<Text> = [
   "Field", "Crop", "Location", "Acres", "Guarantee", "Price", "Premium",

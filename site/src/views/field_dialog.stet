@@ -6,8 +6,9 @@ import ../navigation
 import ../rules/arrange { Trait }
 import ../rules/details { Details }
 import ../rules/editing
-import ../rules/farm { Farm, Refusal }
+import ../rules/farm { Farm }
 import ../rules/field { Field }
+import ../rules/refusals { Refusal }
 import ../selection
 import ../store
 import ./words { plain }

@@ -3,11 +3,11 @@ import browser
 import fields
 import extra/data_table
 import extra/data_table/grid
-import widgets/toasts
 import ../entries
 import ../rules/details { Detail, Details }
 import ../rules/editing
 import ../rules/field { Id }
+import ../rules/refusals { Refusal, Subject }
 import ../store
 import ./words { plain, unit_price }
 
@@ -30,7 +30,7 @@ pub view FieldGrid() {
   live table = data_table.table(@rows, row => "{row.id}", @columns, is_paged: false)
   live cursor = grid.cursor(@table, can_edit: (_, _) => true, on.edit: save(value))
 
-  live open_cell = @cursor.editing.map(open => name_of(open.record, open.column.field))
+  live open_cell = @cursor.editing.map(open => subject_of(open.record, open.column.field))
 
   task note_open_cell {
     restart on @open_cell
@@ -71,7 +71,7 @@ pub view FieldGrid() {
   fn leave() {
     if @cursor.editing is none or @cursor.keep() { return }
     open = @cursor.editing else return
-    warn("{refusal_of(open.record, open.column.field)} {open.problem else ""}")
+    entries.refuse(Refusal { reason: open.problem else "", subject: @open_cell })
     @cursor.cancel()
   }
 
@@ -88,10 +88,11 @@ pub view FieldGrid() {
     next.focus()
   }
 
-  // That line is the only sign that a paste or Delete was refused.
+  // The grid has no event for a paste or Delete that it refuses, so this goes by the grid's own
+  // words in that line. A test in field_grid.tests fails if they change.
   fn repeat_refusal() {
     if @cursor.editing is none and @cursor.news.starts_with("Nothing was") {
-      warn("That was refused. {@cursor.news}")
+      entries.refuse(Refusal { reason: @cursor.news, subject: some(:unnamed) })
     }
   }
 
@@ -126,33 +127,26 @@ pub view FieldGrid() {
   </section>
 }
 
-fn warn(text: Str) { toasts.show(text, kind: :warning) }
-
 fn save(edits: [grid.Edit<FieldRow>]) {
-  preface = match edits {
-    [only] if only.fields is [column] => refusal_of(only.before, column)
-    else => "That block was refused."
-  }
-
-  store.change(
+  store.change_or_fail(
     farm => for change in edits {
       entered = change.fields.map(column => detail_in(column))
       editing.set_details(edit farm, change.after.id, change.after.details, entered)
-    },
-    preface: preface,
-  )
+    }
+  ) catch refusal {
+    subject: Subject = match edits {
+      [only] if only.fields is [column] => subject_of(only.before, column)
+      else => :block
+    }
+
+    entries.refuse(Refusal { ..refusal, subject })
+  }
 }
 
 fn detail_in(column: Str) -> Detail {
   Detail.from_name(column.cut_last('.').1 else column) else panic("every column shows a detail")
 }
 
-// As in "North’s price".
-fn name_of(row: FieldRow, column: Str) -> Text {
-  detail = detail_in(column)
-  "{store.title(row.id)}’s {if detail is :land { "Land" } else { detail.name }}"
-}
-
-fn refusal_of(row: FieldRow, column: Str) -> Text {
-  "{name_of(row, column)} {if detail_in(column) is :acres { "were" } else { "was" }} refused."
+fn subject_of(row: FieldRow, column: Str) -> Subject {
+  :detail(store.title(row.id), detail_in(column))
 }

@@ -6,6 +6,7 @@ import ../navigation
 import ../rules/editing
 import ../rules/field { Deductible, Field, Id, Name }
 import ../rules/outline { Branch }
+import ../rules/refusals { Refusal }
 import ../rules/tradeoff { tradeoffs }
 import ../rules/unit { Percent }
 import ../selection
@@ -28,7 +29,8 @@ view BranchControls(branch: Branch) {
   live is_farm = branch.id == store.current.outline.id()
 
   fn rename(text: Str) {
-    name = Name.of(text.trim()) else return toasts.show("A branch needs a name.", kind: :warning)
+    name =
+      Name.of(text.trim()) else return entries.refuse(Refusal { reason: "A branch needs a name." })
     store.change(farm => editing.rename_branch(edit farm, branch.id, name))
   }
 
