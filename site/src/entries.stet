@@ -4,7 +4,7 @@
 // - A plain text box, such as a discount. `Watched` hears its first key, and sets `is_typing`.
 // - A cell in Yields, which is heard the same way. It keeps its text in its own `typed`, so that
 //   Escape, Undo and a paste can end the entry, and then it calls `end_typing`.
-// - A cell in Fields. The grid holds its text, and views/field_grid.stet sets `open_cell`.
+// - A cell in Fields. The grid holds its text, and views/grid_entry.stet sets `open_cell`.
 // - A form, which counts as an entry for as long as `navigation.dialog` is open.
 // Until it ends, `is_unfinished` is true, and the browser asks before the page is left.
 //
@@ -29,8 +29,8 @@ import ./rules/refusals { Refusal, Subject }
 
 var is_typing = false
 
-// The cell that's open in Fields. `is_typing` misses it, since the key that
-// opens it is its first letter too, and the page hears no `input` for that.
+// The cell that's open in Fields. `is_typing` misses it, since the key that opens it is its first
+// letter too, and the page hears no `input` for that.
 var open_cell: Subject? = none
 
 // This goes up when every entry is dropped. A view that has it as its key then starts over.

@@ -9,6 +9,7 @@ import ../rules/editing
 import ../rules/field { Id }
 import ../rules/refusals { Refusal, Subject }
 import ../store
+import ./grid_entry { grid_entry }
 import ./words { plain, unit_price }
 
 data FieldRow { id: Id, details: Details }
@@ -29,79 +30,14 @@ pub view FieldGrid() {
   ]
   live table = data_table.table(@rows, row => "{row.id}", @columns, is_paged: false)
   live cursor = grid.cursor(@table, can_edit: (_, _) => true, on.edit: save(value))
-
-  live open_cell = @cursor.editing.map(open => subject_of(open.record, open.column.field))
-
-  task note_open_cell {
-    restart on @open_cell
-
-    entries.set_open_cell(@open_cell)
-    _closing = on_exit(() => entries.set_open_cell(none))
-    await until false
-  }
-
-  task start_over {
-    restart on entries.edition
-
-    if @open_cell is not none { @cursor.cancel() }
-  }
-
-  // The grid drops a refused entry when another cell is pressed, before the focus moves. A finger's
-  // press counts as it lifts, since until then it may be scrolling.
-  task leave_at_press {
-    run while @open_cell is not none
-
-    document.on_pointerdown(
-      press => if press.pointer_type != "touch" { leave_for(press.target) },
-      capture: true,
-    )
-    document.on_pointerup(
-      press => if press.pointer_type == "touch" { leave_for(press.target) },
-      capture: true,
-    )
-    await until false
-  }
-
-  fn leave_for(target: EventTarget?) {
-    if target?.as<Element>()?.closest(".field-grid td:not(:has(input))") is not none { leave() }
-  }
-
-  // The grid says why it refused something only in the line under it, which may be out of sight
-  // and goes with it. So this and `repeat_refusal` give notices.
-  fn leave() {
-    if @cursor.editing is none or @cursor.keep() { return }
-    open = @cursor.editing else return
-    entries.refuse(Refusal { reason: open.problem else "", subject: @open_cell })
-    @cursor.cancel()
-  }
-
-  fn follow_focus(event: FocusEvent?) {
-    box = event?.target?.as<HTMLInputElement>() else return
-
-    // It's still the active element if the person has only gone to another window.
-    if @cursor.editing is none or box.is_same_node(document.active_element) { return }
-    leave()
-
-    // Closing the cell takes the focus back to the grid.
-    next = event?.related_target?.as<HTMLElement>() else return
-    await next_draw()
-    next.focus()
-  }
-
-  // The grid has no event for a paste or Delete that it refuses, so this goes by the grid's own
-  // words in that line. A test in field_grid.tests fails if they change.
-  fn repeat_refusal() {
-    if @cursor.editing is none and @cursor.news.starts_with("Nothing was") {
-      entries.refuse(Refusal { reason: @cursor.news, subject: some(:unnamed) })
-    }
-  }
+  live entry = grid_entry(@cursor, (row, column) => subject_of(row, column))
 
   <section
     class="panel stack"
     aria-labelledby="fields-title"
-    on.focusout={await follow_focus(browser.event_of(event.handle)?.as<FocusEvent>())}
-    on.paste={repeat_refusal()}
-    on.keyup={if event.key is "Delete" | "Backspace" { repeat_refusal() }}
+    on.focusout={await @entry.follow_focus(browser.event_of(event.handle)?.as<FocusEvent>())}
+    on.paste={@entry.repeat_refusal()}
+    on.keyup={if event.key is "Delete" | "Backspace" { @entry.repeat_refusal() }}
   >
     <header><h2 id="fields-title">"Fields and guarantees"</h2></header>
     <p class="note">
