@@ -1,4 +1,5 @@
 // Changes to a farm's outline. Each finds its node by id, and is refused if that has gone.
+// This file works on the tree, and those in editing/ on what's in a field.
 import ./arrange { Trait }
 import ./details { Detail, Details }
 import ./farm { Farm, has_same_fields }
@@ -7,6 +8,8 @@ import ./land { key_of, unfarmed_years }
 import ./outline { Branch, Node, fields_of }
 import ./refusals { Refusal }
 import ./unit { Percent }
+
+part editing/field_details, editing/new_fields
 
 pub fn gone() -> Refusal { Refusal { reason: "That’s no longer part of the farm." } }
 
@@ -129,48 +132,6 @@ pub fn change_field(edit farm: Farm, id: Id, change: fn(edit Field)) {
   prove fields_of(farm.outline).count_of(changed) > 0
 }
 
-spec fn differs_only_in(now: Field, was: Field, entered: [Detail]) -> Bool {
-  now.id == was.id
-    and identical(now.yields, was.yields)
-    and identical(now.dashes, was.dashes)
-    and (entered.has(:name) or now.name == was.name)
-    and (entered.has(:crop) or now.crop == was.crop)
-    and (entered.has(:location) or now.location == was.location)
-    and (entered.has(:acres) or now.acres == was.acres)
-    and (entered.has(:guarantee) or now.guarantee == was.guarantee)
-    and (entered.has(:price) or now.price == was.price)
-    and (entered.has(:premium) or now.premium == was.premium)
-    and (entered.has(:land) or now.land == was.land)
-}
-
-// Takes just the details that were entered, since the rest may be out of date.
-pub fn set_details(edit farm: Farm, id: Id, details: Details, entered: [Detail]) {
-  // No other field changes, and this one keeps its id, its yields, its dashes and its other
-  // details.
-  claim if succeeds {
-    every other: Field {
-      other.id == id
-        or fields_of(farm.outline).count_of(other) == fields_of(old farm.outline).count_of(other)
-    }
-  }
-
-  claim if succeeds and with_id(old farm.outline, id).first() is some(:field(was)) {
-    any now in fields_of(farm.outline) { now.id == id and differs_only_in(now, was, entered) }
-  }
-
-  given = details.to_field(id)
-  change_field(edit farm, id, field => {
-    if entered.has(:name) { field.name = given.name }
-    if entered.has(:crop) { field.crop = given.crop }
-    if entered.has(:location) { field.location = given.location }
-    if entered.has(:acres) { field.acres = given.acres }
-    if entered.has(:guarantee) { field.guarantee = given.guarantee }
-    if entered.has(:price) { field.price = given.price }
-    if entered.has(:premium) { field.premium = given.premium }
-    if entered.has(:land) { field.land = given.land }
-  })
-}
-
 // Adds a node to a branch, just before one of its children, or else last.
 fn insert(edit farm: Farm, node: Node, parent: Id, before: Id? = none) {
   claim if succeeds {
@@ -185,73 +146,6 @@ fn insert(edit farm: Farm, node: Node, parent: Id, before: Id? = none) {
 
 pub fn add_branch(edit farm: Farm, id: Id, name: Name, parent: Id) {
   insert(edit farm, :branch(Branch { id, name }), parent)
-}
-
-// Whether a field has no yields or dashes yet, and an id that no field of the farm has.
-spec fn is_new(added: Field, farm: Farm) -> Bool {
-  added.yields.is_empty()
-    and added.dashes.is_empty()
-    and every field in fields_of(farm.outline) { field.id != added.id }
-}
-
-spec fn shares_land(other: Field, added: Field) -> Bool {
-  other.id != added.id and added.land is not none and key_of(other) == key_of(added)
-}
-
-// Whether an added field has a dash in a year if it shares its land and nothing else was grown
-// there, and is blank otherwise.
-spec fn starts_right(fields: [Field], added: Field, year: Year) -> Bool {
-  is_unfarmed = (any other in fields { shares_land(other, added) })
-    and every other in fields { not shares_land(other, added) or other.entry(year) is :dash }
-  every now in fields {
-    now.id != added.id or now.entry(year) == if is_unfarmed { :dash } else { :blank }
-  }
-}
-
-// A blank would be insured, so the field gets a dash for each year when its land wasn't farmed.
-pub fn add_field(edit farm: Farm, added: Field, parent: Id, before: Id? = none) {
-  claim if succeeds {
-    any now in fields_of(farm.outline) {
-      identical(now, Field { ..added, dashes: now.dashes })
-        and is_permutation(fields_of(farm.outline), fields_of(old farm.outline) + [now])
-    }
-  }
-
-  claim if succeeds and is_new(added, old farm) {
-    every year in farm.years { starts_right(fields_of(farm.outline), added, year) }
-  }
-
-  dashes = added.dashes.union(unfarmed_years(farm.fields(), added, farm.years))
-  insert(edit farm, :field(Field { ..added, dashes }), parent, before: before)
-}
-
-// Adds another crop to a field's land. If that field has no Land yet, it takes the new one's.
-pub fn add_crop(edit farm: Farm, id: Id, added: Field) {
-  // It adds just that field, and changes no other but the one that it was asked about.
-  claim if succeeds {
-    any now in fields_of(farm.outline) {
-      identical(now, Field { ..added, dashes: now.dashes }) and every other: Field {
-        other.id == id
-          or fields_of(farm.outline).count_of(other)
-            == fields_of(old farm.outline).count_of(other) + [now].count_of(other)
-      }
-    }
-  }
-
-  claim if succeeds and is_new(added, old farm) {
-    every year in farm.years { starts_right(fields_of(farm.outline), added, year) }
-  }
-
-  change_field(edit farm, id, field => if field.land is none { field.land = added.land })
-  prove if is_new(added, old farm) { is_new(added, farm) }
-
-  // It goes just after the first field with its crop and location, or else at the farm's end.
-  alike = farm.fields()
-      .first_where(field => Trait.all.all(kind => kind.key_of(field) == kind.key_of(added)))
-    else return add_field(edit farm, added, farm.outline.id())
-  parent = find(farm.outline, nearest_branch(farm, alike.id)) else fail gone()
-  at = parent.children().find_where(child => child.id() == alike.id) else fail gone()
-  add_field(edit farm, added, parent.id(), before: parent.children().get(at + 1)?.id())
 }
 
 // Removing a branch keeps what was in it, which moves up a level.

@@ -1,5 +1,5 @@
 import random
-import ./helpers { branch_of, plain_field, random_outline, sketch, small_farm }
+import ./helpers { branch_of, random_outline, sketch, small_farm }
 
 test "a field or a branch moves with all that it holds" {
   var farm = small_farm()
@@ -120,18 +120,4 @@ test "the farm and its branches can be renamed and given discounts, but a field 
 
 test "something new goes in the selected branch, or beside the selected field" {
   expect [12, 2, 4, 99].map(id => nearest_branch(small_farm(), id)) == [12, 11, 12, 10]
-}
-
-test "a new crop goes after the first field with its crop and location, or else under the farm" {
-  var farm = small_farm()
-  added = Field { ..plain_field(20, []), name: "New", land: some("NW") }
-  add_crop(edit farm, 1, Field { ..added, crop: "CANOLA", location: "river" })
-  add_crop(edit farm, 1, Field { ..added, id: 21, name: "Last", crop: "Canola" })
-  add_crop(edit farm, 1, Field { ..added, id: 22, name: "Oats", crop: "Oats", land: some("SE") })
-  expect sketch(farm.outline) == "Small farm(Wheat(Hill Flat) Canola(Creek New Slough Last) Oats)"
-
-  // Hill takes the first Land that's saved, and then keeps it.
-  expect farm.fields()[0] == Field { ..small_farm().fields()[0], land: some("NW") }
-  expect farm.fields().count(field => field.land is none) == 3
-  expect add_crop(edit farm, 99, added) fails Refusal { .. }
 }
