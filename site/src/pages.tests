@@ -134,11 +134,11 @@ pub fn saved_farm(tab: BrowserTab) -> Farm {
 pub fn saved_yields(tab: BrowserTab) -> List<List<Text>> { yield_cells(saved_farm(tab)) }
 
 // Adds 2027 to the example, with the same yield for each of these fields, and stays in Yields.
-pub fn open_example_with_2027(names: [Str], harvested: Int) -> BrowserTab {
+pub fn open_example_with_2027(names: [Str], amount: Int) -> BrowserTab {
   tab = open_tab("/")
   tab.click("Yields")
   tab.click("Add year")
-  for name in names { enter(tab, "{name} in 2027", "{harvested}") }
+  for name in names { enter(tab, "{name} in 2027", "{amount}") }
 
   tab
 }

@@ -7,10 +7,10 @@ const time_per_year = 1.8s
 // The page opens on the year that pooling cost the most, and stays there while the units change.
 var chosen: Year? = store.marked.costliest()?.year
 
-pub live year = if @chosen is some(chosen) and store.years.has(chosen) {
+pub live year = if @chosen is some(chosen) and store.replayed_years.has(chosen) {
   some(chosen)
 } else {
-  store.years.last()
+  store.replayed_years.last()
 }
 
 pub fn show(year: Year) {
@@ -26,7 +26,7 @@ pub fn show_costliest() {
 pub action play() {
   restart if running
 
-  for year in copy store.years {
+  for year in copy store.replayed_years {
     @chosen = year
     await sleep(time_per_year)
   }

@@ -38,7 +38,10 @@ tested claim @current.passes_check()
 
 pub live insured = @current.insured()
 pub live units = @insured.units(@current.pooled)
-pub live years = @current.harvest_years()
+
+// The farm's own `years` has the ones that are left out too.
+pub live replayed_years = @current.replayed_years()
+
 pub live deductible = @current.deductible
 pub live pooling = Pooling(@current)
 pub live marked = @pooling.marked

@@ -20,16 +20,18 @@ pub fn Trait.of(self, field: Field) -> Name {
   }
 }
 
-pub fn Trait.key_of(self, field: Field) -> Text { unicode.name_key(@of(field)) }
+// Capitals and spaces at either end don't count. Unlike in `land_key`, a space between words does,
+// so "Sand Ridge" isn't "SandRidge".
+pub fn Trait.group_key(self, field: Field) -> Text { unicode.name_key(@of(field)) }
 
-// Sorts fields into groups that share the trait, however it's capitalized or spaced.
+// Sorts fields into groups that have the same key.
 pub fn Trait.groups(self, fields: [Field]) -> List<List<Field>> {
   claim every field: Field {
     result.sum(group => group.count_of(field)) == fields.count_of(field)
   }
 
   var groups = Map<Text, List<Field>>()
-  for field in fields { groups.get_or_insert(@key_of(field), []).push(field) }
+  for field in fields { groups.get_or_insert(@group_key(field), []).push(field) }
 
   groups.values()
 }

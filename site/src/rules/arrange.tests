@@ -1,4 +1,4 @@
-import ./helpers { branch_of, plain_field, random_outline, sketch, small_farm }
+import ./helpers { branch_of, plain_field, random_outline, sketch, small_farm, units_of }
 
 test "fields are arranged by either trait first" {
   expect sketch(arranged(small_farm(), Arrangement { first: :crop }).outline)
@@ -10,7 +10,7 @@ test "fields are arranged by either trait first" {
 test "the outer branches become the units, and a branch of one field has its discount too" {
   farm =
     arranged(small_farm(), Arrangement { first: :location, outer_discount: 15, inner_discount: 5 })
-  expect farm.units().map(unit => "{unit.name} {unit.discount}") == ["Home 15.0", "River 15.0"]
+  expect units_of(farm).map(unit => "{unit.name} {unit.discount}") == ["Home 15.0", "River 15.0"]
   expect farm.outline.children()[0].children()[0].discount() == 5
   expect farm.outline.discount() == 50
 }

@@ -1,7 +1,7 @@
 // The ways of dividing a farm that are worth putting side by side.
 import ./arrange { Trait }
 import ./best_return { best_return }
-import ./farm { Farm, is_replay_of, is_sound, replayed_years }
+import ./farm { Farm, is_replay_of, is_sound, replayed_years_of }
 import ./field { Id }
 import ./outline { fields_of, gained_under, income_under, saves_premium }
 import ./per_acre { PerAcre, is_at_most }
@@ -22,7 +22,7 @@ spec fn is_plan_for(farm: Farm, plan: Plan) -> Bool {
   is_replay_of(farm, plan.pooled, plan.replay)
     and has_acres(plan.replay)
     and returned(plan.replay)
-      == gained_under(farm.insured(), plan.pooled, farm.deductible, replayed_years(farm))
+      == gained_under(farm.insured(), plan.pooled, farm.deductible, replayed_years_of(farm))
 }
 
 pub fn Plan.new(title: Str, farm: Farm, pooled: Set<Id>) -> Plan {
@@ -55,15 +55,15 @@ pub fn Comparison.new(farm: Farm, max_steps: Int = usual_max_steps) -> Compariso
   // "No other way of marking this outline returns more."
   claim if is_sound(farm) {
     every pooled: Set<Id> {
-      gained_under(farm.insured(), pooled, farm.deductible, replayed_years(farm))
+      gained_under(farm.insured(), pooled, farm.deductible, replayed_years_of(farm))
         <= returned(result.best_return.replay)
     }
   }
 
   // "No other way of marking this outline has a better worst year."
-  claim if result.is_safest_sure and not replayed_years(farm).is_empty() {
+  claim if result.is_safest_sure and not replayed_years_of(farm).is_empty() {
     every pooled: Set<Id> {
-      any year in replayed_years(farm) {
+      any year in replayed_years_of(farm) {
         every season in result.safest.replay.seasons {
           is_at_most(
             income_under(farm.insured(), pooled, farm.deductible, year),
@@ -78,11 +78,11 @@ pub fn Comparison.new(farm: Farm, max_steps: Int = usual_max_steps) -> Compariso
 
   // "Neither plan uses a branch that saves no premium."
   claim every id: Id {
-    saves_premium(farm.insured(), id, replayed_years(farm))
+    saves_premium(farm.insured(), id, replayed_years_of(farm))
       or not result.best_return.pooled.has(id) and not result.safest.pooled.has(id)
   }
 
-  (outline, years) = (farm.insured(), farm.harvest_years())
+  (outline, years) = (farm.insured(), farm.replayed_years())
   search = safest(outline, farm.deductible, years, max_steps: max_steps)
 
   best = Plan("Best return", farm, Set.of(best_return(outline, farm.deductible, years).pooled))

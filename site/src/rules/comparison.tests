@@ -94,10 +94,10 @@ test "a year that most fields have no yield in changes no figure" (seed: u32) {
   }
 
   expect Pooling(after) == Pooling(before) and Comparison(after) == Comparison(before)
-  expect tradeoffs(after.outline, 0, after.harvest_years())
-    == tradeoffs(before.outline, 0, before.harvest_years())
-  expect Scale(after.fields(), after.harvest_years())
-    == Scale(before.fields(), before.harvest_years())
+  expect tradeoffs(after.outline, 0, after.replayed_years())
+    == tradeoffs(before.outline, 0, before.replayed_years())
+  expect Scale(after.fields(), after.replayed_years())
+    == Scale(before.fields(), before.replayed_years())
   expect after.missing_yields() == before.missing_yields()
 }
 

@@ -3,9 +3,9 @@
 // Whether a blank is insured depends on the other fields on its land, and they may be in any unit.
 // So that's settled here first, by putting a dash in each blank that isn't.
 import ./field { Field, Id, Year }
-import ./land { has_one_yield_a_year, is_insured, on_land, key_of, lands, use_of }
+import ./land { has_one_yield_a_year, is_insured, land_key, lands, on_land, use_of }
 import ./outline { Branch, Node, fields_of, times_in }
-import ./unit { area_of, harvested, lost, undiscounted }
+import ./unit { area_of, crop_value, lost, undiscounted }
 
 part proofs/cover
 
@@ -75,7 +75,7 @@ fn idle_years(fields: [Field], years: [Year]) -> Idle {
 fn idle_years_on(crops: [Field], years: [Year]) -> Set<Year> {
   claim every year in years { result.has(year) == are_blanks_idle(crops, year) }
 
-  Set.of(years.filter(year => use_of(crops, year) is :harvested | :unknown_crop))
+  Set.of(years.filter(year => use_of(crops, year) is :has_yield | :unknown_crop))
 }
 
 fn dash_all(node: Node, idle: Idle) -> Node {
@@ -107,7 +107,7 @@ fn dash_all(node: Node, idle: Idle) -> Node {
 fn dashed(field: Field, idle: Idle) -> Field {
   claim is_dashed(result, field, idle)
 
-  key = key_of(field) else return field
+  key = land_key(field) else return field
   years = idle.get(key) else return field
   Field { ..field, dashes: field.dashes.union(years) }
 }

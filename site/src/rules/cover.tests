@@ -19,9 +19,9 @@ fn random_farm(seed: u32, may_clash: Bool) -> Farm {
       field.land = Name.of(spellings[rng.below(spellings.size)])
       field.acres = Acres.units(500 * (1 + rng.below(4)))
       for year in random_years {
-        entries: List<Entry> = [:blank, :dash, :harvested(Yield.units(250 + 50 * rng.below(8)))]
+        entries: List<Entry> = [:blank, :dash, :yielded(Yield.units(250 + 50 * rng.below(8)))]
         var entry = entries[min(2, rng.below(4))]
-        if entry is :harvested(_) and not taken.add((piece_of(field), year)) and not may_clash {
+        if entry is :yielded(_) and not taken.add((piece_of(field), year)) and not may_clash {
           entry = :blank
         }
 
@@ -189,7 +189,7 @@ test "the best plans are the best of the model's markings" (seed: u32) {
 test "each branch saves and cancels what the model's does" (seed: u32) {
   farm = random_farm(seed, false)
   models = replayed(farm)
-  for tradeoff in tradeoffs(farm.insured(), farm.deductible, farm.harvest_years()) {
+  for tradeoff in tradeoffs(farm.insured(), farm.deductible, farm.replayed_years()) {
     alone = models.map(model => figures(farm, Set(), model))
     pooled = models.map(model => figures(farm, Set.of([tradeoff.id]), model))
     expect tradeoff.saved == alone.sum(year => year.premium) - pooled.sum(year => year.premium)

@@ -4,7 +4,7 @@ import ./arrange { Trait }
 import ./details { Detail, Details }
 import ./farm { Farm, has_same_fields }
 import ./field { Field, Id, Name, Year }
-import ./land { key_of, unfarmed_years }
+import ./land { land_key, unfarmed_years }
 import ./outline { Branch, Node, fields_of }
 import ./refusals { Refusal }
 import ./unit { Percent }

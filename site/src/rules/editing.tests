@@ -1,5 +1,5 @@
 import random
-import ./helpers { branch_of, random_outline, sketch, small_farm }
+import ./helpers { branch_of, random_outline, sketch, small_farm, units_of }
 
 test "a field or a branch moves with all that it holds" {
   var farm = small_farm()
@@ -114,7 +114,7 @@ test "the farm and its branches can be renamed and given discounts, but a field 
   rename_branch(edit farm, 10, "Home farm")
   set_discount(edit farm, 12, 7.5)
   expect sketch(farm.outline) == "Home farm(Wheat(Hill Flat) Canola(Creek Slough))"
-  expect farm.units().map(unit => unit.discount) == [25, 7.5]
+  expect units_of(farm).map(unit => unit.discount) == [25, 7.5]
   expect set_discount(edit farm, 1, 10) fails Refusal { .. }
 }
 

@@ -20,10 +20,3 @@ fn made_up(name: Name, sheet: Str) -> Farm {
 
   arranged(farm, Arrangement { first: :crop, outer_discount: 30, inner_discount: 10 })
 }
-
-test "the example has twelve fields in three units, and twelve full years" {
-  farm = example_farm()
-  expect farm.units().map(unit => (unit.name, unit.fields.size))
-    == [("Wheat", 4), ("Canola", 4), ("Barley", 4)]
-  expect farm.harvest_years().size == 12 and farm.missing_yields() == 0
-}

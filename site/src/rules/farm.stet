@@ -13,7 +13,7 @@ import ./outline {
 }
 import ./refusals { Refusal }
 import ./replay { Replay, Season, has_acres, is_as_bad, left_with, returned }
-import ./unit { Unit, area_of, harvested, lost, owed, units_add_up, withheld }
+import ./unit { area_of, crop_value, lost, owed, units_add_up, withheld }
 
 part farm/years, farm/replaying, farm/theorems, farm/checks, farm/saving, farm/titles
 
@@ -35,7 +35,6 @@ pub fn Farm.name(self) -> Name { @outline.name() }
 pub fn Farm.fields(self) -> List<Field> { @outline.fields() }
 fn Farm.pieces(self) -> List<List<Field>> { pieces(@fields()) }
 pub fn Farm.insured(self) -> Node { as_insured(@outline, @years) }
-pub fn Farm.units(self) -> List<Unit> { @insured().units(@pooled) }
 
 pub fn Farm.next_id(self) -> Id {
   // Whatever is added starts switched off.

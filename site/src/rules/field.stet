@@ -26,14 +26,14 @@ pub type Deductible = Int where 0 <= it <= 1_000_000, "must be whole dollars fro
 pub fn read_yield(text: Str) -> Yield? { Yield.of(try Tenths.read(text)) }
 
 // What a field's record has for one year. A dash means that it wasn't grown.
-pub type Entry = harvested(Yield) | dash | blank
+pub type Entry = yielded(Yield) | dash | blank
 
 // A spreadsheet or a phone may turn a hyphen into a longer dash.
 pub fn read_entry(cell: Str) -> Entry? {
   match cell.trim() {
     "" => :blank
     "-" | "–" | "—" | "−" => :dash
-    text => :harvested(try read_yield(text))
+    text => :yielded(try read_yield(text))
   }
 }
 
@@ -62,13 +62,13 @@ pub fn Field.title(self) -> Text {
 
 // A yield outranks a dash in the same year.
 pub fn Field.entry(self, year: Year) -> Entry {
-  if @yields.get(year) is some(amount) { return :harvested(amount) }
+  if @yields.get(year) is some(amount) { return :yielded(amount) }
   if @dashes.has(year) { :dash } else { :blank }
 }
 
 pub fn Field.enter(edit self, year: Year, entry: Entry) {
   match entry {
-    :harvested(amount) => @yields[year] = amount
+    :yielded(amount) => @yields[year] = amount
     else => @yields.retain((other, _) => other != year)
   }
 
@@ -106,12 +106,12 @@ pub fn Field.guarantee_in(self, year: Year) -> Dollars {
 // A blank counts as exactly the guarantee, so it neither makes a claim nor cancels one.
 pub fn Field.harvest_value(self, year: Year) -> Dollars {
   claim match @entry(year) {
-    :harvested(amount) => is_worth(self, amount, result)
+    :yielded(amount) => is_worth(self, amount, result)
     :blank => result == @guaranteed_value()
     :dash => result == 0
   }
 
-  if @yields.get(year) is some(harvested) { @value_at(harvested) } else { @guarantee_in(year) }
+  if @yields.get(year) is some(per_acre) { @value_at(per_acre) } else { @guarantee_in(year) }
 }
 
 // How far the harvest was above its guarantee. A loss is negative.
@@ -119,16 +119,16 @@ pub fn Field.margin(self, year: Year) -> Dollars {
   claim if not @yields.has(year) { result == 0 }
 
   // Rounding leaves it within a dollar of the exact amount.
-  claim if @yields.get(year) is some(harvested) {
+  claim if @yields.get(year) is some(per_acre) {
     -100_000
-      < result * 100_000 - @acres.units * (harvested.units - @guarantee.units) * @price.units
+      < result * 100_000 - @acres.units * (per_acre.units - @guarantee.units) * @price.units
       < 100_000
   }
 
   // A field that met its guarantee never shows a loss, and one that missed it never cancels a
   // claim.
-  claim if @yields.get(year) is some(harvested) {
-    if harvested >= @guarantee { result >= 0 } else { result <= 0 }
+  claim if @yields.get(year) is some(per_acre) {
+    if per_acre >= @guarantee { result >= 0 } else { result <= 0 }
   }
 
   @harvest_value(year) - @guarantee_in(year)

@@ -43,7 +43,7 @@ test "an entry replaces the year's last one" (entries: List<Entry>) {
 }
 
 test read_entry {
-  " 4.5 " => some(:harvested(4.5))
+  " 4.5 " => some(:yielded(4.5))
   " "     => some(:blank)
   " - "   => some(:dash)
   "–"     => some(:dash)

@@ -5,13 +5,13 @@ import ./farm { Farm, max_fields, max_years }
 import ./field { Entry, Field, Id, Name, Year, Yield }
 import ./outline { Branch, Node }
 import ./sheet { read_sheet }
-import ./unit { Percent }
+import ./unit { Percent, Unit }
 
 // A field of 100 acres at $10 a bushel, so each bushel above or below its guarantee of 40 is worth
 // $1,000. Its premium is $2,000, and its yields are for one year after another.
 pub fn plain_field(id: Id, yields: [Yield], from: Year = 2020) -> Field {
   var by_year = Map<Year, Yield>()
-  for at, harvested in yields { by_year[from + at] = harvested }
+  for at, amount in yields { by_year[from + at] = amount }
 
   Field {
     id,
@@ -90,6 +90,8 @@ pub fn small_farm() -> Farm {
   Farm { outline: small_outline(), pooled: Set.of([11, 12]), years: [2020, 2021, 2022] }
 }
 
+pub fn units_of(farm: Farm) -> List<Unit> { farm.insured().units(farm.pooled) }
+
 // An outline on one line, as in "Farm(Wheat(Hill Flat) Creek)".
 pub fn sketch(node: Node) -> Text {
   if node is :field(field) { return field.name }
@@ -103,7 +105,7 @@ pub fn yield_cells(farm: Farm) -> List<List<Text>> {
 
 fn as_typed(entry: Entry) -> Text {
   match entry {
-    :harvested(amount) => "{amount}".replace(".0", "")
+    :yielded(amount) => "{amount}".replace(".0", "")
     :dash => "-"
     :blank => ""
   }

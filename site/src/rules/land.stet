@@ -2,9 +2,9 @@
 import unicode
 import ./field { Field, Name, Year }
 
-// Two Lands are the same if they differ only in capitals or spaces. A field with none has no key,
-// and is a piece of land by itself.
-pub fn key_of(field: Field) -> Text? {
+// Two Lands are the same if they differ only in capitals or spaces, so "NW 12" is "nw12". A field
+// with none has no key, and is a piece of land by itself.
+pub fn land_key(field: Field) -> Text? {
   claim (result is none) == (field.land is none)
 
   spelling(try field.land)
@@ -20,7 +20,7 @@ fn spelling(land: Str) -> Text {
 }
 
 pub spec fn on_land(fields: [Field], key: Text) -> [Field] {
-  fields.filter(field => key_of(field) == some(key))
+  fields.filter(field => land_key(field) == some(key))
 }
 
 // The fields on each piece of land that has a Land, by its key.
@@ -30,7 +30,7 @@ pub fn lands(fields: [Field]) -> Map<Text, List<Field>> {
 
   var found = Map<Text, List<Field>>()
   for field in fields {
-    if key_of(field) is some(key) { found.get_or_insert(key, []).push(field) }
+    if land_key(field) is some(key) { found.get_or_insert(key, []).push(field) }
   }
 
   found
@@ -78,15 +78,15 @@ fn clash_on(crops: [Field]) -> Clash? {
 }
 
 // What's known of a piece of land in a year, from the fields on it.
-pub type Use = harvested | one_blank | unknown_crop | not_farmed
+pub type Use = has_yield | one_blank | unknown_crop | not_farmed
 
 pub fn use_of(crops: [Field], year: Year) -> Use {
-  claim (result is :harvested) == any field in crops { field.yields.has(year) }
+  claim (result is :has_yield) == any field in crops { field.yields.has(year) }
   claim (result is :not_farmed) == every field in crops { field.entry(year) is :dash }
   claim (result is :one_blank)
-    == (result is not :harvested and crops.count(field => field.entry(year) is :blank) == 1)
+    == (result is not :has_yield and crops.count(field => field.entry(year) is :blank) == 1)
 
-  if crops.any(field => field.yields.has(year)) { return :harvested }
+  if crops.any(field => field.yields.has(year)) { return :has_yield }
   match crops.count(field => field.entry(year) is :blank) {
     0 => :not_farmed
     1 => :one_blank
@@ -99,12 +99,14 @@ pub fn unfarmed_years(fields: [Field], added: Field, years: [Year]) -> Set<Year>
   claim every year in years {
     result.has(year)
       == (added.land is not none
-        and (any field in fields { key_of(field) == key_of(added) })
-        and every field in fields { key_of(field) != key_of(added) or field.entry(year) is :dash })
+        and (any field in fields { land_key(field) == land_key(added) })
+        and every field in fields {
+          land_key(field) != land_key(added) or field.entry(year) is :dash
+        })
   }
 
-  key = key_of(added) else return Set()
-  crops = fields.filter(field => key_of(field) == some(key))
+  key = land_key(added) else return Set()
+  crops = fields.filter(field => land_key(field) == some(key))
   if crops.is_empty() { return Set() }
   Set.of(years.filter(year => use_of(crops, year) is :not_farmed))
 }
@@ -149,7 +151,7 @@ pub proof fn lone_pieces_count_as_fields(all_pieces: [List<Field>], fields: [Fie
 // Of a farm's fields, the one that's insured on a piece of land is the one with a yield, or failing
 // that its only blank.
 pub spec fn is_insured(fields: [Field], field: Field, year: Year) -> Bool {
-  piece = if key_of(field) is some(key) { on_land(fields, key) } else { [field] }
+  piece = if land_key(field) is some(key) { on_land(fields, key) } else { [field] }
   if any other in piece { other.yields.has(year) } { return field.yields.has(year) }
   field.entry(year) is :blank and piece.count(other => other.entry(year) is :blank) == 1
 }

@@ -2,7 +2,7 @@
 import json { Json }
 import ./field { Deductible, Field, Id, Name, Year }
 import ./unit {
-  Percent, Unit, charged, claimed, gained, harvested, larger_deductible_owes_no_more, owed, saving,
+  Percent, Unit, charged, claimed, crop_value, gained, larger_deductible_owes_no_more, owed, saving,
   undiscounted,
 }
 
@@ -157,7 +157,7 @@ pub spec fn saves_premium(node: Node, id: Id, years: [Year]) -> Bool {
 
 // What the fields under a node leave the farm in a year: their crop and payouts, less premiums.
 pub spec fn income_under(node: Node, pooled: Set<Id>, deductible: Deductible, year: Year) -> Int {
-  harvested(fields_of(node), year)
+  crop_value(fields_of(node), year)
     + owed_under(node, pooled, deductible, year)
     - charged_under(node, pooled, year)
 }

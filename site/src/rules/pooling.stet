@@ -1,5 +1,5 @@
 // What the marked units save and give up, against insuring every field alone.
-import ./farm { Farm, is_replay_of, replayed_years }
+import ./farm { Farm, is_replay_of, replayed_years_of }
 import ./field { Dollars, Year }
 import ./outline {
   alone_costs_most, alone_every_claim_is_paid, charged_under, fields_of, gained_under, owed_under,
@@ -13,7 +13,7 @@ pub data Pooling { marked: Replay, alone: Replay, saved: Dollars, canceled: Doll
 pub fn Pooling.new(farm: Farm) -> Pooling {
   claim is_replay_of(farm, farm.pooled, result.marked) and is_replay_of(farm, Set(), result.alone)
   claim returned(result.marked)
-    == gained_under(farm.insured(), farm.pooled, farm.deductible, replayed_years(farm))
+    == gained_under(farm.insured(), farm.pooled, farm.deductible, replayed_years_of(farm))
 
   // What's canceled is just what pooling gave up, in each year and over them all.
   claim every at, season in result.marked.seasons {

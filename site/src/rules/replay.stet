@@ -3,7 +3,7 @@ import ./field { Area, Deductible, Dollars, Field, Id, Year }
 import ./outline { Node, pooling_never_pays_more }
 import ./per_acre { PerAcre, is_at_most, poorest }
 import ./unit {
-  Unit, area_of, charged, claimed, gained, harvested, lost, made_up_to, owed,
+  Unit, area_of, charged, claimed, crop_value, gained, lost, made_up_to, owed,
   payout_makes_up_the_guarantee, undiscounted, withheld,
 }
 
@@ -33,7 +33,7 @@ pub fn Season.losses(self) -> Dollars { @payout + @canceled + @deducted }
 // Whether a season has the right figures for these units. Each is paid by its own fields alone, so
 // no surplus reaches past its unit.
 spec fn is_season_of(units: [Unit], deductible: Deductible, season: Season) -> Bool {
-  season.harvest == units.sum(unit => harvested(unit.fields, season.year))
+  season.harvest == units.sum(unit => crop_value(unit.fields, season.year))
     and season.area == units.sum(unit => area_of(unit.fields, season.year))
     and season.payout == units.sum(unit => owed(unit.fields, deductible, season.year))
     and season.deducted == units.sum(unit => withheld(unit.fields, deductible, season.year))

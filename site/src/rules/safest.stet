@@ -8,7 +8,7 @@ import ./field { Area, Deductible, Dollars, Id, Year }
 import ./outline { Node, charged_under, fields_of, income_under, owed_under }
 import ./per_acre { PerAcre, are_farmed, is_at_most, poorest }
 import ./replay { replay_year }
-import ./unit { area_of, charged, harvested, owed }
+import ./unit { area_of, charged, crop_value, owed }
 
 part proofs/safest
 
@@ -132,7 +132,7 @@ fn incomes_as_unit(node: Node, deductible: Deductible, years: [Year]) -> List<Do
   claim result.size == years.size
   claim every at, year in years {
     result[at]
-      == harvested(fields_of(node), year)
+      == crop_value(fields_of(node), year)
         + owed(fields_of(node), deductible, year)
         - charged(fields_of(node), node.discount(), year)
   }

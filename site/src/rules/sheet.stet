@@ -157,7 +157,7 @@ pub fn write_sheet(farm: Farm) -> Text {
 
 fn cell_of(entry: Entry) -> Text {
   match entry {
-    :harvested(amount) => "{amount}"
+    :yielded(amount) => "{amount}"
     :dash => "-"
     :blank => ""
   }

@@ -106,8 +106,8 @@ test "between semicolons, a point that may mark thousands is refused in plain wo
 
 type Whole = Int where 0 <= it <= 2000
 
-fn field_of(separator: Str, guarantee: Str, harvested: Str) -> Field? {
-  text = "{top}Hill,Wheat,Home,10,{guarantee},8,19,,{harvested}".replace(",", separator)
+fn field_of(separator: Str, guarantee: Str, amount: Str) -> Field? {
+  text = "{top}Hill,Wheat,Home,10,{guarantee},8,19,,{amount}".replace(",", separator)
   read_sheet("Farm", text).farm.fields().first() catch _ { none }
 }
 

@@ -164,7 +164,8 @@ pub fn Unit.net(self, deductible: Deductible, years: [Year]) -> Dollars {
   years.sum(year => @settle(deductible, year).payout - @premium(year))
 }
 
-pub spec fn harvested(fields: [Field], year: Year) -> Int {
+// What some fields' harvests were worth in a year, in dollars.
+pub spec fn crop_value(fields: [Field], year: Year) -> Int {
   fields.sum(field => field.harvest_value(year))
 }
 
@@ -177,11 +178,11 @@ pub spec fn guaranteed(fields: [Field], year: Year) -> Int {
 // What insurance is for: with its payout, a unit has its crop, or its guarantee less its
 // deductibles, whichever is more.
 pub spec fn made_up_to(fields: [Field], deductible: Deductible, year: Year) -> Int {
-  max(harvested(fields, year), guaranteed(fields, year) - withheld(fields, deductible, year))
+  max(crop_value(fields, year), guaranteed(fields, year) - withheld(fields, deductible, year))
 }
 
 pub proof fn payout_makes_up_the_guarantee(fields: [Field], deductible: Deductible, year: Year) {
-  claim harvested(fields, year) + owed(fields, deductible, year)
+  claim crop_value(fields, year) + owed(fields, deductible, year)
     == made_up_to(fields, deductible, year)
 
   margins_add_up(fields, year)
@@ -189,7 +190,7 @@ pub proof fn payout_makes_up_the_guarantee(fields: [Field], deductible: Deductib
 
 proof fn margins_add_up(fields: [Field], year: Year) {
   claim fields.sum(field => field.margin(year))
-    == harvested(fields, year) - guaranteed(fields, year)
+    == crop_value(fields, year) - guaranteed(fields, year)
 
   if fields.size > 0 { margins_add_up(fields[..fields.size - 1], year) }
 }
@@ -213,7 +214,7 @@ pub proof fn larger_deductible_owes_no_more(
 // divided.
 pub proof fn units_add_up(units: [Unit], deductible: Deductible, year: Year) {
   spec fields = units.flat_map(unit => unit.fields)
-  claim units.sum(unit => harvested(unit.fields, year)) == harvested(fields, year)
+  claim units.sum(unit => crop_value(unit.fields, year)) == crop_value(fields, year)
   claim units.sum(unit => area_of(unit.fields, year)) == area_of(fields, year)
   claim units.sum(unit => lost(unit.fields, year)) == lost(fields, year)
   claim units.sum(unit => withheld(unit.fields, deductible, year))
@@ -234,6 +235,6 @@ pub proof fn dashes_add_nothing(
     and lost(fields, year) == lost(grown, year)
   claim withheld(fields, deductible, year) == withheld(grown, deductible, year)
   claim charged(fields, discount, year) == charged(grown, discount, year)
-  claim harvested(fields, year) == harvested(grown, year)
+  claim crop_value(fields, year) == crop_value(grown, year)
     and area_of(fields, year) == area_of(grown, year)
 }

@@ -20,15 +20,16 @@ data BranchRow {
 BranchRow is fields.Fields
 
 pub view BranchTable() {
-  live rows = tradeoffs(store.insured, store.deductible, store.years).map(tradeoff => BranchRow {
-    id: tradeoff.id,
-    title: store.title(tradeoff.id),
-    saved: tradeoff.saved,
-    canceled: tradeoff.canceled,
-    gain: tradeoff.gain(),
-    discount: tradeoff.discount,
-    break_even: tradeoff.break_even,
-  })
+  live rows = tradeoffs(store.insured, store.deductible, store.replayed_years)
+    .map(tradeoff => BranchRow {
+      id: tradeoff.id,
+      title: store.title(tradeoff.id),
+      saved: tradeoff.saved,
+      canceled: tradeoff.canceled,
+      gain: tradeoff.gain(),
+      discount: tradeoff.discount,
+      break_even: tradeoff.break_even,
+    })
 
   live columns = [
     data_table.column("title", "Branch", width: 185),

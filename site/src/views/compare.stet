@@ -32,7 +32,7 @@ pub view Compare() {
   <div class="winners">
     <Winner plan={@comparison.best_return}>
       view figure() { {signed_dollars(@comparison.best_return.replay.net())} }
-      "Payouts less premiums, over {store.years.size.with_noun("harvest", "harvests")}. No other way of marking this outline returns more."
+      "Payouts less premiums, over {store.replayed_years.size.with_noun("harvest", "harvests")}. No other way of marking this outline returns more."
     </Winner>
     if @comparison.safest.replay.worst() is some(worst) {
       <Winner plan={@comparison.safest}>

@@ -106,9 +106,9 @@ fn break_even_note(id: Id) -> Text {
     return "The discount needs two fields. It’s kept until there’s another."
   }
 
-  tradeoff =
-    tradeoffs(node, store.deductible, store.years).first() else return "Drag fields in, or add one."
-  if store.years.is_empty() { return "" }
+  tradeoff = tradeoffs(node, store.deductible, store.replayed_years).first()
+    else return "Drag fields in, or add one."
+  if store.replayed_years.is_empty() { return "" }
   if tradeoff.canceled == 0 { return "As one unit, it cancels no claims." }
   needed = tradeoff.break_even else return "No discount covers what it cancels."
   "It breaks even at {plain(needed)}% off."

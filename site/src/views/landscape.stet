@@ -9,7 +9,7 @@ import ./words { dollars, plain, short_dollars, signed_dollars }
 
 pub view Landscape(year: Year) {
   live units = standing_in(store.units, year)
-  live scale = Scale(store.current.fields(), store.years)
+  live scale = Scale(store.current.fields(), store.replayed_years)
   live paddocks = @units.map(unit => Paddock(unit, store.deductible, year, @scale))
   live sky = @scale.highest / (@scale.highest + @scale.deepest)
   live shares = frontages(@units)
@@ -140,11 +140,11 @@ view Signpost(paddock: Paddock, share: F64) {
 
 fn describe(plot: Plot, deductible: Deductible, year: Year) -> Text {
   field = plot.field
-  harvested = field.yields.get(year)
+  amount = field.yields.get(year)
     else return "{field.title()} has no yield for {year}, so it counts as meeting its guarantee."
 
   deducted = field.deducted(deductible, year)
-  "{field.title()} yielded {plain(harvested)} against a guarantee of {plain(field.guarantee)}: "
+  "{field.title()} yielded {plain(amount)} against a guarantee of {plain(field.guarantee)}: "
     + "{signed_dollars(plot.margin)} on {plain(field.acres)} acres."
     + if deducted > 0 {
       " The deductible leaves {dollars(deducted)} of that with the farmer."

@@ -3,7 +3,7 @@ import test_tabs { BoundingBox, BrowserTab, css, open_tab, role, wait }
 import ../pages { open_farm }
 import ../rules/farm { Farm }
 import ../rules/field { Acres, Field, Yield }
-import ../rules/helpers { branch_of, plain_field }
+import ../rules/helpers { branch_of, plain_field, units_of }
 import ../rules/outline { Node }
 import ./words { dollars, plain, signed_dollars }
 
@@ -77,7 +77,7 @@ test "however forty fields are shared among four units, each unit is in view wit
   expect_nothing_cut_off(tab)
 
   signs = tab.texts(css(".signpost"))
-  for at, unit in farm.units() {
+  for at, unit in units_of(farm) {
     settlement = unit.settle(farm.deductible, 2020)
     expect signs[at].starts_with(crops[at])
     expect signs[at].contains("{dollars(settlement.payout)} paid") == (settlement.payout > 0)

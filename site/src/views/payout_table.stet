@@ -14,7 +14,7 @@ pub view PayoutTable(plans: List<Plan>) {
   live rows =
     List.filled_by(plans.size, position => PayoutRow { position, title: plans[position].title })
   live columns = [data_table.column("title", "Plan", sortable: false, width: 160)]
-    + store.years.map(
+    + store.replayed_years.map(
       year => data_table.column("{year}", "{year}", width: 53, numeric: true, has_data: false)
     )
   live table = data_table.table(@rows, row => row.title, @columns, is_paged: false)

@@ -10,7 +10,7 @@ pub view Verdict() {
   live missing = store.current.missing_yields()
   live unknown = store.current.unknown_crops()
     .map(((land, years)) => "{land} in {years.map(year => "{year}").join(", ")}")
-  live harvests = store.years.size.with_noun("harvest", "harvests")
+  live harvests = store.replayed_years.size.with_noun("harvest", "harvests")
 
   <section class="verdict" aria-label="Verdict">
     <h2>

@@ -32,7 +32,7 @@ view Parts() {
   </tabs.Tabs>
   <tabs.Panel id="parts" class="part">
     match navigation.tab {
-      :replay | :compare if store.years.is_empty() => <NoYields/>
+      :replay | :compare if store.replayed_years.is_empty() => <NoYields/>
       :replay => {
         <Verdict/>
         <YearsLeftOut/>
@@ -49,7 +49,7 @@ view Parts() {
 
         // These go last here, so that the cells don't move as they change.
         <YearsLeftOut/>
-        if not store.years.is_empty() { <Verdict/> }
+        if not store.replayed_years.is_empty() { <Verdict/> }
       }
     }
   </tabs.Panel>

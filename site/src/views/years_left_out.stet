@@ -10,7 +10,7 @@ pub view YearsLeftOut() {
   // Then every field is a piece of land that's farmed each year, so all years need as many yields.
   live is_steady = @fields.all(field => field.land is none and field.dashes.is_empty())
 
-  if store.years.is_empty() or not @years.is_empty() {
+  if store.replayed_years.is_empty() or not @years.is_empty() {
     <p class="alert warning">
       if not @years.is_empty() {
         "Left out of the replay: {@years.map(year => named(year, @is_steady)).join(", ")}. "

@@ -7,7 +7,7 @@ import widgets/menus
 import ../entries
 import ../rules/field { Entry, Field, Id, Year }
 import ../rules/harvests
-import ../rules/land { Use, key_of, lands, use_of }
+import ../rules/land { Use, land_key, lands, use_of }
 import ../store
 import ../undo_keys
 import ./row_name { RowName }
@@ -18,7 +18,7 @@ YieldRow is fields.Fields
 
 pub view YieldGrid() {
   live all_fields = store.current.fields()
-  live keys = @all_fields.map(field => key_of(field))
+  live keys = @all_fields.map(field => land_key(field))
   live has_lands = @keys.any(key => key is not none)
   live rows = List.filled_by(@all_fields.size, position => YieldRow {
     position,
@@ -89,7 +89,7 @@ fn find_uses(all_fields: [Field], years: [Year]) -> Map<(Text, Year), Use> {
 
 view YieldCell(field: Field, position: Int, year: Year, use: Use?) {
   live entry = field.entry(year)
-  live is_other_crop = @entry is :blank and use is some(:harvested)
+  live is_other_crop = @entry is :blank and use is some(:has_yield)
   live is_unknown = @entry is :blank and use is some(:unknown_crop)
 
   // The entry that's under way here (see entries.stet). While there's none, the cell that has the
@@ -163,7 +163,7 @@ view YieldCell(field: Field, position: Int, year: Year, use: Use?) {
     placeholder={if @is_unknown { some("?") } else { none }}
     class="entry"
     class.other-crop={@is_other_crop}
-    class.short={@entry is :harvested(amount) and amount < field.guarantee}
+    class.short={@entry is :yielded(amount) and amount < field.guarantee}
     value={@typed else text_of(@entry)}
     on.focus={entries.select_all()}
     on.input={@typed = value}
@@ -179,7 +179,7 @@ view YieldCell(field: Field, position: Int, year: Year, use: Use?) {
 
 fn text_of(entry: Entry) -> Text {
   match entry {
-    :harvested(amount) => plain(amount)
+    :yielded(amount) => plain(amount)
     :dash => "-"
     :blank => ""
   }

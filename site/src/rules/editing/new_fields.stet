@@ -9,7 +9,7 @@ spec fn is_new(added: Field, farm: Farm) -> Bool {
 }
 
 spec fn shares_land(other: Field, added: Field) -> Bool {
-  other.id != added.id and added.land is not none and key_of(other) == key_of(added)
+  other.id != added.id and added.land is not none and land_key(other) == land_key(added)
 }
 
 // Whether an added field has a dash in a year if it shares its land and nothing else was grown
@@ -61,7 +61,7 @@ pub fn add_crop(edit farm: Farm, id: Id, added: Field) {
 
   // It goes just after the first field with its crop and location, or else at the farm's end.
   alike = farm.fields()
-      .first_where(field => Trait.all.all(kind => kind.key_of(field) == kind.key_of(added)))
+      .first_where(field => Trait.all.all(kind => kind.group_key(field) == kind.group_key(added)))
     else return add_field(edit farm, added, farm.outline.id())
   parent = find(farm.outline, nearest_branch(farm, alike.id)) else fail gone()
   at = parent.children().find_where(child => child.id() == alike.id) else fail gone()

@@ -33,7 +33,7 @@ pub proof fn only_the_insured_count(farm: Farm, pooled: Set<Id>, season: Season)
 
 // With no Land and no dashes, every field is insured in every year, the half rule counts fields,
 // and years rank by their whole incomes.
-pub proof fn plain_farms_are_as_before(farm: Farm, pooled: Set<Id>) {
+pub proof fn without_land_or_dashes_every_field_counts(farm: Farm, pooled: Set<Id>) {
   spec fields = fields_of(farm.outline)
 
   require every field in fields { field.land is none and field.dashes.is_empty() }
@@ -43,7 +43,7 @@ pub proof fn plain_farms_are_as_before(farm: Farm, pooled: Set<Id>) {
     every year: Year { field.is_grown(year) }
   }
 
-  claim if farm.harvest_years() returns replayed {
+  claim if farm.replayed_years() returns replayed {
     every year in farm.years {
       replayed.has(year)
         == (fields.size > 0 and 2 * fields.count(field => field.yields.has(year)) >= fields.size)
@@ -98,7 +98,7 @@ pub proof fn raising_the_deductible(farm: Farm, pooled: Set<Id>, raised: Deducti
 
 // With a deductible of 0, each unit is paid all that it fell short by, and every other dollar of
 // loss is canceled.
-pub proof fn no_deductible_is_as_before(farm: Farm, pooled: Set<Id>) {
+pub proof fn zero_deductible_pays_every_shortfall(farm: Farm, pooled: Set<Id>) {
   require farm.deductible == 0
   claim if farm.replay(pooled) returns replay and farm.insured().units(pooled) returns units {
     every season in replay.seasons {

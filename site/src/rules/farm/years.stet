@@ -8,7 +8,7 @@ spec fn is_half_recorded(all_pieces: [List<Field>], year: Year) -> Bool {
   recorded > 0 and recorded >= farmed - recorded
 }
 
-pub spec fn replayed_years(farm: Farm) -> [Year] {
+pub spec fn replayed_years_of(farm: Farm) -> [Year] {
   all_pieces = farm.pieces()
   farm.years.filter(year => is_half_recorded(all_pieces, year))
 }
@@ -26,8 +26,8 @@ pub fn Farm.farmed_count(self, year: Year) -> Int {
 // A blank can't lose, so a year that's mostly blank would add a premium and little else.
 pub fn yields_needed(farmed_count: Int) -> Int { max(1, farmed_count.ceil_div(2)) }
 
-pub fn Farm.harvest_years(self) -> List<Year> {
-  claim identical(result, replayed_years(self))
+pub fn Farm.replayed_years(self) -> List<Year> {
+  claim identical(result, replayed_years_of(self))
   claim every year in result {
     any field in fields_of(@outline) { field.yields.has(year) }
   }
@@ -42,7 +42,7 @@ fn has_enough_yields(all_pieces: [List<Field>], year: Year) -> Bool {
   var recorded = 0, farmed = 0
   for piece in all_pieces {
     use = use_of(piece, year)
-    if use is :harvested { recorded += 1 }
+    if use is :has_yield { recorded += 1 }
     if use is not :not_farmed { farmed += 1 }
   }
 
@@ -54,24 +54,24 @@ pub fn Farm.years_left_out(self) -> List<Year> {
   // No yield goes unused without its year being named.
   claim every year in @years {
     result.has(year)
-      == (not replayed_years(self).has(year)
+      == (not replayed_years_of(self).has(year)
         and any field in fields_of(@outline) { field.yields.has(year) })
   }
 
-  replayed = @harvest_years()
+  replayed = @replayed_years()
   @years.filter(year => not replayed.has(year) and @yield_count(year) > 0)
 }
 
 // How many yields are missing from the years that are replayed.
 pub fn Farm.missing_yields(self) -> Int {
-  years = @harvest_years()
+  years = @replayed_years()
   @insured().fields().sum(field => years.count(year => field.entry(year) is :blank))
 }
 
 // Each piece of land whose crop is unknown in some of the years that are replayed, with those
 // years.
 pub fn Farm.unknown_crops(self) -> List<(Name, List<Year>)> {
-  years = @harvest_years()
+  years = @replayed_years()
   lands(@fields())
     .map((_, crops) => (name_of(crops), years.filter(year => use_of(crops, year) is :unknown_crop)))
     .filter(((_, unknown)) => not unknown.is_empty())

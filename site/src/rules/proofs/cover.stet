@@ -18,7 +18,7 @@ spec fn is_dashed(now: Field, was: Field, idle: Idle) -> Bool {
   identical(now, Field { ..was, dashes: now.dashes }) and every year: Year {
     now.dashes.has(year)
       == (was.dashes.has(year)
-        or key_of(was) is some(key) and idle.get(key) is some(years) and years.has(year))
+        or land_key(was) is some(key) and idle.get(key) is some(years) and years.has(year))
   }
 }
 
@@ -34,7 +34,7 @@ proof fn dashes_cover(covered: [Field], fields: [Field], idle: Idle, year: Year)
   prove every at, field in fields {
     covered[at].is_grown(year) == is_insured(fields, field, year)
   } by {
-    if key_of(field) is some(key) { prove on_land(fields, key).has(field) }
+    if land_key(field) is some(key) { prove on_land(fields, key).has(field) }
   }
 }
 
@@ -65,8 +65,8 @@ proof fn count_on_land(
   was: fn(Field) -> Bool,
 ) {
   require covered.size == fields.size and every at in 0..fields.size {
-    key_of(covered[at]) == key_of(fields[at])
-      and (key_of(fields[at]) != some(key) or now(covered[at]) == was(fields[at]))
+    land_key(covered[at]) == land_key(fields[at])
+      and (land_key(fields[at]) != some(key) or now(covered[at]) == was(fields[at]))
   }
 
   claim on_land(covered, key).count(now) == on_land(fields, key).count(was)
@@ -84,7 +84,7 @@ pub spec fn insured_sum(fields: [Field], year: Year, amount: fn(Field) -> Int) -
 pub proof fn cover_adds_up(covered: [Field], fields: [Field], year: Year) {
   require is_cover_of(covered, fields, year)
   claim area_of(covered, year) == insured_sum(fields, year, field => field.acres.units)
-  claim harvested(covered, year) == insured_sum(fields, year, field => field.harvest_value(year))
+  claim crop_value(covered, year) == insured_sum(fields, year, field => field.harvest_value(year))
   claim lost(covered, year) == insured_sum(fields, year, field => max(0, -field.margin(year)))
   claim undiscounted(covered, year) == insured_sum(fields, year, field => field.full_premium())
 

@@ -24,7 +24,7 @@ spec fn lowered(forks: [Fork], marks: Set<Id>, at: Int) -> Int {
 }
 
 spec fn income_apart(nodes: [Node], marks: Set<Id>, deductible: Deductible, year: Year) -> Int {
-  harvested(nodes.flat_map(node => fields_of(node)), year)
+  crop_value(nodes.flat_map(node => fields_of(node)), year)
     + nodes.sum(node => owed_under(node, marks, deductible, year))
     - nodes.sum(node => charged_under(node, marks, year))
 }
